@@ -1,1 +1,2 @@
-// Reads XML within a budget, and moves elements between documents without changing their namespaces.
+// Reads XML within a budget, and moves elements between documents without changing their
+// namespaces.

@@ -1,0 +1,129 @@
+// Reads the small pieces of XML's grammar, which documents and DOCTYPEs share.
+
+import scan { Scanner }
+import ./faults { Fault, malformed }
+import ../tree/names
+
+pub type Reference = character(Char) | entity(Str)
+
+const hex_digits = ascii_set("0123456789abcdefABCDEF")
+
+// Skips white space, and returns whether there was any.
+pub fn eat_spaces(edit input: Scanner) -> ignorable Bool {
+  not input.eat_while(names.spaces).is_empty()
+}
+
+pub fn expect_spaces(edit input: Scanner) {
+  if not eat_spaces(edit input) { fail expected(input, "a space") }
+}
+
+pub fn expect_text(edit input: Scanner, text: Str) {
+  if not input.eat(text) { fail expected(input, "'{text}'") }
+}
+
+pub fn expect_equals(edit input: Scanner) {
+  eat_spaces(edit input)
+  expect_text(edit input, "=")
+  eat_spaces(edit input)
+}
+
+pub fn expected(input: Scanner, what: Str) -> Fault { malformed(input.offset(), "expected {what}") }
+
+// Reads the name of an element or an attribute, which may have a prefix.
+pub fn qualified_name(edit input: Scanner) -> Str {
+  name_of_size(edit input, names.qualified_name_size(input.rest))
+}
+
+// Reads the name of anything else, which can't have one.
+pub fn simple_name(edit input: Scanner) -> Str {
+  name_of_size(edit input, names.simple_name_size(input.rest))
+}
+
+fn name_of_size(edit input: Scanner, size: Size) -> Str {
+  if size == 0 { fail expected(input, "a name") }
+
+  name = input.rest.first_bytes(size)
+  _ = input.eat(name)
+  if input.peek_byte() == ':' {
+    fail Fault { problem: :bad_namespace, message: "misplaced ':' in a name", at: input.offset() }
+  }
+
+  name
+}
+
+// Reads text between quotes of either kind, and returns it as it's written.
+pub fn quoted(edit input: Scanner) -> Str {
+  if input.eat("\"") { return through(edit input, "\"") }
+  if input.eat("'") { return through(edit input, "'") }
+  fail expected(input, "a quoted value")
+}
+
+// Consumes everything up to and including `end`, and returns what came before it.
+pub fn through(edit input: Scanner, end: Str) -> Str {
+  from input
+
+  start = input.offset()
+  text = input.eat_until_text(end)
+  if not input.eat(end) { fail malformed(start, "there's no closing {end}") }
+  text
+}
+
+// Reads a comment, and returns its text.
+pub fn comment(edit input: Scanner) -> Str {
+  expect_text(edit input, "<!--")
+  text = through(edit input, "--")
+  if not input.eat(">") {
+    fail malformed(input.offset(), "a comment can't contain '--'")
+  }
+
+  text
+}
+
+// Reads a processing instruction, and returns its target and its data.
+pub fn instruction(edit input: Scanner) -> (Str, Str) {
+  start = input.offset()
+  expect_text(edit input, "<?")
+  target = simple_name(edit input)
+  if target.bytes.equals_no_case_ascii("xml") {
+    fail malformed(start, "an XML declaration can only be at the very start")
+  }
+
+  if input.eat("?>") { return (target, "") }
+  expect_spaces(edit input)
+  (target, through(edit input, "?>"))
+}
+
+// Reads a reference, such as `&#38;` or `&name;`.
+pub fn reference(edit input: Scanner) -> Reference {
+  start = input.offset()
+  expect_text(edit input, "&")
+  if not input.eat("#") {
+    name = simple_name(edit input)
+    expect_text(edit input, ";")
+    return :entity(name)
+  }
+
+  radix = if input.eat("x") { 16 } else { 10 }
+  character = numbered_char(input.eat_while(hex_digits), radix)
+    else fail malformed(start, "this isn't the number of a character that XML allows")
+
+  expect_text(edit input, ";")
+  :character(character)
+}
+
+fn numbered_char(digits: Str, radix: Int) -> Char? {
+  require 2 <= radix <= 36
+
+  character = try Char.of(try u32.of(try digits.bytes.parse_digits(radix)))
+  if names.is_xml_char(character) { character } else { none }
+}
+
+// Returns the character that one of the five built-in entities stands for.
+pub table predefined(name: Str) -> Char? {
+  "lt"   => '<'
+  "gt"   => '>'
+  "amp"  => '&'
+  "apos" => '\''
+  "quot" => '"'
+  else   => none
+}
