@@ -1,0 +1,39 @@
+// Holds a document's text end to end, and never more of it than the budget.
+
+pub data Span { start: Size, end: Size }
+pub data OverBudget {}
+
+pub type Pool { text: Text, pub readonly budget: Size }
+  claim @text.size <= @budget
+
+pub fn Pool.new(budget: Size) -> Pool { Pool { text: "", budget } }
+
+pub fn Pool.size(self) -> Size { @text.size }
+
+// Adds a piece of text directly after the last one, and returns where it is.
+pub fn Pool.add(edit self, piece: Str) -> Span fails OverBudget {
+  claim fails == ((old @text).size + piece.size > @budget)
+  claim @budget == old @budget
+  claim if succeeds { @text.bytes == (old @text).bytes + piece.bytes }
+  claim if succeeds {
+    result.start == (old @text).size and result.end == @text.size
+  }
+
+  start = @text.size
+  if piece.size > @budget - start { fail OverBudget {} }
+  @text.add(piece)
+  Span { start, end: @text.size }
+}
+
+pub fn Pool.get(self, span: Span) -> Str {
+  @text.slice(span.start, span.end) else panic("a span is made of whole pieces of this pool")
+}
+
+test "a pool can be filled to its last byte, and no further" {
+  var pool = Pool.new(4)
+  first = pool.add("ab")
+  expect pool.add("cde") fails OverBudget {}
+
+  second = pool.add("é")
+  expect pool.get(first) == "ab" and pool.get(second) == "é" and pool.size() == 4
+}
