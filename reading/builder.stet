@@ -1,0 +1,184 @@
+// Builds a tree from tags and text, checking that the tags match and resolving each prefix.
+
+import ./faults { Fault }
+import ../tree/names { split_name, xml_namespace, xmlns_namespace }
+import ../tree/pool { Span }
+import ../tree/scope { Scope }
+import ../tree/tree { Attribute, Declaration, Kind, Node, Tree, document_node }
+
+// An element whose end tag hasn't come yet. `at` is the offset of its start tag.
+type Open { id: Size, at: Size, scope_mark: Size }
+
+pub type Builder {
+  tree: Tree,
+  scope: Scope,  // Gives each prefix's declaration.
+  open: List<Open> = [],
+  text_start: Size? = none,            // Where the text since the last markup begins in the pool.
+  attribute_offsets: List<Size> = [],  // For the start tag that's being read.
+}
+
+pub fn Builder.new(budget: Size) -> Builder {
+  tree = Tree.new(budget)
+  var scope = Scope.new()
+  for index, declaration in tree.declarations { scope.bind(declaration.prefix, index) }
+  Builder { tree, scope }
+}
+
+pub fn Builder.finish(take self) -> Tree {
+  @tree.nodes[document_node].end = @tree.nodes.size
+  take @tree
+}
+
+// Returns how many elements are open.
+pub fn Builder.depth(self) -> Size { @open.size }
+
+// Adds character data. Pieces that have no markup between them become one node.
+pub fn Builder.add_text(edit self, piece: Str) {
+  if piece.is_empty() { return }
+
+  span = @tree.pool.add(piece)
+  if @text_start is none { @text_start = span.start }
+}
+
+pub fn Builder.add_comment(edit self, text: Str) { @add_markup(:comment, text) }
+
+pub fn Builder.add_instruction(edit self, target: Str, data: Str) {
+  @add_markup(:instruction, if data.is_empty() { target } else { "{target} {data}" })
+}
+
+// Begins an element. Its attributes have to follow, and then `end_start_tag`.
+pub fn Builder.begin_start_tag(edit self, name: Str, at: Size) {
+  @add_markup(:element, name)
+  @open.push(Open { id: @tree.nodes.size - 1, at, scope_mark: @scope.mark() })
+  @attribute_offsets.clear()
+}
+
+pub fn Builder.add_attribute(edit self, name: Str, value: Str, at: Size) {
+  // A declaration goes through the pool too, so that the budget counts it.
+  attribute = Attribute {
+    name: @tree.pool.add(name),
+    declaration: none,
+    value: @tree.pool.add(value),
+  }
+
+  if name == "xmlns" { return @declare("", value, at) }
+  if name.strip_prefix("xmlns:") is some(prefix) { return @declare(prefix, value, at) }
+
+  @tree.attributes.push(attribute)
+  @attribute_offsets.push(at)
+}
+
+// Resolves the tag's prefixes. That has to wait until now, since a declaration may come after an
+// attribute that uses it.
+pub fn Builder.end_start_tag(edit self) {
+  element = @innermost()
+  (prefix, _) = split_name(@tree.content(element.id))
+  @tree.nodes[element.id].declaration = @resolve(prefix, element.at)
+
+  first = @tree.attributes_from(element.id)
+  for index in first..@tree.attributes.size {
+    (attribute_prefix, _) = split_name(@tree.pool.get(@tree.attributes[index].name))
+    if attribute_prefix.is_empty() { continue }
+    @tree.attributes[index].declaration =
+      @resolve(attribute_prefix, @attribute_offsets[index - first])
+  }
+
+  attributes = @tree.attributes[first..]
+  if find_repeat(@tree, attributes) is some(index) {
+    fail duplicate(@tree.pool.get(attributes[index].name), @attribute_offsets[index])
+  }
+}
+
+// Ends the innermost open element, given the name in an end tag and that tag's offset.
+pub fn Builder.end_element(edit self, name: Str, at: Size) {
+  element = @innermost()
+  if name != @tree.content(element.id) {
+    message = "the end tag </{name}> doesn't match the start tag <{@tree.content(element.id)}>"
+    fail Fault { problem: :mismatched_tag, message, at, opened_at: element.at }
+  }
+
+  @end_text()
+  @tree.nodes[element.id].end = @tree.nodes.size
+  @scope.restore(element.scope_mark)
+  @open.pop()
+}
+
+// Returns the fault for input that ends at `at`, inside the innermost open element.
+pub fn Builder.unclosed(self, at: Size) -> Fault {
+  element = @innermost()
+  message = "the element <{@tree.content(element.id)}> is never closed"
+  Fault { problem: :unclosed_element, message, at, opened_at: element.at }
+}
+
+fn Builder.innermost(self) -> Open { @open.last() else panic("no element is open") }
+
+fn Builder.add_markup(edit self, kind: Kind, content: Str) {
+  @end_text()
+  @add_node(kind, @tree.pool.add(content))
+}
+
+fn Builder.end_text(edit self) {
+  start = @text_start.take() else return
+  @add_node(:text, Span { start, end: @tree.pool.size() })
+}
+
+fn Builder.add_node(edit self, kind: Kind, content: Span) {
+  @tree.nodes.push(Node {
+    kind,
+    parent: @open.last()?.id else document_node,
+    end: @tree.nodes.size + 1,
+    content,
+    declaration: none,
+    first_attribute: @tree.attributes.size,
+    first_declaration: @tree.declarations.size,
+  })
+}
+
+fn Builder.declare(edit self, prefix: Str, namespace: Str, at: Size) {
+  if declaration_problem(prefix, namespace) is some(message) {
+    fail Fault { problem: :bad_namespace, message, at }
+  }
+
+  if @scope.get(prefix) is some(earlier) and earlier >= @tree.declarations_from(@innermost().id) {
+    fail duplicate(if prefix.is_empty() { "xmlns" } else { "xmlns:{prefix}" }, at)
+  }
+
+  @tree.namespaces.add(namespace)
+  position = @tree.namespaces.position(namespace) else panic("it was just added")
+  @scope.bind(prefix, @tree.declarations.size)
+  @tree.declarations.push(Declaration { prefix, namespace: position })
+}
+
+fn Builder.resolve(self, prefix: Str, at: Size) -> Size {
+  @scope.get(prefix)
+    else fail Fault { problem: :bad_namespace, message: "the prefix {prefix} isn't declared", at }
+}
+
+fn declaration_problem(prefix: Str, namespace: Str) -> Text? {
+  if prefix == "xmlns" or namespace == xmlns_namespace {
+    "neither the prefix xmlns nor its namespace can be declared"
+  } else if (prefix == "xml") != (namespace == xml_namespace) {
+    "the prefix xml and its namespace can only be bound to each other"
+  } else if namespace.is_empty() and not prefix.is_empty() {
+    "the prefix {prefix} can't have an empty namespace"
+  } else {
+    none
+  }
+}
+
+// Finds the first attribute that has the same namespace and local name as an earlier one.
+fn find_repeat(tree: Tree, attributes: [Attribute]) -> Size? {
+  if attributes.size < 2 { return none }
+
+  var seen = Set<(Size, Str)>()
+  for index, attribute in attributes {
+    (_, local) = split_name(tree.pool.get(attribute.name))
+    if not seen.put((tree.namespace_of(attribute.declaration), local)) { return index }
+  }
+
+  none
+}
+
+fn duplicate(name: Str, at: Size) -> Fault {
+  Fault { problem: :duplicate_attribute, message: "the attribute {name} is given twice", at }
+}

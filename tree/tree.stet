@@ -1,0 +1,91 @@
+// A document's nodes, in one list and in the order that they were written. A node's descendants
+// come directly after it, so nothing that walks a tree has to recurse.
+
+import ./names
+import ./pool { Pool, Span }
+
+pub type Kind = document | element | text | comment | instruction
+
+pub data Node {
+  kind: Kind,
+  parent: Size,        // The document node is its own parent.
+  end: Size,           // The first node after this one's descendants.
+  content: Span,       // An element's name, an instruction's target and data, or the text.
+  declaration: Size?,  // The one that gives an element its namespace.
+  // A node's attributes and declarations end where those of the next node begin.
+  first_attribute: Size,
+  first_declaration: Size,
+}
+
+// An attribute without a prefix has no declaration, since the default namespace doesn't apply.
+pub data Attribute { name: Span, declaration: Size?, value: Span }
+
+// An `xmlns` or `xmlns:prefix` attribute. `namespace` is a position in the tree's `namespaces`.
+pub data Declaration { prefix: Text, namespace: Size }
+
+pub data Tree {
+  pool: Pool,
+  nodes: List<Node>,
+  attributes: List<Attribute>,
+  declarations: List<Declaration>,
+  namespaces: Set<Text>,
+}
+
+pub const document_node = 0
+pub const no_namespace = 0
+
+// Returns a tree with only the document node. That holds the two declarations which are in force
+// without being written, so every element's name has one.
+pub fn Tree.new(budget: Size) -> Tree {
+  document = Node {
+    kind: :document,
+    parent: document_node,
+    end: 1,
+    content: Span { start: 0, end: 0 },
+    declaration: none,
+    first_attribute: 0,
+    first_declaration: 0,
+  }
+
+  Tree {
+    pool: Pool.new(budget),
+    nodes: [document],
+    attributes: [],
+    declarations: [
+      Declaration { prefix: "", namespace: no_namespace },
+      Declaration { prefix: "xml", namespace: 1 },
+    ],
+    namespaces: Set.of<Text>(["", names.xml_namespace]),
+  }
+}
+
+pub fn Tree.content(self, id: Size) -> Str { @pool.get(@nodes[id].content) }
+
+// Returns where the attributes of node `id` and all later nodes begin.
+pub fn Tree.attributes_from(self, id: Size) -> Size {
+  if id < @nodes.size { @nodes[id].first_attribute } else { @attributes.size }
+}
+
+pub fn Tree.declarations_from(self, id: Size) -> Size {
+  if id < @nodes.size { @nodes[id].first_declaration } else { @declarations.size }
+}
+
+pub fn Tree.attributes_of(self, id: Size) -> [Attribute] {
+  @attributes[@attributes_from(id)..@attributes_from(id + 1)]
+}
+
+// Returns the namespace of a name that has this declaration, as a position in `namespaces`.
+pub fn Tree.namespace_of(self, declaration: Size?) -> Size {
+  if declaration is some(index) { @declarations[index].namespace } else { no_namespace }
+}
+
+pub fn Tree.namespace_name(self, namespace: Size) -> Str { @namespaces.key_at(namespace) }
+
+pub fn Tree.first_child(self, id: Size) -> Size? {
+  if id + 1 < @nodes[id].end { id + 1 } else { none }
+}
+
+pub fn Tree.next_sibling(self, id: Size) -> Size? {
+  node = @nodes[id]
+  if node.end < @nodes[node.parent].end { node.end } else { none }
+}
