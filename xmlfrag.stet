@@ -1,2 +1,102 @@
 // Reads XML within a budget, and moves elements between documents without changing their
 // namespaces.
+
+import ./reading/faults { ReadError, malformed, over_budget }
+import ./reading/reader
+import ./tree/names { split_name }
+import ./tree/pool { Budget }
+import ./tree/tree { Kind, Tree, document_node }
+
+// A checked document. It never changes, and doesn't refer to the bytes that it was read from. Its
+// nodes have ids that count up in document order, from 0 for the document itself.
+pub type Document { tree: Tree }
+
+// The name of an element or an attribute. A namespace or a prefix that it doesn't have is empty.
+pub data Name { namespace_name: Str, prefix: Str, local: Str }
+
+pub data Attribute { name: Name, value: Str }
+
+pub data Node {
+  kind: Kind,
+  name: Name,            // An element's name, or in `local` an instruction's target.
+  text: Str,             // The text of a text node or a comment, or an instruction's data.
+  attribute_count: Int,  // Namespace declarations aren't counted as attributes.
+  parent: Int?,
+  first_child: Int?,
+  next_sibling: Int?,
+}
+
+// Reads a whole document. It's refused if its text would come to more than `budget` bytes.
+export fn parse(bytes: [u8], budget: Int) -> Document fails ReadError {
+  limit = Budget.of(budget) else fail over_budget(0, budget).locate("")
+  text = bytes.utf8() else fail malformed(0, "the document isn't UTF-8").locate("")
+  Document { tree: reader.read_tree(text, limit) catch fault { fail fault.locate(text) } }
+}
+
+// Returns how many bytes of text the document holds. That's all of its names, values, namespace
+// declarations, character data, comments and instructions, in UTF-8 and with entities expanded.
+export fn Document.text_size(self) -> Int { @tree.pool.size() }
+
+// Returns the id of the root element.
+export fn Document.root(self) -> Int {
+  @tree.nodes.find_where(node => node.kind == :element) else panic("a document has a root")
+}
+
+// Returns the node that has this id, if there is one.
+export fn Document.node(self, id: Int) -> Node? {
+  node = try @tree.nodes.get(id)
+  content = @tree.content(id)
+  (name, text) = match node.kind {
+    :element => (@name(content, node.declaration), "")
+    :instruction => {
+      (target, data) = content.cut(' ')
+      (@name(target, none), data else "")
+    }
+    :document | :text | :comment => (@name("", none), content)
+  }
+
+  Node {
+    kind: node.kind,
+    name,
+    text,
+    attribute_count: @tree.attributes_of(id).size,
+    parent: if id == document_node { none } else { node.parent },
+    first_child: @tree.first_child(id),
+    next_sibling: @tree.next_sibling(id),
+  }
+}
+
+// Returns an element's attribute by its position, which starts at 0.
+export fn Document.attribute(self, element: Int, index: Int) -> Attribute? {
+  if not @is_element(element) { return none }
+
+  attribute = try @tree.attributes_of(element).get(index)
+  Attribute {
+    name: @name(@tree.pool.get(attribute.name), attribute.declaration),
+    value: @tree.pool.get(attribute.value),
+  }
+}
+
+// Returns the id of the first child element that has this name, whatever its prefix is.
+export fn Document.find_child(self, parent: Int, namespace_name: Str, local: Str) -> Int? {
+  var next = (try @node(parent)).first_child
+  while next is some(id) {
+    child = try @node(id)
+    if child.kind == :element
+        and child.name.local == local
+        and child.name.namespace_name == namespace_name {
+      return id
+    }
+
+    next = child.next_sibling
+  }
+
+  none
+}
+
+fn Document.is_element(self, id: Int) -> Bool { @tree.nodes.get(id)?.kind == :element }
+
+fn Document.name(self, written: Str, declaration: Size?) -> Name {
+  (prefix, local) = split_name(written)
+  Name { namespace_name: @tree.namespace_name(@tree.namespace_of(declaration)), prefix, local }
+}

@@ -2,7 +2,7 @@
 
 import ./faults { Fault }
 import ../tree/names { split_name, xml_namespace, xmlns_namespace }
-import ../tree/pool { Span }
+import ../tree/pool { Budget, Span }
 import ../tree/scope { Scope }
 import ../tree/tree { Attribute, Declaration, Kind, Node, Tree, document_node }
 
@@ -17,7 +17,7 @@ pub type Builder {
   attribute_offsets: List<Size> = [],  // For the start tag that's being read.
 }
 
-pub fn Builder.new(budget: Size) -> Builder {
+pub fn Builder.new(budget: Budget) -> Builder {
   tree = Tree.new(budget)
   var scope = Scope.new()
   for index, declaration in tree.declarations { scope.bind(declaration.prefix, index) }

@@ -31,6 +31,14 @@ pub data Fault { problem: Problem, message: Text, at: Size, opened_at: Size? = n
 
 pub fn malformed(at: Size, message: Str) -> Fault { Fault { problem: :malformed, message, at } }
 
+pub fn over_budget(at: Size, budget: Int) -> Fault {
+  Fault {
+    problem: :over_budget,
+    message: "the document expands past its budget of {budget} bytes",
+    at,
+  }
+}
+
 // Turns a fault's offsets into lines and columns of `text`.
 pub fn Fault.locate(self, text: Str) -> ReadError {
   ReadError {

@@ -127,3 +127,16 @@ pub table predefined(name: Str) -> Char? {
   "quot" => '"'
   else   => none
 }
+
+// Reads a reference, and returns the character that it stands for.
+pub fn referred_char(edit input: Scanner) -> Char {
+  at = input.offset()
+  match reference(edit input) {
+    :character(character) => character
+    :entity(name) => predefined(name) else fail Fault {
+      problem: :undeclared_entity,
+      message: "the entity {name} isn't declared",
+      at,
+    }
+  }
+}

@@ -1,12 +1,13 @@
 // Holds a document's text end to end, and never more of it than the budget.
 
+pub type Budget = Int where it >= 0
 pub data Span { start: Size, end: Size }
 pub data OverBudget {}
 
-pub type Pool { text: Text, pub readonly budget: Size }
+pub type Pool { text: Text, pub readonly budget: Budget }
   claim @text.size <= @budget
 
-pub fn Pool.new(budget: Size) -> Pool { Pool { text: "", budget } }
+pub fn Pool.new(budget: Budget) -> Pool { Pool { text: "", budget } }
 
 pub fn Pool.size(self) -> Size { @text.size }
 

@@ -2,7 +2,7 @@
 // come directly after it, so nothing that walks a tree has to recurse.
 
 import ./names
-import ./pool { Pool, Span }
+import ./pool { Budget, Pool, Span }
 
 pub type Kind = document | element | text | comment | instruction
 
@@ -36,7 +36,7 @@ pub const no_namespace = 0
 
 // Returns a tree with only the document node. That holds the two declarations which are in force
 // without being written, so every element's name has one.
-pub fn Tree.new(budget: Size) -> Tree {
+pub fn Tree.new(budget: Budget) -> Tree {
   document = Node {
     kind: :document,
     parent: document_node,

@@ -1,0 +1,46 @@
+import ../reading/faults { Problem }
+import ../xmlfrag { Document, Name, parse }
+
+pub const roomy = 1_000_000
+
+// Describes a document without its prefixes, as in `{urn:a}order[id=7]("text")`.
+pub fn outline(xml: [u8]) -> Text { children_outline(parse(xml, roomy), 0) }
+
+pub fn node_outline(document: Document, id: Int) -> Text {
+  node = document.node(id) else panic("there's no node {id}")
+  match node.kind {
+    :document => children_outline(document, id)
+    :text => "\"{node.text}\""
+    :comment => "!{node.text}!"
+    :instruction => "?{node.name.local}|{node.text}?"
+    :element => {
+      var text = expanded(node.name)
+      for index in 0..node.attribute_count {
+        attribute = document.attribute(id, index) else panic("there's no attribute {index}")
+        text.add("[{expanded(attribute.name)}={attribute.value}]")
+      }
+
+      "{text}({children_outline(document, id)})"
+    }
+  }
+}
+
+fn children_outline(document: Document, parent: Int) -> Text {
+  var parts = List<Text>(), next = document.node(parent)?.first_child
+  while next is some(id) {
+    parts.push(node_outline(document, id))
+    next = document.node(id)?.next_sibling
+  }
+
+  parts.join(" ")
+}
+
+fn expanded(name: Name) -> Text {
+  if name.namespace_name.is_empty() { name.local } else { "\{{name.namespace_name}}{name.local}" }
+}
+
+// Returns why a document is refused, and the line and column.
+pub fn refusal(xml: [u8], budget: Int = roomy) -> (Problem, Int, Int)? {
+  _ = parse(xml, budget) catch e { return (e.problem, e.at.line, e.at.column) }
+  none
+}
