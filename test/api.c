@@ -1,0 +1,77 @@
+// Tests the library through its C header.
+#include <stdio.h>
+#include <stdlib.h>
+#include <string.h>
+#include "xmlfrag.h"
+
+#define EXPECT(condition)                                              \
+  do {                                                                 \
+    if (!(condition)) {                                                \
+      fprintf(stderr, "%s:%d: %s\n", __FILE__, __LINE__, #condition);  \
+      exit(1);                                                         \
+    }                                                                  \
+  } while (0)
+
+#define EQUALS(text, expected) \
+  ((text).size == strlen(expected) && memcmp((text).data, expected, (text).size) == 0)
+
+static const char message[] =
+    "<e:Envelope xmlns:e='urn:envelope' xmlns:o='urn:orders'>"
+    "<o:order id='7'>Fish &amp; chips</o:order>"
+    "</e:Envelope>";
+
+static xmlfrag_Str str(const char *text) { return (xmlfrag_Str){text, strlen(text)}; }
+
+static xmlfrag_Bytes bytes(const char *text) {
+  return (xmlfrag_Bytes){(const uint8_t *)text, strlen(text)};
+}
+
+static xmlfrag_Document parsed(const char *xml) {
+  xmlfrag_DocumentOrReadError result = xmlfrag_parse(bytes(xml), 1000);
+  EXPECT(result.kind == xmlfrag_DocumentOrReadError_ok);
+  return result.ok;
+}
+
+static xmlfrag_ReadError refused(const char *xml, int64_t budget) {
+  xmlfrag_DocumentOrReadError result = xmlfrag_parse(bytes(xml), budget);
+  EXPECT(result.kind == xmlfrag_DocumentOrReadError_failed);
+  return result.failed;
+}
+
+static void test_the_tree_outlives_its_input(void) {
+  char *input = strdup(message);
+  xmlfrag_Document document = parsed(input);
+  memset(input, 'x', strlen(input));
+  free(input);
+
+  int64_t root = xmlfrag_Document_root(&document);
+  xmlfrag_IntOrNone id = xmlfrag_Document_find_child(&document, root, str("urn:orders"), str("order"));
+  EXPECT(id.is_some);
+  xmlfrag_Node order = xmlfrag_Document_node(&document, id.value).value;
+  EXPECT(order.kind == xmlfrag_Kind_element && EQUALS(order.name.prefix, "o"));
+  EXPECT(EQUALS(xmlfrag_Document_attribute(&document, id.value, 0).value.value, "7"));
+  EXPECT(EQUALS(xmlfrag_Document_node(&document, order.first_child.value).value.text, "Fish & chips"));
+  EXPECT(!xmlfrag_Document_node(&document, 99).is_some);
+  xmlfrag_drop_Document(&document);
+}
+
+static void test_a_mismatched_tag_has_both_positions(void) {
+  xmlfrag_ReadError error = refused("<a>\n  <b>\n</a>", 1000);
+  EXPECT(error.problem == xmlfrag_Problem_mismatched_tag);
+  EXPECT(error.at.line == 3 && error.at.column == 1);
+  EXPECT(error.opened_at.is_some && error.opened_at.value.line == 2 && error.opened_at.value.column == 3);
+  xmlfrag_drop_ReadError(&error);
+}
+
+static void test_the_budget_is_kept(void) {
+  xmlfrag_ReadError error = refused(message, 20);
+  EXPECT(error.problem == xmlfrag_Problem_over_budget && !error.opened_at.is_some);
+  xmlfrag_drop_ReadError(&error);
+}
+
+int main(void) {
+  test_the_tree_outlives_its_input();
+  test_a_mismatched_tag_has_both_positions();
+  test_the_budget_is_kept();
+  puts("The C interface passed.");
+}

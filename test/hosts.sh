@@ -1,0 +1,12 @@
+#!/bin/sh
+# Builds the library for C, and tests it from there. It runs in the package's folder.
+set -eu
+
+stet build --lib c xmlfrag.stet -o dist/c
+
+compile() {
+  cc -O2 -Wall -Wextra -Werror -iquote dist/c "$1" dist/c/libxmlfrag.a -pthread -o "$2"
+}
+
+compile test/api.c dist/api
+dist/api
