@@ -1,7 +1,8 @@
 // Reads XML within a budget, and moves elements between documents without changing their
 // namespaces.
 
-import ./reading/faults { ReadError, malformed, over_budget }
+import ./reading/encoding
+import ./reading/faults { ReadError, over_budget }
 import ./reading/reader
 import ./tree/names { split_name }
 import ./tree/pool { Budget }
@@ -29,7 +30,7 @@ pub data Node {
 // Reads a whole document. It's refused if its text would come to more than `budget` bytes.
 export fn parse(bytes: [u8], budget: Int) -> Document fails ReadError {
   limit = Budget.of(budget) else fail over_budget(0, budget).locate("")
-  text = bytes.utf8() else fail malformed(0, "the document isn't UTF-8").locate("")
+  text = encoding.decode(bytes)
   Document { tree: reader.read_tree(text, limit) catch fault { fail fault.locate(text) } }
 }
 

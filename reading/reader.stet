@@ -2,6 +2,7 @@
 
 import scan { Scanner }
 import ./builder { Builder }
+import ./declaration { read_declaration }
 import ./faults { malformed, over_budget }
 import ./tokens
 import ./values
@@ -23,6 +24,7 @@ pub fn read_tree(text: Str, budget: Budget) -> Tree {
 }
 
 fn Reader.read_document(edit self) {
+  read_declaration(edit @input)
   @read_outside_root()
   if @input.peek_byte() != '<' { fail tokens.expected(@input, "the root element") }
 
