@@ -29,6 +29,8 @@ pub fn Builder.finish(take self) -> Tree {
   take @tree
 }
 
+pub fn Builder.budget(self) -> Budget { @tree.pool.budget }
+
 // Returns how many elements are open.
 pub fn Builder.depth(self) -> Size { @open.size }
 

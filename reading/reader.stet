@@ -3,53 +3,70 @@
 import scan { Scanner }
 import ./builder { Builder }
 import ./declaration { read_declaration }
-import ./faults { malformed, over_budget }
+import ./doctype { Doctype, read_doctype }
+import ./entities { Expansion }
+import ./faults { Fault, malformed, over_budget }
+import ./inputs { Inputs }
 import ./tokens
-import ./values
+import ./values { read_value }
 import ../tree/pool { Budget, OverBudget }
 import ../tree/tree { Tree }
 
 const ends_text = ascii_set("<&")
 
+// Reads the root element.
 type Reader {
-  input: Scanner,
-  builder: Builder,
-  value: Text = "",  // Room for one attribute's value, which is used again for each.
+  inputs: Inputs,
+  doctype: read Doctype,
+  expansion: Expansion,
+  entity_depths: List<Size> = [],  // How many elements were open as each current entity began.
+  value: Text = "",                // Room for one attribute's value, which is used again for each.
 }
 
-pub fn read_tree(text: Str, budget: Budget) -> Tree {
-  var reader = Reader { input: scan.new(text), builder: Builder.new(budget) }
-  reader.read_document() catch OverBudget(_) { fail over_budget(reader.input.offset(), budget) }
-  (take reader.builder).finish()
-}
+pub fn read_tree(text: Str, budget: Budget) -> Tree fails Fault {
+  var input = scan.new(text), builder = Builder.new(budget)
+  read_declaration(edit input)
+  read_outside_root(edit input, edit builder)
+  doctype = read_doctype(edit input)
+  read_outside_root(edit input, edit builder)
+  if input.peek_byte() != '<' { fail tokens.expected(input, "the root element") }
 
-fn Reader.read_document(edit self) {
-  read_declaration(edit @input)
-  @read_outside_root()
-  if @input.peek_byte() != '<' { fail tokens.expected(@input, "the root element") }
-
-  @read_start_tag()
-  while @builder.depth() > 0 { @read_content() }
-
-  @read_outside_root()
-  if not @input.is_at_end() {
-    fail tokens.expected(@input, "nothing more after the root element")
+  var reader = Reader { inputs: Inputs.new(input), doctype, expansion: Expansion.new(budget) }
+  reader.read_root(edit builder) catch failure {
+    fail match failure {
+      Fault(fault) => reader.inputs.placed(fault)
+      OverBudget(_) => over_budget(reader.inputs.offset(), budget)
+    }
   }
+
+  edit rest = reader.inputs.current
+  read_outside_root(edit rest, edit builder)
+  if not rest.is_at_end() {
+    fail tokens.expected(rest, "nothing more after the root element")
+  }
+
+  builder.finish()
 }
 
 // Reads the white space, comments and instructions that may surround the root element.
-fn Reader.read_outside_root(edit self) {
-  tokens.eat_spaces(edit @input)
-  while @read_comment_or_instruction() { tokens.eat_spaces(edit @input) }
+fn read_outside_root(edit input: Scanner, edit builder: Builder) {
+  loop {
+    tokens.eat_spaces(edit input)
+    was_read = read_comment_or_instruction(edit input, edit builder) catch OverBudget(_) {
+      fail over_budget(input.offset(), builder.budget())
+    }
+
+    if not was_read { return }
+  }
 }
 
 // Returns false if neither comes next.
-fn Reader.read_comment_or_instruction(edit self) -> Bool {
-  if @input.rest.starts_with("<!--") {
-    @builder.add_comment(tokens.comment(edit @input))
-  } else if @input.rest.starts_with("<?") {
-    (target, data) = tokens.instruction(edit @input)
-    @builder.add_instruction(target, data)
+fn read_comment_or_instruction(edit input: Scanner, edit builder: Builder) -> Bool {
+  if input.rest.starts_with("<!--") {
+    builder.add_comment(tokens.comment(edit input))
+  } else if input.rest.starts_with("<?") {
+    (target, data) = tokens.instruction(edit input)
+    builder.add_instruction(target, data)
   } else {
     return false
   }
@@ -57,65 +74,91 @@ fn Reader.read_comment_or_instruction(edit self) -> Bool {
   true
 }
 
-// Reads the next piece of an element's content.
-fn Reader.read_content(edit self) {
-  next = @input.peek_byte() else fail @builder.unclosed(@input.offset())
-  match next {
-    '<' => @read_markup()
-    '&' => @builder.add_text("{tokens.referred_char(edit @input)}")
-    else => @read_text()
+fn Reader.read_root(edit self, edit builder: Builder) {
+  @read_start_tag(edit builder)
+  while builder.depth() > 0 {
+    match @inputs.current.peek_byte() {
+      none => @end_entity(builder)
+      some('<') => @read_markup(edit builder)
+      some('&') => @read_reference(edit builder)
+      some(_) => builder.add_text(read_text(edit @inputs.current))
+    }
   }
 }
 
-fn Reader.read_text(edit self) {
-  start = @input.offset()
-  text = @input.eat_until_one_of(ends_text)
+fn read_text(edit input: Scanner) -> Str {
+  start = input.offset()
+  text = input.eat_until_one_of(ends_text)
   if text.bytes.find_bytes("]]>") is some(index) {
     fail malformed(start + index, "text can't contain ']]>'")
   }
 
-  @builder.add_text(text)
+  text
 }
 
-fn Reader.read_markup(edit self) {
-  if @input.rest.starts_with("</") {
-    @read_end_tag()
-  } else if @input.eat("<![CDATA[") {
-    @builder.add_text(tokens.through(edit @input, "]]>"))
-  } else if not @read_comment_or_instruction() {
-    @read_start_tag()
+fn Reader.read_reference(edit self, edit builder: Builder) {
+  at = @inputs.current.offset()
+  match tokens.resolved_reference(edit @inputs.current) {
+    :character(character) => builder.add_text("{character}")
+    :entity(name) => {
+      @inputs.push(scan.new(@expansion.enter(@doctype.entities, name, at)), at)
+      @entity_depths.push(builder.depth())
+    }
   }
 }
 
-fn Reader.read_start_tag(edit self) {
-  at = @input.offset()
-  tokens.expect_text(edit @input, "<")
-  name = tokens.qualified_name(edit @input)
-  @builder.begin_start_tag(name, at)
-  while tokens.eat_spaces(edit @input) and @input.peek_byte() is not (some('>') | some('/')) {
-    @read_attribute()
-  }
-
-  is_empty = @input.eat("/")
-  tokens.expect_text(edit @input, ">")
-  @builder.end_start_tag()
-  if is_empty { @builder.end_element(name, at) }
+// Handles the end of the current text, which has to be an entity that closed all that it opened.
+fn Reader.end_entity(edit self, builder: Builder) {
+  if @entity_depths.pop() != builder.depth() { fail builder.unclosed(@inputs.offset()) }
+  @inputs.pop()
+  @expansion.leave()
 }
 
-fn Reader.read_attribute(edit self) {
-  at = @input.offset()
-  name = tokens.qualified_name(edit @input)
-  tokens.expect_equals(edit @input)
+fn Reader.read_markup(edit self, edit builder: Builder) {
+  if @inputs.current.rest.starts_with("</") {
+    @read_end_tag(edit builder)
+  } else if @inputs.current.eat("<![CDATA[") {
+    builder.add_text(tokens.through(edit @inputs.current, "]]>"))
+  } else if not read_comment_or_instruction(edit @inputs.current, edit builder) {
+    @read_start_tag(edit builder)
+  }
+}
+
+fn Reader.read_start_tag(edit self, edit builder: Builder) {
+  at = @inputs.offset()
+  tokens.expect_text(edit @inputs.current, "<")
+  name = tokens.qualified_name(edit @inputs.current)
+  builder.begin_start_tag(name, at)
+  while has_another_attribute(edit @inputs.current) { @read_attribute(edit builder) }
+
+  is_empty = @inputs.current.eat("/")
+  tokens.expect_text(edit @inputs.current, ">")
+  builder.end_start_tag()
+  if is_empty { builder.end_element(name, at) }
+}
+
+fn has_another_attribute(edit input: Scanner) -> Bool {
+  tokens.eat_spaces(edit input) and input.peek_byte() is not some('>' | '/')
+}
+
+fn Reader.read_attribute(edit self, edit builder: Builder) {
+  at = @inputs.offset()
+  name = tokens.qualified_name(edit @inputs.current)
+  tokens.expect_equals(edit @inputs.current)
   @value.clear()
-  values.read_value(edit @input, edit @value)
-  @builder.add_attribute(name, @value, at)
+  read_value(edit @inputs.current, @doctype.entities, edit @expansion, edit @value)
+  builder.add_attribute(name, @value, at)
 }
 
-fn Reader.read_end_tag(edit self) {
-  at = @input.offset()
-  tokens.expect_text(edit @input, "</")
-  name = tokens.qualified_name(edit @input)
-  tokens.eat_spaces(edit @input)
-  tokens.expect_text(edit @input, ">")
-  @builder.end_element(name, at)
+fn Reader.read_end_tag(edit self, edit builder: Builder) {
+  at = @inputs.offset()
+  if @entity_depths.last() == builder.depth() {
+    fail malformed(at, "an entity can't close an element that began outside it")
+  }
+
+  tokens.expect_text(edit @inputs.current, "</")
+  name = tokens.qualified_name(edit @inputs.current)
+  tokens.eat_spaces(edit @inputs.current)
+  tokens.expect_text(edit @inputs.current, ">")
+  builder.end_element(name, at)
 }

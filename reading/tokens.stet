@@ -118,25 +118,14 @@ fn numbered_char(digits: Str, radix: Int) -> Char? {
   if names.is_xml_char(character) { character } else { none }
 }
 
-// Returns the character that one of the five built-in entities stands for.
-pub table predefined(name: Str) -> Char? {
-  "lt"   => '<'
-  "gt"   => '>'
-  "amp"  => '&'
-  "apos" => '\''
-  "quot" => '"'
-  else   => none
-}
-
-// Reads a reference, and returns the character that it stands for.
-pub fn referred_char(edit input: Scanner) -> Char {
-  at = input.offset()
+// Reads a reference, and gives the character if it's to one of the five built-in entities.
+pub fn resolved_reference(edit input: Scanner) -> Reference {
   match reference(edit input) {
-    :character(character) => character
-    :entity(name) => predefined(name) else fail Fault {
-      problem: :undeclared_entity,
-      message: "the entity {name} isn't declared",
-      at,
-    }
+    :entity("lt") => :character('<')
+    :entity("gt") => :character('>')
+    :entity("amp") => :character('&')
+    :entity("apos") => :character('\'')
+    :entity("quot") => :character('"')
+    other => other
   }
 }

@@ -1,31 +1,45 @@
 // Turns an attribute's value, as it's written, into the text that it stands for.
 
 import scan { Scanner }
+import ./entities { Entities, Expansion }
 import ./faults { Fault, malformed }
+import ./inputs { Inputs }
 import ./tokens
 
 const special = ascii_set("<&\t\n\r")
 
 // Reads a quoted value, and adds its text to `value`. References are replaced, and each tab or
 // line break that isn't written as one becomes a space.
-pub fn read_value(edit input: Scanner, edit value: Text) {
+pub fn read_value(
+  edit input: Scanner,
+  entities: Entities,
+  edit expansion: Expansion,
+  edit value: Text,
+) {
   start = input.offset() + 1
-  var inside = scan.new(tokens.quoted(edit input))
-  expand(edit inside, edit value) catch fault { fail Fault { ..fault, at: start + fault.at } }
-}
-
-fn expand(edit input: Scanner, edit value: Text) {
-  loop {
-    value.add(input.eat_until_one_of(special))
-    at = input.offset()
-    next = input.peek_byte() else return
-    match next {
-      '<' => fail malformed(at, "an attribute's value can't contain '<'")
-      '&' => value.push_char(tokens.referred_char(edit input))
-      else => {
-        _ = input.next()
-        value.push(' ')
+  var inputs = Inputs.new(scan.new(tokens.quoted(edit input)))
+  {
+    loop {
+      value.add(inputs.current.eat_until_one_of(special))
+      at = inputs.current.offset()
+      match inputs.current.peek_byte() {
+        none if inputs.is_in_entity() => {
+          inputs.pop()
+          expansion.leave()
+        }
+        none => return
+        some('<') => fail malformed(at, "an attribute's value can't contain '<'")
+        some('&') => match tokens.resolved_reference(edit inputs.current) {
+          :character(character) => value.push_char(character)
+          :entity(name) => inputs.push(scan.new(expansion.enter(entities, name, at)), at)
+        }
+        some(_) => {
+          _ = inputs.current.next()
+          value.push(' ')
+        }
       }
     }
+  } catch fault {
+    fail Fault { ..fault, at: start + inputs.placed(fault).at }
   }
 }

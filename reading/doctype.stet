@@ -1,0 +1,89 @@
+// Reads a DOCTYPE, and keeps what affects the tree. A document isn't validated against it.
+
+import scan { Scanner }
+import ./entities { Entities }
+import ./faults { Fault, malformed }
+import ./tokens
+
+pub data Doctype { entities: Entities = Map() }
+
+const ends_literal_text = ascii_set("&%")
+
+// Reads the DOCTYPE if one comes next.
+pub fn read_doctype(edit input: Scanner) -> Doctype {
+  var doctype = Doctype {}
+  if not input.eat("<!DOCTYPE") { return doctype }
+
+  tokens.expect_spaces(edit input)
+  _ = tokens.qualified_name(edit input)
+  tokens.eat_spaces(edit input)
+  refuse_external(input, "the DTD")
+  if input.eat("[") {
+    tokens.eat_spaces(edit input)
+    while not input.eat("]") {
+      doctype.read_declaration(edit input)
+      tokens.eat_spaces(edit input)
+    }
+
+    tokens.eat_spaces(edit input)
+  }
+
+  tokens.expect_text(edit input, ">")
+  doctype
+}
+
+// Fails if an external id comes next. Skipping one instead would silently change what the
+// document says, since its entities and default attributes would be missing.
+fn refuse_external(input: Scanner, what: Str) {
+  if input.rest.starts_with("SYSTEM") or input.rest.starts_with("PUBLIC") {
+    fail Fault { problem: :external_entity, message: "{what} is external", at: input.offset() }
+  }
+}
+
+fn Doctype.read_declaration(edit self, edit input: Scanner) {
+  if input.rest.starts_with("<!--") {
+    _ = tokens.comment(edit input)
+  } else if input.rest.starts_with("<?") {
+    _ = tokens.instruction(edit input)
+  } else if input.eat("<!ENTITY") {
+    @read_entity(edit input)
+  } else {
+    fail tokens.expected(input, "a declaration")
+  }
+}
+
+fn Doctype.read_entity(edit self, edit input: Scanner) {
+  tokens.expect_spaces(edit input)
+  name = tokens.simple_name(edit input)
+  tokens.expect_spaces(edit input)
+  refuse_external(input, "the entity {name}")
+
+  start = input.offset() + 1
+  literal = tokens.quoted(edit input)
+  replacement = replacement_text(literal) catch fault {
+    fail Fault { ..fault, at: start + fault.at }
+  }
+
+  tokens.eat_spaces(edit input)
+  tokens.expect_text(edit input, ">")
+
+  // XML says that the first declaration of a name is the one that counts.
+  if not @entities.has(name) { @entities[name] = replacement }
+}
+
+// Replaces references to characters. Those to entities are left until this one is used.
+fn replacement_text(literal: Str) -> Text {
+  var input = scan.new(literal), text = ""
+  loop {
+    text.add(input.eat_until_one_of(ends_literal_text))
+    next = input.peek_byte() else return text
+    if next == '%' {
+      fail malformed(input.offset(), "an entity's value can't contain '%'")
+    }
+
+    match tokens.reference(edit input) {
+      :character(character) => text.push_char(character)
+      :entity(name) => text.add("&{name};")
+    }
+  }
+}

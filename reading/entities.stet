@@ -1,0 +1,47 @@
+// The entities that a document declares, and the limits on expanding them.
+
+import ./faults { Fault, over_budget }
+import ../tree/pool { Budget }
+
+// Each entity's replacement text, by its name. There's no way to hold an external one.
+pub type Entities = Map<Text, Text>
+
+// Counts the replacement text that has been read. The tree's own limit isn't enough, since
+// entities can refer to each other billions of times and still expand to nothing.
+pub type Expansion {
+  budget: Budget,
+  spent: Int = 0,
+  open: Set<Int> = Set(),  // The positions in Entities of those being read, outermost first.
+}
+  claim 0 <= @spent <= @budget
+
+pub fn Expansion.new(budget: Budget) -> Expansion { Expansion { budget } }
+
+// Begins to expand the entity that a reference at `at` names, and returns its replacement text.
+pub fn Expansion.enter(edit self, entities: Entities, name: Str, at: Size) -> Str fails Fault {
+  from entities
+  claim @budget == old @budget
+  claim if succeeds {
+    entities.get(name) == result and @spent == old @spent + result.size
+  }
+
+  position = entities.position(name)
+    else fail Fault { problem: :undeclared_entity, message: "the entity {name} isn't declared", at }
+
+  if @open.has(position) {
+    fail Fault { problem: :recursive_entity, message: "the entity {name} refers to itself", at }
+  }
+
+  replacement = entities.value_at(position)
+  if replacement.size > @budget - @spent { fail over_budget(at, @budget) }
+  @spent += replacement.size
+  @open.add(position)
+  replacement
+}
+
+// Ends the entity that was entered last.
+pub fn Expansion.leave(edit self) {
+  require not @open.is_empty()
+
+  @open.swap_remove(@open.key_at(@open.size - 1))
+}
