@@ -1,16 +1,17 @@
 // Reads a DOCTYPE, and keeps what affects the tree. A document isn't validated against it.
 
 import scan { Scanner }
-import ./entities { Entities }
+import ./attribute_lists { AttributeLists, read_attribute_list }
+import ./entities { Entities, Expansion }
 import ./faults { Fault, malformed }
 import ./tokens
 
-pub data Doctype { entities: Entities = Map() }
+pub data Doctype { entities: Entities = Map(), attribute_lists: AttributeLists = Map() }
 
 const ends_literal_text = ascii_set("&%")
 
 // Reads the DOCTYPE if one comes next.
-pub fn read_doctype(edit input: Scanner) -> Doctype {
+pub fn read_doctype(edit input: Scanner, edit expansion: Expansion) -> Doctype {
   var doctype = Doctype {}
   if not input.eat("<!DOCTYPE") { return doctype }
 
@@ -21,7 +22,7 @@ pub fn read_doctype(edit input: Scanner) -> Doctype {
   if input.eat("[") {
     tokens.eat_spaces(edit input)
     while not input.eat("]") {
-      doctype.read_declaration(edit input)
+      doctype.read_declaration(edit input, edit expansion)
       tokens.eat_spaces(edit input)
     }
 
@@ -40,16 +41,27 @@ fn refuse_external(input: Scanner, what: Str) {
   }
 }
 
-fn Doctype.read_declaration(edit self, edit input: Scanner) {
+fn Doctype.read_declaration(edit self, edit input: Scanner, edit expansion: Expansion) {
   if input.rest.starts_with("<!--") {
     _ = tokens.comment(edit input)
-  } else if input.rest.starts_with("<?") {
+    return
+  }
+
+  if input.rest.starts_with("<?") {
     _ = tokens.instruction(edit input)
-  } else if input.eat("<!ENTITY") {
+    return
+  }
+
+  if input.eat("<!ENTITY") {
     @read_entity(edit input)
+  } else if input.eat("<!ATTLIST") {
+    read_attribute_list(edit input, @entities, edit expansion, edit @attribute_lists)
   } else {
     fail tokens.expected(input, "a declaration")
   }
+
+  tokens.eat_spaces(edit input)
+  tokens.expect_text(edit input, ">")
 }
 
 fn Doctype.read_entity(edit self, edit input: Scanner) {
@@ -63,9 +75,6 @@ fn Doctype.read_entity(edit self, edit input: Scanner) {
   replacement = replacement_text(literal) catch fault {
     fail Fault { ..fault, at: start + fault.at }
   }
-
-  tokens.eat_spaces(edit input)
-  tokens.expect_text(edit input, ">")
 
   // XML says that the first declaration of a name is the one that counts.
   if not @entities.has(name) { @entities[name] = replacement }

@@ -1,6 +1,7 @@
 // Reads a document's text into a tree.
 
 import scan { Scanner }
+import ./attribute_lists { AttributeList }
 import ./builder { Builder }
 import ./declaration { read_declaration }
 import ./doctype { Doctype, read_doctype }
@@ -24,14 +25,14 @@ type Reader {
 }
 
 pub fn read_tree(text: Str, budget: Budget) -> Tree fails Fault {
-  var input = scan.new(text), builder = Builder.new(budget)
+  var input = scan.new(text), builder = Builder.new(budget), expansion = Expansion.new(budget)
   read_declaration(edit input)
   read_outside_root(edit input, edit builder)
-  doctype = read_doctype(edit input)
+  doctype = read_doctype(edit input, edit expansion)
   read_outside_root(edit input, edit builder)
   if input.peek_byte() != '<' { fail tokens.expected(input, "the root element") }
 
-  var reader = Reader { inputs: Inputs.new(input), doctype, expansion: Expansion.new(budget) }
+  var reader = Reader { inputs: Inputs.new(input), doctype, expansion }
   reader.read_root(edit builder) catch failure {
     fail match failure {
       Fault(fault) => reader.inputs.placed(fault)
@@ -129,7 +130,11 @@ fn Reader.read_start_tag(edit self, edit builder: Builder) {
   tokens.expect_text(edit @inputs.current, "<")
   name = tokens.qualified_name(edit @inputs.current)
   builder.begin_start_tag(name, at)
-  while has_another_attribute(edit @inputs.current) { @read_attribute(edit builder) }
+  if @doctype.attribute_lists.get(name) is some(list) {
+    @read_declared_attributes(edit builder, list, at)
+  } else {
+    while has_another_attribute(edit @inputs.current) { _ = @read_attribute(edit builder, none) }
+  }
 
   is_empty = @inputs.current.eat("/")
   tokens.expect_text(edit @inputs.current, ">")
@@ -141,13 +146,35 @@ fn has_another_attribute(edit input: Scanner) -> Bool {
   tokens.eat_spaces(edit input) and input.peek_byte() is not some('>' | '/')
 }
 
-fn Reader.read_attribute(edit self, edit builder: Builder) {
+// Reads the attributes of the tag at `at`, and adds the defaults for those that it leaves out.
+fn Reader.read_declared_attributes(
+  edit self,
+  edit builder: Builder,
+  list: AttributeList,
+  at: Size,
+) {
+  var given = Set<Str>()
+  while has_another_attribute(edit @inputs.current) {
+    given.put(@read_attribute(edit builder, list))
+  }
+
+  for each in list.defaults {
+    if not given.has(each.name) { builder.add_attribute(each.name, each.value, at) }
+  }
+}
+
+// Reads one attribute, and returns its name.
+fn Reader.read_attribute(edit self, edit builder: Builder, list: read AttributeList?) -> Str {
+  from self
+
   at = @inputs.offset()
   name = tokens.qualified_name(edit @inputs.current)
   tokens.expect_equals(edit @inputs.current)
   @value.clear()
   read_value(edit @inputs.current, @doctype.entities, edit @expansion, edit @value)
+  if list is some(declared) { declared.normalize(name, edit @value) }
   builder.add_attribute(name, @value, at)
+  name
 }
 
 fn Reader.read_end_tag(edit self, edit builder: Builder) {

@@ -1,11 +1,6 @@
-import ./helpers { outline, refusal, roomy }
+import ./helpers { expanded, refusal, refused, roomy, with_subset }
 import ../reading/faults { Position, ReadError }
 import ../xmlfrag { parse }
-
-// Returns a document whose root is on line 2.
-fn with_subset(subset: Str, root: Str) -> Text { "<!DOCTYPE a [{subset}]>\n{root}" }
-
-fn expanded(subset: Str, root: Str) -> Text { outline(with_subset(subset, root)) }
 
 test expanded {
   `<!ENTITY e "x"> <!--c--> <?p?>`, `<a>1&e;2&e;</a>`                          => `a("1x2x")`
@@ -17,11 +12,6 @@ test expanded {
   `<!ENTITY e '"&#10;&#13;&#38;#9;'>`, `<a y="&e;"/>`                          => "a[y=\"  \t]()"
   `<!ENTITY e "&e;&missing;<">`, `<a/>`                                        => `a()`
   `<!ENTITY lt "x">`, `<a>&lt;&gt;&apos;&quot;</a>`                            => `a("<>'"")`
-}
-
-fn refused(subset: Str, root: Str) -> Text {
-  (problem, line, column) = refusal(with_subset(subset, root)) else return "accepted"
-  "{problem.name} {line}:{column}"
 }
 
 test refused {

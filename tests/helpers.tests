@@ -14,10 +14,10 @@ pub fn node_outline(document: Document, id: Int) -> Text {
     :comment => "!{node.text}!"
     :instruction => "?{node.name.local}|{node.text}?"
     :element => {
-      var text = expanded(node.name)
+      var text = long_name(node.name)
       for index in 0..node.attribute_count {
         attribute = document.attribute(id, index) else panic("there's no attribute {index}")
-        text.add("[{expanded(attribute.name)}={attribute.value}]")
+        text.add("[{long_name(attribute.name)}={attribute.value}]")
       }
 
       "{text}({children_outline(document, id)})"
@@ -35,7 +35,7 @@ fn children_outline(document: Document, parent: Int) -> Text {
   parts.join(" ")
 }
 
-fn expanded(name: Name) -> Text {
+fn long_name(name: Name) -> Text {
   if name.namespace_name.is_empty() { name.local } else { "\{{name.namespace_name}}{name.local}" }
 }
 
@@ -43,4 +43,14 @@ fn expanded(name: Name) -> Text {
 pub fn refusal(xml: [u8], budget: Int = roomy) -> (Problem, Int, Int)? {
   _ = parse(xml, budget) catch e { return (e.problem, e.at.line, e.at.column) }
   none
+}
+
+// Returns a document that has these declarations, and whose root is on line 2.
+pub fn with_subset(subset: Str, root: Str) -> Text { "<!DOCTYPE a [{subset}]>\n{root}" }
+
+pub fn expanded(subset: Str, root: Str) -> Text { outline(with_subset(subset, root)) }
+
+pub fn refused(subset: Str, root: Str) -> Text {
+  (problem, line, column) = refusal(with_subset(subset, root)) else return "accepted"
+  "{problem.name} {line}:{column}"
 }

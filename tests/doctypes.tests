@@ -1,0 +1,27 @@
+import ./helpers { expanded, refusal, refused, with_subset }
+
+test expanded {
+  `<!ATTLIST a x CDATA "1" y CDATA #FIXED '2' z ID #IMPLIED>`, `<a x="0"/>`     => `a[x=0][y=2]()`
+  `<!ATTLIST b x CDATA "1"><!ATTLIST b x ID "2" y ID "3" >`, `<a><b/></a>`      => `a(b[x=1][y=3]())`
+  `<!ATTLIST a x CDATA #REQUIRED x CDATA "1"><!ATTLIST a>`, `<a/>`              => `a()`
+  `<!ENTITY e " 1 "><!ATTLIST a x (1|b:c) "&e;">`, `<a/>`                       => `a[x=1]()`
+  `<!ATTLIST a x NMTOKENS #IMPLIED y CDATA #IMPLIED>`, `<a x=" 1  2 " y=" 1"/>` => `a[x=1 2][y= 1]()`
+  `<!ATTLIST a x NOTATION ( m | n ) #IMPLIED>`, `<a x=" m&#9;"/>`               => "a[x=m\t]()"
+  `<!ATTLIST p:a xmlns:p CDATA "P" p:x CDATA "1">`, `<p:a/>`                    => `{P}a[{P}x=1]()`
+  `<!ATTLIST a xmlns CDATA "A">`, `<a><a xmlns="B"/></a>`                       => `{A}a({B}a())`
+}
+
+test refused {
+  `<!ATTLIST a x TEXT "1">`, `<a/>`                  => "malformed 1:28"
+  `<!ATTLIST a x (1|) "1">`, `<a/>`                  => "malformed 1:31"
+  `<!ATTLIST a x CDATA>`, `<a/>`                     => "malformed 1:33"
+  `<!ATTLIST a x CDATA "<">`, `<a/>`                 => "malformed 1:35"
+  `<!ATTLIST a x CDATA "&e;"><!ENTITY e "">`, `<a/>` => "undeclared_entity 1:35"
+  `<!ATTLIST a p:x CDATA "1">`, `<a/>`               => "bad_namespace 2:1"
+}
+
+test "a default counts against the budget each time that it's used" {
+  xml = with_subset(`<!ATTLIST b x CDATA "12345678">`, "<a>{"<b/>".repeat(10)}</a>")
+  expect refusal(xml, 101) is none
+  expect refusal(xml, 100) == (:over_budget, 2, 42)
+}
