@@ -5,6 +5,7 @@ import ./attribute_lists { AttributeLists, read_attribute_list }
 import ./entities { Entities, Expansion }
 import ./faults { Fault, malformed }
 import ./tokens
+import ./unused_declarations { skip_element, skip_notation }
 
 pub data Doctype { entities: Entities = Map(), attribute_lists: AttributeLists = Map() }
 
@@ -56,6 +57,10 @@ fn Doctype.read_declaration(edit self, edit input: Scanner, edit expansion: Expa
     @read_entity(edit input)
   } else if input.eat("<!ATTLIST") {
     read_attribute_list(edit input, @entities, edit expansion, edit @attribute_lists)
+  } else if input.eat("<!ELEMENT") {
+    skip_element(edit input)
+  } else if input.eat("<!NOTATION") {
+    skip_notation(edit input)
   } else {
     fail tokens.expected(input, "a declaration")
   }

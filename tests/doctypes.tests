@@ -25,3 +25,21 @@ test "a default counts against the budget each time that it's used" {
   expect refusal(xml, 101) is none
   expect refusal(xml, 100) == (:over_budget, 2, 42)
 }
+
+test "an element's declaration is read, and isn't enforced" {
+  model =
+    each("EMPTY", "ANY ", "(#PCDATA)", "( #PCDATA | b |p:c )*", "(b)+", "( b? , ((c|d)* | e) ,f )")
+  expect expanded("<!ELEMENT a {model}>", "<a><z/></a>") == "a(z())"
+}
+
+test "an element's declaration has to be well-formed" {
+  model =
+    each("", "b", "()", "(#PCDATA|b)", "(b|#PCDATA)", "(b,c|d)", "(b,(c|d)|e)", "((b)", "(b *)")
+  expect refused("<!ELEMENT a {model}>", "<a/>").starts_with("malformed")
+}
+
+test "a notation isn't an external entity" {
+  id = each(`SYSTEM "gif"`, `PUBLIC "-//GIF" `, `PUBLIC 'a' 'b'`)
+  expect expanded("<!NOTATION gif {id}>", "<a/>") == "a()"
+  expect refused(`<!NOTATION gif PUBLIC "<">`, "<a/>") == "malformed 1:36"
+}
