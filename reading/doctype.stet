@@ -9,6 +9,9 @@ import ./unused_declarations { skip_element, skip_notation }
 
 pub data Doctype { entities: Entities = Map(), attribute_lists: AttributeLists = Map() }
 
+// A parameter entity that's being read. Its text is a copy, since it may declare more entities.
+type Included { text: Text, done: Size = 0 }
+
 const ends_literal_text = ascii_set("&%")
 
 // Reads the DOCTYPE if one comes next.
@@ -23,7 +26,13 @@ pub fn read_doctype(edit input: Scanner, edit expansion: Expansion) -> Doctype {
   if input.eat("[") {
     tokens.eat_spaces(edit input)
     while not input.eat("]") {
-      doctype.read_declaration(edit input, edit expansion)
+      at = input.offset()
+      if parameter_reference(edit input) is some(name) {
+        doctype.include(name, edit expansion) catch fault { fail Fault { ..fault, at } }
+      } else {
+        doctype.read_declaration(edit input, edit expansion)
+      }
+
       tokens.eat_spaces(edit input)
     }
 
@@ -39,6 +48,37 @@ pub fn read_doctype(edit input: Scanner, edit expansion: Expansion) -> Doctype {
 fn refuse_external(input: Scanner, what: Str) {
   if input.rest.starts_with("SYSTEM") or input.rest.starts_with("PUBLIC") {
     fail Fault { problem: :external_entity, message: "{what} is external", at: input.offset() }
+  }
+}
+
+// Reads a reference such as `%name;` if one comes next, and returns its key in Entities.
+fn parameter_reference(edit input: Scanner) -> Text? {
+  if not input.eat("%") { return none }
+
+  name = tokens.simple_name(edit input)
+  tokens.expect_text(edit input, ";")
+  "%{name}"
+}
+
+// Reads the declarations that a parameter entity holds. Its faults are for the caller to place.
+fn Doctype.include(edit self, name: Str, edit expansion: Expansion) {
+  var open: List<Included> = [Included { text: expansion.enter(@entities, name, 0) }]
+  while not open.is_empty() {
+    edit innermost = open[open.size - 1]
+    var input = scan.new(innermost.text[innermost.done..])
+    tokens.eat_spaces(edit input)
+    if input.is_at_end() {
+      open.pop()
+      expansion.leave()
+      continue
+    }
+
+    inner = parameter_reference(edit input)
+    if inner is none { @read_declaration(edit input, edit expansion) }
+    innermost.done += input.offset()
+    if inner is some(key) {
+      open.push(Included { text: expansion.enter(@entities, key, 0) })
+    }
   }
 }
 
@@ -71,7 +111,10 @@ fn Doctype.read_declaration(edit self, edit input: Scanner, edit expansion: Expa
 
 fn Doctype.read_entity(edit self, edit input: Scanner) {
   tokens.expect_spaces(edit input)
-  name = tokens.simple_name(edit input)
+  is_parameter = input.eat("%")
+  if is_parameter { tokens.expect_spaces(edit input) }
+  written = tokens.simple_name(edit input)
+  name: Text = if is_parameter { "%{written}" } else { written }
   tokens.expect_spaces(edit input)
   refuse_external(input, "the entity {name}")
 

@@ -3,7 +3,8 @@
 import ./faults { Fault, over_budget }
 import ../tree/pool { Budget }
 
-// Each entity's replacement text, by its name. There's no way to hold an external one.
+// Each entity's replacement text, by its name, with a % in front for a parameter entity. There's no
+// way to hold an external one.
 pub type Entities = Map<Text, Text>
 
 // Counts the replacement text that has been read. The tree's own limit isn't enough, since

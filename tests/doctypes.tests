@@ -43,3 +43,35 @@ test "a notation isn't an external entity" {
   expect expanded("<!NOTATION gif {id}>", "<a/>") == "a()"
   expect refused(`<!NOTATION gif PUBLIC "<">`, "<a/>") == "malformed 1:36"
 }
+
+test "a parameter entity holds declarations, and references to others" {
+  subset = """
+    <!ENTITY % inner "<!ENTITY e 'x'>">
+    <!ENTITY % e " &#37;inner; <!ATTLIST a y CDATA '&e;'> ">
+    %e;%e;
+    """
+
+  expect expanded(subset, "<a>&e;</a>") == `a[y=x]("x")`
+}
+
+test "a fault in a parameter entity is placed at the reference" {
+  expect refused("%p;", "<a/>") == "undeclared_entity 1:14"
+  expect refused("<!ENTITY % p '&#37;p;'>\n%p;", "<a/>") == "recursive_entity 2:1"
+  expect refused("<!ENTITY % p '<!ELEMENT a'>\n%p; ANY>", "<a/>") == "malformed 2:1"
+  expect refused("<!ENTITY % p ']>'>\n%p;", "<a/>") == "malformed 2:1"
+}
+
+test "an external entity can't be a parameter entity, or hide in one" {
+  expect refused(`<!ENTITY % p SYSTEM "p.dtd">`, "<a/>") == "external_entity 1:27"
+  expect refused("<!ENTITY % p '<!ENTITY e &#83;YSTEM \"e\">'>\n%p;", "<a/>")
+    == "external_entity 2:1"
+}
+
+test "a bomb of parameter entities is refused" {
+  var subset = "<!ENTITY % p0 ''>"
+  for level in 1..=30 {
+    subset.add("<!ENTITY % p{level} '{"&#37;p{level - 1};".repeat(10)}'>")
+  }
+
+  expect refusal(with_subset("{subset}\n%p30;", "<a/>"), 10_000) == (:over_budget, 2, 1)
+}
