@@ -7,6 +7,8 @@ import ./reading/reader
 import ./tree/names { split_name }
 import ./tree/pool { Budget }
 import ./tree/tree { Kind, Tree, document_node }
+import ./writing/fragment { write_fragment }
+import ./writing/output { Output }
 
 // A checked document. It never changes, and doesn't refer to the bytes that it was read from. Its
 // nodes have ids that count up in document order, from 0 for the document itself.
@@ -26,6 +28,9 @@ pub data Node {
   first_child: Int?,
   next_sibling: Int?,
 }
+
+pub type MoveError =
+  | not_an_element  // The id of what's to be moved isn't an element's.
 
 // Reads a whole document. It's refused if its text would come to more than `budget` bytes, or if
 // expanding its entities would mean reading more than that many bytes of replacement text.
@@ -94,6 +99,17 @@ export fn Document.find_child(self, parent: Int, namespace_name: Str, local: Str
   }
 
   none
+}
+
+// Writes an element as a document of its own, in UTF-8, with just the namespace declarations that
+// it needs.
+export fn Document.lift(self, element: Int) -> Text fails MoveError uses nothing {
+  claim fails == not @is_element(element)
+
+  if not @is_element(element) { fail :not_an_element }
+  var out = Output.new()
+  write_fragment(edit out, @tree, element, @tree.bindings_in(document_node))
+  out.finish()
 }
 
 fn Document.is_element(self, id: Int) -> Bool { @tree.nodes.get(id)?.kind == :element }

@@ -54,3 +54,19 @@ pub fn refused(subset: Str, root: Str) -> Text {
   (problem, line, column) = refusal(with_subset(subset, root)) else return "accepted"
   "{problem.name} {line}:{column}"
 }
+
+// Returns the id of the first element that has this local name.
+pub fn id_of(document: Document, local: Str) -> Int {
+  var id = 0
+  while document.node(id) is some(node) {
+    if node.kind == :element and node.name.local == local { return id }
+    id += 1
+  }
+
+  panic("there's no element {local}")
+}
+
+pub fn without_declaration(xml: Str) -> Text {
+  xml.strip_prefix("<?xml version=\"1.0\" encoding=\"UTF-8\"?>\n")
+    else panic("it has no declaration")
+}

@@ -31,6 +31,10 @@ pub data Tree {
   namespaces: Set<Text>,
 }
 
+// The namespace that each prefix stands for at one place. The default namespace has an empty
+// prefix.
+pub type Bindings = Map<Str, Str>
+
 pub const document_node = 0
 pub const no_namespace = 0
 
@@ -72,6 +76,25 @@ pub fn Tree.declarations_from(self, id: Size) -> Size {
 
 pub fn Tree.attributes_of(self, id: Size) -> [Attribute] {
   @attributes[@attributes_from(id)..@attributes_from(id + 1)]
+}
+
+pub fn Tree.declarations_of(self, id: Size) -> [Declaration] {
+  @declarations[@declarations_from(id)..@declarations_from(id + 1)]
+}
+
+// Returns the bindings that are in force directly inside a node.
+pub fn Tree.bindings_in(self, node: Size) -> Bindings {
+  var bindings = Map<Str, Str>(), id = node
+  loop {
+    for declaration in @declarations_of(id) {
+      if not bindings.has(declaration.prefix) {
+        bindings.put(declaration.prefix, @namespace_name(declaration.namespace))
+      }
+    }
+
+    if id == document_node { return bindings }
+    id = @nodes[id].parent
+  }
 }
 
 // Returns the namespace of a name that has this declaration, as a position in `namespaces`.

@@ -1,0 +1,45 @@
+import ./helpers { id_of, roomy, without_declaration }
+import ../xmlfrag { parse }
+
+// Lifts the element whose local name is m.
+fn lifted(xml: Str) -> Text {
+  document = parse(xml, roomy)
+  without_declaration(document.lift(id_of(document, "m")))
+}
+
+test "an element takes its content, and nothing from around it" {
+  xml = `<!DOCTYPE e [<!ENTITY t "&lt;">]><e>1<m x='&t;'>&t;<!--c--><?p d?><n></n></m>2</e>`
+  expect lifted(xml) == `<m x="&lt;">&lt;<!--c--><?p d?><n/></m>`
+}
+
+test "the ancestors' declarations that are used go on the new root" {
+  xml = `<e xmlns="D" xmlns:a="A" xmlns:b="B" xmlns:c="C"><a:m><n/><n b:x=""/></a:m><c:o/></e>`
+  expect lifted(xml) == `<a:m xmlns="D" xmlns:a="A" xmlns:b="B"><n/><n b:x=""/></a:m>`
+}
+
+test "only the nearest declaration of a prefix is used" {
+  expect lifted(`<e xmlns:a="1"><f xmlns:a="2"><a:m/></f></e>`) == `<a:m xmlns:a="2"/>`
+  expect lifted(`<e xmlns:a="1"><m><a:n xmlns:a="2"/></m></e>`) == `<m><a:n xmlns:a="2"/></m>`
+  expect lifted(`<e xmlns:a="1"><m><a:n xmlns:a="2"/><a:o/></m></e>`)
+    == `<m xmlns:a="1"><a:n xmlns:a="2"/><a:o/></m>`
+}
+
+test "a declaration that's unused or repeats another is left out" {
+  expect lifted(`<a:m xmlns:a="A" xmlns:b="B"><a:n xmlns:a="A" xmlns="D"/></a:m>`)
+    == `<a:m xmlns:a="A"><a:n/></a:m>`
+  expect lifted(`<e xmlns="D"><m xmlns="" x=""/></e>`) == `<m x=""/>`
+  expect lifted(`<m xmlns:xml="http://www.w3.org/XML/1998/namespace" xml:lang="en"/>`)
+    == `<m xml:lang="en"/>`
+}
+
+test "an element in no namespace stays in none" {
+  expect lifted(`<e xmlns="D"><m><n xmlns=""/></m></e>`) == `<m xmlns="D"><n xmlns=""/></m>`
+}
+
+test "a namespace's name is escaped" {
+  expect lifted(`<e xmlns='"&amp;&#10;'><m/></e>`) == `<m xmlns="&quot;&amp;&#10;"/>`
+}
+
+test "only an element can be lifted" {
+  expect parse("<a>text<!--c--></a>", roomy).lift(each(-1, 0, 2, 3, 4)) fails :not_an_element
+}

@@ -1,0 +1,99 @@
+// Writes a document's markup and text as UTF-8.
+
+import ../tree/tree { Kind }
+
+// A reader would change a CR in any text, and a tab or an LF in a value, unless they're escaped.
+const escaped_in_text = ascii_set("&<>\r")
+const escaped_in_value = ascii_set("&<\"\t\n\r")
+
+// A start tag is left open until we know whether its element is empty.
+pub type Output { text: Text, is_tag_open: Bool = false }
+
+pub fn Output.new() -> Output {
+  Output { text: "<?xml version=\"1.0\" encoding=\"UTF-8\"?>\n" }
+}
+
+pub fn Output.finish(take self) -> Text { take @text }
+
+pub fn Output.start_tag(edit self, prefix: Str, local: Str) {
+  @close_start_tag()
+  @text.push('<')
+  @add_name(prefix, local)
+  @is_tag_open = true
+}
+
+pub fn Output.declaration(edit self, prefix: Str, namespace: Str) {
+  if prefix.is_empty() {
+    @attribute("", "xmlns", namespace)
+  } else {
+    @attribute("xmlns", prefix, namespace)
+  }
+}
+
+pub fn Output.attribute(edit self, prefix: Str, local: Str, value: Str) {
+  require @is_tag_open
+
+  @text.push(' ')
+  @add_name(prefix, local)
+  @text.add("=\"")
+  add_escaped(edit @text, value, escaped_in_value)
+  @text.push('"')
+}
+
+pub fn Output.end_tag(edit self, prefix: Str, local: Str) {
+  if replace(edit @is_tag_open, false) { return @text.add("/>") }
+
+  @text.add("</")
+  @add_name(prefix, local)
+  @text.push('>')
+}
+
+// Writes a node that can't have children.
+pub fn Output.leaf(edit self, kind: Kind, content: Str) {
+  @close_start_tag()
+  match kind {
+    :text => add_escaped(edit @text, content, escaped_in_text)
+    :comment => @text.add("<!--{content}-->")
+    :instruction => @text.add("<?{content}?>")
+    :document | :element => panic("a {kind} isn't a leaf")
+  }
+}
+
+fn Output.close_start_tag(edit self) {
+  if replace(edit @is_tag_open, false) { @text.push('>') }
+}
+
+fn Output.add_name(edit self, prefix: Str, local: Str) {
+  if not prefix.is_empty() { @text.add("{prefix}:") }
+  @text.add(local)
+}
+
+fn add_escaped(edit out: Text, text: Str, special: AsciiSet) {
+  var rest = text
+  loop {
+    (plain, after) = rest.cut_in(special)
+    out.add(plain)
+    remaining = after else return
+    match rest[plain.size] {
+      '&' => out.add("&amp;")
+      '<' => out.add("&lt;")
+      '>' => out.add("&gt;")
+      '"' => out.add("&quot;")
+      other => out.add("&#{other};")
+    }
+
+    rest = remaining
+  }
+}
+
+test "what a reader would change is escaped" {
+  var out = Output { text: "" }
+  out.start_tag("p", "a")
+  out.attribute("", "x", "é&<>\"'\t\n\r")
+  out.leaf(:text, "é&<]]>\"\t\n\r")
+  out.start_tag("", "b")
+  out.end_tag("", "b")
+  out.end_tag("p", "a")
+  expect out.finish()
+    == "<p:a x=\"é&amp;&lt;>&quot;'&#9;&#10;&#13;\">é&amp;&lt;]]&gt;\"\t\n&#13;<b/></p:a>"
+}
