@@ -6,7 +6,9 @@ import ./reading/faults { ReadError, over_budget }
 import ./reading/reader
 import ./tree/names { split_name }
 import ./tree/pool { Budget }
+import ./tree/steps { Step }
 import ./tree/tree { Kind, Tree, document_node }
+import ./writing/envelope { write_envelope }
 import ./writing/fragment { write_fragment }
 import ./writing/output { Output }
 
@@ -29,8 +31,14 @@ pub data Node {
   next_sibling: Int?,
 }
 
+// Where an element goes in an envelope.
+pub type Place =
+  | last_in(Int)  // After everything else in this element.
+  | before(Int)   // Directly before this node, in the same parent.
+
 pub type MoveError =
   | not_an_element  // The id of what's to be moved isn't an element's.
+  | bad_place       // The place isn't inside one of the envelope's elements.
 
 // Reads a whole document. It's refused if its text would come to more than `budget` bytes, or if
 // expanding its entities would mean reading more than that many bytes of replacement text.
@@ -110,6 +118,37 @@ export fn Document.lift(self, element: Int) -> Text fails MoveError uses nothing
   var out = Output.new()
   write_fragment(edit out, @tree, element, @tree.bindings_in(document_node))
   out.finish()
+}
+
+// Writes this document in UTF-8, with an element of `source` added at `place`. A prefix that
+// stands for another namespace there is renamed, as from p to p1. Neither document is changed, and
+// they may be the same one.
+export fn Document.insert(self, place: Place, source: Document, element: Int) -> Text
+    fails MoveError uses nothing {
+  if not source.is_element(element) { fail :not_an_element }
+  (parent, next_step) = @find_place(place) else fail :bad_place
+
+  around = @tree.bindings_in(parent)
+  var out = Output.new()
+  write_envelope(
+    edit out,
+    @tree,
+    next_step,
+    (edit inside) => write_fragment(edit inside, source.tree, element, around),
+  )
+  out.finish()
+}
+
+// Returns the element that a place is in, and the step that comes directly after the place.
+fn Document.find_place(self, place: Place) -> (Size, Step)? {
+  match place {
+    :last_in(id) => if @is_element(id) { (id, :end_tag(id)) } else { none }
+    :before(id) => {
+      node = try @tree.nodes.get(id)
+      if not @is_element(node.parent) { return none }
+      (node.parent, if node.kind == :element { :start_tag(id) } else { :leaf(id) })
+    }
+  }
 }
 
 fn Document.is_element(self, id: Int) -> Bool { @tree.nodes.get(id)?.kind == :element }

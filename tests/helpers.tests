@@ -70,3 +70,12 @@ pub fn without_declaration(xml: Str) -> Text {
   xml.strip_prefix("<?xml version=\"1.0\" encoding=\"UTF-8\"?>\n")
     else panic("it has no declaration")
 }
+
+// Inserts the element whose local name is m at the end of the one whose local name is body.
+pub fn inserted(xml: Str, envelope_xml: Str) -> Text {
+  source = parse(xml, roomy)
+  envelope = parse(envelope_xml, roomy)
+  without_declaration(
+    envelope.insert(:last_in(id_of(envelope, "body")), source, id_of(source, "m"))
+  )
+}

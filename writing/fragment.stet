@@ -1,7 +1,7 @@
 // Writes one element away from the ancestors that gave it its namespaces.
 
 import ./output { Output }
-import ./plan { used_declarations }
+import ./plan { Plan }
 import ../tree/names { split_name }
 import ../tree/scope { Scope }
 import ../tree/steps { steps }
@@ -9,9 +9,10 @@ import ../tree/tree { Bindings, Tree }
 
 type Writer {
   tree: read Tree,
+  plan: read Plan,
   scope: Scope,  // What a reader of the output would take each prefix for, in `tree.namespaces`.
   marks: List<Size> = [],  // The scope's mark for each open element.
-  pending: List<Size>,  // The used declarations that haven't been reached, with the next one last.
+  pending: [Size],  // The plan's declarations that haven't been reached yet.
 }
 
 // Writes an element at a place where the bindings in `around` are in force.
@@ -22,7 +23,8 @@ pub fn write_fragment(edit out: Output, tree: Tree, element: Size, around: Bindi
     scope.bind(prefix, tree.namespaces.position(namespace) else tree.namespaces.size)
   }
 
-  var writer = Writer { tree, scope, pending: used_declarations(tree, element).reversed() }
+  plan = Plan.new(tree, element, around)
+  var writer = Writer { tree, plan, scope, pending: plan.used }
   for step in steps(tree, element, tree.nodes[element].end) {
     match step {
       :start_tag(id) => writer.start_tag(edit out, id)
@@ -55,11 +57,12 @@ fn Writer.end_tag(edit self, edit out: Output, id: Size) {
 // first element gets its ancestors' declarations in this way, and each other one just its own.
 fn Writer.bind_pending(edit self, end: Size) -> List<Size> {
   var added = List<Size>()
-  while @pending.last() is some(index) and index < end {
-    @pending.pop()
-    declaration = @tree.declarations[index]
-    if @scope.get(declaration.prefix) != declaration.namespace {
-      @scope.bind(declaration.prefix, declaration.namespace)
+  while @pending.first() is some(index) and index < end {
+    @pending = @pending[1..]
+    prefix = @plan.prefix(@tree, index)
+    namespace = @tree.namespace_of(index)
+    if @scope.get(prefix) != namespace {
+      @scope.bind(prefix, namespace)
       added.push(index)
     }
   }
@@ -71,7 +74,7 @@ fn Writer.bind_pending(edit self, end: Size) -> List<Size> {
 // so a bug elsewhere stops the call instead of moving a name to another namespace.
 fn Writer.prefix(self, declaration: Size?) -> Str {
   index = declaration else return ""
-  prefix = @tree.declarations[index].prefix
+  prefix = @plan.prefix(@tree, index)
   if @scope.get(prefix) != @tree.namespace_of(index) { panic("a name would change its namespace") }
   prefix
 }

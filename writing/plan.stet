@@ -1,9 +1,38 @@
-// Decides which of a tree's namespace declarations go with an element.
+// Decides which of a tree's namespace declarations go with an element, and under which prefixes.
 
-import ../tree/tree { Tree }
+import ../tree/tree { Bindings, Tree }
 
-// Returns the declarations that an element and its descendants refer to, in document order.
-pub fn used_declarations(tree: Tree, element: Size) -> List<Size> {
+pub type Plan {
+  pub readonly used: List<Size>,  // The declarations that something refers to, in document order.
+  renamed: Map<Size, Text>,       // The new prefix of each declaration that needs one.
+}
+
+// Plans how to write an element at a place where the bindings in `around` are in force.
+pub fn Plan.new(tree: Tree, element: Size, around: Bindings) -> Plan {
+  used = used_declarations(tree, element)
+  var taken = Set<Text>(), clashing = List<Size>()
+  for prefix, _ in around { taken.add(prefix) }
+  for index in used {
+    declaration = tree.declarations[index]
+    taken.add(declaration.prefix)
+    if clashes(declaration.prefix, tree.namespace_name(declaration.namespace), around) {
+      clashing.push(index)
+    }
+  }
+
+  replacements = replace_prefixes(clashing.map(index => tree.declarations[index].prefix), taken)
+  Plan {
+    used,
+    renamed: Map.of(clashing, index => (index, replacements[tree.declarations[index].prefix])),
+  }
+}
+
+// Returns the prefix to write for a declaration, and for each name that refers to it.
+pub fn Plan.prefix(self, tree: Tree, declaration: Size) -> Str {
+  @renamed.get(declaration) else tree.declarations[declaration].prefix
+}
+
+fn used_declarations(tree: Tree, element: Size) -> List<Size> {
   end = tree.nodes[element].end
   var used = Set<Size>()
   for node in tree.nodes[element..end] {
@@ -15,4 +44,42 @@ pub fn used_declarations(tree: Tree, element: Size) -> List<Size> {
   }
 
   used.into_list().sorted()
+}
+
+// The default namespace has no prefix to rename, so it's simply declared again.
+fn clashes(prefix: Str, namespace: Str, around: Bindings) -> Bool {
+  not prefix.is_empty() and around.get(prefix) is some(other) and other != namespace
+}
+
+// Chooses a replacement for each of some prefixes, which may be listed more than once.
+fn replace_prefixes(prefixes: [Text], take taken: Set<Text>) -> Map<Text, Text> {
+  claim every prefix in prefixes { result.has(prefix) }
+
+  // A new prefix is never one that's in use, and no two prefixes get the same one.
+  claim every _, replacement in result { not (old taken).has(replacement) }
+  claim every a, for_a in result {
+    every b, for_b in result { a == b or for_a != for_b }
+  }
+
+  var replacements = Map<Text, Text>()
+  for prefix in prefixes {
+    if replacements.has(prefix) { continue }
+    replacement = unused_prefix(prefix, taken)
+    taken.add(replacement)
+    replacements[prefix] = replacement
+  }
+
+  replacements
+}
+
+// Returns the first of p1, p2 and so on that isn't taken, for a prefix p.
+fn unused_prefix(prefix: Str, taken: Set<Text>) -> Text {
+  claim not taken.has(result)
+
+  for number in 1..=taken.size + 1 {
+    candidate = "{prefix}{number}"
+    if not taken.has(candidate) { return candidate }
+  }
+
+  panic("there were more candidates than taken prefixes")
 }

@@ -1,0 +1,71 @@
+import ./helpers { inserted, roomy, without_declaration }
+import ../xmlfrag { MoveError, Place, parse }
+
+test "a prefix that means something else in the envelope is renamed" {
+  expect inserted(`<e xmlns:p="A"><p:m p:x="1"><p:n/></p:m></e>`, `<p:body xmlns:p="B"/>`)
+    == `<p:body xmlns:p="B"><p1:m xmlns:p1="A" p1:x="1"><p1:n/></p1:m></p:body>`
+}
+
+test "a new prefix is one that neither side uses" {
+  xml = `<p:m xmlns:p="A" xmlns:p1="C"><p2:n xmlns:p2="D" p:x="" p1:x=""/></p:m>`
+  expect inserted(xml, `<body xmlns:p="B" xmlns:p1="B" xmlns:p3="B"/>`)
+    .contains(`<p4:m xmlns:p4="A" xmlns:p11="C"><p2:n xmlns:p2="D" p4:x="" p11:x=""/></p4:m>`)
+}
+
+test "a declaration that the envelope already has isn't repeated" {
+  expect inserted(`<m xmlns="D" xmlns:p="A" p:x=""/>`, `<e xmlns:p="A"><body xmlns="D"/></e>`)
+    == `<e xmlns:p="A"><body xmlns="D"><m p:x=""/></body></e>`
+}
+
+test "a prefix is renamed only where it clashes" {
+  expect inserted(
+    `<p:m xmlns:p="A"><p:n xmlns:p="B"><p:o xmlns:p="C"/></p:n></p:m>`,
+    `<body xmlns:p="B"/>`,
+  ) == `<body xmlns:p="B"><p1:m xmlns:p1="A"><p:n><p1:o xmlns:p1="C"/></p:n></p1:m></body>`
+}
+
+test "only the bindings at the place can clash" {
+  expect inserted(`<p:m xmlns:p="A"/>`, `<e xmlns:p="B"><f xmlns:p="C"/><body xmlns:p="A"/></e>`)
+    .contains(`<body xmlns:p="A"><p:m/></body>`)
+}
+
+test "the envelope's default namespace doesn't capture an element" {
+  envelope = `<body xmlns="E"/>`
+  expect inserted(`<m/>`, envelope) == `<body xmlns="E"><m xmlns=""/></body>`
+  expect inserted(`<m xmlns="D"/>`, envelope) == `<body xmlns="E"><m xmlns="D"/></body>`
+  expect inserted(`<p:m xmlns:p="A"><n/></p:m>`, envelope)
+    == `<body xmlns="E"><p:m xmlns="" xmlns:p="A"><n/></p:m></body>`
+}
+
+test "the envelope keeps all that it had, with its DOCTYPE applied" {
+  envelope = `<!DOCTYPE body [<!ATTLIST m xmlns CDATA "X"><!ATTLIST body x CDATA "1">]>`
+    + `<!--c--><body xmlns:u="U">&lt;</body><?p?>`
+
+  expect inserted(`<m/>`, envelope) == `<!--c--><body xmlns:u="U" x="1">&lt;<m/></body><?p?>`
+}
+
+fn placed(place: Place) -> Text {
+  envelope = parse(`<!--c--><e>t<f xmlns="F"/></e>`, roomy)
+  text = envelope.insert(place, parse("<m/>", roomy), 1) catch MoveError(e) { return e.name }
+  without_declaration(text).trim_prefix("<!--c-->")
+}
+
+test placed {
+  :last_in(2) => `<e>t<f xmlns="F"/><m/></e>`
+  :last_in(4) => `<e>t<f xmlns="F"><m xmlns=""/></f></e>`
+  :before(3)  => `<e><m/>t<f xmlns="F"/></e>`
+  :before(4)  => `<e>t<m/><f xmlns="F"/></e>`
+  :last_in(0) => "bad_place"
+  :last_in(3) => "bad_place"
+  :last_in(5) => "bad_place"
+  :before(-1) => "bad_place"
+  :before(0)  => "bad_place"
+  :before(1)  => "bad_place"
+  :before(2)  => "bad_place"
+}
+
+test "a document can be its own envelope" {
+  document = parse("<a>t</a>", roomy)
+  expect without_declaration(document.insert(:last_in(1), document, 1)) == "<a>t<a>t</a></a>"
+  expect document.insert(:last_in(1), document, each(-1, 0, 2, 3)) fails :not_an_element
+}
