@@ -109,6 +109,14 @@ export fn Document.find_child(self, parent: Int, namespace_name: Str, local: Str
   none
 }
 
+// Returns the namespace that a prefix stands for in an element, which is useful for a value such as
+// xsi:type="p:Order". The empty prefix gives the default namespace, which is empty if there's none.
+export fn Document.resolve_prefix(self, element: Int, prefix: Str) -> Str? {
+  from self
+
+  if @is_element(element) { @tree.bindings_in(element).get(prefix) } else { none }
+}
+
 // Writes an element as a document of its own, in UTF-8, with just the namespace declarations that
 // it needs.
 export fn Document.lift(self, element: Int) -> Text fails MoveError uses nothing {

@@ -1,7 +1,9 @@
 // Builds a tree from tags and text, checking that the tags match and resolving each prefix.
 
 import ./faults { Fault }
-import ../tree/names { split_name, xml_namespace, xmlns_namespace }
+import ../tree/names {
+  prefix_if_name, schema_instance_namespace, split_name, xml_namespace, xmlns_namespace,
+}
 import ../tree/pool { Budget, Span }
 import ../tree/scope { Scope }
 import ../tree/tree { Attribute, Declaration, Kind, Node, Tree, document_node }
@@ -57,12 +59,7 @@ pub fn Builder.begin_start_tag(edit self, name: Str, at: Size) {
 
 pub fn Builder.add_attribute(edit self, name: Str, value: Str, at: Size) {
   // A declaration goes through the pool too, so that the budget counts it.
-  attribute = Attribute {
-    name: @tree.pool.add(name),
-    declaration: none,
-    value: @tree.pool.add(value),
-  }
-
+  attribute = Attribute { name: @tree.pool.add(name), value: @tree.pool.add(value) }
   if name == "xmlns" { return @declare("", value, at) }
   if name.strip_prefix("xmlns:") is some(prefix) { return @declare(prefix, value, at) }
 
@@ -79,10 +76,7 @@ pub fn Builder.end_start_tag(edit self) {
 
   first = @tree.attributes_from(element.id)
   for index in first..@tree.attributes.size {
-    (attribute_prefix, _) = split_name(@tree.pool.get(@tree.attributes[index].name))
-    if attribute_prefix.is_empty() { continue }
-    @tree.attributes[index].declaration =
-      @resolve(attribute_prefix, @attribute_offsets[index - first])
+    @tree.attributes[index] = @resolved(@tree.attributes[index], @attribute_offsets[index - first])
   }
 
   attributes = @tree.attributes[first..]
@@ -116,21 +110,22 @@ fn Builder.innermost(self) -> Open { @open.last() else panic("no element is open
 
 fn Builder.add_markup(edit self, kind: Kind, content: Str) {
   @end_text()
-  @add_node(kind, @tree.pool.add(content))
+  @add_node(kind, @tree.pool.add(content), none)
 }
 
 fn Builder.end_text(edit self) {
   start = @text_start.take() else return
-  @add_node(:text, Span { start, end: @tree.pool.size() })
+  text = Span { start, end: @tree.pool.size() }
+  @add_node(:text, text, @value_declaration(@tree.pool.get(text)))
 }
 
-fn Builder.add_node(edit self, kind: Kind, content: Span) {
+fn Builder.add_node(edit self, kind: Kind, content: Span, declaration: Size?) {
   @tree.nodes.push(Node {
     kind,
     parent: @open.last()?.id else document_node,
     end: @tree.nodes.size + 1,
     content,
-    declaration: none,
+    declaration,
     first_attribute: @tree.attributes.size,
     first_declaration: @tree.declarations.size,
   })
@@ -149,6 +144,23 @@ fn Builder.declare(edit self, prefix: Str, namespace: Str, at: Size) {
   position = @tree.namespaces.position(namespace) else panic("it was just added")
   @scope.bind(prefix, @tree.declarations.size)
   @tree.declarations.push(Declaration { prefix, namespace: position })
+}
+
+fn Builder.resolved(self, attribute: Attribute, at: Size) -> Attribute {
+  (prefix, local) = split_name(@tree.pool.get(attribute.name))
+  declaration: Size? = if prefix.is_empty() { none } else { @resolve(prefix, at) }
+  is_type = local == "type"
+    and @tree.namespace_name(@tree.namespace_of(declaration)) == schema_instance_namespace
+  value_declaration = @value_declaration(@tree.pool.get(attribute.value), is_known_name: is_type)
+  Attribute { ..attribute, declaration, value_declaration }
+}
+
+// Returns the declaration that a value depends on, as in <faultcode>soap:Server</faultcode>. Only a
+// schema could say whether a value is meant as a name, so we go by whether it looks like one. A
+// word without a prefix counts only where it's known to be a name.
+fn Builder.value_declaration(self, value: Str, is_known_name: Bool = false) -> Size? {
+  prefix = try prefix_if_name(value)
+  if prefix.is_empty() and not is_known_name { none } else { @scope.get(prefix) }
 }
 
 fn Builder.resolve(self, prefix: Str, at: Size) -> Size {

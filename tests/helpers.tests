@@ -79,3 +79,9 @@ pub fn inserted(xml: Str, envelope_xml: Str) -> Text {
     envelope.insert(:last_in(id_of(envelope, "body")), source, id_of(source, "m"))
   )
 }
+
+// Lifts the element whose local name is m.
+pub fn lifted(xml: Str) -> Text {
+  document = parse(xml, roomy)
+  without_declaration(document.lift(id_of(document, "m")))
+}

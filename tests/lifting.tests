@@ -1,11 +1,5 @@
-import ./helpers { id_of, roomy, without_declaration }
+import ./helpers { lifted, roomy }
 import ../xmlfrag { parse }
-
-// Lifts the element whose local name is m.
-fn lifted(xml: Str) -> Text {
-  document = parse(xml, roomy)
-  without_declaration(document.lift(id_of(document, "m")))
-}
 
 test "an element takes its content, and nothing from around it" {
   xml = `<!DOCTYPE e [<!ENTITY t "&lt;">]><e>1<m x='&t;'>&t;<!--c--><?p d?><n></n></m>2</e>`

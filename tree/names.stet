@@ -2,6 +2,7 @@
 
 pub const xml_namespace = "http://www.w3.org/XML/1998/namespace"
 pub const xmlns_namespace = "http://www.w3.org/2000/xmlns/"
+pub const schema_instance_namespace = "http://www.w3.org/2001/XMLSchema-instance"
 
 pub const spaces = ascii_set(" \t\n\r")
 
@@ -51,6 +52,12 @@ pub fn qualified_name_size(text: [u8]) -> Size {
 pub fn split_name(name: Str) -> (Str, Str) {
   (first, second) = name.cut(':')
   if second is some(local) { (first, local) } else { ("", first) }
+}
+
+// Returns the prefix, which may be empty, if `text` is just a name and perhaps some white space.
+pub fn prefix_if_name(text: Str) -> Str? {
+  name = text.trim_chars(spaces)
+  if name.is_empty() or qualified_name_size(name) != name.size { none } else { split_name(name).0 }
 }
 
 test qualified_name_size {

@@ -11,14 +11,18 @@ pub data Node {
   parent: Size,        // The document node is its own parent.
   end: Size,           // The first node after this one's descendants.
   content: Span,       // An element's name, an instruction's target and data, or the text.
-  declaration: Size?,  // The one that gives an element its namespace.
+  declaration: Size?,  // The one for an element's name, or for text that's a prefixed name.
   // A node's attributes and declarations end where those of the next node begin.
   first_attribute: Size,
   first_declaration: Size,
 }
 
-// An attribute without a prefix has no declaration, since the default namespace doesn't apply.
-pub data Attribute { name: Span, declaration: Size?, value: Span }
+pub data Attribute {
+  name: Span,
+  value: Span,
+  declaration: Size? = none,  // Only if the name has a prefix, as the default doesn't apply to it.
+  value_declaration: Size? = none,  // Only if the value is a name.
+}
 
 // An `xmlns` or `xmlns:prefix` attribute. `namespace` is a position in the tree's `namespaces`.
 pub data Declaration { prefix: Text, namespace: Size }

@@ -9,12 +9,16 @@ pub type Plan {
 
 // Plans how to write an element at a place where the bindings in `around` are in force.
 pub fn Plan.new(tree: Tree, element: Size, around: Bindings) -> Plan {
-  used = used_declarations(tree, element)
+  found = find_uses(tree, element)
+  used = found.by_names.union(found.by_values).into_list().sorted()
   var taken = Set<Text>(), clashing = List<Size>()
   for prefix, _ in around { taken.add(prefix) }
   for index in used {
     declaration = tree.declarations[index]
     taken.add(declaration.prefix)
+
+    // We never change a value, so its prefix has to stay, even if that hides the envelope's.
+    if found.by_values.has(index) { continue }
     if clashes(declaration.prefix, tree.namespace_name(declaration.namespace), around) {
       clashing.push(index)
     }
@@ -32,18 +36,23 @@ pub fn Plan.prefix(self, tree: Tree, declaration: Size) -> Str {
   @renamed.get(declaration) else tree.declarations[declaration].prefix
 }
 
-fn used_declarations(tree: Tree, element: Size) -> List<Size> {
+// The declarations that an element and its descendants refer to.
+data Uses { by_names: Set<Size> = Set(), by_values: Set<Size> = Set() }
+
+fn find_uses(tree: Tree, element: Size) -> Uses {
   end = tree.nodes[element].end
-  var used = Set<Size>()
+  var found = Uses {}
   for node in tree.nodes[element..end] {
-    if node.declaration is some(index) { used.add(index) }
+    index = node.declaration else continue
+    if node.kind == :element { found.by_names.add(index) } else { found.by_values.add(index) }
   }
 
   for attribute in tree.attributes[tree.attributes_from(element)..tree.attributes_from(end)] {
-    if attribute.declaration is some(index) { used.add(index) }
+    if attribute.declaration is some(index) { found.by_names.add(index) }
+    if attribute.value_declaration is some(index) { found.by_values.add(index) }
   }
 
-  used.into_list().sorted()
+  found
 }
 
 // The default namespace has no prefix to rename, so it's simply declared again.
