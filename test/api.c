@@ -1,4 +1,5 @@
 // Tests the library through its C header.
+#include <pthread.h>
 #include <stdio.h>
 #include <stdlib.h>
 #include <string.h>
@@ -14,6 +15,8 @@
 
 #define EQUALS(text, expected) \
   ((text).size == strlen(expected) && memcmp((text).data, expected, (text).size) == 0)
+
+#define DECLARATION "<?xml version=\"1.0\" encoding=\"UTF-8\"?>\n"
 
 static const char message[] =
     "<e:Envelope xmlns:e='urn:envelope' xmlns:o='urn:orders'>"
@@ -69,9 +72,58 @@ static void test_the_budget_is_kept(void) {
   xmlfrag_drop_ReadError(&error);
 }
 
+static void *move_many_times(void *shared) {
+  const xmlfrag_Document *document = shared;
+  xmlfrag_Document envelope = parsed("<o:bag xmlns:o='urn:bags'><end/></o:bag>");
+  xmlfrag_Place place = {.kind = xmlfrag_Place_before, .before = 2};
+  for (int round = 0; round < 500; round++) {
+    xmlfrag_TextOrMoveError lifted = xmlfrag_Document_lift(document, 2);
+    EXPECT(lifted.kind == xmlfrag_TextOrMoveError_ok);
+    EXPECT(EQUALS(lifted.ok, DECLARATION "<o:order xmlns:o=\"urn:orders\" id=\"7\">Fish &amp; chips</o:order>"));
+    xmlfrag_drop_Text(&lifted.ok);
+
+    xmlfrag_TextOrMoveError inserted = xmlfrag_Document_insert(&envelope, &place, document, 2);
+    EXPECT(inserted.kind == xmlfrag_TextOrMoveError_ok);
+    EXPECT(EQUALS(inserted.ok, DECLARATION "<o:bag xmlns:o=\"urn:bags\">"
+                  "<o1:order xmlns:o1=\"urn:orders\" id=\"7\">Fish &amp; chips</o1:order><end/></o:bag>"));
+    xmlfrag_drop_Text(&inserted.ok);
+  }
+  xmlfrag_drop_Document(&envelope);
+  return NULL;
+}
+
+static void test_threads_can_share_a_document(void) {
+  xmlfrag_Document document = parsed(message);
+  pthread_t threads[4];
+  for (int i = 0; i < 4; i++) EXPECT(pthread_create(&threads[i], NULL, move_many_times, &document) == 0);
+  for (int i = 0; i < 4; i++) EXPECT(pthread_join(threads[i], NULL) == 0);
+  xmlfrag_drop_Document(&document);
+}
+
+static void test_a_bad_id_is_an_error(void) {
+  xmlfrag_Document document = parsed(message);
+  xmlfrag_TextOrMoveError result = xmlfrag_Document_lift(&document, INT64_MIN);
+  EXPECT(result.kind == xmlfrag_TextOrMoveError_failed && result.failed == xmlfrag_MoveError_not_an_element);
+
+  xmlfrag_Place place = {.kind = xmlfrag_Place_last_in, .last_in = INT64_MAX};
+  result = xmlfrag_Document_insert(&document, &place, &document, 1);
+  EXPECT(result.kind == xmlfrag_TextOrMoveError_failed && result.failed == xmlfrag_MoveError_bad_place);
+  xmlfrag_drop_Document(&document);
+}
+
+static void test_a_lack_of_memory_only_stops_the_call(void) {
+  xmlfrag_Heap heap = {.limit = 100};
+  xmlfrag_DocumentOrReadError result;
+  EXPECT(xmlfrag_try_parse(&heap, bytes(message), 1000, &result) == xmlfrag_OUT_OF_MEMORY);
+  xmlfrag_free_heap(&heap);
+}
+
 int main(void) {
   test_the_tree_outlives_its_input();
   test_a_mismatched_tag_has_both_positions();
   test_the_budget_is_kept();
+  test_threads_can_share_a_document();
+  test_a_bad_id_is_an_error();
+  test_a_lack_of_memory_only_stops_the_call();
   puts("The C interface passed.");
 }

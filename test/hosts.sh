@@ -5,8 +5,11 @@ set -eu
 stet build --lib c xmlfrag.stet -o dist/c
 
 compile() {
-  cc -O2 -Wall -Wextra -Werror -iquote dist/c "$1" dist/c/libxmlfrag.a -pthread -o "$2"
+  cc -O2 -Wall -Wextra -Werror -iquote dist/c "$1" dist/c/xmlfrag_try.c dist/c/libxmlfrag.a -pthread -o "$2"
 }
 
 compile test/api.c dist/api
 dist/api
+
+compile hosts/c/relay.c dist/relay
+python3 -B hosts/c/test_relay.py dist/relay

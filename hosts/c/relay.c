@@ -1,0 +1,111 @@
+// Takes the payload out of a SOAP-style message, and prints it alone or in another envelope.
+//
+//     relay BUDGET MESSAGE [ENVELOPE]
+#include <errno.h>
+#include <inttypes.h>
+#include <stdio.h>
+#include <stdlib.h>
+#include "xmlfrag.h"
+
+// Parses a file's bytes, where a daemon would parse a message from its queue.
+static bool load(xmlfrag_Heap *heap, const char *path, int64_t budget, xmlfrag_Document *document) {
+  FILE *file = fopen(path, "rb");
+  long size = file && fseek(file, 0, SEEK_END) == 0 ? ftell(file) : -1;
+  uint8_t *bytes = size >= 0 && fseek(file, 0, SEEK_SET) == 0 ? malloc((size_t)size + 1) : NULL;
+  bool is_read = bytes && fread(bytes, 1, (size_t)size, file) == (size_t)size;
+  if (!is_read) perror(path);
+  if (file) fclose(file);
+
+  xmlfrag_DocumentOrReadError result;
+  xmlfrag_TryStatus status = xmlfrag_RETURNED;
+  if (is_read) status = xmlfrag_try_parse(heap, (xmlfrag_Bytes){bytes, (size_t)size}, budget, &result);
+  free(bytes);
+  if (!is_read) return false;
+  if (status != xmlfrag_RETURNED) {
+    fprintf(stderr, "%s: %s\n", path, xmlfrag_stopped());
+    return false;
+  }
+
+  if (result.kind == xmlfrag_DocumentOrReadError_ok) {
+    *document = result.ok;
+    return true;
+  }
+
+  xmlfrag_ReadError error = result.failed;
+  fprintf(stderr, "%s:%" PRId64 ":%" PRId64 ": ", path, error.at.line, error.at.column);
+  fwrite(error.message.data, 1, error.message.size, stderr);  // Text has no zero byte after it.
+  if (error.opened_at.is_some) {
+    xmlfrag_Position opened = error.opened_at.value;
+    fprintf(stderr, " (opened at %" PRId64 ":%" PRId64 ")", opened.line, opened.column);
+  }
+  fputc('\n', stderr);
+  return false;
+}
+
+// Finds the root's child that's called Body, in the root's own namespace.
+static xmlfrag_IntOrNone find_body(const xmlfrag_Document *document) {
+  int64_t root = xmlfrag_Document_root(document);
+  xmlfrag_Str namespace_name = xmlfrag_Document_node(document, root).value.name.namespace_name;
+  return xmlfrag_Document_find_child(document, root, namespace_name, (xmlfrag_Str){"Body", 4});
+}
+
+// Finds the first element in the Body.
+static xmlfrag_IntOrNone find_payload(const xmlfrag_Document *document) {
+  xmlfrag_IntOrNone id = find_body(document);
+  if (id.is_some) id = xmlfrag_Document_node(document, id.value).value.first_child;
+  while (id.is_some) {
+    xmlfrag_Node node = xmlfrag_Document_node(document, id.value).value;
+    if (node.kind == xmlfrag_Kind_element) break;
+    id = node.next_sibling;
+  }
+  return id;
+}
+
+static bool refuse(const char *path, const char *reason) {
+  fprintf(stderr, "%s: %s\n", path, reason);
+  return false;
+}
+
+static bool relay(xmlfrag_Heap *heap, int64_t budget, const char *path, const char *envelope_path) {
+  xmlfrag_Document message;
+  if (!load(heap, path, budget, &message)) return false;
+  xmlfrag_IntOrNone payload = find_payload(&message);
+  if (!payload.is_some) return refuse(path, "there's no Body with an element in it");
+
+  xmlfrag_TextOrMoveError moved;
+  xmlfrag_TryStatus status;
+  if (envelope_path) {
+    xmlfrag_Document envelope;
+    if (!load(heap, envelope_path, budget, &envelope)) return false;
+    xmlfrag_IntOrNone body = find_body(&envelope);
+    if (!body.is_some) return refuse(envelope_path, "there's no Body");
+
+    xmlfrag_Place place = {.kind = xmlfrag_Place_last_in, .last_in = body.value};
+    status = xmlfrag_try_Document_insert(heap, &envelope, &place, &message, payload.value, &moved);
+  } else {
+    status = xmlfrag_try_Document_lift(heap, &message, payload.value, &moved);
+  }
+
+  if (status != xmlfrag_RETURNED) return refuse(path, xmlfrag_stopped());
+  if (moved.kind != xmlfrag_TextOrMoveError_ok) return refuse(path, "the payload can't be moved");
+  fwrite(moved.ok.data, 1, moved.ok.size, stdout);
+  putchar('\n');
+  return (fflush(stdout) == 0 && !ferror(stdout)) || refuse("standard output", "can't write");
+}
+
+int main(int argc, char **argv) {
+  char *end = NULL;
+  errno = 0;
+  int64_t budget = argc == 3 || argc == 4 ? strtoll(argv[1], &end, 10) : -1;
+  if (budget < 0 || errno || end == argv[1] || *end) {
+    fputs("usage: relay BUDGET MESSAGE [ENVELOPE]\n", stderr);
+    return 2;
+  }
+
+  // With a heap for each message, running out of memory fails that message and not the process,
+  // and one call frees everything that the library made for it.
+  xmlfrag_Heap heap = {0};
+  bool is_sent = relay(&heap, budget, argv[2], argc == 4 ? argv[3] : NULL);
+  xmlfrag_free_heap(&heap);
+  return is_sent ? 0 : 1;
+}

@@ -1,0 +1,59 @@
+"""Tests the sample caller. Its argument is the built program."""
+import pathlib
+import subprocess
+import sys
+import tempfile
+import unittest
+
+RELAY = str(pathlib.Path(sys.argv.pop()).resolve())
+SAMPLES = pathlib.Path(__file__).parent / "samples"
+DECLARATION = '<?xml version="1.0" encoding="UTF-8"?>\n'
+
+
+def relay(*args, folder=SAMPLES):
+    done = subprocess.run([RELAY, *args], cwd=folder, capture_output=True, text=True, timeout=60)
+    return done.returncode, done.stdout, done.stderr
+
+
+def relay_text(xml):
+    with tempfile.TemporaryDirectory() as folder:
+        pathlib.Path(folder, "in.xml").write_text(xml)
+        return relay("1000", "in.xml", folder=folder)
+
+
+class RelayTest(unittest.TestCase):
+    def test_lifts_the_payload(self):
+        order = '<m:order xmlns:m="urn:orders" m:id="7"><buyer>Fish &amp; Chips Ltd</buyer></m:order>'
+        self.assertEqual(relay("1000", "order.xml"), (0, f"{DECLARATION}{order}\n", ""))
+
+    def test_inserts_the_payload(self):
+        message = (
+            '<Message xmlns="urn:bus" xmlns:m="urn:routing"><m:to>billing</m:to><Body>'
+            '<m1:order xmlns="" xmlns:m1="urn:orders" m1:id="7"><buyer>Fish &amp; Chips Ltd</buyer></m1:order>'
+            "</Body></Message>"
+        )
+        self.assertEqual(relay("1000", "order.xml", "envelope.xml"), (0, f"{DECLARATION}{message}\n", ""))
+
+    def test_reports_both_tags(self):
+        error = "in.xml:3:1: the end tag </a> doesn't match the start tag <Body> (opened at 2:3)\n"
+        self.assertEqual(relay_text("<a>\n  <Body>\n</a>"), (1, "", error))
+
+    def test_refuses_an_external_entity(self):
+        xml = '<!DOCTYPE a [<!ENTITY e SYSTEM "in.xml">]><a><Body><b>&e;</b></Body></a>'
+        self.assertEqual(relay_text(xml), (1, "", "in.xml:1:25: the entity e is external\n"))
+
+    def test_keeps_the_budget(self):
+        error = "order.xml:2:64: the document expands past its budget of 20 bytes\n"
+        self.assertEqual(relay("20", "order.xml"), (1, "", error))
+
+    def test_needs_a_payload(self):
+        error = "envelope.xml: there's no Body with an element in it\n"
+        self.assertEqual(relay("1000", "envelope.xml"), (1, "", error))
+
+    def test_refuses_bad_arguments(self):
+        self.assertEqual(relay("1000", "missing.xml")[:2], (1, ""))
+        for args in [(), ("lots", "order.xml"), ("-1", "order.xml"), ("9" * 20, "order.xml")]:
+            self.assertEqual(relay(*args)[:2], (2, ""))
+
+
+unittest.main()
