@@ -82,3 +82,8 @@ test "an id that the document doesn't have finds nothing" {
   expect document.node(id) is none and document.attribute(id, 0) is none
   expect document.find_child(id, "", "a") is none
 }
+
+test "a comment outside the root counts against the budget" {
+  expect refusal("<!--long--><a/>", 3) == (:over_budget, 1, 12)
+  expect refusal("<a/><!--long-->", 4) == (:over_budget, 1, 16)
+}
