@@ -13,3 +13,6 @@ dist/api
 
 compile hosts/c/relay.c dist/relay
 python3 -B hosts/c/test_relay.py dist/relay
+
+compile test/dump.c dist/dump
+python3 -B test/against_expat.py dist/dump
