@@ -16,3 +16,6 @@ python3 -B hosts/c/test_relay.py dist/relay
 
 compile test/dump.c dist/dump
 python3 -B test/against_expat.py dist/dump
+
+compile test/large.c dist/large
+dist/large
