@@ -43,6 +43,8 @@ pub type MoveError =
 // Reads a whole document. It's refused if its text would come to more than `budget` bytes, or if
 // expanding its entities would mean reading more than that many bytes of replacement text.
 export fn parse(bytes: [u8], budget: Int) -> Document fails ReadError uses nothing {
+  claim if succeeds { result.text_size() <= budget }
+
   limit = Budget.of(budget) else fail over_budget(0, budget).locate("")
   text = encoding.decode(bytes)
   Document { tree: reader.read_tree(text, limit) catch fault { fail fault.locate(text) } }

@@ -87,6 +87,15 @@ pub fn Builder.end_start_tag(edit self) {
 
 // Ends the innermost open element, given the name in an end tag and that tag's offset.
 pub fn Builder.end_element(edit self, name: Str, at: Size) {
+  spec start_tag = (old self).innermost()
+  claim if name == (old @tree).content(start_tag.id) {
+    succeeds
+  } else {
+    fails Fault { problem: :mismatched_tag, at: end_at, opened_at, .. }
+      and end_at == at
+      and opened_at == start_tag.at
+  }
+
   element = @innermost()
   if name != @tree.content(element.id) {
     message = "the end tag </{name}> doesn't match the start tag <{@tree.content(element.id)}>"

@@ -11,6 +11,8 @@ type Encoding = utf8 | utf16_little | utf16_big | latin1 | ascii
 const controls = ascii_set_where(c => not names.is_xml_char(Char(c)))
 
 pub fn decode(bytes: [u8]) -> Text fails ReadError {
+  claim never panics
+
   if detect(bytes) is some((encoding, body)) {
     text = to_text(body, encoding)
     if declared_name(text) is some(name) and not is_called(encoding, name) {

@@ -50,6 +50,10 @@ pub fn Fault.locate(self, text: Str) -> ReadError {
 }
 
 fn position(text: Str, offset: Size) -> Position {
+  claim if offset <= text.size {
+    result.line == 1 + text.bytes[..offset].count(byte => byte == '\n')
+  }
+
   found = scan.position(text, offset)
   Position { line: found.line, column: found.column }
 }

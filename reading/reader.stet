@@ -25,6 +25,8 @@ type Reader {
 }
 
 pub fn read_tree(text: Str, budget: Budget) -> Tree fails Fault {
+  claim if succeeds { result.pool.budget == budget }
+
   var input = scan.new(text), builder = Builder.new(budget), expansion = Expansion.new(budget)
   read_declaration(edit input)
   read_outside_root(edit input, edit builder)

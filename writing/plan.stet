@@ -9,26 +9,18 @@ pub type Plan {
 
 // Plans how to write an element at a place where the bindings in `around` are in force.
 pub fn Plan.new(tree: Tree, element: Size, around: Bindings) -> Plan {
+  // A new prefix can't capture a name, since neither the envelope nor the element uses it.
+  claim every _, prefix in result.renamed { not around.has(prefix) }
+  claim every _, prefix in result.renamed {
+    every index in result.used { tree.declarations[index].prefix != prefix }
+  }
+
   found = find_uses(tree, element)
   used = found.by_names.union(found.by_values).into_list().sorted()
-  var taken = Set<Text>(), clashing = List<Size>()
-  for prefix, _ in around { taken.add(prefix) }
-  for index in used {
-    declaration = tree.declarations[index]
-    taken.add(declaration.prefix)
 
-    // We never change a value, so its prefix has to stay, even if that hides the envelope's.
-    if found.by_values.has(index) { continue }
-    if clashes(declaration.prefix, tree.namespace_name(declaration.namespace), around) {
-      clashing.push(index)
-    }
-  }
-
-  replacements = replace_prefixes(clashing.map(index => tree.declarations[index].prefix), taken)
-  Plan {
-    used,
-    renamed: Map.of(clashing, index => (index, replacements[tree.declarations[index].prefix])),
-  }
+  // We never change a value, so its prefix has to stay, even if that hides the envelope's.
+  clashing = used.filter(index => not found.by_values.has(index) and clashes(tree, index, around))
+  Plan { used, renamed: rename(tree, clashing, taken_prefixes(tree, used, around)) }
 }
 
 // Returns the prefix to write for a declaration, and for each name that refers to it.
@@ -56,8 +48,37 @@ fn find_uses(tree: Tree, element: Size) -> Uses {
 }
 
 // The default namespace has no prefix to rename, so it's simply declared again.
-fn clashes(prefix: Str, namespace: Str, around: Bindings) -> Bool {
-  not prefix.is_empty() and around.get(prefix) is some(other) and other != namespace
+fn clashes(tree: Tree, index: Size, around: Bindings) -> Bool {
+  declaration = tree.declarations[index]
+  not declaration.prefix.is_empty()
+    and around.get(declaration.prefix) is some(other)
+    and other != tree.namespace_name(declaration.namespace)
+}
+
+fn taken_prefixes(tree: Tree, used: [Size], around: Bindings) -> Set<Text> {
+  claim every prefix, _ in around { result.has(prefix) }
+  claim every index in used {
+    index < tree.declarations.size and result.has(tree.declarations[index].prefix)
+  }
+
+  var taken = Set<Text>()
+  for prefix, _ in around { taken.add(prefix) }
+  for index in used { taken.add(tree.declarations[index].prefix) }
+  taken
+}
+
+// Gives each declaration a new prefix. Those that had the same prefix still do.
+fn rename(tree: Tree, declarations: [Size], taken: Set<Text>) -> Map<Size, Text> {
+  claim every _, prefix in result { not taken.has(prefix) }
+
+  replacements =
+    replace_prefixes(declarations.map(index => tree.declarations[index].prefix), copy taken)
+  var renamed = Map<Size, Text>()
+  for index in declarations {
+    renamed[index] = replacements[tree.declarations[index].prefix]
+  }
+
+  renamed
 }
 
 // Chooses a replacement for each of some prefixes, which may be listed more than once.
@@ -72,6 +93,12 @@ fn replace_prefixes(prefixes: [Text], take taken: Set<Text>) -> Map<Text, Text> 
 
   var replacements = Map<Text, Text>()
   for prefix in prefixes {
+    invariant every each in old taken { taken.has(each) }
+    invariant every _, each in replacements { taken.has(each) and not (old taken).has(each) }
+    invariant every a, for_a in replacements {
+      every b, for_b in replacements { a == b or for_a != for_b }
+    }
+
     if replacements.has(prefix) { continue }
     replacement = unused_prefix(prefix, taken)
     taken.add(replacement)
