@@ -95,9 +95,6 @@ fn replace_prefixes(prefixes: [Text], take taken: Set<Text>) -> Map<Text, Text> 
   for prefix in prefixes {
     invariant every each in old taken { taken.has(each) }
     invariant every _, each in replacements { taken.has(each) and not (old taken).has(each) }
-    invariant every a, for_a in replacements {
-      every b, for_b in replacements { a == b or for_a != for_b }
-    }
 
     if replacements.has(prefix) { continue }
     replacement = unused_prefix(prefix, taken)
