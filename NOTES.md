@@ -13,3 +13,20 @@
 5. External entities are always refused. No document makes the library open a file or a connection.
 6. A mismatched tag is reported with the positions of both tags.
 7. Only well-formed XML gives me a tree, and no document crashes or hangs my daemon.
+
+## Other rules
+- Documents are XML 1.0, fifth edition, with namespaces. One that says it's version 1.1 is read as 1.0.
+- Input may be UTF-8, UTF-16, ISO-8859-1 or US-ASCII. Another encoding is refused, and so is a declaration that the bytes contradict. Output is always UTF-8.
+- Lines and columns start at 1, and a column counts characters. A tag's position is that of its `<`.
+- A fault inside an entity is placed at the reference in the document. Going over the budget is placed where reading stopped.
+- An element that's never closed is reported with both positions too.
+- A negative budget refuses every document.
+- A DOCTYPE's internal entities, default attributes and token types are applied, but nothing is validated against it. It's never written, not even for an envelope.
+- An entity that isn't declared is always an error, and the five built-in ones can't be redefined.
+- Neighboring text, CDATA sections and references become one text node. White space inside the root is kept.
+- Output has the same content as the input, but not the same bytes: declarations come before attributes, quotes are double, CDATA is escaped, and an empty element is `<a/>`. A signature over the original bytes won't survive.
+- A carriage return that an entity put in a comment or an instruction is written as it is, since XML can't escape it there. The next reader will see a line feed.
+- The declarations that a moved element needs from its ancestors go on that element. Those inside it stay where they are, unless they're unused or already in force.
+- `xml:lang`, `xml:space` and `xml:base` on an element's ancestors don't move with it.
+- A prefix clashes if the envelope binds it to another namespace at the place of insertion. `p` becomes the first of `p1`, `p2` and so on that's free. The default namespace is never given a prefix, and is declared again if it differs.
+- An envelope keeps all of its own declarations, used or not.
