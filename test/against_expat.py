@@ -1,7 +1,8 @@
 """Compares the library with expat, on sample documents and on damaged copies of them.
 
 The two have to accept the same documents and find the same trees, and expat has to find the same
-element in whatever the library lifts or inserts.
+element in whatever the library lifts or inserts. A value or a text that's a prefixed name has to
+keep its namespace too.
 
     against_expat.py DUMP [COUNT]
 """
@@ -22,7 +23,13 @@ SAMPLES = [
     """<!DOCTYPE a [<!ELEMENT a (b?,(c|d)*,e+)> <!ELEMENT b (#PCDATA|c)*><!ELEMENT c EMPTY>"""
     """<!NOTATION g PUBLIC "g" 'h'><!--c--><?p d?>] ><a/>""",
     """<!DOCTYPE a [<!ENTITY % p "<!ENTITY e 'x'>"><!ENTITY % q ' &#37;p; '>%q;]><a>&e;</a>""",
+    """<a xmlns:p="P" xmlns:q="Q"><b>p:v</b><q:c p:x="q:v"> p:v <p:d xmlns:p="E"/>q:v</q:c></a>""",
 ]
+
+# It binds the samples' prefixes to other namespaces, and has taken their first replacements.
+ENVELOPE = """<p:e xmlns="E" xmlns:p="E" xmlns:q="P" xmlns:p1="Q" q:x="p1:v">q:v</p:e>"""
+
+PREFIXED_NAME = re.compile(r"[ \t\n\r]*([^\W\d][\w.-]*):[^\W\d][\w.-]*[ \t\n\r]*")
 
 PIECES = list("<>&;'\"=/!?-[]():|,*%# \n\rabefpqx1é\x01") + [
     "<b>", "</b>", "<b/>", "&e;", "&f;", "%p;", "&#60;", "&#38;", "]]>", "--", "p:", "xml", "xmlns",
@@ -44,9 +51,13 @@ def node(kind, name="", text="", attributes=()):
     return (kind, namespace, local, text, list(attributes), [])
 
 
-def read_with_expat(data):
-    """Returns a document's tree, or None if it's refused."""
-    stack, in_doctype = [node("document")], []
+def read_with_expat(data, scopes=None):
+    """Returns a document's tree, or None if it's refused.
+
+    It adds each element's bindings to `scopes`, under the id() of that element.
+    """
+    stack, in_doctype, declared = [node("document")], [], {}
+    scopes = {} if scopes is None else scopes
 
     def add(child):
         if not in_doctype:
@@ -56,6 +67,8 @@ def read_with_expat(data):
         attributes = [node("", key, value)[1:4] for key, value in zip(flat[::2], flat[1::2])]
         add(node("element", name, "", attributes))
         stack.append(stack[-1][5][-1])
+        scopes[id(stack[-1])] = {**scopes.get(id(stack[-2]), {}), **declared}
+        declared.clear()
 
     def text(piece):
         siblings = stack[-1][5]
@@ -74,6 +87,7 @@ def read_with_expat(data):
     parser.ordered_attributes = True
     parser.SetParamEntityParsing(expat.XML_PARAM_ENTITY_PARSING_ALWAYS)
     parser.StartElementHandler, parser.EndElementHandler = start, lambda _: stack.pop()
+    parser.StartNamespaceDeclHandler = declared.__setitem__
     parser.CharacterDataHandler = text
     parser.CommentHandler = lambda content: add(node("comment", "", content))
     parser.ProcessingInstructionHandler = lambda target, rest: add(node("instruction", target, rest))
@@ -91,7 +105,7 @@ def read_with_expat(data):
 
 
 def read_dump(fields, kind, moves):
-    """Reads one node of dump.c's output, and adds each element's two moves to `moves`."""
+    """Reads one node of dump.c's output, and adds each element's three moves to `moves`."""
     tree = (kind, next(fields), next(fields), next(fields), [], [])
     while (word := next(fields)) != "end":
         if word == "attribute":
@@ -99,12 +113,47 @@ def read_dump(fields, kind, moves):
         else:
             tree[5].append(read_dump(fields, word, moves))
     if kind == "element":
-        moves.append((tree, next(fields), next(fields)))
+        moves.append((tree, next(fields), next(fields), next(fields)))
     return tree
 
 
-def difference(data, fields):
-    expected = read_with_expat(data)
+def elements(tree):
+    """Lists the elements in a tree, each after its descendants, as dump.c does."""
+    inner = [element for child in tree[5] for element in elements(child)]
+    return inner + [tree] if tree[0] == "element" else inner
+
+
+def root(document):
+    return elements(document)[-1]
+
+
+def value_namespaces(tree, scopes):
+    """Lists the namespace of each value and text that's a prefixed name, or None if it's undeclared."""
+    return [
+        scopes[id(element)].get(name[1])
+        for element in elements(tree)
+        for value in [each[2] for each in element[4]] + [each[3] for each in element[5] if each[0] == "text"]
+        if (name := PREFIXED_NAME.fullmatch(value))
+    ]
+
+
+def is_moved(element, namespaces, envelope, written):
+    """Says whether `written` is the element, either alone or at the end of the envelope's root."""
+    scopes = {}
+    found = read_with_expat(written, scopes)
+    if envelope:
+        top = [(*each[:5], each[5] + [element]) if each[0] == "element" else each for each in envelope[5]]
+    else:
+        top = [element]
+    if found != (*node("document")[:5], top):
+        return False
+    moved = root(found)[5][-1] if envelope else root(found)
+    return all(was in (None, now) for was, now in zip(namespaces, value_namespaces(moved, scopes), strict=True))
+
+
+def difference(data, fields, envelope):
+    scopes = {}
+    expected = read_with_expat(data, scopes)
     if next(fields) == "refused":
         message = next(fields)
         return expected and f"only expat accepts it: {message}"
@@ -114,24 +163,24 @@ def difference(data, fields):
     if tree != expected:
         return f"the library finds {tree}, and expat finds {expected}"
 
-    for element, lifted, inserted in moves:
-        if read_with_expat(lifted) != (*tree[:5], [element]):
-            return f"an element is lifted as {lifted!r}"
-        top = [(*each[:5], each[5] + [element]) if each[0] == "element" else each for each in tree[5]]
-        if read_with_expat(inserted) != (*tree[:5], top):
-            return f"an element is inserted as {inserted!r}"
+    for original, (element, *texts) in zip(elements(expected), moves, strict=True):
+        namespaces = value_namespaces(original, scopes)
+        for around, written in zip([None, tree, envelope], texts):
+            if not is_moved(element, namespaces, around, written):
+                return f"an element is moved as {written!r}"
 
 
-def main(dump, count="100000"):
+def main(dump, count="115000"):
     rng = random.Random(1)
     documents = [text.encode(encoding) for text in SAMPLES for encoding in ["utf-8", "utf-16"]]
     assert all(read_with_expat(data) for data in documents)
     documents += [damaged(rng).encode() for _ in range(int(count))]
 
     request = b"".join(b"%d\n%s" % (len(data), data) for data in documents)
-    output = subprocess.run([dump], input=request, stdout=subprocess.PIPE, check=True).stdout
+    output = subprocess.run([dump, ENVELOPE], input=request, stdout=subprocess.PIPE, check=True).stdout
     fields = iter(output.decode().split("\0"))
-    failures = [(data, why) for data in documents if (why := difference(data, fields))]
+    envelope = read_with_expat(ENVELOPE)
+    failures = [(data, why) for data in documents if (why := difference(data, fields, envelope))]
     for data, why in failures[:20]:
         print(f"{data!r}\n    {why}")
     refused = output.count(b"refused\0")

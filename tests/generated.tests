@@ -5,11 +5,12 @@ import ./helpers { roomy }
 import ../xmlfrag { Document, Place, parse }
 
 const prefixes: List<Text> = ["", "p", "q", "p1"]
-const namespaces: List<Text> = ["A", "B", "C"]
+const schema = "http://www.w3.org/2001/XMLSchema-instance"
+const namespaces: List<Text> = ["A", "B", schema]
 
-// A document, and what each of its elements means, in document order. The meanings are worked out
-// here, with none of the library's code.
-data Sample { xml: Text = "", meanings: List<Text> = [] }
+// A document, and what each of its elements means, by its id. The meanings are worked out here,
+// with none of the library's code.
+data Sample { xml: Text = "", meanings: Map<Int, Text> = Map(), last_id: Int = 0 }
 
 fn sample(edit rng: Rng) -> Sample {
   var made = Sample {}
@@ -39,8 +40,8 @@ fn Sample.add_element(edit self, edit rng: Rng, outer: Map<Text, Text>, depth: I
     )
   }
 
-  position = @meanings.size
-  @meanings.push("")
+  @last_id += 1
+  id = @last_id
   own = pick(edit rng, scope.keys())
   @xml.add("<{joined(own, "e")}")
   var meaning = "<{scope[own]} e"
@@ -54,24 +55,75 @@ fn Sample.add_element(edit self, edit rng: Rng, outer: Map<Text, Text>, depth: I
     if not named.is_empty() { meaning.add("in {scope[named]}") }
   }
 
+  // A schema's type is a name even without a prefix, and is then in the default namespace.
+  typed = pick(edit rng, scope.keys())
+  if not typed.is_empty() and rng.below(2) == 0 {
+    @xml.add(" {typed}:type='T'")
+    meaning.add(" [{scope[typed]} type=T]")
+    if scope[typed] == schema { meaning.add("in {scope[""]}") }
+  }
+
   @xml.add("{declarations}>")
-  meaning.add(">")
-  for _ in 0..rng.below(depth + 1) { meaning.add(@add_element(edit rng, scope, depth - 1)) }
+  meaning.add(">{@add_leaves(edit rng, scope)}")
+  for _ in 0..rng.below(depth + 1) {
+    meaning.add(@add_element(edit rng, scope, depth - 1))
+    meaning.add(@add_leaves(edit rng, scope))
+  }
+
   @xml.add("</{joined(own, "e")}>")
-  @meanings[position] = "{meaning}</>"
+  @meanings[id] = "{meaning}</>"
   "{meaning}</>"
 }
 
-// Returns what an element means by the library's reading, with `addition` at its place.
+// May add a text, which is often a prefixed name, and then a comment or an instruction. Returns
+// their meaning.
+fn Sample.add_leaves(edit self, edit rng: Rng, scope: Map<Text, Text>) -> Text {
+  var meaning = ""
+  if rng.below(3) == 0 {
+    named = pick(edit rng, scope.keys())
+    space = pick(edit rng, ["", "\n "])
+    @last_id += 1
+    @xml.add("{space}{joined(named, pick(edit rng, ["v", "&#118;", "<![CDATA[v]]>"]))}{space}")
+    meaning.add("(text {space}{joined(named, "v")}{space})")
+    if not named.is_empty() { meaning.add("in {scope[named]}") }
+  }
+
+  if rng.below(6) == 0 {
+    is_comment = rng.below(2) == 0
+    @last_id += 1
+    @xml.add(if is_comment { "<!--p:v-->" } else { "<?t p:v?>" })
+    meaning.add(if is_comment { "(comment p:v)" } else { "(instruction p:v)" })
+  }
+
+  meaning
+}
+
+// Says which namespace a value is in, if it's a prefixed name.
+fn value_meaning(document: Document, element: Int, value: Str) -> Text {
+  prefix = value.trim().strip_suffix(":v") else return ""
+  "in {document.resolve_prefix(element, prefix) else "nothing"}"
+}
+
+// Returns what a node means by the library's reading, with `addition` at its place.
 fn meaning_of(document: Document, id: Int, place: Place? = none, addition: Str = "") -> Text {
   node = document.node(id) else panic("there's no node {id}")
   var meaning = "{if place == :before(id) { addition } else { "" }}"
+  if node.kind != :element {
+    meaning.add("({node.kind.name} {node.text})")
+    if node.kind == :text and node.parent is some(parent) {
+      meaning.add(value_meaning(document, parent, node.text))
+    }
+
+    return meaning
+  }
+
   meaning.add("<{node.name.namespace_name} {node.name.local}")
   for index in 0..node.attribute_count {
     each = document.attribute(id, index) else panic("there's no attribute {index}")
     meaning.add(" [{each.name.namespace_name} {each.name.local}={each.value}]")
-    if each.value.strip_suffix(":v") is some(prefix) {
-      meaning.add("in {document.resolve_prefix(id, prefix) else "nothing"}")
+    meaning.add(value_meaning(document, id, each.value))
+    if each.name.namespace_name == schema and each.name.local == "type" {
+      meaning.add("in {document.resolve_prefix(id, "") else "nothing"}")
     }
   }
 
@@ -93,15 +145,15 @@ test "every name is read in the namespace that the model gives it" (seed: u64) {
   var rng = random.new(seed)
   made = sample(edit rng)
   document = parse(made.xml, roomy)
-  for index, meaning in made.meanings { expect meaning_of(document, index + 1) == meaning }
+  for id, meaning in made.meanings { expect meaning_of(document, id) == meaning }
 }
 
 test "a lifted element means the same, and needs each of its declarations" (seed: u64) {
   var rng = random.new(seed)
   made = sample(edit rng)
   document = parse(made.xml, roomy)
-  for index, meaning in made.meanings {
-    xml = document.lift(index + 1)
+  for id, meaning in made.meanings {
+    xml = document.lift(id)
     expect meaning_of_text(xml) == meaning
     for start in xml.bytes.find_all_bytes(" xmlns") {
       [_, _, after] = xml[start..].split_n('"', 3) else panic("a declaration has two quotes")
@@ -116,10 +168,11 @@ test "an inserted element means the same, and so does its envelope" (seed: u64) 
   outer = sample(edit rng)
   source = parse(made.xml, roomy)
   envelope = parse(outer.xml, roomy)
-  for index, meaning in made.meanings {
-    target = rng.below(outer.meanings.size) + 1
-    place: Place = if target > 1 and rng.below(2) == 0 { :before(target) } else { :last_in(target) }
-    expect meaning_of_text(envelope.insert(place, source, index + 1))
+  for id, meaning in made.meanings {
+    target = rng.below(outer.last_id) + 1
+    is_before = not outer.meanings.has(target) or (target > 1 and rng.below(2) == 0)
+    place: Place = if is_before { :before(target) } else { :last_in(target) }
+    expect meaning_of_text(envelope.insert(place, source, id))
       == meaning_of(envelope, 1, place, meaning)
   }
 }

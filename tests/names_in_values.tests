@@ -29,6 +29,11 @@ test "a prefix that a value needs isn't renamed" {
     == `<body xmlns:p="B" xmlns:q="B"><p:m xmlns:p="A" xmlns:q1="A" q1:x="p:a"/></body>`
 }
 
+test "a prefix that a text needs isn't renamed" {
+  expect inserted(`<e xmlns:s="urn:a"><m>s:Server</m></e>`, `<body xmlns:s="urn:b"/>`)
+    == `<body xmlns:s="urn:b"><m xmlns:s="urn:a">s:Server</m></body>`
+}
+
 test "a caller can resolve a value's prefix" {
   document = parse(`<a xmlns:p="A"><b xmlns:p="B" xmlns="D"/><c/></a>`, roomy)
   expect document.resolve_prefix(2, "p") == "B" and document.resolve_prefix(3, "p") == "A"
