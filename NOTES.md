@@ -4,6 +4,7 @@
 1. **What does the budget count?** SPEC.md says "expanded text". We take that to be all the text in the tree, whether or not an entity made it, since that is what the daemon has to hold. The same number also limits how much replacement text is read, or entities that expand to nothing could keep the reader busy for hours.
 2. **Does "external entities are always refused" cover those that are never used?** We say yes. Declaring one refuses the document, and so does a DOCTYPE that names an external DTD.
 3. **Does an element need a declaration that only a value refers to,** as in `xsi:type="p:Order"` or `<faultcode>soap:Server</faultcode>`? We say yes, or such messages would arrive broken. Without a schema we can only go by looks, so it's carried if a whole value or text is `prefix:name` with a declared prefix, or is an `xsi:type` without one. Values are never rewritten, so that declaration isn't renamed when it clashes, and hides the envelope's instead. Prefixes inside a longer value, such as an XPath or a list of names, aren't noticed.
+4. **Should the budget count the tree's structure too?** We say no, since SPEC.md speaks of text, and a document would no longer fit a budget of its own size. So 1,400 bytes can take 600 MB under a budget of 10 MB, and only a heap's `limit` stops that.
 
 ## Rules that must always hold
 1. Moving an element never changes the namespace of any element or attribute within it.
@@ -30,3 +31,4 @@
 - `xml:lang`, `xml:space` and `xml:base` on an element's ancestors don't move with it.
 - A prefix clashes if the envelope binds it to another namespace at the place of insertion. `p` becomes the first of `p1`, `p2` and so on that's free. The default namespace is never given a prefix, and is declared again if it differs.
 - An envelope keeps all of its own declarations, used or not.
+- The sample caller gives up on a message that needs more than 256 MB.

@@ -31,7 +31,7 @@ out/xmlfrag.h describes each one. A node is named by its id, which is a number.
 | `xmlfrag_Document_insert` | The text of an envelope with an element added, and clashing prefixes renamed |
 
 - **The budget** limits all the text in the tree: names, values, namespace declarations, character data, comments and instructions, as UTF-8. It separately limits the replacement text that's read for entities. A UTF-8 document without a DOCTYPE always fits a budget of its own size.
-- **The budget doesn't count the tree's structure.** A document of tiny elements takes about 30 times its expanded size in memory. To cap that, set a heap's `limit`.
+- **The budget doesn't count the tree's structure.** Allow 150 bytes of memory for each byte of the budget, and 50 for each byte of the input. That covers the worst documents that we know of, and isn't proved. Entities and default attributes let a sender get near it with 1,400 bytes, so always set a heap's `limit`, as relay.c does.
 - **Use the `xmlfrag_try_` forms** with a heap for each message, as relay.c does. Running out of memory then fails the call, where the plain forms would abort the process. If you use the plain forms, free each result with its `xmlfrag_drop_` function.
 - **Strings have a size and no zero byte.** Those in a node or an attribute last as long as their document.
 - **A document never changes,** so several threads can use it at once.

@@ -19,3 +19,6 @@ python3 -B test/against_expat.py dist/dump
 
 compile test/large.c dist/large
 dist/large
+
+compile test/memory.c dist/memory
+dist/memory

@@ -7,6 +7,14 @@
 #include <stdlib.h>
 #include "xmlfrag.h"
 
+// The most memory that one message may take. The budget only limits text, and a small document can
+// make a tree that's over a hundred times its budget.
+#define MEMORY_LIMIT ((size_t)256 << 20)
+
+static const char *why_stopped(xmlfrag_TryStatus status) {
+  return status == xmlfrag_OUT_OF_MEMORY ? "out of memory" : xmlfrag_stopped();
+}
+
 // Parses a file's bytes, where a daemon would parse a message from its queue.
 static bool load(xmlfrag_Heap *heap, const char *path, int64_t budget, xmlfrag_Document *document) {
   FILE *file = fopen(path, "rb");
@@ -22,7 +30,7 @@ static bool load(xmlfrag_Heap *heap, const char *path, int64_t budget, xmlfrag_D
   free(bytes);
   if (!is_read) return false;
   if (status != xmlfrag_RETURNED) {
-    fprintf(stderr, "%s: %s\n", path, xmlfrag_stopped());
+    fprintf(stderr, "%s: %s\n", path, why_stopped(status));
     return false;
   }
 
@@ -86,7 +94,7 @@ static bool relay(xmlfrag_Heap *heap, int64_t budget, const char *path, const ch
     status = xmlfrag_try_Document_lift(heap, &message, payload.value, &moved);
   }
 
-  if (status != xmlfrag_RETURNED) return refuse(path, xmlfrag_stopped());
+  if (status != xmlfrag_RETURNED) return refuse(path, why_stopped(status));
   if (moved.kind != xmlfrag_TextOrMoveError_ok) return refuse(path, "the payload can't be moved");
   fwrite(moved.ok.data, 1, moved.ok.size, stdout);
   putchar('\n');
@@ -104,7 +112,7 @@ int main(int argc, char **argv) {
 
   // With a heap for each message, running out of memory fails that message and not the process,
   // and one call frees everything that the library made for it.
-  xmlfrag_Heap heap = {0};
+  xmlfrag_Heap heap = {.limit = MEMORY_LIMIT};
   bool is_sent = relay(&heap, budget, argv[2], argc == 4 ? argv[3] : NULL);
   xmlfrag_free_heap(&heap);
   return is_sent ? 0 : 1;

@@ -1,5 +1,6 @@
 """Tests the sample caller. Its argument is the built program."""
 import pathlib
+import string
 import subprocess
 import sys
 import tempfile
@@ -15,10 +16,10 @@ def relay(*args, folder=SAMPLES):
     return done.returncode, done.stdout, done.stderr
 
 
-def relay_text(xml):
+def relay_text(xml, budget="1000"):
     with tempfile.TemporaryDirectory() as folder:
         pathlib.Path(folder, "in.xml").write_text(xml)
-        return relay("1000", "in.xml", folder=folder)
+        return relay(budget, "in.xml", folder=folder)
 
 
 class RelayTest(unittest.TestCase):
@@ -45,6 +46,12 @@ class RelayTest(unittest.TestCase):
     def test_keeps_the_budget(self):
         error = "order.xml:2:64: the document expands past its budget of 20 bytes\n"
         self.assertEqual(relay("20", "order.xml"), (1, "", error))
+
+    def test_limits_the_memory_of_a_tree_that_fits_the_budget(self):
+        defaults = "".join(f" {name} CDATA ''" for name in string.ascii_letters)
+        entities = f"<!ENTITY e '{'<b/>' * 60}'><!ENTITY f '{'&e;' * 60}'>"
+        xml = f"<!DOCTYPE a [<!ATTLIST b{defaults}>{entities}]><a>{'&f;' * 50}</a>"
+        self.assertEqual(relay_text(xml, "10000000"), (1, "", "in.xml: out of memory\n"))
 
     def test_needs_a_payload(self):
         error = "envelope.xml: there's no Body with an element in it\n"

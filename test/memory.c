@@ -1,0 +1,113 @@
+// Measures the memory that the worst documents we know of take, against the figures in README.md.
+#include <stdio.h>
+#include <stdlib.h>
+#include "xmlfrag.h"
+
+// A call may need this many bytes for each byte of the budget, and for each byte of the input.
+enum { PER_BUDGET_BYTE = 150, PER_INPUT_BYTE = 50 };
+
+static const char letters[] = "abcdefghijklmnopqrstuvwxyzABCDEFGHIJKLMNOPQRSTUVWXYZ";
+
+static void repeat(FILE *out, const char *text, long count) {
+  while (count-- > 0) fputs(text, out);
+}
+
+// Ends a DOCTYPE and its document, in which entities make `count` copies of `text`.
+static void expand(FILE *out, const char *text, long count) {
+  fputs("<!ENTITY e \"", out), repeat(out, text, 100);
+  fputs("\"><!ENTITY f '", out), repeat(out, "&e;", 10);
+  fputs("'>]><a>", out), repeat(out, "&f;", count / 1000), fputs("</a>", out);
+}
+
+// Each of these writes a document that grows with `size`, and fits a budget of one more than that.
+
+static void default_attributes(FILE *out, long size) {
+  fputs("<!DOCTYPE a [<!ATTLIST b", out);
+  for (const char *c = letters; *c; c++) fprintf(out, " %c CDATA ''", *c);
+  fputs(">", out), expand(out, "<b/>", size / 53);
+}
+
+static void tiny_nodes(FILE *out, long size) {
+  fputs("<a>", out), repeat(out, "<b/>x", size / 2), fputs("</a>", out);
+}
+
+static void empty_comments(FILE *out, long size) {
+  fputs("<a>", out), repeat(out, "<!---->", size), fputs("</a>", out);
+}
+
+static void expanded_nodes(FILE *out, long size) {
+  fputs("<!DOCTYPE a [", out), expand(out, "<b/>x", size / 6);
+}
+
+static void unclosed_elements(FILE *out, long size) { repeat(out, "<a>", size); }
+
+static void unclosed_groups(FILE *out, long size) {
+  fputs("<!DOCTYPE a [<!ELEMENT a ", out), repeat(out, "(", size);
+}
+
+static void attribute_lists(FILE *out, long size) {
+  fputs("<!DOCTYPE a [", out);
+  for (long i = 0; i < size / 25; i++) fprintf(out, "<!ATTLIST a%lx a ID ''>", i);
+  fputs("]><a/>", out);
+}
+
+typedef struct {
+  const char *name;
+  void (*write)(FILE *, long);
+  bool is_accepted;
+  bool needs_budget;
+} Shape;
+
+static const Shape shapes[] = {
+    {"default attributes", default_attributes, true, true},
+    {"tiny nodes", tiny_nodes, true, true},
+    {"expanded nodes", expanded_nodes, true, true},
+    {"empty comments", empty_comments, true, false},
+    {"attribute lists", attribute_lists, true, false},
+    {"unclosed elements", unclosed_elements, false, true},
+    {"unclosed groups", unclosed_groups, false, false},
+};
+
+static void expect(bool is_true, const Shape *shape, const char *what) {
+  if (is_true) return;
+  fprintf(stderr, "%s: expected %s\n", shape->name, what);
+  exit(1);
+}
+
+// Parses a document and lifts its root, and returns false if that needs more than `limit` bytes.
+static bool fits(const Shape *shape, xmlfrag_Bytes bytes, int64_t budget, size_t limit) {
+  xmlfrag_Heap heap = {.limit = limit};
+  xmlfrag_DocumentOrReadError result;
+  xmlfrag_TextOrMoveError lifted;
+  xmlfrag_TryStatus status = xmlfrag_try_parse(&heap, bytes, budget, &result);
+  if (status == xmlfrag_RETURNED) {
+    bool is_accepted = result.kind == xmlfrag_DocumentOrReadError_ok;
+    expect(is_accepted == shape->is_accepted, shape, shape->is_accepted ? "a tree" : "a refusal");
+    if (is_accepted) status = xmlfrag_try_Document_lift(&heap, &result.ok, 1, &lifted);
+  }
+  expect(status == xmlfrag_RETURNED || status == xmlfrag_OUT_OF_MEMORY, shape, "no panic");
+  xmlfrag_free_heap(&heap);
+  return status == xmlfrag_RETURNED;
+}
+
+int main(void) {
+  for (size_t index = 0; index < sizeof shapes / sizeof *shapes; index++) {
+    const Shape *shape = &shapes[index];
+    // A list doubles as it grows, so the worst size is somewhere between these two.
+    for (long size = 200000; size < 400000; size += size / 16) {
+      char *data;
+      size_t input_size;
+      FILE *out = open_memstream(&data, &input_size);
+      shape->write(out, size);
+      fclose(out);
+
+      xmlfrag_Bytes bytes = {(const uint8_t *)data, input_size};
+      int64_t budget = shape->needs_budget ? size + 1 : 10;
+      size_t limit = PER_BUDGET_BYTE * (size_t)budget + PER_INPUT_BYTE * input_size;
+      expect(fits(shape, bytes, budget, limit), shape, "it to fit README.md's figures");
+      expect(!fits(shape, bytes, budget, limit / 100), shape, "a lower limit to stop it");
+      free(data);
+    }
+  }
+  puts("The memory figures held.");
+}
