@@ -96,16 +96,17 @@ export fn Document.attribute(self, element: Int, index: Int) -> Attribute? {
 
 // Returns the id of the first child element that has this name, whatever its prefix is.
 export fn Document.find_child(self, parent: Int, namespace_name: Str, local: Str) -> Int? {
+  // A sender chooses how long a namespace's name is, so it isn't compared again for each child.
+  namespace = try @tree.namespaces.position(namespace_name)
   var next = (try @node(parent)).first_child
   while next is some(id) {
-    child = try @node(id)
-    if child.kind == :element
-        and child.name.local == local
-        and child.name.namespace_name == namespace_name {
+    if @is_element(id)
+        and @tree.namespace_of(@tree.nodes[id].declaration) == namespace
+        and split_name(@tree.content(id)).1 == local {
       return id
     }
 
-    next = child.next_sibling
+    next = @tree.next_sibling(id)
   }
 
   none

@@ -70,7 +70,7 @@ test "a caller finds its way by ids" {
   document = parse(`<?b?><a xmlns:p="P"><?b?><b/><p:b p:x="1"/></a>`, roomy)
   expect document.root() == 2
   expect document.find_child(2, "", "b") == 4 and document.find_child(2, "P", "b") == 5
-  expect document.find_child(2, "P", "a") is none
+  expect document.find_child(2, "P", "a") is none and document.find_child(2, "Q", "b") is none
   expect document.node(5)?.name == Name { namespace_name: "P", prefix: "p", local: "b" }
   expect document.node(5)?.parent == 2 and document.node(0)?.parent is none
   expect document.attribute(5, 0)?.value == "1" and document.attribute(5, each(-1, 1)) is none

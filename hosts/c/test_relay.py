@@ -53,6 +53,13 @@ class RelayTest(unittest.TestCase):
         xml = f"<!DOCTYPE a [<!ATTLIST b{defaults}>{entities}]><a>{'&f;' * 50}</a>"
         self.assertEqual(relay_text(xml, "10000000"), (1, "", "in.xml: out of memory\n"))
 
+    def test_searches_long_namespaces_quickly(self):
+        # Comparing these two names for each child would take minutes.
+        long = "x" * 8_000_000
+        xml = f"<r:a xmlns:r='{long}1' xmlns='{long}2'>{'<Body/>' * 500_000}</r:a>"
+        error = "in.xml: there's no Body with an element in it\n"
+        self.assertEqual(relay_text(xml, "20000000"), (1, "", error))
+
     def test_needs_a_payload(self):
         error = "envelope.xml: there's no Body with an element in it\n"
         self.assertEqual(relay("1000", "envelope.xml"), (1, "", error))
