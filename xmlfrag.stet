@@ -2,6 +2,7 @@
 // namespaces.
 
 import ./reading/encoding
+import ./reading/entities { Expansion }
 import ./reading/faults { ReadError, over_budget }
 import ./reading/reader
 import ./tree/names { split_name }
@@ -44,6 +45,10 @@ pub type MoveError =
 // expanding its entities would mean reading more than that many bytes of replacement text.
 export fn parse(bytes: [u8], budget: Int) -> Document fails ReadError uses nothing {
   claim if succeeds { result.text_size() <= budget }
+
+  // All replacement text goes into one count, whose limit is the caller's budget.
+  claim before Expansion.new(limit) { limit == budget }
+  claim Expansion.new.calls.size <= 1
 
   limit = Budget.of(budget) else fail over_budget(0, budget).locate("")
   text = encoding.decode(bytes)

@@ -7,7 +7,7 @@ import ./faults { Fault, malformed }
 import ./tokens
 import ./unused_declarations { skip_element, skip_notation }
 
-pub data Doctype { entities: Entities = Map(), attribute_lists: AttributeLists = Map() }
+pub data Doctype { entities: Entities = Entities.new(), attribute_lists: AttributeLists = Map() }
 
 // A parameter entity that's being read. Its text is a copy, since it may declare more entities.
 type Included { text: Text, done: Size = 0 }
@@ -124,8 +124,7 @@ fn Doctype.read_entity(edit self, edit input: Scanner) {
     fail Fault { ..fault, at: start + fault.at }
   }
 
-  // XML says that the first declaration of a name is the one that counts.
-  if not @entities.has(name) { @entities[name] = replacement }
+  @entities.declare(name, replacement)
 }
 
 // Replaces references to characters. Those to entities are left until this one is used.

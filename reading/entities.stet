@@ -4,36 +4,44 @@ import ./faults { Fault, over_budget }
 import ../tree/pool { Budget }
 
 // Each entity's replacement text, by its name, with a % in front for a parameter entity. There's no
-// way to hold an external one.
-pub type Entities = Map<Text, Text>
+// way to hold an external one, or to get at a text without `Expansion.enter` counting it.
+pub type Entities { texts: Map<Text, Text> = Map() }
+
+pub fn Entities.new() -> Entities { Entities {} }
+
+pub fn Entities.declare(edit self, name: Str, take replacement: Text) {
+  // XML says that the first declaration of a name is the one that counts.
+  if not @texts.has(name) { @texts[name] = replacement }
+}
 
 // Counts the replacement text that has been read. The tree's own limit isn't enough, since
-// entities can refer to each other billions of times and still expand to nothing.
-pub type Expansion {
-  budget: Budget,
-  spent: Int = 0,
+// entities can refer to each other billions of times and still expand to nothing. It's unique,
+// so that nothing can be counted against a copy.
+pub unique type Expansion {
+  pub readonly budget: Budget,
+  pub readonly spent: Int = 0,
   open: Set<Int> = Set(),  // The positions in Entities of those being read, outermost first.
 }
   claim 0 <= @spent <= @budget
+  claim every method { @budget == old @budget and @spent >= old @spent }
 
 pub fn Expansion.new(budget: Budget) -> Expansion { Expansion { budget } }
 
 // Begins to expand the entity that a reference at `at` names, and returns its replacement text.
 pub fn Expansion.enter(edit self, entities: Entities, name: Str, at: Size) -> Str fails Fault {
   from entities
-  claim @budget == old @budget
   claim if succeeds {
-    entities.get(name) == result and @spent == old @spent + result.size
+    entities.texts.get(name) == result and @spent == old @spent + result.size
   }
 
-  position = entities.position(name)
+  position = entities.texts.position(name)
     else fail Fault { problem: :undeclared_entity, message: "the entity {name} isn't declared", at }
 
   if @open.has(position) {
     fail Fault { problem: :recursive_entity, message: "the entity {name} refers to itself", at }
   }
 
-  replacement = entities.value_at(position)
+  replacement = entities.texts.value_at(position)
   if replacement.size > @budget - @spent { fail over_budget(at, @budget) }
   @spent += replacement.size
   @open.add(position)
