@@ -44,6 +44,7 @@ pub type MoveError =
 // Reads a whole document. It's refused if its text would come to more than `budget` bytes, or if
 // expanding its entities would mean reading more than that many bytes of replacement text.
 export fn parse(bytes: [u8], budget: Int) -> Document fails ReadError uses nothing {
+  claim terminates
   claim if succeeds { result.text_size() <= budget }
 
   // All replacement text goes into one count, whose limit is the caller's budget.

@@ -33,6 +33,9 @@ pub fn read_attribute_list(
   edit expansion: Expansion,
   edit lists: AttributeLists,
 ) {
+  claim expansion.left() <= old expansion.left()
+  claim if succeeds { input.remaining() <= old input.remaining() }
+
   tokens.expect_spaces(edit input)
   edit list = lists.get_or_insert(tokens.qualified_name(edit input), AttributeList {})
   while tokens.eat_spaces(edit input) and input.peek_byte() != '>' {
@@ -58,6 +61,8 @@ pub fn read_attribute_list(
 
 // Reads an attribute's type, and returns whether it holds tokens, as all but CDATA do.
 fn read_type(edit input: Scanner) -> Bool {
+  claim if succeeds { input.remaining() <= old input.remaining() }
+
   if input.peek_byte() == '(' {
     read_choices(edit input, skip_name_token)
     return true

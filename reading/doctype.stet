@@ -10,7 +10,7 @@ import ./unused_declarations { skip_element, skip_notation }
 pub data Doctype { entities: Entities = Entities.new(), attribute_lists: AttributeLists = Map() }
 
 // A parameter entity that's being read. Its text is a copy, since it may declare more entities.
-type Included { text: Text, done: Size = 0 }
+type Included { text: Text, done: Size = 0 } where done <= text.size
 
 const ends_literal_text = ascii_set("&%")
 
@@ -26,6 +26,8 @@ pub fn read_doctype(edit input: Scanner, edit expansion: Expansion) -> Doctype {
   if input.eat("[") {
     tokens.eat_spaces(edit input)
     while not input.eat("]") {
+      decreases input.remaining()
+
       at = input.offset()
       if parameter_reference(edit input) is some(name) {
         doctype.include(name, edit expansion) catch fault { fail Fault { ..fault, at } }
@@ -64,6 +66,8 @@ fn parameter_reference(edit input: Scanner) -> Text? {
 fn Doctype.include(edit self, name: Str, edit expansion: Expansion) {
   var open: List<Included> = [Included { text: expansion.enter(@entities, name, 0) }]
   while not open.is_empty() {
+    decreases (expansion.left() + open.sum(each => each.text.size - each.done), open.size)
+
     edit innermost = open[open.size - 1]
     var input = scan.new(innermost.text[innermost.done..])
     tokens.eat_spaces(edit input)
@@ -83,6 +87,9 @@ fn Doctype.include(edit self, name: Str, edit expansion: Expansion) {
 }
 
 fn Doctype.read_declaration(edit self, edit input: Scanner, edit expansion: Expansion) {
+  claim if succeeds { input.remaining() < old input.remaining() }
+  claim expansion.left() <= old expansion.left()
+
   if input.rest.starts_with("<!--") {
     _ = tokens.comment(edit input)
     return

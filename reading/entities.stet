@@ -27,6 +27,9 @@ pub unique type Expansion {
 
 pub fn Expansion.new(budget: Budget) -> Expansion { Expansion { budget } }
 
+// How much more replacement text may be read.
+pub spec fn Expansion.left(self) -> Int { @budget - @spent }
+
 // Begins to expand the entity that a reference at `at` names, and returns its replacement text.
 pub fn Expansion.enter(edit self, entities: Entities, name: Str, at: Size) -> Str fails Fault {
   from entities

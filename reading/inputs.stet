@@ -14,6 +14,13 @@ pub fn Inputs.new(take outermost: Scanner) -> Inputs { Inputs { current: outermo
 
 pub fn Inputs.is_in_entity(self) -> Bool { not @suspended.is_empty() }
 
+pub spec fn Inputs.depth(self) -> Int { @suspended.size }
+
+// How many bytes are still to be read, in all of the texts.
+pub spec fn Inputs.unread(self) -> Int {
+  @current.remaining() + @suspended.sum(input => input.remaining())
+}
+
 // Returns the offset in the outermost text that has been reached.
 pub fn Inputs.offset(self) -> Size { @place(@current.offset()) }
 

@@ -24,6 +24,9 @@ type Reader {
   value: Text = "",                // Room for one attribute's value, which is used again for each.
 }
 
+// Entering an entity moves its text from the budget to the inputs, so this never grows.
+spec fn Reader.work_left(self) -> Int { @expansion.left() + @inputs.unread() }
+
 pub fn read_tree(text: Str, budget: Budget) -> Tree fails Fault {
   claim if succeeds { result.pool.budget == budget }
 
@@ -80,6 +83,8 @@ fn read_comment_or_instruction(edit input: Scanner, edit builder: Builder) -> Bo
 fn Reader.read_root(edit self, edit builder: Builder) {
   @read_start_tag(edit builder)
   while builder.depth() > 0 {
+    decreases (@work_left(), @inputs.depth())
+
     match @inputs.current.peek_byte() {
       none => @end_entity(builder)
       some('<') => @read_markup(edit builder)
@@ -100,6 +105,8 @@ fn read_text(edit input: Scanner) -> Str {
 }
 
 fn Reader.read_reference(edit self, edit builder: Builder) {
+  claim if succeeds { @work_left() < (old self).work_left() }
+
   at = @inputs.current.offset()
   match tokens.resolved_reference(edit @inputs.current) {
     :character(character) => builder.add_text("{character}")
@@ -118,6 +125,8 @@ fn Reader.end_entity(edit self, builder: Builder) {
 }
 
 fn Reader.read_markup(edit self, edit builder: Builder) {
+  claim if succeeds { @work_left() < (old self).work_left() }
+
   if @inputs.current.rest.starts_with("</") {
     @read_end_tag(edit builder)
   } else if @inputs.current.eat("<![CDATA[") {
@@ -128,6 +137,8 @@ fn Reader.read_markup(edit self, edit builder: Builder) {
 }
 
 fn Reader.read_start_tag(edit self, edit builder: Builder) {
+  claim if succeeds { @work_left() < (old self).work_left() }
+
   at = @inputs.offset()
   tokens.expect_text(edit @inputs.current, "<")
   name = tokens.qualified_name(edit @inputs.current)
@@ -135,7 +146,12 @@ fn Reader.read_start_tag(edit self, edit builder: Builder) {
   if @doctype.attribute_lists.get(name) is some(list) {
     @read_declared_attributes(edit builder, list, at)
   } else {
-    while has_another_attribute(edit @inputs.current) { _ = @read_attribute(edit builder, none) }
+    while has_another_attribute(edit @inputs.current) {
+      invariant @work_left() < (old self).work_left()
+      decreases @work_left()
+
+      _ = @read_attribute(edit builder, none)
+    }
   }
 
   is_empty = @inputs.current.eat("/")
@@ -155,8 +171,12 @@ fn Reader.read_declared_attributes(
   list: AttributeList,
   at: Size,
 ) {
+  claim if succeeds { @work_left() <= (old self).work_left() }
+
   var given = Set<Str>()
   while has_another_attribute(edit @inputs.current) {
+    decreases @work_left()
+
     given.put(@read_attribute(edit builder, list))
   }
 
@@ -168,6 +188,7 @@ fn Reader.read_declared_attributes(
 // Reads one attribute, and returns its name.
 fn Reader.read_attribute(edit self, edit builder: Builder, list: read AttributeList?) -> Str {
   from self
+  claim if succeeds { @work_left() < (old self).work_left() }
 
   at = @inputs.offset()
   name = tokens.qualified_name(edit @inputs.current)
@@ -180,6 +201,8 @@ fn Reader.read_attribute(edit self, edit builder: Builder, list: read AttributeL
 }
 
 fn Reader.read_end_tag(edit self, edit builder: Builder) {
+  claim if succeeds { @work_left() < (old self).work_left() }
+
   at = @inputs.offset()
   if @entity_depths.last() == builder.depth() {
     fail malformed(at, "an entity can't close an element that began outside it")

@@ -31,15 +31,22 @@ pub fn expected(input: Scanner, what: Str) -> Fault { malformed(input.offset(), 
 
 // Reads the name of an element or an attribute, which may have a prefix.
 pub fn qualified_name(edit input: Scanner) -> Str {
+  claim if succeeds { input.remaining() < old input.remaining() }
+
   name_of_size(edit input, names.qualified_name_size(input.rest))
 }
 
 // Reads the name of anything else, which can't have one.
 pub fn simple_name(edit input: Scanner) -> Str {
+  claim if succeeds { input.remaining() < old input.remaining() }
+
   name_of_size(edit input, names.simple_name_size(input.rest))
 }
 
 fn name_of_size(edit input: Scanner, size: Size) -> Str {
+  proved require input.rest.is_boundary(size)
+  claim if succeeds { input.remaining() < old input.remaining() }
+
   if size == 0 { fail expected(input, "a name") }
 
   name = input.rest.first_bytes(size)

@@ -9,6 +9,8 @@ const public_id_chars =
 
 // Reads what follows `<!ELEMENT`, up to the closing `>`.
 pub fn skip_element(edit input: Scanner) {
+  claim if succeeds { input.remaining() <= old input.remaining() }
+
   tokens.expect_spaces(edit input)
   _ = tokens.qualified_name(edit input)
   tokens.expect_spaces(edit input)
@@ -21,6 +23,8 @@ pub fn skip_element(edit input: Scanner) {
 
 // Reads the rest of a model such as `(#PCDATA | a | b)*`.
 fn skip_mixed(edit input: Scanner) {
+  claim if succeeds { input.remaining() <= old input.remaining() }
+
   tokens.eat_spaces(edit input)
   if input.eat(")*") or input.eat(")") { return }
 
@@ -35,10 +39,14 @@ fn skip_mixed(edit input: Scanner) {
 
 // Reads the rest of a model such as `(a, (b | c)*)`, after its first parenthesis.
 fn skip_children(edit input: Scanner) {
+  claim if succeeds { input.remaining() <= old input.remaining() }
+
   // The innermost group's separator once it has one, and those of the groups around it.
   var separator: Char? = none
   var outer = List<Char?>()
   loop {
+    decreases input.remaining()
+
     tokens.eat_spaces(edit input)
     if input.eat("(") {
       outer.push(separator.take())
@@ -69,6 +77,8 @@ fn skip_repetition(edit input: Scanner) { _ = input.eat("?") or input.eat("*") o
 // Reads what follows `<!NOTATION`, up to the closing `>`. A notation's ids only name a format, so
 // it isn't an external entity.
 pub fn skip_notation(edit input: Scanner) {
+  claim if succeeds { input.remaining() <= old input.remaining() }
+
   tokens.expect_spaces(edit input)
   _ = tokens.simple_name(edit input)
   tokens.expect_spaces(edit input)

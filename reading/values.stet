@@ -16,10 +16,15 @@ pub fn read_value(
   edit expansion: Expansion,
   edit value: Text,
 ) {
+  claim if succeeds { input.remaining() < old input.remaining() }
+  claim expansion.left() <= old expansion.left()
+
   start = input.offset() + 1
   var inputs = Inputs.new(scan.new(tokens.quoted(edit input)))
   {
     loop {
+      decreases (expansion.left() + inputs.unread(), inputs.depth())
+
       value.add(inputs.current.eat_until_one_of(special))
       at = inputs.current.offset()
       match inputs.current.peek_byte() {

@@ -27,11 +27,15 @@ pub fn is_name_char(c: Char) -> Bool {
 
 // Returns the size of the name without a colon that `text` begins with, or 0 if there's none.
 pub fn simple_name_size(text: [u8]) -> Size {
+  claim if is_utf8(text) { text.is_boundary(result) }
+
   (first, _) = text.decode_char(0) else return 0
   if not is_name_start(first) { return 0 }
 
   var end = 0
   loop {
+    invariant if is_utf8(text) { text.is_boundary(end) }
+
     end = text.skip(end, ascii_name_chars)
     (next, size) = text.decode_char(end) else return end
     if Int(next) < 0x80 or not is_name_char(next) { return end }
@@ -41,6 +45,8 @@ pub fn simple_name_size(text: [u8]) -> Size {
 
 // Returns the size of the `local` or `prefix:local` that `text` begins with, or 0 if there's none.
 pub fn qualified_name_size(text: [u8]) -> Size {
+  claim if is_utf8(text) { text.is_boundary(result) }
+
   first = simple_name_size(text)
   if first == 0 or text.get(first) != ':' { return first }
 
