@@ -1,6 +1,7 @@
 // Reads XML within a budget, and moves elements between documents without changing their
 // namespaces.
 
+import ./reading/doctype
 import ./reading/encoding
 import ./reading/entities { Expansion }
 import ./reading/faults { ReadError, over_budget }
@@ -50,6 +51,11 @@ export fn parse(bytes: [u8], budget: Int) -> Document fails ReadError uses nothi
   // All replacement text goes into one count, whose limit is the caller's budget.
   claim before Expansion.new(limit) { limit == budget }
   claim Expansion.new.calls.size <= 1
+
+  // Nothing skips a DOCTYPE or a declaration that's refused, even inside a parameter entity.
+  claim if succeeds { doctype.read_doctype never failed }
+  claim if succeeds { doctype.Doctype.read_declaration never failed }
+  claim if doctype.refuse_external failed _ { fails ReadError { problem: :external_entity, .. } }
 
   limit = Budget.of(budget) else fail over_budget(0, budget).locate("")
   text = encoding.decode(bytes)

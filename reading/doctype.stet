@@ -4,8 +4,9 @@ import scan { Scanner }
 import ./attribute_lists { AttributeLists, read_attribute_list }
 import ./entities { Entities, Expansion }
 import ./faults { Fault, malformed }
-import ./tokens
+import ./tokens { after_spaces }
 import ./unused_declarations { skip_element, skip_notation }
+import ../tree/names
 
 pub data Doctype { entities: Entities = Entities.new(), attribute_lists: AttributeLists = Map() }
 
@@ -14,8 +15,26 @@ type Included { text: Text, done: Size = 0 } where done <= text.size
 
 const ends_literal_text = ascii_set("&%")
 
+// What follows the name in a DOCTYPE, given the text after `<!DOCTYPE`.
+spec fn after_root_name(text: [u8]) -> [u8] {
+  named = after_spaces(text)
+  after_spaces(named[names.qualified_name_size(named)..])
+}
+
+// What follows the name in an entity's declaration, given the text after `<!ENTITY`.
+spec fn after_entity_name(text: [u8]) -> [u8] {
+  start = after_spaces(text)
+  named = if start.first() == '%' { after_spaces(start[1..]) } else { start }
+  after_spaces(named[names.simple_name_size(named)..])
+}
+
 // Reads the DOCTYPE if one comes next.
 pub fn read_doctype(edit input: Scanner, edit expansion: Expansion) -> Doctype {
+  // A DOCTYPE that's accepted has no external id.
+  claim if succeeds and (old input).rest.starts_with("<!DOCTYPE") {
+    after_root_name((old input).rest.bytes["<!DOCTYPE".size..]).first() is some('[' | '>')
+  }
+
   var doctype = Doctype {}
   if not input.eat("<!DOCTYPE") { return doctype }
 
@@ -48,6 +67,12 @@ pub fn read_doctype(edit input: Scanner, edit expansion: Expansion) -> Doctype {
 // Fails if an external id comes next. Skipping one instead would silently change what the
 // document says, since its entities and default attributes would be missing.
 fn refuse_external(input: Scanner, what: Str) {
+  claim if input.rest.starts_with("SYSTEM") or input.rest.starts_with("PUBLIC") {
+    fails Fault { problem: :external_entity, .. }
+  } else {
+    succeeds
+  }
+
   if input.rest.starts_with("SYSTEM") or input.rest.starts_with("PUBLIC") {
     fail Fault { problem: :external_entity, message: "{what} is external", at: input.offset() }
   }
@@ -87,6 +112,11 @@ fn Doctype.include(edit self, name: Str, edit expansion: Expansion) {
 }
 
 fn Doctype.read_declaration(edit self, edit input: Scanner, edit expansion: Expansion) {
+  // An entity that's accepted has a quoted value, where an external one has its id.
+  claim if succeeds and (old input).rest.starts_with("<!ENTITY") {
+    after_entity_name((old input).rest.bytes["<!ENTITY".size..]).first() is some('"' | '\'')
+  }
+
   claim if succeeds { input.remaining() < old input.remaining() }
   claim expansion.left() <= old expansion.left()
 
@@ -117,12 +147,17 @@ fn Doctype.read_declaration(edit self, edit input: Scanner, edit expansion: Expa
 }
 
 fn Doctype.read_entity(edit self, edit input: Scanner) {
+  claim if succeeds {
+    after_entity_name((old input).rest).first() is some('"' | '\'')
+  }
+
   tokens.expect_spaces(edit input)
   is_parameter = input.eat("%")
   if is_parameter { tokens.expect_spaces(edit input) }
   written = tokens.simple_name(edit input)
   name: Text = if is_parameter { "%{written}" } else { written }
   tokens.expect_spaces(edit input)
+  prove input.rest == after_entity_name((old input).rest)
   refuse_external(input, "the entity {name}")
 
   start = input.offset() + 1

@@ -8,12 +8,16 @@ pub type Reference = character(Char) | entity(Str)
 
 const hex_digits = ascii_set("0123456789abcdefABCDEF")
 
+pub spec fn after_spaces(text: [u8]) -> [u8] { text[text.skip(0, names.spaces)..] }
+
 // Skips white space, and returns whether there was any.
 pub fn eat_spaces(edit input: Scanner) -> ignorable Bool {
   not input.eat_while(names.spaces).is_empty()
 }
 
 pub fn expect_spaces(edit input: Scanner) {
+  claim input.rest == after_spaces((old input).rest)
+
   if not eat_spaces(edit input) { fail expected(input, "a space") }
 }
 
@@ -38,12 +42,17 @@ pub fn qualified_name(edit input: Scanner) -> Str {
 
 // Reads the name of anything else, which can't have one.
 pub fn simple_name(edit input: Scanner) -> Str {
+  claim if succeeds {
+    input.rest == (old input).rest.bytes[names.simple_name_size((old input).rest)..]
+  }
+
   claim if succeeds { input.remaining() < old input.remaining() }
 
   name_of_size(edit input, names.simple_name_size(input.rest))
 }
 
 fn name_of_size(edit input: Scanner, size: Size) -> Str {
+  claim if succeeds { input.rest == (old input).rest.bytes[size..] }
   proved require input.rest.is_boundary(size)
   claim if succeeds { input.remaining() < old input.remaining() }
 
@@ -60,6 +69,8 @@ fn name_of_size(edit input: Scanner, size: Size) -> Str {
 
 // Reads text between quotes of either kind, and returns it as it's written.
 pub fn quoted(edit input: Scanner) -> Str {
+  claim if succeeds { (old input).rest.bytes.first() is some('"' | '\'') }
+
   if input.eat("\"") { return through(edit input, "\"") }
   if input.eat("'") { return through(edit input, "'") }
   fail expected(input, "a quoted value")

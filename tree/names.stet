@@ -27,6 +27,7 @@ pub fn is_name_char(c: Char) -> Bool {
 
 // Returns the size of the name without a colon that `text` begins with, or 0 if there's none.
 pub fn simple_name_size(text: [u8]) -> Size {
+  claim result <= text.size
   claim if is_utf8(text) { text.is_boundary(result) }
 
   (first, _) = text.decode_char(0) else return 0
@@ -45,6 +46,7 @@ pub fn simple_name_size(text: [u8]) -> Size {
 
 // Returns the size of the `local` or `prefix:local` that `text` begins with, or 0 if there's none.
 pub fn qualified_name_size(text: [u8]) -> Size {
+  claim result <= text.size
   claim if is_utf8(text) { text.is_boundary(result) }
 
   first = simple_name_size(text)
