@@ -1,10 +1,11 @@
 // Reads XML within a budget, and moves elements between documents without changing their
 // namespaces.
 
+import ./reading/builder
 import ./reading/doctype
 import ./reading/encoding
 import ./reading/entities { Expansion }
-import ./reading/faults { ReadError, over_budget }
+import ./reading/faults { ReadError, over_budget, position }
 import ./reading/reader
 import ./tree/names { split_name }
 import ./tree/pool { Budget }
@@ -56,6 +57,15 @@ export fn parse(bytes: [u8], budget: Int) -> Document fails ReadError uses nothi
   claim if succeeds { doctype.read_doctype never failed }
   claim if succeeds { doctype.Doctype.read_declaration never failed }
   claim if doctype.refuse_external failed _ { fails ReadError { problem: :external_entity, .. } }
+
+  // The caller gets the positions of both tags whenever an end tag doesn't match.
+  claim every builder.Builder.end_element failed fault {
+    text = encoding.decode(bytes)
+    fails ReadError { problem: :mismatched_tag, at, opened_at: some(opened_at), .. }
+      and at == position(text, fault.at)
+      and fault.opened_at is some(start)
+      and opened_at == position(text, start)
+  }
 
   limit = Budget.of(budget) else fail over_budget(0, budget).locate("")
   text = encoding.decode(bytes)

@@ -52,6 +52,10 @@ pub fn Builder.add_instruction(edit self, target: Str, data: Str) {
 
 // Begins an element. Its attributes have to follow, and then `end_start_tag`.
 pub fn Builder.begin_start_tag(edit self, name: Str, at: Size) {
+  claim if succeeds {
+    @open.size == (old @open).size + 1 and @open.last()?.at == at
+  }
+
   @add_markup(:element, name)
   @open.push(Open { id: @tree.nodes.size - 1, at, scope_mark: @scope.mark() })
   @attribute_offsets.clear()

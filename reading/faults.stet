@@ -49,9 +49,15 @@ pub fn Fault.locate(self, text: Str) -> ReadError {
   }
 }
 
-fn position(text: Str, offset: Size) -> Position {
+pub fn position(text: Str, offset: Size) -> Position {
   claim if offset <= text.size {
     result.line == 1 + text.bytes[..offset].count(byte => byte == '\n')
+  }
+
+  claim if text.bytes.is_boundary(offset) {
+    before = text.bytes[..offset]
+    line = if before.find_last('\n') is some(end) { before[end + 1..] } else { before }
+    result.column == 1 + line.char_count()
   }
 
   found = scan.position(text, offset)

@@ -137,6 +137,11 @@ fn Reader.read_markup(edit self, edit builder: Builder) {
 }
 
 fn Reader.read_start_tag(edit self, edit builder: Builder) {
+  // A tag's offset is that of its `<`, or of the reference that led to it.
+  claim before Builder.begin_start_tag(_, _, at) {
+    at == (old @inputs).offset() and (old @inputs).current.rest.starts_with("<")
+  }
+
   claim if succeeds { @work_left() < (old self).work_left() }
 
   at = @inputs.offset()
@@ -201,6 +206,11 @@ fn Reader.read_attribute(edit self, edit builder: Builder, list: read AttributeL
 }
 
 fn Reader.read_end_tag(edit self, edit builder: Builder) {
+  claim if succeeds { Builder.end_element returned _ }
+  claim before Builder.end_element(_, _, at) {
+    at == (old @inputs).offset() and (old @inputs).current.rest.starts_with("</")
+  }
+
   claim if succeeds { @work_left() < (old self).work_left() }
 
   at = @inputs.offset()

@@ -45,6 +45,40 @@ test "a mismatched tag is reported with both positions" {
   }
 }
 
+type Filler = letter | wide_letter | line_feed | carriage_return | both_line_ends | element
+
+// Adds some content, and moves `at` past it.
+fn fill(edit xml: Text, edit at: Position, fillers: [Filler]) {
+  for filler in fillers {
+    (text, width) = match filler {
+      :letter => ("x", 1)
+      :wide_letter => ("😀", 1)
+      :element => ("<b>&lt;</b>", 11)
+      :line_feed => ("x\n", 0)
+      :carriage_return => ("\r", 0)
+      :both_line_ends => ("\r\n", 0)
+    }
+
+    xml.add(text)
+    if width == 0 { at = Position { line: at.line + 1, column: 1 } } else { at.column += width }
+  }
+}
+
+test "both positions are right whatever is around the tags" (first: [Filler], second: [Filler]) {
+  var xml = "<a>", at = Position { line: 1, column: 4 }
+  fill(edit xml, edit at, first)
+  start = at
+  xml.add("<b>")
+  at.column += 3
+  fill(edit xml, edit at, second)
+  _ = parse("{xml}</a>", roomy) catch e {
+    expect e.problem == :mismatched_tag and e.at == at and e.opened_at == start
+    return
+  }
+
+  panic("it was accepted")
+}
+
 test "tags have to be spelled alike, even if their prefixes mean the same" {
   expect refusal(`<p:a xmlns:p="A" xmlns:q="A"></q:a>`) == (:mismatched_tag, 1, 30)
 }
