@@ -9,6 +9,7 @@ import ./reading/faults { ReadError, over_budget, position }
 import ./reading/reader
 import ./tree/names { split_name }
 import ./tree/pool { Budget }
+import ./tree/rules { is_complete }
 import ./tree/steps { Step }
 import ./tree/tree { Kind, Tree, document_node }
 import ./writing/envelope { write_envelope }
@@ -18,6 +19,7 @@ import ./writing/output { Output }
 // A checked document. It never changes, and doesn't refer to the bytes that it was read from. Its
 // nodes have ids that count up in document order, from 0 for the document itself.
 pub type Document { tree: Tree }
+  claim is_complete(@tree)
 
 // The name of an element or an attribute. A namespace or a prefix that it doesn't have is empty.
 pub data Name { namespace_name: Str, prefix: Str, local: Str }
@@ -46,6 +48,7 @@ pub type MoveError =
 // Reads a whole document. It's refused if its text would come to more than `budget` bytes, or if
 // expanding its entities would mean reading more than that many bytes of replacement text.
 export fn parse(bytes: [u8], budget: Int) -> Document fails ReadError uses nothing {
+  claim never panics
   claim terminates
   claim if succeeds { result.text_size() <= budget }
 

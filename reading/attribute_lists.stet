@@ -33,8 +33,9 @@ pub fn read_attribute_list(
   edit expansion: Expansion,
   edit lists: AttributeLists,
 ) {
+  claim if succeeds { expansion.depth() == old expansion.depth() }
   claim expansion.left() <= old expansion.left()
-  claim if succeeds { input.remaining() <= old input.remaining() }
+  claim if succeeds { tokens.is_at_or_after(input, old input) }
 
   tokens.expect_spaces(edit input)
   edit list = lists.get_or_insert(tokens.qualified_name(edit input), AttributeList {})
@@ -61,7 +62,7 @@ pub fn read_attribute_list(
 
 // Reads an attribute's type, and returns whether it holds tokens, as all but CDATA do.
 fn read_type(edit input: Scanner) -> Bool {
-  claim if succeeds { input.remaining() <= old input.remaining() }
+  claim if succeeds { tokens.is_at_or_after(input, old input) }
 
   if input.peek_byte() == '(' {
     read_choices(edit input, skip_name_token)

@@ -5,8 +5,11 @@ import ../tree/names {
   prefix_if_name, schema_instance_namespace, split_name, xml_namespace, xmlns_namespace,
 }
 import ../tree/pool { Budget, Span }
+import ../tree/rules {
+  attribute_is_indexed, has_root, is_complete, is_declaration, is_indexed, is_nested,
+}
 import ../tree/scope { Scope }
-import ../tree/tree { Attribute, Declaration, Kind, Node, Tree, document_node }
+import ../tree/tree { Attribute, Declaration, Kind, Node, Tree, document_node, still_open }
 
 // An element whose end tag hasn't come yet. `at` is the offset of its start tag.
 type Open { id: Size, at: Size, scope_mark: Size }
@@ -17,9 +20,53 @@ pub type Builder {
   open: List<Open> = [],
   text_start: Size? = none,            // Where the text since the last markup begins in the pool.
   attribute_offsets: List<Size> = [],  // For the start tag that's being read.
+  is_in_tag: ProofOnly<Bool> = proof_only(false),
+}
+  claim is_indexed(@tree) and is_nested(@tree.nodes)
+  claim are_open(@tree.nodes, @open)
+  claim every k, element in @open {
+    element.scope_mark <= @scope.mark()
+      and every outer in 0..k { @open[outer].scope_mark <= element.scope_mark }
+  }
+  claim every mark: Size {
+    every prefix: Text { is_declaration(@tree, @scope.get_at(mark, prefix)) }
+  }
+  claim if @text_start is some(start) { @tree.pool.is_boundary(start) }
+  claim if @is_in_tag {
+    @text_start is none
+      and @open.size > 0
+      and innermost_id(@open) == @tree.nodes.size - 1
+      and @attribute_offsets.size
+        == @tree.attributes.size - @tree.nodes[@tree.nodes.size - 1].first_attribute
+  }
+  claim every method { @tree.pool.budget == old @tree.pool.budget }
+  claim every method {
+    if has_root(old @tree.nodes) { has_root(@tree.nodes) }
+  }
+
+spec fn innermost_id(open: [Open]) -> Size { open.last()?.id else document_node }
+
+// The open elements lead down from the document, and every node after the innermost has ended.
+spec fn are_open(nodes: [Node], open: [Open]) -> Bool {
+  nodes.size > 0
+    and nodes[document_node].end == still_open
+    and every k, element in open {
+      0 < element.id < nodes.size
+        and nodes[element.id].kind == :element
+        and nodes[element.id].end == still_open
+        and nodes[element.id].parent == if k == 0 { document_node } else { open[k - 1].id }
+    }
+    and every id in innermost_id(open) + 1..nodes.size { nodes[id].end <= nodes.size }
 }
 
+// Whether a start tag has been begun and not ended.
+pub spec fn Builder.in_tag(self) -> Bool { @is_in_tag }
+
+pub spec fn Builder.has_root(self) -> Bool { has_root(@tree.nodes) }
+
 pub fn Builder.new(budget: Budget) -> Builder {
+  claim result.budget() == budget and result.depth() == 0 and not result.in_tag()
+
   tree = Tree.new(budget)
   var scope = Scope.new()
   for index, declaration in tree.declarations { scope.bind(declaration.prefix, index) }
@@ -27,6 +74,9 @@ pub fn Builder.new(budget: Budget) -> Builder {
 }
 
 pub fn Builder.finish(take self) -> Tree {
+  proved require not @in_tag() and @depth() == 0 and @has_root()
+  claim is_complete(result) and result.pool.budget == @budget()
+
   @tree.nodes[document_node].end = @tree.nodes.size
   take @tree
 }
@@ -38,30 +88,51 @@ pub fn Builder.depth(self) -> Size { @open.size }
 
 // Adds character data. Pieces that have no markup between them become one node.
 pub fn Builder.add_text(edit self, piece: Str) {
+  proved require not @in_tag()
+  claim not @in_tag() and @depth() == (old self).depth()
+
   if piece.is_empty() { return }
 
   span = @tree.pool.add(piece)
   if @text_start is none { @text_start = span.start }
 }
 
-pub fn Builder.add_comment(edit self, text: Str) { @add_markup(:comment, text) }
+pub fn Builder.add_comment(edit self, text: Str) {
+  proved require not @in_tag()
+  claim not @in_tag() and @depth() == (old self).depth()
+
+  @add_markup(:comment, text)
+}
 
 pub fn Builder.add_instruction(edit self, target: Str, data: Str) {
+  proved require not @in_tag()
+  claim not @in_tag() and @depth() == (old self).depth()
+
   @add_markup(:instruction, if data.is_empty() { target } else { "{target} {data}" })
 }
 
 // Begins an element. Its attributes have to follow, and then `end_start_tag`.
 pub fn Builder.begin_start_tag(edit self, name: Str, at: Size) {
+  proved require not @in_tag()
+  claim never panics
+  claim if succeeds { @in_tag() and @has_root() }
   claim if succeeds {
     @open.size == (old @open).size + 1 and @open.last()?.at == at
   }
 
   @add_markup(:element, name)
-  @open.push(Open { id: @tree.nodes.size - 1, at, scope_mark: @scope.mark() })
+  id = @tree.nodes.size - 1
+  @tree.nodes[id].end = still_open
+  @open.push(Open { id, at, scope_mark: @scope.mark() })
   @attribute_offsets.clear()
+  @is_in_tag = proof_only(true)
 }
 
 pub fn Builder.add_attribute(edit self, name: Str, value: Str, at: Size) {
+  proved require @in_tag()
+  claim never panics
+  claim @in_tag() and @depth() == (old self).depth()
+
   // A declaration goes through the pool too, so that the budget counts it.
   attribute = Attribute { name: @tree.pool.add(name), value: @tree.pool.add(value) }
   if name == "xmlns" { return @declare("", value, at) }
@@ -74,12 +145,20 @@ pub fn Builder.add_attribute(edit self, name: Str, value: Str, at: Size) {
 // Resolves the tag's prefixes. That has to wait until now, since a declaration may come after an
 // attribute that uses it.
 pub fn Builder.end_start_tag(edit self) {
+  proved require @in_tag()
+  claim never panics
+  claim if succeeds { not @in_tag() and @depth() == (old self).depth() }
+
   element = @innermost()
   (prefix, _) = split_name(@tree.content(element.id))
   @tree.nodes[element.id].declaration = @resolve(prefix, element.at)
 
   first = @tree.attributes_from(element.id)
   for index in first..@tree.attributes.size {
+    invariant @is_in_tag
+      and @open == old @open
+      and @tree.attributes.size == (old @tree).attributes.size
+
     @tree.attributes[index] = @resolved(@tree.attributes[index], @attribute_offsets[index - first])
   }
 
@@ -87,10 +166,15 @@ pub fn Builder.end_start_tag(edit self) {
   if find_repeat(@tree, attributes) is some(index) {
     fail duplicate(@tree.pool.get(attributes[index].name), @attribute_offsets[index])
   }
+
+  @is_in_tag = proof_only(false)
 }
 
 // Ends the innermost open element, given the name in an end tag and that tag's offset.
 pub fn Builder.end_element(edit self, name: Str, at: Size) {
+  proved require not @in_tag() and @depth() > 0
+  claim never panics
+  claim not @in_tag()
   spec start_tag = (old self).innermost()
   claim if name == (old @tree).content(start_tag.id) {
     succeeds
@@ -122,17 +206,35 @@ pub fn Builder.unclosed(self, at: Size) -> Fault {
 fn Builder.innermost(self) -> Open { @open.last() else panic("no element is open") }
 
 fn Builder.add_markup(edit self, kind: Kind, content: Str) {
+  proved require not @in_tag() and kind != :document
+  claim never panics
+  claim not @in_tag() and @open == old @open
+  claim if succeeds {
+    @text_start is none
+      and @tree.nodes.last() is some(node)
+      and node.kind == kind
+      and node.parent == innermost_id(@open)
+      and node.first_attribute == @tree.attributes.size
+  }
+
   @end_text()
   @add_node(kind, @tree.pool.add(content), none)
 }
 
 fn Builder.end_text(edit self) {
+  proved require not @in_tag()
+  claim never panics
+  claim not @in_tag() and @open == old @open and @text_start is none
+
   start = @text_start.take() else return
   text = Span { start, end: @tree.pool.size() }
   @add_node(:text, text, @value_declaration(@tree.pool.get(text)))
 }
 
 fn Builder.add_node(edit self, kind: Kind, content: Span, declaration: Size?) {
+  proved require not @in_tag() and kind != :document
+  proved require @tree.pool.holds(content) and is_declaration(@tree, declaration)
+
   @tree.nodes.push(Node {
     kind,
     parent: @open.last()?.id else document_node,
@@ -145,6 +247,8 @@ fn Builder.add_node(edit self, kind: Kind, content: Span, declaration: Size?) {
 }
 
 fn Builder.declare(edit self, prefix: Str, namespace: Str, at: Size) {
+  proved require @in_tag()
+
   if declaration_problem(prefix, namespace) is some(message) {
     fail Fault { problem: :bad_namespace, message, at }
   }
@@ -160,6 +264,10 @@ fn Builder.declare(edit self, prefix: Str, namespace: Str, at: Size) {
 }
 
 fn Builder.resolved(self, attribute: Attribute, at: Size) -> Attribute {
+  proved require attribute_is_indexed(@tree, attribute)
+  claim never panics
+  claim if succeeds { attribute_is_indexed(@tree, result) }
+
   (prefix, local) = split_name(@tree.pool.get(attribute.name))
   declaration: Size? = if prefix.is_empty() { none } else { @resolve(prefix, at) }
   is_type = local == "type"

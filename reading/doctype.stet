@@ -89,8 +89,12 @@ fn parameter_reference(edit input: Scanner) -> Text? {
 
 // Reads the declarations that a parameter entity holds. Its faults are for the caller to place.
 fn Doctype.include(edit self, name: Str, edit expansion: Expansion) {
+  claim never panics
+
   var open: List<Included> = [Included { text: expansion.enter(@entities, name, 0) }]
   while not open.is_empty() {
+    invariant open.size <= expansion.depth()
+    invariant every each in open { each.text.bytes.is_boundary(each.done) }
     decreases (expansion.left() + open.sum(each => each.text.size - each.done), open.size)
 
     edit innermost = open[open.size - 1]
@@ -104,6 +108,10 @@ fn Doctype.include(edit self, name: Str, edit expansion: Expansion) {
 
     inner = parameter_reference(edit input)
     if inner is none { @read_declaration(edit input, edit expansion) }
+
+    // This step only shortens the search for a proof.
+    prove tokens.is_aligned(input)
+      and innermost.text.bytes.is_boundary(innermost.done + input.offset())
     innermost.done += input.offset()
     if inner is some(key) {
       open.push(Included { text: expansion.enter(@entities, key, 0) })
@@ -112,12 +120,15 @@ fn Doctype.include(edit self, name: Str, edit expansion: Expansion) {
 }
 
 fn Doctype.read_declaration(edit self, edit input: Scanner, edit expansion: Expansion) {
+  claim never panics
+  claim if succeeds { expansion.depth() == old expansion.depth() }
+
   // An entity that's accepted has a quoted value, where an external one has its id.
   claim if succeeds and (old input).rest.starts_with("<!ENTITY") {
     after_entity_name((old input).rest.bytes["<!ENTITY".size..]).first() is some('"' | '\'')
   }
 
-  claim if succeeds { input.remaining() < old input.remaining() }
+  claim if succeeds { tokens.is_after(input, old input) }
   claim expansion.left() <= old expansion.left()
 
   if input.rest.starts_with("<!--") {
@@ -147,6 +158,7 @@ fn Doctype.read_declaration(edit self, edit input: Scanner, edit expansion: Expa
 }
 
 fn Doctype.read_entity(edit self, edit input: Scanner) {
+  claim if succeeds { tokens.is_after(input, old input) }
   claim if succeeds {
     after_entity_name((old input).rest).first() is some('"' | '\'')
   }
@@ -171,6 +183,8 @@ fn Doctype.read_entity(edit self, edit input: Scanner) {
 
 // Replaces references to characters. Those to entities are left until this one is used.
 fn replacement_text(literal: Str) -> Text {
+  claim if fails Fault { at, .. } { at <= literal.size }
+
   var input = scan.new(literal), text = ""
   loop {
     text.add(input.eat_until_one_of(ends_literal_text))

@@ -27,12 +27,16 @@ pub unique type Expansion {
 
 pub fn Expansion.new(budget: Budget) -> Expansion { Expansion { budget } }
 
+// How many entities are being read.
+pub spec fn Expansion.depth(self) -> Int { @open.size }
+
 // How much more replacement text may be read.
 pub spec fn Expansion.left(self) -> Int { @budget - @spent }
 
 // Begins to expand the entity that a reference at `at` names, and returns its replacement text.
 pub fn Expansion.enter(edit self, entities: Entities, name: Str, at: Size) -> Str fails Fault {
   from entities
+  claim if succeeds { @depth() == (old self).depth() + 1 }
   claim if succeeds {
     entities.texts.get(name) == result and @spent == old @spent + result.size
   }
@@ -54,6 +58,7 @@ pub fn Expansion.enter(edit self, entities: Entities, name: Str, at: Size) -> St
 // Ends the entity that was entered last.
 pub fn Expansion.leave(edit self) {
   require not @open.is_empty()
+  claim @depth() == (old self).depth() - 1
 
   @open.swap_remove(@open.key_at(@open.size - 1))
 }

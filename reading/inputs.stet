@@ -21,6 +21,11 @@ pub spec fn Inputs.unread(self) -> Int {
   @current.remaining() + @suspended.sum(input => input.remaining())
 }
 
+// Whether `placed` leaves a fault at this offset where it is.
+pub spec fn Inputs.is_outermost(self, at: Size) -> Bool {
+  @suspended.is_empty() or at == @reference_at
+}
+
 // Returns the offset in the outermost text that has been reached.
 pub fn Inputs.offset(self) -> Size { @place(@current.offset()) }
 

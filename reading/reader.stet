@@ -11,6 +11,7 @@ import ./inputs { Inputs }
 import ./tokens
 import ./values { read_value }
 import ../tree/pool { Budget, OverBudget }
+import ../tree/rules { is_complete }
 import ../tree/tree { Tree }
 
 const ends_text = ascii_set("<&")
@@ -24,11 +25,31 @@ type Reader {
   value: Text = "",                // Room for one attribute's value, which is used again for each.
 }
 
+// The three lists of the entities that are being read agree.
+spec fn Reader.is_in_step(self) -> Bool {
+  @entity_depths.size == @inputs.depth() and @inputs.depth() <= @expansion.depth()
+}
+
+// Whether `own` is the builder's report of a mismatched tag, at the place that reading has reached.
+spec fn Reader.passes_on(self, own: Fault, fault: Fault) -> Bool {
+  own == fault
+    and fault.problem == :mismatched_tag
+    and fault.opened_at is not none
+    and @inputs.is_outermost(fault.at)
+}
+
 // Entering an entity moves its text from the budget to the inputs, so this never grows.
 spec fn Reader.work_left(self) -> Int { @expansion.left() + @inputs.unread() }
 
 pub fn read_tree(text: Str, budget: Budget) -> Tree fails Fault {
-  claim if succeeds { result.pool.budget == budget }
+  claim every Builder.end_element failed fault {
+    fails Fault { problem: :mismatched_tag, at, opened_at, .. }
+      and at == fault.at
+      and opened_at == fault.opened_at
+      and opened_at is not none
+  }
+
+  claim if succeeds { is_complete(result) and result.pool.budget == budget }
 
   var input = scan.new(text), builder = Builder.new(budget), expansion = Expansion.new(budget)
   read_declaration(edit input)
@@ -56,6 +77,11 @@ pub fn read_tree(text: Str, budget: Budget) -> Tree fails Fault {
 
 // Reads the white space, comments and instructions that may surround the root element.
 fn read_outside_root(edit input: Scanner, edit builder: Builder) {
+  proved require not builder.in_tag()
+  claim if succeeds {
+    not builder.in_tag() and builder.depth() == old builder.depth()
+  }
+
   loop {
     tokens.eat_spaces(edit input)
     was_read = read_comment_or_instruction(edit input, edit builder) catch OverBudget(_) {
@@ -68,6 +94,11 @@ fn read_outside_root(edit input: Scanner, edit builder: Builder) {
 
 // Returns false if neither comes next.
 fn read_comment_or_instruction(edit input: Scanner, edit builder: Builder) -> Bool {
+  proved require not builder.in_tag()
+  claim if succeeds {
+    not builder.in_tag() and builder.depth() == old builder.depth()
+  }
+
   if input.rest.starts_with("<!--") {
     builder.add_comment(tokens.comment(edit input))
   } else if input.rest.starts_with("<?") {
@@ -81,8 +112,17 @@ fn read_comment_or_instruction(edit input: Scanner, edit builder: Builder) -> Bo
 }
 
 fn Reader.read_root(edit self, edit builder: Builder) {
+  claim every Builder.end_element failed fault { fails Fault(own) and @passes_on(own, fault) }
+  proved require not builder.in_tag() and @is_in_step()
+  claim never panics
+  claim if succeeds {
+    not builder.in_tag() and builder.depth() == 0 and builder.has_root()
+  }
+
   @read_start_tag(edit builder)
   while builder.depth() > 0 {
+    invariant Builder.end_element never failed
+    invariant @is_in_step() and not builder.in_tag() and builder.has_root()
     decreases (@work_left(), @inputs.depth())
 
     match @inputs.current.peek_byte() {
@@ -105,6 +145,8 @@ fn read_text(edit input: Scanner) -> Str {
 }
 
 fn Reader.read_reference(edit self, edit builder: Builder) {
+  proved require not builder.in_tag() and builder.depth() > 0 and @is_in_step()
+  claim if succeeds { @is_in_step() and not builder.in_tag() }
   claim if succeeds { @work_left() < (old self).work_left() }
 
   at = @inputs.current.offset()
@@ -125,6 +167,9 @@ fn Reader.end_entity(edit self, builder: Builder) {
 }
 
 fn Reader.read_markup(edit self, edit builder: Builder) {
+  claim every Builder.end_element failed fault { fails Fault(own) and @passes_on(own, fault) }
+  proved require not builder.in_tag() and builder.depth() > 0 and @is_in_step()
+  claim if succeeds { @is_in_step() and not builder.in_tag() }
   claim if succeeds { @work_left() < (old self).work_left() }
 
   if @inputs.current.rest.starts_with("</") {
@@ -137,6 +182,12 @@ fn Reader.read_markup(edit self, edit builder: Builder) {
 }
 
 fn Reader.read_start_tag(edit self, edit builder: Builder) {
+  claim every Builder.end_element failed fault { fails Fault(own) and @passes_on(own, fault) }
+  proved require not builder.in_tag() and @is_in_step()
+  claim if succeeds {
+    @is_in_step() and not builder.in_tag() and builder.has_root()
+  }
+
   // A tag's offset is that of its `<`, or of the reference that led to it.
   claim before Builder.begin_start_tag(_, _, at) {
     at == (old @inputs).offset() and (old @inputs).current.rest.starts_with("<")
@@ -176,6 +227,8 @@ fn Reader.read_declared_attributes(
   list: AttributeList,
   at: Size,
 ) {
+  proved require builder.in_tag() and @is_in_step()
+  claim if succeeds { @is_in_step() and builder.in_tag() }
   claim if succeeds { @work_left() <= (old self).work_left() }
 
   var given = Set<Str>()
@@ -193,6 +246,8 @@ fn Reader.read_declared_attributes(
 // Reads one attribute, and returns its name.
 fn Reader.read_attribute(edit self, edit builder: Builder, list: read AttributeList?) -> Str {
   from self
+  proved require builder.in_tag() and @is_in_step()
+  claim if succeeds { @is_in_step() and builder.in_tag() }
   claim if succeeds { @work_left() < (old self).work_left() }
 
   at = @inputs.offset()
@@ -206,6 +261,9 @@ fn Reader.read_attribute(edit self, edit builder: Builder, list: read AttributeL
 }
 
 fn Reader.read_end_tag(edit self, edit builder: Builder) {
+  claim every Builder.end_element failed fault { fails Fault(own) and @passes_on(own, fault) }
+  proved require not builder.in_tag() and builder.depth() > 0 and @is_in_step()
+  claim if succeeds { @is_in_step() and not builder.in_tag() }
   claim if succeeds { Builder.end_element returned _ }
   claim before Builder.end_element(_, _, at) {
     at == (old @inputs).offset() and (old @inputs).current.rest.starts_with("</")

@@ -8,20 +8,41 @@ pub type Reference = character(Char) | entity(Str)
 
 const hex_digits = ascii_set("0123456789abcdefABCDEF")
 
+// Whether what's left for a scanner to read is the end of its text.
+pub spec fn is_aligned(input: Scanner) -> Bool {
+  input.rest.bytes == input.text.bytes[input.offset()..]
+}
+
+// Whether a scanner has only moved forward, in the same text.
+pub spec fn is_at_or_after(now: Scanner, before: Scanner) -> Bool {
+  now.text == before.text
+    and now.rest.size <= before.rest.size
+    and (is_aligned(now) or not is_aligned(before))
+}
+
+pub spec fn is_after(now: Scanner, before: Scanner) -> Bool {
+  is_at_or_after(now, before) and now.rest.size < before.rest.size
+}
+
 pub spec fn after_spaces(text: [u8]) -> [u8] { text[text.skip(0, names.spaces)..] }
 
 // Skips white space, and returns whether there was any.
 pub fn eat_spaces(edit input: Scanner) -> ignorable Bool {
+  claim is_at_or_after(input, old input)
+
   not input.eat_while(names.spaces).is_empty()
 }
 
 pub fn expect_spaces(edit input: Scanner) {
+  claim is_at_or_after(input, old input)
   claim input.rest == after_spaces((old input).rest)
 
   if not eat_spaces(edit input) { fail expected(input, "a space") }
 }
 
 pub fn expect_text(edit input: Scanner, text: Str) {
+  claim is_at_or_after(input, old input)
+
   if not input.eat(text) { fail expected(input, "'{text}'") }
 }
 
@@ -35,7 +56,7 @@ pub fn expected(input: Scanner, what: Str) -> Fault { malformed(input.offset(), 
 
 // Reads the name of an element or an attribute, which may have a prefix.
 pub fn qualified_name(edit input: Scanner) -> Str {
-  claim if succeeds { input.remaining() < old input.remaining() }
+  claim if succeeds { is_after(input, old input) }
 
   name_of_size(edit input, names.qualified_name_size(input.rest))
 }
@@ -46,7 +67,7 @@ pub fn simple_name(edit input: Scanner) -> Str {
     input.rest == (old input).rest.bytes[names.simple_name_size((old input).rest)..]
   }
 
-  claim if succeeds { input.remaining() < old input.remaining() }
+  claim if succeeds { is_after(input, old input) }
 
   name_of_size(edit input, names.simple_name_size(input.rest))
 }
@@ -54,7 +75,7 @@ pub fn simple_name(edit input: Scanner) -> Str {
 fn name_of_size(edit input: Scanner, size: Size) -> Str {
   claim if succeeds { input.rest == (old input).rest.bytes[size..] }
   proved require input.rest.is_boundary(size)
-  claim if succeeds { input.remaining() < old input.remaining() }
+  claim if succeeds { is_after(input, old input) }
 
   if size == 0 { fail expected(input, "a name") }
 
@@ -69,6 +90,7 @@ fn name_of_size(edit input: Scanner, size: Size) -> Str {
 
 // Reads text between quotes of either kind, and returns it as it's written.
 pub fn quoted(edit input: Scanner) -> Str {
+  claim if succeeds { is_after(input, old input) }
   claim if succeeds { (old input).rest.bytes.first() is some('"' | '\'') }
 
   if input.eat("\"") { return through(edit input, "\"") }
@@ -79,6 +101,7 @@ pub fn quoted(edit input: Scanner) -> Str {
 // Consumes everything up to and including `end`, and returns what came before it.
 pub fn through(edit input: Scanner, end: Str) -> Str {
   from input
+  claim is_at_or_after(input, old input)
 
   start = input.offset()
   text = input.eat_until_text(end)
@@ -88,6 +111,8 @@ pub fn through(edit input: Scanner, end: Str) -> Str {
 
 // Reads a comment, and returns its text.
 pub fn comment(edit input: Scanner) -> Str {
+  claim if succeeds { is_after(input, old input) }
+
   expect_text(edit input, "<!--")
   text = through(edit input, "--")
   if not input.eat(">") {
@@ -99,6 +124,8 @@ pub fn comment(edit input: Scanner) -> Str {
 
 // Reads a processing instruction, and returns its target and its data.
 pub fn instruction(edit input: Scanner) -> (Str, Str) {
+  claim if succeeds { is_after(input, old input) }
+
   start = input.offset()
   expect_text(edit input, "<?")
   target = simple_name(edit input)

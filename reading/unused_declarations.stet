@@ -9,7 +9,7 @@ const public_id_chars =
 
 // Reads what follows `<!ELEMENT`, up to the closing `>`.
 pub fn skip_element(edit input: Scanner) {
-  claim if succeeds { input.remaining() <= old input.remaining() }
+  claim if succeeds { tokens.is_at_or_after(input, old input) }
 
   tokens.expect_spaces(edit input)
   _ = tokens.qualified_name(edit input)
@@ -23,7 +23,7 @@ pub fn skip_element(edit input: Scanner) {
 
 // Reads the rest of a model such as `(#PCDATA | a | b)*`.
 fn skip_mixed(edit input: Scanner) {
-  claim if succeeds { input.remaining() <= old input.remaining() }
+  claim if succeeds { tokens.is_at_or_after(input, old input) }
 
   tokens.eat_spaces(edit input)
   if input.eat(")*") or input.eat(")") { return }
@@ -39,12 +39,13 @@ fn skip_mixed(edit input: Scanner) {
 
 // Reads the rest of a model such as `(a, (b | c)*)`, after its first parenthesis.
 fn skip_children(edit input: Scanner) {
-  claim if succeeds { input.remaining() <= old input.remaining() }
+  claim if succeeds { tokens.is_at_or_after(input, old input) }
 
   // The innermost group's separator once it has one, and those of the groups around it.
   var separator: Char? = none
   var outer = List<Char?>()
   loop {
+    invariant tokens.is_at_or_after(input, old input)
     decreases input.remaining()
 
     tokens.eat_spaces(edit input)
@@ -77,7 +78,7 @@ fn skip_repetition(edit input: Scanner) { _ = input.eat("?") or input.eat("*") o
 // Reads what follows `<!NOTATION`, up to the closing `>`. A notation's ids only name a format, so
 // it isn't an external entity.
 pub fn skip_notation(edit input: Scanner) {
-  claim if succeeds { input.remaining() <= old input.remaining() }
+  claim if succeeds { tokens.is_at_or_after(input, old input) }
 
   tokens.expect_spaces(edit input)
   _ = tokens.simple_name(edit input)

@@ -16,13 +16,16 @@ pub fn read_value(
   edit expansion: Expansion,
   edit value: Text,
 ) {
-  claim if succeeds { input.remaining() < old input.remaining() }
+  claim never panics
+  claim if succeeds { expansion.depth() == old expansion.depth() }
+  claim if succeeds { tokens.is_after(input, old input) }
   claim expansion.left() <= old expansion.left()
 
   start = input.offset() + 1
   var inputs = Inputs.new(scan.new(tokens.quoted(edit input)))
   {
     loop {
+      invariant expansion.depth() == old expansion.depth() + inputs.depth()
       decreases (expansion.left() + inputs.unread(), inputs.depth())
 
       value.add(inputs.current.eat_until_one_of(special))

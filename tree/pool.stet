@@ -11,6 +11,20 @@ pub fn Pool.new(budget: Budget) -> Pool { Pool { text: "", budget } }
 
 pub fn Pool.size(self) -> Size { @text.size }
 
+// Whether an offset is in the pool, and not inside a character.
+pub spec fn Pool.is_boundary(self, at: Int) -> Bool {
+  opaque
+
+  claim if result { 0 <= at <= @text.size }
+  claim if at == @text.size { result }
+
+  @text.bytes.is_boundary(at)
+}
+
+pub spec fn Pool.holds(self, span: Span) -> Bool {
+  span.start <= span.end and @is_boundary(span.start) and @is_boundary(span.end)
+}
+
 // Adds a piece of text directly after the last one, and returns where it is.
 pub fn Pool.add(edit self, piece: Str) -> Span fails OverBudget {
   claim fails == ((old @text).size + piece.size > @budget)
@@ -18,6 +32,10 @@ pub fn Pool.add(edit self, piece: Str) -> Span fails OverBudget {
   claim if succeeds { @text.bytes == (old @text).bytes + piece.bytes }
   claim if succeeds {
     result.start == (old @text).size and result.end == @text.size
+  }
+
+  claim every at: Size {
+    if (old self).is_boundary(at) { @is_boundary(at) }
   }
 
   start = @text.size

@@ -16,14 +16,25 @@ spec fn lookup(bindings: [Binding], prefix: Str) -> Size? {
 
 pub fn Scope.new() -> Scope {
   claim result.bindings.is_empty()
+  claim every mark: Size {
+    every prefix: Text { result.get_at(mark, prefix) is none }
+  }
 
   Scope {}
 }
 
 pub fn Scope.get(self, prefix: Str) -> Size? {
   claim result == lookup(@bindings, prefix)
+  claim result == @get_at(@mark(), prefix)
 
   @innermost.get(prefix)
+}
+
+// What a prefix stood for when the scope had this mark.
+pub spec fn Scope.get_at(self, mark: Size, prefix: Str) -> Size? {
+  opaque
+
+  if mark <= @bindings.size { lookup(@bindings[..mark], prefix) } else { none }
 }
 
 // Returns a mark to pass to `restore` when the element that's about to begin has ended.
@@ -33,6 +44,18 @@ pub fn Scope.bind(edit self, prefix: Str, value: Size) {
   claim @get(prefix) == value
   claim every other: Text { other == prefix or @get(other) == (old self).get(other) }
   claim @mark() == (old self).mark() + 1 and @bindings[..@mark() - 1] == old @bindings
+  claim every mark: Size {
+    every any_prefix: Text {
+      @get_at(mark, any_prefix)
+        == if mark != @mark() {
+          (old self).get_at(mark, any_prefix)
+        } else if any_prefix == prefix {
+          value
+        } else {
+          (old self).get_at(mark - 1, any_prefix)
+        }
+    }
+  }
 
   @bindings.push(Binding { prefix, value, hidden: @innermost.get(prefix) })
   @innermost[prefix] = value
@@ -42,6 +65,12 @@ pub fn Scope.bind(edit self, prefix: Str, value: Size) {
 pub fn Scope.restore(edit self, mark: Size) {
   require mark <= @bindings.size
   claim @bindings == (old @bindings)[..mark]
+  claim every earlier: Size {
+    every prefix: Text {
+      @get_at(earlier, prefix)
+        == if earlier <= mark { (old self).get_at(earlier, prefix) } else { none }
+    }
+  }
 
   while @bindings.size > mark { @unbind_last() }
 }

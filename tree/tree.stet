@@ -42,13 +42,16 @@ pub type Bindings = Map<Str, Str>
 pub const document_node = 0
 pub const no_namespace = 0
 
+// The `end` of a node while it's still being read, which is after every node that there can be.
+pub const still_open = 1 << 56
+
 // Returns a tree with only the document node. That holds the two declarations which are in force
 // without being written, so every element's name has one.
 pub fn Tree.new(budget: Budget) -> Tree {
   document = Node {
     kind: :document,
     parent: document_node,
-    end: 1,
+    end: still_open,
     content: Span { start: 0, end: 0 },
     declaration: none,
     first_attribute: 0,
