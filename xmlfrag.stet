@@ -81,11 +81,17 @@ export fn Document.text_size(self) -> Int { @tree.pool.size() }
 
 // Returns the id of the root element.
 export fn Document.root(self) -> Int {
+  claim never panics
+  claim terminates
+
   @tree.nodes.find_where(node => node.kind == :element) else panic("a document has a root")
 }
 
 // Returns the node that has this id, if there is one.
 export fn Document.node(self, id: Int) -> Node? {
+  claim never panics
+  claim terminates
+
   node = try @tree.nodes.get(id)
   content = @tree.content(id)
   (name, text) = match node.kind {
@@ -110,6 +116,9 @@ export fn Document.node(self, id: Int) -> Node? {
 
 // Returns an element's attribute by its position, which starts at 0.
 export fn Document.attribute(self, element: Int, index: Int) -> Attribute? {
+  claim never panics
+  claim terminates
+
   if not @is_element(element) { return none }
 
   attribute = try @tree.attributes_of(element).get(index)
@@ -121,10 +130,16 @@ export fn Document.attribute(self, element: Int, index: Int) -> Attribute? {
 
 // Returns the id of the first child element that has this name, whatever its prefix is.
 export fn Document.find_child(self, parent: Int, namespace_name: Str, local: Str) -> Int? {
+  claim never panics
+  claim terminates
+
   // A sender chooses how long a namespace's name is, so it isn't compared again for each child.
   namespace = try @tree.namespaces.position(namespace_name)
   var next = (try @node(parent)).first_child
   while next is some(id) {
+    invariant if next is some(child) { child < @tree.nodes.size }
+    decreases @tree.nodes.size - (next else @tree.nodes.size)
+
     if @is_element(id)
         and @tree.namespace_of(@tree.nodes[id].declaration) == namespace
         and split_name(@tree.content(id)).1 == local {
@@ -141,6 +156,8 @@ export fn Document.find_child(self, parent: Int, namespace_name: Str, local: Str
 // xsi:type="p:Order". The empty prefix gives the default namespace, which is empty if there's none.
 export fn Document.resolve_prefix(self, element: Int, prefix: Str) -> Str? {
   from self
+  claim never panics
+  claim terminates
 
   if @is_element(element) { @tree.bindings_in(element).get(prefix) } else { none }
 }

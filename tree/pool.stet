@@ -45,6 +45,8 @@ pub fn Pool.add(edit self, piece: Str) -> Span fails OverBudget {
 }
 
 pub fn Pool.get(self, span: Span) -> Str {
+  claim result.size == span.end - span.start
+
   @text.slice(span.start, span.end) else panic("a span is made of whole pieces of this pool")
 }
 

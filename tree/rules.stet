@@ -6,6 +6,7 @@ pub spec fn is_complete(tree: Tree) -> Bool {
   is_indexed(tree)
     and is_nested(tree.nodes)
     and tree.nodes[document_node].end == tree.nodes.size
+    and every node in tree.nodes { node.end <= tree.nodes.size }
     and has_root(tree.nodes)
 }
 
