@@ -1,13 +1,15 @@
 // Reads XML within a budget, and moves elements between documents without changing their
 // namespaces.
 
+part proofs/counted_text
+
 import ./reading/builder
 import ./reading/doctype
 import ./reading/encoding
 import ./reading/entities { Expansion }
 import ./reading/faults { ReadError, over_budget, position }
 import ./reading/reader
-import ./tree/names { split_name }
+import ./tree/names { split_name, xml_namespace }
 import ./tree/pool { Budget }
 import ./tree/rules { is_complete }
 import ./tree/steps { Step }

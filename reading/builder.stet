@@ -6,7 +6,7 @@ import ../tree/names {
 }
 import ../tree/pool { Budget, Span }
 import ../tree/rules {
-  attribute_is_indexed, has_root, is_complete, is_declaration, is_indexed, is_nested,
+  attribute_is_indexed, has_root, is_complete, is_declaration, is_indexed, is_nested, text_in,
 }
 import ../tree/scope { Scope }
 import ../tree/tree { Attribute, Declaration, Kind, Node, Tree, document_node, still_open }
@@ -32,6 +32,7 @@ pub type Builder {
     every prefix: Text { is_declaration(@tree, @scope.get_at(mark, prefix)) }
   }
   claim if @text_start is some(start) { @tree.pool.is_boundary(start) }
+  claim text_in(@tree) <= (@text_start else @tree.pool.size())
   claim if @is_in_tag {
     @text_start is none
       and @open.size > 0
@@ -88,6 +89,7 @@ pub fn Builder.depth(self) -> Size { @open.size }
 
 // Adds character data. Pieces that have no markup between them become one node.
 pub fn Builder.add_text(edit self, piece: Str) {
+  claim never panics
   proved require not @in_tag()
   claim not @in_tag() and @depth() == (old self).depth()
 
@@ -98,6 +100,7 @@ pub fn Builder.add_text(edit self, piece: Str) {
 }
 
 pub fn Builder.add_comment(edit self, text: Str) {
+  claim never panics
   proved require not @in_tag()
   claim not @in_tag() and @depth() == (old self).depth()
 
@@ -105,6 +108,7 @@ pub fn Builder.add_comment(edit self, text: Str) {
 }
 
 pub fn Builder.add_instruction(edit self, target: Str, data: Str) {
+  claim never panics
   proved require not @in_tag()
   claim not @in_tag() and @depth() == (old self).depth()
 
@@ -198,6 +202,9 @@ pub fn Builder.end_element(edit self, name: Str, at: Size) {
 
 // Returns the fault for input that ends at `at`, inside the innermost open element.
 pub fn Builder.unclosed(self, at: Size) -> Fault {
+  proved require @depth() > 0
+  claim never panics
+
   element = @innermost()
   message = "the element <{@tree.content(element.id)}> is never closed"
   Fault { problem: :unclosed_element, message, at, opened_at: element.at }
@@ -232,6 +239,7 @@ fn Builder.end_text(edit self) {
 }
 
 fn Builder.add_node(edit self, kind: Kind, content: Span, declaration: Size?) {
+  proved require @text_start is none and text_in(@tree) + content.size() <= @tree.pool.size()
   proved require not @in_tag() and kind != :document
   proved require @tree.pool.holds(content) and is_declaration(@tree, declaration)
 
@@ -247,6 +255,7 @@ fn Builder.add_node(edit self, kind: Kind, content: Span, declaration: Size?) {
 }
 
 fn Builder.declare(edit self, prefix: Str, namespace: Str, at: Size) {
+  proved require text_in(@tree) + prefix.size + namespace.size <= @tree.pool.size()
   proved require @in_tag()
 
   if declaration_problem(prefix, namespace) is some(message) {
@@ -266,7 +275,11 @@ fn Builder.declare(edit self, prefix: Str, namespace: Str, at: Size) {
 fn Builder.resolved(self, attribute: Attribute, at: Size) -> Attribute {
   proved require attribute_is_indexed(@tree, attribute)
   claim never panics
-  claim if succeeds { attribute_is_indexed(@tree, result) }
+  claim if succeeds {
+    attribute_is_indexed(@tree, result)
+      and result.name == attribute.name
+      and result.value == attribute.value
+  }
 
   (prefix, local) = split_name(@tree.pool.get(attribute.name))
   declaration: Size? = if prefix.is_empty() { none } else { @resolve(prefix, at) }

@@ -161,6 +161,8 @@ fn Reader.read_reference(edit self, edit builder: Builder) {
 
 // Handles the end of the current text, which has to be an entity that closed all that it opened.
 fn Reader.end_entity(edit self, builder: Builder) {
+  proved require builder.depth() > 0
+
   if @entity_depths.pop() != builder.depth() { fail builder.unclosed(@inputs.offset()) }
   @inputs.pop()
   @expansion.leave()

@@ -4,6 +4,8 @@ pub type Budget = Int where it >= 0
 pub data Span { start: Size, end: Size }
 pub data OverBudget {}
 
+pub spec fn Span.size(self) -> Int { @end - @start }
+
 pub type Pool { text: Text, pub readonly budget: Budget }
   claim @text.size <= @budget
 
@@ -45,7 +47,7 @@ pub fn Pool.add(edit self, piece: Str) -> Span fails OverBudget {
 }
 
 pub fn Pool.get(self, span: Span) -> Str {
-  claim result.size == span.end - span.start
+  claim result.size == span.size()
 
   @text.slice(span.start, span.end) else panic("a span is made of whole pieces of this pool")
 }

@@ -1,5 +1,6 @@
 // What's true of every tree. The builder is proved to keep these, and the writers rely on them.
 
+import ./names { xml_namespace }
 import ./tree { Attribute, Node, Tree, document_node }
 
 pub spec fn is_complete(tree: Tree) -> Bool {
@@ -8,16 +9,28 @@ pub spec fn is_complete(tree: Tree) -> Bool {
     and tree.nodes[document_node].end == tree.nodes.size
     and every node in tree.nodes { node.end <= tree.nodes.size }
     and has_root(tree.nodes)
+    and text_in(tree) <= tree.pool.size()
 }
 
 pub spec fn has_root(nodes: [Node]) -> Bool {
   any node in nodes { node.kind == :element }
 }
 
+// The bytes of text in a tree. A namespace's name is held once, however many names are in it, and
+// the built-in declaration of `xml` isn't the document's text.
+pub spec fn text_in(tree: Tree) -> Int {
+  tree.nodes.sum(node => node.content.size())
+    + tree.attributes.sum(attribute => attribute.name.size() + attribute.value.size())
+    + tree.declarations.sum(declaration => declaration.prefix.size)
+    + tree.namespaces.items().sum(namespace => namespace.key.size)
+    - "xml".size
+    - xml_namespace.size
+}
+
 // Every span and position refers to something that the tree has.
 pub spec fn is_indexed(tree: Tree) -> Bool {
   tree.nodes.size > 0
-    and tree.namespaces.size > 0
+    and has_built_ins(tree)
     and every node in tree.nodes { node_is_indexed(tree, node) }
     and every attribute in tree.attributes { attribute_is_indexed(tree, attribute) }
     and every declaration in tree.declarations { declaration.namespace < tree.namespaces.size }
@@ -27,6 +40,16 @@ pub spec fn is_indexed(tree: Tree) -> Bool {
           and tree.nodes[earlier].first_declaration <= tree.nodes[later].first_declaration
       }
     }
+}
+
+// A tree begins with the two declarations that are in force without being written.
+spec fn has_built_ins(tree: Tree) -> Bool {
+  tree.namespaces.size >= 2
+    and tree.namespace_name(0) == ""
+    and tree.namespace_name(1) == xml_namespace
+    and tree.declarations.size >= 2
+    and tree.declarations[0].prefix == ""
+    and tree.declarations[1].prefix == "xml"
 }
 
 spec fn node_is_indexed(tree: Tree, node: Node) -> Bool {
