@@ -11,7 +11,7 @@ import ./reading/faults { ReadError, over_budget, position }
 import ./reading/reader
 import ./tree/names { split_name, xml_namespace }
 import ./tree/pool { Budget }
-import ./tree/rules { is_complete }
+import ./tree/rules { is_complete, namespace_at }
 import ./tree/steps { Step }
 import ./tree/tree { Kind, Tree, document_node }
 import ./writing/envelope { write_envelope }
@@ -158,6 +158,7 @@ export fn Document.find_child(self, parent: Int, namespace_name: Str, local: Str
 // xsi:type="p:Order". The empty prefix gives the default namespace, which is empty if there's none.
 export fn Document.resolve_prefix(self, element: Int, prefix: Str) -> Str? {
   from self
+  claim if @is_element(element) { result == namespace_at(@tree, element, prefix) }
   claim never panics
   claim terminates
 

@@ -4,6 +4,8 @@ part of xmlfrag
 
 // All the text that a caller can get from a node and its attributes, apart from namespaces' names.
 spec fn Document.text_given(self, id: Size) -> Int {
+  opaque
+
   node = @node(id) else return 0
   node.name.prefix.size
     + node.name.local.size

@@ -6,7 +6,9 @@ import ../tree/names {
 }
 import ../tree/pool { Budget, Span }
 import ../tree/rules {
-  attribute_is_indexed, has_root, is_complete, is_declaration, is_indexed, is_nested, text_in,
+  attribute_is_indexed, attribute_is_resolved, declaration_at, declares, has_root, is_complete,
+  is_declaration, is_in_force, is_indexed, is_nested, is_none_or_in_force, is_resolved, is_scoped,
+  text_in,
 }
 import ../tree/scope { Scope }
 import ../tree/tree { Attribute, Declaration, Kind, Node, Tree, document_node, still_open }
@@ -28,8 +30,19 @@ pub type Builder {
     element.scope_mark <= @scope.mark()
       and every outer in 0..k { @open[outer].scope_mark <= element.scope_mark }
   }
-  claim every mark: Size {
-    every prefix: Text { is_declaration(@tree, @scope.get_at(mark, prefix)) }
+  claim is_scoped(@tree)
+  claim every id in 0..@tree.nodes.size {
+    is_resolved(@tree, id) or (@is_in_tag and id == @tree.nodes.size - 1)
+  }
+  // The scope is that of the innermost element, and each mark gives back that of a parent.
+  claim every prefix: Text {
+    @scope.get_at(@scope.mark(), prefix) == declaration_at(@tree, innermost_id(@open), prefix)
+  }
+  claim every element in @open {
+    every prefix: Text {
+      @scope.get_at(element.scope_mark, prefix)
+        == declaration_at(@tree, @tree.nodes[element.id].parent, prefix)
+    }
   }
   claim if @text_start is some(start) { @tree.pool.is_boundary(start) }
   claim text_in(@tree) <= (@text_start else @tree.pool.size())
@@ -45,7 +58,7 @@ pub type Builder {
     if has_root(old @tree.nodes) { has_root(@tree.nodes) }
   }
 
-spec fn innermost_id(open: [Open]) -> Size { open.last()?.id else document_node }
+fn innermost_id(open: [Open]) -> Size { open.last()?.id else document_node }
 
 // The open elements lead down from the document, and every node after the innermost has ended.
 spec fn are_open(nodes: [Node], open: [Open]) -> Bool {
@@ -124,10 +137,11 @@ pub fn Builder.begin_start_tag(edit self, name: Str, at: Size) {
     @open.size == (old @open).size + 1 and @open.last()?.at == at
   }
 
-  @add_markup(:element, name)
-  id = @tree.nodes.size - 1
-  @tree.nodes[id].end = still_open
-  @open.push(Open { id, at, scope_mark: @scope.mark() })
+  @end_text()
+  span = @tree.pool.add(name)
+  prove every id in 0..@tree.nodes.size { is_resolved(@tree, id) }
+  @tree.add_node(:element, innermost_id(@open), span, none)
+  @open.push(Open { id: @tree.nodes.size - 1, at, scope_mark: @scope.mark() })
   @attribute_offsets.clear()
   @is_in_tag = proof_only(true)
 }
@@ -162,6 +176,9 @@ pub fn Builder.end_start_tag(edit self) {
     invariant @is_in_tag
       and @open == old @open
       and @tree.attributes.size == (old @tree).attributes.size
+    invariant every done in first..index {
+      attribute_is_resolved(@tree, element.id, @tree.attributes[done])
+    }
 
     @tree.attributes[index] = @resolved(@tree.attributes[index], @attribute_offsets[index - first])
   }
@@ -213,19 +230,13 @@ pub fn Builder.unclosed(self, at: Size) -> Fault {
 fn Builder.innermost(self) -> Open { @open.last() else panic("no element is open") }
 
 fn Builder.add_markup(edit self, kind: Kind, content: Str) {
-  proved require not @in_tag() and kind != :document
+  proved require not @in_tag() and kind is :comment | :instruction
   claim never panics
   claim not @in_tag() and @open == old @open
-  claim if succeeds {
-    @text_start is none
-      and @tree.nodes.last() is some(node)
-      and node.kind == kind
-      and node.parent == innermost_id(@open)
-      and node.first_attribute == @tree.attributes.size
-  }
 
   @end_text()
-  @add_node(kind, @tree.pool.add(content), none)
+  span = @tree.pool.add(content)
+  @tree.add_node(kind, innermost_id(@open), span, none)
 }
 
 fn Builder.end_text(edit self) {
@@ -235,23 +246,8 @@ fn Builder.end_text(edit self) {
 
   start = @text_start.take() else return
   text = Span { start, end: @tree.pool.size() }
-  @add_node(:text, text, @value_declaration(@tree.pool.get(text)))
-}
-
-fn Builder.add_node(edit self, kind: Kind, content: Span, declaration: Size?) {
-  proved require @text_start is none and text_in(@tree) + content.size() <= @tree.pool.size()
-  proved require not @in_tag() and kind != :document
-  proved require @tree.pool.holds(content) and is_declaration(@tree, declaration)
-
-  @tree.nodes.push(Node {
-    kind,
-    parent: @open.last()?.id else document_node,
-    end: @tree.nodes.size + 1,
-    content,
-    declaration,
-    first_attribute: @tree.attributes.size,
-    first_declaration: @tree.declarations.size,
-  })
+  declaration = @value_declaration(@tree.pool.get(text))
+  @tree.add_node(:text, innermost_id(@open), text, declaration)
 }
 
 fn Builder.declare(edit self, prefix: Str, namespace: Str, at: Size) {
@@ -269,6 +265,10 @@ fn Builder.declare(edit self, prefix: Str, namespace: Str, at: Size) {
   @tree.namespaces.add(namespace)
   position = @tree.namespaces.position(namespace) else panic("it was just added")
   @scope.bind(prefix, @tree.declarations.size)
+  @tree.scopes = proof_only(
+    @tree.scopes[..@tree.scopes.size - 1]
+      + [@tree.scopes[@tree.scopes.size - 1].with_entry(prefix, @tree.declarations.size)]
+  )
   @tree.declarations.push(Declaration { prefix, namespace: position })
 }
 
@@ -277,6 +277,7 @@ fn Builder.resolved(self, attribute: Attribute, at: Size) -> Attribute {
   claim never panics
   claim if succeeds {
     attribute_is_indexed(@tree, result)
+      and attribute_is_resolved(@tree, innermost_id(@open), result)
       and result.name == attribute.name
       and result.value == attribute.value
   }
@@ -293,11 +294,17 @@ fn Builder.resolved(self, attribute: Attribute, at: Size) -> Attribute {
 // schema could say whether a value is meant as a name, so we go by whether it looks like one. A
 // word without a prefix counts only where it's known to be a name.
 fn Builder.value_declaration(self, value: Str, is_known_name: Bool = false) -> Size? {
+  claim is_none_or_in_force(@tree, innermost_id(@open), result)
+
   prefix = try prefix_if_name(value)
   if prefix.is_empty() and not is_known_name { none } else { @scope.get(prefix) }
 }
 
 fn Builder.resolve(self, prefix: Str, at: Size) -> Size {
+  claim if succeeds {
+    is_in_force(@tree, innermost_id(@open), result) and @tree.declarations[result].prefix == prefix
+  }
+
   @scope.get(prefix)
     else fail Fault { problem: :bad_namespace, message: "the prefix {prefix} isn't declared", at }
 }

@@ -56,8 +56,22 @@ pub fn qualified_name_size(text: [u8]) -> Size {
   if second == 0 { first } else { first + 1 + second }
 }
 
+pub spec fn prefix_of(name: [u8]) -> [u8] {
+  opaque
+
+  if name.find(':') is some(colon) { name[..colon] } else { [] }
+}
+
+pub spec fn local_part_of(name: [u8]) -> [u8] {
+  opaque
+
+  if name.find(':') is some(colon) { name[colon + 1..] } else { name }
+}
+
 // Returns a name's prefix, which is empty if it has none, and its local part.
 pub fn split_name(name: Str) -> (Str, Str) {
+  claim result.0 == prefix_of(name) and result.1 == local_part_of(name)
+
   (first, second) = name.cut(':')
   if second is some(local) { (first, local) } else { ("", first) }
 }

@@ -27,6 +27,12 @@ pub spec fn Pool.holds(self, span: Span) -> Bool {
   span.start <= span.end and @is_boundary(span.start) and @is_boundary(span.end)
 }
 
+pub spec fn Pool.bytes_in(self, span: Span) -> [u8] {
+  opaque
+
+  if span.start <= span.end <= @text.size { @text.bytes[span.start..span.end] } else { [] }
+}
+
 // Adds a piece of text directly after the last one, and returns where it is.
 pub fn Pool.add(edit self, piece: Str) -> Span fails OverBudget {
   claim fails == ((old @text).size + piece.size > @budget)
@@ -40,6 +46,10 @@ pub fn Pool.add(edit self, piece: Str) -> Span fails OverBudget {
     if (old self).is_boundary(at) { @is_boundary(at) }
   }
 
+  claim every span: Span {
+    if (old self).holds(span) { @bytes_in(span) == (old self).bytes_in(span) }
+  }
+
   start = @text.size
   if piece.size > @budget - start { fail OverBudget {} }
   @text.add(piece)
@@ -47,7 +57,7 @@ pub fn Pool.add(edit self, piece: Str) -> Span fails OverBudget {
 }
 
 pub fn Pool.get(self, span: Span) -> Str {
-  claim result.size == span.size()
+  claim result.size == span.size() and result == @bytes_in(span)
 
   @text.slice(span.start, span.end) else panic("a span is made of whole pieces of this pool")
 }

@@ -3,6 +3,9 @@
 
 import ./names
 import ./pool { Budget, Pool, Span }
+import ./rules {
+  declarations_start, is_complete, is_indexed, is_nested, is_resolved, is_scoped, namespace_at,
+}
 
 pub type Kind = document | element | text | comment | instruction
 
@@ -33,6 +36,8 @@ pub data Tree {
   attributes: List<Attribute>,
   declarations: List<Declaration>,
   namespaces: Set<Text>,
+  // For each node, the declaration of each prefix that's in force there. rules.stet defines it.
+  scopes: ProofOnly<List<SpecMap<Text, Size>>>,
 }
 
 // The namespace that each prefix stands for at one place. The default namespace has an empty
@@ -67,7 +72,28 @@ pub fn Tree.new(budget: Budget) -> Tree {
       Declaration { prefix: "xml", namespace: 1 },
     ],
     namespaces: Set.of<Text>(["", names.xml_namespace]),
+    scopes: proof_only([SpecMap<Text, Size>().with_entry("", 0).with_entry("xml", 1)]),
   }
+}
+
+// Adds a node after all the others. An element is left open.
+pub fn Tree.add_node(edit self, kind: Kind, parent: Size, content: Span, declaration: Size?) {
+  proved require is_indexed(self) and is_nested(@nodes) and is_scoped(self) and parent < @nodes.size
+  claim is_scoped(self)
+  claim every id in 0..(old @nodes).size {
+    if is_resolved(old self, id) { is_resolved(self, id) }
+  }
+
+  @scopes = proof_only(@scopes + [@scopes.get(parent) else SpecMap<Text, Size>()])
+  @nodes.push(Node {
+    kind,
+    parent,
+    end: if kind == :element { still_open } else { @nodes.size + 1 },
+    content,
+    declaration,
+    first_attribute: @attributes.size,
+    first_declaration: @declarations.size,
+  })
 }
 
 pub fn Tree.content(self, id: Size) -> Str { @pool.get(@nodes[id].content) }
@@ -91,9 +117,28 @@ pub fn Tree.declarations_of(self, id: Size) -> [Declaration] {
 
 // Returns the bindings that are in force directly inside a node.
 pub fn Tree.bindings_in(self, node: Size) -> Bindings {
+  proved require is_complete(self) and node < @nodes.size
+  claim every prefix: Text { result.get(prefix) == namespace_at(self, node, prefix) }
+
   var bindings = Map<Str, Str>(), id = node
   loop {
-    for declaration in @declarations_of(id) {
+    invariant id < @nodes.size
+    invariant every prefix: Text {
+      namespace_at(self, node, prefix) == (bindings.get(prefix) else namespace_at(self, id, prefix))
+    }
+
+    decreases id
+
+    for at, declaration in @declarations_of(id) {
+      invariant every prefix: Text {
+        namespace_at(self, node, prefix)
+          == (bindings.get(prefix) else namespace_at(self, id, prefix))
+      }
+
+      invariant every index in declarations_start(self, id)..declarations_start(self, id) + at {
+        bindings.has(@declarations[index].prefix)
+      }
+
       if not bindings.has(declaration.prefix) {
         bindings.put(declaration.prefix, @namespace_name(declaration.namespace))
       }
