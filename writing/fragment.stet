@@ -3,6 +3,7 @@
 import ./output { Output }
 import ./plan { Plan }
 import ../tree/names { split_name }
+import ../tree/rules { is_complete }
 import ../tree/scope { Scope }
 import ../tree/steps { steps }
 import ../tree/tree { Bindings, Tree }
@@ -17,6 +18,8 @@ type Writer {
 
 // Writes an element at a place where the bindings in `around` are in force.
 pub fn write_fragment(edit out: Output, tree: Tree, element: Size, around: Bindings) {
+  proved require is_complete(tree) and element < tree.nodes.size
+
   var scope = Scope.new()
   for prefix, namespace in around {
     // The namespaces that the tree doesn't have can share a number, since no name is in them.

@@ -1,5 +1,6 @@
 // Decides which of a tree's namespace declarations go with an element, and under which prefixes.
 
+import ../tree/rules { attributes_start, declarations_start, is_complete, is_in_force }
 import ../tree/tree { Bindings, Tree }
 
 pub type Plan {
@@ -7,8 +8,82 @@ pub type Plan {
   renamed: Map<Size, Text>,       // The new prefix of each declaration that needs one.
 }
 
+// Whether a node or one of its attributes has a name that needs this declaration.
+pub spec fn name_needs(tree: Tree, id: Int, index: Size) -> Bool {
+  opaque
+
+  0 <= id < tree.nodes.size
+    and ((tree.nodes[id].kind == :element and tree.nodes[id].declaration == index)
+      or any at in attributes_start(tree, id)..attributes_start(tree, id + 1) {
+        at < tree.attributes.size and tree.attributes[at].declaration == index
+      })
+}
+
+// Whether a node's text, or the value of one of its attributes, needs this declaration.
+pub spec fn value_needs(tree: Tree, id: Int, index: Size) -> Bool {
+  opaque
+
+  0 <= id < tree.nodes.size
+    and ((tree.nodes[id].kind != :element and tree.nodes[id].declaration == index)
+      or any at in attributes_start(tree, id)..attributes_start(tree, id + 1) {
+        at < tree.attributes.size and tree.attributes[at].value_declaration == index
+      })
+}
+
+pub spec fn Plan.prefix_for(self, tree: Tree, index: Size) -> Str {
+  opaque
+
+  @renamed.get(index) else tree.declarations.get(index)?.prefix else ""
+}
+
+// The plan has the declarations that the element's nodes need, in order, and no others.
+pub spec fn Plan.has_what_is_needed(self, tree: Tree, element: Size) -> Bool {
+  element < tree.nodes.size
+    and every later in 0..@used.size {
+      every earlier in 0..later { @used[earlier] <= @used[later] }
+    }
+    and every id in element..tree.nodes[element].end {
+      every index: Size {
+        if name_needs(tree, id, index) or value_needs(tree, id, index) { @used.has(index) }
+      }
+    }
+    and every index in @used {
+      any id in element..tree.nodes[element].end {
+        name_needs(tree, id, index) or value_needs(tree, id, index)
+      }
+    }
+}
+
+// Renaming never merges two prefixes, never adds or removes one, and leaves those of values alone.
+pub spec fn Plan.renames_safely(self, tree: Tree, element: Size) -> Bool {
+  element < tree.nodes.size
+    and every index in @used {
+      index < tree.declarations.size
+        and @prefix_for(tree, index).is_empty() == tree.declarations[index].prefix.is_empty()
+    }
+    and every a in @used {
+      every b in @used {
+        if @prefix_for(tree, a) == @prefix_for(tree, b) {
+          tree.declarations[a].prefix == tree.declarations[b].prefix
+        }
+      }
+    }
+    and every id in element..tree.nodes[element].end {
+      every index in @used {
+        if value_needs(tree, id, index) {
+          @prefix_for(tree, index) == tree.declarations[index].prefix
+        }
+      }
+    }
+}
+
 // Plans how to write an element at a place where the bindings in `around` are in force.
 pub fn Plan.new(tree: Tree, element: Size, around: Bindings) -> Plan {
+  claim never panics
+  proved require is_complete(tree) and element < tree.nodes.size
+  claim result.has_what_is_needed(tree, element)
+  claim result.renames_safely(tree, element)
+
   // A new prefix can't capture a name, since neither the envelope nor the element uses it.
   claim every _, prefix in result.renamed { not around.has(prefix) }
   claim every _, prefix in result.renamed {
@@ -16,15 +91,26 @@ pub fn Plan.new(tree: Tree, element: Size, around: Bindings) -> Plan {
   }
 
   found = find_uses(tree, element)
+  spec by_values = found.by_values
   used = found.by_names.union(found.by_values).into_list().sorted()
 
   // We never change a value, so its prefix has to stay, even if that hides the envelope's.
   clashing = used.filter(index => not found.by_values.has(index) and clashes(tree, index, around))
-  Plan { used, renamed: rename(tree, clashing, taken_prefixes(tree, used, around)) }
+  renamed = rename(tree, clashing, taken_prefixes(tree, used, around))
+  prove every index, _ in renamed { not by_values.has(index) }
+  prove every id in element..tree.nodes[element].end {
+    every index in used {
+      if value_needs(tree, id, index) { not renamed.has(index) }
+    }
+  }
+
+  Plan { used, renamed }
 }
 
 // Returns the prefix to write for a declaration, and for each name that refers to it.
 pub fn Plan.prefix(self, tree: Tree, declaration: Size) -> Str {
+  claim result == @prefix_for(tree, declaration)
+
   @renamed.get(declaration) else tree.declarations[declaration].prefix
 }
 
@@ -32,19 +118,72 @@ pub fn Plan.prefix(self, tree: Tree, declaration: Size) -> Str {
 data Uses { by_names: Set<Size> = Set(), by_values: Set<Size> = Set() }
 
 fn find_uses(tree: Tree, element: Size) -> Uses {
-  end = tree.nodes[element].end
-  var found = Uses {}
-  for node in tree.nodes[element..end] {
-    index = node.declaration else continue
-    if node.kind == :element { found.by_names.add(index) } else { found.by_values.add(index) }
+  proved require is_complete(tree) and element < tree.nodes.size
+  claim every index: Size {
+    result.by_names.has(index)
+      == any id in element..tree.nodes[element].end { name_needs(tree, id, index) }
   }
 
-  for attribute in tree.attributes[tree.attributes_from(element)..tree.attributes_from(end)] {
-    if attribute.declaration is some(index) { found.by_names.add(index) }
-    if attribute.value_declaration is some(index) { found.by_values.add(index) }
+  claim every index: Size {
+    result.by_values.has(index)
+      == any id in element..tree.nodes[element].end { value_needs(tree, id, index) }
+  }
+
+  end = tree.nodes[element].end
+  var found = Uses {}
+  for id in element..end {
+    invariant every index: Size {
+      found.by_names.has(index) == any done in element..id { name_needs(tree, done, index) }
+    }
+
+    invariant every index: Size {
+      found.by_values.has(index) == any done in element..id { value_needs(tree, done, index) }
+    }
+
+    found.add_node(tree, id)
   }
 
   found
+}
+
+fn Uses.add_node(edit self, tree: Tree, id: Size) {
+  proved require is_complete(tree) and id < tree.nodes.size
+  claim never panics
+  claim every index: Size {
+    @by_names.has(index) == ((old @by_names).has(index) or name_needs(tree, id, index))
+  }
+
+  claim every index: Size {
+    @by_values.has(index) == ((old @by_values).has(index) or value_needs(tree, id, index))
+  }
+
+  node = tree.nodes[id]
+  if node.declaration is some(index) {
+    if node.kind == :element { @by_names.add(index) } else { @by_values.add(index) }
+  }
+
+  spec first = attributes_start(tree, id)
+  spec names = @by_names
+  spec values = @by_values
+  for count, attribute in tree.attributes_of(id) {
+    invariant every index: Size {
+      @by_names.has(index)
+        == (names.has(index) or any at in first..first + count {
+          at < tree.attributes.size and tree.attributes[at].declaration == index
+        })
+    }
+
+    invariant every index: Size {
+      @by_values.has(index)
+        == (values.has(index) or any at in first..first + count {
+          at < tree.attributes.size and tree.attributes[at].value_declaration == index
+        })
+    }
+
+    prove attribute == tree.attributes[first + count]
+    if attribute.declaration is some(index) { @by_names.add(index) }
+    if attribute.value_declaration is some(index) { @by_values.add(index) }
+  }
 }
 
 // The default namespace has no prefix to rename, so it's simply declared again.
@@ -69,12 +208,22 @@ fn taken_prefixes(tree: Tree, used: [Size], around: Bindings) -> Set<Text> {
 
 // Gives each declaration a new prefix. Those that had the same prefix still do.
 fn rename(tree: Tree, declarations: [Size], taken: Set<Text>) -> Map<Size, Text> {
-  claim every _, prefix in result { not taken.has(prefix) }
+  claim every _, prefix in result { not taken.has(prefix) and not prefix.is_empty() }
+  claim every index, _ in result { declarations.has(index) and index < tree.declarations.size }
+  claim every a, for_a in result {
+    every b, for_b in result {
+      if for_a == for_b { tree.declarations[a].prefix == tree.declarations[b].prefix }
+    }
+  }
 
   replacements =
     replace_prefixes(declarations.map(index => tree.declarations[index].prefix), copy taken)
   var renamed = Map<Size, Text>()
   for index in declarations {
+    invariant every each, prefix in renamed {
+      each < tree.declarations.size and replacements.get(tree.declarations[each].prefix) == prefix
+    }
+
     renamed[index] = replacements[tree.declarations[index].prefix]
   }
 
@@ -86,7 +235,10 @@ fn replace_prefixes(prefixes: [Text], take taken: Set<Text>) -> Map<Text, Text> 
   claim every prefix in prefixes { result.has(prefix) }
 
   // A new prefix is never one that's in use, and no two prefixes get the same one.
-  claim every _, replacement in result { not (old taken).has(replacement) }
+  claim every _, replacement in result {
+    not (old taken).has(replacement) and not replacement.is_empty()
+  }
+
   claim every a, for_a in result {
     every b, for_b in result { a == b or for_a != for_b }
   }
@@ -107,12 +259,37 @@ fn replace_prefixes(prefixes: [Text], take taken: Set<Text>) -> Map<Text, Text> 
 
 // Returns the first of p1, p2 and so on that isn't taken, for a prefix p.
 fn unused_prefix(prefix: Str, taken: Set<Text>) -> Text {
-  claim not taken.has(result)
+  claim never panics
+  claim not taken.has(result) and not result.is_empty()
 
-  for number in 1..=taken.size + 1 {
+  for number in 1..taken.size + 2 {
+    invariant every tried in 1..number { taken.has("{prefix}{tried}") }
+
     candidate = "{prefix}{number}"
     if not taken.has(candidate) { return candidate }
   }
 
+  proof not_all_taken(prefix, taken)
   panic("there were more candidates than taken prefixes")
+}
+
+proof fn not_all_taken(prefix: Str, taken: Set<Text>) {
+  claim not every number in 1..taken.size + 2 { taken.has("{prefix}{number}") }
+
+  numbers = range_list(1, taken.size + 2)
+  if every number in 1..taken.size + 2 { taken.has("{prefix}{number}") } {
+    prove every a in numbers {
+      every b in numbers {
+        a == b or prefix.bytes + signed_decimal(a) != prefix.bytes + signed_decimal(b)
+      }
+    } by {
+      distinct_ints_print_differently(a, b)
+    }
+
+    pigeonhole(
+      numbers,
+      number => prefix.bytes + signed_decimal(number),
+      taken.items().map(each => each.key.bytes),
+    )
+  }
 }
