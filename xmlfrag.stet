@@ -168,7 +168,13 @@ export fn Document.resolve_prefix(self, element: Int, prefix: Str) -> Str? {
 // Writes an element as a document of its own, in UTF-8, with just the namespace declarations that
 // it needs.
 export fn Document.lift(self, element: Int) -> Text fails MoveError uses nothing {
+  claim never panics
+  claim terminates
   claim fails == not @is_element(element)
+
+  // What's written is the element and nothing else, with every name in the namespace that it had.
+  claim before Output.finish(out) { element >= 0 and out.seen.is_lifted(@tree, element) }
+  claim if succeeds { Output.finish returned result }
 
   if not @is_element(element) { fail :not_an_element }
   var out = Output.new()
@@ -181,18 +187,48 @@ export fn Document.lift(self, element: Int) -> Text fails MoveError uses nothing
 // they may be the same one.
 export fn Document.insert(self, place: Place, source: Document, element: Int) -> Text
     fails MoveError uses nothing {
+  claim never panics
+  claim terminates
+  claim succeeds == (source.is_element(element) and @parent_at(place) is not none)
+
+  // What's written is the envelope with the element at its place, and with every name of both in
+  // the namespace that it had.
+  claim before Output.finish(out) {
+    @parent_at(place) is some(parent)
+      and element >= 0
+      and out.seen.is_inserted(@tree, parent, @node_after(place), source.tree, element)
+  }
+
+  claim if succeeds { Output.finish returned result }
+
   if not source.is_element(element) { fail :not_an_element }
   (parent, next_step) = @find_place(place) else fail :bad_place
 
-  around = @tree.bindings_in(parent)
   var out = Output.new()
-  write_envelope(
-    edit out,
-    @tree,
-    next_step,
-    (edit inside) => write_fragment(edit inside, source.tree, element, around),
-  )
+  write_envelope(edit out, @tree, parent, next_step, source.tree, element)
   out.finish()
+}
+
+// The element that a place is in, if it's in one.
+spec fn Document.parent_at(self, place: Place) -> Size? {
+  parent = match place {
+    :last_in(id) => id
+    :before(id) => @tree.nodes.get(id)?.parent else -1
+  }
+
+  if 0 <= parent < @tree.nodes.size and @tree.nodes[parent].kind == :element {
+    parent
+  } else {
+    none
+  }
+}
+
+// The id of the first node that comes after a place.
+spec fn Document.node_after(self, place: Place) -> Int {
+  match place {
+    :last_in(id) => @tree.nodes.get(id)?.end else 0
+    :before(id) => id
+  }
 }
 
 // Returns the element that a place is in, and the step that comes directly after the place.

@@ -1,83 +1,230 @@
 // Writes one element away from the ancestors that gave it its namespaces.
 
+part proofs/fragment
+
+import ./declared { Declared }
+import ./model { Namespaces, Seen, SeenNode }
 import ./output { Output }
-import ./plan { Plan }
-import ../tree/names { split_name }
-import ../tree/rules { is_complete }
-import ../tree/scope { Scope }
-import ../tree/steps { steps }
+import ./plan { Plan, name_needs, value_needs }
+import ../tree/names { local_part_of, split_name }
+import ../tree/rules {
+  attributes_start, declarations_start, declared_namespace, is_complete, is_in_force, is_indexed,
+  is_resolved,
+}
+import ../tree/steps { are_subtrees, steps }
 import ../tree/tree { Bindings, Tree }
 
 type Writer {
   tree: read Tree,
   plan: read Plan,
-  scope: Scope,  // What a reader of the output would take each prefix for, in `tree.namespaces`.
-  marks: List<Size> = [],  // The scope's mark for each open element.
-  pending: [Size],  // The plan's declarations that haven't been reached yet.
+  declared: Declared,
+  reached: Size = 0,  // How many of the plan's declarations have been dealt with.
+  element: ProofOnly<Size>,
 }
+  claim is_indexed(@tree) and is_planned(@tree, @plan, @element)
+  claim identical(@declared.names, @tree.namespaces) and @reached <= @plan.used.size
+  claim every method {
+    identical(@tree, old @tree) and identical(@plan, old @plan) and @element == old @element
+  }
 
 // Writes an element at a place where the bindings in `around` are in force.
 pub fn write_fragment(edit out: Output, tree: Tree, element: Size, around: Bindings) {
-  proved require is_complete(tree) and element < tree.nodes.size
-
-  var scope = Scope.new()
-  for prefix, namespace in around {
-    // The namespaces that the tree doesn't have can share a number, since no name is in them.
-    scope.bind(prefix, tree.namespaces.position(namespace) else tree.namespaces.size)
+  spec before = old out.seen
+  spec start = before.nodes.size
+  proved require is_complete(tree)
+    and element < tree.nodes.size
+    and tree.nodes[element].kind == :element
+  proved require 0 <= before.current < start
+  proved require every prefix: Text {
+    around.get(prefix) == before.innermost().namespaces.get(prefix)
   }
 
+  claim never panics
+  claim terminates
+  claim out.seen.extends(before) and out.seen.current == before.current
+  claim out.seen.nodes.size == start + tree.nodes[element].end - element
+  claim out.seen.has_element(start, tree, element) and out.seen.node(start).parent == before.current
+
   plan = Plan.new(tree, element, around)
-  var writer = Writer { tree, plan, scope, pending: plan.used }
-  for step in steps(tree, element, tree.nodes[element].end) {
-    match step {
-      :start_tag(id) => writer.start_tag(edit out, id)
-      :end_tag(id) => writer.end_tag(edit out, id)
-      :leaf(id) => out.leaf(tree.nodes[id].kind, tree.content(id))
+  declared = Declared.new(tree.namespaces, around, proof_only(out.seen.innermost().namespaces))
+  var writer = Writer { tree, plan, declared, element: proof_only(element) }
+  var walk = steps(tree, element, tree.nodes[element].end)
+  spec shift = start - element
+  loop {
+    invariant walk.nodes == tree.nodes
+      and walk.first == element
+      and walk.end == tree.nodes[element].end
+    invariant identical(writer.tree, tree)
+      and identical(writer.plan, plan)
+      and writer.element == element
+    invariant writer.has_reached(walk.upcoming)
+    invariant out.seen.extends(before) and out.seen.nodes.size == shift + walk.upcoming
+    invariant out.seen.current
+      == if walk.open.is_empty() { before.current } else { shift + walk.innermost() }
+    invariant every id in element..walk.upcoming {
+      is_written(tree, plan, id, out.seen.node(shift + id))
+        and out.seen.node(shift + id).parent
+          == if id == element { before.current } else { shift + tree.nodes[id].parent }
+    }
+
+    invariant identical(writer.declared.current, out.seen.innermost().namespaces)
+    invariant writer.declared.outer.size == walk.open.size
+    invariant every k, id in walk.open {
+      identical(
+        writer.declared.outer[k],
+        out.seen.node(out.seen.node(shift + id).parent).namespaces,
+      )
+    }
+
+    decreases walk.left()
+
+    match walk.next() {
+      some(:start_tag(id)) => writer.start_tag(edit out, id)
+      some(:end_tag(id)) => writer.end_tag(edit out, id)
+      some(:leaf(id)) => writer.leaf(edit out, id)
+      none => return
     }
   }
 }
 
 fn Writer.start_tag(edit self, edit out: Output, id: Size) {
-  @marks.push(@scope.mark())
-  added = @bind_pending(@tree.declarations_from(id + 1))
-  out.start_tag(@prefix(@tree.nodes[id].declaration), split_name(@tree.content(id)).1)
-  for index in added {
-    out.declaration(@prefix(index), @tree.namespace_name(@tree.namespace_of(index)))
-  }
+  spec before = old out.seen
+  proved require @has_node(id) and @tree.nodes[id].kind == :element and @has_reached(id)
+  proved require identical(@declared.current, before.innermost().namespaces)
+  proved require id == @element
+    or is_written(@tree, @plan, @tree.nodes[id].parent, before.innermost())
+  claim never panics
+  claim @has_reached(id + 1) and is_written(@tree, @plan, id, out.seen.innermost())
+  claim out.seen.has_added(before) and out.seen.current == before.nodes.size
+  claim identical(@declared.current, out.seen.innermost().namespaces)
+  claim identical(@declared.outer, old @declared.outer + [old @declared.current])
 
-  for attribute in @tree.attributes_of(id) {
+  proof can_write_node(@tree, @plan, @element, id)
+  declaration = @tree.nodes[id].declaration else panic("an element's name has a declaration")
+  out.start_tag(@plan.prefix(@tree, declaration), split_name(@tree.content(id)).1)
+  @declared.start_element()
+  proof if id != @element { inherits(@tree, @plan, @element, id, before.innermost()) }
+  @write_declarations(edit out, id)
+  @write_attributes(edit out, id)
+}
+
+// Writes the used declarations up to the end of a start tag, apart from those already in force. The
+// first element gets its ancestors' declarations in this way, and each other one just its own.
+fn Writer.write_declarations(edit self, edit out: Output, id: Size) {
+  spec before = old out.seen
+  proved require @has_node(id) and @has_reached(id) and out.is_in_tag()
+  proved require identical(@declared.current, before.innermost().namespaces)
+  proved require covers(@tree, @plan, id, @reached, @declared.current)
+  claim never panics
+  claim @has_reached(id + 1) and covers(@tree, @plan, id, @plan.used.size, @declared.current)
+  claim out.is_in_tag()
+    and out.seen.has_same_tag(before)
+    and out.seen.innermost().attributes == before.innermost().attributes
+  claim identical(@declared.current, out.seen.innermost().namespaces)
+  claim identical(@declared.outer, old @declared.outer)
+
+  proof can_declare(@tree, @plan, @element, id)
+  end = @tree.declarations_from(id + 1)
+  while @plan.used.get(@reached) is some(index) and index < end {
+    invariant identical(@tree, old @tree)
+      and identical(@plan, old @plan)
+      and @element == old @element
+    invariant @reached >= old @reached and every k in 0..@reached { @plan.used[k] < end }
+    invariant covers(@tree, @plan, id, @reached, @declared.current)
+    invariant out.is_in_tag()
+      and out.seen.has_same_tag(before)
+      and out.seen.innermost().attributes == before.innermost().attributes
+    invariant identical(@declared.current, out.seen.innermost().namespaces)
+    invariant identical(@declared.outer, old @declared.outer)
+    decreases @plan.used.size - @reached
+
+    prove is_in_force(@tree, id, index)
+    @reached += 1
+    prefix = @plan.prefix(@tree, index)
+    namespace = @tree.namespace_of(index)
+    if not @declared.stands_for(prefix, namespace) {
+      @declared.bind(prefix, namespace)
+      out.declaration(prefix, @tree.namespace_name(namespace))
+    }
+  }
+}
+
+fn Writer.write_attributes(self, edit out: Output, id: Size) {
+  spec before = old out.seen
+  proved require @has_node(id) and out.is_in_tag() and before.innermost().attributes.is_empty()
+  proved require identical(@declared.current, before.innermost().namespaces)
+  proved require covers(@tree, @plan, id, @plan.used.size, @declared.current)
+  claim never panics
+  claim out.seen.has_same_tag(before)
+    and identical(@declared.current, out.seen.innermost().namespaces)
+  claim out.seen.innermost().attributes.size
+    == attributes_start(@tree, id + 1) - attributes_start(@tree, id)
+  claim out.seen.innermost().has_attributes(@tree, id)
+
+  for count, attribute in @tree.attributes_of(id) {
+    invariant out.is_in_tag()
+      and out.seen.has_same_tag(before)
+      and identical(@declared.current, out.seen.innermost().namespaces)
+    invariant out.seen.innermost().attributes.size == count
+      and out.seen.innermost().has_attributes(@tree, id)
+
+    proof can_write_attribute(
+      @tree,
+      @plan,
+      @element,
+      id,
+      attributes_start(@tree, id) + count,
+      @declared.current,
+    )
     (_, local) = split_name(@tree.pool.get(attribute.name))
     out.attribute(@prefix(attribute.declaration), local, @tree.pool.get(attribute.value))
   }
 }
 
 fn Writer.end_tag(edit self, edit out: Output, id: Size) {
+  spec before = old out.seen
+  proved require @has_node(id)
+    and @tree.nodes[id].kind == :element
+    and not @declared.outer.is_empty()
+  proved require identical(@declared.current, before.innermost().namespaces)
+  proved require is_written(@tree, @plan, id, before.innermost())
+  claim never panics
+  claim identical(out.seen, before.with_end_tag()) and @reached == old @reached
+  claim identical(old @declared.outer, @declared.outer + [@declared.current])
+
+  proof can_write_node(@tree, @plan, @element, id)
   out.end_tag(@prefix(@tree.nodes[id].declaration), split_name(@tree.content(id)).1)
-  @scope.restore(@marks.pop() else panic("an end tag follows its start tag"))
+  @declared.end_element()
 }
 
-// Binds the used declarations before `end`, and returns those that weren't already in force. The
-// first element gets its ancestors' declarations in this way, and each other one just its own.
-fn Writer.bind_pending(edit self, end: Size) -> List<Size> {
-  var added = List<Size>()
-  while @pending.first() is some(index) and index < end {
-    @pending = @pending[1..]
-    prefix = @plan.prefix(@tree, index)
-    namespace = @tree.namespace_of(index)
-    if @scope.get(prefix) != namespace {
-      @scope.bind(prefix, namespace)
-      added.push(index)
-    }
-  }
+fn Writer.leaf(self, edit out: Output, id: Size) {
+  spec before = old out.seen
+  proved require @has_node(id)
+    and id > @element
+    and @tree.nodes[id].kind != :element
+    and @has_reached(id)
+  proved require is_written(@tree, @plan, @tree.nodes[id].parent, before.innermost())
+  claim never panics
+  claim out.seen.has_added(before) and out.seen.current == before.current and @has_reached(id + 1)
+  claim is_written(@tree, @plan, id, out.seen.node(before.nodes.size))
 
-  added
+  proof can_write_node(@tree, @plan, @element, id)
+  proof inherits(@tree, @plan, @element, id, before.innermost())
+  out.leaf(@tree.nodes[id].kind, @tree.content(id))
 }
 
-// Returns the prefix to write for a name that has this declaration. Every name goes through here,
-// so a bug elsewhere stops the call instead of moving a name to another namespace.
+// Returns the prefix to write for a name that has this declaration. The panic is proved never to
+// happen, and is kept since a name in the wrong namespace would go unnoticed.
 fn Writer.prefix(self, declaration: Size?) -> Str {
+  proved require is_bound(@tree, @plan, declaration, @declared.current)
+  claim never panics
+  claim result == if declaration is some(index) { @plan.prefix_for(@tree, index) } else { "" }
+
   index = declaration else return ""
   prefix = @plan.prefix(@tree, index)
-  if @scope.get(prefix) != @tree.namespace_of(index) { panic("a name would change its namespace") }
+  if not @declared.stands_for(prefix, @tree.namespace_of(index)) {
+    panic("a name would change its namespace")
+  }
+
   prefix
 }

@@ -1,5 +1,6 @@
 // Writes a document's markup and text as UTF-8.
 
+import ./model { Seen }
 import ../tree/tree { Kind }
 
 // A reader would change a CR in any text, and a tab or an LF in a value, unless they're escaped.
@@ -7,10 +8,19 @@ const escaped_in_text = ascii_set("&<>\r")
 const escaped_in_value = ascii_set("&<\"\t\n\r")
 
 // A start tag is left open until we know whether its element is empty.
-pub type Output { text: Text, is_tag_open: Bool = false }
+pub type Output {
+  text: Text,
+  is_tag_open: Bool = false,
+  // What a reader makes of `text`. That the two agree isn't proved, so tests compare with expat.
+  pub readonly seen: ProofOnly<Seen> = proof_only(Seen.empty()),
+}
 
 pub fn Output.new() -> Output {
   Output { text: "<?xml version=\"1.0\" encoding=\"UTF-8\"?>\n" }
+}
+
+pub spec fn Output.is_in_tag(self) -> Bool {
+  @is_tag_open and @seen.current == @seen.nodes.size - 1 >= 0
 }
 
 pub fn Output.finish(take self) -> Text { take @text }
@@ -20,27 +30,28 @@ pub fn Output.start_tag(edit self, prefix: Str, local: Str) {
   @text.push('<')
   @add_name(prefix, local)
   @is_tag_open = true
+  @seen = proof_only(@seen.with_node(:element, prefix, local))
 }
 
 pub fn Output.declaration(edit self, prefix: Str, namespace: Str) {
   if prefix.is_empty() {
-    @attribute("", "xmlns", namespace)
+    @add_pair("", "xmlns", namespace)
   } else {
-    @attribute("xmlns", prefix, namespace)
+    @add_pair("xmlns", prefix, namespace)
   }
+
+  @seen = proof_only(@seen.with_declaration(prefix, namespace))
 }
 
 pub fn Output.attribute(edit self, prefix: Str, local: Str, value: Str) {
-  require @is_tag_open
-
-  @text.push(' ')
-  @add_name(prefix, local)
-  @text.add("=\"")
-  add_escaped(edit @text, value, escaped_in_value)
-  @text.push('"')
+  @add_pair(prefix, local, value)
+  @seen = proof_only(@seen.with_attribute(prefix, local, value))
 }
 
 pub fn Output.end_tag(edit self, prefix: Str, local: Str) {
+  proved require @seen.innermost().prefix == prefix and @seen.innermost().text == local
+
+  @seen = proof_only(@seen.with_end_tag())
   if replace(edit @is_tag_open, false) { return @text.add("/>") }
 
   @text.add("</")
@@ -51,6 +62,7 @@ pub fn Output.end_tag(edit self, prefix: Str, local: Str) {
 // Writes a node that can't have children.
 pub fn Output.leaf(edit self, kind: Kind, content: Str) {
   @close_start_tag()
+  @seen = proof_only(@seen.with_node(kind, "", content))
   match kind {
     :text => add_escaped(edit @text, content, escaped_in_text)
     :comment => @text.add("<!--{content}-->")
@@ -63,12 +75,25 @@ fn Output.close_start_tag(edit self) {
   if replace(edit @is_tag_open, false) { @text.push('>') }
 }
 
+fn Output.add_pair(edit self, prefix: Str, local: Str, value: Str) {
+  require @is_tag_open
+
+  @text.push(' ')
+  @add_name(prefix, local)
+  @text.add("=\"")
+  add_escaped(edit @text, value, escaped_in_value)
+  @text.push('"')
+}
+
 fn Output.add_name(edit self, prefix: Str, local: Str) {
   if not prefix.is_empty() { @text.add("{prefix}:") }
   @text.add(local)
 }
 
 fn add_escaped(edit out: Text, text: Str, special: AsciiSet) {
+  claim never panics
+  claim terminates
+
   var rest = text
   loop {
     (plain, after) = rest.cut_in(special)

@@ -1,0 +1,177 @@
+// The terms and lemmas for the proof that writing an element keeps every namespace in it.
+//
+// At each node, every used declaration that's in force in the tree is in force in the output too,
+// under its planned prefix. A node inherits that from its parent, and its own declarations can't
+// undo it, since the plan never gives two prefixes the same name.
+
+part of fragment
+
+spec fn is_planned(tree: Tree, plan: Plan, element: Size) -> Bool {
+  opaque
+
+  claim if result {
+    0 < element < tree.nodes.size and tree.nodes[element].end <= tree.nodes.size
+  }
+
+  is_complete(tree)
+    and 0 < element < tree.nodes.size
+    and plan.has_what_is_needed(tree, element)
+    and plan.renames_safely(tree, element)
+}
+
+spec fn Writer.has_node(self, id: Int) -> Bool { @element <= id < @tree.nodes[@element].end }
+
+// Whether just the declarations that come before this node have been dealt with.
+spec fn Writer.has_reached(self, id: Int) -> Bool {
+  if id == @element { return @reached == 0 }
+  every k, index in @plan.used { (k < @reached) == (index < declarations_start(@tree, id)) }
+}
+
+// Whether a declaration's planned prefix stands for its namespace.
+spec fn is_bound(tree: Tree, plan: Plan, declaration: Size?, namespaces: Namespaces) -> Bool {
+  index = declaration else return true
+  index < tree.declarations.size
+    and namespaces.get(plan.prefix_for(tree, index)) == declared_namespace(tree, index)
+}
+
+// Whether that's so for each of the first `count` used declarations that's in force at a node.
+spec fn covers(tree: Tree, plan: Plan, id: Int, count: Int, namespaces: Namespaces) -> Bool {
+  every k, index in plan.used {
+    if k < count and is_in_force(tree, id, index) { is_bound(tree, plan, index, namespaces) }
+  }
+}
+
+spec fn is_written(tree: Tree, plan: Plan, id: Int, seen: SeenNode) -> Bool {
+  opaque
+
+  claim if result { seen.is_copy(tree, id) }
+
+  node = tree.nodes.get(id) else return false
+  seen.is_copy(tree, id)
+    and covers(tree, plan, id, plan.used.size, seen.namespaces)
+    and (node.kind != :element
+      or (node.declaration is some(index) and seen.prefix == plan.prefix_for(tree, index)))
+}
+
+// A node's own declaration is in the plan and in force, and keeps its prefix if it's a text's.
+proof fn can_write_node(tree: Tree, plan: Plan, element: Size, id: Size) {
+  require is_planned(tree, plan, element) and element <= id < tree.nodes[element].end
+
+  node = tree.nodes[id]
+  claim id < tree.nodes.size and tree.pool.holds(node.content)
+  claim node.kind != :document and (node.kind != :element or node.declaration is not none)
+  claim if node.declaration is some(index) { plan.used.has(index) and is_in_force(tree, id, index) }
+  claim if node.kind != :element and node.declaration is some(index) {
+    plan.prefix_for(tree, index) == tree.declarations[index].prefix
+  }
+
+  claim node.kind == :element or declarations_start(tree, id) == declarations_start(tree, id + 1)
+
+  prove is_resolved(tree, id)
+  prove if node.declaration is some(index) {
+    if node.kind == :element { name_needs(tree, id, index) } else { value_needs(tree, id, index) }
+  }
+}
+
+proof fn can_write_attribute(
+  tree: Tree,
+  plan: Plan,
+  element: Size,
+  id: Size,
+  at: Int,
+  namespaces: Namespaces,
+) {
+  require is_planned(tree, plan, element) and element <= id < tree.nodes[element].end
+  require attributes_start(tree, id) <= at < attributes_start(tree, id + 1)
+    and at < tree.attributes.size
+  require covers(tree, plan, id, plan.used.size, namespaces)
+
+  attribute = tree.attributes[at]
+  claim is_bound(tree, plan, attribute.declaration, namespaces)
+  claim if attribute.declaration is some(index) { not plan.prefix_for(tree, index).is_empty() }
+  claim if attribute.value_declaration is some(index) {
+    is_bound(tree, plan, index, namespaces)
+      and plan.prefix_for(tree, index) == tree.declarations[index].prefix
+  }
+
+  prove is_resolved(tree, id)
+  prove if attribute.declaration is some(index) {
+    name_needs(tree, id, index) and plan.used.has(index)
+  }
+
+  prove if attribute.value_declaration is some(index) {
+    value_needs(tree, id, index) and plan.used.has(index)
+  }
+}
+
+// What was bound for a node's parent will do for the declarations that come before the node.
+proof fn inherits(tree: Tree, plan: Plan, element: Size, id: Size, parent: SeenNode) {
+  require is_planned(tree, plan, element) and element < id < tree.nodes[element].end
+  require is_written(tree, plan, tree.nodes[id].parent, parent)
+  claim every index in plan.used {
+    if is_in_force(tree, id, index)
+        and (index < declarations_start(tree, id) or tree.nodes[id].kind != :element) {
+      is_bound(tree, plan, index, parent.namespaces)
+    }
+  }
+
+  prove covers(tree, plan, tree.nodes[id].parent, plan.used.size, parent.namespaces)
+  prove every index in plan.used {
+    if is_in_force(tree, id, index)
+        and (index < declarations_start(tree, id) or tree.nodes[id].kind != :element) {
+      is_in_force(tree, tree.nodes[id].parent, index)
+    }
+  }
+}
+
+// The declarations that a start tag writes are all in force at it, and have different prefixes.
+proof fn can_declare(tree: Tree, plan: Plan, element: Size, id: Size) {
+  require is_planned(tree, plan, element) and element <= id < tree.nodes[element].end
+  claim every later in 0..plan.used.size {
+    every earlier in 0..later { plan.used[earlier] <= plan.used[later] }
+  }
+
+  claim every index in plan.used {
+    if is_in_force(tree, id, index) { index < declarations_start(tree, id + 1) }
+  }
+
+  claim every index in plan.used {
+    if index < declarations_start(tree, id + 1)
+        and (id == element or index >= declarations_start(tree, id)) {
+      is_in_force(tree, id, index)
+    }
+  }
+
+  claim every a in plan.used {
+    every b in plan.used {
+      if is_in_force(tree, id, a) and is_in_force(tree, id, b) and a != b {
+        plan.prefix_for(tree, a) != plan.prefix_for(tree, b)
+      }
+    }
+  }
+
+  prove every index in plan.used {
+    if index < declarations_start(tree, element + 1) { is_in_force(tree, element, index) }
+  } by {
+    prove every user in element..tree.nodes[element].end {
+      if name_needs(tree, user, index) or value_needs(tree, user, index) {
+        is_in_force(tree, element, index)
+      }
+    } by {
+      prove is_resolved(tree, user)
+      comes_through(tree, element, user, index)
+    }
+  }
+}
+
+// A declaration from outside an element only reaches the nodes in it by way of the element.
+proof fn comes_through(tree: Tree, element: Size, id: Size, index: Size) {
+  require is_complete(tree)
+    and element < tree.nodes.size
+    and element <= id < tree.nodes[element].end
+  require is_in_force(tree, id, index) and index < declarations_start(tree, element + 1)
+  decreases id
+  claim is_in_force(tree, element, index)
+
+  if id > element { comes_through(tree, element, tree.nodes[id].parent, index) }
+}
