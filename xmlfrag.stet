@@ -94,6 +94,10 @@ export fn Document.node(self, id: Int) -> Node? {
   claim never panics
   claim terminates
 
+  claim if result is some(found) and found.kind == :element {
+    found.name.namespace_name == namespace_at(@tree, id, found.name.prefix)
+  }
+
   node = try @tree.nodes.get(id)
   content = @tree.content(id)
   (name, text) = match node.kind {
@@ -120,6 +124,12 @@ export fn Document.node(self, id: Int) -> Node? {
 export fn Document.attribute(self, element: Int, index: Int) -> Attribute? {
   claim never panics
   claim terminates
+
+  claim if result is some(found) {
+    name = found.name
+    name.namespace_name
+      == if name.prefix.is_empty() { "" } else { namespace_at(@tree, element, name.prefix) }
+  }
 
   if not @is_element(element) { return none }
 

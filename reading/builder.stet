@@ -8,7 +8,7 @@ import ../tree/pool { Budget, Span }
 import ../tree/rules {
   attribute_is_indexed, attribute_is_resolved, declaration_at, declares, has_root, is_complete,
   is_declaration, is_in_force, is_indexed, is_nested, is_none_or_in_force, is_resolved, is_scoped,
-  text_in,
+  namespace_at, text_in,
 }
 import ../tree/scope { Scope }
 import ../tree/tree { Attribute, Declaration, Kind, Node, Tree, document_node, still_open }
@@ -151,6 +151,12 @@ pub fn Builder.add_attribute(edit self, name: Str, value: Str, at: Size) {
   claim never panics
   claim @in_tag() and @depth() == (old self).depth()
 
+  // A declaration binds its own prefix to its own value.
+  claim if succeeds and name == "xmlns" { namespace_at(@tree, innermost_id(@open), "") == value }
+  claim if succeeds and name.strip_prefix("xmlns:") is some(prefix) {
+    namespace_at(@tree, innermost_id(@open), prefix) == value
+  }
+
   // A declaration goes through the pool too, so that the budget counts it.
   attribute = Attribute { name: @tree.pool.add(name), value: @tree.pool.add(value) }
   if name == "xmlns" { return @declare("", value, at) }
@@ -251,6 +257,10 @@ fn Builder.end_text(edit self) {
 }
 
 fn Builder.declare(edit self, prefix: Str, namespace: Str, at: Size) {
+  claim if succeeds {
+    namespace_at(@tree, innermost_id(@open), prefix) == namespace
+  }
+
   proved require text_in(@tree) + prefix.size + namespace.size <= @tree.pool.size()
   proved require @in_tag()
 
