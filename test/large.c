@@ -86,9 +86,13 @@ static void move_root(const xmlfrag_Document *document) {
   xmlfrag_Place place = {.kind = xmlfrag_Place_last_in, .last_in = 1};
   xmlfrag_TextOrMoveError inserted = xmlfrag_Document_insert(&envelope, &place, document, root);
   printf(", insert %.2f s", lap());
+  place.last_in = root;
+  xmlfrag_TextOrMoveError wrapped = xmlfrag_Document_insert(document, &place, &envelope, 1);
+  printf(", as envelope %.2f s", lap());
   xmlfrag_drop_Document(&envelope);
   read_back(lifted);
   read_back(inserted);
+  read_back(wrapped);
 }
 
 // Splits a batch into its orders, each of which should cost only its own size.
