@@ -126,10 +126,7 @@ fn Writer.write_declarations(edit self, edit out: Output, id: Size) {
   proof can_declare(@tree, @plan, @element, id)
   end = @tree.declarations_from(id + 1)
   while @plan.used.get(@reached) is some(index) and index < end {
-    invariant identical(@tree, old @tree)
-      and identical(@plan, old @plan)
-      and @element == old @element
-    invariant @reached >= old @reached and every k in 0..@reached { @plan.used[k] < end }
+    // Binding one declaration never undoes another that's in force here.
     invariant covers(@tree, @plan, id, @reached, @declared.current)
     invariant out.is_in_tag()
       and out.seen.has_same_tag(before)

@@ -131,17 +131,7 @@ fn find_uses(tree: Tree, element: Size) -> Uses {
 
   end = tree.nodes[element].end
   var found = Uses {}
-  for id in element..end {
-    invariant every index: Size {
-      found.by_names.has(index) == any done in element..id { name_needs(tree, done, index) }
-    }
-
-    invariant every index: Size {
-      found.by_values.has(index) == any done in element..id { value_needs(tree, done, index) }
-    }
-
-    found.add_node(tree, id)
-  }
+  for id in element..end { found.add_node(tree, id) }
 
   found
 }
@@ -278,14 +268,6 @@ proof fn not_all_taken(prefix: Str, taken: Set<Text>) {
 
   numbers = range_list(1, taken.size + 2)
   if every number in 1..taken.size + 2 { taken.has("{prefix}{number}") } {
-    prove every a in numbers {
-      every b in numbers {
-        a == b or prefix.bytes + signed_decimal(a) != prefix.bytes + signed_decimal(b)
-      }
-    } by {
-      distinct_ints_print_differently(a, b)
-    }
-
     pigeonhole(
       numbers,
       number => prefix.bytes + signed_decimal(number),

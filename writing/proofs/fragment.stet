@@ -68,9 +68,6 @@ proof fn can_write_node(tree: Tree, plan: Plan, element: Size, id: Size) {
   claim node.kind == :element or declarations_start(tree, id) == declarations_start(tree, id + 1)
 
   prove is_resolved(tree, id)
-  prove if node.declaration is some(index) {
-    if node.kind == :element { name_needs(tree, id, index) } else { value_needs(tree, id, index) }
-  }
 }
 
 proof fn can_write_attribute(
@@ -115,7 +112,6 @@ proof fn inherits(tree: Tree, plan: Plan, element: Size, id: Size, parent: SeenN
     }
   }
 
-  prove covers(tree, plan, tree.nodes[id].parent, plan.used.size, parent.namespaces)
   prove every index in plan.used {
     if is_in_force(tree, id, index)
         and (index < declarations_start(tree, id) or tree.nodes[id].kind != :element) {
