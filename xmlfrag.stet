@@ -168,9 +168,9 @@ export fn Document.find_child(self, parent: Int, namespace_name: Str, local: Str
 // xsi:type="p:Order". The empty prefix gives the default namespace, which is empty if there's none.
 export fn Document.resolve_prefix(self, element: Int, prefix: Str) -> Str? {
   from self
-  claim if @is_element(element) { result == namespace_at(@tree, element, prefix) }
   claim never panics
   claim terminates
+  claim if @is_element(element) { result == namespace_at(@tree, element, prefix) }
 
   if @is_element(element) { @tree.bindings_in(element).get(prefix) } else { none }
 }

@@ -102,8 +102,8 @@ pub fn Builder.depth(self) -> Size { @open.size }
 
 // Adds character data. Pieces that have no markup between them become one node.
 pub fn Builder.add_text(edit self, piece: Str) {
-  claim never panics
   proved require not @in_tag()
+  claim never panics
   claim not @in_tag() and @depth() == (old self).depth()
 
   if piece.is_empty() { return }
@@ -113,16 +113,16 @@ pub fn Builder.add_text(edit self, piece: Str) {
 }
 
 pub fn Builder.add_comment(edit self, text: Str) {
-  claim never panics
   proved require not @in_tag()
+  claim never panics
   claim not @in_tag() and @depth() == (old self).depth()
 
   @add_markup(:comment, text)
 }
 
 pub fn Builder.add_instruction(edit self, target: Str, data: Str) {
-  claim never panics
   proved require not @in_tag()
+  claim never panics
   claim not @in_tag() and @depth() == (old self).depth()
 
   @add_markup(:instruction, if data.is_empty() { target } else { "{target} {data}" })

@@ -112,8 +112,8 @@ fn read_comment_or_instruction(edit input: Scanner, edit builder: Builder) -> Bo
 }
 
 fn Reader.read_root(edit self, edit builder: Builder) {
-  claim every Builder.end_element failed fault { fails Fault(own) and @passes_on(own, fault) }
   proved require not builder.in_tag() and @is_in_step()
+  claim every Builder.end_element failed fault { fails Fault(own) and @passes_on(own, fault) }
   claim never panics
   claim if succeeds {
     not builder.in_tag() and builder.depth() == 0 and builder.has_root()
@@ -169,8 +169,8 @@ fn Reader.end_entity(edit self, builder: Builder) {
 }
 
 fn Reader.read_markup(edit self, edit builder: Builder) {
-  claim every Builder.end_element failed fault { fails Fault(own) and @passes_on(own, fault) }
   proved require not builder.in_tag() and builder.depth() > 0 and @is_in_step()
+  claim every Builder.end_element failed fault { fails Fault(own) and @passes_on(own, fault) }
   claim if succeeds { @is_in_step() and not builder.in_tag() }
   claim if succeeds { @work_left() < (old self).work_left() }
 
@@ -184,8 +184,8 @@ fn Reader.read_markup(edit self, edit builder: Builder) {
 }
 
 fn Reader.read_start_tag(edit self, edit builder: Builder) {
-  claim every Builder.end_element failed fault { fails Fault(own) and @passes_on(own, fault) }
   proved require not builder.in_tag() and @is_in_step()
+  claim every Builder.end_element failed fault { fails Fault(own) and @passes_on(own, fault) }
   claim if succeeds {
     @is_in_step() and not builder.in_tag() and builder.has_root()
   }
@@ -263,8 +263,8 @@ fn Reader.read_attribute(edit self, edit builder: Builder, list: read AttributeL
 }
 
 fn Reader.read_end_tag(edit self, edit builder: Builder) {
-  claim every Builder.end_element failed fault { fails Fault(own) and @passes_on(own, fault) }
   proved require not builder.in_tag() and builder.depth() > 0 and @is_in_step()
+  claim every Builder.end_element failed fault { fails Fault(own) and @passes_on(own, fault) }
   claim if succeeds { @is_in_step() and not builder.in_tag() }
   claim if succeeds { Builder.end_element returned _ }
   claim before Builder.end_element(_, _, at) {

@@ -73,8 +73,8 @@ pub fn simple_name(edit input: Scanner) -> Str {
 }
 
 fn name_of_size(edit input: Scanner, size: Size) -> Str {
-  claim if succeeds { input.rest == (old input).rest.bytes[size..] }
   proved require input.rest.is_boundary(size)
+  claim if succeeds { input.rest == (old input).rest.bytes[size..] }
   claim if succeeds { is_after(input, old input) }
 
   if size == 0 { fail expected(input, "a name") }

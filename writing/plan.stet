@@ -79,8 +79,8 @@ pub spec fn Plan.renames_safely(self, tree: Tree, element: Size) -> Bool {
 
 // Plans how to write an element at a place where the bindings in `around` are in force.
 pub fn Plan.new(tree: Tree, element: Size, around: Bindings) -> Plan {
-  claim never panics
   proved require is_complete(tree) and element < tree.nodes.size
+  claim never panics
   claim result.has_what_is_needed(tree, element)
   claim result.renames_safely(tree, element)
 
