@@ -39,18 +39,18 @@ out/xmlfrag.h describes each one. A node is named by its id, which is a number.
 NOTES.md has the smaller rules, and the questions that SPEC.md left open.
 
 ## What's proved, and what isn't
-Proved, for every input:
-- A document that's accepted has a `text_size` of at most the budget. That `text_size` counts everything in the tree, and that a document which fits is accepted, are only tested.
-- The count of replacement text never passes its limit, and each entity that's entered adds its full size to it. That the limit is the caller's budget, and that every reference is counted, are only tested.
-- An end tag whose name isn't the open element's is refused with the offsets of both tags, and one that matches is accepted. An offset becomes the right line. Finding the offsets, and the columns, are only tested.
-- Looking up a prefix gives its innermost open binding. Opening and closing those at the right tags is only tested.
-- A new prefix is neither in force at the place in the envelope nor among the declarations that go with the element, and two prefixes never get the same new one. Collecting those two sets, and deciding which prefixes clash, are only tested.
-- Decoding a document's bytes never panics.
+Proved, for every input. Each item says where its proof stops.
+- **A move keeps every namespace.** `lift` writes the element and all that's in it, and nothing else. `insert` writes the whole envelope, with that element at the place asked for. In both, every element and attribute has the namespace and local name that it had in its tree, and the nesting, values and text are the same. A prefix that the tree has noted in a value or a text keeps its namespace too. A move is refused only if its id or place is bad.
+  - This is proved of the tags handed to writing/output.stet, as read by the model in writing/model.stet. Spelling and escaping them as bytes is only tested, and so is noticing that a value is a prefixed name.
+- **A name is read in the right namespace.** In the tree, each element's and attribute's prefix refers to the innermost declaration around it, and `resolve_prefix` gives that too. An attribute without a prefix is in no namespace. Cutting a document's text into names and values is only tested.
+- **Only needed declarations are chosen for a moved element,** and a new prefix is used neither at the place in the envelope nor by those declarations. That a declaration already in force isn't repeated, and that just the prefixes which clash are renamed, are only tested.
+- **Text stays within the budget.** An accepted document's `text_size` is at most the budget. It counts all the names, values and text that `node` and `attribute` give, every declared prefix, and each namespace's name at least once, apart from the built-in `xml`. Every entity that's entered adds its full size to one count, which never passes the caller's budget either. That a document which fits is accepted is only tested.
+- **External entities are refused.** A document is refused if a DOCTYPE that's read has anything but `[` or `>` after its name, or an entity's declaration has anything but a quoted value after its name, even inside a parameter entity. Where a name ends, that every declaration is read, and that the problem is reported as `external_entity`, are only tested. The compiler also checks that `parse`, `lift` and `insert` can't reach a file or the network.
+- **A mismatched tag has both positions.** If an end tag's name isn't the open element's, `parse` fails with `mismatched_tag` and the positions of two offsets: where reading stood at that tag's `<`, and the one kept for the open element, which was taken at its `<`. The offset of a character becomes the right line and column. That reading keeps its offset right, that inside an entity it's the reference's, and that decoding keeps lines and columns, are only tested.
+- **No call panics or runs forever,** whatever the document and the arguments. That doesn't cover running out of memory, and doesn't say how long a call takes.
 
-The compiler checks that `parse`, `lift` and `insert` can't reach a file or the network.
+Checked on every call as well, though it's proved never to fail: each prefix in a moved element's names has to stand for its original namespace in the declarations written so far, or the call panics.
 
-Checked on every call: as each name of a moved element is written, its prefix has to stand for its original namespace in the declarations written so far. Otherwise the call panics instead of returning a changed message.
-
-Only tested: everything else. That includes that a move keeps every namespace and all text, that no needless declaration is written, that external entities are refused, and that no document makes a call panic or hang.
-- tests/ has examples of each rule, and moves every element of random documents, checking them against a plain model.
-- test/hosts.sh runs the C tests. It compares reading, lifting and inserting with expat on 100,000 damaged documents, and runs documents that are very large or deep in twelve ways. It needs cc and python3.
+Only tested: everything else. That includes that just well-formed XML is accepted, that the tree has the document's text, and how much time and memory a call takes.
+- tests/ has examples of each rule. It moves every element of random documents, which have prefixed names in their values and text, and checks them against a plain model.
+- test/hosts.sh runs the C tests, and needs cc and python3. It compares reading, lifting and inserting with expat on 115,000 damaged documents, about 9% of which are well-formed. It runs documents that are very large or deep in twelve ways, and holds seven kinds of costly document to the figures for memory above.
