@@ -1,4 +1,4 @@
-import ./helpers { lifted, roomy }
+import ./helpers { lifted, outline, roomy, with_subset }
 import ../xmlfrag { parse }
 
 test "an element takes its content, and nothing from around it" {
@@ -36,4 +36,10 @@ test "a namespace's name is escaped" {
 
 test "only an element can be lifted" {
   expect parse("<a>text<!--c--></a>", roomy).lift(each(-1, 0, 2, 3, 4)) fails :not_an_element
+}
+
+test "a comment or an instruction from an entity is the same after a move" {
+  markup = each("<!--1&#13;2-->", "<?p 1&#13;&#10;2?>")
+  xml = with_subset("<!ENTITY e '{markup}'>", "<m>&e;</m>")
+  expect outline(lifted(xml)) == outline(xml)
 }
