@@ -1,4 +1,4 @@
-"""Compares the library with expat, on sample documents and on damaged copies of them.
+"""Compares the library with expat, on samples, damaged copies of them, and documents made of entities.
 
 The two have to accept the same documents and find the same trees, and expat has to find the same
 element in whatever the library lifts or inserts. A value or a text that's a prefixed name has to
@@ -44,6 +44,57 @@ def damaged(rng):
         piece = rng.choice(["", rng.choice(PIECES), text[other : other + rng.randint(1, 12)]])
         text = text[:at] + piece + text[at + rng.choice([0, 0, 1, 1, 2, 6]) :]
     return text
+
+
+class Assembled:
+    """Draws a document that's mostly made of entities, which can hold what can't be written directly.
+
+    It refers only to entities that it has declared, since expat skips some that aren't.
+    """
+
+    CHARACTERS = list("x \t\n\r>]?é😀\x85") + ["\r\n", "p:v", "&#13;", "&#10;", "&#9;", "&lt;", "&#38;"]
+
+    def __init__(self, rng):
+        self.rng, self.references, self.count = rng, [], 0
+
+    def document(self):
+        return f"<!DOCTYPE a [{self.subset(2)}{self.subset(1)}]><a xmlns:p='P'>{self.content(2)}</a>"
+
+    def some(self, *makers):
+        return "".join(self.rng.choice(makers)() for _ in range(self.rng.randint(0, 3)))
+
+    def text(self):
+        return self.some(lambda: self.rng.choice(self.CHARACTERS + 3 * self.references))
+
+    def content(self, depth):
+        return self.some(
+            self.text,
+            lambda: f"<!--{self.text()}-->",
+            lambda: f"<?t {self.text()}?>",
+            lambda: f"<![CDATA[{self.text()}]]>",
+            lambda: f"<p:b x='{self.text()}'>{self.content(depth - 1) if depth else ''}</p:b>",
+        )
+
+    def subset(self, depth):
+        def general():
+            name, declaration = self.entity("", self.rng.choice([self.text(), self.content(1)]))
+            self.references.append(f"&{name};")
+            return declaration
+
+        def parameter():
+            name, declaration = self.entity("% ", self.subset(depth - 1) if depth else "")
+            return f"{declaration}%{name};"
+
+        def default():
+            kind = self.rng.choice(["CDATA", "NMTOKENS"])
+            return f"<!ATTLIST p:b {self.rng.choice(['x', 'p:y'])} {kind} '{self.text()}'>"
+
+        return self.some(general, general, parameter, default)
+
+    def entity(self, mark, replacement):
+        self.count += 1
+        literal = re.sub('[&%"\r]', lambda found: f"&#{ord(found[0])};", replacement)
+        return f"e{self.count}", f'<!ENTITY {mark}e{self.count} "{literal}">'
 
 
 def node(kind, name="", text="", attributes=()):
@@ -175,6 +226,7 @@ def main(dump, count="115000"):
     documents = [text.encode(encoding) for text in SAMPLES for encoding in ["utf-8", "utf-16"]]
     assert all(read_with_expat(data) for data in documents)
     documents += [damaged(rng).encode() for _ in range(int(count))]
+    documents += [Assembled(rng).document().encode() for _ in range(int(count) // 10)]
 
     request = b"".join(b"%d\n%s" % (len(data), data) for data in documents)
     output = subprocess.run([dump, ENVELOPE], input=request, stdout=subprocess.PIPE, check=True).stdout
