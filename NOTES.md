@@ -25,8 +25,8 @@
 - A DOCTYPE's internal entities, default attributes and token types are applied, but nothing is validated against it. It's never written, not even for an envelope.
 - An entity that isn't declared is always an error, and the five built-in ones can't be redefined.
 - Neighboring text, CDATA sections and references become one text node. White space inside the root is kept.
+- A carriage return that an entity puts in a comment or an instruction is read as a line end, like one that's written there, since XML couldn't escape it in a move.
 - Output has the same content as the input, but not the same bytes: declarations come before attributes, quotes are double, CDATA is escaped, and an empty element is `<a/>`. A signature over the original bytes won't survive.
-- A carriage return that an entity put in a comment or an instruction is written as it is, since XML can't escape it there. The next reader will see a line feed.
 - The declarations that a moved element needs from its ancestors go on that element. Those inside it stay where they are, unless they're unused or already in force.
 - `xml:lang`, `xml:space` and `xml:base` on an element's ancestors don't move with it.
 - A prefix clashes if the envelope binds it to another namespace at the place of insertion. `p` becomes the first of `p1`, `p2` and so on that's free. The default namespace is never given a prefix, and is declared again if it differs.

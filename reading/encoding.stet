@@ -102,7 +102,7 @@ fn from_utf16(bytes: [u8], load: fn([u8]) -> u16) -> Text fails ReadError {
   text
 }
 
-fn with_plain_line_ends(take text: Text) -> Text {
+pub fn with_plain_line_ends(take text: Text) -> Text {
   if text.has('\r') { text.replace("\r\n", "\n").replace("\r", "\n") } else { text }
 }
 

@@ -5,6 +5,7 @@ import ./attribute_lists { AttributeList }
 import ./builder { Builder }
 import ./declaration { read_declaration }
 import ./doctype { Doctype, read_doctype }
+import ./encoding { with_plain_line_ends }
 import ./entities { Expansion }
 import ./faults { Fault, malformed, over_budget }
 import ./inputs { Inputs }
@@ -99,11 +100,12 @@ fn read_comment_or_instruction(edit input: Scanner, edit builder: Builder) -> Bo
     not builder.in_tag() and builder.depth() == old builder.depth()
   }
 
+  // An entity can put a CR in these. It couldn't be escaped there, so a move would change it.
   if input.rest.starts_with("<!--") {
-    builder.add_comment(tokens.comment(edit input))
+    builder.add_comment(with_plain_line_ends(tokens.comment(edit input)))
   } else if input.rest.starts_with("<?") {
     (target, data) = tokens.instruction(edit input)
-    builder.add_instruction(target, data)
+    builder.add_instruction(target, with_plain_line_ends(data))
   } else {
     return false
   }
