@@ -1,4 +1,5 @@
 import ./helpers { expanded, refusal, refused, with_subset }
+import ../reading/faults { Problem }
 
 test expanded {
   `<!ATTLIST a x CDATA "1" y CDATA #FIXED '2' z ID #IMPLIED>`, `<a x="0"/>`     => `a[x=0][y=2]()`
@@ -52,6 +53,25 @@ test "a parameter entity holds declarations, and references to others" {
     """
 
   expect expanded(subset, "<a>&e;</a>") == `a[y=x]("x")`
+}
+
+// Says why a document is refused, if it's standalone and a parameter entity declares its entity e.
+fn standalone_problem(more: Str, root: Str) -> Problem? {
+  xml = with_subset("<!ENTITY % p '<!ENTITY e \"x\">'>%p;{more}", root)
+  expect refusal("<?xml version='1.0' standalone='no'?>{xml}") is none
+  refusal("<?xml version='1.0' standalone='yes'?>{xml}")?.0
+}
+
+test standalone_problem {
+  "", `<a/>`                           => none
+  "", `<a>&e;</a>`                     => :undeclared_entity
+  "", `<a x="&e;"/>`                   => :undeclared_entity
+  `<!ENTITY f "&e;">`, `<a>&f;</a>`    => :undeclared_entity
+  `<!ATTLIST a x CDATA "&e;">`, `<a/>` => :undeclared_entity
+  `<!ENTITY % q "<!ATTLIST a x CDATA '&e;'>">%q;`, `<a/>` => none
+  `<!ENTITY e "y">`, `<a>&e;</a>`      => none
+  `<!ENTITY % q "<!ENTITY &#37; r ''>">%q;%r;`, `<a/>` => none
+  `<!ENTITY f ""><!ENTITY % q "<!ENTITY f ''>">%q;`, `<a>&f;</a>` => none
 }
 
 test "a fault in a parameter entity is placed at the reference" {
