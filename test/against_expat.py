@@ -58,7 +58,8 @@ class Assembled:
         self.rng, self.references, self.count = rng, [], 0
 
     def document(self):
-        return f"<!DOCTYPE a [{self.subset(2)}{self.subset(1)}]><a xmlns:p='P'>{self.content(2)}</a>"
+        start = self.rng.choice(["", *(f"<?xml version='1.0' standalone='{word}'?>" for word in ["yes", "no"])])
+        return f"{start}<!DOCTYPE a [{self.subset(2)}{self.subset(1)}]><a xmlns:p='P'>{self.content(2)}</a>"
 
     def some(self, *makers):
         return "".join(self.rng.choice(makers)() for _ in range(self.rng.randint(0, 3)))
