@@ -5,18 +5,20 @@ import ./faults { malformed }
 import ./tokens
 import ../tree/names
 
-// Reads the declaration if there is one, and returns the encoding if it names one.
-pub fn read_declaration(edit input: Scanner) -> ignorable Str? {
-  if not input.rest.starts_with("<?xml") { return none }
-  if not (input.rest.get(5) is some(next) and names.spaces.has(next)) { return none }
+pub data Settings { encoding: Str? = none, is_standalone: Bool = false }
+
+// Reads the declaration if there is one, and returns what it says.
+pub fn read_declaration(edit input: Scanner) -> Settings {
+  if not input.rest.starts_with("<?xml") { return Settings {} }
+  if not (input.rest.get(5) is some(next) and names.spaces.has(next)) { return Settings {} }
 
   tokens.expect_text(edit input, "<?xml")
   if setting(edit input, "version", is_version) is none { fail tokens.expected(input, "a version") }
   encoding = setting(edit input, "encoding", is_encoding_name)
-  _ = setting(edit input, "standalone", value => value is "yes" | "no")
+  standalone = setting(edit input, "standalone", value => value is "yes" | "no")
   tokens.eat_spaces(edit input)
   tokens.expect_text(edit input, "?>")
-  encoding
+  Settings { encoding, is_standalone: standalone == "yes" }
 }
 
 // Reads ` name="value"` if that comes next, and returns the value.

@@ -8,7 +8,7 @@ import ./tokens { after_spaces }
 import ./unused_declarations { skip_element, skip_notation }
 import ../tree/names
 
-pub data Doctype { entities: Entities = Entities.new(), attribute_lists: AttributeLists = Map() }
+pub data Doctype { entities: Entities, attribute_lists: AttributeLists = Map() }
 
 // A parameter entity that's being read. Its text is a copy, since it may declare more entities.
 type Included { text: Text, done: Size = 0 } where done <= text.size
@@ -29,13 +29,17 @@ spec fn after_entity_name(text: [u8]) -> [u8] {
 }
 
 // Reads the DOCTYPE if one comes next.
-pub fn read_doctype(edit input: Scanner, edit expansion: Expansion) -> Doctype {
+pub fn read_doctype(
+  edit input: Scanner,
+  edit expansion: Expansion,
+  is_standalone: Bool,
+) -> Doctype {
   // A DOCTYPE that's accepted has no external id.
   claim if succeeds and (old input).rest.starts_with("<!DOCTYPE") {
     after_root_name((old input).rest.bytes["<!DOCTYPE".size..]).first() is some('[' | '>')
   }
 
-  var doctype = Doctype {}
+  var doctype = Doctype { entities: Entities.new(is_standalone) }
   if not input.eat("<!DOCTYPE") { return doctype }
 
   tokens.expect_spaces(edit input)
@@ -142,7 +146,7 @@ fn Doctype.read_declaration(edit self, edit input: Scanner, edit expansion: Expa
   }
 
   if input.eat("<!ENTITY") {
-    @read_entity(edit input)
+    @read_entity(edit input, expansion.is_in_entity())
   } else if input.eat("<!ATTLIST") {
     read_attribute_list(edit input, @entities, edit expansion, edit @attribute_lists)
   } else if input.eat("<!ELEMENT") {
@@ -157,7 +161,7 @@ fn Doctype.read_declaration(edit self, edit input: Scanner, edit expansion: Expa
   tokens.expect_text(edit input, ">")
 }
 
-fn Doctype.read_entity(edit self, edit input: Scanner) {
+fn Doctype.read_entity(edit self, edit input: Scanner, is_included: Bool) {
   claim if succeeds { tokens.is_after(input, old input) }
   claim if succeeds {
     after_entity_name((old input).rest).first() is some('"' | '\'')
@@ -178,7 +182,7 @@ fn Doctype.read_entity(edit self, edit input: Scanner) {
     fail Fault { ..fault, at: start + fault.at }
   }
 
-  @entities.declare(name, replacement)
+  @entities.declare(name, replacement, is_included)
 }
 
 // Replaces references to characters. Those to entities are left until this one is used.

@@ -57,7 +57,7 @@ fn is_called(encoding: Encoding, name: Str) -> Bool {
 
 fn declared_name(text: Str) -> Text? fails ReadError {
   var input = scan.new(text)
-  read_declaration(edit input) catch fault { fail fault.locate(text) }
+  read_declaration(edit input).encoding catch fault { fail fault.locate(text) }
 }
 
 fn to_text(bytes: [u8], encoding: Encoding) -> Text fails ReadError {

@@ -53,9 +53,9 @@ pub fn read_tree(text: Str, budget: Budget) -> Tree fails Fault {
   claim if succeeds { is_complete(result) and result.pool.budget == budget }
 
   var input = scan.new(text), builder = Builder.new(budget), expansion = Expansion.new(budget)
-  read_declaration(edit input)
+  is_standalone = read_declaration(edit input).is_standalone
   read_outside_root(edit input, edit builder)
-  doctype = read_doctype(edit input, edit expansion)
+  doctype = read_doctype(edit input, edit expansion, is_standalone)
   read_outside_root(edit input, edit builder)
   if input.peek_byte() != '<' { fail tokens.expected(input, "the root element") }
 
