@@ -39,6 +39,16 @@ test "a mismatched tag inside an entity is placed at the reference" {
   }
 }
 
+test "an entity's end tag that doesn't match an element outside it has both positions" {
+  xml = with_subset("<!ENTITY e '</{each("a", "c")}>'>", "<a><b>&e;</b></a>")
+  expect parse(xml, roomy) fails ReadError {
+    problem: :mismatched_tag,
+    at: Position { line: 2, column: 7 },
+    opened_at: some(Position { line: 2, column: 4 }),
+    ..,
+  }
+}
+
 test "an external entity is refused, even if it's never used" {
   id = each(`SYSTEM "file:///etc/passwd"`, `PUBLIC "p" "e.xml"`, `SYSTEM "e.gif" NDATA gif`)
   root = each("<a/>", "<a>&e;</a>", "<a x='&e;'/>")
