@@ -76,6 +76,12 @@ spec fn are_open(nodes: [Node], open: [Open]) -> Bool {
 // Whether a start tag has been begun and not ended.
 pub spec fn Builder.in_tag(self) -> Bool { @is_in_tag }
 
+// The name of the innermost open element, as it's written.
+pub spec fn Builder.open_name(self) -> [u8] {
+  node = @tree.nodes.get(innermost_id(@open)) else return []
+  @tree.pool.bytes_in(node.content)
+}
+
 pub spec fn Builder.has_root(self) -> Bool { has_root(@tree.nodes) }
 
 pub fn Builder.new(budget: Budget) -> Builder {

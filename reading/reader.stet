@@ -11,6 +11,7 @@ import ./faults { Fault, malformed, over_budget }
 import ./inputs { Inputs }
 import ./tokens
 import ./values { read_value }
+import ../tree/names
 import ../tree/pool { Budget, OverBudget }
 import ../tree/rules { is_complete }
 import ../tree/tree { Tree }
@@ -264,8 +265,22 @@ fn Reader.read_attribute(edit self, edit builder: Builder, list: read AttributeL
   name
 }
 
+// The name in the end tag that a text begins with, if it begins with a whole one.
+spec fn end_tag_name(text: [u8]) -> [u8]? {
+  named = try text.strip_prefix("</")
+  size = names.qualified_name_size(named)
+  if size > 0 and tokens.after_spaces(named[size..]).first() == '>' { named[..size] } else { none }
+}
+
 fn Reader.read_end_tag(edit self, edit builder: Builder) {
   proved require not builder.in_tag() and builder.depth() > 0 and @is_in_step()
+
+  // No other fault hides an end tag that names the wrong element.
+  claim if end_tag_name((old @inputs).current.rest) is some(name)
+      and name != (old builder).open_name() {
+    Builder.end_element failed _
+  }
+
   claim every Builder.end_element failed fault { fails Fault(own) and @passes_on(own, fault) }
   claim if succeeds { @is_in_step() and not builder.in_tag() }
   claim if succeeds { Builder.end_element returned _ }
