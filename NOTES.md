@@ -20,7 +20,7 @@
 - Input may be UTF-8, UTF-16, ISO-8859-1 or US-ASCII. Another encoding is refused, and so is a declaration that the bytes contradict. Output is always UTF-8.
 - Lines and columns start at 1, and a column counts characters. A tag's position is that of its `<`.
 - A fault inside an entity is placed at the reference in the document. Going over the budget is placed where reading stopped.
-- An element that's never closed is reported with both positions too.
+- An element that's never closed is reported with both positions too. An end tag that's itself ill-formed, as in `</b c>` or `</b:>`, or that comes after the root, has only one.
 - A negative budget refuses every document.
 - A DOCTYPE's internal entities, default attributes and token types are applied, but nothing is validated against it. It's never written, not even for an envelope.
 - An entity that isn't declared is always an error, and the five built-in ones can't be redefined.

@@ -46,7 +46,7 @@ Proved, for every input. Each item says where its proof stops.
 - **Only needed declarations are chosen for a moved element,** and a new prefix is used neither at the place in the envelope nor by those declarations. That a declaration already in force isn't repeated, and that just the prefixes which clash are renamed, are only tested.
 - **Text stays within the budget.** An accepted document's `text_size` is at most the budget. It counts all the names, values and text that `node` and `attribute` give, every declared prefix, and each namespace's name at least once, apart from the built-in `xml`. Every entity that's entered adds its full size to one count, which never passes the caller's budget either. That a document which fits is accepted is only tested.
 - **External entities are refused.** A document is refused if a DOCTYPE that's read has anything but `[` or `>` after its name, or an entity's declaration has anything but a quoted value after its name, even inside a parameter entity. Where a name ends, that every declaration is read, and that the problem is reported as `external_entity`, are only tested. The compiler also checks that `parse`, `lift` and `insert` can't reach a file or the network.
-- **A mismatched tag has both positions.** If an end tag's name isn't the open element's, `parse` fails with `mismatched_tag` and the positions of two offsets: where reading stood at that tag's `<`, and the one kept for the open element, which was taken at its `<`. The offset of a character becomes the right line and column. That reading keeps its offset right, that inside an entity it's the reference's, and that decoding keeps lines and columns, are only tested.
+- **A mismatched tag has both positions.** If reading comes to a well-formed end tag whose name isn't the open element's, `parse` fails with `mismatched_tag` and the positions of two offsets: where reading stood at that tag's `<`, and the one kept for the open element, which was taken at its `<`. The offset of a character becomes the right line and column. That reading keeps its offset right, that inside an entity it's the reference's, and that decoding keeps lines and columns, are only tested.
 - **No call panics or runs forever,** whatever the document and the arguments. That doesn't cover running out of memory, and doesn't say how long a call takes.
 
 Checked on every call as well, though it's proved never to fail: each prefix in a moved element's names has to stand for its original namespace in the declarations written so far, or the call panics.

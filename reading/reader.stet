@@ -11,7 +11,6 @@ import ./faults { Fault, malformed, over_budget }
 import ./inputs { Inputs }
 import ./tokens
 import ./values { read_value }
-import ../tree/names
 import ../tree/pool { Budget, OverBudget }
 import ../tree/rules { is_complete }
 import ../tree/tree { Tree }
@@ -265,18 +264,11 @@ fn Reader.read_attribute(edit self, edit builder: Builder, list: read AttributeL
   name
 }
 
-// The name in the end tag that a text begins with, if it begins with a whole one.
-spec fn end_tag_name(text: [u8]) -> [u8]? {
-  named = try text.strip_prefix("</")
-  size = names.qualified_name_size(named)
-  if size > 0 and tokens.after_spaces(named[size..]).first() == '>' { named[..size] } else { none }
-}
-
 fn Reader.read_end_tag(edit self, edit builder: Builder) {
   proved require not builder.in_tag() and builder.depth() > 0 and @is_in_step()
 
   // No other fault hides an end tag that names the wrong element.
-  claim if end_tag_name((old @inputs).current.rest) is some(name)
+  claim if tokens.end_tag_name((old @inputs).current.rest) is some(name)
       and name != (old builder).open_name() {
     Builder.end_element failed _
   }
@@ -291,13 +283,10 @@ fn Reader.read_end_tag(edit self, edit builder: Builder) {
   claim if succeeds { @work_left() < (old self).work_left() }
 
   at = @inputs.offset()
-  if @entity_depths.last() == builder.depth() {
+  began_outside = @entity_depths.last() == builder.depth()
+  name = tokens.end_tag(edit @inputs.current)
+  builder.end_element(name, at)
+  if began_outside {
     fail malformed(at, "an entity can't close an element that began outside it")
   }
-
-  tokens.expect_text(edit @inputs.current, "</")
-  name = tokens.qualified_name(edit @inputs.current)
-  tokens.eat_spaces(edit @inputs.current)
-  tokens.expect_text(edit @inputs.current, ">")
-  builder.end_element(name, at)
 }

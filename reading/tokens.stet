@@ -109,6 +109,27 @@ pub fn through(edit input: Scanner, end: Str) -> Str {
   text
 }
 
+// The name in the end tag that a text begins with, if it begins with a whole one.
+pub spec fn end_tag_name(text: [u8]) -> [u8]? {
+  named = try text.strip_prefix("</")
+  size = names.qualified_name_size(named)
+  if size > 0 and after_spaces(named[size..]).first() == '>' { named[..size] } else { none }
+}
+
+// Reads an end tag, and returns its name.
+pub fn end_tag(edit input: Scanner) -> Str {
+  claim if end_tag_name((old input).rest) is some(name) { succeeds and result == name }
+  claim if succeeds {
+    is_after(input, old input) and (old input).rest.starts_with("</")
+  }
+
+  expect_text(edit input, "</")
+  name = qualified_name(edit input)
+  eat_spaces(edit input)
+  expect_text(edit input, ">")
+  name
+}
+
 // Reads a comment, and returns its text.
 pub fn comment(edit input: Scanner) -> Str {
   claim if succeeds { is_after(input, old input) }
