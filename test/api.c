@@ -3,6 +3,7 @@
 #include <stdio.h>
 #include <stdlib.h>
 #include <string.h>
+#include <time.h>
 #include "xmlfrag.h"
 
 #define EXPECT(condition)                                              \
@@ -100,6 +101,25 @@ static void test_threads_can_share_a_document(void) {
   xmlfrag_drop_Document(&document);
 }
 
+static void test_prefixes_resolve_quickly_however_deep(void) {
+  enum { DEPTH = 100000 };
+  char *xml = malloc(7 * DEPTH + 100), *end = stpcpy(xml, "<a xmlns:p='P'>");
+  for (int i = 0; i < DEPTH; i++) end = stpcpy(end, "<b>");
+  for (int i = 0; i < DEPTH; i++) end = stpcpy(end, "</b>");
+  strcpy(end, "</a>");
+  xmlfrag_DocumentOrReadError result = xmlfrag_parse(bytes(xml), 2 * DEPTH);
+  EXPECT(result.kind == xmlfrag_DocumentOrReadError_ok);
+  free(xml);
+
+  clock_t start = clock();
+  for (int64_t id = 1; id <= DEPTH; id++) {
+    xmlfrag_StrOrNone found = xmlfrag_Document_resolve_prefix(&result.ok, id, str("p"));
+    EXPECT(found.is_some && EQUALS(found.value, "P"));
+  }
+  EXPECT(clock() - start < 2 * CLOCKS_PER_SEC);
+  xmlfrag_drop_Document(&result.ok);
+}
+
 static void test_a_bad_id_is_an_error(void) {
   xmlfrag_Document document = parsed(message);
   xmlfrag_TextOrMoveError result = xmlfrag_Document_lift(&document, INT64_MIN);
@@ -123,6 +143,7 @@ int main(void) {
   test_a_mismatched_tag_has_both_positions();
   test_the_budget_is_kept();
   test_threads_can_share_a_document();
+  test_prefixes_resolve_quickly_however_deep();
   test_a_bad_id_is_an_error();
   test_a_lack_of_memory_only_stops_the_call();
   puts("The C interface passed.");
