@@ -85,6 +85,7 @@ export fn Document.text_size(self) -> Int { @tree.pool.size() }
 export fn Document.root(self) -> Int {
   claim never panics
   claim terminates
+  claim never allocates
 
   @tree.nodes.find_where(node => node.kind == :element) else panic("a document has a root")
 }
@@ -93,6 +94,7 @@ export fn Document.root(self) -> Int {
 export fn Document.node(self, id: Int) -> Node? {
   claim never panics
   claim terminates
+  claim never allocates
 
   claim if result is some(found) and found.kind == :element {
     found.name.namespace_name == namespace_at(@tree, id, found.name.prefix)
@@ -124,6 +126,7 @@ export fn Document.node(self, id: Int) -> Node? {
 export fn Document.attribute(self, element: Int, index: Int) -> Attribute? {
   claim never panics
   claim terminates
+  claim never allocates
 
   claim if result is some(found) {
     name = found.name
@@ -144,6 +147,7 @@ export fn Document.attribute(self, element: Int, index: Int) -> Attribute? {
 export fn Document.find_child(self, parent: Int, namespace_name: Str, local: Str) -> Int? {
   claim never panics
   claim terminates
+  claim never allocates
 
   // A sender chooses how long a namespace's name is, so it isn't compared again for each child.
   namespace = try @tree.namespaces.position(namespace_name)
@@ -170,6 +174,7 @@ export fn Document.resolve_prefix(self, element: Int, prefix: Str) -> Str? {
   from self
   claim never panics
   claim terminates
+  claim never allocates
   claim if @is_element(element) { result == namespace_at(@tree, element, prefix) }
 
   if @is_element(element) { @tree.bindings_in(element).get(prefix) } else { none }

@@ -1,5 +1,5 @@
-// Reads, lifts and inserts documents that are large in each way that a sender could choose. A step
-// that took quadratic time or recursed would never get through them.
+// Reads, walks, lifts and inserts documents that are large in each way that a sender could choose.
+// A step that took quadratic time or recursed would never get through them.
 //
 //     large [COUNT]
 #include <stdio.h>
@@ -23,6 +23,9 @@ static const Shape shapes[] = {
     {"deep elements", {"", "<p:a xmlns:p='@'>", "", "</p:a>", ""}, false},
     {"many attributes", {"<a", " a@=''", "/>"}, false},
     {"many prefixes", {"<a", " xmlns:p@='@' p@:x=''", "/>"}, false},
+    {"prefixes in values", {"<a", " xmlns:p@='@'", ">", "<b type='p@:T'/>", "</a>"}, false},
+    {"prefix in each", {"<a xmlns:p='P'>", "<b xmlns:p='@'/><b/>", "</a>"}, false},
+    {"long prolog", {"", "<!--@-->", "<a/>"}, false},
     {"long namespace", {"<a xmlns:p='", "long", "'>", "<p:b p:x='' p:y='p:v'/>", "</a>"}, false},
     {"deep entities", {"<!DOCTYPE a [", "<!ENTITY e@ '&e^;'>", "", "<!ENTITY e^ ''>",
                        "]><a x='&e0;'>&e0;</a>"}, false},
@@ -76,6 +79,31 @@ static void read_back(xmlfrag_TextOrMoveError moved) {
   xmlfrag_drop_Text(&moved.ok);
 }
 
+// Allows 30 microseconds for each repetition, where a walk takes about one.
+static void expect_quick(clock_t start, long count) {
+  expect((double)(clock() - start) / CLOCKS_PER_SEC < 1 + 30e-6 * (double)count, "a walk to take linear time");
+}
+
+// Makes each call that only looks something up, for every node, as a daemon that checks a message
+// would. None may cost more in a larger document.
+static void walk(const xmlfrag_Document *document, long count) {
+  clock_t start = clock();
+  xmlfrag_NodeOrNone node;
+  for (int64_t id = 0; (node = xmlfrag_Document_node(document, id)).is_some; id++) {
+    expect(xmlfrag_Document_root(document) > 0, "a root");
+    xmlfrag_Document_find_child(document, id, (xmlfrag_Str){"", 0}, (xmlfrag_Str){"absent", 6});
+    xmlfrag_StrOrNone found = xmlfrag_Document_resolve_prefix(document, id, node.value.name.prefix);
+    expect(found.is_some == (node.value.kind == xmlfrag_Kind_element), "an element's prefix to resolve");
+    for (int64_t index = 0; index < node.value.attribute_count; index++) {
+      xmlfrag_Name name = xmlfrag_Document_attribute(document, id, index).value.name;
+      expect(xmlfrag_Document_resolve_prefix(document, id, name.prefix).is_some, "an attribute's prefix to resolve");
+      if (index % 256 == 255) expect_quick(start, count);
+    }
+    if (id % 256 == 255) expect_quick(start, count);
+  }
+  printf(", walk %.2f s", lap());
+}
+
 static void move_root(const xmlfrag_Document *document) {
   int64_t root = xmlfrag_Document_root(document);
   xmlfrag_TextOrMoveError lifted = xmlfrag_Document_lift(document, root);
@@ -116,7 +144,7 @@ int main(int argc, char **argv) {
     int64_t budget = 2 * (int64_t)bytes.size;
     lap();
     xmlfrag_DocumentOrReadError result = xmlfrag_parse(bytes, budget);
-    printf("%-17s %6.1f MB: parse %.2f s", shape->name, (double)bytes.size / 1e6, lap());
+    printf("%-18s %6.1f MB: parse %.2f s", shape->name, (double)bytes.size / 1e6, lap());
     free((void *)bytes.data);
 
     if (shape->is_over_budget) {
@@ -126,6 +154,7 @@ int main(int argc, char **argv) {
     } else {
       expect(result.kind == xmlfrag_DocumentOrReadError_ok, "it to be read");
       expect(xmlfrag_Document_text_size(&result.ok) <= budget, "its text to fit the budget");
+      walk(&result.ok, count);
       move_root(&result.ok);
       if (index == 0) lift_each_order(&result.ok, count);
       xmlfrag_drop_Document(&result.ok);
