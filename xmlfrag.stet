@@ -11,6 +11,7 @@ import ./reading/faults { ReadError, over_budget, position }
 import ./reading/reader
 import ./tree/names { split_name, xml_namespace }
 import ./tree/pool { Budget }
+import ./tree/prefixes { Prefixes }
 import ./tree/rules { is_complete, namespace_at }
 import ./tree/steps { Step }
 import ./tree/tree { Kind, Tree, document_node }
@@ -20,8 +21,8 @@ import ./writing/output { Output }
 
 // A checked document. It never changes, and doesn't refer to the bytes that it was read from. Its
 // nodes have ids that count up in document order, from 0 for the document itself.
-pub type Document { tree: Tree }
-  claim is_complete(@tree)
+pub type Document { tree: Tree, prefixes: Prefixes, root_id: Size }
+  claim is_complete(@tree) and @prefixes.agrees(@tree, @tree.nodes.size)
 
 // The name of an element or an attribute. A namespace or a prefix that it doesn't have is empty.
 pub data Name { namespace_name: Str, prefix: Str, local: Str }
@@ -74,7 +75,18 @@ export fn parse(bytes: [u8], budget: Int) -> Document fails ReadError uses nothi
 
   limit = Budget.of(budget) else fail over_budget(0, budget).locate("")
   text = encoding.decode(bytes)
-  Document { tree: reader.read_tree(text, limit) catch fault { fail fault.locate(text) } }
+  indexed(reader.read_tree(text, limit) catch fault { fail fault.locate(text) })
+}
+
+// Works out once what a caller may ask for at every node.
+fn indexed(take tree: Tree) -> Document {
+  proved require is_complete(tree)
+  claim never panics
+  claim result.text_size() == (old tree).pool.size()
+
+  root_id = tree.nodes.find_where(node => node.kind == :element) else panic("a document has a root")
+  prefixes = Prefixes.new(tree)
+  Document { tree, prefixes, root_id }
 }
 
 // Returns how many bytes of text the document holds. That's all of its names, values, namespace
@@ -87,7 +99,7 @@ export fn Document.root(self) -> Int {
   claim terminates
   claim never allocates
 
-  @tree.nodes.find_where(node => node.kind == :element) else panic("a document has a root")
+  @root_id
 }
 
 // Returns the node that has this id, if there is one.
@@ -177,7 +189,7 @@ export fn Document.resolve_prefix(self, element: Int, prefix: Str) -> Str? {
   claim never allocates
   claim if @is_element(element) { result == namespace_at(@tree, element, prefix) }
 
-  if @is_element(element) { @tree.bindings_in(element).get(prefix) } else { none }
+  if @is_element(element) { @prefixes.resolve(@tree, element, prefix) } else { none }
 }
 
 // Writes an element as a document of its own, in UTF-8, with just the namespace declarations that
