@@ -27,6 +27,15 @@ static void default_attributes(FILE *out, long size) {
   fputs(">", out), expand(out, "<b/>", size / 53);
 }
 
+// Defaults use up the budget for the tree's text, and comments the one for replacement text.
+static void defaults_and_comments(FILE *out, long size) {
+  long tens = size / 530;
+  fputs("<!DOCTYPE a [<!ATTLIST b", out);
+  for (const char *c = letters; *c; c++) fprintf(out, " %c CDATA ''", *c);
+  fputs("><!ENTITY e '", out), repeat(out, "<b/>", 10), repeat(out, "<!---->", 70);
+  fputs("'>]><a>", out), repeat(out, "&e;", tens), fputs("</a>", out);
+}
+
 static void tiny_nodes(FILE *out, long size) {
   fputs("<a>", out), repeat(out, "<b/>x", size / 2), fputs("</a>", out);
 }
@@ -60,6 +69,7 @@ typedef struct {
 
 static const Shape shapes[] = {
     {"default attributes", default_attributes, true, true},
+    {"defaults and comments", defaults_and_comments, true, true},
     {"tiny nodes", tiny_nodes, true, true},
     {"expanded nodes", expanded_nodes, true, true},
     {"empty comments", empty_comments, true, false},
