@@ -6,6 +6,8 @@
 // A call may need this many bytes for each byte of the budget, and for each byte of the input.
 enum { PER_BUDGET_BYTE = 150, PER_INPUT_BYTE = 50 };
 
+enum { LARGE = 200000 };
+
 static const char letters[] = "abcdefghijklmnopqrstuvwxyzABCDEFGHIJKLMNOPQRSTUVWXYZ";
 
 static void repeat(FILE *out, const char *text, long count) {
@@ -40,6 +42,12 @@ static void tiny_nodes(FILE *out, long size) {
   fputs("<a>", out), repeat(out, "<b/>x", size / 2), fputs("</a>", out);
 }
 
+static void prefixes(FILE *out, long size) {
+  fputs("<a", out);
+  for (long i = 0; i < size / 25; i++) fprintf(out, " xmlns:p%lx='P' p%lx:a%lx=''", i, i, i % 16), fputs("><b", out);
+  fputs("/>", out), repeat(out, "</b>", size / 25 - 1), fputs(size < 25 ? "" : "</a>", out);
+}
+
 static void empty_comments(FILE *out, long size) {
   fputs("<a>", out), repeat(out, "<!---->", size), fputs("</a>", out);
 }
@@ -72,11 +80,14 @@ static const Shape shapes[] = {
     {"defaults and comments", defaults_and_comments, true, true},
     {"tiny nodes", tiny_nodes, true, true},
     {"expanded nodes", expanded_nodes, true, true},
+    {"prefixes", prefixes, true, true},
     {"empty comments", empty_comments, true, false},
     {"attribute lists", attribute_lists, true, false},
     {"unclosed elements", unclosed_elements, false, true},
     {"unclosed groups", unclosed_groups, false, false},
 };
+
+static xmlfrag_Document envelope;
 
 static void expect(bool is_true, const Shape *shape, const char *what) {
   if (is_true) return;
@@ -84,40 +95,50 @@ static void expect(bool is_true, const Shape *shape, const char *what) {
   exit(1);
 }
 
-// Parses a document and lifts its root, and returns false if that needs more than `limit` bytes.
-static bool fits(const Shape *shape, xmlfrag_Bytes bytes, int64_t budget, size_t limit) {
+// Parses a document and moves its root, alone or into a small envelope. Returns false if that needs
+// more than `limit` bytes.
+static bool fits(const Shape *shape, xmlfrag_Bytes bytes, int64_t budget, size_t limit, bool is_wrapped) {
   xmlfrag_Heap heap = {.limit = limit};
   xmlfrag_DocumentOrReadError result;
-  xmlfrag_TextOrMoveError lifted;
+  xmlfrag_TextOrMoveError moved;
   xmlfrag_TryStatus status = xmlfrag_try_parse(&heap, bytes, budget, &result);
   if (status == xmlfrag_RETURNED) {
     bool is_accepted = result.kind == xmlfrag_DocumentOrReadError_ok;
     expect(is_accepted == shape->is_accepted, shape, shape->is_accepted ? "a tree" : "a refusal");
-    if (is_accepted) status = xmlfrag_try_Document_lift(&heap, &result.ok, 1, &lifted);
+    xmlfrag_Place place = {.kind = xmlfrag_Place_last_in, .last_in = 1};
+    if (is_accepted && is_wrapped) status = xmlfrag_try_Document_insert(&heap, &envelope, &place, &result.ok, 1, &moved);
+    else if (is_accepted) status = xmlfrag_try_Document_lift(&heap, &result.ok, 1, &moved);
   }
   expect(status == xmlfrag_RETURNED || status == xmlfrag_OUT_OF_MEMORY, shape, "no panic");
   xmlfrag_free_heap(&heap);
   return status == xmlfrag_RETURNED;
 }
 
-int main(void) {
-  for (size_t index = 0; index < sizeof shapes / sizeof *shapes; index++) {
-    const Shape *shape = &shapes[index];
-    // A list doubles as it grows, so the worst size is somewhere between these two.
-    for (long size = 200000; size < 400000; size += size / 16) {
-      char *data;
-      size_t input_size;
-      FILE *out = open_memstream(&data, &input_size);
-      shape->write(out, size);
-      fclose(out);
+static void measure(const Shape *shape, long size) {
+  char *data;
+  size_t input_size;
+  FILE *out = open_memstream(&data, &input_size);
+  shape->write(out, size);
+  fclose(out);
 
-      xmlfrag_Bytes bytes = {(const uint8_t *)data, input_size};
-      int64_t budget = shape->needs_budget ? size + 1 : 10;
-      size_t limit = PER_BUDGET_BYTE * (size_t)budget + PER_INPUT_BYTE * input_size;
-      expect(fits(shape, bytes, budget, limit), shape, "it to fit README.md's figures");
-      expect(!fits(shape, bytes, budget, limit / 100), shape, "a lower limit to stop it");
-      free(data);
-    }
+  xmlfrag_Bytes bytes = {(const uint8_t *)data, input_size};
+  int64_t budget = shape->needs_budget ? size + 1 : 10;
+  size_t limit = PER_BUDGET_BYTE * (size_t)budget + PER_INPUT_BYTE * input_size;
+  expect(fits(shape, bytes, budget, limit, false), shape, "a lift to fit README.md's figures");
+  expect(fits(shape, bytes, budget, limit, true), shape, "an insert to fit README.md's figures");
+
+  // Some shapes grow in large steps, and are nearly empty at a small size.
+  if (size >= LARGE) expect(!fits(shape, bytes, budget, limit / 100, false), shape, "a lower limit to stop it");
+  free(data);
+}
+
+int main(void) {
+  envelope = xmlfrag_parse((xmlfrag_Bytes){(const uint8_t *)"<e xmlns:p0='E'/>", 17}, 100).ok;
+  for (size_t index = 0; index < sizeof shapes / sizeof *shapes; index++) {
+    // A list doubles as it grows, so the worst sizes are scattered.
+    for (long size = 1; size < LARGE; size += 1 + size / 4) measure(&shapes[index], size);
+    for (long size = LARGE; size < 2 * LARGE; size += size / 16) measure(&shapes[index], size);
   }
+  xmlfrag_drop_Document(&envelope);
   puts("The memory figures held.");
 }
