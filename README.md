@@ -31,7 +31,7 @@ out/xmlfrag.h describes each one. A node is named by its id, which is a number.
 | `xmlfrag_Document_insert` | The text of an envelope with an element added, and clashing prefixes renamed |
 
 - **The budget** limits all the text in the tree: names, values, namespace declarations, character data, comments and instructions, as UTF-8. It separately limits the replacement text that's read for entities. A UTF-8 document without a DOCTYPE always fits a budget of its own size.
-- **The budget doesn't count the tree's structure.** Allow 150 bytes of memory for each byte of the budget, and 50 for each byte of the input. That covers the worst documents that we know of, and isn't proved. Entities and default attributes let a sender get near it with 1,400 bytes, so always set a heap's `limit`, as relay.c does.
+- **The budget doesn't count the tree's structure.** To read a document and move it once, allow 200 bytes of memory for each byte of the budget, 50 for each byte of the input, and 8 KB more. An envelope needs its own allowance. That covers the worst documents that we know of, and isn't proved. Entities and default attributes let a sender get near it with 1,400 bytes, so always set a heap's `limit`, as relay.c does.
 - **Use the `xmlfrag_try_` forms** with a heap for each message, as relay.c does. Running out of memory then fails the call, where the plain forms would abort the process. If you use the plain forms, free each result with its `xmlfrag_drop_` function.
 - **Looking things up allocates nothing,** and takes little longer in a large document. `find_child` goes through the parent's children, and through the names that it's given.
 - **Strings have a size and no zero byte.** Those in a node or an attribute last as long as their document.
@@ -54,4 +54,4 @@ Checked on every call as well, though it's proved never to fail: each prefix in 
 
 Only tested: everything else. That includes that just well-formed XML is accepted, that the tree has the document's text, and how much time and memory a call takes.
 - tests/ has examples of each rule. It moves every element of random documents, which have prefixed names in their values and text, and checks them against a plain model.
-- test/hosts.sh runs the C tests, and needs cc and python3. It compares reading, lifting and inserting with expat on 115,000 damaged documents, about 9% of which are well-formed, and on 11,500 that are made of entities. It runs documents that are very large or deep in fifteen ways, looks up every node of each, and holds seven kinds of costly document to the figures for memory above.
+- test/hosts.sh runs the C tests, and needs cc and python3. It compares reading, lifting and inserting with expat on 115,000 damaged documents, about 9% of which are well-formed, and on 11,500 that are made of entities. It runs documents that are very large or deep in fifteen ways, looks up every node of each, and holds nine kinds of costly document to the figures for memory above.

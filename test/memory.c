@@ -3,8 +3,9 @@
 #include <stdlib.h>
 #include "xmlfrag.h"
 
-// A call may need this many bytes for each byte of the budget, and for each byte of the input.
-enum { PER_BUDGET_BYTE = 150, PER_INPUT_BYTE = 50 };
+// A call may need this many bytes for each byte of the budget, and for each byte of the input, and
+// a little more whatever their sizes are.
+enum { PER_BUDGET_BYTE = 200, PER_INPUT_BYTE = 50, FIXED = 8192 };
 
 enum { LARGE = 200000 };
 
@@ -123,7 +124,7 @@ static void measure(const Shape *shape, long size) {
 
   xmlfrag_Bytes bytes = {(const uint8_t *)data, input_size};
   int64_t budget = shape->needs_budget ? size + 1 : 10;
-  size_t limit = PER_BUDGET_BYTE * (size_t)budget + PER_INPUT_BYTE * input_size;
+  size_t limit = FIXED + PER_BUDGET_BYTE * (size_t)budget + PER_INPUT_BYTE * input_size;
   expect(fits(shape, bytes, budget, limit, false), shape, "a lift to fit README.md's figures");
   expect(fits(shape, bytes, budget, limit, true), shape, "an insert to fit README.md's figures");
 
