@@ -1,8 +1,8 @@
 // Moves every element of random documents, whose few prefixes and namespaces often collide.
 
 import random { Rng }
-import ./helpers { roomy }
-import ../xmlfrag { Document, Place, parse }
+import ./helpers { roomy, without_declaration }
+import ../xmlfrag { Document, Name, Place, parse }
 
 const prefixes: List<Text> = ["", "p", "q", "p1"]
 const schema = "http://www.w3.org/2001/XMLSchema-instance"
@@ -141,6 +141,16 @@ fn meaning_of_text(xml: Str) -> Text? {
   meaning_of(parse(xml, roomy) catch _ { return none }, 1)
 }
 
+// Expects that taking out any declaration from the offset `first` on changes what `xml` means.
+fn expect_needed(xml: Str, first: Int) {
+  meaning = meaning_of_text(xml)
+  for start in xml.bytes.find_all_bytes(" xmlns") {
+    if start < first { continue }
+    [_, _, after] = xml[start..].split_n('"', 3) else panic("a declaration has two quotes")
+    expect meaning_of_text("{xml[..start]}{after}") != meaning
+  }
+}
+
 test "every name is read in the namespace that the model gives it" (seed: u64) {
   var rng = random.new(seed)
   made = sample(edit rng)
@@ -155,10 +165,7 @@ test "a lifted element means the same, and needs each of its declarations" (seed
   for id, meaning in made.meanings {
     xml = document.lift(id)
     expect meaning_of_text(xml) == meaning
-    for start in xml.bytes.find_all_bytes(" xmlns") {
-      [_, _, after] = xml[start..].split_n('"', 3) else panic("a declaration has two quotes")
-      expect meaning_of_text("{xml[..start]}{after}") != meaning
-    }
+    expect_needed(xml, 0)
   }
 }
 
@@ -175,6 +182,49 @@ test "an inserted element means the same, and so does its envelope" (seed: u64) 
     expect meaning_of_text(envelope.insert(place, source, id))
       == meaning_of(envelope, 1, place, meaning)
   }
+}
+
+// Lists the names of the elements and attributes from node `first` on.
+fn names_from(document: Document, first: Int) -> List<Name> {
+  var names = List<Name>(), id = first
+  while document.node(id) is some(node) {
+    if node.kind == :element { names.push(node.name) }
+    for index in 0..node.attribute_count {
+      names.push(document.attribute(id, index)?.name else panic("there's no attribute {index}"))
+    }
+
+    id += 1
+  }
+
+  names
+}
+
+test "an insert renames just what clashes, and needs each declaration that it adds" (seed: u64) {
+  var rng = random.new(seed), start_tag = "<e"
+  made = sample(edit rng)
+  for prefix in prefixes[1..] {
+    if rng.below(3) > 0 {
+      start_tag.add(" xmlns:{prefix}=\"{pick(edit rng, namespaces)}\"")
+    }
+  }
+
+  source = parse(made.xml, roomy)
+  envelope = parse("{start_tag}/>", roomy)
+  xml = without_declaration(envelope.insert(:last_in(1), source, 1))
+  moved = parse(xml, roomy)
+  names = names_from(moved, 2)
+  for index, name in names_from(source, 1) {
+    clashes = not name.prefix.is_empty()
+      and envelope.resolve_prefix(1, name.prefix) is some(other)
+      and other != name.namespace_name
+    if not clashes {
+      expect names[index].prefix == name.prefix
+    } else if not xml.contains("{name.prefix}:v") {
+      expect envelope.resolve_prefix(1, names[index].prefix) is none
+    }
+  }
+
+  expect_needed(xml, start_tag.size)
 }
 
 test "any text survives a move" (chars: List<Char>) {

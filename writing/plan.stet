@@ -1,6 +1,8 @@
 // Decides which of a tree's namespace declarations go with an element, and under which prefixes.
 
-import ../tree/rules { attributes_start, declarations_start, is_complete, is_in_force }
+import ../tree/rules {
+  attributes_start, declarations_start, declared_namespace, is_complete, is_in_force,
+}
 import ../tree/tree { Bindings, Tree }
 
 pub type Plan {
@@ -77,12 +79,25 @@ pub spec fn Plan.renames_safely(self, tree: Tree, element: Size) -> Bool {
     }
 }
 
+// A prefix changes just if it would hide another namespace in `around`, and no value needs it.
+spec fn Plan.renames_clashes(self, tree: Tree, element: Size, around: Bindings) -> Bool {
+  element < tree.nodes.size and every index in @used {
+    prefix = tree.declarations.get(index)?.prefix else ""
+    (@prefix_for(tree, index) != prefix)
+      == (not prefix.is_empty()
+        and around.has(prefix)
+        and around.get(prefix) != declared_namespace(tree, index)
+        and not any id in element..tree.nodes[element].end { value_needs(tree, id, index) })
+  }
+}
+
 // Plans how to write an element at a place where the bindings in `around` are in force.
 pub fn Plan.new(tree: Tree, element: Size, around: Bindings) -> Plan {
   proved require is_complete(tree) and element < tree.nodes.size
   claim never panics
   claim result.has_what_is_needed(tree, element)
   claim result.renames_safely(tree, element)
+  claim result.renames_clashes(tree, element, around)
 
   // A new prefix can't capture a name, since neither the envelope nor the element uses it.
   claim every _, prefix in result.renamed { not around.has(prefix) }
@@ -200,6 +215,7 @@ fn taken_prefixes(tree: Tree, used: [Size], around: Bindings) -> Set<Text> {
 fn rename(tree: Tree, declarations: [Size], taken: Set<Text>) -> Map<Size, Text> {
   claim every _, prefix in result { not taken.has(prefix) and not prefix.is_empty() }
   claim every index, _ in result { declarations.has(index) and index < tree.declarations.size }
+  claim every index in declarations { result.has(index) }
   claim every a, for_a in result {
     every b, for_b in result {
       if for_a == for_b { tree.declarations[a].prefix == tree.declarations[b].prefix }
