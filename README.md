@@ -43,7 +43,7 @@ NOTES.md has the smaller rules, and the questions that SPEC.md left open.
 Proved, for every input. Each item says where its proof stops.
 - **A move keeps every namespace.** `lift` writes the element and all that's in it, and nothing else. `insert` writes the whole envelope, with that element at the place asked for. In both, every element and attribute has the namespace and local name that it had in its tree, and the nesting, values and text are the same. A prefix that the tree has noted in a value or a text keeps its namespace too. A move is refused only if its id or place is bad.
   - This is proved of the tags handed to writing/output.stet, as read by the model in writing/model.stet. Spelling and escaping them as bytes is only tested, and so is noticing that a value is a prefixed name.
-- **A name is read in the right namespace.** In the tree, each element's and attribute's prefix refers to the innermost declaration around it, and `resolve_prefix` gives that too. An attribute without a prefix is in no namespace. Cutting a document's text into names and values is only tested.
+- **A name is read in the right namespace.** In the tree, each element's and attribute's prefix refers to the innermost declaration around it, and `resolve_prefix` gives that too. An attribute without a prefix is in no namespace. `find_child` gives the first child with the namespace and local name asked for, whenever there is one. Cutting a document's text into names and values is only tested.
 - **Only needed declarations are chosen for a moved element.** One gets a new prefix just if the envelope binds its own to another namespace at that place, and no value needs it. A new prefix is used neither at that place nor by those declarations. That the writer keeps to this choice, adding no other declaration and repeating none that's in force, is only tested.
 - **Text stays within the budget.** An accepted document's `text_size` is at most the budget. It counts all the names, values and text that `node` and `attribute` give, every declared prefix, and each namespace's name at least once, apart from the built-in `xml`. Every entity that's entered adds its full size to one count, which never passes the caller's budget either. That a document which fits is accepted is only tested.
 - **External entities are refused.** A document is refused if a DOCTYPE that's read has anything but `[` or `>` after its name, or an entity's declaration has anything but a quoted value after its name, even inside a parameter entity. Where a name ends, that every declaration is read, and that the problem is reported as `external_entity`, are only tested. The compiler also checks that `parse`, `lift` and `insert` can't reach a file or the network.

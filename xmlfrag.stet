@@ -9,7 +9,7 @@ import ./reading/encoding
 import ./reading/entities { Expansion }
 import ./reading/faults { ReadError, over_budget, position }
 import ./reading/reader
-import ./tree/names { split_name, xml_namespace }
+import ./tree/names { local_part_of, split_name, xml_namespace }
 import ./tree/pool { Budget }
 import ./tree/prefixes { Prefixes }
 import ./tree/rules { is_complete, namespace_at }
@@ -17,6 +17,7 @@ import ./tree/steps { Step }
 import ./tree/tree { Kind, Tree, document_node }
 import ./writing/envelope { write_envelope }
 import ./writing/fragment { write_fragment }
+import ./writing/model { namespace_in }
 import ./writing/output { Output }
 
 // A checked document. It never changes, and doesn't refer to the bytes that it was read from. Its
@@ -161,11 +162,21 @@ export fn Document.find_child(self, parent: Int, namespace_name: Str, local: Str
   claim terminates
   claim never allocates
 
+  claim if result is some(id) { @is_child(id, parent, namespace_name, local) }
+  claim every id in 0..(result else @tree.nodes.size) {
+    not @is_child(id, parent, namespace_name, local)
+  }
+
   // A sender chooses how long a namespace's name is, so it isn't compared again for each child.
   namespace = try @tree.namespaces.position(namespace_name)
   var next = (try @node(parent)).first_child
   while next is some(id) {
     invariant if next is some(child) { child < @tree.nodes.size }
+    invariant if next is some(child) { child > 0 and @tree.nodes[child].parent == parent }
+    invariant every earlier in 0..(next else @tree.nodes.size) {
+      not @is_child(earlier, parent, namespace_name, local)
+    }
+
     decreases @tree.nodes.size - (next else @tree.nodes.size)
 
     if @is_element(id)
@@ -178,6 +189,15 @@ export fn Document.find_child(self, parent: Int, namespace_name: Str, local: Str
   }
 
   none
+}
+
+// Whether a node is an element that has this parent and this name.
+spec fn Document.is_child(self, id: Int, parent: Int, namespace_name: Str, local: Str) -> Bool {
+  node = @tree.nodes.get(id) else return false
+  node.kind == :element
+    and node.parent == parent
+    and namespace_in(@tree, node.declaration) == namespace_name
+    and local_part_of(@tree.pool.bytes_in(node.content)) == local
 }
 
 // Returns the namespace that a prefix stands for in an element, which is useful for a value such as
