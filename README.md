@@ -34,7 +34,7 @@ out/xmlfrag.h describes each one. A node is named by its id, which is a number.
 - **The budget doesn't count the tree's structure.** To read a document and move it once, allow 200 bytes of memory for each byte of the budget, 50 for each byte of the input, and 8 KB more. An envelope needs its own allowance. That covers the worst documents that we know of, and isn't proved. Entities and default attributes let a sender get near it with 1,400 bytes, so always set a heap's `limit`, as relay.c does.
 - **Use the `xmlfrag_try_` forms** with a heap for each message, as relay.c does. Running out of memory then fails the call, where the plain forms would abort the process. If you use the plain forms, free each result with its `xmlfrag_drop_` function.
 - **Looking things up allocates nothing,** and takes little longer in a large document. `find_child` goes through the parent's children, and through the names that it's given.
-- **Strings have a size and no zero byte.** Those in a node or an attribute last as long as their document.
+- **Strings have a size and no zero byte.** Those in a node or an attribute last as long as their document. One that you pass has to be valid UTF-8, and a place needs a valid `kind`. Otherwise an `xmlfrag_try_` form gives `xmlfrag_PANICKED`, and a plain form aborts the process.
 - **A document never changes,** so several threads can use it at once.
 
 NOTES.md has the smaller rules, and the questions that SPEC.md left open.
@@ -47,8 +47,8 @@ Proved, for every input. Each item says where its proof stops.
 - **Only needed declarations are chosen for a moved element.** One gets a new prefix just if the envelope binds its own to another namespace at that place, and no value needs it. A new prefix is used neither at that place nor by those declarations. That the writer keeps to this choice, adding no other declaration and repeating none that's in force, is only tested.
 - **Text stays within the budget.** An accepted document's `text_size` is at most the budget. It counts all the names, values and text that `node` and `attribute` give, every declared prefix, and each namespace's name at least once, apart from the built-in `xml`. Every entity that's entered adds its full size to one count, which never passes the caller's budget either. That a document which fits is accepted is only tested.
 - **External entities are refused.** A document is refused if a DOCTYPE that's read has anything but `[` or `>` after its name, or an entity's declaration has anything but a quoted value after its name, even inside a parameter entity. Where a name ends, that every declaration is read, and that the problem is reported as `external_entity`, are only tested. The compiler also checks that `parse`, `lift` and `insert` can't reach a file or the network.
-- **A mismatched tag has both positions.** If reading comes to a well-formed end tag whose name isn't the open element's, `parse` fails with `mismatched_tag` and the positions of two offsets: where reading stood at that tag's `<`, and the one kept for the open element, which was taken at its `<`. The offset of a character becomes the right line and column. That reading keeps its offset right, that inside an entity it's the reference's, and that decoding keeps lines and columns, are only tested.
-- **No call panics or runs forever,** whatever the document and the arguments. That doesn't cover running out of memory, and doesn't say how long a call takes.
+- **A mismatched tag has both positions.** If reading comes to a well-formed end tag whose name isn't the open element's, `parse` fails with `mismatched_tag` and the positions of two offsets: where reading stood at that tag's `<`, and the one kept for the open element, which was taken at its `<`. The offset of a character becomes the right line and column. That reading takes each `</` for an end tag, that it keeps its offset right, that inside an entity it's the reference's, and that decoding keeps lines and columns, are only tested.
+- **No call panics or runs forever,** whatever the document, the budget and the ids. That doesn't cover running out of memory, or an argument from C that isn't of its type, and doesn't say how long a call takes.
 
 Checked on every call as well, though it's proved never to fail: each prefix in a moved element's names has to stand for its original namespace in the declarations written so far, or the call panics.
 

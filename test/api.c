@@ -131,6 +131,18 @@ static void test_a_bad_id_is_an_error(void) {
   xmlfrag_drop_Document(&document);
 }
 
+static void test_an_argument_that_is_not_of_its_type_only_stops_the_call(void) {
+  xmlfrag_Document document = parsed(message);
+  xmlfrag_IntOrNone id;
+  EXPECT(xmlfrag_try_Document_find_child(NULL, &document, 1, str(""), str("caf\xE9"), &id) == xmlfrag_PANICKED);
+
+  xmlfrag_Place place = {.kind = 2};
+  xmlfrag_TextOrMoveError moved;
+  EXPECT(xmlfrag_try_Document_insert(NULL, &document, &place, &document, 1, &moved) == xmlfrag_PANICKED);
+  EXPECT(xmlfrag_Document_root(&document) == 1);
+  xmlfrag_drop_Document(&document);
+}
+
 static void test_a_lack_of_memory_only_stops_the_call(void) {
   xmlfrag_Heap heap = {.limit = 100};
   xmlfrag_DocumentOrReadError result;
@@ -145,6 +157,7 @@ int main(void) {
   test_threads_can_share_a_document();
   test_prefixes_resolve_quickly_however_deep();
   test_a_bad_id_is_an_error();
+  test_an_argument_that_is_not_of_its_type_only_stops_the_call();
   test_a_lack_of_memory_only_stops_the_call();
   puts("The C interface passed.");
 }
