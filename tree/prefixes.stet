@@ -58,9 +58,12 @@ pub fn Prefixes.new(tree: Tree) -> Prefixes {
       and prefixes.agrees(tree, id)
       and prefixes.continues(tree, id, id - 1)
 
+    // The nodes that end here lead up from the one before to this one's parent.
     var ended = id - 1
     while ended > tree.nodes[id].parent {
       invariant tree.nodes[id].parent <= ended < id and prefixes.reached <= id
+
+      // Earlier nodes keep their answers, and later ones have those of the node that we've reached.
       invariant prefixes.agrees(tree, id) and prefixes.continues(tree, id, ended)
       decreases ended
 
@@ -90,7 +93,6 @@ fn Prefixes.get(self, id: Size, prefix: Str) -> Size? {
 
   changes = try @changes.get(prefix)
   count = changes.partition_point(change => change.start <= id)
-  proof last_reached(changes, id, count)
   if count == 0 { none } else { changes[count - 1].declaration }
 }
 
@@ -173,12 +175,4 @@ fn Prefixes.record(edit self, prefix: Str, change: Change) {
 
   @reached = change.start
   @changes.get_or_insert(prefix, []).push(change)
-}
-
-proof fn last_reached(changes: [Change], id: Int, count: Size) {
-  require count <= changes.size and (count == 0 or changes[count - 1].start <= id)
-  require every later in count..changes.size { changes[later].start > id }
-  claim in_force(changes, id) == if count == 0 { none } else { changes[count - 1].declaration }
-
-  if count < changes.size { last_reached(changes[..changes.size - 1], id, count) }
 }
