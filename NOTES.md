@@ -25,6 +25,7 @@
 - A negative budget refuses every document.
 - A DOCTYPE's internal entities, default attributes and token types are applied, but nothing is validated against it. It's never written, not even for an envelope.
 - An entity that isn't declared is always an error, and the five built-in ones can't be redefined.
+- A standalone document can't refer to a general entity that only a parameter entity declares, except from inside one. expat is stricter than XML here, and refuses a few that we accept.
 - Neighboring text, CDATA sections and references become one text node. White space inside the root is kept.
 - A carriage return that an entity puts in a comment or an instruction is read as a line end, like one that's written there, since XML couldn't escape it in a move.
 - Output has the same content as the input, but not the same bytes: declarations come before attributes, quotes are double, CDATA is escaped, and an empty element is `<a/>`. A signature over the original bytes won't survive.
