@@ -4,6 +4,7 @@
 //     large [COUNT]
 #include <stdio.h>
 #include <stdlib.h>
+#include <string.h>
 #include <time.h>
 #include "xmlfrag.h"
 
@@ -135,6 +136,30 @@ static void lift_each_order(const xmlfrag_Document *document, long count) {
   printf(", lift each %.2f s", lap());
 }
 
+// The run of a million n's isn't the prefix n, and the million mentions of m need one declaration.
+static void lift_many_mentions(void) {
+  current = "a million mentions";
+  Shape source = {.parts = {"<E xmlns:m='M' xmlns:n='N'><f>", "n", ":a", " m:a", "</f></E>"}};
+  Shape alone = {.parts = {"<?xml version=\"1.0\" encoding=\"UTF-8\"?>\n<f xmlns:m=\"M\">", "n", ":a", " m:a", "</f>"}};
+  xmlfrag_Bytes bytes = make(&source, 1000000), expected = make(&alone, 1000000);
+
+  lap();
+  xmlfrag_DocumentOrReadError result = xmlfrag_parse(bytes, (int64_t)bytes.size);
+  expect(result.kind == xmlfrag_DocumentOrReadError_ok, "it to fit a budget of its own size");
+  xmlfrag_TextOrMoveError lifted = xmlfrag_Document_lift(&result.ok, 2);
+  double seconds = lap();
+  expect(lifted.kind == xmlfrag_TextOrMoveError_ok, "the move to succeed");
+  expect(lifted.ok.size == expected.size && memcmp(lifted.ok.data, expected.data, expected.size) == 0,
+         "the declaration of m alone, and the same text");
+  expect(seconds < 5, "it to take well under ten seconds");
+  printf("%s: parse and lift %.2f s\n", current, seconds);
+
+  xmlfrag_drop_Text(&lifted.ok);
+  xmlfrag_drop_Document(&result.ok);
+  free((void *)bytes.data);
+  free((void *)expected.data);
+}
+
 int main(int argc, char **argv) {
   long count = argc > 1 ? atol(argv[1]) : 300000;
   for (size_t index = 0; index < sizeof shapes / sizeof *shapes; index++) {
@@ -161,4 +186,5 @@ int main(int argc, char **argv) {
     }
     putchar('\n');
   }
+  lift_many_mentions();
 }
