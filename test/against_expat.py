@@ -1,7 +1,7 @@
 """Compares the library with expat, on samples, damaged copies of them, and documents made of entities.
 
 The two have to accept the same documents and find the same trees, and expat has to find the same
-element in whatever the library lifts or inserts. A value or a text that's a prefixed name has to
+element in whatever the library lifts or inserts. Each prefix that a value or a text mentions has to
 keep its namespace too.
 
     against_expat.py DUMP [COUNT]
@@ -24,12 +24,14 @@ SAMPLES = [
     """<!NOTATION g PUBLIC "g" 'h'><!--c--><?p d?>] ><a/>""",
     """<!DOCTYPE a [<!ENTITY % p "<!ENTITY e 'x'>"><!ENTITY % q ' &#37;p; '>%q;]><a>&e;</a>""",
     """<a xmlns:p="P" xmlns:q="Q"><b>p:v</b><q:c p:x="q:v"> p:v <p:d xmlns:p="E"/>q:v</q:c></a>""",
+    """<p:a xmlns:p="P" xmlns:q="Q" xmlns:é="R"><p:b x="/p:v[q:*]"/><q:c>f::é:v|p:q:v, x-q:v</q:c></p:a>""",
 ]
 
 # It binds the samples' prefixes to other namespaces, and has taken their first replacements.
 ENVELOPE = """<p:e xmlns="E" xmlns:p="E" xmlns:q="P" xmlns:p1="Q" q:x="p1:v">q:v</p:e>"""
 
-PREFIXED_NAME = re.compile(r"[ \t\n\r]*([^\W\d][\w.-]*):[^\W\d][\w.-]*[ \t\n\r]*")
+# A run of name characters that looks like a prefix. It knows only the characters that are drawn here.
+MENTION = re.compile(r"([\w😀.-]+):(?=[*😀]|[^\W\d])")
 
 PIECES = list("<>&;'\"=/!?-[]():|,*%# \n\rabefpqx1é\x01") + [
     "<b>", "</b>", "<b/>", "&e;", "&f;", "%p;", "&#60;", "&#38;", "]]>", "--", "p:", "xml", "xmlns",
@@ -180,12 +182,12 @@ def root(document):
 
 
 def value_namespaces(tree, scopes):
-    """Lists the namespace of each value and text that's a prefixed name, or None if it's undeclared."""
+    """Lists the namespace of each prefix in a value or a text, or None if it's undeclared."""
     return [
-        scopes[id(element)].get(name[1])
+        scopes[id(element)].get(prefix)
         for element in elements(tree)
         for value in [each[2] for each in element[4]] + [each[3] for each in element[5] if each[0] == "text"]
-        if (name := PREFIXED_NAME.fullmatch(value))
+        for prefix in MENTION.findall(value)
     ]
 
 

@@ -10,7 +10,12 @@ const namespaces: List<Text> = ["A", "B", schema]
 
 // A document, and what each of its elements means, by its id. The meanings are worked out here,
 // with none of the library's code.
-data Sample { xml: Text = "", meanings: Map<Int, Text> = Map(), last_id: Int = 0 }
+data Sample {
+  xml: Text = "",
+  meanings: Map<Int, Text> = Map(),
+  mentioned: Set<(Text, Text)> = Set(),  // The prefix and the namespace of each mention.
+  last_id: Int = 0,
+}
 
 fn sample(edit rng: Rng) -> Sample {
   var made = Sample {}
@@ -47,12 +52,11 @@ fn Sample.add_element(edit self, edit rng: Rng, outer: Map<Text, Text>, depth: I
   var meaning = "<{scope[own]} e"
   for index in 0..rng.below(3) {
     prefix = pick(edit rng, scope.keys())
-    named = if rng.below(4) == 0 { pick(edit rng, scope.keys()) } else { "" }
-    @xml.add(" {joined(prefix, "a{index}")}='{joined(named, "v")}'")
+    (value, mentions) = @draw_value(edit rng, scope)
+    @xml.add(" {joined(prefix, "a{index}")}='{value}'")
     meaning.add(
-      " [{if prefix.is_empty() { "" } else { scope[prefix] }} a{index}={joined(named, "v")}]"
+      " [{if prefix.is_empty() { "" } else { scope[prefix] }} a{index}={value}]{mentions}"
     )
-    if not named.is_empty() { meaning.add("in {scope[named]}") }
   }
 
   // A schema's type is a name even without a prefix, and is then in the default namespace.
@@ -75,17 +79,36 @@ fn Sample.add_element(edit self, edit rng: Rng, outer: Map<Text, Text>, depth: I
   "{meaning}</>"
 }
 
-// May add a text, which is often a prefixed name, and then a comment or an instruction. Returns
-// their meaning.
+// Returns a few words that mention a prefix or nearly do, and what their mentions mean.
+fn Sample.draw_value(edit self, edit rng: Rng, scope: Map<Text, Text>) -> (Text, Text) {
+  var words = List<Text>(), meaning = ""
+  for _ in 0..=rng.below(3) {
+    prefix = pick(edit rng, scope.keys())
+    match rng.below(4) {
+      0 => words.push("{pick(edit rng, ["x", "1", "-", "x.", "é", "·"])}{prefix}:v")
+      1 | 2 => words.push("{prefix}{pick(edit rng, ["v", ":", ":1", ":·", "::v", " :v", "://"])}")
+      else => {
+        words.push("{prefix}:{pick(edit rng, ["v", "*", "_", "é", "😀"])}")
+        if not prefix.is_empty() {
+          meaning.add("{prefix} in {scope[prefix]};")
+          @mentioned.add((prefix, scope[prefix]))
+        }
+      }
+    }
+  }
+
+  (words.join(pick(edit rng, [" ", "/", "[@", "×", "→", "::"])), meaning)
+}
+
+// May add a text, and then a comment or an instruction. Returns their meaning.
 fn Sample.add_leaves(edit self, edit rng: Rng, scope: Map<Text, Text>) -> Text {
   var meaning = ""
   if rng.below(3) == 0 {
-    named = pick(edit rng, scope.keys())
+    (value, mentions) = @draw_value(edit rng, scope)
     space = pick(edit rng, ["", "\n "])
     @last_id += 1
-    @xml.add("{space}{joined(named, pick(edit rng, ["v", "&#118;", "<![CDATA[v]]>"]))}{space}")
-    meaning.add("(text {space}{joined(named, "v")}{space})")
-    if not named.is_empty() { meaning.add("in {scope[named]}") }
+    @xml.add("{space}{value.replace(":", pick(edit rng, [":", "&#58;", "<![CDATA[:]]>"]))}{space}")
+    meaning.add("(text {space}{value}{space}){mentions}")
   }
 
   if rng.below(6) == 0 {
@@ -98,10 +121,26 @@ fn Sample.add_leaves(edit self, edit rng: Rng, scope: Map<Text, Text>) -> Text {
   meaning
 }
 
-// Says which namespace a value is in, if it's a prefixed name.
+// Says what each of a value's mentions stands for. It knows only the characters that samples use.
 fn value_meaning(document: Document, element: Int, value: Str) -> Text {
-  prefix = value.trim().strip_suffix(":v") else return ""
-  "in {document.resolve_prefix(element, prefix) else "nothing"}"
+  chars = value.char_list()
+  var meaning = "", run = ""
+  for at, c in chars {
+    if c == ':'
+        and chars.get(at + 1) is some('*' | 'a'..='z' | '_' | 'é' | '😀')
+        and not run.is_empty()
+        and document.resolve_prefix(element, run) is some(namespace) {
+      meaning.add("{run} in {namespace};")
+    }
+
+    if c is 'a'..='z' | '_' | 'é' | '😀' | '1' | '-' | '.' | '·' {
+      run.push_char(c)
+    } else {
+      run.clear()
+    }
+  }
+
+  meaning
 }
 
 // Returns what a node means by the library's reading, with `addition` at its place.
@@ -219,7 +258,7 @@ test "an insert renames just what clashes, and needs each declaration that it ad
       and other != name.namespace_name
     if not clashes {
       expect names[index].prefix == name.prefix
-    } else if not xml.contains("{name.prefix}:v") {
+    } else if not made.mentioned.has((name.prefix, name.namespace_name)) {
       expect envelope.resolve_prefix(1, names[index].prefix) is none
     }
   }

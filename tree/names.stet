@@ -13,7 +13,7 @@ pub fn is_xml_char(c: Char) -> Bool {
 }
 
 // This and is_name_char leave out the colon, which only comes between a prefix and a local name.
-fn is_name_start(c: Char) -> Bool {
+pub fn is_name_start(c: Char) -> Bool {
   if Int(c) < 0x80 { return c is 'a'..='z' | 'A'..='Z' | '_' }
 
   Int(c) is 0xC0..=0xD6 | 0xD8..=0xF6 | 0xF8..=0x2FF | 0x370..=0x37D | 0x37F..=0x1FFF

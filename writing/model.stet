@@ -1,8 +1,9 @@
 // What a reader of XML makes of the tags that are written, for claims about a move. Nothing here is
 // built, and nothing here uses the code that decides which declarations to write.
 
+import ./mentions { is_mentioned }
 import ../tree/names { local_part_of, xml_namespace }
-import ../tree/rules { attributes_start, declared_namespace }
+import ../tree/rules { attributes_start, declared_namespace, namespace_at }
 import ../tree/tree { Attribute, Kind, Tree }
 
 // The namespace that each prefix stands for.
@@ -69,13 +70,14 @@ spec fn Seen.with_innermost(self, element: SeenNode) -> Seen {
 }
 
 // Whether a reader finds the same in `seen` as in a tree's node: the same kind, text, local names
-// and values, and the same namespace for each name, whatever its prefix is now.
+// and values, and the same namespace for each mention and each name, whatever its prefix is now.
 pub spec fn SeenNode.is_copy(self, tree: Tree, id: Int) -> Bool {
   opaque
 
   node = tree.nodes.get(id) else return false
   content = tree.pool.bytes_in(node.content)
   first = attributes_start(tree, id)
+  if not @keeps_mentions(tree, id) { return false }
   if node.kind != :element {
     return @kind == node.kind and @text == content and @keeps_value(tree, node.declaration)
   }
@@ -85,6 +87,15 @@ pub spec fn SeenNode.is_copy(self, tree: Tree, id: Int) -> Bool {
     and @namespaces.get(@prefix) == namespace_in(tree, node.declaration)
     and @attributes.size == attributes_start(tree, id + 1) - first
     and @has_attributes(tree, id)
+}
+
+// Whether each prefix that a node mentions stands for the same namespace as it did in the tree.
+pub spec fn SeenNode.keeps_mentions(self, tree: Tree, id: Int) -> Bool {
+  every prefix: Text {
+    if namespace_at(tree, id, prefix) is some(namespace) and is_mentioned(tree, id, prefix) {
+      @namespaces.get(prefix) == namespace
+    }
+  }
 }
 
 // Whether each attribute so far is a copy of the element's at the same position.

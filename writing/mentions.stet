@@ -1,0 +1,60 @@
+// The prefixes that values and text mention, as in path="/m:order/m:id". Only a schema could say
+// what's meant as a name, so we go by looks.
+
+import ../tree/names { is_name_char, is_name_start }
+import ../tree/rules { attributes_start }
+import ../tree/tree { Tree }
+
+// Whether a text node, or one of an element's values, mentions a prefix that's declared there.
+pub spec fn is_mentioned(tree: Tree, id: Int, prefix: [u8]) -> Bool {
+  opaque
+
+  node = tree.nodes.get(id) else return false
+  (node.kind == :text and has_prefix(tree.pool.bytes_in(node.content), prefix))
+    or any at in attributes_start(tree, id)..attributes_start(tree, id + 1) {
+      at < tree.attributes.size
+        and has_prefix(tree.pool.bytes_in(tree.attributes[at].value), prefix)
+    }
+}
+
+pub spec fn has_prefix(text: [u8], prefix: [u8]) -> Bool {
+  opaque
+
+  any colon in 0..text.size { text[colon] == ':' and is_prefix_at(text, colon, prefix) }
+}
+
+// Whether `prefix` is the whole run of name characters before a colon, and `*` or the start of a
+// name comes after that colon.
+pub spec fn is_prefix_at(text: [u8], colon: Int, prefix: [u8]) -> Bool {
+  opaque
+
+  start = colon - prefix.size
+  0 <= start < colon < text.size
+    and text[start..colon] == prefix
+    and is_whole_run(text, start, colon)
+    and char_at(text, colon + 1) is some(next)
+    and (next == '*' or is_name_start(next))
+}
+
+// Whether there are only name characters from `start` up to `end`, and none just before them.
+spec fn is_whole_run(text: [u8], start: Int, end: Int) -> Bool {
+  text.is_boundary(start)
+    and every at in start..end {
+      if text.is_boundary(at) { is_name_char_at(text, at) }
+    }
+    and every at in 0..start {
+      if at + utf8_width(text[at]) == start { not is_name_char_at(text, at) }
+    }
+}
+
+spec fn is_name_char_at(text: [u8], at: Int) -> Bool {
+  opaque
+
+  char_at(text, at) is some(c) and is_name_char(c)
+}
+
+// The character that begins at an offset, if one does.
+spec fn char_at(text: [u8], at: Int) -> Char? {
+  if not (0 <= at < text.size and utf8_whole(text, at)) { return none }
+  Char.of(try u32.of(utf8_point(text, at)))
+}
