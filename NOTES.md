@@ -3,18 +3,18 @@
 ## Open questions
 1. **What does the budget count?** SPEC.md says "expanded text". We take that to be all the text in the tree, whether or not an entity made it, since that is what the daemon has to hold. The same number also limits how much replacement text is read, or entities that expand to nothing could keep the reader busy for hours. It doesn't limit what `lift` and `insert` write, which escaping can make six times as large. The alternative is to give them a budget too.
 2. **Does "external entities are always refused" cover those that are never used?** We say yes. Declaring one refuses the document, and so does a DOCTYPE that names an external DTD.
-3. **Does an element need a declaration that only a value refers to,** as in `xsi:type="p:Order"` or `<faultcode>soap:Server</faultcode>`? We say yes, or such messages would arrive broken. Without a schema we can only go by looks, so it's carried if a whole value or text is `prefix:name` with a declared prefix, or is an `xsi:type` without one. Values are never rewritten, so that declaration isn't renamed when it clashes, and hides the envelope's instead. Prefixes inside a longer value aren't noticed, and **such a value breaks silently**: `arrayType="xsd:int[2]"` loses its declaration, and if `m` is renamed, `path="/m:order/m:id"` points into the envelope's `m`. The alternative is to treat every declared `prefix:` in any value or text as a use. That would keep those messages whole, but would carry declarations that ordinary words only seem to need, and leave more clashes unrenamed.
-4. **Should the budget count the tree's structure too?** We say no, since SPEC.md speaks of text, and a document would no longer fit a budget of its own size. So 1,400 bytes can take 600 MB under a budget of 10 MB, and only a heap's `limit` stops that.
-5. **What should the sample caller do with a Body that holds several elements?** It passes on the first, and drops the rest without a word. The alternative is to refuse such a message.
+3. **Should the budget count the tree's structure too?** We say no, since SPEC.md speaks of text, and a document would no longer fit a budget of its own size. So 1,400 bytes can take 600 MB under a budget of 10 MB, and only a heap's `limit` stops that.
+4. **What should the sample caller do with a Body that holds several elements?** It passes on the first, and drops the rest without a word. The alternative is to refuse such a message.
 
 ## Rules that must always hold
 1. Moving an element never changes the namespace of any element or attribute within it.
 2. Moving an element changes none of its text, and nothing in the envelope that it goes into.
-3. A lifted element carries the namespace declarations that it needs, and no others.
+3. A lifted element carries the namespace declarations that a name, a mention or an `xsi:type` in it needs, and no others.
 4. Expanded text never exceeds my byte budget.
 5. External entities are always refused. No document makes the library open a file or a connection.
 6. A mismatched tag is reported with the positions of both tags.
 7. Only well-formed XML gives me a tree, and no document crashes or hangs my daemon.
+8. Every prefix that a value or a text mentions stands for the same namespace after a move as before it. README.md says what a mention is.
 
 ## Other rules
 - Documents are XML 1.0, fifth edition, with namespaces. One that says it's version 1.1 is read as 1.0.
@@ -30,7 +30,8 @@
 - A carriage return that an entity puts in a comment or an instruction is read as a line end, like one that's written there, since XML couldn't escape it in a move.
 - Output has the same content as the input, but not the same bytes: declarations come before attributes, quotes are double, CDATA is escaped, and an empty element is `<a/>`. A signature over the original bytes won't survive.
 - The declarations that a moved element needs from its ancestors go on that element. Those inside it stay where they are, unless they're unused or already in force.
-- `xml:lang`, `xml:space` and `xml:base` on an element's ancestors don't move with it, and those of its new envelope apply to it. A value such as `p:x`, whose prefix wasn't declared, gets the envelope's `p` if there is one.
+- `xml:lang`, `xml:space` and `xml:base` on an element's ancestors don't move with it, and those of its new envelope apply to it. A value such as `p:x`, whose prefix wasn't declared, mentions nothing, and gets whatever `p` stands for at its new place.
 - A prefix clashes if the envelope binds it to another namespace at the place of insertion. `p` becomes the first of `p1`, `p2` and so on that's free. The default namespace is never given a prefix, and is declared again if it differs.
+- The time that a move takes is in proportion to the document's size, however many mentions it has.
 - An envelope keeps all of its own declarations, used or not.
 - The sample caller gives up on a message that needs more than 256 MB.

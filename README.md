@@ -37,14 +37,25 @@ out/xmlfrag.h describes each one. A node is named by its id, which is a number.
 - **Strings have a size and no zero byte.** Those in a node or an attribute last as long as their document. One that you pass has to be valid UTF-8, and a place needs a valid `kind`. Otherwise an `xmlfrag_try_` form gives `xmlfrag_PANICKED`, and a plain form aborts the process.
 - **A document never changes,** so several threads can use it at once.
 
-NOTES.md has the smaller rules, and the questions that SPEC.md left open.
+## Prefixes in values and text
+A value can depend on a declaration too, as in `arrayType="xsd:int[2]"` or `path="/m:order/m:id"`. Without a schema that can only go by looks. An attribute's value or a text node, as the tree holds it, **mentions** a prefix at each colon where:
+- the whole run of name characters just before the colon is a prefix that's declared at that place in the source. The run goes back to the start, to another colon, or to any character that can't be in a name; and
+- the character just after the colon is `*`, or can start a name and isn't a colon.
+
+`lift` and `insert` carry each declaration that's mentioned. They never rewrite a value, so that declaration is never renamed, and hides the envelope's if they clash. An `xsi:type` without a prefix needs the default namespace in the same way. Comments, instructions and the values of namespace declarations mention nothing.
+
+The rule has limits:
+- An ordinary word sometimes carries a declaration that it only seems to need, as `note:urgent` does where `note` is declared.
+- A prefix with no colon, as in `mc:Ignorable="w14"`, isn't noticed. Nor is a mention that a comment or an instruction cuts in two. Their declarations may be left behind or renamed.
+
+NOTES.md has the smaller rules.
 
 ## What's proved, and what isn't
 Proved, for every input. Each item says where its proof stops.
-- **A move keeps every namespace.** `lift` writes the element and all that's in it, and nothing else. `insert` writes the whole envelope, with that element at the place asked for. In both, every element and attribute has the namespace and local name that it had in its tree, and the nesting, values and text are the same. A prefix that the tree has noted in a value or a text keeps its namespace too. A move is refused only if its id or place is bad.
-  - This is proved of the tags handed to writing/output.stet, as read by the model in writing/model.stet. Spelling and escaping them as bytes is only tested, and so is noticing that a value is a prefixed name.
+- **A move keeps every namespace.** `lift` writes the element and all that's in it, and nothing else. `insert` writes the whole envelope, with that element at the place asked for. In both, every element and attribute has the namespace and local name that it had in its tree, and the nesting, values and text are the same. Every prefix that a value or a text mentions stands for the same namespace too. A move is refused only if its id or place is bad.
+  - This is proved of the tags handed to writing/output.stet, as read by the model in writing/model.stet. Spelling and escaping them as bytes is only tested, and so are the tables of which characters can be in a name, and noticing an `xsi:type` without a prefix.
 - **A name is read in the right namespace.** In the tree, each element's and attribute's prefix refers to the innermost declaration around it, and `resolve_prefix` gives that too. An attribute without a prefix is in no namespace. `find_child` gives the first child with the namespace and local name asked for, whenever there is one. Cutting a document's text into names and values is only tested.
-- **Only needed declarations are chosen for a moved element.** One gets a new prefix just if the envelope binds its own to another namespace at that place, and no value needs it. A new prefix is used neither at that place nor by those declarations. That the writer keeps to this choice, adding no other declaration and repeating none that's in force, is only tested.
+- **Only needed declarations are chosen for a moved element.** Each is for a name, a mention, or an `xsi:type` that the tree has noted. One gets a new prefix just if the envelope binds its own to another namespace at that place, and no value needs it. A new prefix is used neither at that place nor by those declarations. That the writer keeps to this choice, adding no other declaration and repeating none that's in force, is only tested.
 - **Text stays within the budget.** An accepted document's `text_size` is at most the budget. It counts all the names, values and text that `node` and `attribute` give, every declared prefix, and each namespace's name at least once, apart from the built-in `xml`. Every entity that's entered adds its full size to one count, which never passes the caller's budget either. That a document which fits is accepted is only tested.
 - **External entities are refused.** A document is refused if a DOCTYPE that's read has anything but `[` or `>` after its name, or an entity's declaration has anything but a quoted value after its name, even inside a parameter entity. Where a name ends, that every declaration is read, and that the problem is reported as `external_entity`, are only tested. The compiler also checks that `parse`, `lift` and `insert` can't reach a file or the network.
 - **A mismatched tag has both positions.** If reading comes to a well-formed end tag whose name isn't the open element's, `parse` fails with `mismatched_tag` and the positions of two offsets: where reading stood at that tag's `<`, and the one kept for the open element, which was taken at its `<`. The offset of a character becomes the right line and column. That reading takes each `</` for an end tag, that it keeps its offset right, that inside an entity it's the reference's, and that decoding keeps lines and columns, are only tested.
@@ -53,6 +64,6 @@ Proved, for every input. Each item says where its proof stops.
 Checked on every call as well, though it's proved never to fail: each prefix in a moved element's names has to stand for its original namespace in the declarations written so far, or the call panics.
 
 Only tested: everything else. That includes that just well-formed XML is accepted, that the tree has the document's text, and how much time and memory a call takes.
-- tests/ has examples of each rule. It moves every element of random documents, which have prefixed names in their values and text, and checks them against a plain model.
+- tests/ has examples of each rule. It moves every element of random documents, which have mentions and near misses in their values and text, and checks them against a plain model.
 - test/hosts.sh runs the C tests, and needs cc and python3. It compares reading, lifting and inserting with expat on 115,000 damaged documents, about 9% of which are well-formed, and on 11,500 that are made of entities.
-- test/sizes.sh runs documents that are very large or deep in fifteen ways, looks up every node of each, and holds nine kinds of costly document to the figures for memory above.
+- test/sizes.sh runs documents that are very large or deep in fifteen ways, looks up every node of each, lifts a text with a million mentions, and holds nine kinds of costly document to the figures for memory above.

@@ -219,27 +219,28 @@ export fn Document.lift(self, element: Int) -> Text fails MoveError uses nothing
   claim terminates
   claim fails == not @is_element(element)
 
-  // What's written is the element and nothing else, with every name in the namespace that it had.
+  // What's written is the element and nothing else, with every name and mention in the namespace
+  // that it had.
   claim before Output.finish(out) { element >= 0 and out.seen.is_lifted(@tree, element) }
   claim if succeeds { Output.finish returned result }
 
   if not @is_element(element) { fail :not_an_element }
   var out = Output.new()
-  write_fragment(edit out, @tree, element, @tree.bindings_in(document_node))
+  write_fragment(edit out, @tree, @prefixes, element, @tree.bindings_in(document_node))
   out.finish()
 }
 
 // Writes this document in UTF-8, with an element of `source` added at `place`. A prefix that
-// stands for another namespace there is renamed, as from p to p1. Neither document is changed, and
-// they may be the same one.
+// stands for another namespace there is renamed, as from p to p1, unless a value or a text mentions
+// it. Neither document is changed, and they may be the same one.
 export fn Document.insert(self, place: Place, source: Document, element: Int) -> Text
     fails MoveError uses nothing {
   claim never panics
   claim terminates
   claim succeeds == (source.is_element(element) and @parent_at(place) is not none)
 
-  // What's written is the envelope with the element at its place, and with every name of both in
-  // the namespace that it had.
+  // What's written is the envelope with the element at its place, and with every name and mention
+  // of both in the namespace that it had.
   claim before Output.finish(out) {
     @parent_at(place) is some(parent)
       and element >= 0
@@ -252,7 +253,7 @@ export fn Document.insert(self, place: Place, source: Document, element: Int) ->
   (parent, next_step) = @find_place(place) else fail :bad_place
 
   var out = Output.new()
-  write_envelope(edit out, @tree, parent, next_step, source.tree, element)
+  write_envelope(edit out, @tree, parent, next_step, source.tree, source.prefixes, element)
   out.finish()
 }
 

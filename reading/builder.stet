@@ -2,7 +2,7 @@
 
 import ./faults { Fault }
 import ../tree/names {
-  prefix_if_name, schema_instance_namespace, split_name, xml_namespace, xmlns_namespace,
+  is_simple_name, schema_instance_namespace, split_name, xml_namespace, xmlns_namespace,
 }
 import ../tree/pool { Budget, Span }
 import ../tree/rules {
@@ -146,7 +146,7 @@ pub fn Builder.begin_start_tag(edit self, name: Str, at: Size) {
   @end_text()
   span = @tree.pool.add(name)
   prove every id in 0..@tree.nodes.size { is_resolved(@tree, id) }
-  @tree.add_node(:element, innermost_id(@open), span, none)
+  @tree.add_node(:element, innermost_id(@open), span)
   @open.push(Open { id: @tree.nodes.size - 1, at, scope_mark: @scope.mark() })
   @attribute_offsets.clear()
   @is_in_tag = proof_only(true)
@@ -248,7 +248,7 @@ fn Builder.add_markup(edit self, kind: Kind, content: Str) {
 
   @end_text()
   span = @tree.pool.add(content)
-  @tree.add_node(kind, innermost_id(@open), span, none)
+  @tree.add_node(kind, innermost_id(@open), span)
 }
 
 fn Builder.end_text(edit self) {
@@ -257,9 +257,7 @@ fn Builder.end_text(edit self) {
   claim not @in_tag() and @open == old @open and @text_start is none
 
   start = @text_start.take() else return
-  text = Span { start, end: @tree.pool.size() }
-  declaration = @value_declaration(@tree.pool.get(text))
-  @tree.add_node(:text, innermost_id(@open), text, declaration)
+  @tree.add_node(:text, innermost_id(@open), Span { start, end: @tree.pool.size() })
 }
 
 fn Builder.declare(edit self, prefix: Str, namespace: Str, at: Size) {
@@ -300,20 +298,13 @@ fn Builder.resolved(self, attribute: Attribute, at: Size) -> Attribute {
 
   (prefix, local) = split_name(@tree.pool.get(attribute.name))
   declaration: Size? = if prefix.is_empty() { none } else { @resolve(prefix, at) }
-  is_type = local == "type"
+
+  // A schema's type is a name even without a prefix, and is then in the default namespace.
+  is_bare_type = local == "type"
     and @tree.namespace_name(@tree.namespace_of(declaration)) == schema_instance_namespace
-  value_declaration = @value_declaration(@tree.pool.get(attribute.value), is_known_name: is_type)
-  Attribute { ..attribute, declaration, value_declaration }
-}
-
-// Returns the declaration that a value depends on, as in <faultcode>soap:Server</faultcode>. Only a
-// schema could say whether a value is meant as a name, so we go by whether it looks like one. A
-// word without a prefix counts only where it's known to be a name.
-fn Builder.value_declaration(self, value: Str, is_known_name: Bool = false) -> Size? {
-  claim is_none_or_in_force(@tree, innermost_id(@open), result)
-
-  prefix = try prefix_if_name(value)
-  if prefix.is_empty() and not is_known_name { none } else { @scope.get(prefix) }
+    and is_simple_name(@tree.pool.get(attribute.value))
+  type_declaration = if is_bare_type { @scope.get("") } else { none }
+  Attribute { ..attribute, declaration, type_declaration }
 }
 
 fn Builder.resolve(self, prefix: Str, at: Size) -> Size {

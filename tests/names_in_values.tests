@@ -8,10 +8,11 @@ test "a value or a text that's a prefixed name takes its declaration along" {
     == `<m xmlns:p="P" xmlns:q="Q" x="p:a"> q:b </m>`
   expect lifted(`<m xmlns:p="P">p<![CDATA[:]]>&#97;<n xmlns:p="Q"/></m>`)
     == `<m xmlns:p="P">p:a<n/></m>`
+  expect lifted(`<e xmlns:p="P"><m x="p:a b"/></e>`) == `<m xmlns:p="P" x="p:a b"/>`
 }
 
 test "other values need no declaration" {
-  value = each("p", "p:", "p:1", "p:a b", "p://a", "q:a", "xml:a")
+  value = each("p", "p:", "p:1", "p :a", "p://a", "q:a", "xml:a")
   expect lifted("<e xmlns:p='P'><m x='{value}'>{value}</m></e>") == "<m x=\"{value}\">{value}</m>"
 }
 

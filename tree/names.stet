@@ -76,10 +76,10 @@ pub fn split_name(name: Str) -> (Str, Str) {
   if second is some(local) { (first, local) } else { ("", first) }
 }
 
-// Returns the prefix, which may be empty, if `text` is just a name and perhaps some white space.
-pub fn prefix_if_name(text: Str) -> Str? {
+// Whether `text` is just a name without a prefix, and perhaps some white space.
+pub fn is_simple_name(text: Str) -> Bool {
   name = text.trim_chars(spaces)
-  if name.is_empty() or qualified_name_size(name) != name.size { none } else { split_name(name).0 }
+  not name.is_empty() and simple_name_size(name) == name.size
 }
 
 test qualified_name_size {

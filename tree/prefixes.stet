@@ -87,7 +87,8 @@ pub fn Prefixes.resolve(self, tree: Tree, id: Size, prefix: Str) -> Str? {
   tree.namespace_name(tree.namespace_of(try @get(id, prefix)))
 }
 
-fn Prefixes.get(self, id: Size, prefix: Str) -> Size? {
+// Returns the declaration that a prefix refers to at a node.
+pub fn Prefixes.get(self, id: Size, prefix: Str) -> Size? {
   claim never panics
   claim result == @at(id, prefix)
 

@@ -71,7 +71,7 @@ pub spec fn attribute_is_indexed(tree: Tree, attribute: Attribute) -> Bool {
   tree.pool.holds(attribute.name)
     and tree.pool.holds(attribute.value)
     and is_declaration(tree, attribute.declaration)
-    and is_declaration(tree, attribute.value_declaration)
+    and is_declaration(tree, attribute.type_declaration)
 }
 
 pub spec fn is_declaration(tree: Tree, declaration: Size?) -> Bool {
@@ -177,7 +177,7 @@ pub spec fn is_resolved(tree: Tree, id: Int) -> Bool {
 
 pub spec fn attribute_is_resolved(tree: Tree, id: Int, attribute: Attribute) -> Bool {
   is_none_or_in_force(tree, id, attribute.declaration)
-    and is_none_or_in_force(tree, id, attribute.value_declaration)
+    and is_none_or_in_force(tree, id, attribute.type_declaration)
     and if prefix_of(tree.pool.bytes_in(attribute.name)).is_empty() {
       attribute.declaration is none
     } else {

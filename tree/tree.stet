@@ -14,7 +14,7 @@ pub data Node {
   parent: Size,        // The document node is its own parent.
   end: Size,           // The first node after this one's descendants.
   content: Span,       // An element's name, an instruction's target and data, or the text.
-  declaration: Size?,  // The one for an element's name, or for text that's a prefixed name.
+  declaration: Size?,  // The one for an element's name.
   // A node's attributes and declarations end where those of the next node begin.
   first_attribute: Size,
   first_declaration: Size,
@@ -24,7 +24,7 @@ pub data Attribute {
   name: Span,
   value: Span,
   declaration: Size? = none,  // Only if the name has a prefix, as the default doesn't apply to it.
-  value_declaration: Size? = none,  // Only if the value is a name.
+  type_declaration: Size? = none,  // The default namespace's, for an xsi:type with no prefix.
 }
 
 // An `xmlns` or `xmlns:prefix` attribute. `namespace` is a position in the tree's `namespaces`.
@@ -77,7 +77,7 @@ pub fn Tree.new(budget: Budget) -> Tree {
 }
 
 // Adds a node after all the others. An element is left open.
-pub fn Tree.add_node(edit self, kind: Kind, parent: Size, content: Span, declaration: Size?) {
+pub fn Tree.add_node(edit self, kind: Kind, parent: Size, content: Span) {
   proved require is_indexed(self) and is_nested(@nodes) and is_scoped(self) and parent < @nodes.size
   claim is_scoped(self)
   claim every id in 0..(old @nodes).size {
@@ -90,7 +90,7 @@ pub fn Tree.add_node(edit self, kind: Kind, parent: Size, content: Span, declara
     parent,
     end: if kind == :element { still_open } else { @nodes.size + 1 },
     content,
-    declaration,
+    declaration: none,
     first_attribute: @attributes.size,
     first_declaration: @declarations.size,
   })

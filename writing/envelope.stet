@@ -6,6 +6,7 @@ import ./fragment { write_fragment }
 import ./model { Namespaces, Seen, SeenNode, moved_id }
 import ./output { Output }
 import ../tree/names { local_part_of, prefix_of, split_name }
+import ../tree/prefixes { Prefixes }
 import ../tree/rules {
   attributes_start, declaration_at, declarations_start, declared_namespace, is_complete, is_indexed,
   is_resolved, namespace_at,
@@ -20,6 +21,7 @@ pub fn write_envelope(
   parent: Size,
   place: Step,
   source: Tree,
+  source_prefixes: Prefixes,
   element: Size,
 ) {
   spec at = next_node(tree, place)
@@ -27,6 +29,7 @@ pub fn write_envelope(
   proved require is_complete(source)
     and element < source.nodes.size
     and source.nodes[element].kind == :element
+  proved require source_prefixes.agrees(source, source.nodes.size)
   proved require is_complete(tree)
     and is_place(tree, parent, place)
     and identical(out.seen, Seen.empty())
@@ -52,7 +55,7 @@ pub fn write_envelope(
     step = walk.next() else break
     if step == place {
       prove added == 0 and inside == parent and upcoming == at
-      write_fragment(edit out, source, element, tree.bindings_in(parent))
+      write_fragment(edit out, source, source_prefixes, element, tree.bindings_in(parent))
       spec added = size
       prove has_nodes(out.seen, tree, upcoming, at, size)
       prove has_addition(out.seen, parent, at, source, element)

@@ -3,13 +3,15 @@
 part proofs/fragment
 
 import ./declared { Declared }
+import ./mentions { is_mentioned }
 import ./model { Namespaces, Seen, SeenNode }
 import ./output { Output }
 import ./plan { Plan, name_needs, value_needs }
 import ../tree/names { local_part_of, split_name }
+import ../tree/prefixes { Prefixes }
 import ../tree/rules {
-  attributes_start, declarations_start, declared_namespace, is_complete, is_in_force, is_indexed,
-  is_resolved,
+  attributes_start, declaration_at, declarations_start, declared_namespace, is_complete,
+  is_in_force, is_indexed, is_resolved,
 }
 import ../tree/steps { are_subtrees, steps }
 import ../tree/tree { Bindings, Tree }
@@ -28,12 +30,19 @@ type Writer {
   }
 
 // Writes an element at a place where the bindings in `around` are in force.
-pub fn write_fragment(edit out: Output, tree: Tree, element: Size, around: Bindings) {
+pub fn write_fragment(
+  edit out: Output,
+  tree: Tree,
+  prefixes: Prefixes,
+  element: Size,
+  around: Bindings,
+) {
   spec before = old out.seen
   spec start = before.nodes.size
   proved require is_complete(tree)
     and element < tree.nodes.size
     and tree.nodes[element].kind == :element
+  proved require prefixes.agrees(tree, tree.nodes.size)
   proved require 0 <= before.current < start
   proved require every prefix: Text {
     around.get(prefix) == before.innermost().namespaces.get(prefix)
@@ -45,7 +54,7 @@ pub fn write_fragment(edit out: Output, tree: Tree, element: Size, around: Bindi
   claim out.seen.nodes.size == start + tree.nodes[element].end - element
   claim out.seen.has_element(start, tree, element) and out.seen.node(start).parent == before.current
 
-  plan = Plan.new(tree, element, around)
+  plan = Plan.new(tree, prefixes, element, around)
   declared = Declared.new(tree.namespaces, around, proof_only(out.seen.innermost().namespaces))
   var writer = Writer { tree, plan, declared, element: proof_only(element) }
   var walk = steps(tree, element, tree.nodes[element].end)
@@ -106,6 +115,7 @@ fn Writer.start_tag(edit self, edit out: Output, id: Size) {
   proof if id != @element { inherits(@tree, @plan, @element, id, before.innermost()) }
   @write_declarations(edit out, id)
   @write_attributes(edit out, id)
+  proof mentions_are_kept(@tree, @plan, @element, id, out.seen.innermost())
 }
 
 // Writes the used declarations up to the end of a start tag, apart from those already in force. The
@@ -208,6 +218,7 @@ fn Writer.leaf(self, edit out: Output, id: Size) {
   proof can_write_node(@tree, @plan, @element, id)
   proof inherits(@tree, @plan, @element, id, before.innermost())
   out.leaf(@tree.nodes[id].kind, @tree.content(id))
+  proof mentions_are_kept(@tree, @plan, @element, id, out.seen.node(before.nodes.size))
 }
 
 // Returns the prefix to write for a name that has this declaration. The panic is proved never to

@@ -5,7 +5,8 @@ import ../tree/names { is_name_char, is_name_start }
 import ../tree/rules { attributes_start }
 import ../tree/tree { Tree }
 
-// Whether a text node, or one of an element's values, mentions a prefix that's declared there.
+// Whether a text node, or one of an element's values, mentions a prefix, given that it's declared
+// there.
 pub spec fn is_mentioned(tree: Tree, id: Int, prefix: [u8]) -> Bool {
   opaque
 
@@ -42,9 +43,9 @@ spec fn is_whole_run(text: [u8], start: Int, end: Int) -> Bool {
     and every at in start..end {
       if text.is_boundary(at) { is_name_char_at(text, at) }
     }
-    and every at in 0..start {
-      if at + utf8_width(text[at]) == start { not is_name_char_at(text, at) }
-    }
+    and (start == 0 or any at in 0..start {
+      utf8_whole(text, at) and at + utf8_width(text[at]) == start and not is_name_char_at(text, at)
+    })
 }
 
 spec fn is_name_char_at(text: [u8], at: Int) -> Bool {
@@ -57,4 +58,44 @@ spec fn is_name_char_at(text: [u8], at: Int) -> Bool {
 spec fn char_at(text: [u8], at: Int) -> Char? {
   if not (0 <= at < text.size and utf8_whole(text, at)) { return none }
   Char.of(try u32.of(utf8_point(text, at)))
+}
+
+// Returns what looks like a prefix at a colon, whether or not it's declared. It reads back no
+// further than the colon before, so trying every colon takes time in proportion to the text.
+pub fn prefix_at(text: Str, colon: Size) -> Str? {
+  proved require colon < text.size and text[colon] == ':'
+  claim never panics
+  claim terminates
+  claim every prefix: Text { is_prefix_at(text, colon, prefix) == (result == prefix) }
+
+  var after = text[colon + 1..]
+  next = try after.next_char()
+  if next != '*' and not is_name_start(next) { return none }
+
+  start = run_start(text, colon)
+  if start == colon { none } else { text[start..colon] }
+}
+
+// Returns where the run of name characters that ends at `end` begins.
+fn run_start(text: Str, end: Size) -> Size {
+  proved require text.is_boundary(end)
+  claim never panics
+  claim terminates
+  claim result <= end and is_whole_run(text, result, end)
+
+  var before = text[..end]
+  loop {
+    invariant before.size <= end
+      and text.is_boundary(before.size)
+      and before == text.bytes[..before.size]
+    invariant every at in before.size..end {
+      if text.is_boundary(at) { is_name_char_at(text, at) }
+    }
+
+    decreases before.size
+
+    start = before.size
+    last = before.next_back() else return start
+    if not is_name_char(last) { return start }
+  }
 }

@@ -70,7 +70,7 @@ spec fn Seen.with_innermost(self, element: SeenNode) -> Seen {
 }
 
 // Whether a reader finds the same in `seen` as in a tree's node: the same kind, text, local names
-// and values, and the same namespace for each mention and each name, whatever its prefix is now.
+// and values, and the same namespace for each mention, and for each name whatever its prefix is.
 pub spec fn SeenNode.is_copy(self, tree: Tree, id: Int) -> Bool {
   opaque
 
@@ -78,9 +78,7 @@ pub spec fn SeenNode.is_copy(self, tree: Tree, id: Int) -> Bool {
   content = tree.pool.bytes_in(node.content)
   first = attributes_start(tree, id)
   if not @keeps_mentions(tree, id) { return false }
-  if node.kind != :element {
-    return @kind == node.kind and @text == content and @keeps_value(tree, node.declaration)
-  }
+  if node.kind != :element { return @kind == node.kind and @text == content }
 
   @kind == :element
     and @text == local_part_of(content)
@@ -112,11 +110,11 @@ pub spec fn SeenNode.has_copy(self, seen: SeenAttribute, tree: Tree, attribute: 
   namespace == namespace_in(tree, attribute.declaration)
     and seen.local == local_part_of(tree.pool.bytes_in(attribute.name))
     and seen.value == tree.pool.bytes_in(attribute.value)
-    and @keeps_value(tree, attribute.value_declaration)
+    and @keeps_type(tree, attribute.type_declaration)
 }
 
-// Whether a value's prefix, which is never rewritten, still stands for the same namespace.
-pub spec fn SeenNode.keeps_value(self, tree: Tree, declaration: Size?) -> Bool {
+// Whether an xsi:type that has no prefix is still in the same namespace.
+pub spec fn SeenNode.keeps_type(self, tree: Tree, declaration: Size?) -> Bool {
   index = declaration else return true
   tree.declarations.get(index) is some(declared)
     and @namespaces.get(declared.prefix) == declared_namespace(tree, index)

@@ -1,5 +1,8 @@
 // Decides which of a tree's namespace declarations go with an element, and under which prefixes.
 
+import ./mentions { has_prefix, is_mentioned, is_prefix_at, prefix_at }
+import ../tree/pool { Span }
+import ../tree/prefixes { Prefixes }
 import ../tree/rules {
   attributes_start, declarations_start, declared_namespace, is_complete, is_in_force,
 }
@@ -26,9 +29,9 @@ pub spec fn value_needs(tree: Tree, id: Int, index: Size) -> Bool {
   opaque
 
   0 <= id < tree.nodes.size
-    and ((tree.nodes[id].kind != :element and tree.nodes[id].declaration == index)
+    and ((is_in_force(tree, id, index) and is_mentioned(tree, id, tree.declarations[index].prefix))
       or any at in attributes_start(tree, id)..attributes_start(tree, id + 1) {
-        at < tree.attributes.size and tree.attributes[at].value_declaration == index
+        at < tree.attributes.size and tree.attributes[at].type_declaration == index
       })
 }
 
@@ -92,7 +95,8 @@ spec fn Plan.renames_clashes(self, tree: Tree, element: Size, around: Bindings) 
 }
 
 // Plans how to write an element at a place where the bindings in `around` are in force.
-pub fn Plan.new(tree: Tree, element: Size, around: Bindings) -> Plan {
+pub fn Plan.new(tree: Tree, prefixes: Prefixes, element: Size, around: Bindings) -> Plan {
+  proved require prefixes.agrees(tree, tree.nodes.size)
   proved require is_complete(tree) and element < tree.nodes.size
   claim never panics
   claim result.has_what_is_needed(tree, element)
@@ -105,7 +109,7 @@ pub fn Plan.new(tree: Tree, element: Size, around: Bindings) -> Plan {
     every index in result.used { tree.declarations[index].prefix != prefix }
   }
 
-  found = find_uses(tree, element)
+  found = find_uses(tree, prefixes, element)
   spec by_values = found.by_values
   used = found.by_names.union(found.by_values).into_list().sorted()
 
@@ -132,7 +136,8 @@ pub fn Plan.prefix(self, tree: Tree, declaration: Size) -> Str {
 // The declarations that an element and its descendants refer to.
 data Uses { by_names: Set<Size> = Set(), by_values: Set<Size> = Set() }
 
-fn find_uses(tree: Tree, element: Size) -> Uses {
+fn find_uses(tree: Tree, prefixes: Prefixes, element: Size) -> Uses {
+  proved require prefixes.agrees(tree, tree.nodes.size)
   proved require is_complete(tree) and element < tree.nodes.size
   claim every index: Size {
     result.by_names.has(index)
@@ -146,12 +151,13 @@ fn find_uses(tree: Tree, element: Size) -> Uses {
 
   end = tree.nodes[element].end
   var found = Uses {}
-  for id in element..end { found.add_node(tree, id) }
+  for id in element..end { found.add_node(tree, prefixes, id) }
 
   found
 }
 
-fn Uses.add_node(edit self, tree: Tree, id: Size) {
+fn Uses.add_node(edit self, tree: Tree, prefixes: Prefixes, id: Size) {
+  proved require prefixes.agrees(tree, tree.nodes.size)
   proved require is_complete(tree) and id < tree.nodes.size
   claim never panics
   claim every index: Size {
@@ -163,9 +169,8 @@ fn Uses.add_node(edit self, tree: Tree, id: Size) {
   }
 
   node = tree.nodes[id]
-  if node.declaration is some(index) {
-    if node.kind == :element { @by_names.add(index) } else { @by_values.add(index) }
-  }
+  if node.kind == :element and node.declaration is some(index) { @by_names.add(index) }
+  if node.kind == :text { @add_mentions(tree, prefixes, id, node.content) }
 
   spec first = attributes_start(tree, id)
   spec names = @by_names
@@ -181,13 +186,54 @@ fn Uses.add_node(edit self, tree: Tree, id: Size) {
     invariant every index: Size {
       @by_values.has(index)
         == (values.has(index) or any at in first..first + count {
-          at < tree.attributes.size and tree.attributes[at].value_declaration == index
+          at < tree.attributes.size
+            and (tree.attributes[at].type_declaration == index
+              or mentions(tree, id, tree.attributes[at].value, index))
         })
     }
 
     prove attribute == tree.attributes[first + count]
     if attribute.declaration is some(index) { @by_names.add(index) }
-    if attribute.value_declaration is some(index) { @by_values.add(index) }
+    if attribute.type_declaration is some(index) { @by_values.add(index) }
+    @add_mentions(tree, prefixes, id, attribute.value)
+  }
+}
+
+// Whether a value or a text at a node mentions this declaration.
+spec fn mentions(tree: Tree, id: Int, value: Span, index: Size) -> Bool {
+  is_in_force(tree, id, index)
+    and has_prefix(tree.pool.bytes_in(value), tree.declarations[index].prefix)
+}
+
+fn Uses.add_mentions(edit self, tree: Tree, prefixes: Prefixes, id: Size, value: Span) {
+  proved require is_complete(tree) and id < tree.nodes.size and tree.pool.holds(value)
+  proved require prefixes.agrees(tree, tree.nodes.size)
+  claim never panics
+  claim terminates
+  claim every index: Size {
+    @by_values.has(index) == ((old @by_values).has(index) or mentions(tree, id, value, index))
+  }
+
+  text = tree.pool.get(value)
+  var searched = 0
+  while text.bytes[searched..].find(':') is some(distance) {
+    invariant 0 <= searched <= text.size
+    invariant every index: Size {
+      @by_values.has(index)
+        == ((old @by_values).has(index)
+          or (is_in_force(tree, id, index) and any at in 0..searched {
+            text[at] == ':' and is_prefix_at(text, at, tree.declarations[index].prefix)
+          }))
+    }
+
+    decreases text.size - searched
+
+    colon = searched + distance
+    if prefix_at(text, colon) is some(prefix) and prefixes.get(id, prefix) is some(index) {
+      @by_values.add(index)
+    }
+
+    searched = colon + 1
   }
 }
 

@@ -53,16 +53,15 @@ spec fn is_written(tree: Tree, plan: Plan, id: Int, seen: SeenNode) -> Bool {
       or (node.declaration is some(index) and seen.prefix == plan.prefix_for(tree, index)))
 }
 
-// A node's own declaration is in the plan and in force, and keeps its prefix if it's a text's.
+// The declaration for an element's name is in the plan and in force.
 proof fn can_write_node(tree: Tree, plan: Plan, element: Size, id: Size) {
   require is_planned(tree, plan, element) and element <= id < tree.nodes[element].end
 
   node = tree.nodes[id]
   claim id < tree.nodes.size and tree.pool.holds(node.content)
   claim node.kind != :document and (node.kind != :element or node.declaration is not none)
-  claim if node.declaration is some(index) { plan.used.has(index) and is_in_force(tree, id, index) }
-  claim if node.kind != :element and node.declaration is some(index) {
-    plan.prefix_for(tree, index) == tree.declarations[index].prefix
+  claim if node.kind == :element and node.declaration is some(index) {
+    plan.used.has(index) and is_in_force(tree, id, index)
   }
 
   claim node.kind == :element or declarations_start(tree, id) == declarations_start(tree, id + 1)
@@ -86,7 +85,7 @@ proof fn can_write_attribute(
   attribute = tree.attributes[at]
   claim is_bound(tree, plan, attribute.declaration, namespaces)
   claim if attribute.declaration is some(index) { not plan.prefix_for(tree, index).is_empty() }
-  claim if attribute.value_declaration is some(index) {
+  claim if attribute.type_declaration is some(index) {
     is_bound(tree, plan, index, namespaces)
       and plan.prefix_for(tree, index) == tree.declarations[index].prefix
   }
@@ -96,8 +95,25 @@ proof fn can_write_attribute(
     name_needs(tree, id, index) and plan.used.has(index)
   }
 
-  prove if attribute.value_declaration is some(index) {
+  prove if attribute.type_declaration is some(index) {
     value_needs(tree, id, index) and plan.used.has(index)
+  }
+}
+
+// A mentioned declaration is in the plan under its own prefix, so binding the plan keeps it.
+proof fn mentions_are_kept(tree: Tree, plan: Plan, element: Size, id: Size, seen: SeenNode) {
+  require is_planned(tree, plan, element) and element <= id < tree.nodes[element].end
+  require covers(tree, plan, id, plan.used.size, seen.namespaces)
+  claim seen.keeps_mentions(tree, id)
+
+  prove every prefix: Text {
+    if declaration_at(tree, id, prefix) is some(index) and is_mentioned(tree, id, prefix) {
+      is_in_force(tree, id, index)
+        and tree.declarations[index].prefix == prefix
+        and value_needs(tree, id, index)
+        and plan.used.has(index)
+        and plan.prefix_for(tree, index) == prefix
+    }
   }
 }
 
