@@ -49,6 +49,12 @@ static void prefixes(FILE *out, long size) {
   fputs("/>", out), repeat(out, "</b>", size / 25 - 1), fputs(size < 25 ? "" : "</a>", out);
 }
 
+static void expanded_mentions(FILE *out, long size) {
+  fputs("<!DOCTYPE a [", out);
+  if (size >= 10) fputs("<!ATTLIST a xmlns:p CDATA 'P'>", out);
+  expand(out, "<b/>p:*", size / 8);
+}
+
 static void empty_comments(FILE *out, long size) {
   fputs("<a>", out), repeat(out, "<!---->", size), fputs("</a>", out);
 }
@@ -82,6 +88,7 @@ static const Shape shapes[] = {
     {"tiny nodes", tiny_nodes, true, true},
     {"expanded nodes", expanded_nodes, true, true},
     {"prefixes", prefixes, true, true},
+    {"expanded mentions", expanded_mentions, true, true},
     {"empty comments", empty_comments, true, false},
     {"attribute lists", attribute_lists, true, false},
     {"unclosed elements", unclosed_elements, false, true},
