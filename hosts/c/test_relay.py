@@ -9,6 +9,7 @@ import unittest
 RELAY = str(pathlib.Path(sys.argv.pop()).resolve())
 SAMPLES = pathlib.Path(__file__).parent / "samples"
 DECLARATION = '<?xml version="1.0" encoding="UTF-8"?>\n'
+TWO_ELEMENTS = "<E><Body><a/><!--c--><b/></Body></E>"
 
 
 def relay(*args, folder=SAMPLES):
@@ -16,10 +17,16 @@ def relay(*args, folder=SAMPLES):
     return done.returncode, done.stdout, done.stderr
 
 
-def relay_text(xml, budget="1000"):
+def relay_files(files, budget="1000"):
+    """Runs it on a message and perhaps an envelope, given the text of each by its name."""
     with tempfile.TemporaryDirectory() as folder:
-        pathlib.Path(folder, "in.xml").write_text(xml)
-        return relay(budget, "in.xml", folder=folder)
+        for name, xml in files.items():
+            pathlib.Path(folder, name).write_text(xml)
+        return relay(budget, *files, folder=folder)
+
+
+def relay_text(xml, budget="1000"):
+    return relay_files({"in.xml": xml}, budget)
 
 
 class RelayTest(unittest.TestCase):
@@ -63,6 +70,14 @@ class RelayTest(unittest.TestCase):
     def test_needs_a_payload(self):
         error = "envelope.xml: there's no Body with an element in it\n"
         self.assertEqual(relay("1000", "envelope.xml"), (1, "", error))
+
+    def test_refuses_a_second_payload(self):
+        error = "two.xml: the Body holds more than one element\n"
+        self.assertEqual(relay_files({"two.xml": TWO_ELEMENTS}), (1, "", error))
+
+    def test_lets_an_envelope_hold_several_elements(self):
+        files = {"one.xml": "<E><Body> <!--c--><x/> </Body></E>", "two.xml": TWO_ELEMENTS}
+        self.assertEqual(relay_files(files), (0, f"{DECLARATION}<E><Body><a/><!--c--><b/><x/></Body></E>\n", ""))
 
     def test_refuses_bad_arguments(self):
         self.assertEqual(relay("1000", "missing.xml")[:2], (1, ""))
