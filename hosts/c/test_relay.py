@@ -1,4 +1,5 @@
 """Tests the sample caller. Its argument is the built program."""
+import itertools
 import pathlib
 import string
 import subprocess
@@ -78,6 +79,27 @@ class RelayTest(unittest.TestCase):
     def test_lets_an_envelope_hold_several_elements(self):
         files = {"one.xml": "<E><Body> <!--c--><x/> </Body></E>", "two.xml": TWO_ELEMENTS}
         self.assertEqual(relay_files(files), (0, f"{DECLARATION}<E><Body><a/><!--c--><b/><x/></Body></E>\n", ""))
+
+    def test_passes_on_every_element_of_a_body_or_refuses_it(self):
+        elements = ["<a/>", "<b><c/><d/></b>"]
+        children = [*elements, "text", "<!--c-->", "<?p?>"]
+        bodies = [body for size in range(5) for body in itertools.product(children, repeat=size)]
+        envelope = "<W><Body><x/><y/>{}</Body></W>"
+        for body, is_wrapped in itertools.product(bodies, [False, True]):
+            files = {"in.xml": f"<E><Header/><Body>{''.join(body)}</Body><Trailer/></E>"}
+            if is_wrapped:
+                files["envelope.xml"] = envelope.format("")
+
+            payloads = [child for child in body if child in elements]
+            if len(payloads) == 1:
+                sent = envelope.format(payloads[0]) if is_wrapped else payloads[0]
+                expected = (0, f"{DECLARATION}{sent}\n", "")
+            elif payloads:
+                expected = (1, "", "in.xml: the Body holds more than one element\n")
+            else:
+                expected = (1, "", "in.xml: there's no Body with an element in it\n")
+            with self.subTest(files=files):
+                self.assertEqual(relay_files(files), expected)
 
     def test_refuses_bad_arguments(self):
         self.assertEqual(relay("1000", "missing.xml")[:2], (1, ""))
