@@ -4,7 +4,7 @@
 1. **What does the budget count?** SPEC.md says "expanded text". We take that to be all the text in the tree, whether or not an entity made it, since that is what the daemon has to hold. The same number also limits how much replacement text is read, or entities that expand to nothing could keep the reader busy for hours. It doesn't limit what `lift` and `insert` write, which escaping can make six times as large. The alternative is to give them a budget too.
 2. **Does "external entities are always refused" cover those that are never used?** We say yes. Declaring one refuses the document, and so does a DOCTYPE that names an external DTD.
 3. **Should the budget count the tree's structure too?** We say no, since SPEC.md speaks of text, and a document would no longer fit a budget of its own size. So 1,400 bytes can take 600 MB under a budget of 10 MB, and only a heap's `limit` stops that.
-4. **What should the sample caller do with a Body that holds several elements?** It passes on the first, and drops the rest without a word. The alternative is to refuse such a message.
+4. **What should the sample caller do with a message that has a second Body?** SOAP allows only one. It reads the first, and passes over a second as it does a Header, so a payload there is dropped without a word. The alternative is to refuse such a message.
 
 ## Rules that must always hold
 1. Moving an element never changes the namespace of any element or attribute within it.
@@ -34,4 +34,5 @@
 - A prefix clashes if the envelope binds it to another namespace at the place of insertion. `p` becomes the first of `p1`, `p2` and so on that's free. The default namespace is never given a prefix, and is declared again if it differs.
 - The time that a move takes is in proportion to the document's size, however many mentions it has.
 - An envelope keeps all of its own declarations, used or not.
+- The sample caller refuses a message whose Body has more than one child element, with or without an envelope. It prints nothing, says `FILE: the Body holds more than one element`, and exits with 1. Text, comments and instructions beside a single element are passed over, and the envelope's own Body may hold any number of elements.
 - The sample caller gives up on a message that needs more than 256 MB.

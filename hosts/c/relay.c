@@ -57,16 +57,21 @@ static xmlfrag_IntOrNone find_body(const xmlfrag_Document *document) {
   return xmlfrag_Document_find_child(document, root, namespace_name, (xmlfrag_Str){"Body", 4});
 }
 
-// Finds the first element in the Body.
-static xmlfrag_IntOrNone find_payload(const xmlfrag_Document *document) {
-  xmlfrag_IntOrNone id = find_body(document);
-  if (id.is_some) id = xmlfrag_Document_node(document, id.value).value.first_child;
+// Finds the first element among a node and its later siblings.
+static xmlfrag_IntOrNone first_element(const xmlfrag_Document *document, xmlfrag_IntOrNone id) {
   while (id.is_some) {
     xmlfrag_Node node = xmlfrag_Document_node(document, id.value).value;
     if (node.kind == xmlfrag_Kind_element) break;
     id = node.next_sibling;
   }
   return id;
+}
+
+// Finds the first element in the Body.
+static xmlfrag_IntOrNone find_payload(const xmlfrag_Document *document) {
+  xmlfrag_IntOrNone body = find_body(document);
+  if (!body.is_some) return body;
+  return first_element(document, xmlfrag_Document_node(document, body.value).value.first_child);
 }
 
 static bool refuse(const char *path, const char *reason) {
@@ -79,6 +84,10 @@ static bool relay(xmlfrag_Heap *heap, int64_t budget, const char *path, const ch
   if (!load(heap, path, budget, &message)) return false;
   xmlfrag_IntOrNone payload = find_payload(&message);
   if (!payload.is_some) return refuse(path, "there's no Body with an element in it");
+
+  // Only one element is passed on, so a second would be lost.
+  xmlfrag_IntOrNone rest = xmlfrag_Document_node(&message, payload.value).value.next_sibling;
+  if (first_element(&message, rest).is_some) return refuse(path, "the Body holds more than one element");
 
   xmlfrag_TextOrMoveError moved;
   xmlfrag_TryStatus status;
