@@ -1,10 +1,7 @@
 # Notes
 
 ## Open questions
-1. **What does the budget count?** SPEC.md says "expanded text". We take that to be all the text in the tree, whether or not an entity made it, since that is what the daemon has to hold. The same number also limits how much replacement text is read, or entities that expand to nothing could keep the reader busy for hours. It doesn't limit what `lift` and `insert` write, which escaping can make six times as large. The alternative is to give them a budget too.
-2. **Does "external entities are always refused" cover those that are never used?** We say yes. Declaring one refuses the document, and so does a DOCTYPE that names an external DTD.
-3. **Should the budget count the tree's structure too?** We say no, since SPEC.md speaks of text, and a document would no longer fit a budget of its own size. So 1,400 bytes can take 600 MB under a budget of 10 MB, and only a heap's `limit` stops that.
-4. **What should the sample caller do with a message that has a second Body?** SOAP allows only one. It reads the first, and passes over a second as it does a Header, so a payload there is dropped without a word. The alternative is to refuse such a message.
+1. **What should the sample caller do with a message that has a second Body?** SOAP allows only one. It reads the first, and passes over a second as it does a Header, so a payload there is dropped without a word. The alternative is to refuse such a message.
 
 ## Rules that must always hold
 1. Moving an element never changes the namespace of any element or attribute within it.
@@ -22,6 +19,10 @@
 - Lines and columns start at 1, and a column counts characters. A tag's position is that of its `<`.
 - A fault inside an entity is placed at the reference in the document. Going over the budget is placed where reading stopped.
 - An element that's never closed is reported with both positions too. An end tag that's itself ill-formed, as in `</b c>` or `</b:>`, or that comes after the root, has only one.
+- The budget counts all the text in the tree, whether or not an entity made it. The same number separately limits how much replacement text is read.
+- The budget doesn't count the tree's structure. So 1,400 bytes can take 600 MB under a budget of 10 MB, and only a heap's `limit` stops that.
+- The budget doesn't limit what `lift` and `insert` write, which escaping can make six times as large.
+- Declaring an external entity refuses the document, even if it's never used. So does a DOCTYPE that names an external DTD.
 - A negative budget refuses every document.
 - A DOCTYPE's internal entities, default attributes and token types are applied, but nothing is validated against it. It's never written, not even for an envelope.
 - An entity that isn't declared is always an error, and the five built-in ones can't be redefined.

@@ -48,7 +48,7 @@ The rule has limits:
 - An ordinary word sometimes carries a declaration that it only seems to need, as `note:urgent` does where `note` is declared.
 - A prefix with no colon, as in `mc:Ignorable="w14"`, isn't noticed. Nor is a mention that a comment or an instruction cuts in two. Their declarations may be left behind or renamed.
 
-NOTES.md has the smaller rules.
+NOTES.md has the smaller rules, and any open questions.
 
 ## What's proved, and what isn't
 Proved, for every input. Each item says where its proof stops.
