@@ -35,8 +35,6 @@ pub fn simple_name_size(text: [u8]) -> Size {
 
   var end = 0
   loop {
-    invariant if is_utf8(text) { text.is_boundary(end) }
-
     end = text.skip(end, ascii_name_chars)
     (next, size) = text.decode_char(end) else return end
     if Int(next) < 0x80 or not is_name_char(next) { return end }

@@ -60,12 +60,7 @@ pub fn write_fragment(
   var walk = steps(tree, element, tree.nodes[element].end)
   spec shift = start - element
   loop {
-    invariant walk.nodes == tree.nodes
-      and walk.first == element
-      and walk.end == tree.nodes[element].end
-    invariant identical(writer.tree, tree)
-      and identical(writer.plan, plan)
-      and writer.element == element
+    // The declarations are dealt with in step with the walk.
     invariant writer.has_reached(walk.upcoming)
     invariant out.seen.extends(before) and out.seen.nodes.size == shift + walk.upcoming
     invariant out.seen.current

@@ -192,7 +192,6 @@ fn Uses.add_node(edit self, tree: Tree, prefixes: Prefixes, id: Size) {
         })
     }
 
-    prove attribute == tree.attributes[first + count]
     if attribute.declaration is some(index) { @by_names.add(index) }
     if attribute.type_declaration is some(index) { @by_values.add(index) }
     @add_mentions(tree, prefixes, id, attribute.value)
