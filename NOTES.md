@@ -1,7 +1,8 @@
 # Notes
 
 ## Open questions
-1. **What should the sample caller do with a message that has a second Body?** SOAP allows only one. It reads the first, and passes over a second as it does a Header, so a payload there is dropped without a word. The alternative is to refuse such a message.
+1. **Should a rewrite be refused if it brings two texts together?** Removing the comment from `x<!--c-->p:a` gives `xp:a`. Both texts are unchanged and `p` stands for what it did, but the next reader finds one text, which mentions `xp` and not `p`. It's allowed, since nothing could go between them without changing the envelope.
+2. **Should the sample caller refuse an envelope with a second Body too?** It only refuses such a message. An envelope gets the elements in its first Body, and keeps its second, so nothing is lost.
 
 ## Rules that must always hold
 1. Moving an element never changes the namespace of any element or attribute within it.
@@ -12,6 +13,9 @@
 6. A mismatched tag is reported with the positions of both tags.
 7. Only well-formed XML gives me a tree, and no document crashes or hangs my daemon.
 8. Every prefix that a value or a text mentions stands for the same namespace after a move as before it. README.md says what a mention is.
+9. A rewrite makes every edit exactly once, or is refused. All of the envelope that no edit takes out is kept, in order and unchanged.
+10. A rewrite changes the namespace of no element, attribute or mention, and none of a moved element's text.
+11. A rewrite's text never exceeds my limit.
 
 ## Other rules
 - Documents are XML 1.0, fifth edition, with namespaces. One that says it's version 1.1 is read as 1.0.
@@ -35,5 +39,10 @@
 - A prefix clashes if the envelope binds it to another namespace at the place of insertion. `p` becomes the first of `p1`, `p2` and so on that's free. The default namespace is never given a prefix, and is declared again if it differs.
 - The time that a move takes is in proportion to the document's size, however many mentions it has.
 - An envelope keeps all of its own declarations, used or not.
-- The sample caller refuses a message whose Body has more than one child element, with or without an envelope. It prints nothing, says `FILE: the Body holds more than one element`, and exits with 1. Text, comments and instructions beside a single element are passed over, and the envelope's own Body may hold any number of elements.
-- The sample caller gives up on a message that needs more than 256 MB.
+- In a rewrite, elements that are added at the same place come in the list's order, and ahead of the replacement of the node that they're before. Otherwise the list's order makes no difference to the text.
+- Each element in a rewrite gets the prefixes and declarations that a lone insert at its place would give it. A replacement's place is before the node that it replaces.
+- A rewrite is refused for the first edit that's bad by itself, or else for the first that's in conflict, or else for being too large. An edit that names a source which isn't in the list has moved what's not an element.
+- A rewrite's time grows with the envelope, the list and the elements moved, added together. Refusing one as too large doesn't cost the time or the memory of writing it.
+- With an envelope, the sample caller moves all the child elements of the message's Body, in order, to the end of the envelope's Body. Without one, it refuses several: it prints nothing, says `FILE: the Body holds more than one element`, and exits with 1. Either way, text, comments and instructions beside the elements are passed over, and a Body with no element is refused.
+- The sample caller refuses a message with a second Body before it looks inside either, with `FILE: there's more than one Body`. A Body is a child of the root, in the root's namespace.
+- The sample caller gives up on a result of more than 256 MB in an envelope, with `FILE: the result is too large`. It also gives up on a message that needs more than 256 MB of memory, or 512 MB with that result. A MB is 2^20 bytes here.
