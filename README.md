@@ -2,7 +2,7 @@
 A library for C programs that pass XML messages along. It reads a whole document into a checked tree, with entities expanded within a byte budget and each prefix resolved to its namespace. It then writes any element as a document of its own, or inside another envelope, without changing the namespace of anything in it.
 
 ## Try it
-hosts/c/relay.c is a small caller to start from. It takes the payload out of a SOAP-style message, and prints it alone or in another envelope. It refuses a message whose Body holds more than one element.
+hosts/c/relay.c is a small caller to start from. It takes the payload out of a SOAP-style message, and prints it alone or in another envelope. It refuses a message that has a second Body, or whose Body holds more than one element.
 
     stet release xmlfrag.stet --lib c -o out
     cc -O2 -iquote out hosts/c/relay.c out/xmlfrag_try.c out/libxmlfrag.a -pthread -o out/relay
@@ -34,7 +34,7 @@ out/xmlfrag.h describes each one. A node is named by its id, which is a number.
 - **The budget doesn't count the tree's structure.** To read a document and move it once, allow 200 bytes of memory for each byte of the budget, 50 for each byte of the input, and 8 KB more. An envelope needs its own allowance. That covers the worst documents that we know of, and isn't proved. Entities and default attributes let a sender get near it with 1,400 bytes, so always set a heap's `limit`, as relay.c does.
 - **Use the `xmlfrag_try_` forms** with a heap for each message, as relay.c does. Running out of memory then fails the call, where the plain forms would abort the process. If you use the plain forms, free each result with its `xmlfrag_drop_` function.
 - **Looking things up allocates nothing,** and takes little longer in a large document. `find_child` goes through the parent's children, and through the names that it's given.
-- **Strings have a size and no zero byte.** Those in a node or an attribute last as long as their document. One that you pass has to be valid UTF-8, and a place needs a valid `kind`. Otherwise an `xmlfrag_try_` form gives `xmlfrag_PANICKED`, and a plain form aborts the process.
+- **Strings have a size and no zero byte.** Those in a node or an attribute last as long as their document, and its names that are in one namespace all have the same `namespace_name.data`. One that you pass has to be valid UTF-8, and a place needs a valid `kind`. Otherwise an `xmlfrag_try_` form gives `xmlfrag_PANICKED`, and a plain form aborts the process.
 - **A document never changes,** so several threads can use it at once.
 
 ## Prefixes in values and text

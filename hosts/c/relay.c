@@ -5,6 +5,7 @@
 #include <inttypes.h>
 #include <stdio.h>
 #include <stdlib.h>
+#include <string.h>
 #include "xmlfrag.h"
 
 // The most memory that one message may take. The budget only limits text, and a small document can
@@ -67,9 +68,28 @@ static xmlfrag_IntOrNone first_element(const xmlfrag_Document *document, xmlfrag
   return id;
 }
 
-// Finds the first element in the Body.
-static xmlfrag_IntOrNone find_payload(const xmlfrag_Document *document) {
-  xmlfrag_IntOrNone body = find_body(document);
+// Finds the first element among a node's later siblings.
+static xmlfrag_IntOrNone next_element(const xmlfrag_Document *document, int64_t id) {
+  return first_element(document, xmlfrag_Document_node(document, id).value.next_sibling);
+}
+
+// Whether a later sibling of an element has the same name, whatever its prefix is.
+static bool is_repeated(const xmlfrag_Document *document, int64_t element) {
+  xmlfrag_Name name = xmlfrag_Document_node(document, element).value.name;
+  for (xmlfrag_IntOrNone id = next_element(document, element); id.is_some; id = next_element(document, id.value)) {
+    // A sender chooses how long a namespace's name is. A document holds each just once, so we can
+    // compare their addresses.
+    xmlfrag_Name other = xmlfrag_Document_node(document, id.value).value.name;
+    if (other.namespace_name.data == name.namespace_name.data && other.namespace_name.size == name.namespace_name.size &&
+        other.local.size == name.local.size && memcmp(other.local.data, name.local.data, name.local.size) == 0) {
+      return true;
+    }
+  }
+  return false;
+}
+
+// Finds the first element in the Body, if there's a Body.
+static xmlfrag_IntOrNone find_payload(const xmlfrag_Document *document, xmlfrag_IntOrNone body) {
   if (!body.is_some) return body;
   return first_element(document, xmlfrag_Document_node(document, body.value).value.first_child);
 }
@@ -82,12 +102,16 @@ static bool refuse(const char *path, const char *reason) {
 static bool relay(xmlfrag_Heap *heap, int64_t budget, const char *path, const char *envelope_path) {
   xmlfrag_Document message;
   if (!load(heap, path, budget, &message)) return false;
-  xmlfrag_IntOrNone payload = find_payload(&message);
+  xmlfrag_IntOrNone message_body = find_body(&message);
+  if (message_body.is_some && is_repeated(&message, message_body.value)) {
+    return refuse(path, "there's more than one Body");
+  }
+
+  xmlfrag_IntOrNone payload = find_payload(&message, message_body);
   if (!payload.is_some) return refuse(path, "there's no Body with an element in it");
 
   // Only one element is passed on, so a second would be lost.
-  xmlfrag_IntOrNone rest = xmlfrag_Document_node(&message, payload.value).value.next_sibling;
-  if (first_element(&message, rest).is_some) return refuse(path, "the Body holds more than one element");
+  if (next_element(&message, payload.value).is_some) return refuse(path, "the Body holds more than one element");
 
   xmlfrag_TextOrMoveError moved;
   xmlfrag_TryStatus status;

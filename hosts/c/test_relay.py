@@ -76,6 +76,33 @@ class RelayTest(unittest.TestCase):
         error = "two.xml: the Body holds more than one element\n"
         self.assertEqual(relay_files({"two.xml": TWO_ELEMENTS}), (1, "", error))
 
+    def test_refuses_a_second_body(self):
+        messages = [
+            "<E><Body><a/></Body><Body><b/></Body></E>",
+            "<E><Body/>text<Header/><!--c--><Body/></E>",
+            "<E><Body><a/><b/></Body><Body/></E>",
+            "<s:E xmlns:s='S'><Body xmlns='S'><a/></Body><Body/><t:Body xmlns:t='S'/></s:E>",
+        ]
+        envelopes = [{}, {"v.xml": '<V xmlns:m="urn:r"><Body/></V>'}]
+        for xml, envelope in itertools.product(messages, envelopes):
+            with self.subTest(xml=xml, envelope=envelope):
+                error = "bb.xml: there's more than one Body\n"
+                self.assertEqual(relay_files({"bb.xml": xml, **envelope}), (1, "", error))
+
+    def test_passes_over_what_only_looks_like_a_second_body(self):
+        for other in ["<Body xmlns='X'/>", "<T><Body/></T>", "<Bodys/>", "<body/>", "<?Body?>"]:
+            with self.subTest(other=other):
+                self.assertEqual(relay_text(f"<E><Body><a/></Body>{other}</E>"), (0, f"{DECLARATION}<a/>\n", ""))
+
+    def test_searches_long_namespaces_quickly_for_a_second_body(self):
+        long = "x" * 8_000_000
+        xml = f"<r:a xmlns:r='{long}1' xmlns='{long}2'><r:Body><b xmlns=''/></r:Body>{'<Body/>' * 500_000}</r:a>"
+        self.assertEqual(relay_text(xml, "20000000"), (0, f"{DECLARATION}<b/>\n", ""))
+
+    def test_uses_the_first_body_of_an_envelope(self):
+        files = {"in.xml": "<E><Body><a/></Body></E>", "v.xml": "<V><Body/><Body/></V>"}
+        self.assertEqual(relay_files(files), (0, f"{DECLARATION}<V><Body><a/></Body><Body/></V>\n", ""))
+
     def test_lets_an_envelope_hold_several_elements(self):
         files = {"one.xml": "<E><Body> <!--c--><x/> </Body></E>", "two.xml": TWO_ELEMENTS}
         self.assertEqual(relay_files(files), (0, f"{DECLARATION}<E><Body><a/><!--c--><b/><x/></Body></E>\n", ""))
