@@ -15,6 +15,7 @@ import ./tree/prefixes { Prefixes }
 import ./tree/rules { is_complete, namespace_at }
 import ./tree/steps { Step }
 import ./tree/tree { Kind, Tree, document_node }
+import ./writing/around { Around }
 import ./writing/envelope { write_envelope }
 import ./writing/fragment { write_fragment }
 import ./writing/model { namespace_in }
@@ -226,7 +227,7 @@ export fn Document.lift(self, element: Int) -> Text fails MoveError uses nothing
 
   if not @is_element(element) { fail :not_an_element }
   var out = Output.new()
-  write_fragment(edit out, @tree, @prefixes, element, @tree.bindings_in(document_node))
+  write_fragment(edit out, @tree, @prefixes, element, Around.new(@tree, @prefixes, document_node))
   out.finish()
 }
 
@@ -253,7 +254,16 @@ export fn Document.insert(self, place: Place, source: Document, element: Int) ->
   (parent, next_step) = @find_place(place) else fail :bad_place
 
   var out = Output.new()
-  write_envelope(edit out, @tree, parent, next_step, source.tree, source.prefixes, element)
+  write_envelope(
+    edit out,
+    @tree,
+    @prefixes,
+    parent,
+    next_step,
+    source.tree,
+    source.prefixes,
+    element,
+  )
   out.finish()
 }
 

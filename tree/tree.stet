@@ -40,10 +40,6 @@ pub data Tree {
   scopes: ProofOnly<List<SpecMap<Text, Size>>>,
 }
 
-// The namespace that each prefix stands for at one place. The default namespace has an empty
-// prefix.
-pub type Bindings = Map<Str, Str>
-
 pub const document_node = 0
 pub const no_namespace = 0
 
@@ -113,40 +109,6 @@ pub fn Tree.attributes_of(self, id: Size) -> [Attribute] {
 
 pub fn Tree.declarations_of(self, id: Size) -> [Declaration] {
   @declarations[@declarations_from(id)..@declarations_from(id + 1)]
-}
-
-// Returns the bindings that are in force directly inside a node.
-pub fn Tree.bindings_in(self, node: Size) -> Bindings {
-  proved require is_complete(self) and node < @nodes.size
-  claim every prefix: Text { result.get(prefix) == namespace_at(self, node, prefix) }
-
-  var bindings = Map<Str, Str>(), id = node
-  loop {
-    invariant id < @nodes.size
-    invariant every prefix: Text {
-      namespace_at(self, node, prefix) == (bindings.get(prefix) else namespace_at(self, id, prefix))
-    }
-
-    decreases id
-
-    for at, declaration in @declarations_of(id) {
-      invariant every prefix: Text {
-        namespace_at(self, node, prefix)
-          == (bindings.get(prefix) else namespace_at(self, id, prefix))
-      }
-
-      invariant every index in declarations_start(self, id)..declarations_start(self, id) + at {
-        bindings.has(@declarations[index].prefix)
-      }
-
-      if not bindings.has(declaration.prefix) {
-        bindings.put(declaration.prefix, @namespace_name(declaration.namespace))
-      }
-    }
-
-    if id == document_node { return bindings }
-    id = @nodes[id].parent
-  }
 }
 
 // Returns the namespace of a name that has this declaration, as a position in `namespaces`.

@@ -1,61 +1,65 @@
 // What a reader of the output would take each prefix for, as a position in a tree's `namespaces`.
+// It only knows about the bindings that a plan has, since a place may have any number of others.
 
+import ./around { Around }
 import ./model { Namespaces }
+import ./plan { Plan }
+import ../tree/rules { is_indexed }
 import ../tree/scope { Scope }
-import ../tree/tree { Bindings }
+import ../tree/tree { Tree }
 
 pub type Declared {
-  pub readonly names: read Set<Text>,
+  pub readonly tree: read Tree,
+  pub readonly plan: read Plan,
   scope: Scope,
   marks: List<Size> = [],  // The scope's mark for each open element.
   pub readonly current: ProofOnly<Namespaces>,
   pub readonly outer: ProofOnly<List<Namespaces>> = proof_only([]),  // What each mark gives back.
 }
-  claim mirrors(@scope, @scope.mark(), @names, @current) and @marks.size == @outer.size
+  claim mirrors(@scope, @scope.mark(), @tree, @plan, @current) and @marks.size == @outer.size
   claim every k, mark in @marks {
     mark <= @scope.mark()
-      and mirrors(@scope, mark, @names, @outer[k])
+      and mirrors(@scope, mark, @tree, @plan, @outer[k])
       and every earlier in 0..k { @marks[earlier] <= mark }
   }
-  claim every method { identical(@names, old @names) }
+  claim every method { identical(@tree, old @tree) and identical(@plan, old @plan) }
 
-spec fn mirrors(scope: Scope, mark: Size, names: Set<Text>, namespaces: Namespaces) -> Bool {
+spec fn mirrors(scope: Scope, mark: Size, tree: Tree, plan: Plan, namespaces: Namespaces) -> Bool {
   every prefix: Text {
-    every position in 0..names.size {
-      (scope.get_at(mark, prefix) == position) == (namespaces.get(prefix) == names.key_at(position))
+    every position in 0..tree.namespaces.size {
+      if plan.binds(tree, prefix, position) {
+        (scope.get_at(mark, prefix) == position)
+          == (namespaces.get(prefix) == tree.namespaces.key_at(position))
+      }
     }
   }
 }
 
-// Starts at a place where the bindings in `around` are in force.
-pub fn Declared.new(names: Set<Text>, around: Bindings, seen: ProofOnly<Namespaces>) -> Declared {
+// Starts at the place that the plan was made for.
+pub fn Declared.new(
+  tree: Tree,
+  plan: Plan,
+  around: Around,
+  seen: ProofOnly<Namespaces>,
+) -> Declared {
+  from tree, plan
+  proved require is_indexed(tree) and plan.knows_shared(tree, around)
   proved require every prefix: Text { around.get(prefix) == seen.get(prefix) }
   claim never panics
-  claim identical(result.names, names)
-    and identical(result.current, seen)
-    and result.outer.is_empty()
+  claim identical(result.tree, tree) and identical(result.plan, plan)
+  claim identical(result.current, seen) and result.outer.is_empty()
 
   var scope = Scope.new()
-  for prefix, namespace in around {
-    invariant every each: Text {
-      scope.get_at(scope.mark(), each)
-        == if around.get(each) is some(name) and not _rest.has(each) {
-          names.position(name) else names.size
-        } else {
-          none
-        }
-    }
-
-    // The namespaces that the tree doesn't have can share a number, since no name is in them.
-    scope.bind(prefix, names.position(namespace) else names.size)
+  for index in plan.shared {
+    scope.bind(plan.prefix(tree, index), tree.namespace_of(index))
   }
 
-  Declared { names, scope, current: seen }
+  Declared { tree, plan, scope, current: seen }
 }
 
 pub fn Declared.stands_for(self, prefix: Str, namespace: Size) -> Bool {
-  proved require namespace < @names.size
-  claim result == (@current.get(prefix) == @names.key_at(namespace))
+  proved require namespace < @tree.namespaces.size and @plan.binds(@tree, prefix, namespace)
+  claim result == (@current.get(prefix) == @tree.namespaces.key_at(namespace))
 
   @scope.get(prefix) == namespace
 }
@@ -68,13 +72,13 @@ pub fn Declared.start_element(edit self) {
 }
 
 pub fn Declared.bind(edit self, prefix: Str, namespace: Size) {
-  proved require namespace < @names.size
-  claim identical(@current, (old @current).with_entry(prefix, @names.key_at(namespace)))
+  proved require namespace < @tree.namespaces.size
+  claim identical(@current, (old @current).with_entry(prefix, @tree.namespaces.key_at(namespace)))
   claim identical(@outer, old @outer)
 
-  proof keys_differ(@names, namespace)
+  proof keys_differ(@tree.namespaces, namespace)
   @scope.bind(prefix, namespace)
-  @current = proof_only(@current.with_entry(prefix, @names.key_at(namespace)))
+  @current = proof_only(@current.with_entry(prefix, @tree.namespaces.key_at(namespace)))
 }
 
 pub fn Declared.end_element(edit self) {

@@ -2,6 +2,7 @@
 
 part proofs/envelope
 
+import ./around { Around }
 import ./fragment { write_fragment }
 import ./model { Namespaces, Seen, SeenNode, moved_id }
 import ./output { Output }
@@ -18,6 +19,7 @@ import ../tree/tree { Tree, document_node }
 pub fn write_envelope(
   edit out: Output,
   tree: Tree,
+  prefixes: Prefixes,
   parent: Size,
   place: Step,
   source: Tree,
@@ -30,6 +32,7 @@ pub fn write_envelope(
     and element < source.nodes.size
     and source.nodes[element].kind == :element
   proved require source_prefixes.agrees(source, source.nodes.size)
+  proved require prefixes.agrees(tree, tree.nodes.size)
   proved require is_complete(tree)
     and is_place(tree, parent, place)
     and identical(out.seen, Seen.empty())
@@ -55,7 +58,7 @@ pub fn write_envelope(
     step = walk.next() else break
     if step == place {
       prove added == 0 and inside == parent and upcoming == at
-      write_fragment(edit out, source, source_prefixes, element, tree.bindings_in(parent))
+      write_fragment(edit out, source, source_prefixes, element, Around.new(tree, prefixes, parent))
       spec added = size
       prove has_nodes(out.seen, tree, upcoming, at, size)
       prove has_addition(out.seen, parent, at, source, element)

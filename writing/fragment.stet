@@ -2,6 +2,7 @@
 
 part proofs/fragment
 
+import ./around { Around }
 import ./declared { Declared }
 import ./mentions { is_mentioned }
 import ./model { Namespaces, Seen, SeenNode }
@@ -14,7 +15,7 @@ import ../tree/rules {
   is_in_force, is_indexed, is_resolved,
 }
 import ../tree/steps { are_subtrees, steps }
-import ../tree/tree { Bindings, Tree }
+import ../tree/tree { Tree }
 
 type Writer {
   tree: read Tree,
@@ -24,18 +25,19 @@ type Writer {
   element: ProofOnly<Size>,
 }
   claim is_indexed(@tree) and is_planned(@tree, @plan, @element)
-  claim identical(@declared.names, @tree.namespaces) and @reached <= @plan.used.size
+  claim identical(@declared.tree, @tree) and identical(@declared.plan, @plan)
+  claim @reached <= @plan.used.size
   claim every method {
     identical(@tree, old @tree) and identical(@plan, old @plan) and @element == old @element
   }
 
-// Writes an element at a place where the bindings in `around` are in force.
+// Writes an element at the place `around`.
 pub fn write_fragment(
   edit out: Output,
   tree: Tree,
   prefixes: Prefixes,
   element: Size,
-  around: Bindings,
+  around: Around,
 ) {
   spec before = old out.seen
   spec start = before.nodes.size
@@ -55,7 +57,7 @@ pub fn write_fragment(
   claim out.seen.has_element(start, tree, element) and out.seen.node(start).parent == before.current
 
   plan = Plan.new(tree, prefixes, element, around)
-  declared = Declared.new(tree.namespaces, around, proof_only(out.seen.innermost().namespaces))
+  declared = Declared.new(tree, plan, around, proof_only(out.seen.innermost().namespaces))
   var writer = Writer { tree, plan, declared, element: proof_only(element) }
   var walk = steps(tree, element, tree.nodes[element].end)
   spec shift = start - element
@@ -220,6 +222,7 @@ fn Writer.leaf(self, edit out: Output, id: Size) {
 // happen, and is kept since a name in the wrong namespace would go unnoticed.
 fn Writer.prefix(self, declaration: Size?) -> Str {
   proved require is_bound(@tree, @plan, declaration, @declared.current)
+  proved require if declaration is some(index) { @plan.used.has(index) }
   claim never panics
   claim result == if declaration is some(index) { @plan.prefix_for(@tree, index) } else { "" }
 

@@ -1,16 +1,18 @@
 // Decides which of a tree's namespace declarations go with an element, and under which prefixes.
 
+import ./around { Around }
 import ./mentions { has_prefix, is_mentioned, is_prefix_at, prefix_at }
 import ../tree/pool { Span }
 import ../tree/prefixes { Prefixes }
 import ../tree/rules {
   attributes_start, declarations_start, declared_namespace, is_complete, is_in_force,
 }
-import ../tree/tree { Bindings, Tree }
+import ../tree/tree { Tree }
 
 pub type Plan {
-  pub readonly used: List<Size>,  // The declarations that something refers to, in document order.
-  renamed: Map<Size, Text>,       // The new prefix of each declaration that needs one.
+  pub readonly used: List<Size>,   // The declarations that something refers to, in document order.
+  pub readonly shared: Set<Size>,  // Those of them that the new place has already.
+  renamed: Map<Size, Text>,        // The new prefix of each declaration that needs one.
 }
 
 // Whether a node or one of its attributes has a name that needs this declaration.
@@ -39,6 +41,22 @@ pub spec fn Plan.prefix_for(self, tree: Tree, index: Size) -> Str {
   opaque
 
   @renamed.get(index) else tree.declarations.get(index)?.prefix else ""
+}
+
+// Whether one of the used declarations is to bind this prefix to this namespace.
+pub spec fn Plan.binds(self, tree: Tree, prefix: Str, namespace: Size) -> Bool {
+  any index in @used {
+    @prefix_for(tree, index) == prefix and tree.declarations.get(index)?.namespace == namespace
+  }
+}
+
+// A used declaration is shared just if its planned prefix stands for its namespace in `around`.
+pub spec fn Plan.knows_shared(self, tree: Tree, around: Around) -> Bool {
+  every index in @shared { @used.has(index) } and every index in @used {
+    index < tree.declarations.size
+      and @shared.has(index)
+        == (around.get(@prefix_for(tree, index)) == declared_namespace(tree, index))
+  }
 }
 
 // The plan has the declarations that the element's nodes need, in order, and no others.
@@ -83,28 +101,29 @@ pub spec fn Plan.renames_safely(self, tree: Tree, element: Size) -> Bool {
 }
 
 // A prefix changes just if it would hide another namespace in `around`, and no value needs it.
-spec fn Plan.renames_clashes(self, tree: Tree, element: Size, around: Bindings) -> Bool {
+spec fn Plan.renames_clashes(self, tree: Tree, element: Size, around: Around) -> Bool {
   element < tree.nodes.size and every index in @used {
     prefix = tree.declarations.get(index)?.prefix else ""
     (@prefix_for(tree, index) != prefix)
       == (not prefix.is_empty()
-        and around.has(prefix)
+        and around.get(prefix) is not none
         and around.get(prefix) != declared_namespace(tree, index)
         and not any id in element..tree.nodes[element].end { value_needs(tree, id, index) })
   }
 }
 
-// Plans how to write an element at a place where the bindings in `around` are in force.
-pub fn Plan.new(tree: Tree, prefixes: Prefixes, element: Size, around: Bindings) -> Plan {
+// Plans how to write an element at the place `around`.
+pub fn Plan.new(tree: Tree, prefixes: Prefixes, element: Size, around: Around) -> Plan {
   proved require prefixes.agrees(tree, tree.nodes.size)
   proved require is_complete(tree) and element < tree.nodes.size
   claim never panics
   claim result.has_what_is_needed(tree, element)
   claim result.renames_safely(tree, element)
   claim result.renames_clashes(tree, element, around)
+  claim result.knows_shared(tree, around)
 
   // A new prefix can't capture a name, since neither the envelope nor the element uses it.
-  claim every _, prefix in result.renamed { not around.has(prefix) }
+  claim every _, prefix in result.renamed { around.get(prefix) is none }
   claim every _, prefix in result.renamed {
     every index in result.used { tree.declarations[index].prefix != prefix }
   }
@@ -112,10 +131,14 @@ pub fn Plan.new(tree: Tree, prefixes: Prefixes, element: Size, around: Bindings)
   found = find_uses(tree, prefixes, element)
   spec by_values = found.by_values
   used = found.by_names.union(found.by_values).into_list().sorted()
+  shared = find_shared(tree, used, around)
 
   // We never change a value, so its prefix has to stay, even if that hides the envelope's.
-  clashing = used.filter(index => not found.by_values.has(index) and clashes(tree, index, around))
-  renamed = rename(tree, clashing, taken_prefixes(tree, used, around))
+  clashing = used.filter(index => {
+    not found.by_values.has(index) and not shared.has(index) and would_hide(tree, index, around)
+  })
+
+  renamed = rename(tree, clashing, taken_prefixes(tree, used), around)
   prove every index, _ in renamed { not by_values.has(index) }
   prove every id in element..tree.nodes[element].end {
     every index in used {
@@ -123,7 +146,7 @@ pub fn Plan.new(tree: Tree, prefixes: Prefixes, element: Size, around: Bindings)
     }
   }
 
-  Plan { used, renamed }
+  Plan { used, shared, renamed }
 }
 
 // Returns the prefix to write for a declaration, and for each name that refers to it.
@@ -236,28 +259,42 @@ fn Uses.add_mentions(edit self, tree: Tree, prefixes: Prefixes, id: Size, value:
   }
 }
 
-// The default namespace has no prefix to rename, so it's simply declared again.
-fn clashes(tree: Tree, index: Size, around: Bindings) -> Bool {
-  declaration = tree.declarations[index]
-  not declaration.prefix.is_empty()
-    and around.get(declaration.prefix) is some(other)
-    and other != tree.namespace_name(declaration.namespace)
+fn find_shared(tree: Tree, used: [Size], around: Around) -> Set<Size> {
+  proved require is_complete(tree) and every index in used { index < tree.declarations.size }
+  claim never panics
+  claim every index in result { used.has(index) }
+  claim every index in used {
+    result.has(index)
+      == (around.get(tree.declarations[index].prefix) == declared_namespace(tree, index))
+  }
+
+  var shared = Set<Size>()
+  for index in used {
+    if around.shares(tree, index) { shared.add(index) }
+  }
+
+  shared
 }
 
-fn taken_prefixes(tree: Tree, used: [Size], around: Bindings) -> Set<Text> {
-  claim every prefix, _ in around { result.has(prefix) }
+// The default namespace has no prefix to rename, so it's simply declared again.
+fn would_hide(tree: Tree, index: Size, around: Around) -> Bool {
+  prefix = tree.declarations[index].prefix
+  not prefix.is_empty() and around.has(prefix)
+}
+
+fn taken_prefixes(tree: Tree, used: [Size]) -> Set<Text> {
   claim every index in used {
     index < tree.declarations.size and result.has(tree.declarations[index].prefix)
   }
 
   var taken = Set<Text>()
-  for prefix, _ in around { taken.add(prefix) }
   for index in used { taken.add(tree.declarations[index].prefix) }
   taken
 }
 
 // Gives each declaration a new prefix. Those that had the same prefix still do.
-fn rename(tree: Tree, declarations: [Size], taken: Set<Text>) -> Map<Size, Text> {
+fn rename(tree: Tree, declarations: [Size], taken: Set<Text>, around: Around) -> Map<Size, Text> {
+  claim every _, prefix in result { around.get(prefix) is none }
   claim every _, prefix in result { not taken.has(prefix) and not prefix.is_empty() }
   claim every index, _ in result { declarations.has(index) and index < tree.declarations.size }
   claim every index in declarations { result.has(index) }
@@ -268,7 +305,7 @@ fn rename(tree: Tree, declarations: [Size], taken: Set<Text>) -> Map<Size, Text>
   }
 
   replacements =
-    replace_prefixes(declarations.map(index => tree.declarations[index].prefix), copy taken)
+    replace_prefixes(declarations.map(index => tree.declarations[index].prefix), copy taken, around)
   var renamed = Map<Size, Text>()
   for index in declarations {
     invariant every each, prefix in renamed {
@@ -282,12 +319,14 @@ fn rename(tree: Tree, declarations: [Size], taken: Set<Text>) -> Map<Size, Text>
 }
 
 // Chooses a replacement for each of some prefixes, which may be listed more than once.
-fn replace_prefixes(prefixes: [Text], take taken: Set<Text>) -> Map<Text, Text> {
+fn replace_prefixes(prefixes: [Text], take taken: Set<Text>, around: Around) -> Map<Text, Text> {
   claim every prefix in prefixes { result.has(prefix) }
 
   // A new prefix is never one that's in use, and no two prefixes get the same one.
   claim every _, replacement in result {
-    not (old taken).has(replacement) and not replacement.is_empty()
+    not (old taken).has(replacement)
+      and around.get(replacement) is none
+      and not replacement.is_empty()
   }
 
   claim every a, for_a in result {
@@ -300,7 +339,7 @@ fn replace_prefixes(prefixes: [Text], take taken: Set<Text>) -> Map<Text, Text> 
     invariant every _, each in replacements { taken.has(each) and not (old taken).has(each) }
 
     if replacements.has(prefix) { continue }
-    replacement = unused_prefix(prefix, taken)
+    replacement = unused_prefix(prefix, taken, around)
     taken.add(replacement)
     replacements[prefix] = replacement
   }
@@ -308,31 +347,36 @@ fn replace_prefixes(prefixes: [Text], take taken: Set<Text>) -> Map<Text, Text> 
   replacements
 }
 
-// Returns the first of p1, p2 and so on that isn't taken, for a prefix p.
-fn unused_prefix(prefix: Str, taken: Set<Text>) -> Text {
+// Returns the first of p1, p2 and so on that's neither taken nor bound in `around`, for a prefix p.
+fn unused_prefix(prefix: Str, taken: Set<Text>, around: Around) -> Text {
   claim never panics
-  claim not taken.has(result) and not result.is_empty()
+  claim not taken.has(result) and around.get(result) is none and not result.is_empty()
 
-  for number in 1..taken.size + 2 {
-    invariant every tried in 1..number { taken.has("{prefix}{tried}") }
+  for number in 1..taken.size + around.tree.declarations.size + 2 {
+    invariant every tried in 1..number { is_used(prefix, tried, taken, around) }
 
     candidate = "{prefix}{number}"
-    if not taken.has(candidate) { return candidate }
+    if not taken.has(candidate) and not around.has(candidate) { return candidate }
   }
 
-  proof not_all_taken(prefix, taken)
-  panic("there were more candidates than taken prefixes")
+  proof not_all_used(prefix, taken, around)
+  panic("there were more candidates than prefixes in use")
 }
 
-proof fn not_all_taken(prefix: Str, taken: Set<Text>) {
-  claim not every number in 1..taken.size + 2 { taken.has("{prefix}{number}") }
+spec fn is_used(prefix: Str, number: Size, taken: Set<Text>, around: Around) -> Bool {
+  taken.has("{prefix}{number}") or around.get("{prefix}{number}") is not none
+}
 
-  numbers = range_list(1, taken.size + 2)
-  if every number in 1..taken.size + 2 { taken.has("{prefix}{number}") } {
+proof fn not_all_used(prefix: Str, taken: Set<Text>, around: Around) {
+  end = taken.size + around.tree.declarations.size + 2
+  claim not every number in 1..end { is_used(prefix, number, taken, around) }
+
+  if every number in 1..end { is_used(prefix, number, taken, around) } {
     pigeonhole(
-      numbers,
+      range_list(1, end),
       number => prefix.bytes + signed_decimal(number),
-      taken.items().map(each => each.key.bytes),
+      taken.items().map(each => each.key.bytes)
+        + around.tree.declarations.map(each => each.prefix.bytes),
     )
   }
 }

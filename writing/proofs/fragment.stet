@@ -84,7 +84,10 @@ proof fn can_write_attribute(
 
   attribute = tree.attributes[at]
   claim is_bound(tree, plan, attribute.declaration, namespaces)
-  claim if attribute.declaration is some(index) { not plan.prefix_for(tree, index).is_empty() }
+  claim if attribute.declaration is some(index) {
+    plan.used.has(index) and not plan.prefix_for(tree, index).is_empty()
+  }
+
   claim if attribute.type_declaration is some(index) {
     is_bound(tree, plan, index, namespaces)
       and plan.prefix_for(tree, index) == tree.declarations[index].prefix
