@@ -13,13 +13,16 @@ import ./tree/names { local_part_of, split_name, xml_namespace }
 import ./tree/pool { Budget }
 import ./tree/prefixes { Prefixes }
 import ./tree/rules { is_complete, namespace_at }
-import ./tree/steps { Step }
 import ./tree/tree { Kind, Tree, document_node }
 import ./writing/around { Around }
+import ./writing/edits { Edit, Rewrite, RewriteError, Source }
 import ./writing/envelope { write_envelope }
 import ./writing/fragment { write_fragment }
 import ./writing/model { namespace_in }
 import ./writing/output { Output }
+import ./writing/places { Place, find_place, node_after, parent_at }
+import ./writing/rewrite { write_rewritten }
+import ./writing/schedule { Schedule }
 
 // A checked document. It never changes, and doesn't refer to the bytes that it was read from. Its
 // nodes have ids that count up in document order, from 0 for the document itself.
@@ -40,11 +43,6 @@ pub data Node {
   first_child: Int?,
   next_sibling: Int?,
 }
-
-// Where an element goes in an envelope.
-pub type Place =
-  | last_in(Int)  // After everything else in this element.
-  | before(Int)   // Directly before this node, in the same parent.
 
 pub type MoveError =
   | not_an_element  // The id of what's to be moved isn't an element's.
@@ -238,20 +236,20 @@ export fn Document.insert(self, place: Place, source: Document, element: Int) ->
     fails MoveError uses nothing {
   claim never panics
   claim terminates
-  claim succeeds == (source.is_element(element) and @parent_at(place) is not none)
+  claim succeeds == (source.is_element(element) and parent_at(@tree, place) is not none)
 
   // What's written is the envelope with the element at its place, and with every name and mention
   // of both in the namespace that it had.
   claim before Output.finish(out) {
-    @parent_at(place) is some(parent)
+    parent_at(@tree, place) is some(parent)
       and element >= 0
-      and out.seen.is_inserted(@tree, parent, @node_after(place), source.tree, element)
+      and out.seen.is_inserted(@tree, parent, node_after(@tree, place), source.tree, element)
   }
 
   claim if succeeds { Output.finish returned result }
 
   if not source.is_element(element) { fail :not_an_element }
-  (parent, next_step) = @find_place(place) else fail :bad_place
+  (parent, next_step) = find_place(@tree, place) else fail :bad_place
 
   var out = Output.new()
   write_envelope(
@@ -267,41 +265,28 @@ export fn Document.insert(self, place: Place, source: Document, element: Int) ->
   out.finish()
 }
 
-// The element that a place is in, if it's in one.
-spec fn Document.parent_at(self, place: Place) -> Size? {
-  parent = match place {
-    :last_in(id) => id
-    :before(id) => @tree.nodes.get(id)?.parent else -1
-  }
+// Writes this document in UTF-8 with every edit made, unless that would take more than `limit`
+// bytes. An edit names a source by its position in `sources`, which may have this document too. No
+// document is changed, and every id means a document as it was read.
+export fn Document.rewrite(self, sources: [Document], edits: [Edit], limit: Int) -> Text
+    fails RewriteError uses nothing {
+  rewrite = @with_edits(sources, edits)
+  schedule = Schedule.new(rewrite)
 
-  if 0 <= parent < @tree.nodes.size and @tree.nodes[parent].kind == :element {
-    parent
-  } else {
-    none
+  var out = Output.new()
+  write_rewritten(edit out, rewrite, @prefixes, schedule, limit)
+  out.finish()
+}
+
+fn Document.with_edits(self, sources: [Document], edits: [Edit]) -> Rewrite {
+  Rewrite {
+    envelope: @tree,
+    sources: sources.map(source => Source.new(source.tree, source.prefixes)),
+    edits,
   }
 }
 
-// The id of the first node that comes after a place.
-spec fn Document.node_after(self, place: Place) -> Int {
-  match place {
-    :last_in(id) => @tree.nodes.get(id)?.end else 0
-    :before(id) => id
-  }
-}
-
-// Returns the element that a place is in, and the step that comes directly after the place.
-fn Document.find_place(self, place: Place) -> (Size, Step)? {
-  match place {
-    :last_in(id) => if @is_element(id) { (id, :end_tag(id)) } else { none }
-    :before(id) => {
-      node = try @tree.nodes.get(id)
-      if not @is_element(node.parent) { return none }
-      (node.parent, if node.kind == :element { :start_tag(id) } else { :leaf(id) })
-    }
-  }
-}
-
-fn Document.is_element(self, id: Int) -> Bool { @tree.nodes.get(id)?.kind == :element }
+fn Document.is_element(self, id: Int) -> Bool { @tree.is_element(id) }
 
 fn Document.name(self, written: Str, declaration: Size?) -> Name {
   (prefix, local) = split_name(written)

@@ -2,7 +2,8 @@
 
 import random { Rng }
 import ./helpers { roomy, without_declaration }
-import ../xmlfrag { Document, Name, Place, parse }
+import ../writing/places { Place }
+import ../xmlfrag { Document, Name, parse }
 
 const prefixes: List<Text> = ["", "p", "q", "p1"]
 const schema = "http://www.w3.org/2001/XMLSchema-instance"

@@ -5,6 +5,12 @@ import ./tree { Node, Tree }
 
 pub type Step = start_tag(Size) | end_tag(Size) | leaf(Size)
 
+pub fn Step.node(self) -> Size {
+  match self {
+    :start_tag(id) | :end_tag(id) | :leaf(id) => id
+  }
+}
+
 pub type Steps {
   pub readonly nodes: [Node],
   pub readonly upcoming: Size,

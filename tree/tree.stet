@@ -92,6 +92,8 @@ pub fn Tree.add_node(edit self, kind: Kind, parent: Size, content: Span) {
   })
 }
 
+pub fn Tree.is_element(self, id: Int) -> Bool { @nodes.get(id)?.kind == :element }
+
 pub fn Tree.content(self, id: Size) -> Str { @pool.get(@nodes[id].content) }
 
 // Returns where the attributes of node `id` and all later nodes begin.

@@ -6,6 +6,7 @@ import ./around { Around }
 import ./fragment { write_fragment }
 import ./model { Namespaces, Seen, SeenNode, moved_id }
 import ./output { Output }
+import ./places { next_node }
 import ../tree/names { local_part_of, prefix_of, split_name }
 import ../tree/prefixes { Prefixes }
 import ../tree/rules {
@@ -66,15 +67,19 @@ pub fn write_envelope(
 
     spec before = out.seen
     prove is_kept(before.innermost(), tree, inside)
-    match step {
-      :start_tag(id) => write_start_tag(edit out, tree, id)
-      :end_tag(id) => write_end_tag(edit out, tree, id)
-      :leaf(id) => write_leaf(edit out, tree, id)
-    }
+    write_step(edit out, tree, step)
 
     proof if added > 0 {
       addition_stays(out.seen, before, parent, at, source, element)
     }
+  }
+}
+
+pub inline fn write_step(edit out: Output, tree: Tree, step: Step) {
+  match step {
+    :start_tag(id) => write_start_tag(edit out, tree, id)
+    :end_tag(id) => write_end_tag(edit out, tree, id)
+    :leaf(id) => write_leaf(edit out, tree, id)
   }
 }
 

@@ -23,6 +23,8 @@ pub spec fn Output.is_in_tag(self) -> Bool {
   @is_tag_open and @seen.current == @seen.nodes.size - 1 >= 0
 }
 
+pub fn Output.size(self) -> Size { @text.size }
+
 pub fn Output.finish(take self) -> Text { take @text }
 
 pub fn Output.start_tag(edit self, prefix: Str, local: Str) {

@@ -13,14 +13,6 @@ pub spec fn is_place(tree: Tree, parent: Size, place: Step) -> Bool {
   }
 }
 
-// The first node that begins at or after a step.
-pub spec fn next_node(tree: Tree, place: Step) -> Int {
-  match place {
-    :start_tag(id) | :leaf(id) => id
-    :end_tag(id) => tree.nodes.get(id)?.end else 0
-  }
-}
-
 spec fn has_passed(walk: Steps, place: Step) -> Bool {
   match place {
     :start_tag(id) | :leaf(id) => id < walk.upcoming

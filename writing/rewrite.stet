@@ -1,0 +1,41 @@
+// Writes an envelope with many edits made, in one walk through it.
+
+import ./around { Around }
+import ./edits { Rewrite, RewriteError }
+import ./envelope { write_step }
+import ./fragment { write_fragment }
+import ./output { Output }
+import ./schedule { Move, Schedule }
+import ../tree/prefixes { Prefixes }
+import ../tree/steps { steps }
+import ../tree/tree { document_node }
+
+// It gives up at the first tag, leaf or moved element that takes the text over the limit.
+pub fn write_rewritten(
+  edit out: Output,
+  rewrite: Rewrite,
+  prefixes: Prefixes,
+  schedule: Schedule,
+  limit: Int,
+) fails RewriteError {
+  tree = rewrite.envelope
+  var walk = steps(tree, document_node + 1, tree.nodes.size), done = 0
+  while out.size() <= limit {
+    if schedule.moves.get(done) is some(move)
+        and move.next == walk.upcoming
+        and move.parent == walk.open.last() {
+      write_move(edit out, rewrite, move, Around.new(tree, prefixes, move.parent))
+      done += 1
+    } else {
+      step = walk.next() else return
+      if not schedule.is_gone[step.node()] { write_step(edit out, tree, step) }
+    }
+  }
+
+  fail :too_large
+}
+
+fn write_move(edit out: Output, rewrite: Rewrite, move: Move, around: Around) {
+  source = rewrite.sources[move.element.source]
+  write_fragment(edit out, source.tree, source.prefixes, move.element.id, around)
+}
