@@ -2,6 +2,7 @@
 
 import random { Rng }
 import ./helpers { roomy, without_declaration }
+import ../writing/edits { Addition, Edit, Element, Replacement, RewriteError }
 import ../writing/places { Place }
 import ../xmlfrag { Document, Name, parse }
 
@@ -265,6 +266,163 @@ test "an insert renames just what clashes, and needs each declaration that it ad
   }
 
   expect_needed(xml, start_tag.size)
+}
+
+// Says what a rewrite does in the ticket's words, slowly. The envelope is the first source.
+data Model { sources: List<Document>, sizes: List<Int>, edits: List<Edit> = [] }
+
+fn draw_model(edit rng: Rng) -> Model {
+  samples = List.filled_by(3, _ => sample(edit rng))
+  Model {
+    sources: samples.map(made => parse(made.xml, roomy)),
+    sizes: samples.map(made => made.last_id + 1),
+  }
+}
+
+// Returns any edit, whose ids may be a little out of range.
+fn Model.draw_edit(self, edit rng: Rng) -> Edit {
+  node = rng.below(@sizes[0] + 2) - 1
+  source = rng.below(@sizes.size)
+  element = Element { source, id: rng.below(@sizes[source] + 1) }
+  match rng.below(6) {
+    0 => :remove(node)
+    1 => :replace(Replacement { node, element })
+    2 | 3 => :add(Addition { place: :before(node), element })
+    else => :add(Addition { place: :last_in(node), element })
+  }
+}
+
+fn Model.is_element(self, element: Element) -> Bool {
+  @sources[element.source].node(element.id)?.kind == :element
+}
+
+// Returns the elements that an edit is inside, from the innermost out.
+fn Model.ancestors(self, each: Edit) -> List<Int> {
+  var next: Int? = match each {
+    :add(Addition { place: :last_in(id), .. }) => id
+    :add(Addition { place: :before(id), .. })
+      | :remove(id)
+      | :replace(Replacement { node: id, .. }) => @sources[0].node(id)?.parent
+  }
+
+  var found = List<Int>()
+  while next is some(id) and @is_element(Element { source: 0, id }) {
+    found.push(id)
+    next = @sources[0].node(id)?.parent
+  }
+
+  found
+}
+
+fn takes_out(edits: [Edit], id: Int) -> Bool {
+  edits.any(each => each is :remove(node) | :replace(Replacement { node, .. }) and node == id)
+}
+
+fn Model.refusal(self) -> RewriteError? {
+  for position, each in @edits {
+    if each is :add(Addition { element, .. }) | :replace(Replacement { element, .. })
+        and not @is_element(element) {
+      return :not_an_element(position)
+    }
+
+    if @ancestors(each).is_empty() { return :bad_place(position) }
+  }
+
+  for position, each in @edits {
+    is_repeat = each is :remove(node) | :replace(Replacement { node, .. })
+      and takes_out(@edits[..position], node)
+    if is_repeat or @ancestors(each).any(id => takes_out(@edits, id)) { return :conflict(position) }
+  }
+
+  none
+}
+
+// Returns the envelope's text on each side of a place.
+fn Model.sides(self, place: Place) -> (Text, Text) {
+  marker = `<z:z xmlns:z="Z"/>`
+  text = @sources[0].insert(place, parse(marker, roomy), 1)
+  (before, after) = text.cut_text(marker)
+  (before, after else panic("the marker was inserted"))
+}
+
+// Returns what a lone insert writes for an element.
+fn Model.inserted(self, place: Place, element: Element) -> Text {
+  (before, after) = @sides(place)
+  text = @sources[0].insert(place, @sources[element.source], element.id)
+  text[before.size..text.size - after.size]
+}
+
+fn Model.added(self, place: Place) -> Text {
+  var text = ""
+  for each in @edits {
+    if each is :add(addition) and addition.place == place {
+      text.add(@inserted(place, addition.element))
+    }
+  }
+
+  text
+}
+
+// Returns the text for a node of the envelope, and for what's added before it.
+fn Model.written(self, id: Int) -> Text {
+  added = @added(:before(id))
+  for each in @edits {
+    if each == :remove(id) { return added }
+    if each is :replace(replacement) and replacement.node == id {
+      return added + @inserted(:before(id), replacement.element)
+    }
+  }
+
+  node = @sources[0].node(id) else panic("there's no node {id}")
+  if node.kind == :text { return added + node.text }
+  if node.kind == :comment { return "{added}<!--{node.text}-->" }
+  if node.kind == :instruction { return "{added}<?{node.name.local} {node.text}?>" }
+
+  var inside = "", next = node.first_child
+  while next is some(child) {
+    inside.add(@written(child))
+    next = @sources[0].node(child)?.next_sibling
+  }
+
+  inside.add(@added(:last_in(id)))
+  (before, _) = @sides(if node.first_child is some(child) { :before(child) } else { :last_in(id) })
+  tag = before[(before.bytes.find_last('<') else panic("a start tag comes first"))..before.size - 1]
+  end_tag = "</{joined(node.name.prefix, node.name.local)}>"
+  if inside.is_empty() { "{added}{tag}/>" } else { "{added}{tag}>{inside}{end_tag}" }
+}
+
+fn Model.rewrite(self, limit: Int) -> Text { @sources[0].rewrite(@sources, @edits, limit) }
+
+test "a rewrite writes what lone inserts would, and fits just its own size" (seed: u64) {
+  var rng = random.new(seed)
+  var model = draw_model(edit rng)
+  for _ in 0..rng.below(60) {
+    model.edits.insert(rng.below(model.edits.size + 1), model.draw_edit(edit rng))
+    while model.refusal() is some(:not_an_element(at) | :bad_place(at) | :conflict(at)) {
+      model.edits.remove(at)
+    }
+  }
+
+  text = model.rewrite(roomy)
+  expect without_declaration(text) == model.written(1)
+  expect meaning_of_text(text) is not none
+  expect model.rewrite(text.size) == text
+  expect model.rewrite(each(text.size - 1, rng.below(text.size))) fails :too_large
+}
+
+test "a rewrite is refused for the first reason that applies" (seed: u64) {
+  var rng = random.new(seed)
+  var model = draw_model(edit rng)
+  for _ in 0..30 {
+    model.edits.insert(rng.below(model.edits.size + 1), model.draw_edit(edit rng))
+    expected = model.refusal() else :too_large
+    expect model.rewrite(0) fails RewriteError(reason) and reason == expected
+
+    // Some bad edits are kept for a while, to compete with later ones.
+    if expected is :not_an_element(at) | :bad_place(at) and rng.below(4) > 0 {
+      model.edits.remove(at)
+    }
+  }
 }
 
 test "any text survives a move" (chars: List<Char>) {
