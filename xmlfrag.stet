@@ -273,7 +273,11 @@ export fn Document.rewrite(self, sources: [Document], edits: [Edit], limit: Int)
   rewrite = @with_edits(sources, edits)
   schedule = Schedule.new(rewrite)
 
-  var out = Output.new()
+  // Counting first means that a refusal holds no text, and a result takes just its own size.
+  var counter = Output.counter()
+  write_rewritten(edit counter, rewrite, @prefixes, schedule, limit)
+
+  var out = Output.new(counter.size())
   write_rewritten(edit out, rewrite, @prefixes, schedule, limit)
   out.finish()
 }

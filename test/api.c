@@ -73,6 +73,39 @@ static void test_the_budget_is_kept(void) {
   xmlfrag_drop_ReadError(&error);
 }
 
+static void test_a_rewrite_makes_each_kind_of_edit(void) {
+  xmlfrag_Document envelope =
+      parsed("<B xmlns='urn:bus' xmlns:m='urn:routing'><H><m:key>secret</m:key></H><Body><slot/></Body></B>");
+  xmlfrag_Document sources[] = {
+      parsed("<E xmlns:m='urn:orders'><m:o><n>1</n></m:o></E>"),
+      parsed("<m:to xmlns:m='urn:routing'>billing</m:to>"),
+  };
+  xmlfrag_Edit edits[] = {
+      {.kind = xmlfrag_Edit_replace, .replace = {.node = 6, .element = {.source = 0, .id = 2}}},
+      {.kind = xmlfrag_Edit_remove, .remove = 3},
+      {.kind = xmlfrag_Edit_add,
+       .add = {.place = {.kind = xmlfrag_Place_last_in, .last_in = 2}, .element = {.source = 1, .id = 1}}},
+  };
+  xmlfrag_TextOrRewriteError result =
+      xmlfrag_Document_rewrite(&envelope, (xmlfrag_DocumentSlice){sources, 2}, (xmlfrag_EditSlice){edits, 3}, 1000);
+  EXPECT(result.kind == xmlfrag_TextOrRewriteError_ok);
+  EXPECT(EQUALS(result.ok, DECLARATION "<B xmlns=\"urn:bus\" xmlns:m=\"urn:routing\"><H><m:to>billing</m:to></H>"
+                "<Body><m1:o xmlns=\"\" xmlns:m1=\"urn:orders\"><n>1</n></m1:o></Body></B>"));
+  xmlfrag_drop_Text(&result.ok);
+
+  edits[1].remove = 2;
+  result = xmlfrag_Document_rewrite(&envelope, (xmlfrag_DocumentSlice){sources, 2}, (xmlfrag_EditSlice){edits, 3}, 1000);
+  EXPECT(result.kind == xmlfrag_TextOrRewriteError_failed);
+  EXPECT(result.failed.kind == xmlfrag_RewriteError_conflict && result.failed.conflict == 2);
+
+  result = xmlfrag_Document_rewrite(&sources[0], (xmlfrag_DocumentSlice){NULL, 0}, (xmlfrag_EditSlice){NULL, 0}, 1000);
+  EXPECT(result.kind == xmlfrag_TextOrRewriteError_ok);
+  EXPECT(EQUALS(result.ok, DECLARATION "<E xmlns:m=\"urn:orders\"><m:o><n>1</n></m:o></E>"));
+  xmlfrag_drop_Text(&result.ok);
+  xmlfrag_drop_Document(&envelope);
+  for (int i = 0; i < 2; i++) xmlfrag_drop_Document(&sources[i]);
+}
+
 static void *move_many_times(void *shared) {
   const xmlfrag_Document *document = shared;
   xmlfrag_Document envelope = parsed("<o:bag xmlns:o='urn:bags'><end/></o:bag>");
@@ -88,6 +121,15 @@ static void *move_many_times(void *shared) {
     EXPECT(EQUALS(inserted.ok, DECLARATION "<o:bag xmlns:o=\"urn:bags\">"
                   "<o1:order xmlns:o1=\"urn:orders\" id=\"7\">Fish &amp; chips</o1:order><end/></o:bag>"));
     xmlfrag_drop_Text(&inserted.ok);
+
+    // The shared document is both the envelope and the source.
+    xmlfrag_Edit edit = {.kind = xmlfrag_Edit_replace, .replace = {.node = 3, .element = {.source = 0, .id = 2}}};
+    xmlfrag_TextOrRewriteError rewritten =
+        xmlfrag_Document_rewrite(document, (xmlfrag_DocumentSlice){document, 1}, (xmlfrag_EditSlice){&edit, 1}, 1000);
+    EXPECT(rewritten.kind == xmlfrag_TextOrRewriteError_ok);
+    EXPECT(EQUALS(rewritten.ok, DECLARATION "<e:Envelope xmlns:e=\"urn:envelope\" xmlns:o=\"urn:orders\">"
+                  "<o:order id=\"7\"><o:order id=\"7\">Fish &amp; chips</o:order></o:order></e:Envelope>"));
+    xmlfrag_drop_Text(&rewritten.ok);
   }
   xmlfrag_drop_Document(&envelope);
   return NULL;
@@ -139,6 +181,11 @@ static void test_an_argument_that_is_not_of_its_type_only_stops_the_call(void) {
   xmlfrag_Place place = {.kind = 2};
   xmlfrag_TextOrMoveError moved;
   EXPECT(xmlfrag_try_Document_insert(NULL, &document, &place, &document, 1, &moved) == xmlfrag_PANICKED);
+
+  xmlfrag_Edit edit = {.kind = 3};
+  xmlfrag_TextOrRewriteError rewritten;
+  EXPECT(xmlfrag_try_Document_rewrite(NULL, &document, (xmlfrag_DocumentSlice){NULL, 0}, (xmlfrag_EditSlice){&edit, 1},
+                                      1000, &rewritten) == xmlfrag_PANICKED);
   EXPECT(xmlfrag_Document_root(&document) == 1);
   xmlfrag_drop_Document(&document);
 }
@@ -154,6 +201,7 @@ int main(void) {
   test_the_tree_outlives_its_input();
   test_a_mismatched_tag_has_both_positions();
   test_the_budget_is_kept();
+  test_a_rewrite_makes_each_kind_of_edit();
   test_threads_can_share_a_document();
   test_prefixes_resolve_quickly_however_deep();
   test_a_bad_id_is_an_error();

@@ -10,3 +10,6 @@ $DIST/large
 
 compile test/memory.c memory
 $DIST/memory
+
+compile test/rewrites.c rewrites
+$DIST/rewrites

@@ -7,29 +7,39 @@ import ../tree/tree { Kind }
 const escaped_in_text = ascii_set("&<>\r")
 const escaped_in_value = ascii_set("&<\"\t\n\r")
 
+const xml_declaration = "<?xml version=\"1.0\" encoding=\"UTF-8\"?>\n"
+
 // A start tag is left open until we know whether its element is empty.
 pub type Output {
   text: Text,
+  counted: Int? = none,  // The bytes so far, if they're only counted and `text` stays empty.
   is_tag_open: Bool = false,
   // What a reader makes of `text`. That the two agree isn't proved, so tests compare with expat.
   pub readonly seen: ProofOnly<Seen> = proof_only(Seen.empty()),
 }
 
-pub fn Output.new() -> Output {
-  Output { text: "<?xml version=\"1.0\" encoding=\"UTF-8\"?>\n" }
+// `size` is how many bytes to make room for, if that's known.
+pub fn Output.new(size: Int = 0) -> Output {
+  var text = ""
+  text.reserve(size)
+  text.add(xml_declaration)
+  Output { text }
 }
+
+// Returns an output that finds how large a text would be, and keeps none of it.
+pub fn Output.counter() -> Output { Output { text: "", counted: xml_declaration.size } }
 
 pub spec fn Output.is_in_tag(self) -> Bool {
   @is_tag_open and @seen.current == @seen.nodes.size - 1 >= 0
 }
 
-pub fn Output.size(self) -> Size { @text.size }
+pub fn Output.size(self) -> Int { @counted else @text.size }
 
 pub fn Output.finish(take self) -> Text { take @text }
 
 pub fn Output.start_tag(edit self, prefix: Str, local: Str) {
   @close_start_tag()
-  @text.push('<')
+  @add("<")
   @add_name(prefix, local)
   @is_tag_open = true
   @seen = proof_only(@seen.with_node(:element, prefix, local))
@@ -54,11 +64,11 @@ pub fn Output.end_tag(edit self, prefix: Str, local: Str) {
   proved require @seen.innermost().prefix == prefix and @seen.innermost().text == local
 
   @seen = proof_only(@seen.with_end_tag())
-  if replace(edit @is_tag_open, false) { return @text.add("/>") }
+  if replace(edit @is_tag_open, false) { return @add("/>") }
 
-  @text.add("</")
+  @add("</")
   @add_name(prefix, local)
-  @text.push('>')
+  @add(">")
 }
 
 // Writes a node that can't have children.
@@ -66,50 +76,68 @@ pub fn Output.leaf(edit self, kind: Kind, content: Str) {
   @close_start_tag()
   @seen = proof_only(@seen.with_node(kind, "", content))
   match kind {
-    :text => add_escaped(edit @text, content, escaped_in_text)
-    :comment => @text.add("<!--{content}-->")
-    :instruction => @text.add("<?{content}?>")
+    :text => @add_escaped(content, escaped_in_text)
+    :comment => @add_between("<!--", content, "-->")
+    :instruction => @add_between("<?", content, "?>")
     :document | :element => panic("a {kind} isn't a leaf")
   }
 }
 
 fn Output.close_start_tag(edit self) {
-  if replace(edit @is_tag_open, false) { @text.push('>') }
+  if replace(edit @is_tag_open, false) { @add(">") }
 }
 
 fn Output.add_pair(edit self, prefix: Str, local: Str, value: Str) {
   require @is_tag_open
 
-  @text.push(' ')
+  @add(" ")
   @add_name(prefix, local)
-  @text.add("=\"")
-  add_escaped(edit @text, value, escaped_in_value)
-  @text.push('"')
+  @add("=\"")
+  @add_escaped(value, escaped_in_value)
+  @add("\"")
 }
 
 fn Output.add_name(edit self, prefix: Str, local: Str) {
-  if not prefix.is_empty() { @text.add("{prefix}:") }
-  @text.add(local)
+  if not prefix.is_empty() {
+    @add(prefix)
+    @add(":")
+  }
+
+  @add(local)
 }
 
-fn add_escaped(edit out: Text, text: Str, special: AsciiSet) {
+fn Output.add_between(edit self, opening: Str, content: Str, closing: Str) {
+  @add(opening)
+  @add(content)
+  @add(closing)
+}
+
+fn Output.add_escaped(edit self, text: Str, special: AsciiSet) {
   claim never panics
   claim terminates
 
   var rest = text
   loop {
     (plain, after) = rest.cut_in(special)
-    out.add(plain)
+    @add(plain)
     remaining = after else return
     match rest[plain.size] {
-      '&' => out.add("&amp;")
-      '<' => out.add("&lt;")
-      '>' => out.add("&gt;")
-      '"' => out.add("&quot;")
-      other => out.add("&#{other};")
+      '&' => @add("&amp;")
+      '<' => @add("&lt;")
+      '>' => @add("&gt;")
+      '"' => @add("&quot;")
+      other => @add("&#{other};")
     }
 
     rest = remaining
+  }
+}
+
+inline fn Output.add(edit self, piece: Str) {
+  match @counted {
+    // No limit is greater than the greatest Int, so there's no need to count past it.
+    some(count) => @counted = count.saturating_add(piece.size)
+    none => @text.add(piece)
   }
 }
 

@@ -1,0 +1,150 @@
+// Makes rewrites that are large in each way that a sender or a caller could choose. One that went
+// through the envelope for each edit, or wrote what it refuses, would never get through them.
+#include <stdio.h>
+#include <stdlib.h>
+#include <string.h>
+#include <time.h>
+#include "xmlfrag.h"
+
+#define DECLARATION "<?xml version=\"1.0\" encoding=\"UTF-8\"?>\n"
+
+enum { MANY = 100000, MB = 1 << 20 };
+
+// Some text, repeated. Its @ stands for the number of the repetition, from 1.
+typedef struct {
+  const char *text;
+  long count;
+} Part;
+
+typedef struct {
+  const char *name;
+  Part envelope[8], source[8];
+  Part result[8];                  // This is left out if the result is too large.
+  xmlfrag_Edit (*edit)(int64_t);  // Gives the edit at a position.
+  long count;
+  int64_t limit;
+} Case;
+
+static xmlfrag_Edit add(int64_t parent, int64_t id) {
+  xmlfrag_Place place = {.kind = xmlfrag_Place_last_in, .last_in = parent};
+  return (xmlfrag_Edit){.kind = xmlfrag_Edit_add, .add = {.place = place, .element = {.source = 0, .id = id}}};
+}
+
+static xmlfrag_Edit root_to_root(int64_t position) { return (void)position, add(1, 1); }
+
+static xmlfrag_Edit order_to_root(int64_t position) { return add(1, 2 + 2 * position); }
+
+static xmlfrag_Edit root_to_each(int64_t position) { return add(2 + position, 1); }
+
+static xmlfrag_Edit replace_backward(int64_t position) {
+  int64_t id = MANY + 1 - position;
+  return (xmlfrag_Edit){.kind = xmlfrag_Edit_replace, .replace = {.node = id, .element = {.source = 0, .id = id}}};
+}
+
+static xmlfrag_Edit remove_each(int64_t position) {
+  return (xmlfrag_Edit){.kind = xmlfrag_Edit_remove, .remove = 2 + position};
+}
+
+#define TEN(text) text text text text text text text text text text
+#define ORDER "<o n=\"@\">" TEN(TEN("0123456789")) "</o>"
+
+static const Case cases[] = {
+    {"a batch of orders",
+     {{"<B/>", 1}},
+     {{"<E>", 1}, {ORDER, 2000}, {"</E>", 1}},
+     {{"<B>", 1}, {ORDER, 2000}, {"</B>", 1}},
+     order_to_root, 2000, 10000000},
+    {"replacements",
+     {{"<B>", 1}, {"<x/>", MANY}, {"</B>", 1}},
+     {{"<E xmlns:m='urn:m'>", 1}, {"<m:o/>", MANY}, {"</E>", 1}},
+     {{"<B>", 1}, {"<m:o xmlns:m=\"urn:m\"/>", MANY}, {"</B>", 1}},
+     replace_backward, MANY, 10000000},
+    {"removals",
+     {{"<B>", 1}, {"<x/>", MANY}, {"</B>", 1}},
+     {{"<E/>", 1}},
+     {{"<B/>", 1}},
+     remove_each, MANY, 100},
+    {"a deep envelope",
+     {{"<B>", 1}, {"<x xmlns:q='@'>", MANY}, {"</x>", MANY}, {"</B>", 1}},
+     {{"<a/>", 1}},
+     {{"<B>", 1}, {"<x xmlns:q=\"@\">", MANY}, {"<a/></x>", MANY}, {"</B>", 1}},
+     root_to_each, MANY, 10000000},
+    {"many declarations",
+     {{"<B", 1}, {" xmlns:q@='Q'", MANY}, {"/>", 1}},
+     {{"<a", 1}, {" xmlns:r@='R'", MANY}, {"/>", 1}},
+     {{"<B", 1}, {" xmlns:q@=\"Q\"", MANY}, {">", 1}, {"<a/>", MANY}, {"</B>", 1}},
+     root_to_root, MANY, 10000000},
+    {"too much text", {{"<B/>", 1}}, {{"<a>", 1}, {"t", MB}, {"</a>", 1}}, {{0}}, root_to_root, MANY, 10000000},
+    {"too much for the heap", {{"<B/>", 1}}, {{"<a xmlns='", 1}, {"n", MB}, {"'/>", 1}}, {{0}}, root_to_root, MANY, 300 * MB},
+    {"most of the heap",
+     {{"<B/>", 1}},
+     {{"<a>" TEN(TEN(TEN("tt"))) "</a>", 1}},
+     {{"<B>", 1}, {"<a>" TEN(TEN(TEN("tt"))) "</a>", MANY}, {"</B>", 1}},
+     root_to_root, MANY, 300 * MB},
+};
+
+static const char *current;
+
+static void expect(bool is_true, const char *what) {
+  if (is_true) return;
+  fprintf(stderr, "%s: expected %s\n", current, what);
+  exit(1);
+}
+
+static xmlfrag_Bytes make(const char *start, const Part *parts) {
+  char *data;
+  size_t size;
+  FILE *out = open_memstream(&data, &size);
+  fputs(start, out);
+  for (const Part *part = parts; part->text; part++) {
+    for (long number = 1; number <= part->count; number++) {
+      const char *rest = part->text;
+      for (const char *at; (at = strchr(rest, '@')); rest = at + 1) fprintf(out, "%.*s%ld", (int)(at - rest), rest, number);
+      fputs(rest, out);
+    }
+  }
+  fclose(out);
+  return (xmlfrag_Bytes){(uint8_t *)data, size};
+}
+
+static xmlfrag_Document parsed(xmlfrag_Heap *heap, const Part *parts) {
+  xmlfrag_Bytes bytes = make("", parts);
+  xmlfrag_DocumentOrReadError result;
+  expect(xmlfrag_try_parse(heap, bytes, (int64_t)bytes.size, &result) == xmlfrag_RETURNED, "a document to fit the heap");
+  expect(result.kind == xmlfrag_DocumentOrReadError_ok, "a document to be read");
+  free((void *)bytes.data);
+  return result.ok;
+}
+
+static void run(const Case *test) {
+  current = test->name;
+  xmlfrag_Heap heap = {.limit = 256 * MB};
+  xmlfrag_Document envelope = parsed(&heap, test->envelope), source = parsed(&heap, test->source);
+  xmlfrag_Edit *edits = malloc(test->count * sizeof *edits);
+  for (long position = 0; position < test->count; position++) edits[position] = test->edit(position);
+
+  clock_t start = clock();
+  xmlfrag_TextOrRewriteError result;
+  xmlfrag_TryStatus status = xmlfrag_try_Document_rewrite(
+      &heap, &envelope, (xmlfrag_DocumentSlice){&source, 1}, (xmlfrag_EditSlice){edits, test->count}, test->limit, &result);
+  double seconds = (double)(clock() - start) / CLOCKS_PER_SEC;
+  expect(status == xmlfrag_RETURNED, "the rewrite to fit the heap");
+  expect(seconds < 5, "it to take well under ten seconds");
+  printf("%-24s %.2f s\n", test->name, seconds);
+
+  if (test->result[0].text) {
+    xmlfrag_Bytes expected = make(DECLARATION, test->result);
+    expect(result.kind == xmlfrag_TextOrRewriteError_ok, "the rewrite to succeed");
+    expect(result.ok.size == expected.size && memcmp(result.ok.data, expected.data, expected.size) == 0, "another text");
+    free((void *)expected.data);
+  } else {
+    expect(result.kind == xmlfrag_TextOrRewriteError_failed, "a refusal");
+    expect(result.failed.kind == xmlfrag_RewriteError_too_large, "it to be too large");
+  }
+  free(edits);
+  xmlfrag_free_heap(&heap);
+}
+
+int main(void) {
+  for (size_t index = 0; index < sizeof cases / sizeof *cases; index++) run(&cases[index]);
+}
