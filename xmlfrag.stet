@@ -14,7 +14,7 @@ import ./tree/pool { Budget }
 import ./tree/prefixes { Prefixes }
 import ./tree/rules { is_complete, namespace_at }
 import ./tree/tree { Kind, Tree, document_node }
-import ./writing/around { Around }
+import ./writing/around { Around, Matches }
 import ./writing/edits { Edit, Rewrite, RewriteError, Source }
 import ./writing/envelope { write_envelope }
 import ./writing/fragment { write_fragment }
@@ -225,7 +225,8 @@ export fn Document.lift(self, element: Int) -> Text fails MoveError uses nothing
 
   if not @is_element(element) { fail :not_an_element }
   var out = Output.new()
-  write_fragment(edit out, @tree, @prefixes, element, Around.new(@tree, @prefixes, document_node))
+  var around = Around.new(@tree, @prefixes, document_node), matches = Matches.new()
+  write_fragment(edit out, @tree, @prefixes, element, around, edit matches)
   out.finish()
 }
 

@@ -74,6 +74,11 @@ static const Case cases[] = {
      {{"<a", 1}, {" xmlns:r@='R'", MANY}, {"/>", 1}},
      {{"<B", 1}, {" xmlns:q@=\"Q\"", MANY}, {">", 1}, {"<a/>", MANY}, {"</B>", 1}},
      root_to_root, MANY, 10000000},
+    {"a long namespace",
+     {{"<B xmlns='", 1}, {"long", 2 * MB}, {"'/>", 1}},
+     {{"<a xmlns='", 1}, {"long", 2 * MB}, {"'/>", 1}},
+     {{"<B xmlns=\"", 1}, {"long", 2 * MB}, {"\">", 1}, {"<a/>", MANY}, {"</B>", 1}},
+     root_to_root, MANY, 10000000},
     {"too much text", {{"<B/>", 1}}, {{"<a>", 1}, {"t", MB}, {"</a>", 1}}, {{0}}, root_to_root, MANY, 10000000},
     {"too much for the heap", {{"<B/>", 1}}, {{"<a xmlns='", 1}, {"n", MB}, {"'/>", 1}}, {{0}}, root_to_root, MANY, 300 * MB},
     {"most of the heap",

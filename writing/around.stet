@@ -27,12 +27,39 @@ pub fn Around.has(self, prefix: Str) -> Bool {
 }
 
 // Whether a declaration of `source` says what's already so here.
-pub fn Around.shares(self, source: Tree, index: Size) -> Bool {
+pub fn Around.shares(self, source: Tree, index: Size, edit matches: Matches) -> Bool {
   proved require is_complete(source) and index < source.declarations.size
+  proved require matches.agrees(source, @tree)
   claim never panics
   claim result == (@get(source.declarations[index].prefix) == declared_namespace(source, index))
+  claim matches.agrees(source, @tree)
 
   declaration = source.declarations[index]
-  @prefixes.resolve(@tree, @parent, declaration.prefix)
-    == source.namespace_name(declaration.namespace)
+  own = @prefixes.get(@parent, declaration.prefix) else return false
+  matches.find(source, declaration.namespace, @tree) == @tree.namespace_of(own)
+}
+
+// Where an envelope has the namespaces of one source, as far as anyone has asked. A sender chooses
+// how long a namespace's name is, so it isn't compared again for each element that's moved.
+pub type Matches { positions: Map<Size, Size?> }
+
+pub fn Matches.new() -> Matches { Matches { positions: Map() } }
+
+pub spec fn Matches.agrees(self, source: Tree, envelope: Tree) -> Bool {
+  every namespace, position in @positions {
+    namespace < source.namespaces.size
+      and position == envelope.namespaces.position(source.namespace_name(namespace))
+  }
+}
+
+fn Matches.find(edit self, source: Tree, namespace: Size, envelope: Tree) -> Size? {
+  proved require @agrees(source, envelope) and namespace < source.namespaces.size
+  claim never panics
+  claim result == envelope.namespaces.position(source.namespace_name(namespace))
+  claim @agrees(source, envelope)
+
+  if @positions.get(namespace) is some(known) { return known }
+  position: Size? = envelope.namespaces.position(source.namespace_name(namespace))
+  @positions[namespace] = position
+  position
 }

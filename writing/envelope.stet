@@ -2,7 +2,7 @@
 
 part proofs/envelope
 
-import ./around { Around }
+import ./around { Around, Matches }
 import ./fragment { write_fragment }
 import ./model { Namespaces, Seen, SeenNode, moved_id }
 import ./output { Output }
@@ -59,7 +59,8 @@ pub fn write_envelope(
     step = walk.next() else break
     if step == place {
       prove added == 0 and inside == parent and upcoming == at
-      write_fragment(edit out, source, source_prefixes, element, Around.new(tree, prefixes, parent))
+      var around = Around.new(tree, prefixes, parent), matches = Matches.new()
+      write_fragment(edit out, source, source_prefixes, element, around, edit matches)
       spec added = size
       prove has_nodes(out.seen, tree, upcoming, at, size)
       prove has_addition(out.seen, parent, at, source, element)

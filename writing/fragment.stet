@@ -2,7 +2,7 @@
 
 part proofs/fragment
 
-import ./around { Around }
+import ./around { Around, Matches }
 import ./declared { Declared }
 import ./mentions { is_mentioned }
 import ./model { Namespaces, Seen, SeenNode }
@@ -38,13 +38,14 @@ pub fn write_fragment(
   prefixes: Prefixes,
   element: Size,
   around: Around,
+  edit matches: Matches,
 ) {
   spec before = old out.seen
   spec start = before.nodes.size
   proved require is_complete(tree)
     and element < tree.nodes.size
     and tree.nodes[element].kind == :element
-  proved require prefixes.agrees(tree, tree.nodes.size)
+  proved require prefixes.agrees(tree, tree.nodes.size) and matches.agrees(tree, around.tree)
   proved require 0 <= before.current < start
   proved require every prefix: Text {
     around.get(prefix) == before.innermost().namespaces.get(prefix)
@@ -55,8 +56,9 @@ pub fn write_fragment(
   claim out.seen.extends(before) and out.seen.current == before.current
   claim out.seen.nodes.size == start + tree.nodes[element].end - element
   claim out.seen.has_element(start, tree, element) and out.seen.node(start).parent == before.current
+  claim matches.agrees(tree, around.tree)
 
-  plan = Plan.new(tree, prefixes, element, around)
+  plan = Plan.new(tree, prefixes, element, around, edit matches)
   declared = Declared.new(tree, plan, around, proof_only(out.seen.innermost().namespaces))
   var writer = Writer { tree, plan, declared, element: proof_only(element) }
   var walk = steps(tree, element, tree.nodes[element].end)

@@ -1,6 +1,6 @@
 // Decides which of a tree's namespace declarations go with an element, and under which prefixes.
 
-import ./around { Around }
+import ./around { Around, Matches }
 import ./mentions { has_prefix, is_mentioned, is_prefix_at, prefix_at }
 import ../tree/pool { Span }
 import ../tree/prefixes { Prefixes }
@@ -113,14 +113,21 @@ spec fn Plan.renames_clashes(self, tree: Tree, element: Size, around: Around) ->
 }
 
 // Plans how to write an element at the place `around`.
-pub fn Plan.new(tree: Tree, prefixes: Prefixes, element: Size, around: Around) -> Plan {
+pub fn Plan.new(
+  tree: Tree,
+  prefixes: Prefixes,
+  element: Size,
+  around: Around,
+  edit matches: Matches,
+) -> Plan {
+  proved require matches.agrees(tree, around.tree)
   proved require prefixes.agrees(tree, tree.nodes.size)
   proved require is_complete(tree) and element < tree.nodes.size
   claim never panics
   claim result.has_what_is_needed(tree, element)
   claim result.renames_safely(tree, element)
   claim result.renames_clashes(tree, element, around)
-  claim result.knows_shared(tree, around)
+  claim result.knows_shared(tree, around) and matches.agrees(tree, around.tree)
 
   // A new prefix can't capture a name, since neither the envelope nor the element uses it.
   claim every _, prefix in result.renamed { around.get(prefix) is none }
@@ -131,7 +138,7 @@ pub fn Plan.new(tree: Tree, prefixes: Prefixes, element: Size, around: Around) -
   found = find_uses(tree, prefixes, element)
   spec by_values = found.by_values
   used = found.by_names.union(found.by_values).into_list().sorted()
-  shared = find_shared(tree, used, around)
+  shared = find_shared(tree, used, around, edit matches)
 
   // We never change a value, so its prefix has to stay, even if that hides the envelope's.
   clashing = used.filter(index => {
@@ -259,9 +266,11 @@ fn Uses.add_mentions(edit self, tree: Tree, prefixes: Prefixes, id: Size, value:
   }
 }
 
-fn find_shared(tree: Tree, used: [Size], around: Around) -> Set<Size> {
+fn find_shared(tree: Tree, used: [Size], around: Around, edit matches: Matches) -> Set<Size> {
+  proved require matches.agrees(tree, around.tree)
   proved require is_complete(tree) and every index in used { index < tree.declarations.size }
   claim never panics
+  claim matches.agrees(tree, around.tree)
   claim every index in result { used.has(index) }
   claim every index in used {
     result.has(index)
@@ -270,7 +279,7 @@ fn find_shared(tree: Tree, used: [Size], around: Around) -> Set<Size> {
 
   var shared = Set<Size>()
   for index in used {
-    if around.shares(tree, index) { shared.add(index) }
+    if around.shares(tree, index, edit matches) { shared.add(index) }
   }
 
   shared

@@ -1,6 +1,6 @@
 // Writes an envelope with many edits made, in one walk through it.
 
-import ./around { Around }
+import ./around { Around, Matches }
 import ./edits { Rewrite, RewriteError }
 import ./envelope { write_step }
 import ./fragment { write_fragment }
@@ -19,12 +19,13 @@ pub fn write_rewritten(
   limit: Int,
 ) fails RewriteError {
   tree = rewrite.envelope
+  var matches = List.filled(rewrite.sources.size, Matches.new())
   var walk = steps(tree, document_node + 1, tree.nodes.size), done = 0
   while out.size() <= limit {
     if schedule.moves.get(done) is some(move)
         and move.next == walk.upcoming
         and move.parent == walk.open.last() {
-      write_move(edit out, rewrite, move, Around.new(tree, prefixes, move.parent))
+      write_move(edit out, rewrite, move, Around.new(tree, prefixes, move.parent), edit matches)
       done += 1
     } else {
       step = walk.next() else return
@@ -35,7 +36,20 @@ pub fn write_rewritten(
   fail :too_large
 }
 
-fn write_move(edit out: Output, rewrite: Rewrite, move: Move, around: Around) {
+fn write_move(
+  edit out: Output,
+  rewrite: Rewrite,
+  move: Move,
+  around: Around,
+  edit matches: [Matches],
+) {
   source = rewrite.sources[move.element.source]
-  write_fragment(edit out, source.tree, source.prefixes, move.element.id, around)
+  write_fragment(
+    edit out,
+    source.tree,
+    source.prefixes,
+    move.element.id,
+    around,
+    edit matches[move.element.source],
+  )
 }
