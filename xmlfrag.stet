@@ -226,7 +226,7 @@ export fn Document.lift(self, element: Int) -> Text fails MoveError uses nothing
   if not @is_element(element) { fail :not_an_element }
   var out = Output.new()
   var around = Around.new(@tree, @prefixes, document_node), matches = Matches.new()
-  write_fragment(edit out, @tree, @prefixes, element, around, edit matches)
+  write_fragment(edit out, @tree, @prefixes, element, edit around, edit matches)
   out.finish()
 }
 

@@ -36,6 +36,8 @@ static xmlfrag_Edit order_to_root(int64_t position) { return add(1, 2 + 2 * posi
 
 static xmlfrag_Edit root_to_each(int64_t position) { return add(2 + position, 1); }
 
+static xmlfrag_Edit root_to_each_leaf(int64_t position) { return add(2 + MANY + position, 1); }
+
 static xmlfrag_Edit replace_backward(int64_t position) {
   int64_t id = MANY + 1 - position;
   return (xmlfrag_Edit){.kind = xmlfrag_Edit_replace, .replace = {.node = id, .element = {.source = 0, .id = id}}};
@@ -79,6 +81,24 @@ static const Case cases[] = {
      {{"<a xmlns='", 1}, {"long", 2 * MB}, {"'/>", 1}},
      {{"<B xmlns=\"", 1}, {"long", 2 * MB}, {"\">", 1}, {"<a/>", MANY}, {"</B>", 1}},
      root_to_root, MANY, 10000000},
+    {"many taken prefixes",
+     {{"<B xmlns:p='E'", 1}, {" xmlns:p@='E'", MANY}, {">", 1}, {"<x/>", MANY}, {"</B>", 1}},
+     {{"<p:a xmlns:p='P'/>", 1}},
+     {{"<B xmlns:p=\"E\"", 1}, {" xmlns:p@=\"E\"", MANY}, {">", 1},
+      {"<x><p100001:a xmlns:p100001=\"P\"/></x>", MANY}, {"</B>", 1}},
+     root_to_each, MANY, 10000000},
+    {"prefixes taken again",
+     {{"<B xmlns:p='E'", 1}, {" xmlns:p@='E'", MANY}, {">", 1}, {"<x xmlns:p@='X' xmlns:p100001='X'/>", MANY}, {"</B>", 1}},
+     {{"<p:a xmlns:p='P'/>", 1}},
+     {{"<B xmlns:p=\"E\"", 1}, {" xmlns:p@=\"E\"", MANY}, {">", 1},
+      {"<x xmlns:p@=\"X\" xmlns:p100001=\"X\"><p100002:a xmlns:p100002=\"P\"/></x>", MANY}, {"</B>", 1}},
+     root_to_each, MANY, 20000000},
+    {"prefixes taken by depth",
+     {{"<B xmlns:p='E'>", 1}, {"<x xmlns:p@='X'>", MANY}, {"<y/>", MANY}, {"</x>", MANY}, {"</B>", 1}},
+     {{"<p:a xmlns:p='P'/>", 1}},
+     {{"<B xmlns:p=\"E\">", 1}, {"<x xmlns:p@=\"X\">", MANY},
+      {"<y><p100001:a xmlns:p100001=\"P\"/></y>", MANY}, {"</x>", MANY}, {"</B>", 1}},
+     root_to_each_leaf, MANY, 10000000},
     {"too much text", {{"<B/>", 1}}, {{"<a>", 1}, {"t", MB}, {"</a>", 1}}, {{0}}, root_to_root, MANY, 10000000},
     {"too much for the heap", {{"<B/>", 1}}, {{"<a xmlns='", 1}, {"n", MB}, {"'/>", 1}}, {{0}}, root_to_root, MANY, 300 * MB},
     {"most of the heap",

@@ -1,3 +1,4 @@
+import random { Rng }
 import ./helpers { roomy, without_declaration }
 import ../writing/edits { Addition, Edit, Element, Replacement, RewriteError }
 import ../writing/places { Place }
@@ -62,6 +63,41 @@ test "each element gets its own prefixes, and a replaced node's declarations don
   expect rewritten(envelope, sources, edits)
     == `<B xmlns:m="urn:0"><m1:a xmlns:m1="urn:1"/><m1:a xmlns:m1="urn:2"/>`
       + `<m:b xmlns:m="urn:1" p="/m:c"/></B>`
+}
+
+// Returns a random element that binds many of p1 to p39, and its text once p:a is added last in it
+// and in each of its descendants. That element keeps p3 and p16 for itself.
+fn crowded(edit rng: Rng, outer: Set<Int>, depth: Int) -> (Text, Text) {
+  var bound = copy outer, xml = `<e xmlns:p="E"`
+  share = 1 + rng.below(9)
+  for number in 1..40 {
+    if rng.below(10) < share {
+      bound.add(number)
+      xml.add(" xmlns:p{number}=\"N\"")
+    }
+  }
+
+  xml.add(">")
+  var expected = copy xml
+  for _ in 0..rng.below(depth + 1) {
+    (child, rewritten_child) = crowded(edit rng, bound, depth - 1)
+    xml.add(child)
+    expected.add(rewritten_child)
+  }
+
+  var free = 1
+  while bound.has(free) or free is 3 | 16 { free += 1 }
+  kept = [3, 16].filter(number => not bound.has(number)).map(number => " xmlns:p{number}=\"N\"")
+  added = "<p{free}:a xmlns:p{free}=\"P\"{kept.join("")} p3:x=\"\" p16:y=\"\"/>"
+  ("{xml}</e>", "{expected}{added}</e>")
+}
+
+test "a new prefix is the first that's free at its own place" (seed: u64) {
+  var rng = random.new(seed)
+  (envelope, expected) = crowded(edit rng, Set(), 4)
+  source = `<p:a xmlns:p="P" xmlns:p3="N" xmlns:p16="N" p3:x="" p16:y=""/>`
+  edits = List.filled_by(envelope.count("<e"), index => add(:last_in(index + 1), 1))
+  expect rewritten(envelope, [source], edits, roomy) == expected
 }
 
 test "an element of the envelope comes whole, whatever other edits do to it" {

@@ -1,12 +1,18 @@
 // What the prefixes stand for at the place that an element moves to. They're looked up one at a
 // time, so a move costs the same however many ancestors and declarations surround its place.
 
+import ./runs { Runs }
 import ../tree/prefixes { Prefixes }
 import ../tree/rules { declared_namespace, is_complete, namespace_at }
 import ../tree/tree { Tree }
 
 // A place that's directly inside `parent`.
-pub type Around { pub readonly tree: read Tree, prefixes: read Prefixes, pub readonly parent: Size }
+pub type Around {
+  pub readonly tree: read Tree,
+  prefixes: read Prefixes,
+  pub readonly parent: Size,
+  runs: Runs,
+}
   claim is_complete(@tree) and @prefixes.agrees(@tree, @tree.nodes.size)
   claim @parent < @tree.nodes.size
 
@@ -14,7 +20,14 @@ pub fn Around.new(tree: Tree, prefixes: Prefixes, parent: Size) -> Around {
   proved require is_complete(tree) and prefixes.agrees(tree, tree.nodes.size)
   proved require parent < tree.nodes.size
 
-  Around { tree, prefixes, parent }
+  Around { tree, prefixes, parent, runs: Runs.new() }
+}
+
+// Goes to another place in the same envelope, and keeps what has been found out about that.
+pub fn Around.move_to(edit self, parent: Size) {
+  proved require parent < @tree.nodes.size
+
+  @parent = parent
 }
 
 pub spec fn Around.get(self, prefix: Str) -> Str? { namespace_at(@tree, @parent, prefix) }
@@ -24,6 +37,11 @@ pub fn Around.has(self, prefix: Str) -> Bool {
   claim result == (@get(prefix) is not none)
 
   @prefixes.get(@parent, prefix) is not none
+}
+
+// Returns the first number from `first` on that makes a prefix which isn't bound here.
+pub fn Around.first_unbound(edit self, prefix: Str, first: Int) -> Int {
+  @runs.first_unbound(@tree, @prefixes, @parent, prefix, first)
 }
 
 // Whether a declaration of `source` says what's already so here.

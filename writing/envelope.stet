@@ -60,7 +60,7 @@ pub fn write_envelope(
     if step == place {
       prove added == 0 and inside == parent and upcoming == at
       var around = Around.new(tree, prefixes, parent), matches = Matches.new()
-      write_fragment(edit out, source, source_prefixes, element, around, edit matches)
+      write_fragment(edit out, source, source_prefixes, element, edit around, edit matches)
       spec added = size
       prove has_nodes(out.seen, tree, upcoming, at, size)
       prove has_addition(out.seen, parent, at, source, element)

@@ -37,7 +37,7 @@ pub fn write_fragment(
   tree: Tree,
   prefixes: Prefixes,
   element: Size,
-  around: Around,
+  edit around: Around,
   edit matches: Matches,
 ) {
   spec before = old out.seen
@@ -58,7 +58,7 @@ pub fn write_fragment(
   claim out.seen.has_element(start, tree, element) and out.seen.node(start).parent == before.current
   claim matches.agrees(tree, around.tree)
 
-  plan = Plan.new(tree, prefixes, element, around, edit matches)
+  plan = Plan.new(tree, prefixes, element, edit around, edit matches)
   declared = Declared.new(tree, plan, around, proof_only(out.seen.innermost().namespaces))
   var writer = Writer { tree, plan, declared, element: proof_only(element) }
   var walk = steps(tree, element, tree.nodes[element].end)

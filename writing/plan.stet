@@ -117,7 +117,7 @@ pub fn Plan.new(
   tree: Tree,
   prefixes: Prefixes,
   element: Size,
-  around: Around,
+  edit around: Around,
   edit matches: Matches,
 ) -> Plan {
   proved require matches.agrees(tree, around.tree)
@@ -145,7 +145,7 @@ pub fn Plan.new(
     not found.by_values.has(index) and not shared.has(index) and would_hide(tree, index, around)
   })
 
-  renamed = rename(tree, clashing, taken_prefixes(tree, used), around)
+  renamed = rename(tree, clashing, taken_prefixes(tree, used), edit around)
   prove every index, _ in renamed { not by_values.has(index) }
   prove every id in element..tree.nodes[element].end {
     every index in used {
@@ -302,7 +302,12 @@ fn taken_prefixes(tree: Tree, used: [Size]) -> Set<Text> {
 }
 
 // Gives each declaration a new prefix. Those that had the same prefix still do.
-fn rename(tree: Tree, declarations: [Size], taken: Set<Text>, around: Around) -> Map<Size, Text> {
+fn rename(
+  tree: Tree,
+  declarations: [Size],
+  taken: Set<Text>,
+  edit around: Around,
+) -> Map<Size, Text> {
   claim every _, prefix in result { around.get(prefix) is none }
   claim every _, prefix in result { not taken.has(prefix) and not prefix.is_empty() }
   claim every index, _ in result { declarations.has(index) and index < tree.declarations.size }
@@ -313,8 +318,8 @@ fn rename(tree: Tree, declarations: [Size], taken: Set<Text>, around: Around) ->
     }
   }
 
-  replacements =
-    replace_prefixes(declarations.map(index => tree.declarations[index].prefix), copy taken, around)
+  prefixes = declarations.map(index => tree.declarations[index].prefix)
+  replacements = replace_prefixes(prefixes, copy taken, edit around)
   var renamed = Map<Size, Text>()
   for index in declarations {
     invariant every each, prefix in renamed {
@@ -328,7 +333,11 @@ fn rename(tree: Tree, declarations: [Size], taken: Set<Text>, around: Around) ->
 }
 
 // Chooses a replacement for each of some prefixes, which may be listed more than once.
-fn replace_prefixes(prefixes: [Text], take taken: Set<Text>, around: Around) -> Map<Text, Text> {
+fn replace_prefixes(
+  prefixes: [Text],
+  take taken: Set<Text>,
+  edit around: Around,
+) -> Map<Text, Text> {
   claim every prefix in prefixes { result.has(prefix) }
 
   // A new prefix is never one that's in use, and no two prefixes get the same one.
@@ -348,7 +357,7 @@ fn replace_prefixes(prefixes: [Text], take taken: Set<Text>, around: Around) -> 
     invariant every _, each in replacements { taken.has(each) and not (old taken).has(each) }
 
     if replacements.has(prefix) { continue }
-    replacement = unused_prefix(prefix, taken, around)
+    replacement = unused_prefix(prefix, taken, edit around)
     taken.add(replacement)
     replacements[prefix] = replacement
   }
@@ -357,22 +366,19 @@ fn replace_prefixes(prefixes: [Text], take taken: Set<Text>, around: Around) -> 
 }
 
 // Returns the first of p1, p2 and so on that's neither taken nor bound in `around`, for a prefix p.
-fn unused_prefix(prefix: Str, taken: Set<Text>, around: Around) -> Text {
+fn unused_prefix(prefix: Str, taken: Set<Text>, edit around: Around) -> Text {
   claim never panics
   claim not taken.has(result) and around.get(result) is none and not result.is_empty()
 
-  for number in 1..taken.size + around.tree.declarations.size + 2 {
-    invariant every tried in 1..number { is_used(prefix, tried, taken, around) }
-
+  var number = 0
+  loop {
+    number = around.first_unbound(prefix, number + 1)
     candidate = "{prefix}{number}"
-    if not taken.has(candidate) and not around.has(candidate) { return candidate }
+    if not taken.has(candidate) { return candidate }
   }
-
-  proof not_all_used(prefix, taken, around)
-  panic("there were more candidates than prefixes in use")
 }
 
-spec fn is_used(prefix: Str, number: Size, taken: Set<Text>, around: Around) -> Bool {
+spec fn is_used(prefix: Str, number: Int, taken: Set<Text>, around: Around) -> Bool {
   taken.has("{prefix}{number}") or around.get("{prefix}{number}") is not none
 }
 

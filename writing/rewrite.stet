@@ -5,7 +5,7 @@ import ./edits { Rewrite, RewriteError }
 import ./envelope { write_step }
 import ./fragment { write_fragment }
 import ./output { Output }
-import ./schedule { Move, Schedule }
+import ./schedule { Schedule }
 import ../tree/prefixes { Prefixes }
 import ../tree/steps { steps }
 import ../tree/tree { document_node }
@@ -19,13 +19,23 @@ pub fn write_rewritten(
   limit: Int,
 ) fails RewriteError {
   tree = rewrite.envelope
+  var around = Around.new(tree, prefixes, document_node)
   var matches = List.filled(rewrite.sources.size, Matches.new())
   var walk = steps(tree, document_node + 1, tree.nodes.size), done = 0
   while out.size() <= limit {
     if schedule.moves.get(done) is some(move)
         and move.next == walk.upcoming
         and move.parent == walk.open.last() {
-      write_move(edit out, rewrite, move, Around.new(tree, prefixes, move.parent), edit matches)
+      source = rewrite.sources[move.element.source]
+      around.move_to(move.parent)
+      write_fragment(
+        edit out,
+        source.tree,
+        source.prefixes,
+        move.element.id,
+        edit around,
+        edit matches[move.element.source],
+      )
       done += 1
     } else {
       step = walk.next() else return
@@ -34,22 +44,4 @@ pub fn write_rewritten(
   }
 
   fail :too_large
-}
-
-fn write_move(
-  edit out: Output,
-  rewrite: Rewrite,
-  move: Move,
-  around: Around,
-  edit matches: [Matches],
-) {
-  source = rewrite.sources[move.element.source]
-  write_fragment(
-    edit out,
-    source.tree,
-    source.prefixes,
-    move.element.id,
-    around,
-    edit matches[move.element.source],
-  )
 }
