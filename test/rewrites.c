@@ -170,6 +170,29 @@ static void run(const Case *test) {
   xmlfrag_free_heap(&heap);
 }
 
+// Refuses a result that's nearly all one element, again and again. Going through that element each
+// time would take many seconds.
+static void refuse_one_huge(const char *name, const Part *parts, bool is_envelope) {
+  current = name;
+  xmlfrag_Heap heap = {.limit = 256 * MB};
+  xmlfrag_Document huge = parsed(&heap, parts), small = parsed(&heap, (Part[]){{"<B/>", 1}, {0}});
+  xmlfrag_Edit edit = add(1, 1);
+
+  clock_t start = clock();
+  for (int round = 0; round < 1000; round++) {
+    xmlfrag_TextOrRewriteError result = xmlfrag_Document_rewrite(
+        is_envelope ? &huge : &small, (xmlfrag_DocumentSlice){&huge, 1}, (xmlfrag_EditSlice){&edit, 1}, 1000);
+    expect(result.kind == xmlfrag_TextOrRewriteError_failed, "a refusal");
+    expect(result.failed.kind == xmlfrag_RewriteError_too_large, "it to be too large");
+    expect(clock() - start < CLOCKS_PER_SEC, "a refusal to cost little");
+  }
+  xmlfrag_free_heap(&heap);
+}
+
 int main(void) {
   for (size_t index = 0; index < sizeof cases / sizeof *cases; index++) run(&cases[index]);
+
+  refuse_one_huge("a huge text", (Part[]){{"<a>", 1}, {">", 4 * MB}, {"</a>", 1}, {0}}, false);
+  refuse_one_huge("many empty comments", (Part[]){{"<a>", 1}, {"<!---->", 5 * MANY}, {"</a>", 1}, {0}}, false);
+  refuse_one_huge("a huge value", (Part[]){{"<a x='", 1}, {"\"", 4 * MB}, {"'/>", 1}, {0}}, true);
 }
