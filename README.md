@@ -2,7 +2,7 @@
 A library for C programs that pass XML messages along. It reads a whole document into a checked tree, with entities expanded within a byte budget and each prefix resolved to its namespace. It then writes any element as a document of its own, or inside another envelope, without changing the namespace of anything in it.
 
 ## Try it
-hosts/c/relay.c is a small caller to start from. It takes the payload out of a SOAP-style message, and prints it alone or in another envelope. It refuses a message that has a second Body, or whose Body holds more than one element.
+hosts/c/relay.c is a small caller to start from. It takes the elements out of a SOAP-style message's Body, and prints one alone, or all of them in another envelope. It refuses a message that has a second Body.
 
     stet release xmlfrag.stet --lib c -o out
     cc -O2 -iquote out hosts/c/relay.c out/xmlfrag_try.c out/libxmlfrag.a -pthread -o out/relay

@@ -1,4 +1,5 @@
-// Takes the payload out of a SOAP-style message, and prints it alone or in another envelope.
+// Takes the elements out of a SOAP-style message's Body, and prints one alone, or all of them in
+// another envelope.
 //
 //     relay BUDGET MESSAGE [ENVELOPE]
 #include <errno.h>
@@ -11,6 +12,9 @@
 // The most memory that one message may take. The budget only limits text, and a small document can
 // make a tree that's over a hundred times its budget.
 #define MEMORY_LIMIT ((size_t)256 << 20)
+
+// The largest result in an envelope.
+#define RESULT_LIMIT ((size_t)256 << 20)
 
 static const char *why_stopped(xmlfrag_TryStatus status) {
   return status == xmlfrag_OUT_OF_MEMORY ? "out of memory" : xmlfrag_stopped();
@@ -99,6 +103,50 @@ static bool refuse(const char *path, const char *reason) {
   return false;
 }
 
+static bool print(xmlfrag_Text text) {
+  fwrite(text.data, 1, text.size, stdout);
+  putchar('\n');
+  return (fflush(stdout) == 0 && !ferror(stdout)) || refuse("standard output", "can't write");
+}
+
+static bool print_alone(xmlfrag_Heap *heap, const char *path, const xmlfrag_Document *message, int64_t payload) {
+  // A document has only one root, so a second element would be lost.
+  if (next_element(message, payload).is_some) return refuse(path, "the Body holds more than one element");
+
+  xmlfrag_TextOrMoveError lifted;
+  xmlfrag_TryStatus status = xmlfrag_try_Document_lift(heap, message, payload, &lifted);
+  if (status != xmlfrag_RETURNED) return refuse(path, why_stopped(status));
+  if (lifted.kind != xmlfrag_TextOrMoveError_ok) return refuse(path, "the payload can't be moved");
+  return print(lifted.ok);
+}
+
+// Prints an envelope with the element `first` and those after it at the end of its `body`.
+static bool print_wrapped(xmlfrag_Heap *heap, const char *path, const xmlfrag_Document *message,
+                          xmlfrag_IntOrNone first, const xmlfrag_Document *envelope, int64_t body) {
+  size_t count = 0;
+  for (xmlfrag_IntOrNone id = first; id.is_some; id = next_element(message, id.value)) count++;
+  xmlfrag_Edit *edits = calloc(count, sizeof *edits), *edit = edits;
+  if (!edits) return refuse(path, "out of memory");
+
+  xmlfrag_Place place = {.kind = xmlfrag_Place_last_in, .last_in = body};
+  for (xmlfrag_IntOrNone id = first; id.is_some; id = next_element(message, id.value)) {
+    xmlfrag_Element element = {.source = 0, .id = id.value};
+    *edit++ = (xmlfrag_Edit){.kind = xmlfrag_Edit_add, .add = {.place = place, .element = element}};
+  }
+
+  // The result is made in the heap too, so that needs room for the largest one.
+  heap->limit += RESULT_LIMIT;
+  xmlfrag_TextOrRewriteError result;
+  xmlfrag_TryStatus status = xmlfrag_try_Document_rewrite(
+      heap, envelope, (xmlfrag_DocumentSlice){message, 1}, (xmlfrag_EditSlice){edits, count}, RESULT_LIMIT, &result);
+  free(edits);
+  if (status != xmlfrag_RETURNED) return refuse(path, why_stopped(status));
+  if (result.kind == xmlfrag_TextOrRewriteError_ok) return print(result.ok);
+
+  bool is_too_large = result.failed.kind == xmlfrag_RewriteError_too_large;
+  return refuse(path, is_too_large ? "the result is too large" : "the payload can't be moved");
+}
+
 static bool relay(xmlfrag_Heap *heap, int64_t budget, const char *path, const char *envelope_path) {
   xmlfrag_Document message;
   if (!load(heap, path, budget, &message)) return false;
@@ -109,29 +157,13 @@ static bool relay(xmlfrag_Heap *heap, int64_t budget, const char *path, const ch
 
   xmlfrag_IntOrNone payload = find_payload(&message, message_body);
   if (!payload.is_some) return refuse(path, "there's no Body with an element in it");
+  if (!envelope_path) return print_alone(heap, path, &message, payload.value);
 
-  // Only one element is passed on, so a second would be lost.
-  if (next_element(&message, payload.value).is_some) return refuse(path, "the Body holds more than one element");
-
-  xmlfrag_TextOrMoveError moved;
-  xmlfrag_TryStatus status;
-  if (envelope_path) {
-    xmlfrag_Document envelope;
-    if (!load(heap, envelope_path, budget, &envelope)) return false;
-    xmlfrag_IntOrNone body = find_body(&envelope);
-    if (!body.is_some) return refuse(envelope_path, "there's no Body");
-
-    xmlfrag_Place place = {.kind = xmlfrag_Place_last_in, .last_in = body.value};
-    status = xmlfrag_try_Document_insert(heap, &envelope, &place, &message, payload.value, &moved);
-  } else {
-    status = xmlfrag_try_Document_lift(heap, &message, payload.value, &moved);
-  }
-
-  if (status != xmlfrag_RETURNED) return refuse(path, why_stopped(status));
-  if (moved.kind != xmlfrag_TextOrMoveError_ok) return refuse(path, "the payload can't be moved");
-  fwrite(moved.ok.data, 1, moved.ok.size, stdout);
-  putchar('\n');
-  return (fflush(stdout) == 0 && !ferror(stdout)) || refuse("standard output", "can't write");
+  xmlfrag_Document envelope;
+  if (!load(heap, envelope_path, budget, &envelope)) return false;
+  xmlfrag_IntOrNone body = find_body(&envelope);
+  if (!body.is_some) return refuse(envelope_path, "there's no Body");
+  return print_wrapped(heap, path, &message, payload, &envelope, body.value);
 }
 
 int main(int argc, char **argv) {

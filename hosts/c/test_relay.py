@@ -76,6 +76,29 @@ class RelayTest(unittest.TestCase):
         error = "two.xml: the Body holds more than one element\n"
         self.assertEqual(relay_files({"two.xml": TWO_ELEMENTS}), (1, "", error))
 
+    def test_moves_several_payloads_into_an_envelope(self):
+        message = {"two.xml": '<E xmlns:m="urn:m"><Body><m:a/><!--c--><b/></Body></E>'}
+        sent = '<V xmlns:m="urn:r"><Body><m1:a xmlns:m1="urn:m"/><b/></Body></V>'
+        self.assertEqual(
+            relay_files({**message, "v.xml": '<V xmlns:m="urn:r"><Body/></V>'}), (0, f"{DECLARATION}{sent}\n", "")
+        )
+        self.assertEqual(relay_files(message), (1, "", "two.xml: the Body holds more than one element\n"))
+
+    def test_gives_up_on_a_result_over_256_mb(self):
+        # Each element carries its own copy of the long namespace, and text makes up the rest.
+        namespace, count = "n" * 1_000_000, 268
+        moved = f'<m:a xmlns:m="{namespace}"/>'
+        rest = (256 << 20) - len(f"{DECLARATION}<V><Body></Body></V>") - count * len(moved)
+
+        def relay_with_text(size):
+            message = f"<E xmlns:m='{namespace}'><Body>{'<m:a/>' * count}</Body></E>"
+            return relay_files({"in.xml": message, "v.xml": f"<V><Body>{'t' * size}</Body></V>"}, "2000000")
+
+        code, text, error = relay_with_text(rest)
+        self.assertEqual((code, len(text), text.count(moved), error), (0, (256 << 20) + 1, count, ""))
+        code, text, error = relay_with_text(rest + 1)
+        self.assertEqual((code, len(text), error), (1, 0, "in.xml: the result is too large\n"))
+
     def test_refuses_a_second_body(self):
         messages = [
             "<E><Body><a/></Body><Body><b/></Body></E>",
@@ -118,8 +141,8 @@ class RelayTest(unittest.TestCase):
                 files["envelope.xml"] = envelope.format("")
 
             payloads = [child for child in body if child in elements]
-            if len(payloads) == 1:
-                sent = envelope.format(payloads[0]) if is_wrapped else payloads[0]
+            if len(payloads) == 1 or (payloads and is_wrapped):
+                sent = envelope.format("".join(payloads)) if is_wrapped else payloads[0]
                 expected = (0, f"{DECLARATION}{sent}\n", "")
             elif payloads:
                 expected = (1, "", "in.xml: the Body holds more than one element\n")
