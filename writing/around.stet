@@ -1,9 +1,9 @@
 // What the prefixes stand for at the place that an element moves to. They're looked up one at a
 // time, so a move costs the same however many ancestors and declarations surround its place.
 
-import ./runs { Runs }
+import ./runs { Runs, are_bound, is_bound }
 import ../tree/prefixes { Prefixes }
-import ../tree/rules { declared_namespace, is_complete, namespace_at }
+import ../tree/rules { declaration_at, declared_namespace, is_complete, namespace_at }
 import ../tree/tree { Tree }
 
 // A place that's directly inside `parent`.
@@ -14,7 +14,8 @@ pub type Around {
   runs: Runs,
 }
   claim is_complete(@tree) and @prefixes.agrees(@tree, @tree.nodes.size)
-  claim @parent < @tree.nodes.size
+  claim @parent < @tree.nodes.size and @runs.agrees(@tree)
+  claim every method { identical(@tree, old @tree) }
 
 pub fn Around.new(tree: Tree, prefixes: Prefixes, parent: Size) -> Around {
   proved require is_complete(tree) and prefixes.agrees(tree, tree.nodes.size)
@@ -41,6 +42,12 @@ pub fn Around.has(self, prefix: Str) -> Bool {
 
 // Returns the first number from `first` on that makes a prefix which isn't bound here.
 pub fn Around.first_unbound(edit self, prefix: Str, first: Int) -> Int {
+  proved require 0 < first <= 1 << 60
+  claim never panics
+  claim terminates
+  claim result >= first and are_bound(@tree, @parent, prefix, first, result)
+  claim not is_bound(@tree, @parent, prefix, result) and @parent == old @parent
+
   @runs.first_unbound(@tree, @prefixes, @parent, prefix, first)
 }
 
@@ -54,6 +61,8 @@ pub fn Around.shares(self, source: Tree, index: Size, edit matches: Matches) -> 
 
   declaration = source.declarations[index]
   own = @prefixes.get(@parent, declaration.prefix) else return false
+  prove declaration_at(@tree, @parent, declaration.prefix) == own
+  prove own < @tree.declarations.size
   matches.find(source, declaration.namespace, @tree) == @tree.namespace_of(own)
 }
 

@@ -51,7 +51,24 @@ pub fn Declared.new(
 
   var scope = Scope.new()
   for index in plan.shared {
+    // The scope has only what's so at the place, and has each shared declaration so far.
+    invariant every prefix: Text {
+      if scope.get_at(scope.mark(), prefix) is some(position) {
+        position < tree.namespaces.size and around.get(prefix) == tree.namespaces.key_at(position)
+      }
+    }
+
+    invariant every each in plan.shared {
+      _rest.has(each) or scope.get_at(scope.mark(), plan.prefix_for(tree, each)) is not none
+    }
+
     scope.bind(plan.prefix(tree, index), tree.namespace_of(index))
+  }
+
+  prove every position in 0..tree.namespaces.size {
+    every other in 0..tree.namespaces.size {
+      other == position or tree.namespaces.key_at(other) != tree.namespaces.key_at(position)
+    }
   }
 
   Declared { tree, plan, scope, current: seen }

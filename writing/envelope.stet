@@ -76,7 +76,26 @@ pub fn write_envelope(
   }
 }
 
-pub inline fn write_step(edit out: Output, tree: Tree, step: Step) {
+// Writes one of an envelope's own tags or leaves, as it is.
+pub fn write_step(edit out: Output, tree: Tree, step: Step) {
+  spec before = old out.seen
+  spec node = step.node()
+  proved require is_complete(tree) and 0 < node < tree.nodes.size
+  proved require (step is :leaf(_)) == (tree.nodes[node].kind != :element)
+  proved require is_kept(
+    before.innermost(),
+    tree,
+    if step is :end_tag(_) { node } else { tree.nodes[node].parent },
+  )
+  claim never panics
+  claim if step is :end_tag(_) {
+    identical(out.seen, before.with_end_tag())
+  } else {
+    out.seen.has_added(before)
+      and out.seen.current == (if step is :leaf(_) { before.current } else { before.nodes.size })
+      and is_kept(out.seen.node(before.nodes.size), tree, node)
+  }
+
   match step {
     :start_tag(id) => write_start_tag(edit out, tree, id)
     :end_tag(id) => write_end_tag(edit out, tree, id)

@@ -2,6 +2,7 @@
 
 import ./around { Around, Matches }
 import ./mentions { has_prefix, is_mentioned, is_prefix_at, prefix_at }
+import ./runs { is_bound, is_declared }
 import ../tree/pool { Span }
 import ../tree/prefixes { Prefixes }
 import ../tree/rules {
@@ -128,6 +129,7 @@ pub fn Plan.new(
   claim result.renames_safely(tree, element)
   claim result.renames_clashes(tree, element, around)
   claim result.knows_shared(tree, around) and matches.agrees(tree, around.tree)
+  claim identical(around.tree, (old around).tree) and around.parent == (old around).parent
 
   // A new prefix can't capture a name, since neither the envelope nor the element uses it.
   claim every _, prefix in result.renamed { around.get(prefix) is none }
@@ -137,14 +139,12 @@ pub fn Plan.new(
 
   found = find_uses(tree, prefixes, element)
   spec by_values = found.by_values
-  used = found.by_names.union(found.by_values).into_list().sorted()
+  used = found.in_order()
+  prove every index in used { index < tree.declarations.size }
   shared = find_shared(tree, used, around, edit matches)
 
   // We never change a value, so its prefix has to stay, even if that hides the envelope's.
-  clashing = used.filter(index => {
-    not found.by_values.has(index) and not shared.has(index) and would_hide(tree, index, around)
-  })
-
+  clashing = find_clashes(tree, used, found.by_values, shared, around)
   renamed = rename(tree, clashing, taken_prefixes(tree, used), edit around)
   prove every index, _ in renamed { not by_values.has(index) }
   prove every id in element..tree.nodes[element].end {
@@ -165,6 +165,18 @@ pub fn Plan.prefix(self, tree: Tree, declaration: Size) -> Str {
 
 // The declarations that an element and its descendants refer to.
 data Uses { by_names: Set<Size> = Set(), by_values: Set<Size> = Set() }
+
+fn Uses.in_order(self) -> List<Size> {
+  claim every index: Size {
+    result.has(index) == (@by_names.has(index) or @by_values.has(index))
+  }
+
+  claim every later in 0..result.size {
+    every earlier in 0..later { result[earlier] <= result[later] }
+  }
+
+  @by_names.union(@by_values).into_list().sorted()
+}
 
 fn find_uses(tree: Tree, prefixes: Prefixes, element: Size) -> Uses {
   proved require prefixes.agrees(tree, tree.nodes.size)
@@ -286,9 +298,28 @@ fn find_shared(tree: Tree, used: [Size], around: Around, edit matches: Matches) 
 }
 
 // The default namespace has no prefix to rename, so it's simply declared again.
-fn would_hide(tree: Tree, index: Size, around: Around) -> Bool {
-  prefix = tree.declarations[index].prefix
-  not prefix.is_empty() and around.has(prefix)
+fn find_clashes(
+  tree: Tree,
+  used: [Size],
+  fixed: Set<Size>,
+  shared: Set<Size>,
+  around: Around,
+) -> List<Size> {
+  proved require every index in used { index < tree.declarations.size }
+  claim every index in result { used.has(index) }
+  claim every index in used {
+    prefix = tree.declarations[index].prefix
+    result.has(index)
+      == (not fixed.has(index)
+        and not shared.has(index)
+        and not prefix.is_empty()
+        and around.get(prefix) is not none)
+  }
+
+  used.filter(index => {
+    prefix = tree.declarations[index].prefix
+    not fixed.has(index) and not shared.has(index) and not prefix.is_empty() and around.has(prefix)
+  })
 }
 
 fn taken_prefixes(tree: Tree, used: [Size]) -> Set<Text> {
@@ -368,30 +399,40 @@ fn replace_prefixes(
 // Returns the first of p1, p2 and so on that's neither taken nor bound in `around`, for a prefix p.
 fn unused_prefix(prefix: Str, taken: Set<Text>, edit around: Around) -> Text {
   claim never panics
+  claim terminates
   claim not taken.has(result) and around.get(result) is none and not result.is_empty()
 
   var number = 0
   loop {
+    invariant 0 <= number <= taken.size + around.tree.declarations.size
+    invariant every tried in 1..number + 1 {
+      is_used(prefix, tried, taken, around.tree, around.parent)
+    }
+
+    decreases taken.size + around.tree.declarations.size - number
+
     number = around.first_unbound(prefix, number + 1)
     candidate = "{prefix}{number}"
     if not taken.has(candidate) { return candidate }
+    proof few_are_used(prefix, number, taken, around.tree, around.parent)
   }
 }
 
-spec fn is_used(prefix: Str, number: Int, taken: Set<Text>, around: Around) -> Bool {
-  taken.has("{prefix}{number}") or around.get("{prefix}{number}") is not none
+spec fn is_used(prefix: Str, number: Int, taken: Set<Text>, envelope: Tree, node: Size) -> Bool {
+  is_bound(envelope, node, prefix, number)
+    or (0 <= number <= Int.max_value() and taken.has("{prefix}{number}"))
 }
 
-proof fn not_all_used(prefix: Str, taken: Set<Text>, around: Around) {
-  end = taken.size + around.tree.declarations.size + 2
-  claim not every number in 1..end { is_used(prefix, number, taken, around) }
+proof fn few_are_used(prefix: Str, last: Int, taken: Set<Text>, envelope: Tree, node: Size) {
+  require is_complete(envelope) and node < envelope.nodes.size and last >= 0
+  require every number in 1..last + 1 { is_used(prefix, number, taken, envelope, node) }
+  claim last <= taken.size + envelope.declarations.size
 
-  if every number in 1..end { is_used(prefix, number, taken, around) } {
-    pigeonhole(
-      range_list(1, end),
-      number => prefix.bytes + signed_decimal(number),
-      taken.items().map(each => each.key.bytes)
-        + around.tree.declarations.map(each => each.prefix.bytes),
-    )
+  keys =
+    taken.items().map(each => each.key.bytes) + envelope.declarations.map(each => each.prefix.bytes)
+  prove every number in 1..last + 1 { keys.has(prefix.bytes + signed_decimal(number)) } by {
+    if is_bound(envelope, node, prefix, number) { is_declared(envelope, node, prefix, number) }
   }
+
+  pigeonhole(range_list(1, last + 1), number => prefix.bytes + signed_decimal(number), keys)
 }

@@ -4,7 +4,10 @@
 // A run's size is a power of two that divides its first number. So when the walk leaves an element,
 // each of its declarations spoils only a few runs, which are soon made again from their halves.
 
+part proofs/runs
+
 import ../tree/prefixes { Prefixes }
+import ../tree/rules { declaration_at, declarations_start, is_complete, is_in_force }
 import ../tree/tree { Tree }
 
 // `size` numbers in a row, whose prefixes are bound at each of the nodes from `start` up to `end`.
@@ -15,6 +18,22 @@ pub type Runs { known: Map<(Text, Int), Run> }
 
 pub fn Runs.new() -> Runs { Runs { known: Map() } }
 
+// Whether a prefix is bound at a node with each of the numbers from `first` up to `end` after it.
+pub spec fn are_bound(tree: Tree, node: Int, prefix: Str, first: Int, end: Int) -> Bool {
+  every number in first..end { is_bound(tree, node, prefix, number) }
+}
+
+pub spec fn is_bound(tree: Tree, node: Int, prefix: Str, number: Int) -> Bool {
+  opaque
+
+  Int.min_value() <= number <= Int.max_value()
+    and declaration_at(tree, node, "{prefix}{number}") is not none
+}
+
+pub spec fn Runs.agrees(self, tree: Tree) -> Bool {
+  every key, run in @known { holds(tree, key.0, key.1, run) }
+}
+
 // Returns the first number from `first` on that makes a prefix which isn't bound at a node.
 pub fn Runs.first_unbound(
   edit self,
@@ -24,14 +43,25 @@ pub fn Runs.first_unbound(
   prefix: Str,
   first: Int,
 ) -> Int {
+  proved require is_complete(tree) and prefixes.agrees(tree, tree.nodes.size) and @agrees(tree)
+  proved require node < tree.nodes.size and 0 < first <= 1 << 60
+  claim never panics
+  claim terminates
+  claim result >= first and are_bound(tree, node, prefix, first, result)
+  claim not is_bound(tree, node, prefix, result) and @agrees(tree)
+
   var number = first
   while prefixes.get(node, "{prefix}{number}") is some(declaration) {
-    run = @longest(
-      node,
-      prefix,
-      number,
-      @get(node, prefix, number) else lone_run(tree, declaration),
-    )
+    invariant number >= first and are_bound(tree, node, prefix, first, number) and @agrees(tree)
+    invariant number - first <= tree.declarations.size
+    decreases first + tree.declarations.size - number
+
+    known = @get(node, prefix, number) else lone_run(tree, node, declaration)
+    prove holds(tree, prefix, number, known)
+    run = @longest(tree, node, prefix, number, known)
+    prove are_bound(tree, node, prefix, number, number + run.size)
+    prove are_bound(tree, node, prefix, first, number + run.size)
+    proof few_are_bound(tree, node, prefix, first, number + run.size)
     @known[(prefix, number)] = run
     number += run.size
   }
@@ -40,12 +70,25 @@ pub fn Runs.first_unbound(
 }
 
 // Doubles the run that begins at a number, for as long as the other half is known.
-fn Runs.longest(self, node: Size, prefix: Str, number: Int, shorter: Run) -> Run {
+fn Runs.longest(self, tree: Tree, node: Size, prefix: Str, number: Int, shorter: Run) -> Run {
+  proved require node < tree.nodes.size
+  proved require is_complete(tree) and @agrees(tree) and 0 < number <= 1 << 61
+  proved require holds(tree, prefix, number, shorter) and shorter.covers(node)
+  claim never panics
+  claim terminates
+  claim holds(tree, prefix, number, result) and result.covers(node)
+
   var run = shorter
+  proof few_are_bound(tree, node, prefix, number, number + run.size)
   while number % (2 * run.size) == 0
       and @get(node, prefix, number + run.size) is some(half)
       and half.size == run.size {
+    invariant holds(tree, prefix, number, run) and run.covers(node)
+    invariant run.size <= tree.declarations.size
+    decreases tree.declarations.size - run.size
+
     run = Run { size: 2 * run.size, start: max(run.start, half.start), end: min(run.end, half.end) }
+    proof few_are_bound(tree, node, prefix, number, number + run.size)
   }
 
   run
@@ -54,11 +97,29 @@ fn Runs.longest(self, node: Size, prefix: Str, number: Int, shorter: Run) -> Run
 // Returns the run that begins at a number, if it's known to hold at a node.
 fn Runs.get(self, node: Size, prefix: Str, number: Int) -> Run? {
   run = try @known.get((prefix, number))
-  if run.start <= node < run.end { run } else { none }
+  if run.covers(node) { run } else { none }
 }
 
+fn Run.covers(self, node: Size) -> Bool { @start <= node < @end }
+
 // A prefix is bound all through the element that declares it.
-fn lone_run(tree: Tree, declaration: Size) -> Run {
-  element = tree.nodes.partition_point(node => node.first_declaration <= declaration) - 1
+fn lone_run(tree: Tree, node: Size, declaration: Size) -> Run {
+  proved require is_complete(tree)
+    and node < tree.nodes.size
+    and is_in_force(tree, node, declaration)
+  claim never panics
+  claim result.size == 1 and result.covers(node)
+  claim every id in result.start..result.end {
+    declaration_at(tree, id, tree.declarations[declaration].prefix) is not none
+  }
+
+  element = tree.nodes.partition_point(each => each.first_declaration <= declaration) - 1
+  proof is_inside_declarer(tree, element, node, declaration)
+  prove every id in element..tree.nodes[element].end {
+    declaration_at(tree, id, tree.declarations[declaration].prefix) is not none
+  } by {
+    stays_bound(tree, element, id, tree.declarations[declaration].prefix)
+  }
+
   Run { size: 1, start: element, end: tree.nodes[element].end }
 }
