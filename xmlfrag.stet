@@ -22,6 +22,7 @@ import ./writing/model { namespace_in }
 import ./writing/output { Output }
 import ./writing/places { Place, find_place, node_after, parent_at }
 import ./writing/rewrite { write_rewritten }
+import ./writing/rewrite_model { is_allowed, is_reason, is_rewritten }
 import ./writing/schedule { Schedule }
 
 // A checked document. It never changes, and doesn't refer to the bytes that it was read from. Its
@@ -271,6 +272,17 @@ export fn Document.insert(self, place: Place, source: Document, element: Int) ->
 // document is changed, and every id means a document as it was read.
 export fn Document.rewrite(self, sources: [Document], edits: [Edit], limit: Int) -> Text
     fails RewriteError uses nothing {
+  spec asked = @with_edits(sources, edits)
+  claim never panics
+  claim terminates
+  claim if succeeds { is_allowed(asked) and result.size <= limit }
+  claim if fails RewriteError(error) { is_reason(asked, error) }
+
+  // What's written has each node that isn't taken out and each element that's put in, once and at
+  // its place, with every name and mention in the namespace that it had.
+  claim before Output.finish(out) { is_rewritten(out.seen, asked) }
+  claim if succeeds { Output.finish returned result }
+
   rewrite = @with_edits(sources, edits)
   schedule = Schedule.new(rewrite)
 
@@ -284,6 +296,10 @@ export fn Document.rewrite(self, sources: [Document], edits: [Edit], limit: Int)
 }
 
 fn Document.with_edits(self, sources: [Document], edits: [Edit]) -> Rewrite {
+  claim identical(result.envelope, @tree) and result.edits == edits
+  claim result.sources.size == sources.size
+  claim every k, source in sources { identical(result.sources[k].tree, source.tree) }
+
   Rewrite {
     envelope: @tree,
     sources: sources.map(source => Source.new(source.tree, source.prefixes)),

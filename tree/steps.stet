@@ -84,6 +84,18 @@ pub Steps is Iterator {
   }
 }
 
+// Passes over the rest of the innermost open element, and its end tag.
+pub fn Steps.skip_rest(edit self) {
+  spec was = old self
+  proved require not @open.is_empty()
+  claim never panics
+  claim @nodes == was.nodes and @first == was.first and @end == was.end
+  claim @open == was.open[..was.open.size - 1] and @upcoming == @nodes[was.innermost()].end
+
+  element = @open.pop() else panic("an element is open")
+  @upcoming = @nodes[element].end
+}
+
 spec fn Steps.comes_to(self, id: Size) -> Bool {
   id == @upcoming and id < @end and @nodes[id].parent == @innermost()
 }

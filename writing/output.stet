@@ -9,10 +9,13 @@ const escaped_in_value = ascii_set("&<\"\t\n\r")
 
 const xml_declaration = "<?xml version=\"1.0\" encoding=\"UTF-8\"?>\n"
 
+type Count = Int where it >= 0
+
 // A start tag is left open until we know whether its element is empty.
 pub type Output {
   text: Text,
-  counted: Int? = none,  // The bytes so far, if they're only counted and `text` stays empty.
+  is_counter: Bool = false,  // A counter's text stays empty, and its bytes are only counted.
+  counted: Count = 0,
   is_tag_open: Bool = false,
   // What a reader makes of `text`. That the two agree isn't proved, so tests compare with expat.
   pub readonly seen: ProofOnly<Seen> = proof_only(Seen.empty()),
@@ -27,15 +30,23 @@ pub fn Output.new(size: Int = 0) -> Output {
 }
 
 // Returns an output that finds how large a text would be, and keeps none of it.
-pub fn Output.counter() -> Output { Output { text: "", counted: xml_declaration.size } }
+pub fn Output.counter() -> Output {
+  Output { text: "", is_counter: true, counted: xml_declaration.size }
+}
 
 pub spec fn Output.is_in_tag(self) -> Bool {
   @is_tag_open and @seen.current == @seen.nodes.size - 1 >= 0
 }
 
-pub fn Output.size(self) -> Int { @counted else @text.size }
+pub fn Output.size(self) -> Int {
+  if @is_counter { @counted } else { @text.size }
+}
 
-pub fn Output.finish(take self) -> Text { take @text }
+pub fn Output.finish(take self) -> Text {
+  proved require not @is_counter
+
+  take @text
+}
 
 pub fn Output.start_tag(edit self, prefix: Str, local: Str) {
   @close_start_tag()
@@ -134,11 +145,8 @@ fn Output.add_escaped(edit self, text: Str, special: AsciiSet) {
 }
 
 inline fn Output.add(edit self, piece: Str) {
-  match @counted {
-    // No limit is greater than the greatest Int, so there's no need to count past it.
-    some(count) => @counted = count.saturating_add(piece.size)
-    none => @text.add(piece)
-  }
+  // No limit is greater than the greatest Int, so there's no need to count past it.
+  if @is_counter { @counted = @counted.saturating_add(piece.size) } else { @text.add(piece) }
 }
 
 test "what a reader would change is escaped" {

@@ -1,11 +1,19 @@
 // Writes an envelope with many edits made, in one walk through it.
 
+part proofs/rewrite
+
 import ./around { Around, Matches }
 import ./edits { Rewrite, RewriteError }
-import ./envelope { write_step }
+import ./envelope { is_kept, starts_with_built_ins, write_step }
 import ./fragment { write_fragment }
+import ./model { Seen }
 import ./output { Output }
-import ./schedule { Schedule }
+import ./rewrite_model {
+  Layout, Part, Piece, are_in_a_row, has_part, has_piece, is_allowed, is_copied, is_in_conflict,
+  is_made_of, is_part, is_rewritten, is_taken_out, lays_out, parent_of, rank, size_of,
+}
+import ./schedule { Move, Schedule, are_moves_for, document_stays, goes_with_parent }
+import ../tree/rules { is_complete }
 import ../tree/prefixes { Prefixes }
 import ../tree/steps { steps }
 import ../tree/tree { Tree, document_node }
@@ -18,45 +26,109 @@ pub fn write_rewritten(
   schedule: Schedule,
   limit: Int,
 ) fails RewriteError {
+  proved require is_complete(rewrite.envelope) and schedule.is_for(rewrite)
+  proved require prefixes.agrees(rewrite.envelope, rewrite.envelope.nodes.size)
+  proved require identical(out.seen, Seen.empty())
+  claim never panics
+  claim terminates
+  claim if succeeds { is_rewritten(out.seen, rewrite) and out.size() <= limit }
+  claim if fails { fails :too_large }
+
   tree = rewrite.envelope
   var around = Around.new(tree, prefixes, document_node)
   var matches = List.filled(rewrite.sources.size, Matches.new())
   var walk = steps(tree, document_node + 1, tree.nodes.size), done = 0
+  spec var at = Progress.start()
+  proof starts_with_document(rewrite, schedule)
   while out.size() <= limit {
+    invariant walk.nodes == tree.nodes and walk.first == 1 and walk.end == tree.nodes.size
+    invariant identical(around.tree, tree) and all_agree(matches, rewrite)
+    invariant at.next == walk.upcoming and at.parent == walk.innermost() and at.done == done
+    invariant 0 <= done <= schedule.moves.size and at.holds(out.seen, rewrite, schedule)
+    decreases walk.left() + schedule.moves.size - done
+
+    spec before = out.seen
+    proof can_write(at, before, rewrite, schedule)
     if schedule.moves.get(done) is some(move)
         and move.next == walk.upcoming
         and move.parent == walk.open.last() {
-      source = rewrite.sources[move.element.source]
-      id = move.element.id
-      if has_more_text(source.tree, id, source.tree.nodes[id].end, limit) { break }
-
       around.move_to(move.parent)
-      write_fragment(
-        edit out,
-        source.tree,
-        source.prefixes,
-        id,
-        edit around,
-        edit matches[move.element.source],
-      )
+      write_move(edit out, rewrite, move, edit around, edit matches, limit)
       done += 1
-    } else {
-      step = walk.next() else return
-      id = step.node()
-      if schedule.is_gone[id] { continue }
-      if has_more_text(tree, id, id + 1, limit) { break }
-
-      write_step(edit out, tree, step)
+      proof after_move(at, out.seen, before, rewrite, schedule)
+      spec at = at.with_move(move, before)
+      continue
     }
+
+    proof is_clear(at, before, rewrite, schedule)
+    step = walk.next() else {
+      proof is_whole(at, before, rewrite, schedule)
+      return
+    }
+
+    id = step.node()
+    if schedule.is_gone[id] {
+      if step is :start_tag(_) { walk.skip_rest() }
+      proof after_skip(at, before, rewrite, schedule)
+      spec at = Progress { ..at, next: walk.upcoming }
+      continue
+    }
+
+    if has_more_text(tree, id, id + 1, limit) { break }
+    write_step(edit out, tree, step)
+    proof if step is :end_tag(_) {
+      after_end_tag(at, before, rewrite, schedule)
+    } else {
+      after_node(at, out.seen, before, rewrite, schedule)
+    }
+
+    spec at = if step is :end_tag(_) { at.with_end_tag(tree) } else { at.with_node(tree, before) }
   }
 
   fail :too_large
+}
+
+fn write_move(
+  edit out: Output,
+  rewrite: Rewrite,
+  move: Move,
+  edit around: Around,
+  edit matches: [Matches],
+  limit: Int,
+) fails RewriteError {
+  spec before = old out.seen
+  proved require move.is_for(rewrite)
+    and identical(around.tree, rewrite.envelope)
+    and all_agree(matches, rewrite)
+  proved require 0 <= before.current < before.nodes.size and limit >= 0
+  proved require is_kept(before.innermost(), rewrite.envelope, around.parent)
+  claim never panics
+  claim terminates
+  claim identical(around.tree, rewrite.envelope) and all_agree(matches, rewrite)
+  claim if succeeds { has_moved(out.seen, before, rewrite, move) }
+  claim if fails { fails :too_large }
+
+  source = rewrite.sources[move.element.source]
+  id = move.element.id
+  if has_more_text(source.tree, id, source.tree.nodes[id].end, limit) { fail :too_large }
+
+  write_fragment(
+    edit out,
+    source.tree,
+    source.prefixes,
+    id,
+    edit around,
+    edit matches[move.element.source],
+  )
 }
 
 // Whether the nodes from `first` up to `end` are sure to take more than `limit` bytes. This looks
 // at no more than that many, so that we needn't go through a huge element or text just to refuse
 // it.
 fn has_more_text(tree: Tree, first: Size, end: Size, limit: Int) -> Bool {
+  proved require is_complete(tree) and end <= tree.nodes.size and limit >= 0
+  claim never panics
+
   var left = limit
   for id in first..end {
     left -= max(tree.content(id).size, 1)  // Even an empty comment takes a byte.

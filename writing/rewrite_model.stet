@@ -2,6 +2,7 @@
 // code that checks or orders its edits.
 
 import ./edits { Edit, Rewrite, RewriteError }
+import ./model { Seen }
 import ./places { node_after, parent_at }
 
 // Whether an edit removes or replaces this node of the envelope, or an element that it's in.
@@ -95,5 +96,86 @@ pub spec fn rank(rewrite: Rewrite, part: Part) -> (Int, Int, Int, Int) {
       next = node_after(rewrite.envelope, each.place())
       (next, outward, if each is :add(_) { 0 } else { 1 }, position)
     }
+  }
+}
+
+// How many nodes a part has.
+pub spec fn size_of(rewrite: Rewrite, part: Part) -> Int {
+  match part {
+    :kept(_) => 1
+    :moved(position) => {
+      element = rewrite.edits.get(position)?.element() else return 0
+      source = rewrite.sources.get(element.source) else return 0
+      node = source.tree.nodes.get(element.id) else return 0
+      node.end - element.id
+    }
+  }
+}
+
+// A part, and the id that its first node has in the result.
+pub spec data Piece { part: Part, start: Int }
+
+pub spec data Layout { pieces: List<Piece> }
+
+// Whether a reader finds at a piece just what its part had in the envelope or the source.
+pub spec fn is_copied(seen: Seen, rewrite: Rewrite, piece: Piece) -> Bool {
+  opaque
+
+  match piece.part {
+    :kept(id) => id == 0 or seen.node(piece.start).is_copy(rewrite.envelope, id)
+    :moved(position) => {
+      element = rewrite.edits.get(position)?.element() else return false
+      source = rewrite.sources.get(element.source) else return false
+      0 <= element.id < source.tree.nodes.size
+        and seen.has_element(piece.start, source.tree, element.id)
+    }
+  }
+}
+
+pub spec fn has_piece(pieces: [Piece], part: Part, start: Int) -> Bool {
+  any piece in pieces { piece.part == part and piece.start == start }
+}
+
+pub spec fn has_part(pieces: [Piece], part: Part) -> Bool {
+  any piece in pieces { piece.part == part }
+}
+
+// Whether the pieces follow each other with no gap, in order and so with no repeat, and make up all
+// of the first `size` nodes.
+pub spec fn are_in_a_row(pieces: [Piece], rewrite: Rewrite, size: Int) -> Bool {
+  last = pieces.last() else return false
+  pieces[0].start == 0
+    and last.start + size_of(rewrite, last.part) == size
+    and every k in 1..pieces.size {
+      before = pieces[k - 1]
+      pieces[k].start == before.start + size_of(rewrite, before.part)
+        and rank(rewrite, before.part) < rank(rewrite, pieces[k].part)
+    }
+}
+
+// Whether the nodes so far are these pieces, each a copy of a part and inside the right parent.
+pub spec fn is_made_of(seen: Seen, rewrite: Rewrite, pieces: [Piece]) -> Bool {
+  opaque
+
+  are_in_a_row(pieces, rewrite, seen.nodes.size) and every piece in pieces {
+    is_part(rewrite, piece.part)
+      and 0 <= piece.start < piece.start + size_of(rewrite, piece.part) <= seen.nodes.size
+      and is_copied(seen, rewrite, piece)
+      and has_piece(pieces, :kept(parent_of(rewrite, piece.part)), seen.node(piece.start).parent)
+  }
+}
+
+// Whether the document has each part of a rewrite once, at its place, and nothing else.
+pub spec fn is_rewritten(seen: Seen, rewrite: Rewrite) -> Bool {
+  opaque
+
+  seen.current == 0 and any layout: Layout { lays_out(layout, seen, rewrite) }
+}
+
+pub spec fn lays_out(layout: Layout, seen: Seen, rewrite: Rewrite) -> Bool {
+  opaque
+
+  is_made_of(seen, rewrite, layout.pieces) and every part: Part {
+    if is_part(rewrite, part) { has_part(layout.pieces, part) }
   }
 }

@@ -33,7 +33,7 @@ spec fn has_declared(namespaces: Namespaces, tree: Tree, id: Size, end: Int) -> 
   }
 }
 
-spec fn is_kept(seen: SeenNode, tree: Tree, id: Int) -> Bool {
+pub spec fn is_kept(seen: SeenNode, tree: Tree, id: Int) -> Bool {
   opaque
 
   claim if result {
@@ -74,7 +74,7 @@ proof fn addition_stays(
   claim has_addition(seen, parent, at, source, element)
 }
 
-proof fn starts_with_built_ins(tree: Tree) {
+pub proof fn starts_with_built_ins(tree: Tree) {
   require is_complete(tree)
   claim is_kept(Seen.empty().innermost(), tree, document_node)
 }
