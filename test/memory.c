@@ -1,11 +1,15 @@
 // Measures the memory that the worst documents we know of take, against the figures in README.md.
 #include <stdio.h>
 #include <stdlib.h>
+#include <string.h>
 #include "xmlfrag.h"
 
 // A call may need this many bytes for each byte of the budget, and for each byte of the input, and
 // a little more whatever their sizes are.
 enum { PER_BUDGET_BYTE = 200, PER_INPUT_BYTE = 50, FIXED = 8192 };
+
+// A rewrite may need its result too, and this much for each edit and each source.
+enum { PER_EDIT = 200, PER_SOURCE = 200 };
 
 enum { LARGE = 200000 };
 
@@ -122,6 +126,82 @@ static bool fits(const Shape *shape, xmlfrag_Bytes bytes, int64_t budget, size_t
   return status == xmlfrag_RETURNED;
 }
 
+static size_t allowance(size_t input_size, int64_t budget) {
+  return FIXED + PER_BUDGET_BYTE * (size_t)budget + PER_INPUT_BYTE * input_size;
+}
+
+// Adds a source's root to an envelope's `count` times, with the source listed `listed` times. Expects
+// that to fit README.md's figures, both when it's written and when it's refused.
+static void measure_rewrite(const Shape *shape, const xmlfrag_Bytes inputs[2], const int64_t budgets[2], size_t count,
+                            size_t listed) {
+  xmlfrag_Heap heap = {0};
+  xmlfrag_DocumentOrReadError documents[2];
+  size_t limit = PER_EDIT * count + PER_SOURCE * listed;
+  for (int i = 0; i < 2; i++) {
+    expect(xmlfrag_try_parse(&heap, inputs[i], budgets[i], &documents[i]) == xmlfrag_RETURNED, shape, "no panic");
+    expect(documents[i].kind == xmlfrag_DocumentOrReadError_ok, shape, "a tree");
+    limit += allowance(inputs[i].size, budgets[i]);
+  }
+
+  xmlfrag_Document *copies = malloc(listed * sizeof *copies);
+  for (size_t i = 0; i < listed; i++) copies[i] = documents[1].ok;
+  xmlfrag_Edit *list = malloc(count * sizeof *list);
+  for (size_t i = 0; i < count; i++) {
+    xmlfrag_Addition addition = {{.kind = xmlfrag_Place_last_in, .last_in = 1}, {.source = i % listed, .id = 1}};
+    list[i] = (xmlfrag_Edit){.kind = xmlfrag_Edit_add, .add = addition};
+  }
+
+  xmlfrag_DocumentSlice sources = {copies, listed};
+  xmlfrag_EditSlice edits = {list, count};
+  xmlfrag_TextOrRewriteError result = xmlfrag_Document_rewrite(&documents[0].ok, sources, edits, INT64_MAX);
+  expect(result.kind == xmlfrag_TextOrRewriteError_ok, shape, "a rewrite");
+  size_t size = result.ok.size;
+  xmlfrag_drop_Text(&result.ok);
+
+  for (int is_refused = 1; is_refused >= 0; is_refused--) {
+    heap.limit = is_refused ? limit : limit + size;
+    xmlfrag_TryStatus status = xmlfrag_try_Document_rewrite(&heap, &documents[0].ok, sources, edits, size - is_refused, &result);
+    expect(status == xmlfrag_RETURNED, shape, "a rewrite to fit README.md's figures");
+    expect((result.kind == xmlfrag_TextOrRewriteError_failed) == is_refused, shape, "the limit to be exact");
+  }
+  free(list);
+  free(copies);
+  xmlfrag_free_heap(&heap);
+}
+
+static xmlfrag_Bytes text(const char *xml) { return (xmlfrag_Bytes){(const uint8_t *)xml, strlen(xml)}; }
+
+static void measure_long_list(size_t count) {
+  static const Shape shape = {.name = "a long list"};
+  xmlfrag_Bytes inputs[] = {text("<e/>"), text("<a/>")};
+  measure_rewrite(&shape, inputs, (int64_t[]){1, 1}, count, 1);
+  measure_rewrite(&shape, inputs, (int64_t[]){1, 1}, 1, count);
+  measure_rewrite(&shape, inputs, (int64_t[]){1, 1}, count, count);
+}
+
+// Each of the source's prefixes clashes, and the envelope has taken many of their replacements.
+static void measure_clashes(long count) {
+  static const Shape shape = {.name = "many clashes"};
+  char *data[2];
+  size_t sizes[2];
+  FILE *outer = open_memstream(&data[0], &sizes[0]), *inner = open_memstream(&data[1], &sizes[1]);
+  fputs("<e xmlns:p='E'", outer), fputs("<p:a xmlns:p='P'>", inner);
+  for (long i = 1; i <= count; i++) fprintf(outer, " xmlns:p%ld='E'", i);
+  for (long i = 1; i <= count / 10; i++) fprintf(inner, "<p%ld:a xmlns:p%ld='P'/>", i, i);
+  fputs("/>", outer), fputs("</p:a>", inner);
+  fclose(outer), fclose(inner);
+
+  xmlfrag_Bytes inputs[] = {text(data[0]), text(data[1])};
+  int64_t budgets[2];
+  for (int i = 0; i < 2; i++) {
+    xmlfrag_Document document = xmlfrag_parse(inputs[i], INT64_MAX).ok;
+    budgets[i] = xmlfrag_Document_text_size(&document);
+    xmlfrag_drop_Document(&document);
+  }
+  measure_rewrite(&shape, inputs, budgets, 2, 1);
+  free(data[0]), free(data[1]);
+}
+
 static void measure(const Shape *shape, long size) {
   char *data;
   size_t input_size;
@@ -131,9 +211,16 @@ static void measure(const Shape *shape, long size) {
 
   xmlfrag_Bytes bytes = {(const uint8_t *)data, input_size};
   int64_t budget = shape->needs_budget ? size + 1 : 10;
-  size_t limit = FIXED + PER_BUDGET_BYTE * (size_t)budget + PER_INPUT_BYTE * input_size;
+  size_t limit = allowance(input_size, budget);
   expect(fits(shape, bytes, budget, limit, false), shape, "a lift to fit README.md's figures");
   expect(fits(shape, bytes, budget, limit, true), shape, "an insert to fit README.md's figures");
+
+  // A rewrite is slower to measure, so it gets only the smaller sizes.
+  if (shape->is_accepted && size < LARGE) {
+    xmlfrag_Bytes small = text("<e xmlns:p0='E'/>");
+    measure_rewrite(shape, (xmlfrag_Bytes[]){small, bytes}, (int64_t[]){17, budget}, 2, 1);
+    measure_rewrite(shape, (xmlfrag_Bytes[]){bytes, small}, (int64_t[]){budget, 17}, 2, 1);
+  }
 
   // Some shapes grow in large steps, and are nearly empty at a small size.
   if (size >= LARGE) expect(!fits(shape, bytes, budget, limit / 100, false), shape, "a lower limit to stop it");
@@ -147,6 +234,8 @@ int main(void) {
     for (long size = 1; size < LARGE; size += 1 + size / 4) measure(&shapes[index], size);
     for (long size = LARGE; size < 2 * LARGE; size += size / 16) measure(&shapes[index], size);
   }
+  for (long count = 1; count < LARGE; count += 1 + count / 4) measure_long_list(count);
+  for (long count = 1; count < LARGE / 4; count += 1 + count / 4) measure_clashes(count);
   xmlfrag_drop_Document(&envelope);
   puts("The memory figures held.");
 }
