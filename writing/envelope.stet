@@ -77,7 +77,7 @@ pub fn write_envelope(
 }
 
 // Writes one of an envelope's own tags or leaves, as it is.
-pub fn write_step(edit out: Output, tree: Tree, step: Step) {
+pub inline fn write_step(edit out: Output, tree: Tree, step: Step) {
   spec before = old out.seen
   spec node = step.node()
   proved require is_complete(tree) and 0 < node < tree.nodes.size

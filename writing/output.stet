@@ -50,7 +50,7 @@ pub fn Output.finish(take self) -> Text {
 
 pub fn Output.start_tag(edit self, prefix: Str, local: Str) {
   @close_start_tag()
-  @add("<")
+  @push('<')
   @add_name(prefix, local)
   @is_tag_open = true
   @seen = proof_only(@seen.with_node(:element, prefix, local))
@@ -79,7 +79,7 @@ pub fn Output.end_tag(edit self, prefix: Str, local: Str) {
 
   @add("</")
   @add_name(prefix, local)
-  @add(">")
+  @push('>')
 }
 
 // Writes a node that can't have children.
@@ -95,23 +95,23 @@ pub fn Output.leaf(edit self, kind: Kind, content: Str) {
 }
 
 fn Output.close_start_tag(edit self) {
-  if replace(edit @is_tag_open, false) { @add(">") }
+  if replace(edit @is_tag_open, false) { @push('>') }
 }
 
 fn Output.add_pair(edit self, prefix: Str, local: Str, value: Str) {
   require @is_tag_open
 
-  @add(" ")
+  @push(' ')
   @add_name(prefix, local)
   @add("=\"")
   @add_escaped(value, escaped_in_value)
-  @add("\"")
+  @push('"')
 }
 
 fn Output.add_name(edit self, prefix: Str, local: Str) {
   if not prefix.is_empty() {
     @add(prefix)
-    @add(":")
+    @push(':')
   }
 
   @add(local)
@@ -145,9 +145,17 @@ fn Output.add_escaped(edit self, text: Str, special: AsciiSet) {
 }
 
 inline fn Output.add(edit self, piece: Str) {
-  // No limit is greater than the greatest Int, so there's no need to count past it.
-  if @is_counter { @counted = @counted.saturating_add(piece.size) } else { @text.add(piece) }
+  if @is_counter { @count(piece.size) } else { @text.add(piece) }
 }
+
+inline fn Output.push(edit self, c: u8) {
+  require c < 128
+
+  if @is_counter { @count(1) } else { @text.push(c) }
+}
+
+// No limit is greater than the greatest Int, so there's no need to count past it.
+fn Output.count(edit self, size: Size) { @counted = @counted.saturating_add(size) }
 
 test "what a reader would change is escaped" {
   var out = Output { text: "" }
