@@ -25,7 +25,7 @@
 - An element that's never closed is reported with both positions too. An end tag that's itself ill-formed, as in `</b c>` or `</b:>`, or that comes after the root, has only one.
 - The budget counts all the text in the tree, whether or not an entity made it. The same number separately limits how much replacement text is read.
 - The budget doesn't count the tree's structure. So 1,400 bytes can take 600 MB under a budget of 10 MB, and only a heap's `limit` stops that.
-- The budget doesn't limit what `lift` and `insert` write, which escaping can make six times as large.
+- The budget doesn't limit what `lift` and `insert` write, which escaping can make six times as large. Only a rewrite has a limit on its text.
 - Declaring an external entity refuses the document, even if it's never used. So does a DOCTYPE that names an external DTD.
 - A negative budget refuses every document.
 - A DOCTYPE's internal entities, default attributes and token types are applied, but nothing is validated against it. It's never written, not even for an envelope.
