@@ -138,7 +138,6 @@ pub fn Plan.new(
   }
 
   found = find_uses(tree, prefixes, element)
-  spec by_values = found.by_values
   used = found.in_order()
   prove every index in used { index < tree.declarations.size }
   shared = find_shared(tree, used, around, edit matches)
@@ -146,12 +145,6 @@ pub fn Plan.new(
   // We never change a value, so its prefix has to stay, even if that hides the envelope's.
   clashing = find_clashes(tree, used, found.by_values, shared, around)
   renamed = rename(tree, clashing, taken_prefixes(tree, used), edit around)
-  prove every index, _ in renamed { not by_values.has(index) }
-  prove every id in element..tree.nodes[element].end {
-    every index in used {
-      if value_needs(tree, id, index) { not renamed.has(index) }
-    }
-  }
 
   Plan { used, shared, renamed }
 }

@@ -88,16 +88,12 @@ fn find_gone(rewrite: Rewrite) -> List<Bool> {
   nodes = rewrite.envelope.nodes
   var is_gone = List.filled(nodes.size, false)
   for position, each in rewrite.edits {
-    invariant is_gone.size == nodes.size
     invariant every id in 0..nodes.size { is_gone[id] == is_named(rewrite, id, position) }
 
-    prove not is_bad(rewrite, position)
     if each.node() is some(id) { is_gone[id] = true }
   }
 
-  proof document_stays(rewrite)
   for id in 1..nodes.size {
-    invariant is_gone.size == nodes.size
     invariant every done in 0..id { is_gone[done] == is_taken_out(rewrite, done) }
     invariant every later in id..nodes.size {
       is_gone[later] == is_named(rewrite, later, rewrite.edits.size)
@@ -119,10 +115,8 @@ fn refuse_conflicts(rewrite: Rewrite, is_gone: [Bool]) fails RewriteError {
 
   var is_taken = List.filled(is_gone.size, false)
   for position, each in rewrite.edits {
-    invariant none_is_in_conflict(rewrite, position) and is_taken.size == is_gone.size
     invariant every id in 0..is_taken.size { is_taken[id] == is_named(rewrite, id, position) }
 
-    prove not is_bad(rewrite, position)
     (parent, _) = find_place(rewrite.envelope, each.place()) else panic("its place was checked")
     if is_gone[parent] { fail :conflict(position) }
     if each.node() is some(id) {

@@ -121,10 +121,7 @@ proof fn starts_with_document(rewrite: Rewrite, schedule: Schedule) {
   pieces = Progress.start().pieces
   starts_with_built_ins(rewrite.envelope)
   document_stays(rewrite)
-  prove is_copied(Seen.empty(), rewrite, pieces[0])
   prove is_made_of(Seen.empty(), rewrite, pieces)
-  prove has_written(Seen.empty(), rewrite, pieces, :kept(0))
-  prove every move in schedule.moves { is_placed(move, rewrite) } by { can_move(rewrite, move) }
 }
 
 proof fn can_write(at: Progress, seen: Seen, rewrite: Rewrite, schedule: Schedule) {
@@ -132,8 +129,6 @@ proof fn can_write(at: Progress, seen: Seen, rewrite: Rewrite, schedule: Schedul
   claim 0 <= seen.current < seen.nodes.size
     and is_kept(seen.innermost(), rewrite.envelope, at.parent)
   claim not is_taken_out(rewrite, at.parent)
-
-  finds_kept(seen, rewrite, at.pieces, at.last, at.parent, seen.current)
 }
 
 // If the next move isn't at this place, then none is.
@@ -145,9 +140,6 @@ proof fn is_clear(at: Progress, seen: Seen, rewrite: Rewrite, schedule: Schedule
   }
 
   claim at.has_no_move(rewrite, schedule.moves)
-
-  prove every move in schedule.moves { is_placed(move, rewrite) } by { can_move(rewrite, move) }
-  prove at.is_ahead_of_rest(rewrite, schedule.moves)
 }
 
 proof fn after_move(at: Progress, seen: Seen, before: Seen, rewrite: Rewrite, schedule: Schedule) {
@@ -163,8 +155,6 @@ proof fn after_move(at: Progress, seen: Seen, before: Seen, rewrite: Rewrite, sc
 
   can_move(rewrite, move)
   adds_piece(seen, before, rewrite, at.pieces, at.last, :moved(move.position))
-  prove at.with_move(move, before).has_all(rewrite, schedule.moves)
-  prove at.with_move(move, before).is_ahead_of_rest(rewrite, schedule.moves)
 }
 
 proof fn after_node(at: Progress, seen: Seen, before: Seen, rewrite: Rewrite, schedule: Schedule) {
@@ -181,10 +171,7 @@ proof fn after_node(at: Progress, seen: Seen, before: Seen, rewrite: Rewrite, sc
 
   claim at.with_node(tree, before).holds(seen, rewrite, schedule)
 
-  prove is_copied(seen, rewrite, Piece { part: :kept(at.next), start: before.nodes.size })
   adds_piece(seen, before, rewrite, at.pieces, at.last, :kept(at.next))
-  prove at.with_node(tree, before).has_all(rewrite, schedule.moves)
-  prove at.with_node(tree, before).is_ahead_of_rest(rewrite, schedule.moves)
 }
 
 proof fn after_end_tag(at: Progress, before: Seen, rewrite: Rewrite, schedule: Schedule) {
@@ -199,7 +186,6 @@ proof fn after_end_tag(at: Progress, before: Seen, rewrite: Rewrite, schedule: S
 
   finds_kept(before, rewrite, at.pieces, at.last, at.parent, before.current)
   ends_tag(before, rewrite, at.pieces, at.last)
-  prove at.with_end_tag(tree).is_ahead_of_rest(rewrite, schedule.moves)
 }
 
 // No move is inside what's taken out, so passing over that loses none.
@@ -214,18 +200,12 @@ proof fn after_skip(at: Progress, seen: Seen, rewrite: Rewrite, schedule: Schedu
 
   after = Progress { ..at, next: tree.nodes[at.next].end }
   claim after.holds(seen, rewrite, schedule)
-
-  prove every id in at.next..after.next { is_taken_out(rewrite, id) }
-  prove after.has_all(rewrite, schedule.moves)
-  prove after.is_ahead_of_rest(rewrite, schedule.moves)
 }
 
 proof fn can_move(rewrite: Rewrite, move: Move) {
   require is_complete(rewrite.envelope) and is_allowed(rewrite) and move.is_for(rewrite)
   claim is_placed(move, rewrite)
   claim rank(rewrite, :moved(move.position)) == rank_of(move)
-
-  prove not is_in_conflict(rewrite, move.position)
 }
 
 // The piece of one of the envelope's nodes has its namespaces, and is inside that of its parent.
@@ -257,8 +237,6 @@ proof fn ends_tag(before: Seen, rewrite: Rewrite, pieces: [Piece], last: Part) {
   prove every piece in pieces { is_copied(seen, rewrite, piece) } by {
     copy_stays(seen, before, rewrite, piece)
   }
-
-  prove is_made_of(seen, rewrite, pieces)
 }
 
 proof fn adds_piece(
@@ -302,11 +280,6 @@ proof fn is_whole(at: Progress, seen: Seen, rewrite: Rewrite, schedule: Schedule
   require at.holds(seen, rewrite, schedule) and at.has_no_move(rewrite, schedule.moves)
   require at.next == rewrite.envelope.nodes.size and at.parent == 0
   claim is_rewritten(seen, rewrite)
-
-  finds_kept(seen, rewrite, at.pieces, at.last, 0, seen.current)
-  prove at.done == schedule.moves.size by {
-    if at.done < schedule.moves.size { prove is_placed(schedule.moves[at.done], rewrite) }
-  }
 
   prove lays_out(Layout { pieces: at.pieces }, seen, rewrite)
 }

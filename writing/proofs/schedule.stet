@@ -44,7 +44,7 @@ spec fn is_named(rewrite: Rewrite, id: Int, end: Int) -> Bool {
 }
 
 // A node is taken out by an edit of its own, or with its parent.
-pub proof fn goes_with_parent(rewrite: Rewrite, id: Size) {
+proof fn goes_with_parent(rewrite: Rewrite, id: Size) {
   require is_nested(rewrite.envelope.nodes) and 0 < id < rewrite.envelope.nodes.size
   claim is_taken_out(rewrite, id)
     == (is_named(rewrite, id, rewrite.edits.size)
@@ -54,6 +54,4 @@ pub proof fn goes_with_parent(rewrite: Rewrite, id: Size) {
 pub proof fn document_stays(rewrite: Rewrite) {
   require is_nested(rewrite.envelope.nodes) and none_is_bad(rewrite, rewrite.edits.size)
   claim not is_taken_out(rewrite, 0)
-
-  prove every position, each in rewrite.edits { not is_bad(rewrite, position) and each.node() != 0 }
 }
