@@ -3,9 +3,7 @@
 
 import ./names
 import ./pool { Budget, Pool, Span }
-import ./rules {
-  declarations_start, is_complete, is_indexed, is_nested, is_resolved, is_scoped, namespace_at,
-}
+import ./rules { is_indexed, is_nested, is_resolved, is_scoped }
 
 pub type Kind = document | element | text | comment | instruction
 

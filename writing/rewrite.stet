@@ -12,7 +12,7 @@ import ./rewrite_model {
   Layout, Part, Piece, are_in_a_row, has_part, has_piece, is_allowed, is_copied, is_made_of,
   is_part, is_rewritten, is_taken_out, lays_out, parent_of, rank, size_of,
 }
-import ./schedule { Move, Schedule, are_moves_for, document_stays }
+import ./schedule { Move, Schedule, document_stays }
 import ../tree/prefixes { Prefixes }
 import ../tree/rules { is_complete }
 import ../tree/steps { steps }

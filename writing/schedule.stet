@@ -4,10 +4,7 @@ part proofs/schedule
 
 import ./edits { Element, Rewrite, RewriteError }
 import ./places { find_place, next_node, node_after, parent_at }
-import ./rewrite_model {
-  is_allowed, is_bad, is_in_conflict, is_part, is_reason, is_taken_out, lacks_element, none_is_bad,
-  none_is_in_conflict,
-}
+import ./rewrite_model { is_allowed, is_part, is_reason, is_taken_out, lacks_element, none_is_bad }
 import ../tree/rules { is_complete, is_nested }
 
 // An element to write inside `parent`, ahead of the envelope's node `next`.
