@@ -99,4 +99,5 @@ Checked on every call as well, though it's proved never to fail: each prefix in 
 Only tested: everything else. That includes that just well-formed XML is accepted, that the tree has the document's text, and how much time and memory a call takes.
 - tests/ has examples of each rule. It moves every element of random documents, which have mentions and near misses in their values and text, and checks them against a plain model. It compares random rewrites, and their refusals, with a model made of lone inserts.
 - test/hosts.sh runs the C tests, and needs cc and python3. It compares reading, lifting and inserting with expat on 115,000 damaged documents, about 9% of which are well-formed, and on 11,500 that are made of entities.
-- test/sizes.sh runs documents that are very large or deep in eighteen ways, looks up every node of each, lifts a text with a million mentions, and times fifteen large rewrites. It holds ten kinds of costly document, and rewrites with long lists or many clashes, to the figures for memory above.
+- test/sizes.sh runs documents that are very large or deep in eighteen ways, looks up every node of each, and lifts a text with a million mentions. It holds ten kinds of costly document, and rewrites with long lists or many clashes, to the figures for memory above.
+- test/rewrites.sh times fifteen large rewrites, in a heap of 256 MB.

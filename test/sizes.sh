@@ -10,6 +10,3 @@ $DIST/large
 
 compile test/memory.c memory
 $DIST/memory
-
-compile test/rewrites.c rewrites
-$DIST/rewrites
