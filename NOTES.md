@@ -1,8 +1,8 @@
 # Notes
 
 ## Open questions
-1. **Should a rewrite be refused if it brings two texts together?** Removing the comment from `x<!--c-->p:a` gives `xp:a`. Both texts are unchanged and `p` stands for what it did, but the next reader finds one text, which mentions `xp` and not `p`. It's allowed, since nothing could go between them without changing the envelope.
-2. **Should the sample caller refuse an envelope with a second Body too?** It only refuses such a message. An envelope gets the elements in its first Body, and keeps its second, so nothing is lost.
+1. **May a mentioned declaration stay, though the envelope has a prefix for its namespace?** The ticket says to leave it out, but `type="ns2:rush"` would then mean nothing, and rule 8 comes first. So it stays, and only the names change: `<o:order xmlns:ns2="urn:orders" type="ns2:rush"/>`.
+2. **What should a name do where a mention hides the envelope's prefix?** In `<ns2:order xmlns:o="urn:other" path="o:a"/>`, rule 8 keeps `o` for the value, so `o:order` would be in the wrong namespace, against rule 1. The name is written as if the envelope had no prefix for its namespace, even if the envelope has a second one.
 
 ## Rules that must always hold
 1. Moving an element never changes the namespace of any element or attribute within it.
@@ -16,6 +16,7 @@
 9. A rewrite makes every edit exactly once, or is refused. All of the envelope that no edit takes out is kept, in order and unchanged.
 10. A rewrite changes the namespace of no element, attribute or mention, and none of a moved element's text.
 11. A rewrite's text never exceeds my limit.
+12. Each element in a rewrite gets the prefixes and declarations that a lone insert at its place would give it.
 
 ## Other rules
 - Documents are XML 1.0, fifth edition, with namespaces. One that says it's version 1.1 is read as 1.0.
@@ -25,7 +26,7 @@
 - An element that's never closed is reported with both positions too. An end tag that's itself ill-formed, as in `</b c>` or `</b:>`, or that comes after the root, has only one.
 - The budget counts all the text in the tree, whether or not an entity made it. The same number separately limits how much replacement text is read.
 - The budget doesn't count the tree's structure. So 1,400 bytes can take 600 MB under a budget of 10 MB, and only a heap's `limit` stops that.
-- The budget doesn't limit what `lift` and `insert` write, which escaping can make six times as large. Only a rewrite has a limit on its text.
+- The budget doesn't limit what `lift` and `insert` write, which escaping can make six times as large, and a long prefix of the envelope's larger still. Only a rewrite has a limit on its text.
 - Declaring an external entity refuses the document, even if it's never used. So does a DOCTYPE that names an external DTD.
 - A negative budget refuses every document.
 - A DOCTYPE's internal entities, default attributes and token types are applied, but nothing is validated against it. It's never written, not even for an envelope.
@@ -36,13 +37,16 @@
 - Output has the same content as the input, but not the same bytes: declarations come before attributes, quotes are double, CDATA is escaped, and an empty element is `<a/>`. A signature over the original bytes won't survive.
 - The declarations that a moved element needs from its ancestors go on that element. Those inside it stay where they are, unless they're unused or already in force.
 - `xml:lang`, `xml:space` and `xml:base` on an element's ancestors don't move with it, and those of its new envelope apply to it. A value such as `p:x`, whose prefix wasn't declared, mentions nothing, and gets whatever `p` stands for at its new place.
-- A prefix clashes if the envelope binds it to another namespace at the place of insertion. `p` becomes the first of `p1`, `p2` and so on that's free. The default namespace is never given a prefix, and is declared again if it differs.
-- The time that a move takes is in proportion to the document's size, however many mentions it has.
+- In an insert or a rewrite, a moved name takes the envelope's prefix for its namespace, if there's one at the place of insertion. Its own declaration, wherever that was, is left out unless a mention or another name still needs it.
+- A prefix that stands for the same namespace at that place already stays. Otherwise a name takes the envelope's that's declared innermost, and the first of those on one element. The default namespace plays no part on either side, so no name gains or loses a prefix.
+- A mentioned declaration that clashes hides the envelope's prefix all through the element that it's written on. No name there takes that prefix, and names elsewhere in the moved element still do.
+- A prefix clashes if the envelope binds it to another namespace at the place of insertion. Unless it can take the envelope's prefix, `p` becomes the first of `p1`, `p2` and so on that's free. A prefix that was given up for the envelope's isn't free. The default namespace is never given a prefix, and is declared again if it differs.
+- The time that a move takes is in proportion to the document's size and the text written, however many mentions it has.
 - An envelope keeps all of its own declarations, used or not.
 - In a rewrite, elements that are added at the same place come in the list's order, and ahead of the replacement of the node that they're before. Otherwise the list's order makes no difference to the text.
-- Each element in a rewrite gets the prefixes and declarations that a lone insert at its place would give it. A replacement's place is before the node that it replaces.
+- A replacement's place is before the node that it replaces.
 - A rewrite is refused for the first edit that's bad by itself, or else for the first that's in conflict, or else for being too large. An edit that names a source which isn't in the list has moved what's not an element.
 - A rewrite's time grows with the envelope, the list and the elements moved, added together. Refusing one as too large doesn't cost the time or the memory of writing it.
 - With an envelope, the sample caller moves all the child elements of the message's Body, in order, to the end of the envelope's Body. Without one, it refuses several: it prints nothing, says `FILE: the Body holds more than one element`, and exits with 1. Either way, text, comments and instructions beside the elements are passed over, and a Body with no element is refused.
-- The sample caller refuses a message with a second Body before it looks inside either, with `FILE: there's more than one Body`. A Body is a child of the root, in the root's namespace.
+- The sample caller refuses a message with a second Body before it looks inside either, with `FILE: there's more than one Body`. Of an envelope's, it uses the first. A Body is a child of the root, in the root's namespace.
 - The sample caller gives up on a result of more than 256 MB in an envelope, with `FILE: the result is too large`. It also gives up on a message that needs more than 256 MB of memory, or 512 MB with that result. A MB is 2^20 bytes here.

@@ -77,6 +77,7 @@ A value can depend on a declaration too, as in `arrayType="xsd:int[2]"` or `path
 The rule has limits:
 - An ordinary word sometimes carries a declaration that it only seems to need, as `note:urgent` does where `note` is declared.
 - A prefix with no colon, as in `mc:Ignorable="w14"`, isn't noticed. Nor is a mention that a comment or an instruction cuts in two. Their declarations may be left behind or renamed.
+- A removal may bring two texts together, which can make or break a mention. Removing the comment from `x<!--c-->p:a` gives `xp:a`, which the next reader takes to mention `xp` and not `p`.
 
 NOTES.md has the smaller rules, and any open questions.
 
