@@ -111,6 +111,11 @@ pub fn Tree.declarations_of(self, id: Size) -> [Declaration] {
   @declarations[@declarations_from(id)..@declarations_from(id + 1)]
 }
 
+// Returns the node that has a declaration.
+pub fn Tree.declarer(self, declaration: Size) -> Size {
+  @nodes.partition_point(node => node.first_declaration <= declaration) - 1
+}
+
 // Returns the namespace of a name that has this declaration, as a position in `namespaces`.
 pub fn Tree.namespace_of(self, declaration: Size?) -> Size {
   if declaration is some(index) { @declarations[index].namespace } else { no_namespace }

@@ -113,7 +113,7 @@ fn lone_run(tree: Tree, node: Size, declaration: Size) -> Run {
     declaration_at(tree, id, tree.declarations[declaration].prefix) is not none
   }
 
-  element = tree.nodes.partition_point(each => each.first_declaration <= declaration) - 1
+  element = tree.declarer(declaration)
   proof is_inside_declarer(tree, element, node, declaration)
   prove every id in element..tree.nodes[element].end {
     declaration_at(tree, id, tree.declarations[declaration].prefix) is not none
