@@ -231,9 +231,10 @@ export fn Document.lift(self, element: Int) -> Text fails MoveError uses nothing
   out.finish()
 }
 
-// Writes this document in UTF-8, with an element of `source` added at `place`. A prefix that
-// stands for another namespace there is renamed, as from p to p1, unless a value or a text mentions
-// it. Neither document is changed, and they may be the same one.
+// Writes this document in UTF-8, with an element of `source` added at `place`. Its names take
+// this document's prefixes for their namespaces there, where they can. Any other prefix that stands
+// for another namespace there is renamed, as from p to p1, unless a value or a text mentions it.
+// Neither document is changed, and they may be the same one.
 export fn Document.insert(self, place: Place, source: Document, element: Int) -> Text
     fails MoveError uses nothing {
   claim never panics

@@ -225,13 +225,14 @@ test "an inserted element means the same, and so does its envelope" (seed: u64) 
   }
 }
 
-// Lists the names of the elements and attributes from node `first` on.
-fn names_from(document: Document, first: Int) -> List<Name> {
-  var names = List<Name>(), id = first
+// Lists the names of the elements and attributes from node `first` on, each with its node.
+fn names_from(document: Document, first: Int) -> List<(Int, Name)> {
+  var names = List<(Int, Name)>(), id = first
   while document.node(id) is some(node) {
-    if node.kind == :element { names.push(node.name) }
+    if node.kind == :element { names.push((id, node.name)) }
     for index in 0..node.attribute_count {
-      names.push(document.attribute(id, index)?.name else panic("there's no attribute {index}"))
+      attribute = document.attribute(id, index) else panic("there's no attribute {index}")
+      names.push((id, attribute.name))
     }
 
     id += 1
@@ -240,7 +241,17 @@ fn names_from(document: Document, first: Int) -> List<Name> {
   names
 }
 
-test "an insert renames just what clashes, and needs each declaration that it adds" (seed: u64) {
+// Whether a prefix stands for what it does in the root all the way down to an element.
+fn is_never_hidden(document: Document, id: Int, prefix: Str) -> Bool {
+  parent = document.node(id)?.parent else panic("there's no element {id}")
+  id == 1
+    or (document.resolve_prefix(id, prefix) == document.resolve_prefix(1, prefix)
+      and is_never_hidden(document, parent, prefix))
+}
+
+test "an insert adopts what it can, renames just what clashes, and adds only needed declarations" (
+  seed: u64,
+) {
   var rng = random.new(seed), start_tag = "<e"
   made = sample(edit rng)
   for prefix in prefixes[1..] {
@@ -254,14 +265,19 @@ test "an insert renames just what clashes, and needs each declaration that it ad
   xml = without_declaration(envelope.insert(:last_in(1), source, 1))
   moved = parse(xml, roomy)
   names = names_from(moved, 2)
-  for index, name in names_from(source, 1) {
-    clashes = not name.prefix.is_empty()
-      and envelope.resolve_prefix(1, name.prefix) is some(other)
-      and other != name.namespace_name
-    if not clashes {
-      expect names[index].prefix == name.prefix
+  for index, (_, name) in names_from(source, 1) {
+    (id, written) = names[index]
+    there = envelope.resolve_prefix(1, name.prefix)
+    offered =
+      prefixes[1..].first_where(prefix => envelope.resolve_prefix(1, prefix) == name.namespace_name)
+    if name.prefix.is_empty() or there == name.namespace_name {
+      expect written.prefix == name.prefix
+    } else if offered is some(prefix) and is_never_hidden(moved, id, prefix) {
+      expect written.prefix == prefix
+    } else if there is none {
+      expect written.prefix == name.prefix
     } else if not made.mentioned.has((name.prefix, name.namespace_name)) {
-      expect envelope.resolve_prefix(1, names[index].prefix) is none
+      expect envelope.resolve_prefix(1, written.prefix) is none
     }
   }
 

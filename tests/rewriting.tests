@@ -73,7 +73,7 @@ fn crowded(edit rng: Rng, outer: Set<Int>, depth: Int) -> (Text, Text) {
   for number in 1..40 {
     if rng.below(10) < share {
       bound.add(number)
-      xml.add(" xmlns:p{number}=\"N\"")
+      xml.add(" xmlns:p{number}=\"N{number}\"")
     }
   }
 
@@ -87,7 +87,8 @@ fn crowded(edit rng: Rng, outer: Set<Int>, depth: Int) -> (Text, Text) {
 
   var free = 1
   while bound.has(free) or free is 3 | 16 { free += 1 }
-  kept = [3, 16].filter(number => not bound.has(number)).map(number => " xmlns:p{number}=\"N\"")
+  kept =
+    [3, 16].filter(number => not bound.has(number)).map(number => " xmlns:p{number}=\"N{number}\"")
   added = "<p{free}:a xmlns:p{free}=\"P\"{kept.join("")} p3:x=\"\" p16:y=\"\"/>"
   ("{xml}</e>", "{expected}{added}</e>")
 }
@@ -95,7 +96,7 @@ fn crowded(edit rng: Rng, outer: Set<Int>, depth: Int) -> (Text, Text) {
 test "a new prefix is the first that's free at its own place" (seed: u64) {
   var rng = random.new(seed)
   (envelope, expected) = crowded(edit rng, Set(), 4)
-  source = `<p:a xmlns:p="P" xmlns:p3="N" xmlns:p16="N" p3:x="" p16:y=""/>`
+  source = `<p:a xmlns:p="P" xmlns:p3="N3" xmlns:p16="N16" p3:x="" p16:y=""/>`
   edits = List.filled_by(envelope.count("<e"), index => add(:last_in(index + 1), 1))
   expect rewritten(envelope, [source], edits, roomy) == expected
 }
@@ -147,4 +148,24 @@ test "the limit counts bytes as they're written, with the declaration" {
 
 test "what's taken out doesn't count toward the limit" {
   expect rewritten("<B><x>{"t".repeat(1000)}</x></B>", [], [:remove(2)], 43) == "<B/>"
+}
+
+test "each element takes the envelope's best prefix at its own place" {
+  envelope = `<B xmlns:a="urn:1"><C xmlns:z="urn:1" xmlns:b="urn:1"/></B>`
+  sources = [`<p:x xmlns:p="urn:1"/>`, `<a:y xmlns:a="urn:1"/>`]
+  edits = [add(:before(2), 1), add(:last_in(2), 1), add(:last_in(2), 1, 1)]
+  expect rewritten(envelope, sources, edits)
+    == `<B xmlns:a="urn:1"><a:x/><C xmlns:z="urn:1" xmlns:b="urn:1"><z:x/><a:y/></C></B>`
+}
+
+test "the limit counts the envelope's prefix, however long the element's own was" {
+  prefix = each("ns2", "n".repeat(100))
+  envelope = `<B xmlns:o="urn:1"><slot/></B>`
+  sources = ["<{prefix}:x xmlns:{prefix}='urn:1'/>", "<x xmlns:{prefix}='urn:1' {prefix}:a=''/>"]
+  expect rewritten(envelope, [sources[0]], [replace_by(2, 1)], 68)
+    == `<B xmlns:o="urn:1"><o:x/></B>`
+  expect rewritten(envelope, [sources[0]], [replace_by(2, 1)], 67) == "too_large"
+  expect rewritten(envelope, [sources[1]], [replace_by(2, 1)], 73)
+    == `<B xmlns:o="urn:1"><x o:a=""/></B>`
+  expect rewritten(envelope, [sources[1]], [replace_by(2, 1)], 72) == "too_large"
 }

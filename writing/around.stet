@@ -1,10 +1,11 @@
 // What the prefixes stand for at the place that an element moves to. They're looked up one at a
 // time, so a move costs the same however many ancestors and declarations surround its place.
 
+import ./candidates { Candidates }
 import ./runs { Runs, are_bound, is_bound }
 import ../tree/prefixes { Prefixes }
 import ../tree/rules { declaration_at, declared_namespace, is_complete, namespace_at }
-import ../tree/tree { Tree }
+import ../tree/tree { Tree, document_node }
 
 // A place that's directly inside `parent`.
 pub type Around {
@@ -12,6 +13,7 @@ pub type Around {
   prefixes: read Prefixes,
   pub readonly parent: Size,
   runs: Runs,
+  candidates: Candidates,
 }
   claim is_complete(@tree) and @prefixes.agrees(@tree, @tree.nodes.size)
   claim @parent < @tree.nodes.size and @runs.agrees(@tree)
@@ -21,7 +23,7 @@ pub fn Around.new(tree: Tree, prefixes: Prefixes, parent: Size) -> Around {
   proved require is_complete(tree) and prefixes.agrees(tree, tree.nodes.size)
   proved require parent < tree.nodes.size
 
-  Around { tree, prefixes, parent, runs: Runs.new() }
+  Around { tree, prefixes, parent, runs: Runs.new(), candidates: Candidates.new() }
 }
 
 // Goes to another place in the same envelope, and keeps what has been found out about that.
@@ -38,6 +40,21 @@ pub fn Around.has(self, prefix: Str) -> Bool {
   claim result == (@get(prefix) is not none)
 
   @prefixes.get(@parent, prefix) is not none
+}
+
+// Returns the envelope's declaration of a prefix here.
+pub fn Around.declaration_of(self, prefix: Str) -> Size? { @prefixes.get(@parent, prefix) }
+
+// Returns the envelope's declaration whose prefix is to stand for one of `source`'s namespaces.
+pub fn Around.declaration_for(
+  edit self,
+  source: Tree,
+  namespace: Size,
+  edit matches: Matches,
+) -> Size? {
+  if @parent == document_node { return none }  // A lifted element has no envelope.
+
+  @candidates.first(@tree, @prefixes, @parent, try matches.find(source, namespace, @tree))
 }
 
 // Returns the first number from `first` on that makes a prefix which isn't bound here.

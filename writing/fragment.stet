@@ -109,7 +109,8 @@ fn Writer.start_tag(edit self, edit out: Output, id: Size) {
 
   proof can_write_node(@tree, @plan, @element, id)
   declaration = @tree.nodes[id].declaration else panic("an element's name has a declaration")
-  out.start_tag(@plan.prefix(@tree, declaration), split_name(@tree.content(id)).1)
+  prefix = @plan.adoption.prefix(@tree, id, declaration) else @plan.prefix(@tree, declaration)
+  out.start_tag(prefix, split_name(@tree.content(id)).1)
   @declared.start_element()
   proof if id != @element { inherits(@tree, @plan, @element, id, before.innermost()) }
   @write_declarations(edit out, id)
@@ -183,7 +184,7 @@ fn Writer.write_attributes(self, edit out: Output, id: Size) {
       @declared.current,
     )
     (_, local) = split_name(@tree.pool.get(attribute.name))
-    out.attribute(@prefix(attribute.declaration), local, @tree.pool.get(attribute.value))
+    out.attribute(@prefix(id, attribute.declaration), local, @tree.pool.get(attribute.value))
   }
 }
 
@@ -199,7 +200,7 @@ fn Writer.end_tag(edit self, edit out: Output, id: Size) {
   claim identical(old @declared.outer, @declared.outer + [@declared.current])
 
   proof can_write_node(@tree, @plan, @element, id)
-  out.end_tag(@prefix(@tree.nodes[id].declaration), split_name(@tree.content(id)).1)
+  out.end_tag(@prefix(id, @tree.nodes[id].declaration), split_name(@tree.content(id)).1)
   @declared.end_element()
 }
 
@@ -220,15 +221,18 @@ fn Writer.leaf(self, edit out: Output, id: Size) {
   proof mentions_are_kept(@tree, @plan, @element, id, out.seen.node(before.nodes.size))
 }
 
-// Returns the prefix to write for a name that has this declaration. The panic is proved never to
-// happen, and is kept since a name in the wrong namespace would go unnoticed.
-fn Writer.prefix(self, declaration: Size?) -> Str {
+// Returns the prefix to write for a name at a node that has this declaration. The panic is proved
+// never to happen, and is kept since a name in the wrong namespace would go unnoticed. An adopted
+// prefix isn't looked up, or counting a text that's too large would cost as much as writing it.
+fn Writer.prefix(self, id: Size, declaration: Size?) -> Str {
   proved require is_bound(@tree, @plan, declaration, @declared.current)
   proved require if declaration is some(index) { @plan.used.has(index) }
   claim never panics
   claim result == if declaration is some(index) { @plan.prefix_for(@tree, index) } else { "" }
 
   index = declaration else return ""
+  if @plan.adoption.prefix(@tree, id, index) is some(adopted) { return adopted }
+
   prefix = @plan.prefix(@tree, index)
   if not @declared.stands_for(prefix, @tree.namespace_of(index)) {
     panic("a name would change its namespace")

@@ -1,5 +1,6 @@
 // Decides which of a tree's namespace declarations go with an element, and under which prefixes.
 
+import ./adoption { Adoption }
 import ./around { Around, Matches }
 import ./mentions { has_prefix, is_mentioned, is_prefix_at, prefix_at }
 import ./runs { is_bound, is_declared }
@@ -11,9 +12,10 @@ import ../tree/rules {
 import ../tree/tree { Tree }
 
 pub type Plan {
-  pub readonly used: List<Size>,   // The declarations that something refers to, in document order.
-  pub readonly shared: Set<Size>,  // Those of them that the new place has already.
-  renamed: Map<Size, Text>,        // The new prefix of each declaration that needs one.
+  pub readonly used: List<Size>,    // The declarations that something refers to, in document order.
+  pub readonly shared: Set<Size>,   // Those of them that the new place has already.
+  renamed: Map<Size, Text>,         // The new prefix of each declaration that needs one.
+  pub readonly adoption: Adoption,  // The names that take the envelope's prefix instead.
 }
 
 // Whether a node or one of its attributes has a name that needs this declaration.
@@ -138,18 +140,24 @@ pub fn Plan.new(
   }
 
   found = find_uses(tree, prefixes, element)
-  used = found.in_order()
+  var used = found.in_order()
   prove every index in used { index < tree.declarations.size }
   shared = find_shared(tree, used, around, edit matches)
+  taken = taken_prefixes(tree, used)  // A prefix that's given up doesn't become free.
+
+  // A value's declaration is needed even if no name keeps its prefix.
+  adoption = Adoption.new(tree, found.by_names, found.by_values, shared, edit around, edit matches)
+  given_up = adoption.given_up(tree, element)
+  used.retain(index => not given_up.has(index) or found.by_values.has(index))
 
   // We never change a value, so its prefix has to stay, even if that hides the envelope's.
   clashing = find_clashes(tree, used, found.by_values, shared, around)
-  renamed = rename(tree, clashing, taken_prefixes(tree, used), edit around)
+  renamed = rename(tree, clashing, taken, edit around)
 
-  Plan { used, shared, renamed }
+  Plan { used, shared, renamed, adoption }
 }
 
-// Returns the prefix to write for a declaration, and for each name that refers to it.
+// Returns the prefix to write for a declaration, and for each name that still refers to it.
 pub fn Plan.prefix(self, tree: Tree, declaration: Size) -> Str {
   claim result == @prefix_for(tree, declaration)
 

@@ -124,21 +124,27 @@ fn write_move(
 
 // Whether the nodes from `first` up to `end` are sure to take more than `limit` bytes. This looks
 // at no more than that many, so that we needn't go through a huge element or text just to refuse
-// it.
+// it. A name's prefix doesn't count, since the name may take a shorter one.
 fn has_more_text(tree: Tree, first: Size, end: Size, limit: Int) -> Bool {
   proved require is_complete(tree) and end <= tree.nodes.size and limit >= 0
   claim never panics
 
   var left = limit
   for id in first..end {
-    left -= max(tree.content(id).size, 1)  // Even an empty comment takes a byte.
+    size = tree.content(id).size - prefix_size(tree, tree.nodes[id].declaration)
+    left -= max(size, 1)  // Even an empty comment takes a byte.
     if left < 0 { return true }
 
     for attribute in tree.attributes_of(id) {
-      left -= tree.pool.get(attribute.name).size + tree.pool.get(attribute.value).size
+      name_size = tree.pool.get(attribute.name).size - prefix_size(tree, attribute.declaration)
+      left -= max(name_size, 1) + tree.pool.get(attribute.value).size
       if left < 0 { return true }
     }
   }
 
   false
+}
+
+fn prefix_size(tree: Tree, declaration: Size?) -> Size {
+  if declaration is some(index) { tree.declarations[index].prefix.size } else { 0 }
 }
