@@ -179,6 +179,19 @@ static void measure_long_list(size_t count) {
   measure_rewrite(&shape, inputs, (int64_t[]){1, 1}, count, count);
 }
 
+// Measures a rewrite of an envelope and a source under the least budgets that they fit, and frees them.
+static void measure_pair(const Shape *shape, char *data[2]) {
+  xmlfrag_Bytes inputs[] = {text(data[0]), text(data[1])};
+  int64_t budgets[2];
+  for (int i = 0; i < 2; i++) {
+    xmlfrag_Document document = xmlfrag_parse(inputs[i], INT64_MAX).ok;
+    budgets[i] = xmlfrag_Document_text_size(&document);
+    xmlfrag_drop_Document(&document);
+  }
+  measure_rewrite(shape, inputs, budgets, 2, 1);
+  free(data[0]), free(data[1]);
+}
+
 // Each of the source's prefixes clashes, and the envelope has taken many of their replacements.
 static void measure_clashes(long count) {
   static const Shape shape = {.name = "many clashes"};
@@ -190,16 +203,25 @@ static void measure_clashes(long count) {
   for (long i = 1; i <= count / 10; i++) fprintf(inner, "<p%ld:a xmlns:p%ld='P'/>", i, i);
   fputs("/>", outer), fputs("</p:a>", inner);
   fclose(outer), fclose(inner);
+  measure_pair(&shape, data);
+}
 
-  xmlfrag_Bytes inputs[] = {text(data[0]), text(data[1])};
-  int64_t budgets[2];
-  for (int i = 0; i < 2; i++) {
-    xmlfrag_Document document = xmlfrag_parse(inputs[i], INT64_MAX).ok;
-    budgets[i] = xmlfrag_Document_text_size(&document);
-    xmlfrag_drop_Document(&document);
+// The envelope has a prefix for each of the source's namespaces, and mentions hide half of them.
+static void measure_adoptions(long count) {
+  static const Shape shape = {.name = "many adoptions"};
+  char *data[2];
+  size_t sizes[2];
+  FILE *outer = open_memstream(&data[0], &sizes[0]), *inner = open_memstream(&data[1], &sizes[1]);
+  fputs("<e", outer), fputs("<a>", inner);
+  for (long i = 0; i < count; i++) {
+    fprintf(outer, " xmlns:o%lx='%lx'", i, i);
+    fprintf(inner, "<p:a xmlns:p='%lx'", i);
+    if (i % 2) fprintf(inner, " xmlns:o%lx='X' v='o%lx:*'", i, i);
+    fputs("/>", inner);
   }
-  measure_rewrite(&shape, inputs, budgets, 2, 1);
-  free(data[0]), free(data[1]);
+  fputs("/>", outer), fputs("</a>", inner);
+  fclose(outer), fclose(inner);
+  measure_pair(&shape, data);
 }
 
 static void measure(const Shape *shape, long size) {
@@ -236,6 +258,7 @@ int main(void) {
   }
   for (long count = 1; count < LARGE; count += 1 + count / 4) measure_long_list(count);
   for (long count = 1; count < LARGE / 4; count += 1 + count / 4) measure_clashes(count);
+  for (long count = 1; count < LARGE / 4; count += 1 + count / 4) measure_adoptions(count);
   xmlfrag_drop_Document(&envelope);
   puts("The memory figures held.");
 }

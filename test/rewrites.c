@@ -38,6 +38,13 @@ static xmlfrag_Edit root_to_each(int64_t position) { return add(2 + position, 1)
 
 static xmlfrag_Edit root_to_each_leaf(int64_t position) { return add(2 + MANY + position, 1); }
 
+// Adds the root ahead of each nested element's child, and last in the deepest.
+static xmlfrag_Edit root_first_in_each(int64_t position) {
+  xmlfrag_Edit edit = root_to_each(position);
+  if (position + 1 < MANY) edit.add.place = (xmlfrag_Place){.kind = xmlfrag_Place_before, .before = 3 + position};
+  return edit;
+}
+
 static xmlfrag_Edit replace_backward(int64_t position) {
   int64_t id = MANY + 1 - position;
   return (xmlfrag_Edit){.kind = xmlfrag_Edit_replace, .replace = {.node = id, .element = {.source = 0, .id = id}}};
@@ -99,6 +106,37 @@ static const Case cases[] = {
      {{"<B xmlns:p=\"E\">", 1}, {"<x xmlns:p@=\"X\">", MANY},
       {"<y><p100001:a xmlns:p100001=\"P\"/></y>", MANY}, {"</x>", MANY}, {"</B>", 1}},
      root_to_each_leaf, MANY, 10000000},
+    {"many prefixes on offer",
+     {{"<B", 1}, {" xmlns:q@='urn:@'", MANY}, {"/>", 1}},
+     {{"<p:x xmlns:p='urn:50000'/>", 1}},
+     {{"<B", 1}, {" xmlns:q@=\"urn:@\"", MANY}, {">", 1}, {"<q50000:x/>", MANY}, {"</B>", 1}},
+     root_to_root, MANY, 10000000},
+    {"many hidden prefixes",
+     {{"<B", 1}, {" xmlns:q@='P'", MANY}, {" xmlns:o='P'>", 1}, {"<x xmlns:q@='X'>", MANY}, {"<y/>", MANY}, {"</x>", MANY}, {"</B>", 1}},
+     {{"<p:a xmlns:p='P'/>", 1}},
+     {{"<B", 1}, {" xmlns:q@=\"P\"", MANY}, {" xmlns:o=\"P\">", 1}, {"<x xmlns:q@=\"X\">", MANY},
+      {"<y><o:a/></y>", MANY}, {"</x>", MANY}, {"</B>", 1}},
+     root_to_each_leaf, MANY, 10000000},
+    {"a prefix at each depth",
+     {{"<B>", 1}, {"<x xmlns:q@='P'>", MANY}, {"</x>", MANY}, {"</B>", 1}},
+     {{"<p:a xmlns:p='P'/>", 1}},
+     {{"<B>", 1}, {"<x xmlns:q@=\"P\"><q@:a/>", MANY}, {"</x>", MANY}, {"</B>", 1}},
+     root_first_in_each, MANY, 10000000},
+    {"a long shared namespace",
+     {{"<B xmlns:o='", 1}, {"long", 2 * MB}, {"'/>", 1}},
+     {{"<p:a xmlns:p='", 1}, {"long", 2 * MB}, {"'/>", 1}},
+     {{"<B xmlns:o=\"", 1}, {"long", 2 * MB}, {"\">", 1}, {"<o:a/>", MANY}, {"</B>", 1}},
+     root_to_root, MANY, 10000000},
+    {"many hiding mentions",
+     {{"<B xmlns:o='P'/>", 1}},
+     {{"<p:a xmlns:p='P'>", 1}, {"<p:b xmlns:o='@'>o:v</p:b><p:c/>", MANY}, {"</p:a>", 1}},
+     {{"<B xmlns:o=\"P\"><o:a xmlns:p=\"P\">", 1}, {"<p:b xmlns:o=\"@\">o:v</p:b><o:c/>", MANY}, {"</o:a></B>", 1}},
+     root_to_root, 1, 10000000},
+    {"too long a prefix",
+     {{"<B xmlns:", 1}, {"long", MB}, {"='P'/>", 1}},
+     {{"<a>", 1}, {"<p:b xmlns:p='P' p:c=''/>", MANY}, {"</a>", 1}},
+     {{0}},
+     root_to_root, MANY, 10000000},
     {"too much text", {{"<B/>", 1}}, {{"<a>", 1}, {"t", MB}, {"</a>", 1}}, {{0}}, root_to_root, MANY, 10000000},
     {"too much for the heap", {{"<B/>", 1}}, {{"<a xmlns='", 1}, {"n", MB}, {"'/>", 1}}, {{0}}, root_to_root, MANY, 300 * MB},
     {"most of the heap",

@@ -84,6 +84,11 @@ class RelayTest(unittest.TestCase):
         )
         self.assertEqual(relay_files(message), (1, "", "two.xml: the Body holds more than one element\n"))
 
+    def test_uses_the_prefixes_of_an_envelope(self):
+        files = {"two.xml": '<E xmlns:m="urn:m"><Body><m:a/><m:b/></Body></E>', "v.xml": '<V xmlns:k="urn:m"><Body/></V>'}
+        sent = '<V xmlns:k="urn:m"><Body><k:a/><k:b/></Body></V>'
+        self.assertEqual(relay_files(files), (0, f"{DECLARATION}{sent}\n", ""))
+
     def test_gives_up_on_a_result_over_256_mb(self):
         # Each element carries its own copy of the long namespace, and text makes up the rest.
         namespace, count = "n" * 1_000_000, 268
