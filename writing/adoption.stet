@@ -50,7 +50,13 @@ fn Adoption.add(edit self, tree: Tree, index: Size, edit around: Around, edit ma
 }
 
 // Returns the envelope's prefix for a name at a node that has this declaration, if it takes one.
-pub fn Adoption.prefix(self, tree: Tree, id: Size, index: Size) -> Str? {
+pub inline fn Adoption.prefix(self, tree: Tree, id: Size, index: Size) -> Str? {
+  from self
+
+  if @takers.is_empty() { none } else { @look_up(tree, id, index) }
+}
+
+fn Adoption.look_up(self, tree: Tree, id: Size, index: Size) -> Str? {
   from self
 
   if not @takers.has(index) { return none }

@@ -148,7 +148,9 @@ pub fn Plan.new(
   // A value's declaration is needed even if no name keeps its prefix.
   adoption = Adoption.new(tree, found.by_names, found.by_values, shared, edit around, edit matches)
   given_up = adoption.given_up(tree, element)
-  used.retain(index => not given_up.has(index) or found.by_values.has(index))
+  if not given_up.is_empty() {
+    used.retain(index => not given_up.has(index) or found.by_values.has(index))
+  }
 
   // We never change a value, so its prefix has to stay, even if that hides the envelope's.
   clashing = find_clashes(tree, used, found.by_values, shared, around)

@@ -129,6 +129,8 @@ fn has_more_text(tree: Tree, first: Size, end: Size, limit: Int) -> Bool {
   proved require is_complete(tree) and end <= tree.nodes.size and limit >= 0
   claim never panics
 
+  if tree.pool.size() <= limit - (end - first) { return false }  // Even the whole tree has no more.
+
   var left = limit
   for id in first..end {
     size = tree.content(id).size - prefix_size(tree, tree.nodes[id].declaration)
