@@ -117,6 +117,11 @@ pub spec fn is_in_force(tree: Tree, id: Int, index: Int) -> Bool {
     and found == index
 }
 
+pub spec fn is_declared_on(tree: Tree, id: Int, index: Int) -> Bool {
+  0 <= id < tree.nodes.size
+    and declarations_start(tree, id) <= index < declarations_start(tree, id + 1)
+}
+
 // The namespace that a prefix stands for at a node.
 pub spec fn namespace_at(tree: Tree, id: Int, prefix: Str) -> Str? {
   index = declaration_at(tree, id, prefix) else return none

@@ -3,7 +3,7 @@
 
 import ./names
 import ./pool { Budget, Pool, Span }
-import ./rules { is_indexed, is_nested, is_resolved, is_scoped }
+import ./rules { is_complete, is_declared_on, is_indexed, is_nested, is_resolved, is_scoped }
 
 pub type Kind = document | element | text | comment | instruction
 
@@ -113,6 +113,11 @@ pub fn Tree.declarations_of(self, id: Size) -> [Declaration] {
 
 // Returns the node that has a declaration.
 pub fn Tree.declarer(self, declaration: Size) -> Size {
+  proved require is_complete(self) and declaration < @declarations.size
+  claim never panics
+  claim every id: Int { is_declared_on(self, id, declaration) == (id == result) }
+  claim is_declared_on(self, result, declaration)
+
   @nodes.partition_point(node => node.first_declaration <= declaration) - 1
 }
 

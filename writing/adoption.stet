@@ -3,7 +3,12 @@
 // A declaration that a value mentions is written as it is, and may hide one of the envelope's
 // prefixes. A name that took that prefix there would change its namespace, so it doesn't take it.
 
-import ./around { Around, Matches }
+import ./around { Around, Matches, offered_prefix }
+import ./plan { name_needs }
+import ../tree/rules {
+  attributes_start, declaration_at, declared_namespace, is_complete, is_declared_on, is_in_force,
+  is_resolved, namespace_at,
+}
 import ../tree/tree { Tree }
 
 // The envelope's prefix for a namespace, and its declaration there. The envelope chooses how long a
@@ -16,6 +21,94 @@ pub type Adoption {
   hidden: Map<Size, Nodes> = Map(),  // Where each of the envelope's declarations is hidden.
 }
 
+// The envelope's prefix that a name takes at a node, if it has this declaration.
+pub spec fn Adoption.prefix_for(self, tree: Tree, id: Int, index: Size) -> Str? {
+  opaque
+
+  declaration = tree.declarations.get(index) else return none
+  offer = @offers.get(declaration.namespace) else return none
+  if @takers.has(index) and not hides(@hidden, offer.declaration, id) { offer.prefix } else { none }
+}
+
+spec fn hides(hidden: Map<Size, Nodes>, declaration: Size, id: Int) -> Bool {
+  hidden.get(declaration) is some(nodes) and nodes.covers(id)
+}
+
+// The prefix that a name with this declaration should take directly inside an envelope's `parent`,
+// unless it's hidden. A name without a prefix gets none, and nor does one that's right already.
+pub spec fn wanted_prefix(tree: Tree, index: Size, envelope: Tree, parent: Size) -> Str? {
+  own = tree.declarations.get(index)?.prefix else return none
+  namespace = declared_namespace(tree, index)
+  if own.is_empty() or namespace_at(envelope, parent, own) == namespace { return none }
+  offered_prefix(envelope, parent, namespace)
+}
+
+// Whether a declaration is on a node or one of its ancestors.
+pub spec fn is_declared_around(tree: Tree, id: Int, index: Size) -> Bool {
+  opaque
+
+  any outer in 0..tree.nodes.size {
+    is_declared_on(tree, outer, index) and outer <= id < tree.nodes[outer].end
+  }
+}
+
+// Whether a node is inside a mentioned declaration of this prefix, which the place doesn't share.
+pub spec fn is_hidden(
+  tree: Tree,
+  id: Int,
+  prefix: Str,
+  mentioned: Set<Size>,
+  shared: Set<Size>,
+) -> Bool {
+  any index in mentioned {
+    not shared.has(index)
+      and tree.declarations.get(index)?.prefix == prefix
+      and is_declared_around(tree, id, index)
+  }
+}
+
+// Whether just the names of some declarations take the prefixes that they want, where they can.
+pub spec fn Adoption.follows(
+  self,
+  tree: Tree,
+  named: Set<Size>,
+  mentioned: Set<Size>,
+  shared: Set<Size>,
+  envelope: Tree,
+  parent: Size,
+) -> Bool {
+  every id: Int {
+    every index: Size {
+      wanted = wanted_prefix(tree, index, envelope, parent)
+      can_take = named.has(index)
+        and wanted is some(prefix)
+        and not is_hidden(tree, id, prefix, mentioned, shared)
+      @prefix_for(tree, id, index) == if can_take { wanted } else { none }
+    }
+  }
+}
+
+// Whether each taker so far has the offer that it should.
+spec fn Adoption.has_offers(self, tree: Tree, envelope: Tree, parent: Size) -> Bool {
+  every namespace, offer in @offers {
+    namespace < tree.namespaces.size
+      and offered_prefix(envelope, parent, tree.namespace_name(namespace)) == offer.prefix
+      and is_in_force(envelope, parent, offer.declaration)
+      and envelope.declarations[offer.declaration].prefix == offer.prefix
+  }
+    and every index in @takers {
+      index < tree.declarations.size and @offers.has(tree.declarations[index].namespace)
+    }
+}
+
+pub spec fn Adoption.is_for(self, tree: Tree) -> Bool {
+  opaque
+
+  every index in @takers {
+    index < tree.declarations.size and @offers.has(tree.declarations[index].namespace)
+  }
+}
+
 // `shared` has the declarations that the place has already, and `mentioned` those that values need.
 pub fn Adoption.new(
   tree: Tree,
@@ -25,21 +118,61 @@ pub fn Adoption.new(
   edit around: Around,
   edit matches: Matches,
 ) -> Adoption {
+  spec envelope = (old around).tree
+  spec parent = (old around).parent
+  proved require is_complete(tree) and matches.agrees(tree, around.tree)
+  proved require every index in mentioned { index < tree.declarations.size }
+  proved require every index in named {
+    index < tree.declarations.size
+      and shared.has(index)
+        == (around.get(tree.declarations[index].prefix) == declared_namespace(tree, index))
+  }
+
+  claim never panics
+  claim terminates
+  claim identical(around.tree, envelope) and around.parent == parent
+  claim matches.agrees(tree, envelope) and result.is_for(tree)
+  claim result.follows(tree, named, mentioned, shared, envelope, parent)
+
   var adoption = Adoption {}
   for index in named {
+    invariant identical(around.tree, envelope) and around.parent == parent
+    invariant matches.agrees(tree, envelope) and adoption.has_offers(tree, envelope, parent)
+    invariant every each: Size {
+      adoption.takers.has(each)
+        == (named.has(each)
+          and not _rest.has(each)
+          and wanted_prefix(tree, each, envelope, parent) is not none)
+    }
+
     if not shared.has(index) and not tree.declarations[index].prefix.is_empty() {
       adoption.add(tree, index, edit around, edit matches)
     }
   }
 
   if not adoption.takers.is_empty() {
-    adoption.hidden = find_hidden(tree, mentioned.difference(shared).into_list().sorted(), around)
+    adoption.hidden = find_hidden(tree, mentioned, shared, around)
   }
 
   adoption
 }
 
 fn Adoption.add(edit self, tree: Tree, index: Size, edit around: Around, edit matches: Matches) {
+  spec envelope = (old around).tree
+  spec parent = (old around).parent
+  proved require is_complete(tree) and index < tree.declarations.size
+  proved require matches.agrees(tree, around.tree) and @has_offers(tree, around.tree, around.parent)
+  claim never panics
+  claim terminates
+  claim identical(around.tree, envelope) and around.parent == parent
+  claim matches.agrees(tree, envelope) and @has_offers(tree, envelope, parent)
+  claim every each: Size {
+    @takers.has(each)
+      == ((old @takers).has(each)
+        or (each == index
+          and offered_prefix(envelope, parent, declared_namespace(tree, index)) is not none))
+  }
+
   namespace = tree.namespace_of(index)
   if not @offers.has(namespace) {
     declaration = around.declaration_for(tree, namespace, edit matches) else return
@@ -52,12 +185,18 @@ fn Adoption.add(edit self, tree: Tree, index: Size, edit around: Around, edit ma
 // Returns the envelope's prefix for a name at a node that has this declaration, if it takes one.
 pub inline fn Adoption.prefix(self, tree: Tree, id: Size, index: Size) -> Str? {
   from self
+  proved require @is_for(tree)
+  claim never panics
+  claim result == @prefix_for(tree, id, index)
 
   if @takers.is_empty() { none } else { @look_up(tree, id, index) }
 }
 
 fn Adoption.look_up(self, tree: Tree, id: Size, index: Size) -> Str? {
   from self
+  proved require @is_for(tree)
+  claim never panics
+  claim result == @prefix_for(tree, id, index)
 
   if not @takers.has(index) { return none }
   offer = try @offers.get(tree.namespace_of(index))
@@ -67,28 +206,101 @@ fn Adoption.look_up(self, tree: Tree, id: Size, index: Size) -> Str? {
 
 // Returns the declarations whose names in an element all take the envelope's prefix.
 pub fn Adoption.given_up(self, tree: Tree, element: Size) -> Set<Size> {
+  proved require is_complete(tree) and element < tree.nodes.size and @is_for(tree)
+  claim never panics
+  claim every index: Size {
+    if any id in element..tree.nodes[element].end { name_needs(tree, id, index) } {
+      result.has(index)
+        == not any id in element..tree.nodes[element].end { @keeps_own(tree, id, index) }
+    }
+  }
+
   var given_up = copy @takers
   if @hidden.is_empty() { return given_up }
 
   for id in element..tree.nodes[element].end {
-    if tree.nodes[id].declaration is some(index) and @prefix(tree, id, index) is none {
-      given_up.swap_remove(index)
+    invariant every index: Size {
+      given_up.has(index)
+        == (@takers.has(index)
+          and not any earlier in element..id { @keeps_own(tree, earlier, index) })
     }
 
-    for attribute in tree.attributes_of(id) {
-      if attribute.declaration is some(index) and @prefix(tree, id, index) is none {
-        given_up.swap_remove(index)
-      }
-    }
+    @remove_kept(edit given_up, tree, id)
   }
 
   given_up
 }
 
-// Returns where some declarations, which are in document order, hide those at the place.
-fn find_hidden(tree: Tree, declarations: [Size], around: Around) -> Map<Size, Nodes> {
+// Whether a node has a name with this declaration, and that doesn't take the envelope's prefix.
+pub spec fn Adoption.keeps_own(self, tree: Tree, id: Int, index: Size) -> Bool {
+  name_needs(tree, id, index) and @prefix_for(tree, id, index) is none
+}
+
+fn Adoption.remove_kept(self, edit declarations: Set<Size>, tree: Tree, id: Size) {
+  proved require is_complete(tree) and id < tree.nodes.size and @is_for(tree)
+  claim never panics
+  claim every index: Size {
+    declarations.has(index) == ((old declarations).has(index) and not @keeps_own(tree, id, index))
+  }
+
+  node = tree.nodes[id]
+  if node.kind == :element
+      and node.declaration is some(index)
+      and @prefix(tree, id, index) is none {
+    declarations.swap_remove(index)
+  }
+
+  spec first = attributes_start(tree, id)
+  spec before = declarations
+  for count, attribute in tree.attributes_of(id) {
+    invariant every index: Size {
+      declarations.has(index)
+        == (before.has(index)
+          and not (@prefix_for(tree, id, index) is none and any at in first..first + count {
+            at < tree.attributes.size and tree.attributes[at].declaration == index
+          }))
+    }
+
+    if attribute.declaration is some(index) and @prefix(tree, id, index) is none {
+      declarations.swap_remove(index)
+    }
+  }
+}
+
+// Returns where the mentioned declarations hide those at the place.
+fn find_hidden(
+  tree: Tree,
+  mentioned: Set<Size>,
+  shared: Set<Size>,
+  around: Around,
+) -> Map<Size, Nodes> {
+  proved require is_complete(tree) and every index in mentioned { index < tree.declarations.size }
+  claim never panics
+  claim every own: Size {
+    every id: Int {
+      if is_in_force(around.tree, around.parent, own) {
+        hides(result, own, id)
+          == is_hidden(tree, id, around.tree.declarations[own].prefix, mentioned, shared)
+      }
+    }
+  }
+
+  hiders = mentioned.difference(shared).into_list().sorted()
   var hidden = Map<Size, Nodes>()
-  for index in declarations {
+  for count, index in hiders {
+    invariant every _, nodes in hidden {
+      every later in count..hiders.size { nodes.last_start() <= tree.declarer(hiders[later]) }
+    }
+
+    invariant every own: Size {
+      every id: Int {
+        hides(hidden, own, id) == any k in 0..count {
+          declaration_at(around.tree, around.parent, tree.declarations[hiders[k]].prefix) == own
+            and is_declared_around(tree, id, hiders[k])
+        }
+      }
+    }
+
     if around.declaration_of(tree.declarations[index].prefix) is some(own) {
       element = tree.declarer(index)
       hidden.get_or_insert(own, Nodes {}).add(element, tree.nodes[element].end)
@@ -100,15 +312,36 @@ fn find_hidden(tree: Tree, declarations: [Size], around: Around) -> Map<Size, No
 
 data Range { start: Size, end: Size }
 
-// A set of nodes. Each range reaches at least as far as the one before it.
+// A set of nodes.
 type Nodes { ranges: List<Range> = [] }
+  // Each range reaches as far as those before it, so only the last to have begun need be looked at.
+  claim every later, range in @ranges {
+    every earlier in 0..later {
+      @ranges[earlier].start <= range.start and @ranges[earlier].end <= range.end
+    }
+  }
+
+spec fn Nodes.covers(self, id: Int) -> Bool {
+  opaque
+
+  any range in @ranges { range.start <= id < range.end }
+}
+
+spec fn Nodes.last_start(self) -> Int { @ranges.last()?.start else 0 }
 
 // Adds the nodes from `start` up to `end`.
 fn Nodes.add(edit self, start: Size, end: Size) {
+  proved require @last_start() <= start
+  claim @last_start() == start
+  claim every id: Int { @covers(id) == ((old self).covers(id) or start <= id < end) }
+
   @ranges.push(Range { start, end: max(end, @ranges.last()?.end else 0) })
 }
 
 fn Nodes.has(self, id: Size) -> Bool {
+  claim never panics
+  claim result == @covers(id)
+
   count = @ranges.partition_point(range => range.start <= id)
   count > 0 and id < @ranges[count - 1].end
 }

@@ -1,10 +1,10 @@
 // What the prefixes stand for at the place that an element moves to. They're looked up one at a
 // time, so a move costs the same however many ancestors and declarations surround its place.
 
-import ./candidates { Candidates }
+import ./candidates { Candidates, first_candidate }
 import ./runs { Runs, are_bound, is_bound }
 import ../tree/prefixes { Prefixes }
-import ../tree/rules { declaration_at, declared_namespace, is_complete, namespace_at }
+import ../tree/rules { declaration_at, declared_namespace, is_complete, is_in_force, namespace_at }
 import ../tree/tree { Tree, document_node }
 
 // A place that's directly inside `parent`.
@@ -16,7 +16,7 @@ pub type Around {
   candidates: Candidates,
 }
   claim is_complete(@tree) and @prefixes.agrees(@tree, @tree.nodes.size)
-  claim @parent < @tree.nodes.size and @runs.agrees(@tree)
+  claim @parent < @tree.nodes.size and @runs.agrees(@tree) and @candidates.agrees(@tree)
   claim every method { identical(@tree, old @tree) }
 
 pub fn Around.new(tree: Tree, prefixes: Prefixes, parent: Size) -> Around {
@@ -35,6 +35,19 @@ pub fn Around.move_to(edit self, parent: Size) {
 
 pub spec fn Around.get(self, prefix: Str) -> Str? { namespace_at(@tree, @parent, prefix) }
 
+// The prefix that an envelope has for a namespace directly inside `parent`, if it has one.
+pub spec fn offered_prefix(envelope: Tree, parent: Size, namespace: Str) -> Str? {
+  opaque
+
+  claim if result is some(prefix) {
+    not prefix.is_empty() and namespace_at(envelope, parent, prefix) == namespace
+  }
+
+  position = envelope.namespaces.position(namespace) else return none
+  index = first_candidate(envelope, parent, position) else return none
+  envelope.declarations[index].prefix
+}
+
 pub fn Around.has(self, prefix: Str) -> Bool {
   claim never panics
   claim result == (@get(prefix) is not none)
@@ -43,7 +56,12 @@ pub fn Around.has(self, prefix: Str) -> Bool {
 }
 
 // Returns the envelope's declaration of a prefix here.
-pub fn Around.declaration_of(self, prefix: Str) -> Size? { @prefixes.get(@parent, prefix) }
+pub fn Around.declaration_of(self, prefix: Str) -> Size? {
+  claim never panics
+  claim result == declaration_at(@tree, @parent, prefix)
+
+  @prefixes.get(@parent, prefix)
+}
 
 // Returns the envelope's declaration whose prefix is to stand for one of `source`'s namespaces.
 pub fn Around.declaration_for(
@@ -52,6 +70,18 @@ pub fn Around.declaration_for(
   namespace: Size,
   edit matches: Matches,
 ) -> Size? {
+  spec offered = offered_prefix(old @tree, old @parent, source.namespace_name(namespace))
+  proved require matches.agrees(source, @tree) and namespace < source.namespaces.size
+  claim never panics
+  claim terminates
+  claim match result {
+    some(index) =>
+      is_in_force(@tree, @parent, index) and offered == @tree.declarations[index].prefix
+    none => offered is none
+  }
+
+  claim matches.agrees(source, @tree) and @parent == old @parent
+
   if @parent == document_node { return none }  // A lifted element has no envelope.
 
   @candidates.first(@tree, @prefixes, @parent, try matches.find(source, namespace, @tree))

@@ -60,6 +60,7 @@ pub fn write_fragment(
 
   plan = Plan.new(tree, prefixes, element, edit around, edit matches)
   declared = Declared.new(tree, plan, around, proof_only(out.seen.innermost().namespaces))
+  prove has_adopted(tree, plan, element, declared.current)
   var writer = Writer { tree, plan, declared, element: proof_only(element) }
   var walk = steps(tree, element, tree.nodes[element].end)
   spec shift = start - element
@@ -99,8 +100,12 @@ fn Writer.start_tag(edit self, edit out: Output, id: Size) {
   spec before = old out.seen
   proved require @has_node(id) and @tree.nodes[id].kind == :element and @has_reached(id)
   proved require identical(@declared.current, before.innermost().namespaces)
-  proved require id == @element
-    or is_written(@tree, @plan, @tree.nodes[id].parent, before.innermost())
+  proved require if id == @element {
+    has_adopted(@tree, @plan, id, @declared.current)
+  } else {
+    is_written(@tree, @plan, @tree.nodes[id].parent, before.innermost())
+  }
+
   claim never panics
   claim @has_reached(id + 1) and is_written(@tree, @plan, id, out.seen.innermost())
   claim out.seen.has_added(before) and out.seen.current == before.nodes.size
@@ -146,6 +151,7 @@ fn Writer.write_declarations(edit self, edit out: Output, id: Size) {
     decreases @plan.used.size - @reached
 
     prove is_in_force(@tree, id, index)
+    proof keeps_adopted(@tree, @plan, @element, id, index, @declared.current)
     @reached += 1
     prefix = @plan.prefix(@tree, index)
     namespace = @tree.namespace_of(index)
@@ -225,10 +231,9 @@ fn Writer.leaf(self, edit out: Output, id: Size) {
 // never to happen, and is kept since a name in the wrong namespace would go unnoticed. An adopted
 // prefix isn't looked up, or counting a text that's too large would cost as much as writing it.
 fn Writer.prefix(self, id: Size, declaration: Size?) -> Str {
-  proved require is_bound(@tree, @plan, declaration, @declared.current)
-  proved require if declaration is some(index) { @plan.used.has(index) }
+  proved require can_name(@tree, @plan, id, declaration, @declared.current)
   claim never panics
-  claim result == if declaration is some(index) { @plan.prefix_for(@tree, index) } else { "" }
+  claim result == if declaration is some(index) { name_prefix(@tree, @plan, id, index) } else { "" }
 
   index = declaration else return ""
   if @plan.adoption.prefix(@tree, id, index) is some(adopted) { return adopted }

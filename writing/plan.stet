@@ -1,18 +1,21 @@
 // Decides which of a tree's namespace declarations go with an element, and under which prefixes.
 
-import ./adoption { Adoption }
+part proofs/plan
+
+import ./adoption { Adoption, is_declared_around, is_hidden, wanted_prefix }
 import ./around { Around, Matches }
 import ./mentions { has_prefix, is_mentioned, is_prefix_at, prefix_at }
-import ./runs { is_bound, is_declared }
+import ./runs { is_bound, is_declared, is_inside_declarer }
 import ../tree/pool { Span }
 import ../tree/prefixes { Prefixes }
 import ../tree/rules {
-  attributes_start, declarations_start, declared_namespace, is_complete, is_in_force,
+  attributes_start, declarations_start, declared_namespace, is_complete, is_declared_on,
+  is_in_force, namespace_at,
 }
 import ../tree/tree { Tree }
 
 pub type Plan {
-  pub readonly used: List<Size>,    // The declarations that something refers to, in document order.
+  pub readonly used: List<Size>,    // The declarations that are still needed, in document order.
   pub readonly shared: Set<Size>,   // Those of them that the new place has already.
   renamed: Map<Size, Text>,         // The new prefix of each declaration that needs one.
   pub readonly adoption: Adoption,  // The names that take the envelope's prefix instead.
@@ -62,7 +65,8 @@ pub spec fn Plan.knows_shared(self, tree: Tree, around: Around) -> Bool {
   }
 }
 
-// The plan has the declarations that the element's nodes need, in order, and no others.
+// The plan has the declarations that the element's nodes need, in order, and no others. A name that
+// takes the envelope's prefix needs none.
 pub spec fn Plan.has_what_is_needed(self, tree: Tree, element: Size) -> Bool {
   element < tree.nodes.size
     and every later in 0..@used.size {
@@ -70,12 +74,12 @@ pub spec fn Plan.has_what_is_needed(self, tree: Tree, element: Size) -> Bool {
     }
     and every id in element..tree.nodes[element].end {
       every index: Size {
-        if name_needs(tree, id, index) or value_needs(tree, id, index) { @used.has(index) }
+        if @adoption.keeps_own(tree, id, index) or value_needs(tree, id, index) { @used.has(index) }
       }
     }
     and every index in @used {
       any id in element..tree.nodes[element].end {
-        name_needs(tree, id, index) or value_needs(tree, id, index)
+        @adoption.keeps_own(tree, id, index) or value_needs(tree, id, index)
       }
     }
 }
@@ -115,6 +119,72 @@ spec fn Plan.renames_clashes(self, tree: Tree, element: Size, around: Around) ->
   }
 }
 
+// Whether a declaration around a node gives a prefix to another namespace, and a value needs it.
+spec fn is_captured(tree: Tree, element: Size, id: Int, prefix: Str, namespace: Str) -> Bool {
+  opaque
+
+  element < tree.nodes.size and any index in 0..tree.declarations.size {
+    tree.declarations[index].prefix == prefix
+      and declared_namespace(tree, index) != namespace
+      and is_declared_around(tree, id, index)
+      and any user in element..tree.nodes[element].end { value_needs(tree, user, index) }
+  }
+}
+
+// Each name takes the envelope's prefix for its namespace, unless that would be captured.
+spec fn Plan.adopts_prefixes(
+  self,
+  tree: Tree,
+  element: Size,
+  envelope: Tree,
+  parent: Size,
+) -> Bool {
+  opaque
+
+  element < tree.nodes.size and every id in element..tree.nodes[element].end {
+    every index: Size {
+      wanted = wanted_prefix(tree, index, envelope, parent)
+      is_blocked = wanted is some(prefix)
+        and is_captured(tree, element, id, prefix, declared_namespace(tree, index))
+      if name_needs(tree, id, index) {
+        @adoption.prefix_for(tree, id, index) == if is_blocked { none } else { wanted }
+      }
+    }
+  }
+}
+
+// A prefix that's adopted stands for its name's namespace at the place.
+pub spec fn Plan.adopts_from(self, tree: Tree, envelope: Tree, parent: Size) -> Bool {
+  opaque
+
+  every id: Int {
+    every index: Size {
+      if @adoption.prefix_for(tree, id, index) is some(prefix) {
+        namespace_at(envelope, parent, prefix) == declared_namespace(tree, index)
+      }
+    }
+  }
+}
+
+// Nothing that's written on the way down to a name changes what its adopted prefix stands for.
+pub spec fn Plan.adopts_safely(self, tree: Tree) -> Bool {
+  opaque
+
+  @adoption.is_for(tree) and every id in 0..tree.nodes.size {
+    every index: Size {
+      if @adoption.prefix_for(tree, id, index) is some(prefix) {
+        not prefix.is_empty()
+          and @adoption.prefix_for(tree, tree.nodes[id].parent, index) == prefix
+          and every other in @used {
+            if is_in_force(tree, id, other) and @prefix_for(tree, other) == prefix {
+              declared_namespace(tree, other) == declared_namespace(tree, index)
+            }
+          }
+      }
+    }
+  }
+}
+
 // Plans how to write an element at the place `around`.
 pub fn Plan.new(
   tree: Tree,
@@ -130,6 +200,8 @@ pub fn Plan.new(
   claim result.has_what_is_needed(tree, element)
   claim result.renames_safely(tree, element)
   claim result.renames_clashes(tree, element, around)
+  claim result.adopts_prefixes(tree, element, around.tree, around.parent)
+  claim result.adopts_from(tree, around.tree, around.parent) and result.adopts_safely(tree)
   claim result.knows_shared(tree, around) and matches.agrees(tree, around.tree)
   claim identical(around.tree, (old around).tree) and around.parent == (old around).parent
 
@@ -139,24 +211,50 @@ pub fn Plan.new(
     every index in result.used { tree.declarations[index].prefix != prefix }
   }
 
+  // A prefix that's given up doesn't become free.
+  claim every _, prefix in result.renamed {
+    every id in element..tree.nodes[element].end {
+      every index in 0..tree.declarations.size {
+        if name_needs(tree, id, index) { tree.declarations[index].prefix != prefix }
+      }
+    }
+  }
+
   found = find_uses(tree, prefixes, element)
   var used = found.in_order()
   prove every index in used { index < tree.declarations.size }
   shared = find_shared(tree, used, around, edit matches)
-  taken = taken_prefixes(tree, used)  // A prefix that's given up doesn't become free.
+  taken = taken_prefixes(tree, used)
 
-  // A value's declaration is needed even if no name keeps its prefix.
   adoption = Adoption.new(tree, found.by_names, found.by_values, shared, edit around, edit matches)
-  given_up = adoption.given_up(tree, element)
-  if not given_up.is_empty() {
-    used.retain(index => not given_up.has(index) or found.by_values.has(index))
-  }
+  leave_out(edit used, adoption.given_up(tree, element), found.by_values)
 
   // We never change a value, so its prefix has to stay, even if that hides the envelope's.
   clashing = find_clashes(tree, used, found.by_values, shared, around)
   renamed = rename(tree, clashing, taken, edit around)
 
-  Plan { used, shared, renamed, adoption }
+  plan = Plan { used, shared, renamed, adoption }
+  proof adoption_is_right(plan, tree, element, found, around.tree, around.parent)
+  proof adoption_is_safe(plan, tree, found, around.tree, around.parent)
+  plan
+}
+
+// A declaration that a value needs stays, even if its names have all given it up.
+fn leave_out(edit used: List<Size>, given_up: Set<Size>, by_values: Set<Size>) {
+  proved require every later in 0..used.size {
+    every earlier in 0..later { used[earlier] <= used[later] }
+  }
+
+  claim every later in 0..used.size {
+    every earlier in 0..later { used[earlier] <= used[later] }
+  }
+
+  claim every index: Size {
+    used.has(index) == ((old used).has(index) and (by_values.has(index) or not given_up.has(index)))
+  }
+
+  if given_up.is_empty() { return }
+  used.retain(index => by_values.has(index) or not given_up.has(index))
 }
 
 // Returns the prefix to write for a declaration, and for each name that still refers to it.

@@ -126,7 +126,7 @@ fn write_move(
 // at no more than that many, so that we needn't go through a huge element or text just to refuse
 // it. A name's prefix doesn't count, since the name may take a shorter one.
 fn has_more_text(tree: Tree, first: Size, end: Size, limit: Int) -> Bool {
-  proved require is_complete(tree) and end <= tree.nodes.size and limit >= 0
+  proved require is_complete(tree) and first <= end <= tree.nodes.size and limit >= 0
   claim never panics
 
   if tree.pool.size() <= limit - (end - first) { return false }  // Even the whole tree has no more.

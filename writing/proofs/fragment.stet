@@ -2,7 +2,8 @@
 //
 // At each node, every used declaration that's in force in the tree is in force in the output too,
 // under its planned prefix. A node inherits that from its parent, and its own declarations can't
-// undo it, since the plan never gives two prefixes the same name.
+// undo it, since the plan never gives two prefixes the same name. An adopted prefix is inherited
+// from the place in the same way, down to where a mention hides it.
 
 part of fragment
 
@@ -10,13 +11,16 @@ spec fn is_planned(tree: Tree, plan: Plan, element: Size) -> Bool {
   opaque
 
   claim if result {
-    0 < element < tree.nodes.size and tree.nodes[element].end <= tree.nodes.size
+    0 < element < tree.nodes.size
+      and tree.nodes[element].end <= tree.nodes.size
+      and plan.adoption.is_for(tree)
   }
 
   is_complete(tree)
     and 0 < element < tree.nodes.size
     and plan.has_what_is_needed(tree, element)
     and plan.renames_safely(tree, element)
+    and plan.adopts_safely(tree)
 }
 
 spec fn Writer.has_node(self, id: Int) -> Bool { @element <= id < @tree.nodes[@element].end }
@@ -34,9 +38,40 @@ spec fn is_bound(tree: Tree, plan: Plan, declaration: Size?, namespaces: Namespa
     and namespaces.get(plan.prefix_for(tree, index)) == declared_namespace(tree, index)
 }
 
-// Whether that's so for each of the first `count` used declarations that's in force at a node.
+// Whether each prefix that a name at this node could adopt stands for that name's namespace.
+spec fn has_adopted(tree: Tree, plan: Plan, id: Int, namespaces: Namespaces) -> Bool {
+  opaque
+
+  every index: Size {
+    if plan.adoption.prefix_for(tree, id, index) is some(prefix) {
+      namespaces.get(prefix) == declared_namespace(tree, index)
+    }
+  }
+}
+
+// The prefix for a name at a node that has this declaration.
+spec fn name_prefix(tree: Tree, plan: Plan, id: Int, index: Size) -> Str {
+  plan.adoption.prefix_for(tree, id, index) else plan.prefix_for(tree, index)
+}
+
+// Whether a name at a node has a prefix that stands for its namespace.
+spec fn can_name(
+  tree: Tree,
+  plan: Plan,
+  id: Int,
+  declaration: Size?,
+  namespaces: Namespaces,
+) -> Bool {
+  index = declaration else return true
+  index < tree.declarations.size
+    and namespaces.get(name_prefix(tree, plan, id, index)) == declared_namespace(tree, index)
+    and (plan.adoption.prefix_for(tree, id, index) is not none or plan.used.has(index))
+}
+
+// Whether the adopted prefixes are bound at a node, and so is each of the first `count` used
+// declarations that's in force there.
 spec fn covers(tree: Tree, plan: Plan, id: Int, count: Int, namespaces: Namespaces) -> Bool {
-  every k, index in plan.used {
+  has_adopted(tree, plan, id, namespaces) and every k, index in plan.used {
     if k < count and is_in_force(tree, id, index) { is_bound(tree, plan, index, namespaces) }
   }
 }
@@ -50,10 +85,10 @@ spec fn is_written(tree: Tree, plan: Plan, id: Int, seen: SeenNode) -> Bool {
   seen.is_copy(tree, id)
     and covers(tree, plan, id, plan.used.size, seen.namespaces)
     and (node.kind != :element
-      or (node.declaration is some(index) and seen.prefix == plan.prefix_for(tree, index)))
+      or (node.declaration is some(index) and seen.prefix == name_prefix(tree, plan, id, index)))
 }
 
-// The declaration for an element's name is in the plan and in force.
+// The declaration for an element's name is in force, and in the plan unless the name gives it up.
 proof fn can_write_node(tree: Tree, plan: Plan, element: Size, id: Size) {
   require is_planned(tree, plan, element) and element <= id < tree.nodes[element].end
 
@@ -61,7 +96,8 @@ proof fn can_write_node(tree: Tree, plan: Plan, element: Size, id: Size) {
   claim id < tree.nodes.size and tree.pool.holds(node.content)
   claim node.kind != :document and (node.kind != :element or node.declaration is not none)
   claim if node.kind == :element and node.declaration is some(index) {
-    plan.used.has(index) and is_in_force(tree, id, index)
+    (plan.adoption.prefix_for(tree, id, index) is not none or plan.used.has(index))
+      and is_in_force(tree, id, index)
   }
 
   claim node.kind == :element or declarations_start(tree, id) == declarations_start(tree, id + 1)
@@ -83,9 +119,9 @@ proof fn can_write_attribute(
   require covers(tree, plan, id, plan.used.size, namespaces)
 
   attribute = tree.attributes[at]
-  claim is_bound(tree, plan, attribute.declaration, namespaces)
+  claim can_name(tree, plan, id, attribute.declaration, namespaces)
   claim if attribute.declaration is some(index) {
-    plan.used.has(index) and not plan.prefix_for(tree, index).is_empty()
+    not name_prefix(tree, plan, id, index).is_empty()
   }
 
   claim if attribute.type_declaration is some(index) {
@@ -95,7 +131,8 @@ proof fn can_write_attribute(
 
   prove is_resolved(tree, id)
   prove if attribute.declaration is some(index) {
-    name_needs(tree, id, index) and plan.used.has(index)
+    name_needs(tree, id, index)
+      and (plan.adoption.prefix_for(tree, id, index) is not none or plan.used.has(index))
   }
 
   prove if attribute.type_declaration is some(index) {
@@ -124,6 +161,7 @@ proof fn mentions_are_kept(tree: Tree, plan: Plan, element: Size, id: Size, seen
 proof fn inherits(tree: Tree, plan: Plan, element: Size, id: Size, parent: SeenNode) {
   require is_planned(tree, plan, element) and element < id < tree.nodes[element].end
   require is_written(tree, plan, tree.nodes[id].parent, parent)
+  claim has_adopted(tree, plan, id, parent.namespaces)
   claim every index in plan.used {
     if is_in_force(tree, id, index)
         and (index < declarations_start(tree, id) or tree.nodes[id].kind != :element) {
@@ -177,6 +215,26 @@ proof fn can_declare(tree: Tree, plan: Plan, element: Size, id: Size) {
       comes_through(tree, element, user, index)
     }
   }
+}
+
+proof fn keeps_adopted(
+  tree: Tree,
+  plan: Plan,
+  element: Size,
+  id: Size,
+  index: Size,
+  namespaces: Namespaces,
+) {
+  require is_planned(tree, plan, element) and element <= id < tree.nodes[element].end
+  require plan.used.has(index)
+    and is_in_force(tree, id, index)
+    and has_adopted(tree, plan, id, namespaces)
+  claim has_adopted(
+    tree,
+    plan,
+    id,
+    namespaces.with_entry(plan.prefix_for(tree, index), declared_namespace(tree, index)),
+  )
 }
 
 // A declaration from outside an element only reaches the nodes in it by way of the element.

@@ -31,7 +31,7 @@ pub proof fn is_declared(tree: Tree, node: Int, prefix: Str, number: Int) {
 }
 
 // A declaration is only in force inside the element that has it.
-proof fn is_inside_declarer(tree: Tree, element: Size, id: Size, index: Size) {
+pub proof fn is_inside_declarer(tree: Tree, element: Size, id: Size, index: Size) {
   require is_complete(tree) and element < tree.nodes.size and id < tree.nodes.size
   require declarations_start(tree, element) <= index < declarations_start(tree, element + 1)
   require is_in_force(tree, id, index)
