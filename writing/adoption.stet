@@ -1,13 +1,12 @@
 // Decides which of a moved element's names take the envelope's prefix for their namespace.
-//
-// A declaration that a value mentions is written as it is, and may hide one of the envelope's
-// prefixes. A name that took that prefix there would change its namespace, so it doesn't take it.
+
+part proofs/adoption
 
 import ./around { Around, Matches, offered_prefix }
+import ./hidden { Hidden, is_hidden }
 import ./plan { name_needs }
 import ../tree/rules {
-  attributes_start, declaration_at, declared_namespace, is_complete, is_declared_on, is_in_force,
-  is_resolved, namespace_at,
+  attributes_start, declared_namespace, is_complete, is_in_force, namespace_at,
 }
 import ../tree/tree { Tree }
 
@@ -18,7 +17,7 @@ data Offer { prefix: Text, declaration: Size }
 pub type Adoption {
   takers: Set<Size> = Set(),         // The declarations whose names take a prefix where they can.
   offers: Map<Size, Offer> = Map(),  // By the namespace's position in the source.
-  hidden: Map<Size, Nodes> = Map(),  // Where each of the envelope's declarations is hidden.
+  hidden: Hidden = Hidden.nowhere(),
 }
 
 // The envelope's prefix that a name takes at a node, if it has this declaration.
@@ -27,11 +26,12 @@ pub spec fn Adoption.prefix_for(self, tree: Tree, id: Int, index: Size) -> Str? 
 
   declaration = tree.declarations.get(index) else return none
   offer = @offers.get(declaration.namespace) else return none
-  if @takers.has(index) and not hides(@hidden, offer.declaration, id) { offer.prefix } else { none }
+  if @takers.has(index) and not @hidden.covers(offer.declaration, id) { offer.prefix } else { none }
 }
 
-spec fn hides(hidden: Map<Size, Nodes>, declaration: Size, id: Int) -> Bool {
-  hidden.get(declaration) is some(nodes) and nodes.covers(id)
+// Whether a node has a name with this declaration, and that doesn't take the envelope's prefix.
+pub spec fn Adoption.keeps_own(self, tree: Tree, id: Int, index: Size) -> Bool {
+  name_needs(tree, id, index) and @prefix_for(tree, id, index) is none
 }
 
 // The prefix that a name with this declaration should take directly inside an envelope's `parent`,
@@ -41,30 +41,6 @@ pub spec fn wanted_prefix(tree: Tree, index: Size, envelope: Tree, parent: Size)
   namespace = declared_namespace(tree, index)
   if own.is_empty() or namespace_at(envelope, parent, own) == namespace { return none }
   offered_prefix(envelope, parent, namespace)
-}
-
-// Whether a declaration is on a node or one of its ancestors.
-pub spec fn is_declared_around(tree: Tree, id: Int, index: Size) -> Bool {
-  opaque
-
-  any outer in 0..tree.nodes.size {
-    is_declared_on(tree, outer, index) and outer <= id < tree.nodes[outer].end
-  }
-}
-
-// Whether a node is inside a mentioned declaration of this prefix, which the place doesn't share.
-pub spec fn is_hidden(
-  tree: Tree,
-  id: Int,
-  prefix: Str,
-  mentioned: Set<Size>,
-  shared: Set<Size>,
-) -> Bool {
-  any index in mentioned {
-    not shared.has(index)
-      and tree.declarations.get(index)?.prefix == prefix
-      and is_declared_around(tree, id, index)
-  }
 }
 
 // Whether just the names of some declarations take the prefixes that they want, where they can.
@@ -88,19 +64,6 @@ pub spec fn Adoption.follows(
   }
 }
 
-// Whether each taker so far has the offer that it should.
-spec fn Adoption.has_offers(self, tree: Tree, envelope: Tree, parent: Size) -> Bool {
-  every namespace, offer in @offers {
-    namespace < tree.namespaces.size
-      and offered_prefix(envelope, parent, tree.namespace_name(namespace)) == offer.prefix
-      and is_in_force(envelope, parent, offer.declaration)
-      and envelope.declarations[offer.declaration].prefix == offer.prefix
-  }
-    and every index in @takers {
-      index < tree.declarations.size and @offers.has(tree.declarations[index].namespace)
-    }
-}
-
 pub spec fn Adoption.is_for(self, tree: Tree) -> Bool {
   opaque
 
@@ -109,7 +72,7 @@ pub spec fn Adoption.is_for(self, tree: Tree) -> Bool {
   }
 }
 
-// `shared` has the declarations that the place has already, and `mentioned` those that values need.
+// Takes the declarations that names need, those that values need, and those that the place has.
 pub fn Adoption.new(
   tree: Tree,
   named: Set<Size>,
@@ -151,7 +114,7 @@ pub fn Adoption.new(
   }
 
   if not adoption.takers.is_empty() {
-    adoption.hidden = find_hidden(tree, mentioned, shared, around)
+    adoption.hidden = Hidden.new(tree, mentioned, shared, around)
   }
 
   adoption
@@ -200,8 +163,7 @@ fn Adoption.look_up(self, tree: Tree, id: Size, index: Size) -> Str? {
 
   if not @takers.has(index) { return none }
   offer = try @offers.get(tree.namespace_of(index))
-  if @hidden.get(offer.declaration) is some(nodes) and nodes.has(id) { return none }
-  offer.prefix
+  if @hidden.has(offer.declaration, id) { none } else { offer.prefix }
 }
 
 // Returns the declarations whose names in an element all take the envelope's prefix.
@@ -229,11 +191,6 @@ pub fn Adoption.given_up(self, tree: Tree, element: Size) -> Set<Size> {
   }
 
   given_up
-}
-
-// Whether a node has a name with this declaration, and that doesn't take the envelope's prefix.
-pub spec fn Adoption.keeps_own(self, tree: Tree, id: Int, index: Size) -> Bool {
-  name_needs(tree, id, index) and @prefix_for(tree, id, index) is none
 }
 
 fn Adoption.remove_kept(self, edit declarations: Set<Size>, tree: Tree, id: Size) {
@@ -265,83 +222,4 @@ fn Adoption.remove_kept(self, edit declarations: Set<Size>, tree: Tree, id: Size
       declarations.swap_remove(index)
     }
   }
-}
-
-// Returns where the mentioned declarations hide those at the place.
-fn find_hidden(
-  tree: Tree,
-  mentioned: Set<Size>,
-  shared: Set<Size>,
-  around: Around,
-) -> Map<Size, Nodes> {
-  proved require is_complete(tree) and every index in mentioned { index < tree.declarations.size }
-  claim never panics
-  claim every own: Size {
-    every id: Int {
-      if is_in_force(around.tree, around.parent, own) {
-        hides(result, own, id)
-          == is_hidden(tree, id, around.tree.declarations[own].prefix, mentioned, shared)
-      }
-    }
-  }
-
-  hiders = mentioned.difference(shared).into_list().sorted()
-  var hidden = Map<Size, Nodes>()
-  for count, index in hiders {
-    invariant every _, nodes in hidden {
-      every later in count..hiders.size { nodes.last_start() <= tree.declarer(hiders[later]) }
-    }
-
-    invariant every own: Size {
-      every id: Int {
-        hides(hidden, own, id) == any k in 0..count {
-          declaration_at(around.tree, around.parent, tree.declarations[hiders[k]].prefix) == own
-            and is_declared_around(tree, id, hiders[k])
-        }
-      }
-    }
-
-    if around.declaration_of(tree.declarations[index].prefix) is some(own) {
-      element = tree.declarer(index)
-      hidden.get_or_insert(own, Nodes {}).add(element, tree.nodes[element].end)
-    }
-  }
-
-  hidden
-}
-
-data Range { start: Size, end: Size }
-
-// A set of nodes.
-type Nodes { ranges: List<Range> = [] }
-  // Each range reaches as far as those before it, so only the last to have begun need be looked at.
-  claim every later, range in @ranges {
-    every earlier in 0..later {
-      @ranges[earlier].start <= range.start and @ranges[earlier].end <= range.end
-    }
-  }
-
-spec fn Nodes.covers(self, id: Int) -> Bool {
-  opaque
-
-  any range in @ranges { range.start <= id < range.end }
-}
-
-spec fn Nodes.last_start(self) -> Int { @ranges.last()?.start else 0 }
-
-// Adds the nodes from `start` up to `end`.
-fn Nodes.add(edit self, start: Size, end: Size) {
-  proved require @last_start() <= start
-  claim @last_start() == start
-  claim every id: Int { @covers(id) == ((old self).covers(id) or start <= id < end) }
-
-  @ranges.push(Range { start, end: max(end, @ranges.last()?.end else 0) })
-}
-
-fn Nodes.has(self, id: Size) -> Bool {
-  claim never panics
-  claim result == @covers(id)
-
-  count = @ranges.partition_point(range => range.start <= id)
-  count > 0 and id < @ranges[count - 1].end
 }

@@ -2,8 +2,9 @@
 
 part proofs/plan
 
-import ./adoption { Adoption, is_declared_around, is_hidden, wanted_prefix }
+import ./adoption { Adoption, wanted_prefix }
 import ./around { Around, Matches }
+import ./hidden { is_declared_around, is_hidden }
 import ./mentions { has_prefix, is_mentioned, is_prefix_at, prefix_at }
 import ./runs { is_bound, is_declared, is_inside_declarer }
 import ../tree/pool { Span }
