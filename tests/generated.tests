@@ -241,6 +241,18 @@ fn names_from(document: Document, first: Int) -> List<(Int, Name)> {
   names
 }
 
+test "a lifted element keeps its own prefixes" (seed: u64) {
+  var rng = random.new(seed)
+  made = sample(edit rng)
+  document = parse(made.xml, roomy)
+  for id, _ in made.meanings {
+    names = names_from(document, id)
+    for index, (_, name) in names_from(parse(document.lift(id), roomy), 1) {
+      expect name == names[index].1
+    }
+  }
+}
+
 // Whether a prefix stands for what it does in the root all the way down to an element.
 fn is_never_hidden(document: Document, id: Int, prefix: Str) -> Bool {
   parent = document.node(id)?.parent else panic("there's no element {id}")
