@@ -28,15 +28,22 @@ out/xmlfrag.h describes each one. A node is named by its id, which is a number.
 | `xmlfrag_Document_resolve_prefix` | What a prefix in a value stands for |
 | `xmlfrag_Document_text_size` | How many bytes of text the tree holds |
 | `xmlfrag_Document_lift` | The text of one element alone, with just the declarations that it needs |
-| `xmlfrag_Document_insert` | The text of an envelope with an element added, and clashing prefixes renamed |
+| `xmlfrag_Document_insert` | The text of an envelope with an element added, under the envelope's prefixes or ones that don't clash |
 | `xmlfrag_Document_rewrite` | The text of an envelope with any number of elements added, and of nodes removed or replaced |
 
 - **The budget** limits all the text in the tree: names, values, namespace declarations, character data, comments and instructions, as UTF-8. It separately limits the replacement text that's read for entities. A UTF-8 document without a DOCTYPE always fits a budget of its own size.
-- **The budget doesn't count the tree's structure.** To read a document and move it once, allow 200 bytes of memory for each byte of the budget, 50 for each byte of the input, and 8 KB more. An envelope needs its own allowance. That covers the worst documents that we know of, and isn't proved. Entities and default attributes let a sender get near it with 1,400 bytes, so always set a heap's `limit`, as relay.c does.
+- **The budget doesn't count the tree's structure.** To read a document and move it once, allow 200 bytes of memory for each byte of the budget, 50 for each byte of the input, and 8 KB more. An envelope needs its own allowance, and an insert needs 3 more bytes for each byte that the envelope's longer prefixes add to its text. That covers the worst documents that we know of, and isn't proved. Entities and default attributes let a sender get near it with 1,400 bytes, so always set a heap's `limit`, as relay.c does.
 - **Use the `xmlfrag_try_` forms** with a heap for each message, as relay.c does. Running out of memory then fails the call, where the plain forms would abort the process. If you use the plain forms, free each result with its `xmlfrag_drop_` function.
 - **Looking things up allocates nothing,** and takes little longer in a large document. `find_child` goes through the parent's children, and through the names that it's given.
 - **Strings have a size and no zero byte.** Those in a node or an attribute last as long as their document, and its names that are in one namespace all have the same `namespace_name.data`. One that you pass has to be valid UTF-8, and a place or an edit needs a valid `kind`. Otherwise an `xmlfrag_try_` form gives `xmlfrag_PANICKED`, and a plain form aborts the process.
 - **A document never changes,** so several threads can use it at once.
+
+## The envelope's prefixes
+In an insert or a rewrite, a name takes the prefix that the envelope has for its namespace at that place, and its own declaration is left out. So `<ns2:order xmlns:ns2="urn:orders" ns2:id="7"/>` goes into `<B xmlns:o="urn:orders"/>` as `<o:order o:id="7"/>`. A lifted element keeps its own prefixes.
+- A prefix that stands for the same namespace there already stays. Otherwise the envelope's innermost is taken, and the first of those on one element.
+- Only a prefix that can't take the envelope's is renamed if it clashes, as from `p` to `p1`.
+- The default namespace plays no part, so no name gains or loses a prefix.
+- **Mentions come first.** A declaration that a value or a text mentions stays, though its names take the envelope's prefix: `<o:order xmlns:ns2="urn:orders" type="ns2:rush"/>`. If it gives `o` itself to another namespace, then no name takes `o` in the element that it's written on.
 
 ## Rewriting an envelope
 A rewrite takes an array of source documents, a list of edits and a limit in bytes. An edit names an element by the position of its source in that array, and its id there.
@@ -65,7 +72,7 @@ That gives the XML declaration, and then:
   2. `conflict`: its place or node is inside an element that any edit takes out, or an earlier edit takes out the same node.
   3. `too_large`: the text, with its XML declaration, would have more bytes than the limit.
 - **For memory,** give the envelope and each source their allowances above. Then add 200 bytes for each edit, 200 for each source, and the size of the result. A rewrite counts its bytes before it writes any, so a refusal needs nothing for the result.
-- **Its time** grows with the envelope, the list and the elements moved, added together. Gathering 2,000 orders of 1 KB takes about 0.01 s, and 100,000 small replacements about 0.2 s.
+- **Its time** grows with the envelope, the list and the elements moved, added together, and with the text that it gives. Gathering 2,000 orders of 1 KB takes about 0.01 s, and 100,000 small replacements about 0.2 s.
 
 ## Prefixes in values and text
 A value can depend on a declaration too, as in `arrayType="xsd:int[2]"` or `path="/m:order/m:id"`. Without a schema that can only go by looks. An attribute's value or a text node, as the tree holds it, **mentions** a prefix at each colon where:
@@ -89,16 +96,17 @@ Proved, for every input. Each item says where its proof stops.
   - This stops at the same tags, and takes each text by itself, even where a removal brings two together. Reading an edit's place, node and element out of it is only tested. So is that each element gets just the prefixes and declarations of a lone insert, and that the envelope keeps its unused declarations where they were.
 - **A rewrite's text never exceeds the limit.** That's because its size is checked on every call, as it's written. That a text which fits is never refused is only tested.
 - **A name is read in the right namespace.** In the tree, each element's and attribute's prefix refers to the innermost declaration around it, and `resolve_prefix` gives that too. An attribute without a prefix is in no namespace. `find_child` gives the first child with the namespace and local name asked for, whenever there is one. Cutting a document's text into names and values is only tested.
-- **Only needed declarations are chosen for a moved element.** Each is for a name, a mention, or an `xsi:type` that the tree has noted. One gets a new prefix just if the envelope binds its own to another namespace at that place, and no value needs it. A new prefix is used neither at that place nor by those declarations. That the writer keeps to this choice, adding no other declaration and repeating none that's in force, is only tested.
+- **The envelope's prefix is chosen for a name just as described above.** That's whenever the name has a prefix which doesn't stand for its namespace at that place, the envelope declares one that does, and no mention hides it. Of several, it's the innermost, and the first on its element. That the result has the chosen prefix, and not another for the same namespace, is only tested.
+- **Only needed declarations are chosen for a moved element.** Each is for a name that doesn't take the envelope's prefix, a mention, or an `xsi:type` that the tree has noted. One gets a new prefix just if the envelope binds its own to another namespace at that place, and no value needs it. A new prefix isn't used at that place, by those declarations, or by any name in the element as it was read. That the writer keeps to this choice, adding no other declaration and repeating none that's in force, is only tested.
 - **Text stays within the budget.** An accepted document's `text_size` is at most the budget. It counts all the names, values and text that `node` and `attribute` give, every declared prefix, and each namespace's name at least once, apart from the built-in `xml`. Every entity that's entered adds its full size to one count, which never passes the caller's budget either. That a document which fits is accepted is only tested.
 - **External entities are refused.** A document is refused if a DOCTYPE that's read has anything but `[` or `>` after its name, or an entity's declaration has anything but a quoted value after its name, even inside a parameter entity. Where a name ends, that every declaration is read, and that the problem is reported as `external_entity`, are only tested. The compiler also checks that `parse`, `lift`, `insert` and `rewrite` can't reach a file or the network.
 - **A mismatched tag has both positions.** If reading comes to a well-formed end tag whose name isn't the open element's, `parse` fails with `mismatched_tag` and the positions of two offsets: where reading stood at that tag's `<`, and the one kept for the open element, which was taken at its `<`. The offset of a character becomes the right line and column. That reading takes each `</` for an end tag, that it keeps its offset right, that inside an entity it's the reference's, and that decoding keeps lines and columns, are only tested.
 - **No call panics or runs forever,** whatever the documents, the budget, the ids, the edits and the limit. That doesn't cover running out of memory, or an argument from C that isn't of its type, and doesn't say how long a call takes.
 
-Checked on every call as well, though it's proved never to fail: each prefix in a moved element's names has to stand for its original namespace in the declarations written so far, or the call panics.
+Checked on every call as well, though it's proved never to fail: each prefix in a moved element's names, apart from those taken from the envelope, has to stand for its original namespace in the declarations written so far, or the call panics.
 
 Only tested: everything else. That includes that just well-formed XML is accepted, that the tree has the document's text, and how much time and memory a call takes.
 - tests/ has examples of each rule. It moves every element of random documents, which have mentions and near misses in their values and text, and checks them against a plain model. It compares random rewrites, and their refusals, with a model made of lone inserts.
 - test/hosts.sh runs the C tests, and needs cc and python3. It compares reading, lifting and inserting with expat on 115,000 damaged documents, about 9% of which are well-formed, and on 11,500 that are made of entities.
-- test/sizes.sh runs documents that are very large or deep in eighteen ways, looks up every node of each, and lifts a text with a million mentions. It holds ten kinds of costly document, and rewrites with long lists or many clashes, to the figures for memory above.
-- test/rewrites.sh times fifteen large rewrites, in a heap of 256 MB.
+- test/sizes.sh runs documents that are very large or deep in eighteen ways, looks up every node of each, and lifts a text with a million mentions. It holds ten kinds of costly document, and rewrites with long lists, many clashes or many of the envelope's prefixes, to the figures for memory above.
+- test/rewrites.sh times twenty-one large rewrites, in a heap of 256 MB.
