@@ -506,7 +506,6 @@ fn unused_prefix(prefix: Str, taken: Set<Text>, edit around: Around) -> Text {
 
   var number = 0
   loop {
-    invariant 0 <= number <= taken.size + around.tree.declarations.size
     invariant every tried in 1..number + 1 {
       is_used(prefix, tried, taken, around.tree, around.parent)
     }

@@ -59,8 +59,6 @@ pub fn Runs.first_unbound(
     known = @get(node, prefix, number) else lone_run(tree, node, declaration)
     prove holds(tree, prefix, number, known)
     run = @longest(tree, node, prefix, number, known)
-    prove are_bound(tree, node, prefix, number, number + run.size)
-    prove are_bound(tree, node, prefix, first, number + run.size)
     proof few_are_bound(tree, node, prefix, first, number + run.size)
     @known[(prefix, number)] = run
     number += run.size

@@ -96,6 +96,7 @@ fn find_gone(rewrite: Rewrite) -> List<Bool> {
       is_gone[later] == is_named(rewrite, later, rewrite.edits.size)
     }
 
+    // A parent comes before its children, so one pass marks all that's inside it.
     proof goes_with_parent(rewrite, id)
     if is_gone[nodes[id].parent] { is_gone[id] = true }
   }

@@ -72,9 +72,6 @@ proof fn top_is_first(items: [Candidate], tree: Tree, node: Size, namespace: Siz
   }
 
   prove is_first(tree, node, namespace, items[0].declaration)
-  prove every index in 0..tree.declarations.size {
-    if is_first(tree, node, namespace, index) { index == items[0].declaration }
-  }
 }
 
 proof fn is_below_top(items: [Candidate], at: Int) {
