@@ -10,8 +10,7 @@ import ./runs { is_bound, is_declared, is_inside_declarer }
 import ../tree/pool { Span }
 import ../tree/prefixes { Prefixes }
 import ../tree/rules {
-  attributes_start, declarations_start, declared_namespace, is_complete, is_declared_on,
-  is_in_force, namespace_at,
+  attributes_start, declared_namespace, is_complete, is_in_force, namespace_at,
 }
 import ../tree/tree { Tree }
 
