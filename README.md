@@ -89,23 +89,34 @@ The rule has limits:
 NOTES.md has the smaller rules, and any open questions.
 
 ## What's proved, and what isn't
-Proved, for every input. Each item says where its proof stops.
-- **A move keeps every namespace.** `lift` writes the element and all that's in it, and nothing else. `insert` writes the whole envelope, with that element at the place asked for. In both, every element and attribute has the namespace and local name that it had in its tree, and the nesting, values and text are the same. Every prefix that a value or a text mentions stands for the same namespace too. A move is refused only if its id or place is bad.
-  - This is proved of the tags handed to writing/output.stet, as read by the model in writing/model.stet. Spelling and escaping them as bytes is only tested, and so are the tables of which characters can be in a name, and noticing an `xsi:type` without a prefix.
-- **A rewrite makes every edit once, and keeps the rest.** It writes each node of the envelope that no edit takes out, and each edit's element, once and at its place, and nothing else. Namespaces, mentions, values and text are kept as they are in a move. If an edit is bad or in conflict, it's refused with the first reason and that edit's position. Otherwise it can only be refused as too large.
-  - This stops at the same tags, and takes each text by itself, even where a removal brings two together. Reading an edit's place, node and element out of it is only tested. So is that each element gets just the prefixes and declarations of a lone insert, and that the envelope keeps its unused declarations where they were.
+These are proved for every input. Each part says where its proofs stop.
+
+**No call panics or runs forever,** whatever the documents, the budget, the ids, the edits and the limit. That doesn't cover running out of memory, or an invalid argument from C, and doesn't say how long a call takes.
+
+### Reading
+It's only tested that a good document within its budget is accepted, that an ill-formed one is refused, and that the tree has the document's own names, values and text.
+- **A name is read in the right namespace.** A prefix in the tree stands for its innermost declaration, and `resolve_prefix` gives the same. An attribute without a prefix is in no namespace. `find_child` gives the first child with the name asked for, whenever there is one.
+- **A tree's text stays within the budget.** That counts its names, values, text and declared prefixes, and each namespace's name at least once, apart from the built-in `xml`. The replacement text that's read for entities stays within the budget too. The budget doesn't limit memory, or the text that a move writes.
+- **External entities are refused.** Reading a DOCTYPE that names an external DTD, or a declaration of an external entity, refuses the document, even inside a parameter entity. Finding each declaration and the end of its name is only tested, and so is giving `external_entity` as the reason. The compiler also checks that `parse`, `lift`, `insert` and `rewrite` can't reach a file or the network.
+- **A mismatched tag has both positions.** If reading comes to a well-formed end tag with the wrong name, `parse` fails with `mismatched_tag` and two positions. Another fault may be found first, such as a forbidden character anywhere in the document. Recognizing an end tag is only tested, and so is keeping track of where the two tags are, through entities and encodings.
+
+### Moving
+These proofs go from the tree to the tags and text that are handed to writing/output.stet. Spelling and escaping those as bytes is only tested, and so is that the result is well-formed XML.
+- **A move keeps every namespace.** `lift` writes the element and all that's in it, and nothing else. `insert` writes the whole envelope, with that element at the place asked for. Every element and attribute keeps its namespace and local name, and the nesting, values and text are the same. A move is refused only if its id or place is bad.
+- **A mention keeps its namespace too,** within the limits under "Prefixes in values and text". Which characters can be in a name is only tested, and so is noticing an `xsi:type` without a prefix.
+- **A rewrite makes every edit once, and keeps the rest.** It writes each edit's element, and each node of the envelope that no edit takes out, once and at its place, and nothing else. Both rules above hold for it, taking each text by itself. A bad or conflicting edit is refused with the first reason and its position, and the only other refusal is `too_large`. Reading an edit's place, node and element out of it is only tested.
 - **A rewrite's text never exceeds the limit.** That's because its size is checked on every call, as it's written. That a text which fits is never refused is only tested.
-- **A name is read in the right namespace.** In the tree, each element's and attribute's prefix refers to the innermost declaration around it, and `resolve_prefix` gives that too. An attribute without a prefix is in no namespace. `find_child` gives the first child with the namespace and local name asked for, whenever there is one. Cutting a document's text into names and values is only tested.
-- **The envelope's prefix is chosen for a name just as described above.** That's whenever the name has a prefix which doesn't stand for its namespace at that place, the envelope declares one that does, and no mention hides it. Of several, it's the innermost, and the first on its element. That the result has the chosen prefix, and not another for the same namespace, is only tested.
-- **Only needed declarations are chosen for a moved element.** Each is for a name that doesn't take the envelope's prefix, a mention, or an `xsi:type` that the tree has noted. One gets a new prefix just if the envelope binds its own to another namespace at that place, and no value needs it. A new prefix isn't used at that place, by those declarations, or by any name in the element as it was read. That the writer keeps to this choice, adding no other declaration and repeating none that's in force, is only tested.
-- **Text stays within the budget.** An accepted document's `text_size` is at most the budget. It counts all the names, values and text that `node` and `attribute` give, every declared prefix, and each namespace's name at least once, apart from the built-in `xml`. Every entity that's entered adds its full size to one count, which never passes the caller's budget either. That a document which fits is accepted is only tested.
-- **External entities are refused.** A document is refused if a DOCTYPE that's read has anything but `[` or `>` after its name, or an entity's declaration has anything but a quoted value after its name, even inside a parameter entity. Where a name ends, that every declaration is read, and that the problem is reported as `external_entity`, are only tested. The compiler also checks that `parse`, `lift`, `insert` and `rewrite` can't reach a file or the network.
-- **A mismatched tag has both positions.** If reading comes to a well-formed end tag whose name isn't the open element's, `parse` fails with `mismatched_tag` and the positions of two offsets: where reading stood at that tag's `<`, and the one kept for the open element, which was taken at its `<`. The offset of a character becomes the right line and column. That reading takes each `</` for an end tag, that it keeps its offset right, that inside an entity it's the reference's, and that decoding keeps lines and columns, are only tested.
-- **No call panics or runs forever,** whatever the documents, the budget, the ids, the edits and the limit. That doesn't cover running out of memory, or an argument from C that isn't of its type, and doesn't say how long a call takes.
 
-Checked on every call as well, though it's proved never to fail: each prefix in a moved element's names, apart from those taken from the envelope, has to stand for its original namespace in the declarations written so far, or the call panics.
+As a second guard, every call checks that each moved name's prefix stands for its original namespace, and would panic if it didn't. That's proved never to happen. Prefixes taken from the envelope skip this check.
 
-Only tested: everything else. That includes that just well-formed XML is accepted, that the tree has the document's text, and how much time and memory a call takes.
+### Choosing prefixes and declarations
+The choice is proved. It's only tested that the result has exactly what was chosen, that a rewrite gives each element what a lone insert would, and that it leaves the envelope's unused declarations where they were.
+- **A name takes the envelope's prefix for its namespace,** unless it has no prefix, its own stands for that namespace there already, or a mention hides the envelope's. Of several, it takes the innermost, and the first on one element.
+- **Only needed declarations go with a moved element.** Each is for a name that doesn't take the envelope's prefix, a mention, or an `xsi:type`.
+- **Just the prefixes that clash are renamed,** apart from those that are mentioned, or given up for the envelope's. A new prefix isn't one that the envelope has at that place, or that a name or a mention in the element uses. That it's the first free one of `p1`, `p2` and so on is only tested.
+
+### Tests
+Everything else is only tested, including how much time and memory a call takes.
 - tests/ has examples of each rule. It moves every element of random documents, which have mentions and near misses in their values and text, and checks them against a plain model. It compares random rewrites, and their refusals, with a model made of lone inserts.
 - test/hosts.sh runs the C tests, and needs cc and python3. It compares reading, lifting and inserting with expat on 115,000 damaged documents, about 9% of which are well-formed, and on 11,500 that are made of entities.
 - test/sizes.sh runs documents that are very large or deep in eighteen ways, looks up every node of each, and lifts a text with a million mentions. It holds ten kinds of costly document, and rewrites with long lists, many clashes or many of the envelope's prefixes, to the figures for memory above.
