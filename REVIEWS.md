@@ -27,3 +27,25 @@ All of it went through the release build for C.
 - **Memory.** A search for costly documents reached 69% of README.md's figure. Its figures for a rewrite and for a long prefix held too.
 - **Threads.** Eight threads with small stacks rewrote the same documents, running out of memory at many points. Every text that they got was right.
 - **The sample caller** was given a file cut short, a pipe, a folder, a full disk, and its own output.
+
+## 2027-01-07, a second review, of 689b0d7
+One new bug, which takes two threads. The bug of time above is still there.
+
+### Bug: two threads that lift from one message, with its heap, crash or get each other's text
+- **Input.** Read `<E xmlns:m="urn:m"><m:a>1</m:a><m:b>2</m:b></E>` by `xmlfrag_try_parse`, with a heap whose limit is 256 MB. Then start two threads. One calls `xmlfrag_try_Document_lift(&heap, &document, 2, &result)` 100,000 times, and the other does the same with id 4. Each has its own `result`, and nothing is freed until both have ended.
+- **Right answer.** Each call gives its own element, as in `<m:a xmlns:m="urn:m">1</m:a>`, or else `xmlfrag_HEAP_BUSY`. README.md says to use the `xmlfrag_try_` forms "with a heap for each message", and that several threads can use a document at once. xmlfrag_rt.h says that `xmlfrag_HEAP_BUSY` means "the call wasn't made, because one that's still running has this heap". Neither says that threads mustn't share a heap.
+- **What it did.** Of 100 runs of the release build on four cores, 86 died of SIGSEGV or SIGABRT. In 26, a call gave `xmlfrag_RETURNED` with a wrong result. One lift of `m:a` gave `<m:a xmlns:m="urn:m">2</m:a>`, which is well-formed and has the other element's text. With 1,000 lifts in each thread, 2 runs of 100 went wrong. Most calls that overlap do get `xmlfrag_HEAP_BUSY`, so in a short test it looks safe.
+- **Who's exposed.** A daemon that shares out one message among its threads, and passes that message's heap. With a heap for each thread, or a lock around the call, 100 runs of each were right. relay.c has one thread, and test/api.c's threads use the plain forms. If a heap is only meant for one thread at a time, then README.md should say so where it allows threads.
+
+### For the owner to decide
+8. **The sample caller refuses an ordinary batch of 30 MB,** with "out of memory", whatever the budget. That was 30,000 orders of 50 short lines each, and 20,000 went through. It follows from NOTES.md's 256 MB of memory, but nothing says how small a message can reach that.
+
+### What was tried, and held
+All of it went through the release build for C, and was chosen to differ from the first review.
+- **Every Unicode character** was tried in names, values, text, comments, instructions, entities and mentions, in UTF-8 and UTF-16, and the first 256 in ISO-8859-1 too. Each was kept or refused as XML says.
+- **The grammar.** 13 million documents had every short run of tokens in a tag, content, an entity, or an XML, ELEMENT, ATTLIST or NOTATION declaration. They matched expat, except for 94 that expat accepts and both we and libxml2 refuse, such as `version="UTF-8"`.
+- **Positions** were right for 200,000 planted faults, most of them mismatched tags, across encodings, mixed line ends and nested entities. 200,000 documents that were cut short were all refused.
+- **Real files.** 1,670 XML files gave expat's tree. It read the same content from 22,000 lifts, and from each file inserted into the one before.
+- **A long life.** Memory didn't grow over a million messages in one heap, or 50,000 threads in turn. valgrind found nothing in refusals at each length and budget of a document, or with empty arguments that are NULL.
+- **Size and time.** A document of over 4 GB gave the right column, lift and limit. About 40 more large shapes were timed, such as names chosen to collide in a hash, and renamings against 400,000 taken prefixes. The slowest took 14 s for a 52 MB result, and grew about in step with its size.
+- **The sample caller** was given a message inside a message, decoy Bodies, the same element twice, and UTF-16 through a link.
