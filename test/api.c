@@ -4,31 +4,12 @@
 #include <stdlib.h>
 #include <string.h>
 #include <time.h>
-#include "xmlfrag.h"
-
-#define EXPECT(condition)                                              \
-  do {                                                                 \
-    if (!(condition)) {                                                \
-      fprintf(stderr, "%s:%d: %s\n", __FILE__, __LINE__, #condition);  \
-      exit(1);                                                         \
-    }                                                                  \
-  } while (0)
-
-#define EQUALS(text, expected) \
-  ((text).size == strlen(expected) && memcmp((text).data, expected, (text).size) == 0)
-
-#define DECLARATION "<?xml version=\"1.0\" encoding=\"UTF-8\"?>\n"
+#include "expect.h"
 
 static const char message[] =
     "<e:Envelope xmlns:e='urn:envelope' xmlns:o='urn:orders'>"
     "<o:order id='7'>Fish &amp; chips</o:order>"
     "</e:Envelope>";
-
-static xmlfrag_Str str(const char *text) { return (xmlfrag_Str){text, strlen(text)}; }
-
-static xmlfrag_Bytes bytes(const char *text) {
-  return (xmlfrag_Bytes){(const uint8_t *)text, strlen(text)};
-}
 
 static xmlfrag_Document parsed(const char *xml) {
   xmlfrag_DocumentOrReadError result = xmlfrag_parse(bytes(xml), 1000);

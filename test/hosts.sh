@@ -8,6 +8,9 @@ DIST=dist/hosts
 compile test/api.c api
 $DIST/api
 
+compile test/heaps.c heaps
+$DIST/heaps
+
 compile hosts/c/relay.c relay
 python3 -B hosts/c/test_relay.py $DIST/relay
 
