@@ -42,7 +42,95 @@ static void test_two_threads_lift_from_one_message(void) {
   xmlfrag_free_heap(&heap);
 }
 
+typedef enum { LIFT, INSERT, REWRITE } Move;
+enum { MOVES = 3, ELEMENTS = 4, THREADS = 4 };
+
+// Its elements have the ids 1 to 4.
+static const char order[] = "<m:order xmlns:m='urn:m'><m:to/><line xmlns:r='urn:r' r:n='1'><m:item>tea</m:item></line></m:order>";
+
+// Gives a move's text, if the call returns.
+static xmlfrag_TryStatus try_move(xmlfrag_Heap *heap, Move move, const xmlfrag_Document *envelope,
+                                  const xmlfrag_Document *source, int64_t element, xmlfrag_Text *text) {
+  xmlfrag_Place place = {.kind = xmlfrag_Place_last_in, .last_in = 2};
+  if (move == REWRITE) {
+    xmlfrag_Edit edit = {.kind = xmlfrag_Edit_add, .add = {.place = place, .element = {.source = 0, .id = element}}};
+    xmlfrag_TextOrRewriteError result;
+    xmlfrag_TryStatus status = xmlfrag_try_Document_rewrite(
+        heap, envelope, (xmlfrag_DocumentSlice){source, 1}, (xmlfrag_EditSlice){(xmlfrag_Edit[]){edit, edit}, 2}, 1000, &result);
+    if (status != xmlfrag_RETURNED) return status;
+    EXPECT(result.kind == xmlfrag_TextOrRewriteError_ok);
+    return *text = result.ok, status;
+  }
+
+  xmlfrag_TextOrMoveError result;
+  xmlfrag_TryStatus status = move == LIFT ? xmlfrag_try_Document_lift(heap, source, element, &result)
+                                          : xmlfrag_try_Document_insert(heap, envelope, &place, source, element, &result);
+  if (status != xmlfrag_RETURNED) return status;
+  EXPECT(result.kind == xmlfrag_TextOrMoveError_ok);
+  return *text = result.ok, status;
+}
+
+typedef struct {
+  xmlfrag_Heap *heap;
+  xmlfrag_Document envelope, message;
+  xmlfrag_Text answers[MOVES][ELEMENTS];  // What each move gave before there were any threads.
+} Shared;
+
+typedef struct {
+  const Shared *shared;
+  unsigned seed;
+} Worker;
+
+// Makes any move, from the shared message or from one that it reads itself.
+static void make_drawn_move(xmlfrag_Heap *heap, Worker *worker) {
+  const Shared *shared = worker->shared;
+  const xmlfrag_Document *source = &shared->message;
+  xmlfrag_DocumentOrReadError own;
+  if (rand_r(&worker->seed) % 2) {
+    EXPECT(xmlfrag_try_parse(heap, bytes(order), 1000, &own) == xmlfrag_RETURNED);
+    EXPECT(own.kind == xmlfrag_DocumentOrReadError_ok);
+    source = &own.ok;
+  }
+
+  Move move = rand_r(&worker->seed) % MOVES;
+  int index = rand_r(&worker->seed) % ELEMENTS;
+  xmlfrag_Text text, answer = shared->answers[move][index];
+  EXPECT(try_move(heap, move, &shared->envelope, source, index + 1, &text) == xmlfrag_RETURNED);
+  EXPECT(text.size == answer.size && memcmp(text.data, answer.data, text.size) == 0);
+}
+
+static void *work(void *argument) {
+  Worker *worker = argument;
+  for (int round = 0; round < 50000; round++) make_drawn_move(worker->shared->heap, worker);
+  return NULL;
+}
+
+static void test_no_call_spoils_another(void) {
+  xmlfrag_Heap heap = {0};
+  Shared shared = {
+      .heap = &heap,
+      .envelope = parsed(&heap, "<V xmlns:m='urn:v' xmlns:o='urn:r'><Body/></V>"),
+      .message = parsed(&heap, order),
+  };
+  for (int move = 0; move < MOVES; move++) {
+    for (int index = 0; index < ELEMENTS; index++) {
+      xmlfrag_Text *answer = &shared.answers[move][index];
+      EXPECT(try_move(&heap, move, &shared.envelope, &shared.message, index + 1, answer) == xmlfrag_RETURNED);
+    }
+  }
+
+  pthread_t threads[THREADS];
+  Worker workers[THREADS];
+  for (int i = 0; i < THREADS; i++) {
+    workers[i] = (Worker){&shared, i};
+    EXPECT(pthread_create(&threads[i], NULL, work, &workers[i]) == 0);
+  }
+  for (int i = 0; i < THREADS; i++) EXPECT(pthread_join(threads[i], NULL) == 0);
+  xmlfrag_free_heap(&heap);
+}
+
 int main(void) {
+  test_no_call_spoils_another();
   test_two_threads_lift_from_one_message();
   puts("The rules for heaps held.");
 }
