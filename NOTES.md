@@ -17,6 +17,7 @@
 10. A rewrite changes the namespace of no element, attribute or mention, and none of a moved element's text.
 11. A rewrite's text never exceeds my limit.
 12. Each element in a rewrite gets the prefixes and declarations that a lone insert at its place would give it.
+13. If I use heaps and threads as README.md says, no message crashes my daemon or spoils another's result.
 
 ## Other rules
 - Documents are XML 1.0, fifth edition, with namespaces. One that says it's version 1.1 is read as 1.0.

@@ -36,7 +36,13 @@ out/xmlfrag.h describes each one. A node is named by its id, which is a number.
 - **Use the `xmlfrag_try_` forms** with a heap for each message, as relay.c does. Running out of memory then fails the call, where the plain forms would abort the process. If you use the plain forms, free each result with its `xmlfrag_drop_` function.
 - **Looking things up allocates nothing,** and takes little longer in a large document. `find_child` goes through the parent's children, and through the names that it's given.
 - **Strings have a size and no zero byte.** Those in a node or an attribute last as long as their document, and its names that are in one namespace all have the same `namespace_name.data`. One that you pass has to be valid UTF-8, and a place or an edit needs a valid `kind`. Otherwise an `xmlfrag_try_` form gives `xmlfrag_PANICKED`, and a plain form aborts the process.
-- **A document never changes,** so several threads can use it at once.
+- **A document never changes,** so several threads can use it at once, if each passes a heap of its own.
+
+## Heaps and threads
+A call takes its memory from the heap that you pass, and its result lives there. It can read documents that are in any other heap.
+- **A heap is only for one thread at a time.** Two calls that overlap in one heap may crash, or get each other's text. That includes lookups, and freeing a result.
+- **Don't rely on `xmlfrag_HEAP_BUSY`.** It catches some overlaps between threads and misses others, so trying again isn't safe. If you ever get it, your program has a bug.
+- **Threads that share a document each pass their own heap,** and none passes the heap that the document was read with. Free that one only when they've all finished with the document.
 
 ## The envelope's prefixes
 In an insert or a rewrite, a name takes the prefix that the envelope has for its namespace at that place, and its own declaration is left out. So `<ns2:order xmlns:ns2="urn:orders" ns2:id="7"/>` goes into `<B xmlns:o="urn:orders"/>` as `<o:order o:id="7"/>`. A lifted element keeps its own prefixes.
@@ -118,6 +124,6 @@ The choice is proved. It's only tested that the result has exactly what was chos
 ### Tests
 Everything else is only tested, including how much time and memory a call takes.
 - tests/ has examples of each rule. It moves every element of random documents, which have mentions and near misses in their values and text, and checks them against a plain model. It compares random rewrites, and their refusals, with a model made of lone inserts.
-- test/hosts.sh runs the C tests, and needs cc and python3. It compares reading, lifting and inserting with expat on 115,000 damaged documents, about 9% of which are well-formed, and on 11,500 that are made of entities.
+- test/hosts.sh runs the C tests, and needs cc and python3. It compares reading, lifting and inserting with expat on 115,000 damaged documents, about 9% of which are well-formed, and on 11,500 that are made of entities. It has threads share documents, with heaps as "Heaps and threads" says.
 - test/sizes.sh runs documents that are very large or deep in eighteen ways, looks up every node of each, and lifts a text with a million mentions. It holds ten kinds of costly document, and rewrites with long lists, many clashes or many of the envelope's prefixes, to the figures for memory above.
 - test/rewrites.sh times twenty-one large rewrites, in a heap of 256 MB.

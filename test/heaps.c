@@ -12,7 +12,6 @@ static xmlfrag_Document parsed(xmlfrag_Heap *heap, const char *xml) {
 }
 
 typedef struct {
-  xmlfrag_Heap *heap;
   const xmlfrag_Document *message;
   int64_t element;
   const char *expected;
@@ -20,12 +19,14 @@ typedef struct {
 
 static void *lift_many_times(void *argument) {
   const Lifter *lifter = argument;
+  xmlfrag_Heap heap = {.limit = MB};
   for (int round = 0; round < 100000; round++) {
     xmlfrag_TextOrMoveError lifted;
-    EXPECT(xmlfrag_try_Document_lift(lifter->heap, lifter->message, lifter->element, &lifted) == xmlfrag_RETURNED);
+    EXPECT(xmlfrag_try_Document_lift(&heap, lifter->message, lifter->element, &lifted) == xmlfrag_RETURNED);
     EXPECT(lifted.kind == xmlfrag_TextOrMoveError_ok && EQUALS(lifted.ok, lifter->expected));
-    EXPECT(xmlfrag_try_drop_Text(lifter->heap, &lifted.ok) == xmlfrag_RETURNED);
+    EXPECT(xmlfrag_try_drop_Text(&heap, &lifted.ok) == xmlfrag_RETURNED);
   }
+  xmlfrag_free_heap(&heap);
   return NULL;
 }
 
@@ -33,8 +34,8 @@ static void test_two_threads_lift_from_one_message(void) {
   xmlfrag_Heap heap = {.limit = MB};
   xmlfrag_Document message = parsed(&heap, "<E xmlns:m='urn:m'><m:a>1</m:a><m:b>2</m:b></E>");
   Lifter lifters[] = {
-      {&heap, &message, 2, DECLARATION "<m:a xmlns:m=\"urn:m\">1</m:a>"},
-      {&heap, &message, 4, DECLARATION "<m:b xmlns:m=\"urn:m\">2</m:b>"},
+      {&message, 2, DECLARATION "<m:a xmlns:m=\"urn:m\">1</m:a>"},
+      {&message, 4, DECLARATION "<m:b xmlns:m=\"urn:m\">2</m:b>"},
   };
   pthread_t threads[2];
   for (int i = 0; i < 2; i++) EXPECT(pthread_create(&threads[i], NULL, lift_many_times, &lifters[i]) == 0);
@@ -71,7 +72,6 @@ static xmlfrag_TryStatus try_move(xmlfrag_Heap *heap, Move move, const xmlfrag_D
 }
 
 typedef struct {
-  xmlfrag_Heap *heap;
   xmlfrag_Document envelope, message;
   xmlfrag_Text answers[MOVES][ELEMENTS];  // What each move gave before there were any threads.
 } Shared;
@@ -101,14 +101,17 @@ static void make_drawn_move(xmlfrag_Heap *heap, Worker *worker) {
 
 static void *work(void *argument) {
   Worker *worker = argument;
-  for (int round = 0; round < 50000; round++) make_drawn_move(worker->shared->heap, worker);
+  for (int round = 0; round < 50000; round++) {
+    xmlfrag_Heap heap = {.limit = MB};
+    make_drawn_move(&heap, worker);
+    xmlfrag_free_heap(&heap);
+  }
   return NULL;
 }
 
 static void test_no_call_spoils_another(void) {
   xmlfrag_Heap heap = {0};
   Shared shared = {
-      .heap = &heap,
       .envelope = parsed(&heap, "<V xmlns:m='urn:v' xmlns:o='urn:r'><Body/></V>"),
       .message = parsed(&heap, order),
   };
