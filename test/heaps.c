@@ -122,12 +122,13 @@ typedef struct {
 } Worker;
 
 // Makes any move, from the shared message or from one that it reads itself.
-static void make_drawn_move(xmlfrag_Heap *heap, Worker *worker) {
+static xmlfrag_TryStatus make_drawn_move(xmlfrag_Heap *heap, Worker *worker) {
   const Shared *shared = worker->shared;
   const xmlfrag_Document *source = &shared->message;
   xmlfrag_DocumentOrReadError own;
   if (rand_r(&worker->seed) % 2) {
-    EXPECT(xmlfrag_try_parse(heap, bytes(order), 1000, &own) == xmlfrag_RETURNED);
+    xmlfrag_TryStatus status = xmlfrag_try_parse(heap, bytes(order), 1000, &own);
+    if (status != xmlfrag_RETURNED) return status;
     EXPECT(own.kind == xmlfrag_DocumentOrReadError_ok);
     source = &own.ok;
   }
@@ -135,15 +136,32 @@ static void make_drawn_move(xmlfrag_Heap *heap, Worker *worker) {
   Move move = rand_r(&worker->seed) % MOVES;
   int index = rand_r(&worker->seed) % ELEMENTS;
   xmlfrag_Text text, answer = shared->answers[move][index];
-  EXPECT(try_move(heap, move, &shared->envelope, source, index + 1, &text) == xmlfrag_RETURNED);
-  EXPECT(text.size == answer.size && memcmp(text.data, answer.data, text.size) == 0);
+  xmlfrag_TryStatus status = try_move(heap, move, &shared->envelope, source, index + 1, &text);
+  EXPECT(status != xmlfrag_RETURNED || (text.size == answer.size && memcmp(text.data, answer.data, text.size) == 0));
+  return status;
 }
 
+static void expect_lost(xmlfrag_Heap *heap) {
+  xmlfrag_DocumentOrReadError result;
+  EXPECT(heap->size == 0 && xmlfrag_try_parse(heap, bytes("<a/>"), 1000, &result) == xmlfrag_HEAP_LOST);
+}
+
+// Half of the rounds have so little memory that they may run out at any point, and a few end with an
+// invalid argument.
 static void *work(void *argument) {
   Worker *worker = argument;
   for (int round = 0; round < 50000; round++) {
-    xmlfrag_Heap heap = {.limit = MB};
-    make_drawn_move(&heap, worker);
+    bool is_cramped = rand_r(&worker->seed) % 2;
+    xmlfrag_Heap heap = {.limit = is_cramped ? 1 + rand_r(&worker->seed) % 8000 : MB};
+    xmlfrag_TryStatus status = make_drawn_move(&heap, worker);
+    if (status != xmlfrag_RETURNED) {
+      EXPECT(is_cramped && status == xmlfrag_OUT_OF_MEMORY);
+      expect_lost(&heap);
+    } else if (round % 1000 == 0) {
+      xmlfrag_IntOrNone id;
+      EXPECT(xmlfrag_try_Document_find_child(&heap, &worker->shared->envelope, 1, str(""), str("\xE9"), &id) == xmlfrag_PANICKED);
+      expect_lost(&heap);
+    }
     xmlfrag_free_heap(&heap);
   }
   return NULL;
