@@ -50,4 +50,4 @@
 - A rewrite's time grows with the envelope, the list and the elements moved, added together. Refusing one as too large doesn't cost the time or the memory of writing it.
 - With an envelope, the sample caller moves all the child elements of the message's Body, in order, to the end of the envelope's Body. Without one, it refuses several: it prints nothing, says `FILE: the Body holds more than one element`, and exits with 1. Either way, text, comments and instructions beside the elements are passed over, and a Body with no element is refused.
 - The sample caller refuses a message with a second Body before it looks inside either, with `FILE: there's more than one Body`. Of an envelope's, it uses the first. A Body is a child of the root, in the root's namespace.
-- The sample caller gives up on a result of more than 256 MB in an envelope, with `FILE: the result is too large`. It also gives up on a message that needs more than 256 MB of memory, or 512 MB with that result. A MB is 2^20 bytes here.
+- The sample caller gives up on a result of more than 256 MB in an envelope, with `FILE: the result is too large`. It also gives up on a message that needs more than 256 MB of memory, or 512 MB with that result, and on an envelope that needs more than 256 MB of its own. A MB is 2^20 bytes here.

@@ -33,7 +33,7 @@ out/xmlfrag.h describes each one. A node is named by its id, which is a number.
 
 - **The budget** limits all the text in the tree: names, values, namespace declarations, character data, comments and instructions, as UTF-8. It separately limits the replacement text that's read for entities. A UTF-8 document without a DOCTYPE always fits a budget of its own size.
 - **The budget doesn't count the tree's structure.** To read a document and move it once, allow 200 bytes of memory for each byte of the budget, 50 for each byte of the input, and 8 KB more. An envelope needs its own allowance, and an insert needs 3 more bytes for each byte that the envelope's longer prefixes add to its text. That covers the worst documents that we know of, and isn't proved. Entities and default attributes let a sender get near it with 1,400 bytes, so always set a heap's `limit`, as relay.c does.
-- **Use the `xmlfrag_try_` forms** with a heap for each message, as relay.c does. Running out of memory then fails the call, where the plain forms would abort the process. If you use the plain forms, free each result with its `xmlfrag_drop_` function.
+- **Use the `xmlfrag_try_` forms** with a heap for each message, as relay.c does. Running out of memory then loses just that heap, where the plain forms would abort the process. Read "Heaps and threads" before you keep or share a document. If you use the plain forms, free each result with its `xmlfrag_drop_` function.
 - **Looking things up allocates nothing,** and takes little longer in a large document. `find_child` goes through the parent's children, and through the names that it's given.
 - **Strings have a size and no zero byte.** Those in a node or an attribute last as long as their document, and its names that are in one namespace all have the same `namespace_name.data`. One that you pass has to be valid UTF-8, and a place or an edit needs a valid `kind`. Otherwise an `xmlfrag_try_` form gives `xmlfrag_PANICKED`, and a plain form aborts the process.
 - **A document never changes,** so several threads can use it at once, if each passes a heap of its own.
@@ -43,6 +43,27 @@ A call takes its memory from the heap that you pass, and its result lives there.
 - **A heap is only for one thread at a time.** Two calls that overlap in one heap may crash, or get each other's text. That includes lookups, and freeing a result.
 - **Don't rely on `xmlfrag_HEAP_BUSY`.** It catches some overlaps between threads and misses others, so trying again isn't safe. If you ever get it, your program has a bug.
 - **Threads that share a document each pass their own heap,** and none passes the heap that the document was read with. Free that one only when they've all finished with the document.
+- **A call that stops frees everything in the heap that it was given.** That's every document, text and error that was made with it, and the strings that point into them, so don't use or drop them. It happens with `xmlfrag_OUT_OF_MEMORY`, and with `xmlfrag_PANICKED`, which is for an invalid argument. Other heaps are unharmed. A refusal, such as `over_budget` or `too_large`, gives `xmlfrag_RETURNED` and loses nothing.
+- **Start each message with a new heap.** One that's lost gives `xmlfrag_HEAP_LOST` from then on, even after `xmlfrag_free_heap`.
+- **To keep an envelope for many messages,** read it with a heap of its own, and pass that heap to no other call until you free it. Every call for a message gets the message's heap, or its thread's, even if it only looks at the envelope.
+
+For example:
+
+    xmlfrag_Heap kept = {.limit = 1 << 20};
+    xmlfrag_DocumentOrReadError envelope;
+    if (xmlfrag_try_parse(&kept, envelope_bytes, budget, &envelope) != xmlfrag_RETURNED ||
+        envelope.kind != xmlfrag_DocumentOrReadError_ok) exit(1);
+
+    // For each message, on any thread:
+    xmlfrag_Heap heap = {.limit = 1 << 20};
+    xmlfrag_DocumentOrReadError message;
+    xmlfrag_TextOrMoveError result;
+    if (xmlfrag_try_parse(&heap, message_bytes, budget, &message) == xmlfrag_RETURNED &&
+        message.kind == xmlfrag_DocumentOrReadError_ok &&
+        xmlfrag_try_Document_insert(&heap, &envelope.ok, &place, &message.ok, xmlfrag_Document_root(&message.ok),
+                                    &result) == xmlfrag_RETURNED &&
+        result.kind == xmlfrag_TextOrMoveError_ok) pass_on(result.ok);
+    xmlfrag_free_heap(&heap);
 
 ## The envelope's prefixes
 In an insert or a rewrite, a name takes the prefix that the envelope has for its namespace at that place, and its own declaration is left out. So `<ns2:order xmlns:ns2="urn:orders" ns2:id="7"/>` goes into `<B xmlns:o="urn:orders"/>` as `<o:order o:id="7"/>`. A lifted element keeps its own prefixes.
@@ -124,6 +145,6 @@ The choice is proved. It's only tested that the result has exactly what was chos
 ### Tests
 Everything else is only tested, including how much time and memory a call takes.
 - tests/ has examples of each rule. It moves every element of random documents, which have mentions and near misses in their values and text, and checks them against a plain model. It compares random rewrites, and their refusals, with a model made of lone inserts.
-- test/hosts.sh runs the C tests, and needs cc and python3. It compares reading, lifting and inserting with expat on 115,000 damaged documents, about 9% of which are well-formed, and on 11,500 that are made of entities. It has threads share documents, with heaps as "Heaps and threads" says.
+- test/hosts.sh runs the C tests, and needs cc and python3. It compares reading, lifting and inserting with expat on 115,000 damaged documents, about 9% of which are well-formed, and on 11,500 that are made of entities. It shares documents among threads, and keeps an envelope while messages run out of memory, as "Heaps and threads" says to.
 - test/sizes.sh runs documents that are very large or deep in eighteen ways, looks up every node of each, and lifts a text with a million mentions. It holds ten kinds of costly document, and rewrites with long lists, many clashes or many of the envelope's prefixes, to the figures for memory above.
 - test/rewrites.sh times twenty-one large rewrites, in a heap of 256 MB.

@@ -43,44 +43,50 @@ static void test_two_threads_lift_from_one_message(void) {
   xmlfrag_free_heap(&heap);
 }
 
-static void expect_next_message_fits(xmlfrag_Heap *heap, const xmlfrag_Document *envelope) {
-  xmlfrag_Document message = parsed(heap, "<c/>");
+static void expect_next_message_fits(const xmlfrag_Document *envelope) {
+  xmlfrag_Heap heap = {.limit = MB};
+  xmlfrag_Document message = parsed(&heap, "<c/>");
   xmlfrag_Place place = {.kind = xmlfrag_Place_last_in, .last_in = 2};
   xmlfrag_TextOrMoveError inserted;
-  EXPECT(xmlfrag_try_Document_insert(heap, envelope, &place, &message, 1, &inserted) == xmlfrag_RETURNED);
+  EXPECT(xmlfrag_try_Document_insert(&heap, envelope, &place, &message, 1, &inserted) == xmlfrag_RETURNED);
   EXPECT(inserted.kind == xmlfrag_TextOrMoveError_ok && EQUALS(inserted.ok, DECLARATION "<V><Body><c/></Body></V>"));
+  xmlfrag_free_heap(&heap);
 }
 
-static void run_out_in_reading(xmlfrag_Heap *heap) {
+static void run_out_in_reading(void) {
   enum { CHILDREN = 100000 };
   char *xml = malloc(4 * CHILDREN + 8), *end = stpcpy(xml, "<a>");
   for (int i = 0; i < CHILDREN; i++) end = stpcpy(end, "<b/>");
   strcpy(end, "</a>");
+  xmlfrag_Heap heap = {.limit = MB};
   xmlfrag_DocumentOrReadError result;
-  EXPECT(xmlfrag_try_parse(heap, bytes(xml), MB, &result) == xmlfrag_OUT_OF_MEMORY);
+  EXPECT(xmlfrag_try_parse(&heap, bytes(xml), MB, &result) == xmlfrag_OUT_OF_MEMORY);
+  xmlfrag_free_heap(&heap);
   free(xml);
 }
 
-static void run_out_in_rewriting(xmlfrag_Heap *heap, const xmlfrag_Document *envelope) {
+static void run_out_in_rewriting(const xmlfrag_Document *envelope) {
   enum { EDITS = 200000 };
-  xmlfrag_Document message = parsed(heap, "<c>tea</c>");
+  xmlfrag_Heap heap = {.limit = MB};
+  xmlfrag_Document message = parsed(&heap, "<c>tea</c>");
   xmlfrag_Addition addition = {{.kind = xmlfrag_Place_last_in, .last_in = 2}, {.source = 0, .id = 1}};
   xmlfrag_Edit *edits = malloc(EDITS * sizeof *edits);
   for (int i = 0; i < EDITS; i++) edits[i] = (xmlfrag_Edit){.kind = xmlfrag_Edit_add, .add = addition};
   xmlfrag_TextOrRewriteError result;
-  EXPECT(xmlfrag_try_Document_rewrite(heap, envelope, (xmlfrag_DocumentSlice){&message, 1}, (xmlfrag_EditSlice){edits, EDITS},
+  EXPECT(xmlfrag_try_Document_rewrite(&heap, envelope, (xmlfrag_DocumentSlice){&message, 1}, (xmlfrag_EditSlice){edits, EDITS},
                                       10000000, &result) == xmlfrag_OUT_OF_MEMORY);
+  xmlfrag_free_heap(&heap);
   free(edits);
 }
 
 static void test_an_envelope_outlives_messages_that_run_out_of_memory(void) {
-  xmlfrag_Heap heap = {.limit = MB};
-  xmlfrag_Document envelope = parsed(&heap, "<V><Body/></V>");
-  run_out_in_reading(&heap);
-  expect_next_message_fits(&heap, &envelope);
-  run_out_in_rewriting(&heap, &envelope);
-  expect_next_message_fits(&heap, &envelope);
-  xmlfrag_free_heap(&heap);
+  xmlfrag_Heap kept = {.limit = MB};
+  xmlfrag_Document envelope = parsed(&kept, "<V><Body/></V>");
+  run_out_in_reading();
+  expect_next_message_fits(&envelope);
+  run_out_in_rewriting(&envelope);
+  expect_next_message_fits(&envelope);
+  xmlfrag_free_heap(&kept);
 }
 
 typedef enum { LIFT, INSERT, REWRITE } Move;
@@ -191,8 +197,8 @@ static void test_no_call_spoils_another(void) {
 }
 
 int main(void) {
-  test_no_call_spoils_another();
   test_two_threads_lift_from_one_message();
   test_an_envelope_outlives_messages_that_run_out_of_memory();
+  test_no_call_spoils_another();
   puts("The rules for heaps held.");
 }

@@ -9,8 +9,8 @@
 #include <string.h>
 #include "xmlfrag.h"
 
-// The most memory that one message may take. The budget only limits text, and a small document can
-// make a tree that's over a hundred times its budget.
+// The most memory that one message may take, or the envelope. The budget only limits text, and a
+// small document can make a tree that's over a hundred times its budget.
 #define MEMORY_LIMIT ((size_t)256 << 20)
 
 // The largest result in an envelope.
@@ -147,7 +147,8 @@ static bool print_wrapped(xmlfrag_Heap *heap, const char *path, const xmlfrag_Do
   return refuse(path, is_too_large ? "the result is too large" : "the payload can't be moved");
 }
 
-static bool relay(xmlfrag_Heap *heap, int64_t budget, const char *path, const char *envelope_path) {
+static bool relay(xmlfrag_Heap *heap, xmlfrag_Heap *envelope_heap, int64_t budget, const char *path,
+                  const char *envelope_path) {
   xmlfrag_Document message;
   if (!load(heap, path, budget, &message)) return false;
   xmlfrag_IntOrNone message_body = find_body(&message);
@@ -160,7 +161,7 @@ static bool relay(xmlfrag_Heap *heap, int64_t budget, const char *path, const ch
   if (!envelope_path) return print_alone(heap, path, &message, payload.value);
 
   xmlfrag_Document envelope;
-  if (!load(heap, envelope_path, budget, &envelope)) return false;
+  if (!load(envelope_heap, envelope_path, budget, &envelope)) return false;
   xmlfrag_IntOrNone body = find_body(&envelope);
   if (!body.is_some) return refuse(envelope_path, "there's no Body");
   return print_wrapped(heap, path, &message, payload, &envelope, body.value);
@@ -176,9 +177,11 @@ int main(int argc, char **argv) {
   }
 
   // With a heap for each message, running out of memory fails that message and not the process,
-  // and one call frees everything that the library made for it.
-  xmlfrag_Heap heap = {.limit = MEMORY_LIMIT};
-  bool is_sent = relay(&heap, budget, argv[2], argc == 4 ? argv[3] : NULL);
+  // and one call frees everything that the library made for it. Running out loses all that's in the
+  // heap, so the envelope, which a daemon would keep, has one that's only used to read it.
+  xmlfrag_Heap heap = {.limit = MEMORY_LIMIT}, envelope_heap = {.limit = MEMORY_LIMIT};
+  bool is_sent = relay(&heap, &envelope_heap, budget, argv[2], argc == 4 ? argv[3] : NULL);
   xmlfrag_free_heap(&heap);
+  xmlfrag_free_heap(&envelope_heap);
   return is_sent ? 0 : 1;
 }
