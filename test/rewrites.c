@@ -8,7 +8,7 @@
 
 #define DECLARATION "<?xml version=\"1.0\" encoding=\"UTF-8\"?>\n"
 
-enum { MANY = 100000, MB = 1 << 20 };
+enum { MANY = 100000, MILLION = 1000000, MB = 1 << 20 };
 
 // Some text, repeated. Its @ stands for the number of the repetition, from 1.
 typedef struct {
@@ -31,6 +31,8 @@ static xmlfrag_Edit add(int64_t parent, int64_t id) {
 }
 
 static xmlfrag_Edit root_to_root(int64_t position) { return (void)position, add(1, 1); }
+
+static xmlfrag_Edit child_to_root(int64_t position) { return (void)position, add(1, 2); }
 
 static xmlfrag_Edit order_to_root(int64_t position) { return add(1, 2 + 2 * position); }
 
@@ -132,6 +134,21 @@ static const Case cases[] = {
      {{"<p:a xmlns:p='P'>", 1}, {"<p:b xmlns:o='@'>o:v</p:b><p:c/>", MANY}, {"</p:a>", 1}},
      {{"<B xmlns:o=\"P\"><o:a xmlns:p=\"P\">", 1}, {"<p:b xmlns:o=\"@\">o:v</p:b><o:c/>", MANY}, {"</o:a></B>", 1}},
      root_to_root, 1, 10000000},
+    {"a long prefix given up",
+     {{"<B xmlns:o='urn:1'/>", 1}},
+     {{"<", 1}, {"p", 4 * MILLION}, {":x xmlns:", 1}, {"p", 4 * MILLION}, {"='urn:1'/>", 1}},
+     {{"<B xmlns:o=\"urn:1\">", 1}, {"<o:x/>", MANY}, {"</B>", 1}},
+     root_to_root, MANY, 10000000},
+    {"too many that give it up",
+     {{"<B xmlns:o='urn:1'/>", 1}},
+     {{"<", 1}, {"p", 4 * MILLION}, {":x xmlns:", 1}, {"p", 4 * MILLION}, {"='urn:1'/>", 1}},
+     {{0}},
+     root_to_root, MANY, 500000},
+    {"an attribute gives it up",
+     {{"<B xmlns:o='urn:1'/>", 1}},
+     {{"<E xmlns:", 1}, {"p", 4 * MILLION}, {"='urn:1'><x ", 1}, {"p", 4 * MILLION}, {":a='1'/></E>", 1}},
+     {{"<B xmlns:o=\"urn:1\">", 1}, {"<x o:a=\"1\"/>", MANY}, {"</B>", 1}},
+     child_to_root, MANY, 10000000},
     {"too long a prefix",
      {{"<B xmlns:", 1}, {"long", MB}, {"='P'/>", 1}},
      {{"<a>", 1}, {"<p:b xmlns:p='P' p:c=''/>", MANY}, {"</a>", 1}},
