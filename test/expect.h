@@ -1,4 +1,4 @@
-// Helpers that api.c and heaps.c share.
+// Helpers that several of the tests share.
 #include <stdio.h>
 #include <stdlib.h>
 #include <string.h>

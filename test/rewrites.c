@@ -57,6 +57,7 @@ static xmlfrag_Edit remove_each(int64_t position) {
 }
 
 #define TEN(text) text text text text text text text text text text
+#define LONG TEN(TEN(TEN(TEN("pp"))))
 #define ORDER "<o n=\"@\">" TEN(TEN("0123456789")) "</o>"
 
 static const Case cases[] = {
@@ -149,6 +150,12 @@ static const Case cases[] = {
      {{"<E xmlns:", 1}, {"p", 4 * MILLION}, {"='urn:1'><x ", 1}, {"p", 4 * MILLION}, {":a='1'/></E>", 1}},
      {{"<B xmlns:o=\"urn:1\">", 1}, {"<x o:a=\"1\"/>", MANY}, {"</B>", 1}},
      child_to_root, MANY, 10000000},
+    // Each renaming has to pass over long prefixes that aren't written, and some of the envelope's.
+    {"long new names given up",
+     {{"<B xmlns:o='O' xmlns:" LONG "='E'", 1}, {" xmlns:" LONG "@5='E'", 99}, {"/>", 1}},
+     {{"<" LONG ":a xmlns:" LONG "='P'>", 1}, {"<" LONG "@:b xmlns:" LONG "@='O'/>", 1000}, {"</" LONG ":a>", 1}},
+     {{0}},
+     root_to_root, MANY, 100 * MB},
     {"too long a prefix",
      {{"<B xmlns:", 1}, {"long", MB}, {"='P'/>", 1}},
      {{"<a>", 1}, {"<p:b xmlns:p='P' p:c=''/>", MANY}, {"</a>", 1}},

@@ -7,3 +7,6 @@ DIST=dist/rewrites
 
 compile test/rewrites.c rewrites
 $DIST/rewrites
+
+compile test/unwritten.c unwritten
+$DIST/unwritten
