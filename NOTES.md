@@ -18,6 +18,7 @@
 11. A rewrite's text never exceeds my limit.
 12. Each element in a rewrite gets the prefixes and declarations that a lone insert at its place would give it.
 13. If I use heaps and threads as README.md says, no message crashes my daemon or spoils another's result.
+14. What an element has in its source, but which isn't written, may cost time once in a rewrite, and not again for each edit that uses it.
 
 ## Other rules
 - Documents are XML 1.0, fifth edition, with namespaces. One that says it's version 1.1 is read as 1.0.

@@ -93,13 +93,13 @@ That gives the XML declaration, and then:
     <B xmlns="urn:bus" xmlns:m="urn:routing"><H><m:to>billing</m:to></H><Body><m1:o xmlns="" xmlns:m1="urn:orders"><n>1</n></m1:o></Body></B>
 
 - **Every id means a document as it was read,** whatever the other edits do. To move the envelope's own elements, keep it in the array, and pass `&sources[0]` or the like as the envelope.
-- **List each source once,** however often it's used. What a rewrite works out about its namespaces is kept by its position.
+- **List each source once,** however often it's used. What a rewrite works out about its namespaces and prefixes is kept by its position.
 - **A refusal gives no text.** Its `kind` is the first of these that applies, and all but the last have the position of the first such edit, as in `result.failed.conflict`.
   1. `not_an_element`, or else `bad_place`: an edit's element isn't one, or its place or node isn't inside one of the envelope's elements.
   2. `conflict`: its place or node is inside an element that any edit takes out, or an earlier edit takes out the same node.
   3. `too_large`: the text, with its XML declaration, would have more bytes than the limit.
 - **For memory,** give the envelope and each source their allowances above. Then add 200 bytes for each edit, 200 for each source, and the size of the result. A rewrite counts its bytes before it writes any, so a refusal needs nothing for the result.
-- **Its time** grows with the envelope, the list and the elements moved, added together, and with the text that it gives. Gathering 2,000 orders of 1 KB takes about 0.01 s, and 100,000 small replacements about 0.2 s.
+- **Its time** grows with the envelope, the list and the elements moved, added together, and with the text that it gives. What an element has in its source but isn't written, such as a long prefix that's given up, costs time once, however many edits use it. Gathering 2,000 orders of 1 KB takes about 0.01 s, and 100,000 small replacements about 0.2 s.
 
 ## Prefixes in values and text
 A value can depend on a declaration too, as in `arrayType="xsd:int[2]"` or `path="/m:order/m:id"`. Without a schema that can only go by looks. An attribute's value or a text node, as the tree holds it, **mentions** a prefix at each colon where:
@@ -147,4 +147,4 @@ Everything else is only tested, including how much time and memory a call takes.
 - tests/ has examples of each rule. It moves every element of random documents, which have mentions and near misses in their values and text, and checks them against a plain model. It compares random rewrites, and their refusals, with a model made of lone inserts.
 - test/hosts.sh runs the C tests, and needs cc and python3. It compares reading, lifting and inserting with expat on 115,000 damaged documents, about 9% of which are well-formed, and on 11,500 that are made of entities. It shares documents among threads, and keeps an envelope while messages run out of memory, as "Heaps and threads" says to.
 - test/sizes.sh runs documents that are very large or deep in eighteen ways, looks up every node of each, and lifts a text with a million mentions. It holds ten kinds of costly document, and rewrites with long lists, many clashes or many of the envelope's prefixes, to the figures for memory above.
-- test/rewrites.sh times twenty-one large rewrites, in a heap of 256 MB.
+- test/rewrites.sh times twenty-five large rewrites, in a heap of 256 MB. It also times 150 random ones, with their prefixes and namespaces short and then very long.

@@ -14,10 +14,11 @@ import ./tree/pool { Budget }
 import ./tree/prefixes { Prefixes }
 import ./tree/rules { is_complete, namespace_at }
 import ./tree/tree { Kind, Tree, document_node }
-import ./writing/around { Around, Matches }
+import ./writing/around { Around }
 import ./writing/edits { Edit, Rewrite, RewriteError, Source }
 import ./writing/envelope { write_envelope }
 import ./writing/fragment { write_fragment }
+import ./writing/matches { Matches }
 import ./writing/model { namespace_in }
 import ./writing/output { Output }
 import ./writing/places { Place, find_place, node_after, parent_at }
@@ -226,7 +227,8 @@ export fn Document.lift(self, element: Int) -> Text fails MoveError uses nothing
 
   if not @is_element(element) { fail :not_an_element }
   var out = Output.new()
-  var around = Around.new(@tree, @prefixes, document_node), matches = Matches.new()
+  var around = Around.new(@tree, @prefixes, document_node)
+  var matches = Matches.new(@prefixes, @prefixes)
   write_fragment(edit out, @tree, @prefixes, element, edit around, edit matches)
   out.finish()
 }

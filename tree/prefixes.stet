@@ -29,6 +29,21 @@ spec fn Prefixes.at(self, id: Int, prefix: Str) -> Size? {
   in_force(changes, id)
 }
 
+pub spec fn Prefixes.count(self) -> Int { @changes.size }
+
+pub spec fn Prefixes.text_at(self, position: Int) -> Str {
+  if 0 <= position < @count() { @changes.key_at(position) } else { "" }
+}
+
+pub spec fn Prefixes.position_of(self, prefix: Str) -> Int? {
+  claim match result {
+    some(position) => 0 <= position < @count() and @text_at(position) == prefix
+    none => every id: Int { @at(id, prefix) is none }
+  }
+
+  @changes.position(prefix)
+}
+
 // Whether the answers are right for the nodes before `end`.
 pub spec fn Prefixes.agrees(self, tree: Tree, end: Int) -> Bool {
   opaque
@@ -92,7 +107,41 @@ pub fn Prefixes.get(self, id: Size, prefix: Str) -> Size? {
   claim never panics
   claim result == @at(id, prefix)
 
-  changes = try @changes.get(prefix)
+  @get_by_position(id, try @position(prefix))
+}
+
+// Returns a prefix's position among those that the tree declares. From then on, it needn't matter
+// how long the prefix is.
+pub fn Prefixes.position(self, prefix: Str) -> Size? {
+  claim never panics
+  claim result == @position_of(prefix)
+
+  @changes.position(prefix)
+}
+
+pub fn Prefixes.text(self, position: Size) -> Str {
+  proved require position < @count()
+  claim never panics
+  claim result == @text_at(position)
+
+  @changes.key_at(position)
+}
+
+// Returns the position of the prefix that's made of the one at `stem` and then a number.
+pub fn Prefixes.numbered(self, stem: Size, number: Int) -> Size? {
+  proved require stem < @count()
+  claim never panics
+  claim result == @position_of("{@text_at(stem)}{number}")
+
+  @position("{@text(stem)}{number}")
+}
+
+pub fn Prefixes.get_by_position(self, id: Size, position: Size) -> Size? {
+  proved require position < @count()
+  claim never panics
+  claim result == @at(id, @text_at(position))
+
+  changes = @changes.value_at(position)
   count = changes.partition_point(change => change.start <= id)
   if count == 0 { none } else { changes[count - 1].declaration }
 }

@@ -126,6 +126,11 @@ pub fn Tree.namespace_of(self, declaration: Size?) -> Size {
   if declaration is some(index) { @declarations[index].namespace } else { no_namespace }
 }
 
+// Returns the size of the prefix of a name that has this declaration.
+pub fn Tree.prefix_size(self, declaration: Size?) -> Size {
+  if declaration is some(index) { @declarations[index].prefix.size } else { 0 }
+}
+
 pub fn Tree.namespace_name(self, namespace: Size) -> Str { @namespaces.key_at(namespace) }
 
 pub fn Tree.first_child(self, id: Size) -> Size? {

@@ -2,6 +2,7 @@
 // time, so a move costs the same however many ancestors and declarations surround its place.
 
 import ./candidates { Candidates, first_candidate }
+import ./matches { Matches }
 import ./runs { Runs, are_bound, is_bound }
 import ../tree/prefixes { Prefixes }
 import ../tree/rules { declaration_at, declared_namespace, is_complete, is_in_force, namespace_at }
@@ -10,14 +11,16 @@ import ../tree/tree { Tree, document_node }
 // A place that's directly inside `parent`.
 pub type Around {
   pub readonly tree: read Tree,
-  prefixes: read Prefixes,
+  pub readonly prefixes: read Prefixes,
   pub readonly parent: Size,
   runs: Runs,
   candidates: Candidates,
 }
   claim is_complete(@tree) and @prefixes.agrees(@tree, @tree.nodes.size)
-  claim @parent < @tree.nodes.size and @runs.agrees(@tree) and @candidates.agrees(@tree)
-  claim every method { identical(@tree, old @tree) }
+  claim @parent < @tree.nodes.size and @runs.agrees(@tree, @prefixes) and @candidates.agrees(@tree)
+  claim every method {
+    identical(@tree, old @tree) and identical(@prefixes, old @prefixes)
+  }
 
 pub fn Around.new(tree: Tree, prefixes: Prefixes, parent: Size) -> Around {
   proved require is_complete(tree) and prefixes.agrees(tree, tree.nodes.size)
@@ -84,18 +87,20 @@ pub fn Around.declaration_for(
 
   if @parent == document_node { return none }  // A lifted element has no envelope.
 
-  @candidates.first(@tree, @prefixes, @parent, try matches.find(source, namespace, @tree))
+  @candidates.first(@tree, @prefixes, @parent, try matches.namespace(source, @tree, namespace))
 }
 
-// Returns the first number from `first` on that makes a prefix which isn't bound here.
-pub fn Around.first_unbound(edit self, prefix: Str, first: Int) -> Int {
-  proved require 0 < first <= 1 << 60
+// Returns the first number from `first` on that makes a prefix which isn't bound here, after the
+// envelope's prefix at the position `stem`.
+pub fn Around.first_unbound(edit self, stem: Size, first: Int) -> Int {
+  spec prefix = (old @prefixes).text_at(stem)
+  proved require stem < @prefixes.count() and 0 < first <= 1 << 60
   claim never panics
   claim terminates
   claim result >= first and are_bound(@tree, @parent, prefix, first, result)
   claim not is_bound(@tree, @parent, prefix, result) and @parent == old @parent
 
-  @runs.first_unbound(@tree, @prefixes, @parent, prefix, first)
+  @runs.first_unbound(@tree, @prefixes, @parent, stem, first)
 }
 
 // Whether a declaration of `source` says what's already so here.
@@ -107,33 +112,8 @@ pub fn Around.shares(self, source: Tree, index: Size, edit matches: Matches) -> 
   claim matches.agrees(source, @tree)
 
   declaration = source.declarations[index]
-  own = @prefixes.get(@parent, declaration.prefix) else return false
+  own = matches.declaration(source, @tree, @parent, index) else return false
   prove declaration_at(@tree, @parent, declaration.prefix) == own
   prove own < @tree.declarations.size
-  matches.find(source, declaration.namespace, @tree) == @tree.namespace_of(own)
-}
-
-// Where an envelope has the namespaces of one source, as far as anyone has asked. A sender chooses
-// how long a namespace's name is, so it isn't compared again for each element that's moved.
-pub type Matches { positions: Map<Size, Size?> }
-
-pub fn Matches.new() -> Matches { Matches { positions: Map() } }
-
-pub spec fn Matches.agrees(self, source: Tree, envelope: Tree) -> Bool {
-  every namespace, position in @positions {
-    namespace < source.namespaces.size
-      and position == envelope.namespaces.position(source.namespace_name(namespace))
-  }
-}
-
-fn Matches.find(edit self, source: Tree, namespace: Size, envelope: Tree) -> Size? {
-  proved require @agrees(source, envelope) and namespace < source.namespaces.size
-  claim never panics
-  claim result == envelope.namespaces.position(source.namespace_name(namespace))
-  claim @agrees(source, envelope)
-
-  if @positions.get(namespace) is some(known) { return known }
-  position: Size? = envelope.namespaces.position(source.namespace_name(namespace))
-  @positions[namespace] = position
-  position
+  matches.namespace(source, @tree, declaration.namespace) == @tree.namespace_of(own)
 }

@@ -2,8 +2,9 @@
 
 part proofs/envelope
 
-import ./around { Around, Matches }
+import ./around { Around }
 import ./fragment { write_fragment }
+import ./matches { Matches }
 import ./model { Namespaces, Seen, SeenNode, moved_id }
 import ./output { Output }
 import ./places { next_node }
@@ -59,7 +60,8 @@ pub fn write_envelope(
     step = walk.next() else break
     if step == place {
       prove added == 0 and inside == parent and upcoming == at
-      var around = Around.new(tree, prefixes, parent), matches = Matches.new()
+      var around = Around.new(tree, prefixes, parent)
+      var matches = Matches.new(source_prefixes, prefixes)
       write_fragment(edit out, source, source_prefixes, element, edit around, edit matches)
       spec added = size
       prove has_nodes(out.seen, tree, upcoming, at, size)

@@ -2,17 +2,18 @@
 
 part proofs/fragment
 
-import ./around { Around, Matches }
+import ./around { Around }
 import ./declared { Declared }
+import ./matches { Matches }
 import ./mentions { is_mentioned }
 import ./model { Namespaces, Seen, SeenNode }
 import ./output { Output }
 import ./plan { Plan, name_needs, value_needs }
-import ../tree/names { local_part_of, split_name }
+import ../tree/names { local_part_of, prefix_of, split_name }
 import ../tree/prefixes { Prefixes }
 import ../tree/rules {
-  attributes_start, declaration_at, declarations_start, declared_namespace, is_complete,
-  is_in_force, is_indexed, is_resolved,
+  attributes_start, declaration_at, declarations_start, declared_namespace, declares, is_complete,
+  is_declaration, is_in_force, is_indexed, is_resolved,
 }
 import ../tree/steps { are_subtrees, steps }
 import ../tree/tree { Tree }
@@ -115,7 +116,7 @@ fn Writer.start_tag(edit self, edit out: Output, id: Size) {
   proof can_write_node(@tree, @plan, @element, id)
   declaration = @tree.nodes[id].declaration else panic("an element's name has a declaration")
   prefix = @plan.adoption.prefix(@tree, id, declaration) else @plan.prefix(@tree, declaration)
-  out.start_tag(prefix, split_name(@tree.content(id)).1)
+  out.start_tag(prefix, local_part(@tree, @tree.content(id), declaration))
   @declared.start_element()
   proof if id != @element { inherits(@tree, @plan, @element, id, before.innermost()) }
   @write_declarations(edit out, id)
@@ -189,7 +190,7 @@ fn Writer.write_attributes(self, edit out: Output, id: Size) {
       attributes_start(@tree, id) + count,
       @declared.current,
     )
-    (_, local) = split_name(@tree.pool.get(attribute.name))
+    local = local_part(@tree, @tree.pool.get(attribute.name), attribute.declaration)
     out.attribute(@prefix(id, attribute.declaration), local, @tree.pool.get(attribute.value))
   }
 }
@@ -206,7 +207,8 @@ fn Writer.end_tag(edit self, edit out: Output, id: Size) {
   claim identical(old @declared.outer, @declared.outer + [@declared.current])
 
   proof can_write_node(@tree, @plan, @element, id)
-  out.end_tag(@prefix(id, @tree.nodes[id].declaration), split_name(@tree.content(id)).1)
+  declaration = @tree.nodes[id].declaration
+  out.end_tag(@prefix(id, declaration), local_part(@tree, @tree.content(id), declaration))
   @declared.end_element()
 }
 
@@ -244,4 +246,18 @@ fn Writer.prefix(self, id: Size, declaration: Size?) -> Str {
   }
 
   prefix
+}
+
+// Returns the local part of a name that has this declaration. It doesn't go through the prefix,
+// which may be long, and may not be written.
+fn local_part(tree: Tree, name: Str, declaration: Size?) -> Str {
+  proved require is_declaration(tree, declaration)
+  proved require if declaration is some(index) {
+    tree.declarations[index].prefix == prefix_of(name)
+  }
+
+  claim never panics
+  claim result == local_part_of(name)
+
+  split_name(name[tree.prefix_size(declaration)..]).1
 }

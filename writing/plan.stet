@@ -3,8 +3,9 @@
 part proofs/plan
 
 import ./adoption { Adoption, wanted_prefix }
-import ./around { Around, Matches }
+import ./around { Around }
 import ./hidden { is_declared_around, is_hidden }
+import ./matches { Matches }
 import ./mentions { has_prefix, is_mentioned, is_prefix_at, prefix_at }
 import ./runs { is_bound, is_declared, is_inside_declarer }
 import ../tree/pool { Span }
@@ -224,14 +225,17 @@ pub fn Plan.new(
   var used = found.in_order()
   prove every index in used { index < tree.declarations.size }
   shared = find_shared(tree, used, around, edit matches)
-  taken = taken_prefixes(tree, used)
 
   adoption = Adoption.new(tree, found.by_names, found.by_values, shared, edit around, edit matches)
   leave_out(edit used, adoption.given_up(tree, element), found.by_values)
 
   // We never change a value, so its prefix has to stay, even if that hides the envelope's.
   clashing = find_clashes(tree, used, found.by_values, shared, around)
-  renamed = rename(tree, clashing, taken, edit around)
+  var renamed = Map<Size, Text>()
+  if not clashing.is_empty() {
+    taken = taken_prefixes(tree, found.in_order(), around.tree, edit matches)
+    renamed = rename(tree, clashing, taken, edit around, edit matches)
+  }
 
   plan = Plan { used, shared, renamed, adoption }
   proof adoption_is_right(plan, tree, element, found, around.tree, around.parent)
@@ -423,13 +427,26 @@ fn find_clashes(
   })
 }
 
-fn taken_prefixes(tree: Tree, used: [Size]) -> Set<Text> {
+// The prefixes that a renaming can't use. Those of the source's declarations may be given up, and
+// never written, so they're kept as positions.
+data Taken { declared: Set<Size> = Set(), written: Set<Text> = Set() }
+
+spec fn Taken.has(self, prefixes: Prefixes, prefix: Str) -> Bool {
+  @written.has(prefix)
+    or (prefixes.position_of(prefix) is some(position) and @declared.has(position))
+}
+
+fn taken_prefixes(tree: Tree, used: [Size], envelope: Tree, edit matches: Matches) -> Taken {
+  proved require is_complete(tree) and matches.agrees(tree, envelope)
+  proved require every index in used { index < tree.declarations.size }
+  claim never panics
+  claim matches.agrees(tree, envelope)
   claim every index in used {
-    index < tree.declarations.size and result.has(tree.declarations[index].prefix)
+    result.has(matches.source_prefixes, tree.declarations[index].prefix)
   }
 
-  var taken = Set<Text>()
-  for index in used { taken.add(tree.declarations[index].prefix) }
+  var taken = Taken {}
+  for index in used { taken.declared.add(matches.position(tree, envelope, index)) }
   taken
 }
 
@@ -437,101 +454,147 @@ fn taken_prefixes(tree: Tree, used: [Size]) -> Set<Text> {
 fn rename(
   tree: Tree,
   declarations: [Size],
-  taken: Set<Text>,
+  take taken: Taken,
   edit around: Around,
+  edit matches: Matches,
 ) -> Map<Size, Text> {
-  claim every _, prefix in result { around.get(prefix) is none }
-  claim every _, prefix in result { not taken.has(prefix) and not prefix.is_empty() }
+  spec prefixes = (old matches).source_prefixes
+  proved require is_complete(tree) and matches.agrees(tree, around.tree)
+  proved require every index in declarations {
+    index < tree.declarations.size and around.get(tree.declarations[index].prefix) is not none
+  }
+
+  claim never panics
+  claim terminates
+  claim matches.agrees(tree, around.tree) and identical(matches.source_prefixes, prefixes)
+  claim identical(around.tree, (old around).tree) and around.parent == (old around).parent
   claim every index, _ in result { declarations.has(index) and index < tree.declarations.size }
   claim every index in declarations { result.has(index) }
+
+  // A new prefix is never one that's in use, and no two prefixes get the same one.
+  claim every _, prefix in result { around.get(prefix) is none }
+  claim every _, prefix in result {
+    not (old taken).has(prefixes, prefix) and not prefix.is_empty()
+  }
+
   claim every a, for_a in result {
     every b, for_b in result {
       if for_a == for_b { tree.declarations[a].prefix == tree.declarations[b].prefix }
     }
   }
 
-  prefixes = declarations.map(index => tree.declarations[index].prefix)
-  replacements = replace_prefixes(prefixes, copy taken, edit around)
-  var renamed = Map<Size, Text>()
+  var replacements = Map<Text, Text>(), renamed = Map<Size, Text>()
   for index in declarations {
+    invariant matches.agrees(tree, around.tree) and identical(matches.source_prefixes, prefixes)
+    invariant identical(around.tree, (old around).tree) and around.parent == (old around).parent
+    invariant every each in (old taken).written { taken.written.has(each) }
+    invariant identical(taken.declared, (old taken).declared)
+    invariant every _, each in replacements {
+      taken.written.has(each)
+        and not (old taken).has(prefixes, each)
+        and around.get(each) is none
+        and not each.is_empty()
+    }
+
+    invariant every a, for_a in replacements {
+      every b, for_b in replacements { a == b or for_a != for_b }
+    }
+
     invariant every each, prefix in renamed {
       each < tree.declarations.size and replacements.get(tree.declarations[each].prefix) == prefix
     }
 
-    renamed[index] = replacements[tree.declarations[index].prefix]
+    prefix = tree.declarations[index].prefix
+    if not replacements.has(prefix) {
+      replacement = unused_prefix(tree, index, taken, edit around, edit matches)
+      taken.written.add(replacement)
+      replacements[prefix] = replacement
+    }
+
+    renamed[index] = replacements[prefix]
   }
 
   renamed
 }
 
-// Chooses a replacement for each of some prefixes, which may be listed more than once.
-fn replace_prefixes(
-  prefixes: [Text],
-  take taken: Set<Text>,
+// Returns the first of p1, p2 and so on that's neither taken nor bound in `around`, for a
+// declaration of a prefix p that's bound there.
+fn unused_prefix(
+  tree: Tree,
+  index: Size,
+  taken: Taken,
   edit around: Around,
-) -> Map<Text, Text> {
-  claim every prefix in prefixes { result.has(prefix) }
-
-  // A new prefix is never one that's in use, and no two prefixes get the same one.
-  claim every _, replacement in result {
-    not (old taken).has(replacement)
-      and around.get(replacement) is none
-      and not replacement.is_empty()
-  }
-
-  claim every a, for_a in result {
-    every b, for_b in result { a == b or for_a != for_b }
-  }
-
-  var replacements = Map<Text, Text>()
-  for prefix in prefixes {
-    invariant every each in old taken { taken.has(each) }
-    invariant every _, each in replacements { taken.has(each) and not (old taken).has(each) }
-
-    if replacements.has(prefix) { continue }
-    replacement = unused_prefix(prefix, taken, edit around)
-    taken.add(replacement)
-    replacements[prefix] = replacement
-  }
-
-  replacements
-}
-
-// Returns the first of p1, p2 and so on that's neither taken nor bound in `around`, for a prefix p.
-fn unused_prefix(prefix: Str, taken: Set<Text>, edit around: Around) -> Text {
+  edit matches: Matches,
+) -> Text {
+  spec prefixes = (old matches).source_prefixes
+  proved require is_complete(tree)
+    and matches.agrees(tree, around.tree)
+    and index < tree.declarations.size
+  proved require around.get(tree.declarations[index].prefix) is not none
   claim never panics
   claim terminates
-  claim not taken.has(result) and around.get(result) is none and not result.is_empty()
+  claim matches.agrees(tree, around.tree) and identical(matches.source_prefixes, prefixes)
+  claim identical(around.tree, (old around).tree) and around.parent == (old around).parent
+  claim not taken.has(prefixes, result) and around.get(result) is none and not result.is_empty()
 
+  prefix = tree.declarations[index].prefix
+  stem = around.prefixes.position(prefix) else panic("the envelope has a prefix that clashes")
   var number = 0
   loop {
+    invariant matches.agrees(tree, around.tree)
+      and identical(matches.source_prefixes, prefixes)
+      and identical(around.prefixes, (old around).prefixes)
+    invariant identical(around.tree, (old around).tree) and around.parent == (old around).parent
+    invariant 0 <= number <= taken.written.size + prefixes.count() + around.tree.declarations.size
     invariant every tried in 1..number + 1 {
-      is_used(prefix, tried, taken, around.tree, around.parent)
+      is_used(prefix, tried, taken, prefixes, around.tree, around.parent)
     }
 
-    decreases taken.size + around.tree.declarations.size - number
+    decreases taken.written.size + prefixes.count() + around.tree.declarations.size - number
 
-    number = around.first_unbound(prefix, number + 1)
-    candidate = "{prefix}{number}"
-    if not taken.has(candidate) { return candidate }
-    proof few_are_used(prefix, number, taken, around.tree, around.parent)
+    number = around.first_unbound(stem, number + 1)
+    if not (matches.numbered(tree, around.tree, index, number) is some(position)
+        and taken.declared.has(position)) {
+      candidate = "{prefix}{number}"
+      if not taken.written.has(candidate) { return candidate }
+    }
+
+    proof few_are_used(prefix, number, taken, prefixes, around.tree, around.parent)
   }
 }
 
-spec fn is_used(prefix: Str, number: Int, taken: Set<Text>, envelope: Tree, node: Size) -> Bool {
+spec fn is_used(
+  prefix: Str,
+  number: Int,
+  taken: Taken,
+  prefixes: Prefixes,
+  envelope: Tree,
+  node: Size,
+) -> Bool {
   is_bound(envelope, node, prefix, number)
-    or (0 <= number <= Int.max_value() and taken.has("{prefix}{number}"))
+    or (0 <= number <= Int.max_value() and taken.has(prefixes, "{prefix}{number}"))
 }
 
-proof fn few_are_used(prefix: Str, last: Int, taken: Set<Text>, envelope: Tree, node: Size) {
+proof fn few_are_used(
+  prefix: Str,
+  last: Int,
+  taken: Taken,
+  prefixes: Prefixes,
+  envelope: Tree,
+  node: Size,
+) {
   require is_complete(envelope) and node < envelope.nodes.size and last >= 0
-  require every number in 1..last + 1 { is_used(prefix, number, taken, envelope, node) }
-  claim last <= taken.size + envelope.declarations.size
+  require every number in 1..last + 1 { is_used(prefix, number, taken, prefixes, envelope, node) }
+  claim last <= taken.written.size + prefixes.count() + envelope.declarations.size
 
-  keys =
-    taken.items().map(each => each.key.bytes) + envelope.declarations.map(each => each.prefix.bytes)
+  keys = taken.written.items().map(each => each.key.bytes)
+    + range_list(0, prefixes.count()).map(position => prefixes.text_at(position).bytes)
+    + envelope.declarations.map(each => each.prefix.bytes)
   prove every number in 1..last + 1 { keys.has(prefix.bytes + signed_decimal(number)) } by {
     if is_bound(envelope, node, prefix, number) { is_declared(envelope, node, prefix, number) }
+    if prefixes.position_of("{prefix}{number}") is some(position) {
+      prove keys[taken.written.size + position] == prefix.bytes + signed_decimal(number)
+    }
   }
 
   pigeonhole(range_list(1, last + 1), number => prefix.bytes + signed_decimal(number), keys)

@@ -2,10 +2,11 @@
 
 part proofs/rewrite
 
-import ./around { Around, Matches }
+import ./around { Around }
 import ./edits { Rewrite, RewriteError }
 import ./envelope { is_kept, starts_with_built_ins, write_step }
 import ./fragment { write_fragment }
+import ./matches { Matches }
 import ./model { Seen }
 import ./output { Output }
 import ./rewrite_model {
@@ -36,7 +37,7 @@ pub fn write_rewritten(
 
   tree = rewrite.envelope
   var around = Around.new(tree, prefixes, document_node)
-  var matches = List.filled(rewrite.sources.size, Matches.new())
+  var matches = rewrite.sources.map(source => Matches.new(source.prefixes, prefixes))
   var walk = steps(tree, document_node + 1, tree.nodes.size), done = 0
   spec var at = Progress.start()
   proof starts_with_document(rewrite, schedule)
@@ -133,20 +134,16 @@ fn has_more_text(tree: Tree, first: Size, end: Size, limit: Int) -> Bool {
 
   var left = limit
   for id in first..end {
-    size = tree.content(id).size - prefix_size(tree, tree.nodes[id].declaration)
+    size = tree.content(id).size - tree.prefix_size(tree.nodes[id].declaration)
     left -= max(size, 1)  // Even an empty comment takes a byte.
     if left < 0 { return true }
 
     for attribute in tree.attributes_of(id) {
-      name_size = tree.pool.get(attribute.name).size - prefix_size(tree, attribute.declaration)
+      name_size = tree.pool.get(attribute.name).size - tree.prefix_size(attribute.declaration)
       left -= max(name_size, 1) + tree.pool.get(attribute.value).size
       if left < 0 { return true }
     }
   }
 
   false
-}
-
-fn prefix_size(tree: Tree, declaration: Size?) -> Size {
-  if declaration is some(index) { tree.declarations[index].prefix.size } else { 0 }
 }

@@ -13,10 +13,13 @@ import ../tree/tree { Tree }
 // `size` numbers in a row, whose prefixes are bound at each of the nodes from `start` up to `end`.
 data Run { size: Int, start: Size, end: Size }
 
-// Each run is kept under its prefix and its first number.
-pub type Runs { known: Map<(Text, Int), Run> }
+// A key is a prefix's position and a number, since a sender chooses how long the prefix is.
+pub type Runs {
+  known: Map<(Size, Int), Run>,        // Each run is kept under its first number.
+  positions: Map<(Size, Int), Size?>,  // Where the envelope has the prefix that a key spells.
+}
 
-pub fn Runs.new() -> Runs { Runs { known: Map() } }
+pub fn Runs.new() -> Runs { Runs { known: Map(), positions: Map() } }
 
 // Whether a prefix is bound at a node with each of the numbers from `first` up to `end` after it.
 pub spec fn are_bound(tree: Tree, node: Int, prefix: Str, first: Int, end: Int) -> Bool {
@@ -30,47 +33,74 @@ pub spec fn is_bound(tree: Tree, node: Int, prefix: Str, number: Int) -> Bool {
     and declaration_at(tree, node, "{prefix}{number}") is not none
 }
 
-pub spec fn Runs.agrees(self, tree: Tree) -> Bool {
-  every key, run in @known { holds(tree, key.0, key.1, run) }
+pub spec fn Runs.agrees(self, tree: Tree, prefixes: Prefixes) -> Bool {
+  every key, run in @known {
+    key.0 < prefixes.count() and holds(tree, prefixes.text_at(key.0), key.1, run)
+  }
+    and every key, position in @positions {
+      key.0 < prefixes.count()
+        and position == prefixes.position_of("{prefixes.text_at(key.0)}{key.1}")
+    }
 }
 
-// Returns the first number from `first` on that makes a prefix which isn't bound at a node.
+// Returns the first number from `first` on that makes a prefix which isn't bound at a node, after
+// the one at the position `stem`.
 pub fn Runs.first_unbound(
   edit self,
   tree: Tree,
   prefixes: Prefixes,
   node: Size,
-  prefix: Str,
+  stem: Size,
   first: Int,
 ) -> Int {
-  proved require is_complete(tree) and prefixes.agrees(tree, tree.nodes.size) and @agrees(tree)
-  proved require node < tree.nodes.size and 0 < first <= 1 << 60
+  spec prefix = prefixes.text_at(stem)
+  proved require is_complete(tree)
+    and prefixes.agrees(tree, tree.nodes.size)
+    and @agrees(tree, prefixes)
+  proved require node < tree.nodes.size and stem < prefixes.count() and 0 < first <= 1 << 60
   claim never panics
   claim terminates
   claim result >= first and are_bound(tree, node, prefix, first, result)
-  claim not is_bound(tree, node, prefix, result) and @agrees(tree)
+  claim not is_bound(tree, node, prefix, result) and @agrees(tree, prefixes)
 
   var number = first
-  while prefixes.get(node, "{prefix}{number}") is some(declaration) {
-    invariant number >= first and are_bound(tree, node, prefix, first, number) and @agrees(tree)
+  while @position(prefixes, stem, number) is some(position)
+      and prefixes.get_by_position(node, position) is some(declaration) {
+    invariant number >= first
+      and are_bound(tree, node, prefix, first, number)
+      and @agrees(tree, prefixes)
     invariant number - first <= tree.declarations.size
     decreases first + tree.declarations.size - number
 
-    known = @get(node, prefix, number) else lone_run(tree, node, declaration)
+    known = @get(node, stem, number) else lone_run(tree, node, declaration)
     prove holds(tree, prefix, number, known)
-    run = @longest(tree, node, prefix, number, known)
+    run = @longest(tree, prefixes, node, stem, number, known)
     proof few_are_bound(tree, node, prefix, first, number + run.size)
-    @known[(prefix, number)] = run
+    @known[(stem, number)] = run
     number += run.size
   }
 
   number
 }
 
+// A search may ask about the same prefix for each edit, and pass it over without writing it.
+inline fn Runs.position(edit self, prefixes: Prefixes, stem: Size, number: Int) -> Size? {
+  @positions.get_or_insert_by((stem, number), () => prefixes.numbered(stem, number))
+}
+
 // Doubles the run that begins at a number, for as long as the other half is known.
-fn Runs.longest(self, tree: Tree, node: Size, prefix: Str, number: Int, shorter: Run) -> Run {
-  proved require node < tree.nodes.size
-  proved require is_complete(tree) and @agrees(tree) and 0 < number <= 1 << 61
+fn Runs.longest(
+  self,
+  tree: Tree,
+  prefixes: Prefixes,
+  node: Size,
+  stem: Size,
+  number: Int,
+  shorter: Run,
+) -> Run {
+  spec prefix = prefixes.text_at(stem)
+  proved require node < tree.nodes.size and stem < prefixes.count()
+  proved require is_complete(tree) and @agrees(tree, prefixes) and 0 < number <= 1 << 61
   proved require holds(tree, prefix, number, shorter) and shorter.covers(node)
   claim never panics
   claim terminates
@@ -79,7 +109,7 @@ fn Runs.longest(self, tree: Tree, node: Size, prefix: Str, number: Int, shorter:
   var run = shorter
   proof few_are_bound(tree, node, prefix, number, number + run.size)
   while number % (2 * run.size) == 0
-      and @get(node, prefix, number + run.size) is some(half)
+      and @get(node, stem, number + run.size) is some(half)
       and half.size == run.size {
     invariant holds(tree, prefix, number, run) and run.covers(node)
     invariant run.size <= tree.declarations.size
@@ -93,8 +123,8 @@ fn Runs.longest(self, tree: Tree, node: Size, prefix: Str, number: Int, shorter:
 }
 
 // Returns the run that begins at a number, if it's known to hold at a node.
-fn Runs.get(self, node: Size, prefix: Str, number: Int) -> Run? {
-  run = try @known.get((prefix, number))
+fn Runs.get(self, node: Size, stem: Size, number: Int) -> Run? {
+  run = try @known.get((stem, number))
   if run.covers(node) { run } else { none }
 }
 

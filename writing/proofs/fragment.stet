@@ -100,6 +100,7 @@ proof fn can_write_node(tree: Tree, plan: Plan, element: Size, id: Size) {
       and is_in_force(tree, id, index)
   }
 
+  claim node.kind != :element or declares(tree, node.declaration, node.content)
   claim node.kind == :element or declarations_start(tree, id) == declarations_start(tree, id + 1)
 
   prove is_resolved(tree, id)
@@ -120,6 +121,7 @@ proof fn can_write_attribute(
 
   attribute = tree.attributes[at]
   claim can_name(tree, plan, id, attribute.declaration, namespaces)
+  claim attribute.declaration is none or declares(tree, attribute.declaration, attribute.name)
   claim if attribute.declaration is some(index) {
     not name_prefix(tree, plan, id, index).is_empty()
   }
