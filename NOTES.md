@@ -1,8 +1,7 @@
 # Notes
 
 ## Open questions
-1. **May a mentioned declaration stay, though the envelope has a prefix for its namespace?** The ticket says to leave it out, but `type="ns2:rush"` would then mean nothing, and rule 8 comes first. So it stays, and only the names change: `<o:order xmlns:ns2="urn:orders" type="ns2:rush"/>`.
-2. **What should a name do where a mention hides the envelope's prefix?** In `<ns2:order xmlns:o="urn:other" path="o:a"/>`, rule 8 keeps `o` for the value, so `o:order` would be in the wrong namespace, against rule 1. The name is written as if the envelope had no prefix for its namespace, even if the envelope has a second one.
+None.
 
 ## Rules that must always hold
 1. Moving an element never changes the namespace of any element or attribute within it.
@@ -41,7 +40,7 @@
 - `xml:lang`, `xml:space` and `xml:base` on an element's ancestors don't move with it, and those of its new envelope apply to it. A value such as `p:x`, whose prefix wasn't declared, mentions nothing, and gets whatever `p` stands for at its new place.
 - In an insert or a rewrite, a moved name takes the envelope's prefix for its namespace, if there's one at the place of insertion. Its own declaration, wherever that was, is left out unless a mention or another name still needs it.
 - A prefix that stands for the same namespace at that place already stays. Otherwise a name takes the envelope's that's declared innermost, and the first of those on one element. The default namespace plays no part on either side, so no name gains or loses a prefix.
-- A mentioned declaration that clashes hides the envelope's prefix all through the element that it's written on. No name there takes that prefix, and names elsewhere in the moved element still do.
+- A mentioned declaration that clashes hides the envelope's prefix all through the element that it's written on. No name there takes that prefix, and names elsewhere in the moved element still do. A name there is written as if the envelope had no prefix for its namespace, even if the envelope has a second one.
 - A prefix clashes if the envelope binds it to another namespace at the place of insertion. Unless it can take the envelope's prefix, `p` becomes the first of `p1`, `p2` and so on that's free. A prefix that was given up for the envelope's isn't free. The default namespace is never given a prefix, and is declared again if it differs.
 - The time that a move takes is in proportion to the document's size and the text written, however many mentions it has.
 - An envelope keeps all of its own declarations, used or not.
