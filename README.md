@@ -110,6 +110,7 @@ A value can depend on a declaration too, as in `arrayType="xsd:int[2]"` or `path
 
 The rule has limits:
 - An ordinary word sometimes carries a declaration that it only seems to need, as `note:urgent` does where `note` is declared.
+- **A name with no prefix isn't noticed, unless it's an `xsi:type`. Schemas and WSDL are affected.** Lifting `<xs:element xmlns:xs="urn:xs" xmlns="urn:orders" type="Order"/>` drops `xmlns="urn:orders"`, with no warning. `Order` is then in no namespace, or after an insert or a rewrite, in the envelope's default one. Write such names with a prefix, as in `type="tns:Order"`, if they're to be moved.
 - A prefix with no colon, as in `mc:Ignorable="w14"`, isn't noticed. Nor is a mention that a comment or an instruction cuts in two. Their declarations may be left behind or renamed.
 - A removal may bring two texts together, which can make or break a mention. Removing the comment from `x<!--c-->p:a` gives `xp:a`, which the next reader takes to mention `xp` and not `p`.
 

@@ -1,4 +1,4 @@
-import ./helpers { inserted, lifted, roomy }
+import ./helpers { inserted, lifted, roomy, without_declaration }
 import ../xmlfrag { parse }
 
 const xsi = `xmlns:i="http://www.w3.org/2001/XMLSchema-instance"`
@@ -40,4 +40,10 @@ test "a caller can resolve a value's prefix" {
   expect document.resolve_prefix(2, "p") == "B" and document.resolve_prefix(3, "p") == "A"
   expect document.resolve_prefix(2, "") == "D" and document.resolve_prefix(3, "") == ""
   expect document.resolve_prefix(2, "q") is none and document.resolve_prefix(4, "p") is none
+}
+
+test "a schema's own unprefixed names aren't noticed" {
+  xml = `<xs:element xmlns:xs="urn:xs" xmlns="urn:orders" type="Order"/>`
+  expect without_declaration(parse(xml, roomy).lift(1))
+    == `<xs:element xmlns:xs="urn:xs" type="Order"/>`
 }
