@@ -1,0 +1,40 @@
+// A prefix that the library makes up never changes what a value or a text mentions.
+
+import ./helpers { roomy, without_declaration }
+import ../writing/edits { Addition, Edit, Element }
+import ../xmlfrag { parse }
+
+const envelope = `<B xmlns:p="urn:2"/>`
+
+fn inserted(xml: Str, element: Int = 1) -> Text {
+  without_declaration(parse(envelope, roomy).insert(:last_in(1), parse(xml, roomy), element))
+}
+
+test "a new prefix isn't one that a value would mention" {
+  expect inserted(`<p:a xmlns:p="urn:1" t="p1:x"/>`)
+    == `<B xmlns:p="urn:2"><p2:a xmlns:p2="urn:1" t="p1:x"/></B>`
+}
+
+test "in a rewrite, only an element's own texts and values keep a prefix from it" {
+  sources = [
+    parse(`<p:a xmlns:p="urn:1"><b>/p1:x/p2:*</b><!--p3:x--></p:a>`, roomy),
+    parse(`<p:c xmlns:p="urn:1"/>`, roomy),
+  ]
+  edits: List<Edit> = List.filled_by(2, source => :add(Addition {
+    place: :last_in(1),
+    element: Element { source, id: 1 },
+  }))
+
+  expect without_declaration(parse(envelope, roomy).rewrite(sources, edits, roomy))
+    == `<B xmlns:p="urn:2"><p3:a xmlns:p3="urn:1"><b>/p1:x/p2:*</b><!--p3:x--></p3:a>`
+      + `<p1:c xmlns:p1="urn:1"/></B>`
+}
+
+test "a near miss, or a value that's left behind, leaves a prefix free" {
+  expect inserted(`<E t="p1:x"><p:a xmlns:p="urn:1" u="p1" v="xp1:x" w="p1:2"/></E>`, 2)
+    == `<B xmlns:p="urn:2"><p1:a xmlns:p1="urn:1" u="p1" v="xp1:x" w="p1:2"/></B>`
+}
+
+test "a prefix that isn't declared still gets the envelope's meaning" {
+  expect inserted(`<a t="p:x"/>`) == `<B xmlns:p="urn:2"><a t="p:x"/></B>`
+}
