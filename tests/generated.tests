@@ -7,6 +7,7 @@ import ../writing/places { Place }
 import ../xmlfrag { Document, Name, parse }
 
 const prefixes: List<Text> = ["", "p", "q", "p1"]
+const made_up: List<Text> = ["p2", "p3", "q1", "q2", "p11"]  // Only a renaming declares these.
 const schema = "http://www.w3.org/2001/XMLSchema-instance"
 const namespaces: List<Text> = ["A", "B", schema]
 
@@ -99,6 +100,7 @@ fn Sample.draw_value(edit self, edit rng: Rng, scope: Map<Text, Text>) -> (Text,
     }
   }
 
+  if rng.below(3) == 0 { words.push("{pick(edit rng, made_up)}:v") }
   (words.join(pick(edit rng, [" ", "/", "[@", "×", "→", "::"])), meaning)
 }
 
@@ -135,7 +137,7 @@ fn value_meaning(document: Document, element: Int, value: Str) -> Text {
       meaning.add("{run} in {namespace};")
     }
 
-    if c is 'a'..='z' | '_' | 'é' | '😀' | '1' | '-' | '.' | '·' {
+    if c is 'a'..='z' | '_' | 'é' | '😀' | '1'..='3' | '-' | '.' | '·' {
       run.push_char(c)
     } else {
       run.clear()

@@ -1,5 +1,6 @@
 // A prefix that the library makes up never changes what a value or a text mentions.
 
+import random
 import ./helpers { roomy, without_declaration }
 import ../writing/edits { Addition, Edit, Element }
 import ../xmlfrag { parse }
@@ -37,4 +38,27 @@ test "a near miss, or a value that's left behind, leaves a prefix free" {
 
 test "a prefix that isn't declared still gets the envelope's meaning" {
   expect inserted(`<a t="p:x"/>`) == `<B xmlns:p="urn:2"><a t="p:x"/></B>`
+}
+
+test "a new prefix is the first that no value or text would mention" (seed: u64) {
+  var rng = random.new(seed), inside = "", mentioned = Set<Int>()
+  for _ in 0..rng.below(60) {
+    number = 1 + rng.below(12)
+    word = "p{number}"
+    mentions = [`<b v="{}:x"/>`, `<b><c>é/{}:*</c></b>`, `<b p:v="q:r {}:é"/>`, `<b>a:{}:x</b>`]
+    misses = [
+      `<b v="{} x{}:x {}:1"/>`,
+      `<!--{}:x--><?t {}:x?>`,
+      `<b xmlns:{}="{}:x"/>`,
+      `<b>{}<!---->:x</b>`,
+    ]
+    is_mention = rng.below(2) == 0
+    if is_mention { mentioned.add(number) }
+    inside.add((if is_mention { mentions } else { misses })[rng.below(4)].replace(`{}`, word))
+  }
+
+  var free = 1
+  while mentioned.has(free) { free += 1 }
+  expect inserted("<p:a xmlns:p='urn:1'>{inside}</p:a>")
+    .starts_with("<B xmlns:p=\"urn:2\"><p{free}:a ")
 }

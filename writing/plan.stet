@@ -221,6 +221,11 @@ pub fn Plan.new(
     }
   }
 
+  // Declaring a new prefix gives no meaning to a value or a text.
+  claim every _, prefix in result.renamed {
+    every id in element..tree.nodes[element].end { not is_mentioned(tree, id, prefix) }
+  }
+
   found = find_uses(tree, prefixes, element)
   var used = found.in_order()
   prove every index in used { index < tree.declarations.size }
