@@ -18,6 +18,7 @@ None.
 12. Each element in a rewrite gets the prefixes and declarations that a lone insert at its place would give it.
 13. If I use heaps and threads as README.md says, no message crashes my daemon or spoils another's result.
 14. What an element has in its source, but which isn't written, may cost time once in a rewrite, and not again for each edit that uses it.
+15. A prefix that the library makes up never changes what a value or a text mentions.
 
 ## Other rules
 - Documents are XML 1.0, fifth edition, with namespaces. One that says it's version 1.1 is read as 1.0.
@@ -37,11 +38,11 @@ None.
 - A carriage return that an entity puts in a comment or an instruction is read as a line end, like one that's written there, since XML couldn't escape it in a move.
 - Output has the same content as the input, but not the same bytes: declarations come before attributes, quotes are double, CDATA is escaped, and an empty element is `<a/>`. A signature over the original bytes won't survive.
 - The declarations that a moved element needs from its ancestors go on that element. Those inside it stay where they are, unless they're unused or already in force.
-- `xml:lang`, `xml:space` and `xml:base` on an element's ancestors don't move with it, and those of its new envelope apply to it. A value such as `p:x`, whose prefix wasn't declared, mentions nothing, and gets whatever `p` stands for at its new place.
+- `xml:lang`, `xml:space` and `xml:base` on an element's ancestors don't move with it, and those of its new envelope apply to it. A value such as `p:x`, whose prefix wasn't declared, mentions nothing, and gets whatever the envelope has for `p` at its new place.
 - In an insert or a rewrite, a moved name takes the envelope's prefix for its namespace, if there's one at the place of insertion. Its own declaration, wherever that was, is left out unless a mention or another name still needs it.
 - A prefix that stands for the same namespace at that place already stays. Otherwise a name takes the envelope's that's declared innermost, and the first of those on one element. The default namespace plays no part on either side, so no name gains or loses a prefix.
 - A mentioned declaration that clashes hides the envelope's prefix all through the element that it's written on. No name there takes that prefix, and names elsewhere in the moved element still do. A name there is written as if the envelope had no prefix for its namespace, even if the envelope has a second one.
-- A prefix clashes if the envelope binds it to another namespace at the place of insertion. Unless it can take the envelope's prefix, `p` becomes the first of `p1`, `p2` and so on that's free. A prefix that was given up for the envelope's isn't free. The default namespace is never given a prefix, and is declared again if it differs.
+- A prefix clashes if the envelope binds it to another namespace at the place of insertion. Unless it can take the envelope's prefix, `p` becomes the first of `p1`, `p2` and so on that's free. A prefix that was given up for the envelope's isn't free, and nor is one that any value or text in the moved element would mention, were it declared. The default namespace is never given a prefix, and is declared again if it differs.
 - The time that a move takes is in proportion to the document's size and the text written, however many mentions it has.
 - An envelope keeps all of its own declarations, used or not.
 - In a rewrite, elements that are added at the same place come in the list's order, and ahead of the replacement of the node that they're before. Otherwise the list's order makes no difference to the text.

@@ -68,7 +68,7 @@ For example:
 ## The envelope's prefixes
 In an insert or a rewrite, a name takes the prefix that the envelope has for its namespace at that place, and its own declaration is left out. So `<ns2:order xmlns:ns2="urn:orders" ns2:id="7"/>` goes into `<B xmlns:o="urn:orders"/>` as `<o:order o:id="7"/>`. A lifted element keeps its own prefixes.
 - A prefix that stands for the same namespace there already stays. Otherwise the envelope's innermost is taken, and the first of those on one element.
-- Only a prefix that can't take the envelope's is renamed if it clashes, as from `p` to `p1`.
+- Only a prefix that can't take the envelope's is renamed if it clashes, as from `p` to `p1`. A new prefix is never one that a value or a text in the moved element would mention, were it declared. So with `t="p1:x"` in it, `p` becomes `p2`.
 - The default namespace plays no part, so no name gains or loses a prefix.
 - **Mentions come first.** A declaration that a value or a text mentions stays, though its names take the envelope's prefix: `<o:order xmlns:ns2="urn:orders" type="ns2:rush"/>`. If it gives `o` itself to another namespace, then no name takes `o` in the element that it's written on.
 
@@ -141,11 +141,11 @@ As a second guard, every call checks that each moved name's prefix stands for it
 The choice is proved. It's only tested that the result has exactly what was chosen, that a rewrite gives each element what a lone insert would, and that it leaves the envelope's unused declarations where they were.
 - **A name takes the envelope's prefix for its namespace,** unless it has no prefix, its own stands for that namespace there already, or a mention hides the envelope's. Of several, it takes the innermost, and the first on one element.
 - **Only needed declarations go with a moved element.** Each is for a name that doesn't take the envelope's prefix, a mention, or an `xsi:type`.
-- **Just the prefixes that clash are renamed,** apart from those that are mentioned, or given up for the envelope's. A new prefix isn't one that the envelope has at that place, or that a name or a mention in the element uses. That it's the first free one of `p1`, `p2` and so on is only tested.
+- **Just the prefixes that clash are renamed,** apart from those that are mentioned, or given up for the envelope's. A new prefix isn't one that the envelope has at that place, that a name in the element uses, or that a value or a text in it would mention, were it declared. That it's the first free one of `p1`, `p2` and so on is only tested.
 
 ### Tests
 Everything else is only tested, including how much time and memory a call takes.
 - tests/ has examples of each rule. It moves every element of random documents, which have mentions and near misses in their values and text, and checks them against a plain model. It compares random rewrites, and their refusals, with a model made of lone inserts.
 - test/hosts.sh runs the C tests, and needs cc and python3. It compares reading, lifting and inserting with expat on 115,000 damaged documents, about 9% of which are well-formed, and on 11,500 that are made of entities. It shares documents among threads, and keeps an envelope while messages run out of memory, as "Heaps and threads" says to.
-- test/sizes.sh runs documents that are very large or deep in eighteen ways, looks up every node of each, and lifts a text with a million mentions. It holds ten kinds of costly document, and rewrites with long lists, many clashes or many of the envelope's prefixes, to the figures for memory above.
+- test/sizes.sh runs documents that are very large or deep in nineteen ways, looks up every node of each, and lifts a text with a million mentions. It holds ten kinds of costly document, and rewrites with long lists, many clashes, many mentions or many of the envelope's prefixes, to the figures for memory above.
 - test/rewrites.sh times twenty-five large rewrites, in a heap of 256 MB. It also times 150 random ones, with their prefixes and namespaces short and then very long.

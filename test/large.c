@@ -28,6 +28,7 @@ static const Shape shapes[] = {
     {"many mentions", {"<a", " xmlns:p@='@'", " x='", "/p@:é", "'/>"}, false},
     {"deep mentions", {"<a xmlns:q='Q'>", "<a xmlns:p='@'>p:x/q:x/r:x", "", "</a>p:*", "</a>"}, false},
     {"many colons", {"<a xmlns:p='P'>", "é", "", ":p:p::", "</a>"}, false},
+    {"mentioned renames", {"<p:a xmlns:p='P'>", "<b x='p@:x'/>", "</p:a>"}, false},
     {"prefix in each", {"<a xmlns:p='P'>", "<b xmlns:p='@'/><b/>", "</a>"}, false},
     {"long prolog", {"", "<!--@-->", "<a/>"}, false},
     {"long namespace", {"<a xmlns:p='", "long", "'>", "<p:b p:x='' p:y='p:v'/>", "</a>"}, false},

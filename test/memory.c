@@ -224,6 +224,19 @@ static void measure_adoptions(long count) {
   measure_pair(&shape, data);
 }
 
+// The source's prefix clashes, and its text would mention many of the replacements.
+static void measure_mentioned_replacements(long count) {
+  static const Shape shape = {.name = "mentioned replacements"};
+  char *data[2] = {strdup("<e xmlns:p='E'/>")};
+  size_t size;
+  FILE *inner = open_memstream(&data[1], &size);
+  fputs("<p:a xmlns:p='P'>", inner);
+  for (long i = 1; i <= count; i++) fprintf(inner, "p%ld:", i);
+  fputs("x</p:a>", inner);
+  fclose(inner);
+  measure_pair(&shape, data);
+}
+
 static void measure(const Shape *shape, long size) {
   char *data;
   size_t input_size;
@@ -259,6 +272,7 @@ int main(void) {
   for (long count = 1; count < LARGE; count += 1 + count / 4) measure_long_list(count);
   for (long count = 1; count < LARGE / 4; count += 1 + count / 4) measure_clashes(count);
   for (long count = 1; count < LARGE / 4; count += 1 + count / 4) measure_adoptions(count);
+  for (long count = 1; count < LARGE / 4; count += 1 + count / 4) measure_mentioned_replacements(count);
   xmlfrag_drop_Document(&envelope);
   puts("The memory figures held.");
 }

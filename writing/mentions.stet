@@ -2,7 +2,7 @@
 // what's meant as a name, so we go by looks.
 
 import ../tree/names { is_name_char, is_name_start }
-import ../tree/rules { attributes_start }
+import ../tree/rules { attributes_start, is_complete }
 import ../tree/tree { Tree }
 
 // Whether a text node, or one of an element's values, mentions a prefix, given that it's declared
@@ -58,6 +58,90 @@ spec fn is_name_char_at(text: [u8], at: Int) -> Bool {
 spec fn char_at(text: [u8], at: Int) -> Char? {
   if not (0 <= at < text.size and utf8_whole(text, at)) { return none }
   Char.of(try u32.of(utf8_point(text, at)))
+}
+
+// Whether a prefix ends in a digit, as those that a renaming makes do.
+pub spec fn is_numbered(prefix: [u8]) -> Bool { prefix.last() is some('0'..='9') }
+
+// Returns the numbered prefixes that an element would mention, if they were declared.
+pub fn numbered_mentions(tree: Tree, element: Size) -> Set<Text> {
+  proved require is_complete(tree) and element < tree.nodes.size
+  claim never panics
+  claim terminates
+  claim every id in element..tree.nodes[element].end {
+    every prefix: Text {
+      if is_numbered(prefix) and is_mentioned(tree, id, prefix) { result.has(prefix) }
+    }
+  }
+
+  var found = Set<Text>()
+  for id in element..tree.nodes[element].end {
+    invariant every earlier in element..id {
+      every prefix: Text {
+        if is_numbered(prefix) and is_mentioned(tree, earlier, prefix) { found.has(prefix) }
+      }
+    }
+
+    add_numbered_at(edit found, tree, id)
+  }
+
+  found
+}
+
+fn add_numbered_at(edit found: Set<Text>, tree: Tree, id: Size) {
+  proved require is_complete(tree) and id < tree.nodes.size
+  claim never panics
+  claim terminates
+  claim every prefix: Text {
+    found.has(prefix)
+      == ((old found).has(prefix) or (is_numbered(prefix) and is_mentioned(tree, id, prefix)))
+  }
+
+  if tree.nodes[id].kind == :text { add_numbered(edit found, tree.content(id)) }
+
+  spec first = attributes_start(tree, id)
+  spec before = found
+  for count, attribute in tree.attributes_of(id) {
+    invariant every prefix: Text {
+      found.has(prefix)
+        == (before.has(prefix)
+          or (is_numbered(prefix) and any at in first..first + count {
+            at < tree.attributes.size
+              and has_prefix(tree.pool.bytes_in(tree.attributes[at].value), prefix)
+          }))
+    }
+
+    add_numbered(edit found, tree.pool.get(attribute.value))
+  }
+}
+
+fn add_numbered(edit found: Set<Text>, text: Str) {
+  claim never panics
+  claim terminates
+  claim every prefix: Text {
+    found.has(prefix)
+      == ((old found).has(prefix) or (is_numbered(prefix) and has_prefix(text, prefix)))
+  }
+
+  var searched = 0
+  while text.bytes[searched..].find(':') is some(distance) {
+    invariant 0 <= searched <= text.size
+    invariant every prefix: Text {
+      found.has(prefix)
+        == ((old found).has(prefix)
+          or (is_numbered(prefix)
+            and any at in 0..searched { text[at] == ':' and is_prefix_at(text, at, prefix) }))
+    }
+
+    decreases text.size - searched
+
+    colon = searched + distance
+    if colon > 0 and text[colon - 1].is_digit() and prefix_at(text, colon) is some(prefix) {
+      found.add(prefix)
+    }
+
+    searched = colon + 1
+  }
 }
 
 // Returns what looks like a prefix at a colon, whether or not it's declared. It reads back no

@@ -6,7 +6,9 @@ import ./adoption { Adoption, wanted_prefix }
 import ./around { Around }
 import ./hidden { is_declared_around, is_hidden }
 import ./matches { Matches }
-import ./mentions { has_prefix, is_mentioned, is_prefix_at, prefix_at }
+import ./mentions {
+  has_prefix, is_mentioned, is_numbered, is_prefix_at, numbered_mentions, prefix_at,
+}
 import ./runs { is_bound, is_declared, is_inside_declarer }
 import ../tree/pool { Span }
 import ../tree/prefixes { Prefixes }
@@ -238,7 +240,7 @@ pub fn Plan.new(
   clashing = find_clashes(tree, used, found.by_values, shared, around)
   var renamed = Map<Size, Text>()
   if not clashing.is_empty() {
-    taken = taken_prefixes(tree, found.in_order(), around.tree, edit matches)
+    taken = taken_prefixes(tree, element, found.in_order(), around.tree, edit matches)
     renamed = rename(tree, clashing, taken, edit around, edit matches)
   }
 
@@ -432,17 +434,25 @@ fn find_clashes(
   })
 }
 
-// The prefixes that a renaming can't use. Those of the source's declarations may be given up, and
-// never written, so they're kept as positions.
-data Taken { declared: Set<Size> = Set(), written: Set<Text> = Set() }
+// The prefixes that a renaming can't use.
+data Taken {
+  declared: Set<Size> = Set(),  // The source's. They may be given up, so these are just positions.
+  written: Set<Text>,           // Those that would be mentioned, and the new ones so far.
+}
 
 spec fn Taken.has(self, prefixes: Prefixes, prefix: Str) -> Bool {
   @written.has(prefix)
     or (prefixes.position_of(prefix) is some(position) and @declared.has(position))
 }
 
-fn taken_prefixes(tree: Tree, used: [Size], envelope: Tree, edit matches: Matches) -> Taken {
-  proved require is_complete(tree) and matches.agrees(tree, envelope)
+fn taken_prefixes(
+  tree: Tree,
+  element: Size,
+  used: [Size],
+  envelope: Tree,
+  edit matches: Matches,
+) -> Taken {
+  proved require is_complete(tree) and element < tree.nodes.size and matches.agrees(tree, envelope)
   proved require every index in used { index < tree.declarations.size }
   claim never panics
   claim matches.agrees(tree, envelope)
@@ -450,7 +460,13 @@ fn taken_prefixes(tree: Tree, used: [Size], envelope: Tree, edit matches: Matche
     result.has(matches.source_prefixes, tree.declarations[index].prefix)
   }
 
-  var taken = Taken {}
+  claim every id in element..tree.nodes[element].end {
+    every prefix: Text {
+      if is_numbered(prefix) and is_mentioned(tree, id, prefix) { result.written.has(prefix) }
+    }
+  }
+
+  var taken = Taken { written: numbered_mentions(tree, element) }
   for index in used { taken.declared.add(matches.position(tree, envelope, index)) }
   taken
 }
@@ -479,7 +495,7 @@ fn rename(
   // A new prefix is never one that's in use, and no two prefixes get the same one.
   claim every _, prefix in result { around.get(prefix) is none }
   claim every _, prefix in result {
-    not (old taken).has(prefixes, prefix) and not prefix.is_empty()
+    not (old taken).has(prefixes, prefix) and is_numbered(prefix)
   }
 
   claim every a, for_a in result {
@@ -498,7 +514,7 @@ fn rename(
       taken.written.has(each)
         and not (old taken).has(prefixes, each)
         and around.get(each) is none
-        and not each.is_empty()
+        and is_numbered(each)
     }
 
     invariant every a, for_a in replacements {
@@ -540,7 +556,7 @@ fn unused_prefix(
   claim terminates
   claim matches.agrees(tree, around.tree) and identical(matches.source_prefixes, prefixes)
   claim identical(around.tree, (old around).tree) and around.parent == (old around).parent
-  claim not taken.has(prefixes, result) and around.get(result) is none and not result.is_empty()
+  claim not taken.has(prefixes, result) and around.get(result) is none and is_numbered(result)
 
   prefix = tree.declarations[index].prefix
   stem = around.prefixes.position(prefix) else panic("the envelope has a prefix that clashes")
