@@ -75,15 +75,7 @@ pub fn numbered_mentions(tree: Tree, element: Size) -> Set<Text> {
   }
 
   var found = Set<Text>()
-  for id in element..tree.nodes[element].end {
-    invariant every earlier in element..id {
-      every prefix: Text {
-        if is_numbered(prefix) and is_mentioned(tree, earlier, prefix) { found.has(prefix) }
-      }
-    }
-
-    add_numbered_at(edit found, tree, id)
-  }
+  for id in element..tree.nodes[element].end { add_numbered_at(edit found, tree, id) }
 
   found
 }
@@ -125,7 +117,6 @@ fn add_numbered(edit found: Set<Text>, text: Str) {
 
   var searched = 0
   while text.bytes[searched..].find(':') is some(distance) {
-    invariant 0 <= searched <= text.size
     invariant every prefix: Text {
       found.has(prefix)
         == ((old found).has(prefix)

@@ -42,7 +42,6 @@ pub fn write_rewritten(
   spec var at = Progress.start()
   proof starts_with_document(rewrite, schedule)
   while out.size() <= limit {
-    invariant walk.nodes == tree.nodes and walk.first == 1 and walk.end == tree.nodes.size
     invariant identical(around.tree, tree) and all_agree(matches, rewrite)
     invariant at.next == walk.upcoming and at.parent == walk.innermost() and at.done == done
     invariant 0 <= done <= schedule.moves.size and at.holds(out.seen, rewrite, schedule)

@@ -69,7 +69,6 @@ pub fn Runs.first_unbound(
     invariant number >= first
       and are_bound(tree, node, prefix, first, number)
       and @agrees(tree, prefixes)
-    invariant number - first <= tree.declarations.size
     decreases first + tree.declarations.size - number
 
     known = @get(node, stem, number) else lone_run(tree, node, declaration)
