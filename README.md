@@ -45,7 +45,7 @@ A call takes its memory from the heap that you pass, and its result lives there.
 - **Threads that share a document each pass their own heap,** and none passes the heap that the document was read with. Free that one only when they've all finished with the document.
 - **A call that stops frees everything in the heap that it was given.** That's every document, text and error that was made with it, and the strings that point into them, so don't use or drop them. It happens with `xmlfrag_OUT_OF_MEMORY`, and with `xmlfrag_PANICKED`, which is for an invalid argument. Other heaps are unharmed. A refusal, such as `over_budget` or `too_large`, gives `xmlfrag_RETURNED` and loses nothing.
 - **Start each message with a new heap.** One that's lost gives `xmlfrag_HEAP_LOST` from then on, even after `xmlfrag_free_heap`.
-- **To keep an envelope for many messages,** read it with a heap of its own, and pass that heap to no other call until you free it. Every call for a message gets the message's heap, or its thread's, even if it only looks at the envelope.
+- **To keep an envelope for many messages,** read it with a heap of its own, and pass that heap to no other call until you free it. Give each later call its message's heap, even if it only looks at the envelope. If threads share that message, each gives its own instead.
 
 For example:
 
@@ -110,7 +110,7 @@ A value can depend on a declaration too, as in `arrayType="xsd:int[2]"` or `path
 
 The rule has limits:
 - An ordinary word sometimes carries a declaration that it only seems to need, as `note:urgent` does where `note` is declared.
-- **A name with no prefix isn't noticed, unless it's an `xsi:type`. Schemas and WSDL are affected.** Lifting `<xs:element xmlns:xs="urn:xs" xmlns="urn:orders" type="Order"/>` drops `xmlns="urn:orders"`, with no warning. `Order` is then in no namespace, or after an insert or a rewrite, in the envelope's default one. Write such names with a prefix, as in `type="tns:Order"`, if they're to be moved.
+- **A name with no prefix in a value or a text isn't noticed, unless it's an `xsi:type`. Schemas and WSDL are affected.** Lifting `<xs:element xmlns:xs="urn:xs" xmlns="urn:orders" type="Order"/>` drops `xmlns="urn:orders"`, with no warning. `Order` is then in no namespace, or after an insert or a rewrite, in the envelope's default one. Write such names with a prefix, as in `type="tns:Order"`, if they're to be moved.
 - A prefix with no colon, as in `mc:Ignorable="w14"`, isn't noticed. Nor is a mention that a comment or an instruction cuts in two. Their declarations may be left behind or renamed.
 - A removal may bring two texts together, which can make or break a mention. Removing the comment from `x<!--c-->p:a` gives `xp:a`, which the next reader takes to mention `xp` and not `p`.
 
