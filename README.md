@@ -145,7 +145,7 @@ The choice is proved. It's only tested that the result has exactly what was chos
 
 ### Tests
 Everything else is only tested, including how much time and memory a call takes.
-- tests/ has examples of each rule. It moves every element of random documents, which have mentions and near misses in their values and text, and checks them against a plain model. It compares random rewrites, and their refusals, with a model made of lone inserts.
+- test/stet/ has examples of each rule. It moves every element of random documents, which have mentions and near misses in their values and text, and checks them against a plain model. It compares random rewrites, and their refusals, with a model made of lone inserts.
 - test/hosts.sh runs the C tests, and needs cc and python3. It compares reading, lifting and inserting with expat on 115,000 damaged documents, about 9% of which are well-formed, and on 11,500 that are made of entities. It shares documents among threads, and keeps an envelope while messages run out of memory, as "Heaps and threads" says to.
 - test/sizes.sh runs documents that are very large or deep in nineteen ways, looks up every node of each, and lifts a text with a million mentions. It holds ten kinds of costly document, and rewrites with long lists, many clashes, many mentions or many of the envelope's prefixes, to the figures for memory above.
 - test/rewrites.sh times twenty-five large rewrites, in a heap of 256 MB. It also times 150 random ones, with their prefixes and namespaces short and then very long.

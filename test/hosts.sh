@@ -3,16 +3,16 @@
 set -eu
 
 DIST=dist/hosts
-. test/compile.inc
+. test/c/compile.inc
 
-compile test/api.c api
+compile test/c/api.c api
 $DIST/api
 
-compile test/heaps.c heaps
+compile test/c/heaps.c heaps
 $DIST/heaps
 
 compile hosts/c/relay.c relay
 python3 -B hosts/c/test_relay.py $DIST/relay
 
-compile test/dump.c dump
-python3 -B test/against_expat.py $DIST/dump
+compile test/c/dump.c dump
+python3 -B test/c/against_expat.py $DIST/dump

@@ -3,10 +3,10 @@
 set -eu
 
 DIST=dist/rewrites
-. test/compile.inc
+. test/c/compile.inc
 
-compile test/rewrites.c rewrites
+compile test/c/rewrites.c rewrites
 $DIST/rewrites
 
-compile test/unwritten.c unwritten
+compile test/c/unwritten.c unwritten
 $DIST/unwritten

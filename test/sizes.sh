@@ -3,10 +3,10 @@
 set -eu
 
 DIST=dist/sizes
-. test/compile.inc
+. test/c/compile.inc
 
-compile test/large.c large
+compile test/c/large.c large
 $DIST/large
 
-compile test/memory.c memory
+compile test/c/memory.c memory
 $DIST/memory

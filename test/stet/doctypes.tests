@@ -1,5 +1,5 @@
 import ./helpers { expanded, refusal, refused, with_subset }
-import ../reading/faults { Problem }
+import ../../reading/faults { Problem }
 
 test expanded {
   `<!ATTLIST a x CDATA "1" y CDATA #FIXED '2' z ID #IMPLIED>`, `<a x="0"/>`     => `a[x=0][y=2]()`

@@ -1,6 +1,6 @@
 import ./helpers { expanded, refusal, refused, roomy, with_subset }
-import ../reading/faults { Position, ReadError }
-import ../xmlfrag { parse }
+import ../../reading/faults { Position, ReadError }
+import ../../xmlfrag { parse }
 
 test expanded {
   `<!ENTITY e "x"> <!--c--> <?p?>`, `<a>1&e;2&e;</a>`                          => `a("1x2x")`

@@ -2,9 +2,9 @@
 
 import random { Rng }
 import ./helpers { roomy, without_declaration }
-import ../writing/edits { Addition, Edit, Element, Replacement, RewriteError }
-import ../writing/places { Place }
-import ../xmlfrag { Document, Name, parse }
+import ../../writing/edits { Addition, Edit, Element, Replacement, RewriteError }
+import ../../writing/places { Place }
+import ../../xmlfrag { Document, Name, parse }
 
 const prefixes: List<Text> = ["", "p", "q", "p1"]
 const made_up: List<Text> = ["p2", "p3", "q1", "q2", "p11"]  // Only a renaming declares these.

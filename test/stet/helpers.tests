@@ -1,5 +1,5 @@
-import ../reading/faults { Problem }
-import ../xmlfrag { Document, Name, parse }
+import ../../reading/faults { Problem }
+import ../../xmlfrag { Document, Name, parse }
 
 pub const roomy = 1_000_000
 

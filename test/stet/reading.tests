@@ -1,6 +1,6 @@
 import ./helpers { outline, refusal, roomy }
-import ../reading/faults { Position, ReadError }
-import ../xmlfrag { Name, parse }
+import ../../reading/faults { Position, ReadError }
+import ../../xmlfrag { Name, parse }
 
 test outline {
   `<a/>`                                      => `a()`

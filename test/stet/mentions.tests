@@ -1,7 +1,7 @@
 // A prefix that's mentioned anywhere in a value or a text keeps its namespace in a move.
 
 import ./helpers { without_declaration }
-import ../xmlfrag { parse }
+import ../../xmlfrag { parse }
 
 // These two move the root's first child.
 fn lifted_child(xml: Str) -> Text { without_declaration(parse(xml, 1000).lift(2)) }

@@ -2,8 +2,8 @@
 
 import random
 import ./helpers { roomy, without_declaration }
-import ../writing/edits { Addition, Edit, Element }
-import ../xmlfrag { parse }
+import ../../writing/edits { Addition, Edit, Element }
+import ../../xmlfrag { parse }
 
 const envelope = `<B xmlns:p="urn:2"/>`
 

@@ -1,5 +1,5 @@
 import ./helpers { lifted, outline, roomy, with_subset }
-import ../xmlfrag { parse }
+import ../../xmlfrag { parse }
 
 test "an element takes its content, and nothing from around it" {
   xml = `<!DOCTYPE e [<!ENTITY t "&lt;">]><e>1<m x='&t;'>&t;<!--c--><?p d?><n></n></m>2</e>`

@@ -1,6 +1,6 @@
 import ./helpers { inserted, roomy, without_declaration }
-import ../writing/places { Place }
-import ../xmlfrag { MoveError, parse }
+import ../../writing/places { Place }
+import ../../xmlfrag { MoveError, parse }
 
 test "a prefix that means something else in the envelope is renamed" {
   expect inserted(`<e xmlns:p="A"><p:m p:x="1"><p:n/></p:m></e>`, `<p:body xmlns:p="B"/>`)

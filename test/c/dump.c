@@ -1,4 +1,4 @@
-// Prints what the library makes of some documents, for test/against_expat.py.
+// Prints what the library makes of some documents, for test/c/against_expat.py.
 //
 //     dump ENVELOPE_XML
 //

@@ -1,5 +1,5 @@
 import ./helpers { inserted, lifted, roomy, without_declaration }
-import ../xmlfrag { parse }
+import ../../xmlfrag { parse }
 
 const xsi = `xmlns:i="http://www.w3.org/2001/XMLSchema-instance"`
 

@@ -1,8 +1,8 @@
 import random { Rng }
 import ./helpers { roomy, without_declaration }
-import ../writing/edits { Addition, Edit, Element, Replacement, RewriteError }
-import ../writing/places { Place }
-import ../xmlfrag { Document, parse }
+import ../../writing/edits { Addition, Edit, Element, Replacement, RewriteError }
+import ../../writing/places { Place }
+import ../../xmlfrag { Document, parse }
 
 fn add(place: Place, id: Int, source: Int = 0) -> Edit {
   :add(Addition { place, element: Element { source, id } })

@@ -1,7 +1,7 @@
 // A moved name takes the prefix that the envelope has for its namespace.
 
 import ./helpers { inserted, lifted, roomy, without_declaration }
-import ../xmlfrag { parse }
+import ../../xmlfrag { parse }
 
 // Returns what's written for a source's root when it's inserted in a root with these declarations.
 fn moved(xml: Str, declarations: Str) -> Text {

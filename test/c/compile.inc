@@ -1,4 +1,4 @@
-# For the scripts here to include. It builds the library for C in the folder $DIST.
+# For the scripts in test/ to include. It builds the library for C in the folder $DIST.
 stet build --lib c xmlfrag.stet -o "$DIST"
 
 # Builds a C file as $DIST/NAME.
