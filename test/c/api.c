@@ -1,21 +1,12 @@
 // Tests the library through its C header.
 #include <pthread.h>
-#include <stdio.h>
-#include <stdlib.h>
-#include <string.h>
 #include <time.h>
-#include "expect.h"
+#include "helpers.h"
 
 static const char message[] =
     "<e:Envelope xmlns:e='urn:envelope' xmlns:o='urn:orders'>"
     "<o:order id='7'>Fish &amp; chips</o:order>"
     "</e:Envelope>";
-
-static xmlfrag_Document parsed(const char *xml) {
-  xmlfrag_DocumentOrReadError result = xmlfrag_parse(bytes(xml), 1000);
-  EXPECT(result.kind == xmlfrag_DocumentOrReadError_ok);
-  return result.ok;
-}
 
 static xmlfrag_ReadError refused(const char *xml, int64_t budget) {
   xmlfrag_DocumentOrReadError result = xmlfrag_parse(bytes(xml), budget);
@@ -25,7 +16,7 @@ static xmlfrag_ReadError refused(const char *xml, int64_t budget) {
 
 static void test_the_tree_outlives_its_input(void) {
   char *input = strdup(message);
-  xmlfrag_Document document = parsed(input);
+  xmlfrag_Document document = parsed(NULL, input);
   memset(input, 'x', strlen(input));
   free(input);
 
@@ -56,10 +47,10 @@ static void test_the_budget_is_kept(void) {
 
 static void test_a_rewrite_makes_each_kind_of_edit(void) {
   xmlfrag_Document envelope =
-      parsed("<B xmlns='urn:bus' xmlns:m='urn:routing'><H><m:key>secret</m:key></H><Body><slot/></Body></B>");
+      parsed(NULL, "<B xmlns='urn:bus' xmlns:m='urn:routing'><H><m:key>secret</m:key></H><Body><slot/></Body></B>");
   xmlfrag_Document sources[] = {
-      parsed("<E xmlns:m='urn:orders'><m:o><n>1</n></m:o></E>"),
-      parsed("<m:to xmlns:m='urn:routing'>billing</m:to>"),
+      parsed(NULL, "<E xmlns:m='urn:orders'><m:o><n>1</n></m:o></E>"),
+      parsed(NULL, "<m:to xmlns:m='urn:routing'>billing</m:to>"),
   };
   xmlfrag_Edit edits[] = {
       {.kind = xmlfrag_Edit_replace, .replace = {.node = 6, .element = {.source = 0, .id = 2}}},
@@ -89,7 +80,7 @@ static void test_a_rewrite_makes_each_kind_of_edit(void) {
 
 static void *move_many_times(void *shared) {
   const xmlfrag_Document *document = shared;
-  xmlfrag_Document envelope = parsed("<o:bag xmlns:o='urn:bags'><end/></o:bag>");
+  xmlfrag_Document envelope = parsed(NULL, "<o:bag xmlns:o='urn:bags'><end/></o:bag>");
   xmlfrag_Place place = {.kind = xmlfrag_Place_before, .before = 2};
   for (int round = 0; round < 500; round++) {
     xmlfrag_TextOrMoveError lifted = xmlfrag_Document_lift(document, 2);
@@ -117,7 +108,7 @@ static void *move_many_times(void *shared) {
 }
 
 static void test_threads_can_share_a_document(void) {
-  xmlfrag_Document document = parsed(message);
+  xmlfrag_Document document = parsed(NULL, message);
   pthread_t threads[4];
   for (int i = 0; i < 4; i++) EXPECT(pthread_create(&threads[i], NULL, move_many_times, &document) == 0);
   for (int i = 0; i < 4; i++) EXPECT(pthread_join(threads[i], NULL) == 0);
@@ -126,10 +117,7 @@ static void test_threads_can_share_a_document(void) {
 
 static void test_prefixes_resolve_quickly_however_deep(void) {
   enum { DEPTH = 100000 };
-  char *xml = malloc(7 * DEPTH + 100), *end = stpcpy(xml, "<a xmlns:p='P'>");
-  for (int i = 0; i < DEPTH; i++) end = stpcpy(end, "<b>");
-  for (int i = 0; i < DEPTH; i++) end = stpcpy(end, "</b>");
-  strcpy(end, "</a>");
+  char *xml = spelled_out((Part[]){{"<a xmlns:p='P'>", 1}, {"<b>", DEPTH}, {"</b>", DEPTH}, {"</a>", 1}, {0}});
   xmlfrag_DocumentOrReadError result = xmlfrag_parse(bytes(xml), 2 * DEPTH);
   EXPECT(result.kind == xmlfrag_DocumentOrReadError_ok);
   free(xml);
@@ -144,7 +132,7 @@ static void test_prefixes_resolve_quickly_however_deep(void) {
 }
 
 static void test_a_bad_id_is_an_error(void) {
-  xmlfrag_Document document = parsed(message);
+  xmlfrag_Document document = parsed(NULL, message);
   xmlfrag_TextOrMoveError result = xmlfrag_Document_lift(&document, INT64_MIN);
   EXPECT(result.kind == xmlfrag_TextOrMoveError_failed && result.failed == xmlfrag_MoveError_not_an_element);
 
@@ -155,7 +143,7 @@ static void test_a_bad_id_is_an_error(void) {
 }
 
 static void test_an_argument_that_is_not_of_its_type_only_stops_the_call(void) {
-  xmlfrag_Document document = parsed(message);
+  xmlfrag_Document document = parsed(NULL, message);
   xmlfrag_IntOrNone id;
   EXPECT(xmlfrag_try_Document_find_child(NULL, &document, 1, str(""), str("caf\xE9"), &id) == xmlfrag_PANICKED);
 

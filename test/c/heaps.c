@@ -1,15 +1,6 @@
 // Uses heaps and threads in just the way that README.md says to.
 #include <pthread.h>
-#include "expect.h"
-
-enum { MB = 1 << 20 };
-
-static xmlfrag_Document parsed(xmlfrag_Heap *heap, const char *xml) {
-  xmlfrag_DocumentOrReadError result;
-  EXPECT(xmlfrag_try_parse(heap, bytes(xml), 1000, &result) == xmlfrag_RETURNED);
-  EXPECT(result.kind == xmlfrag_DocumentOrReadError_ok);
-  return result.ok;
-}
+#include "helpers.h"
 
 typedef struct {
   const xmlfrag_Document *message;
@@ -54,10 +45,7 @@ static void expect_next_message_fits(const xmlfrag_Document *envelope) {
 }
 
 static void run_out_in_reading(void) {
-  enum { CHILDREN = 100000 };
-  char *xml = malloc(4 * CHILDREN + 8), *end = stpcpy(xml, "<a>");
-  for (int i = 0; i < CHILDREN; i++) end = stpcpy(end, "<b/>");
-  strcpy(end, "</a>");
+  char *xml = spelled_out((Part[]){{"<a>", 1}, {"<b/>", 100000}, {"</a>", 1}, {0}});
   xmlfrag_Heap heap = {.limit = MB};
   xmlfrag_DocumentOrReadError result;
   EXPECT(xmlfrag_try_parse(&heap, bytes(xml), MB, &result) == xmlfrag_OUT_OF_MEMORY);

@@ -1,8 +1,5 @@
 // Measures the memory that the worst documents we know of take, against the figures in README.md.
-#include <stdio.h>
-#include <stdlib.h>
-#include <string.h>
-#include "xmlfrag.h"
+#include "helpers.h"
 
 // A call may need this many bytes for each byte of the budget, and for each byte of the input, and
 // a little more whatever their sizes are.
@@ -101,27 +98,21 @@ static const Shape shapes[] = {
 
 static xmlfrag_Document envelope;
 
-static void expect(bool is_true, const Shape *shape, const char *what) {
-  if (is_true) return;
-  fprintf(stderr, "%s: expected %s\n", shape->name, what);
-  exit(1);
-}
-
 // Parses a document and moves its root, alone or into a small envelope. Returns false if that needs
 // more than `limit` bytes.
-static bool fits(const Shape *shape, xmlfrag_Bytes bytes, int64_t budget, size_t limit, bool is_wrapped) {
+static bool fits(const Shape *shape, xmlfrag_Bytes input, int64_t budget, size_t limit, bool is_wrapped) {
   xmlfrag_Heap heap = {.limit = limit};
   xmlfrag_DocumentOrReadError result;
   xmlfrag_TextOrMoveError moved;
-  xmlfrag_TryStatus status = xmlfrag_try_parse(&heap, bytes, budget, &result);
+  xmlfrag_TryStatus status = xmlfrag_try_parse(&heap, input, budget, &result);
   if (status == xmlfrag_RETURNED) {
     bool is_accepted = result.kind == xmlfrag_DocumentOrReadError_ok;
-    expect(is_accepted == shape->is_accepted, shape, shape->is_accepted ? "a tree" : "a refusal");
+    EXPECT_THAT(is_accepted == shape->is_accepted, shape->is_accepted ? "a tree" : "a refusal");
     xmlfrag_Place place = {.kind = xmlfrag_Place_last_in, .last_in = 1};
     if (is_accepted && is_wrapped) status = xmlfrag_try_Document_insert(&heap, &envelope, &place, &result.ok, 1, &moved);
     else if (is_accepted) status = xmlfrag_try_Document_lift(&heap, &result.ok, 1, &moved);
   }
-  expect(status == xmlfrag_RETURNED || status == xmlfrag_OUT_OF_MEMORY, shape, "no panic");
+  EXPECT_THAT(status == xmlfrag_RETURNED || status == xmlfrag_OUT_OF_MEMORY, "no panic");
   xmlfrag_free_heap(&heap);
   return status == xmlfrag_RETURNED;
 }
@@ -132,14 +123,13 @@ static size_t allowance(size_t input_size, int64_t budget) {
 
 // Adds a source's root to an envelope's `count` times, with the source listed `listed` times. Expects
 // that to fit README.md's figures, both when it's written and when it's refused.
-static void measure_rewrite(const Shape *shape, const xmlfrag_Bytes inputs[2], const int64_t budgets[2], size_t count,
-                            size_t listed) {
+static void measure_rewrite(const xmlfrag_Bytes inputs[2], const int64_t budgets[2], size_t count, size_t listed) {
   xmlfrag_Heap heap = {0};
   xmlfrag_DocumentOrReadError documents[2];
   size_t limit = PER_EDIT * count + PER_SOURCE * listed;
   for (int i = 0; i < 2; i++) {
-    expect(xmlfrag_try_parse(&heap, inputs[i], budgets[i], &documents[i]) == xmlfrag_RETURNED, shape, "no panic");
-    expect(documents[i].kind == xmlfrag_DocumentOrReadError_ok, shape, "a tree");
+    EXPECT_THAT(xmlfrag_try_parse(&heap, inputs[i], budgets[i], &documents[i]) == xmlfrag_RETURNED, "no panic");
+    EXPECT_THAT(documents[i].kind == xmlfrag_DocumentOrReadError_ok, "a tree");
     limit += allowance(inputs[i].size, budgets[i]);
   }
 
@@ -154,47 +144,45 @@ static void measure_rewrite(const Shape *shape, const xmlfrag_Bytes inputs[2], c
   xmlfrag_DocumentSlice sources = {copies, listed};
   xmlfrag_EditSlice edits = {list, count};
   xmlfrag_TextOrRewriteError result = xmlfrag_Document_rewrite(&documents[0].ok, sources, edits, INT64_MAX);
-  expect(result.kind == xmlfrag_TextOrRewriteError_ok, shape, "a rewrite");
+  EXPECT_THAT(result.kind == xmlfrag_TextOrRewriteError_ok, "a rewrite");
   size_t size = result.ok.size;
   xmlfrag_drop_Text(&result.ok);
 
   for (int is_refused = 1; is_refused >= 0; is_refused--) {
     heap.limit = is_refused ? limit : limit + size;
     xmlfrag_TryStatus status = xmlfrag_try_Document_rewrite(&heap, &documents[0].ok, sources, edits, size - is_refused, &result);
-    expect(status == xmlfrag_RETURNED, shape, "a rewrite to fit README.md's figures");
-    expect((result.kind == xmlfrag_TextOrRewriteError_failed) == is_refused, shape, "the limit to be exact");
+    EXPECT_THAT(status == xmlfrag_RETURNED, "a rewrite to fit README.md's figures");
+    EXPECT_THAT((result.kind == xmlfrag_TextOrRewriteError_failed) == is_refused, "the limit to be exact");
   }
   free(list);
   free(copies);
   xmlfrag_free_heap(&heap);
 }
 
-static xmlfrag_Bytes text(const char *xml) { return (xmlfrag_Bytes){(const uint8_t *)xml, strlen(xml)}; }
-
 static void measure_long_list(size_t count) {
-  static const Shape shape = {.name = "a long list"};
-  xmlfrag_Bytes inputs[] = {text("<e/>"), text("<a/>")};
-  measure_rewrite(&shape, inputs, (int64_t[]){1, 1}, count, 1);
-  measure_rewrite(&shape, inputs, (int64_t[]){1, 1}, 1, count);
-  measure_rewrite(&shape, inputs, (int64_t[]){1, 1}, count, count);
+  current_case = "a long list";
+  xmlfrag_Bytes inputs[] = {bytes("<e/>"), bytes("<a/>")};
+  measure_rewrite(inputs, (int64_t[]){1, 1}, count, 1);
+  measure_rewrite(inputs, (int64_t[]){1, 1}, 1, count);
+  measure_rewrite(inputs, (int64_t[]){1, 1}, count, count);
 }
 
 // Measures a rewrite of an envelope and a source under the least budgets that they fit, and frees them.
-static void measure_pair(const Shape *shape, char *data[2]) {
-  xmlfrag_Bytes inputs[] = {text(data[0]), text(data[1])};
+static void measure_pair(char *data[2]) {
+  xmlfrag_Bytes inputs[] = {bytes(data[0]), bytes(data[1])};
   int64_t budgets[2];
   for (int i = 0; i < 2; i++) {
     xmlfrag_Document document = xmlfrag_parse(inputs[i], INT64_MAX).ok;
     budgets[i] = xmlfrag_Document_text_size(&document);
     xmlfrag_drop_Document(&document);
   }
-  measure_rewrite(shape, inputs, budgets, 2, 1);
+  measure_rewrite(inputs, budgets, 2, 1);
   free(data[0]), free(data[1]);
 }
 
 // Each of the source's prefixes clashes, and the envelope has taken many of their replacements.
 static void measure_clashes(long count) {
-  static const Shape shape = {.name = "many clashes"};
+  current_case = "many clashes";
   char *data[2];
   size_t sizes[2];
   FILE *outer = open_memstream(&data[0], &sizes[0]), *inner = open_memstream(&data[1], &sizes[1]);
@@ -203,12 +191,12 @@ static void measure_clashes(long count) {
   for (long i = 1; i <= count / 10; i++) fprintf(inner, "<p%ld:a xmlns:p%ld='P'/>", i, i);
   fputs("/>", outer), fputs("</p:a>", inner);
   fclose(outer), fclose(inner);
-  measure_pair(&shape, data);
+  measure_pair(data);
 }
 
 // The envelope has a prefix for each of the source's namespaces, and mentions hide half of them.
 static void measure_adoptions(long count) {
-  static const Shape shape = {.name = "many adoptions"};
+  current_case = "many adoptions";
   char *data[2];
   size_t sizes[2];
   FILE *outer = open_memstream(&data[0], &sizes[0]), *inner = open_memstream(&data[1], &sizes[1]);
@@ -221,12 +209,12 @@ static void measure_adoptions(long count) {
   }
   fputs("/>", outer), fputs("</a>", inner);
   fclose(outer), fclose(inner);
-  measure_pair(&shape, data);
+  measure_pair(data);
 }
 
 // The source's prefix clashes, and its text would mention many of the replacements.
 static void measure_mentioned_replacements(long count) {
-  static const Shape shape = {.name = "mentioned replacements"};
+  current_case = "mentioned replacements";
   char *data[2] = {strdup("<e xmlns:p='E'/>")};
   size_t size;
   FILE *inner = open_memstream(&data[1], &size);
@@ -234,36 +222,37 @@ static void measure_mentioned_replacements(long count) {
   for (long i = 1; i <= count; i++) fprintf(inner, "p%ld:", i);
   fputs("x</p:a>", inner);
   fclose(inner);
-  measure_pair(&shape, data);
+  measure_pair(data);
 }
 
 static void measure(const Shape *shape, long size) {
+  current_case = shape->name;
   char *data;
   size_t input_size;
   FILE *out = open_memstream(&data, &input_size);
   shape->write(out, size);
   fclose(out);
 
-  xmlfrag_Bytes bytes = {(const uint8_t *)data, input_size};
+  xmlfrag_Bytes input = {(const uint8_t *)data, input_size};
   int64_t budget = shape->needs_budget ? size + 1 : 10;
   size_t limit = allowance(input_size, budget);
-  expect(fits(shape, bytes, budget, limit, false), shape, "a lift to fit README.md's figures");
-  expect(fits(shape, bytes, budget, limit, true), shape, "an insert to fit README.md's figures");
+  EXPECT_THAT(fits(shape, input, budget, limit, false), "a lift to fit README.md's figures");
+  EXPECT_THAT(fits(shape, input, budget, limit, true), "an insert to fit README.md's figures");
 
   // A rewrite is slower to measure, so it gets only the smaller sizes.
   if (shape->is_accepted && size < LARGE) {
-    xmlfrag_Bytes small = text("<e xmlns:p0='E'/>");
-    measure_rewrite(shape, (xmlfrag_Bytes[]){small, bytes}, (int64_t[]){17, budget}, 2, 1);
-    measure_rewrite(shape, (xmlfrag_Bytes[]){bytes, small}, (int64_t[]){budget, 17}, 2, 1);
+    xmlfrag_Bytes small = bytes("<e xmlns:p0='E'/>");
+    measure_rewrite((xmlfrag_Bytes[]){small, input}, (int64_t[]){17, budget}, 2, 1);
+    measure_rewrite((xmlfrag_Bytes[]){input, small}, (int64_t[]){budget, 17}, 2, 1);
   }
 
   // Some shapes grow in large steps, and are nearly empty at a small size.
-  if (size >= LARGE) expect(!fits(shape, bytes, budget, limit / 100, false), shape, "a lower limit to stop it");
+  if (size >= LARGE) EXPECT_THAT(!fits(shape, input, budget, limit / 100, false), "a lower limit to stop it");
   free(data);
 }
 
 int main(void) {
-  envelope = xmlfrag_parse((xmlfrag_Bytes){(const uint8_t *)"<e xmlns:p0='E'/>", 17}, 100).ok;
+  envelope = parsed(NULL, "<e xmlns:p0='E'/>");
   for (size_t index = 0; index < sizeof shapes / sizeof *shapes; index++) {
     // A list doubles as it grows, so the worst sizes are scattered.
     for (long size = 1; size < LARGE; size += 1 + size / 4) measure(&shapes[index], size);

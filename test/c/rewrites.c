@@ -1,20 +1,9 @@
 // Makes rewrites that are large in each way that a sender or a caller could choose. One that went
 // through the envelope for each edit, or wrote what it refuses, would never get through them.
-#include <stdio.h>
-#include <stdlib.h>
-#include <string.h>
 #include <time.h>
-#include "xmlfrag.h"
+#include "helpers.h"
 
-#define DECLARATION "<?xml version=\"1.0\" encoding=\"UTF-8\"?>\n"
-
-enum { MANY = 100000, MILLION = 1000000, MB = 1 << 20 };
-
-// Some text, repeated. Its @ stands for the number of the repetition, from 1.
-typedef struct {
-  const char *text;
-  long count;
-} Part;
+enum { MANY = 100000, MILLION = 1000000 };
 
 typedef struct {
   const char *name;
@@ -170,43 +159,11 @@ static const Case cases[] = {
      root_to_root, MANY, 300 * MB},
 };
 
-static const char *current;
-
-static void expect(bool is_true, const char *what) {
-  if (is_true) return;
-  fprintf(stderr, "%s: expected %s\n", current, what);
-  exit(1);
-}
-
-static xmlfrag_Bytes make(const char *start, const Part *parts) {
-  char *data;
-  size_t size;
-  FILE *out = open_memstream(&data, &size);
-  fputs(start, out);
-  for (const Part *part = parts; part->text; part++) {
-    for (long number = 1; number <= part->count; number++) {
-      const char *rest = part->text;
-      for (const char *at; (at = strchr(rest, '@')); rest = at + 1) fprintf(out, "%.*s%ld", (int)(at - rest), rest, number);
-      fputs(rest, out);
-    }
-  }
-  fclose(out);
-  return (xmlfrag_Bytes){(uint8_t *)data, size};
-}
-
-static xmlfrag_Document parsed(xmlfrag_Heap *heap, const Part *parts) {
-  xmlfrag_Bytes bytes = make("", parts);
-  xmlfrag_DocumentOrReadError result;
-  expect(xmlfrag_try_parse(heap, bytes, (int64_t)bytes.size, &result) == xmlfrag_RETURNED, "a document to fit the heap");
-  expect(result.kind == xmlfrag_DocumentOrReadError_ok, "a document to be read");
-  free((void *)bytes.data);
-  return result.ok;
-}
-
 static void run(const Case *test) {
-  current = test->name;
+  current_case = test->name;
   xmlfrag_Heap heap = {.limit = 256 * MB};
-  xmlfrag_Document envelope = parsed(&heap, test->envelope), source = parsed(&heap, test->source);
+  xmlfrag_Document envelope = parsed_and_freed(&heap, spelled_out(test->envelope));
+  xmlfrag_Document source = parsed_and_freed(&heap, spelled_out(test->source));
   xmlfrag_Edit *edits = malloc(test->count * sizeof *edits);
   for (long position = 0; position < test->count; position++) edits[position] = test->edit(position);
 
@@ -215,18 +172,16 @@ static void run(const Case *test) {
   xmlfrag_TryStatus status = xmlfrag_try_Document_rewrite(
       &heap, &envelope, (xmlfrag_DocumentSlice){&source, 1}, (xmlfrag_EditSlice){edits, test->count}, test->limit, &result);
   double seconds = (double)(clock() - start) / CLOCKS_PER_SEC;
-  expect(status == xmlfrag_RETURNED, "the rewrite to fit the heap");
-  expect(seconds < 5, "it to take well under ten seconds");
+  EXPECT_THAT(status == xmlfrag_RETURNED, "the rewrite to fit the heap");
+  EXPECT_THAT(seconds < 5, "it to take well under ten seconds");
   printf("%-24s %.2f s\n", test->name, seconds);
 
   if (test->result[0].text) {
-    xmlfrag_Bytes expected = make(DECLARATION, test->result);
-    expect(result.kind == xmlfrag_TextOrRewriteError_ok, "the rewrite to succeed");
-    expect(result.ok.size == expected.size && memcmp(result.ok.data, expected.data, expected.size) == 0, "another text");
-    free((void *)expected.data);
+    EXPECT_THAT(result.kind == xmlfrag_TextOrRewriteError_ok, "the rewrite to succeed");
+    EXPECT_THAT(is_made_of(result.ok, test->result), "another text");
   } else {
-    expect(result.kind == xmlfrag_TextOrRewriteError_failed, "a refusal");
-    expect(result.failed.kind == xmlfrag_RewriteError_too_large, "it to be too large");
+    EXPECT_THAT(result.kind == xmlfrag_TextOrRewriteError_failed, "a refusal");
+    EXPECT_THAT(result.failed.kind == xmlfrag_RewriteError_too_large, "it to be too large");
   }
   free(edits);
   xmlfrag_free_heap(&heap);
@@ -235,18 +190,18 @@ static void run(const Case *test) {
 // Refuses a result that's nearly all one element, again and again. Going through that element each
 // time would take many seconds.
 static void refuse_one_huge(const char *name, const Part *parts, bool is_envelope) {
-  current = name;
+  current_case = name;
   xmlfrag_Heap heap = {.limit = 256 * MB};
-  xmlfrag_Document huge = parsed(&heap, parts), small = parsed(&heap, (Part[]){{"<B/>", 1}, {0}});
+  xmlfrag_Document huge = parsed_and_freed(&heap, spelled_out(parts)), small = parsed(&heap, "<B/>");
   xmlfrag_Edit edit = add(1, 1);
 
   clock_t start = clock();
   for (int round = 0; round < 1000; round++) {
     xmlfrag_TextOrRewriteError result = xmlfrag_Document_rewrite(
         is_envelope ? &huge : &small, (xmlfrag_DocumentSlice){&huge, 1}, (xmlfrag_EditSlice){&edit, 1}, 1000);
-    expect(result.kind == xmlfrag_TextOrRewriteError_failed, "a refusal");
-    expect(result.failed.kind == xmlfrag_RewriteError_too_large, "it to be too large");
-    expect(clock() - start < CLOCKS_PER_SEC, "a refusal to cost little");
+    EXPECT_THAT(result.kind == xmlfrag_TextOrRewriteError_failed, "a refusal");
+    EXPECT_THAT(result.failed.kind == xmlfrag_RewriteError_too_large, "it to be too large");
+    EXPECT_THAT(clock() - start < CLOCKS_PER_SEC, "a refusal to cost little");
   }
   xmlfrag_free_heap(&heap);
 }

@@ -2,7 +2,7 @@
 // unless it's written. So this draws rewrites with the letter L in any prefix or namespace, and makes
 // each again with every L very long. That has to give the same text, in not much more time.
 #include <time.h>
-#include "expect.h"
+#include "helpers.h"
 
 enum { DRAWS = 150, EDITS = 20000, PLACES = 500, DEPTH = 3, LONG = 400000, LIMIT = 10 * LONG };
 
@@ -55,22 +55,15 @@ static size_t stretched_size(xmlfrag_Bytes text, size_t length) {
   return size;
 }
 
-static xmlfrag_Bytes stretched(xmlfrag_Bytes text, size_t length) {
-  uint8_t *data = malloc(stretched_size(text, length)), *end = data;
+// Returns a text with each L this long. The caller frees it.
+static char *stretched(xmlfrag_Bytes text, size_t length) {
+  char *data = malloc(stretched_size(text, length) + 1), *end = data;
   for (size_t at = 0; at < text.size; at++) {
     size_t count = text.data[at] == 'L' ? length : 1;
     memset(end, text.data[at], count), end += count;
   }
-  return (xmlfrag_Bytes){data, end - data};
-}
-
-static xmlfrag_Document parsed(xmlfrag_Heap *heap, const char *xml, size_t length) {
-  xmlfrag_Bytes input = stretched(bytes(xml), length);
-  xmlfrag_DocumentOrReadError result;
-  EXPECT(xmlfrag_try_parse(heap, input, input.size, &result) == xmlfrag_RETURNED);
-  EXPECT(result.kind == xmlfrag_DocumentOrReadError_ok);
-  free((void *)input.data);
-  return result.ok;
+  *end = 0;
+  return data;
 }
 
 typedef struct {
@@ -80,7 +73,8 @@ typedef struct {
 
 // Returns the seconds that a rewrite takes with each L this long.
 static double timed(xmlfrag_Heap *heap, const Rewrite *rewrite, size_t length, xmlfrag_TextOrRewriteError *result) {
-  xmlfrag_Document envelope = parsed(heap, rewrite->envelope, length), source = parsed(heap, rewrite->source, length);
+  xmlfrag_Document envelope = parsed_and_freed(heap, stretched(bytes(rewrite->envelope), length));
+  xmlfrag_Document source = parsed_and_freed(heap, stretched(bytes(rewrite->source), length));
   clock_t start = clock();
   EXPECT(xmlfrag_try_Document_rewrite(heap, &envelope, (xmlfrag_DocumentSlice){&source, 1},
                                       (xmlfrag_EditSlice){rewrite->edits, EDITS}, LIMIT, result) == xmlfrag_RETURNED);
@@ -89,7 +83,7 @@ static double timed(xmlfrag_Heap *heap, const Rewrite *rewrite, size_t length, x
 
 // Returns whether the long text fitted the limit.
 static bool compare(const Rewrite *rewrite) {
-  xmlfrag_Heap heap = {.limit = 256 << 20};
+  xmlfrag_Heap heap = {.limit = 256 * MB};
   xmlfrag_TextOrRewriteError with_short, with_long;
   double allowed = 0.5 + 5 * timed(&heap, rewrite, 1, &with_short);
   double seconds = timed(&heap, rewrite, LONG, &with_long);
@@ -99,10 +93,9 @@ static bool compare(const Rewrite *rewrite) {
   xmlfrag_Bytes text = {(const uint8_t *)with_short.ok.data, with_short.ok.size};
   bool fits = stretched_size(text, LONG) <= LIMIT;
   if (fits) {
-    xmlfrag_Bytes expected = stretched(text, LONG);
-    EXPECT(with_long.kind == xmlfrag_TextOrRewriteError_ok && with_long.ok.size == expected.size);
-    EXPECT(memcmp(with_long.ok.data, expected.data, expected.size) == 0);
-    free((void *)expected.data);
+    char *expected = stretched(text, LONG);
+    EXPECT(with_long.kind == xmlfrag_TextOrRewriteError_ok && EQUALS(with_long.ok, expected));
+    free(expected);
   } else {
     EXPECT(with_long.kind == xmlfrag_TextOrRewriteError_failed && with_long.failed.kind == xmlfrag_RewriteError_too_large);
   }
