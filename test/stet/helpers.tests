@@ -1,4 +1,5 @@
 import ../../reading/faults { Problem }
+import ../../writing/places { Place }
 import ../../xmlfrag { Document, Name, parse }
 
 pub const roomy = 1_000_000
@@ -56,7 +57,7 @@ pub fn refused(subset: Str, root: Str) -> Text {
 }
 
 // Returns the id of the first element that has this local name.
-pub fn id_of(document: Document, local: Str) -> Int {
+fn id_of(document: Document, local: Str) -> Int {
   var id = 0
   while document.node(id) is some(node) {
     if node.kind == :element and node.name.local == local { return id }
@@ -71,17 +72,21 @@ pub fn without_declaration(xml: Str) -> Text {
     else panic("it has no declaration")
 }
 
-// Inserts the element whose local name is m at the end of the one whose local name is body.
-pub fn inserted(xml: Str, envelope_xml: Str) -> Text {
-  source = parse(xml, roomy)
-  envelope = parse(envelope_xml, roomy)
-  without_declaration(
-    envelope.insert(:last_in(id_of(envelope, "body")), source, id_of(source, "m"))
-  )
+// Returns the id of the element that has this local name, or without one, of the root.
+fn chosen(document: Document, local: Str?) -> Int {
+  if local is some(name) { id_of(document, name) } else { document.root() }
 }
 
-// Lifts the element whose local name is m.
-pub fn lifted(xml: Str) -> Text {
+// Inserts an element last in one of an envelope's. Each is the root, unless its name is given.
+pub fn inserted(xml: Str, envelope_xml: Str, element: Str? = none, parent: Str? = none) -> Text {
+  source = parse(xml, roomy)
+  envelope = parse(envelope_xml, roomy)
+  place: Place = :last_in(chosen(envelope, parent))
+  without_declaration(envelope.insert(place, source, chosen(source, element)))
+}
+
+// Lifts the root, unless another element's name is given.
+pub fn lifted(xml: Str, element: Str? = none) -> Text {
   document = parse(xml, roomy)
-  without_declaration(document.lift(id_of(document, "m")))
+  without_declaration(document.lift(chosen(document, element)))
 }

@@ -3,8 +3,11 @@ import ../../writing/places { Place }
 import ../../xmlfrag { MoveError, parse }
 
 test "a prefix that means something else in the envelope is renamed" {
-  expect inserted(`<e xmlns:p="A"><p:m p:x="1"><p:n/></p:m></e>`, `<p:body xmlns:p="B"/>`)
-    == `<p:body xmlns:p="B"><p1:m xmlns:p1="A" p1:x="1"><p1:n/></p1:m></p:body>`
+  expect inserted(
+    `<e xmlns:p="A"><p:m p:x="1"><p:n/></p:m></e>`,
+    `<p:body xmlns:p="B"/>`,
+    element: "m",
+  ) == `<p:body xmlns:p="B"><p1:m xmlns:p1="A" p1:x="1"><p1:n/></p1:m></p:body>`
 }
 
 test "a new prefix is one that neither side uses" {
@@ -14,8 +17,11 @@ test "a new prefix is one that neither side uses" {
 }
 
 test "a declaration that the envelope already has isn't repeated" {
-  expect inserted(`<m xmlns="D" xmlns:p="A" p:x=""/>`, `<e xmlns:p="A"><body xmlns="D"/></e>`)
-    == `<e xmlns:p="A"><body xmlns="D"><m p:x=""/></body></e>`
+  expect inserted(
+    `<m xmlns="D" xmlns:p="A" p:x=""/>`,
+    `<e xmlns:p="A"><body xmlns="D"/></e>`,
+    parent: "body",
+  ) == `<e xmlns:p="A"><body xmlns="D"><m p:x=""/></body></e>`
 }
 
 test "a prefix is renamed only where it clashes" {
@@ -26,8 +32,11 @@ test "a prefix is renamed only where it clashes" {
 }
 
 test "only the bindings at the place can clash" {
-  expect inserted(`<p:m xmlns:p="A"/>`, `<e xmlns:p="B"><f xmlns:p="C"/><body xmlns:p="A"/></e>`)
-    .contains(`<body xmlns:p="A"><p:m/></body>`)
+  expect inserted(
+    `<p:m xmlns:p="A"/>`,
+    `<e xmlns:p="B"><f xmlns:p="C"/><body xmlns:p="A"/></e>`,
+    parent: "body",
+  ).contains(`<body xmlns:p="A"><p:m/></body>`)
 }
 
 test "the envelope's default namespace doesn't capture an element" {

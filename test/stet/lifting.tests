@@ -3,35 +3,35 @@ import ../../xmlfrag { parse }
 
 test "an element takes its content, and nothing from around it" {
   xml = `<!DOCTYPE e [<!ENTITY t "&lt;">]><e>1<m x='&t;'>&t;<!--c--><?p d?><n></n></m>2</e>`
-  expect lifted(xml) == `<m x="&lt;">&lt;<!--c--><?p d?><n/></m>`
+  expect lifted(xml, "m") == `<m x="&lt;">&lt;<!--c--><?p d?><n/></m>`
 }
 
 test "the ancestors' declarations that are used go on the new root" {
   xml = `<e xmlns="D" xmlns:a="A" xmlns:b="B" xmlns:c="C"><a:m><n/><n b:x=""/></a:m><c:o/></e>`
-  expect lifted(xml) == `<a:m xmlns="D" xmlns:a="A" xmlns:b="B"><n/><n b:x=""/></a:m>`
+  expect lifted(xml, "m") == `<a:m xmlns="D" xmlns:a="A" xmlns:b="B"><n/><n b:x=""/></a:m>`
 }
 
 test "only the nearest declaration of a prefix is used" {
-  expect lifted(`<e xmlns:a="1"><f xmlns:a="2"><a:m/></f></e>`) == `<a:m xmlns:a="2"/>`
-  expect lifted(`<e xmlns:a="1"><m><a:n xmlns:a="2"/></m></e>`) == `<m><a:n xmlns:a="2"/></m>`
-  expect lifted(`<e xmlns:a="1"><m><a:n xmlns:a="2"/><a:o/></m></e>`)
+  expect lifted(`<e xmlns:a="1"><f xmlns:a="2"><a:m/></f></e>`, "m") == `<a:m xmlns:a="2"/>`
+  expect lifted(`<e xmlns:a="1"><m><a:n xmlns:a="2"/></m></e>`, "m") == `<m><a:n xmlns:a="2"/></m>`
+  expect lifted(`<e xmlns:a="1"><m><a:n xmlns:a="2"/><a:o/></m></e>`, "m")
     == `<m xmlns:a="1"><a:n xmlns:a="2"/><a:o/></m>`
 }
 
 test "a declaration that's unused or repeats another is left out" {
   expect lifted(`<a:m xmlns:a="A" xmlns:b="B"><a:n xmlns:a="A" xmlns="D"/></a:m>`)
     == `<a:m xmlns:a="A"><a:n/></a:m>`
-  expect lifted(`<e xmlns="D"><m xmlns="" x=""/></e>`) == `<m x=""/>`
+  expect lifted(`<e xmlns="D"><m xmlns="" x=""/></e>`, "m") == `<m x=""/>`
   expect lifted(`<m xmlns:xml="http://www.w3.org/XML/1998/namespace" xml:lang="en"/>`)
     == `<m xml:lang="en"/>`
 }
 
 test "an element in no namespace stays in none" {
-  expect lifted(`<e xmlns="D"><m><n xmlns=""/></m></e>`) == `<m xmlns="D"><n xmlns=""/></m>`
+  expect lifted(`<e xmlns="D"><m><n xmlns=""/></m></e>`, "m") == `<m xmlns="D"><n xmlns=""/></m>`
 }
 
 test "a namespace's name is escaped" {
-  expect lifted(`<e xmlns='"&amp;&#10;'><m/></e>`) == `<m xmlns="&quot;&amp;&#10;"/>`
+  expect lifted(`<e xmlns='"&amp;&#10;'><m/></e>`, "m") == `<m xmlns="&quot;&amp;&#10;"/>`
 }
 
 test "only an element can be lifted" {
@@ -41,5 +41,5 @@ test "only an element can be lifted" {
 test "a comment or an instruction from an entity is the same after a move" {
   markup = each("<!--1&#13;2-->", "<?p 1&#13;&#10;2?>")
   xml = with_subset("<!ENTITY e '{markup}'>", "<m>&e;</m>")
-  expect outline(lifted(xml)) == outline(xml)
+  expect outline(lifted(xml, "m")) == outline(xml)
 }

@@ -1,18 +1,14 @@
 // A prefix that the library makes up never changes what a value or a text mentions.
 
 import random
-import ./helpers { roomy, without_declaration }
+import ./helpers { inserted, roomy, without_declaration }
 import ../../writing/edits { Addition, Edit, Element }
 import ../../xmlfrag { parse }
 
 const envelope = `<B xmlns:p="urn:2"/>`
 
-fn inserted(xml: Str, element: Int = 1) -> Text {
-  without_declaration(parse(envelope, roomy).insert(:last_in(1), parse(xml, roomy), element))
-}
-
 test "a new prefix isn't one that a value would mention" {
-  expect inserted(`<p:a xmlns:p="urn:1" t="p1:x"/>`)
+  expect inserted(`<p:a xmlns:p="urn:1" t="p1:x"/>`, envelope)
     == `<B xmlns:p="urn:2"><p2:a xmlns:p2="urn:1" t="p1:x"/></B>`
 }
 
@@ -32,12 +28,15 @@ test "in a rewrite, only an element's own texts and values keep a prefix from it
 }
 
 test "a near miss, or a value that's left behind, leaves a prefix free" {
-  expect inserted(`<E t="p1:x"><p:a xmlns:p="urn:1" u="p1" v="xp1:x" w="p1:2"/></E>`, 2)
-    == `<B xmlns:p="urn:2"><p1:a xmlns:p1="urn:1" u="p1" v="xp1:x" w="p1:2"/></B>`
+  expect inserted(
+    `<E t="p1:x"><p:a xmlns:p="urn:1" u="p1" v="xp1:x" w="p1:2"/></E>`,
+    envelope,
+    element: "a",
+  ) == `<B xmlns:p="urn:2"><p1:a xmlns:p1="urn:1" u="p1" v="xp1:x" w="p1:2"/></B>`
 }
 
 test "a prefix that isn't declared still gets the envelope's meaning" {
-  expect inserted(`<a t="p:x"/>`) == `<B xmlns:p="urn:2"><a t="p:x"/></B>`
+  expect inserted(`<a t="p:x"/>`, envelope) == `<B xmlns:p="urn:2"><a t="p:x"/></B>`
 }
 
 test "a new prefix is the first that no value or text would mention" (seed: u64) {
@@ -59,6 +58,6 @@ test "a new prefix is the first that no value or text would mention" (seed: u64)
 
   var free = 1
   while mentioned.has(free) { free += 1 }
-  expect inserted("<p:a xmlns:p='urn:1'>{inside}</p:a>")
+  expect inserted("<p:a xmlns:p='urn:1'>{inside}</p:a>", envelope)
     .starts_with("<B xmlns:p=\"urn:2\"><p{free}:a ")
 }
