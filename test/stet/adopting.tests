@@ -1,6 +1,6 @@
 // A moved name takes the prefix that the envelope has for its namespace.
 
-import ./helpers { inserted, lifted }
+import ./helpers { add, inserted, lifted, rewritten }
 
 test "names take the envelope's prefix in an insert, and keep their own in a lift" {
   xml = `<E xmlns:ns2="urn:orders"><ns2:order ns2:id="7"><ns2:line>tea</ns2:line></ns2:order></E>`
@@ -95,4 +95,12 @@ test "a mentioned declaration from an ancestor hides a prefix in all of the elem
     `<body xmlns:o="1"/>`,
     element: "m",
   ) == `<body xmlns:o="1"><a:m xmlns:a="1" xmlns:o="2"><n>o:v</n></a:m></body>`
+}
+
+test "each element takes the envelope's best prefix at its own place" {
+  envelope = `<B xmlns:a="urn:1"><C xmlns:z="urn:1" xmlns:b="urn:1"/></B>`
+  sources = [`<p:x xmlns:p="urn:1"/>`, `<a:y xmlns:a="urn:1"/>`]
+  edits = [add(:before(2), 1), add(:last_in(2), 1), add(:last_in(2), 1, 1)]
+  expect rewritten(envelope, sources, edits)
+    == `<B xmlns:a="urn:1"><a:x/><C xmlns:z="urn:1" xmlns:b="urn:1"><z:x/><a:y/></C></B>`
 }

@@ -454,12 +454,3 @@ test "a rewrite is refused for the first reason that applies" (seed: u64) {
     }
   }
 }
-
-test "any text survives a move" (chars: List<Char>) {
-  allowed =
-    chars.filter(c => c is '\t' | '\n' | '\r' or (Int(c) >= 32 and Int(c) is not 0xFFFE | 0xFFFF))
-  written = allowed.map(c => "&#{Int(c)};").join("")
-  moved = parse(parse("<a x='{written}'>.{written}</a>", roomy).lift(1), roomy)
-  expect moved.attribute(1, 0)?.value == Text.from_chars(allowed)
-  expect moved.node(2)?.text == ".{Text.from_chars(allowed)}"
-}

@@ -1,4 +1,5 @@
 import ../../reading/faults { Problem }
+import ../../writing/edits { Addition, Edit, Element, Replacement, RewriteError }
 import ../../writing/places { Place }
 import ../../xmlfrag { Document, Name, parse }
 
@@ -89,4 +90,22 @@ pub fn inserted(xml: Str, envelope_xml: Str, element: Str? = none, parent: Str? 
 pub fn lifted(xml: Str, element: Str? = none) -> Text {
   document = parse(xml, roomy)
   without_declaration(document.lift(chosen(document, element)))
+}
+
+pub fn add(place: Place, id: Int, source: Int = 0) -> Edit {
+  :add(Addition { place, element: Element { source, id } })
+}
+
+pub fn replace_by(node: Int, id: Int, source: Int = 0) -> Edit {
+  :replace(Replacement { node, element: Element { source, id } })
+}
+
+// Returns a rewrite's text after its declaration, or why it's refused.
+pub fn rewritten(envelope: Str, sources: [Str], edits: [Edit], limit: Int = 1000) -> Text {
+  documents = sources.map(xml => parse(xml, roomy))
+  text = parse(envelope, roomy).rewrite(documents, edits, limit) catch RewriteError(e) {
+    return "{e}"
+  }
+
+  without_declaration(text)
 }

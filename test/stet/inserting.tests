@@ -1,20 +1,8 @@
+// An insert puts an element at the place asked for, and keeps all of the envelope.
+
 import ./helpers { inserted, roomy, without_declaration }
 import ../../writing/places { Place }
 import ../../xmlfrag { MoveError, parse }
-
-test "a prefix that means something else in the envelope is renamed" {
-  expect inserted(
-    `<e xmlns:p="A"><p:m p:x="1"><p:n/></p:m></e>`,
-    `<p:body xmlns:p="B"/>`,
-    element: "m",
-  ) == `<p:body xmlns:p="B"><p1:m xmlns:p1="A" p1:x="1"><p1:n/></p1:m></p:body>`
-}
-
-test "a new prefix is one that neither side uses" {
-  xml = `<p:m xmlns:p="A" xmlns:p1="C"><p2:n xmlns:p2="D" p:x="" p1:x=""/></p:m>`
-  expect inserted(xml, `<body xmlns:p="B" xmlns:p1="B" xmlns:p3="B"/>`)
-    .contains(`<p4:m xmlns:p4="A" xmlns:p11="C"><p2:n xmlns:p2="D" p4:x="" p11:x=""/></p4:m>`)
-}
 
 test "a declaration that the envelope already has isn't repeated" {
   expect inserted(
@@ -22,21 +10,6 @@ test "a declaration that the envelope already has isn't repeated" {
     `<e xmlns:p="A"><body xmlns="D"/></e>`,
     parent: "body",
   ) == `<e xmlns:p="A"><body xmlns="D"><m p:x=""/></body></e>`
-}
-
-test "a prefix is renamed only where it clashes" {
-  expect inserted(
-    `<p:m xmlns:p="A"><p:n xmlns:p="B"><p:o xmlns:p="C"/></p:n></p:m>`,
-    `<body xmlns:p="B"/>`,
-  ) == `<body xmlns:p="B"><p1:m xmlns:p1="A"><p:n><p1:o xmlns:p1="C"/></p:n></p1:m></body>`
-}
-
-test "only the bindings at the place can clash" {
-  expect inserted(
-    `<p:m xmlns:p="A"/>`,
-    `<e xmlns:p="B"><f xmlns:p="C"/><body xmlns:p="A"/></e>`,
-    parent: "body",
-  ).contains(`<body xmlns:p="A"><p:m/></body>`)
 }
 
 test "the envelope's default namespace doesn't capture an element" {

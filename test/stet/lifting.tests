@@ -1,3 +1,5 @@
+// A lifted element has all of its content, and just the declarations that it needs.
+
 import ./helpers { lifted, outline, roomy, with_subset }
 import ../../xmlfrag { parse }
 
@@ -42,4 +44,13 @@ test "a comment or an instruction from an entity is the same after a move" {
   markup = each("<!--1&#13;2-->", "<?p 1&#13;&#10;2?>")
   xml = with_subset("<!ENTITY e '{markup}'>", "<m>&e;</m>")
   expect outline(lifted(xml, "m")) == outline(xml)
+}
+
+test "any text survives a move" (chars: List<Char>) {
+  allowed =
+    chars.filter(c => c is '\t' | '\n' | '\r' or (Int(c) >= 32 and Int(c) is not 0xFFFE | 0xFFFF))
+  written = allowed.map(c => "&#{Int(c)};").join("")
+  moved = parse(parse("<a x='{written}'>.{written}</a>", roomy).lift(1), roomy)
+  expect moved.attribute(1, 0)?.value == Text.from_chars(allowed)
+  expect moved.node(2)?.text == ".{Text.from_chars(allowed)}"
 }

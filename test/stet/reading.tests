@@ -110,6 +110,13 @@ test "a caller finds its way by ids" {
   expect document.attribute(5, 0)?.value == "1" and document.attribute(5, each(-1, 1)) is none
 }
 
+test "a caller can resolve a value's prefix" {
+  document = parse(`<a xmlns:p="A"><b xmlns:p="B" xmlns="D"/><c/></a>`, roomy)
+  expect document.resolve_prefix(2, "p") == "B" and document.resolve_prefix(3, "p") == "A"
+  expect document.resolve_prefix(2, "") == "D" and document.resolve_prefix(3, "") == ""
+  expect document.resolve_prefix(2, "q") is none and document.resolve_prefix(4, "p") is none
+}
+
 test "an id that the document doesn't have finds nothing" {
   document = parse(`<a x="1"/>`, roomy)
   id = each(-1, 2, Int.max_value(), Int.min_value())

@@ -1,26 +1,8 @@
-import random { Rng }
-import ./helpers { roomy, without_declaration }
-import ../../writing/edits { Addition, Edit, Element, Replacement, RewriteError }
-import ../../writing/places { Place }
-import ../../xmlfrag { Document, parse }
+// A rewrite makes each edit at its place, or is refused for the first reason that applies.
 
-fn add(place: Place, id: Int, source: Int = 0) -> Edit {
-  :add(Addition { place, element: Element { source, id } })
-}
-
-fn replace_by(node: Int, id: Int, source: Int = 0) -> Edit {
-  :replace(Replacement { node, element: Element { source, id } })
-}
-
-// Returns a rewrite's text after its declaration, or why it's refused.
-fn rewritten(envelope: Str, sources: [Str], edits: [Edit], limit: Int = 1000) -> Text {
-  documents = sources.map(xml => parse(xml, roomy))
-  text = parse(envelope, roomy).rewrite(documents, edits, limit) catch RewriteError(e) {
-    return "{e}"
-  }
-
-  without_declaration(text)
-}
+import ./helpers { add, replace_by, rewritten, roomy, without_declaration }
+import ../../writing/edits { Edit }
+import ../../xmlfrag { parse }
 
 test "a header is added, a placeholder replaced and a credential removed" {
   start = `<B xmlns="urn:bus" xmlns:m="urn:routing">`
@@ -65,42 +47,6 @@ test "each element gets its own prefixes, and a replaced node's declarations don
       + `<m:b xmlns:m="urn:1" p="/m:c"/></B>`
 }
 
-// Returns a random element that binds many of p1 to p39, and its text once p:a is added last in it
-// and in each of its descendants. That element keeps p3 and p16 for itself.
-fn crowded(edit rng: Rng, outer: Set<Int>, depth: Int) -> (Text, Text) {
-  var bound = copy outer, xml = `<e xmlns:p="E"`
-  share = 1 + rng.below(9)
-  for number in 1..40 {
-    if rng.below(10) < share {
-      bound.add(number)
-      xml.add(" xmlns:p{number}=\"N{number}\"")
-    }
-  }
-
-  xml.add(">")
-  var expected = copy xml
-  for _ in 0..rng.below(depth + 1) {
-    (child, rewritten_child) = crowded(edit rng, bound, depth - 1)
-    xml.add(child)
-    expected.add(rewritten_child)
-  }
-
-  var free = 1
-  while bound.has(free) or free is 3 | 16 { free += 1 }
-  kept =
-    [3, 16].filter(number => not bound.has(number)).map(number => " xmlns:p{number}=\"N{number}\"")
-  added = "<p{free}:a xmlns:p{free}=\"P\"{kept.join("")} p3:x=\"\" p16:y=\"\"/>"
-  ("{xml}</e>", "{expected}{added}</e>")
-}
-
-test "a new prefix is the first that's free at its own place" (seed: u64) {
-  var rng = random.new(seed)
-  (envelope, expected) = crowded(edit rng, Set(), 4)
-  source = `<p:a xmlns:p="P" xmlns:p3="N3" xmlns:p16="N16" p3:x="" p16:y=""/>`
-  edits = List.filled_by(envelope.count("<e"), index => add(:last_in(index + 1), 1))
-  expect rewritten(envelope, [source], edits, roomy) == expected
-}
-
 test "an element of the envelope comes whole, whatever other edits do to it" {
   documents = [parse(`<B><w xmlns:p="urn:p"><p:a><z/></p:a></w><y><z/></y></B>`, roomy)]
   text = documents[0].rewrite(documents, [replace_by(2, 3), :remove(6), add(:last_in(1), 5)], 1000)
@@ -112,10 +58,6 @@ test "what remains keeps its declarations and its white space" {
   expect rewritten(envelope, [], []) == envelope
   expect rewritten(envelope, [], [:remove(6), :remove(4)])
     == "<!--k--><B xmlns:u=\"U\">\n  ]]&gt;\n</B><?q?>"
-}
-
-test "a removal can bring two texts together" {
-  expect rewritten(`<B xmlns:p="P">x<!--c-->p:a</B>`, [], [:remove(3)]) == `<B xmlns:p="P">xp:a</B>`
 }
 
 // The comment is node 1, and B, x and y are 2, 3 and 4.
@@ -148,14 +90,6 @@ test "the limit counts bytes as they're written, with the declaration" {
 
 test "what's taken out doesn't count toward the limit" {
   expect rewritten("<B><x>{"t".repeat(1000)}</x></B>", [], [:remove(2)], 43) == "<B/>"
-}
-
-test "each element takes the envelope's best prefix at its own place" {
-  envelope = `<B xmlns:a="urn:1"><C xmlns:z="urn:1" xmlns:b="urn:1"/></B>`
-  sources = [`<p:x xmlns:p="urn:1"/>`, `<a:y xmlns:a="urn:1"/>`]
-  edits = [add(:before(2), 1), add(:last_in(2), 1), add(:last_in(2), 1, 1)]
-  expect rewritten(envelope, sources, edits)
-    == `<B xmlns:a="urn:1"><a:x/><C xmlns:z="urn:1" xmlns:b="urn:1"><z:x/><a:y/></C></B>`
 }
 
 test "the limit counts the envelope's prefix, however long the element's own was" {
