@@ -44,12 +44,11 @@ static void expect_next_message_fits(const xmlfrag_Document *envelope) {
   xmlfrag_free_heap(&heap);
 }
 
-static void run_out_in_reading(void) {
+static void run_out_in_reading(xmlfrag_Heap *heap) {
   char *xml = spelled_out((Part[]){{"<a>", 1}, {"<b/>", 100000}, {"</a>", 1}, {0}});
-  xmlfrag_Heap heap = {.limit = MB};
   xmlfrag_DocumentOrReadError result;
-  EXPECT(xmlfrag_try_parse(&heap, bytes(xml), MB, &result) == xmlfrag_OUT_OF_MEMORY);
-  xmlfrag_free_heap(&heap);
+  EXPECT(xmlfrag_try_parse(heap, bytes(xml), MB, &result) == xmlfrag_OUT_OF_MEMORY);
+  xmlfrag_free_heap(heap);
   free(xml);
 }
 
@@ -70,7 +69,7 @@ static void run_out_in_rewriting(const xmlfrag_Document *envelope) {
 static void test_an_envelope_outlives_messages_that_run_out_of_memory(void) {
   xmlfrag_Heap kept = {.limit = MB};
   xmlfrag_Document envelope = parsed(&kept, "<V><Body/></V>");
-  run_out_in_reading();
+  run_out_in_reading(&(xmlfrag_Heap){.limit = MB});
   expect_next_message_fits(&envelope);
   run_out_in_rewriting(&envelope);
   expect_next_message_fits(&envelope);
@@ -140,6 +139,14 @@ static void expect_lost(xmlfrag_Heap *heap) {
   EXPECT(heap->size == 0 && xmlfrag_try_parse(heap, bytes("<a/>"), 1000, &result) == xmlfrag_HEAP_LOST);
 }
 
+static void test_a_lost_heap_stays_lost_when_it_is_freed(void) {
+  xmlfrag_Heap lost = {.limit = MB}, fresh = {.limit = MB};
+  run_out_in_reading(&lost);
+  expect_lost(&lost);
+  parsed(&fresh, "<a/>");
+  xmlfrag_free_heap(&fresh);
+}
+
 // Half of the rounds have so little memory that they may run out at any point, and a few end with an
 // invalid argument.
 static void *work(void *argument) {
@@ -187,6 +194,7 @@ static void test_no_call_spoils_another(void) {
 int main(void) {
   test_two_threads_lift_from_one_message();
   test_an_envelope_outlives_messages_that_run_out_of_memory();
+  test_a_lost_heap_stays_lost_when_it_is_freed();
   test_no_call_spoils_another();
   puts("The rules for heaps held.");
 }

@@ -1,6 +1,6 @@
 // A moved name takes the prefix that the envelope has for its namespace.
 
-import ./helpers { add, inserted, lifted, rewritten }
+import ./helpers { add, inserted, lifted, rewritten, roomy }
 
 test "names take the envelope's prefix in an insert, and keep their own in a lift" {
   xml = `<E xmlns:ns2="urn:orders"><ns2:order ns2:id="7"><ns2:line>tea</ns2:line></ns2:order></E>`
@@ -61,6 +61,14 @@ test "a mentioned declaration stays, though its names take the envelope's prefix
     == `<B xmlns:o="1"><o:x>o:v</o:x></B>`
 }
 
+test "an xsi:type takes the envelope's prefix, and still keeps its default namespace" {
+  xsi = "http://www.w3.org/2001/XMLSchema-instance"
+  xml = "<E xmlns='urn:t' xmlns:i='{xsi}'><p:a xmlns:p='urn:1' i:type='T'/></E>"
+  start = "<B xmlns=\"urn:bus\" xmlns:xsi=\"{xsi}\" xmlns:o=\"urn:1\""
+  expect inserted(xml, "{start}/>", element: "a")
+    == start + `><o:a xmlns="urn:t" xsi:type="T"/></B>`
+}
+
 test "a name doesn't take a prefix that a mention hides" {
   xml = each(
     `<a:x xmlns:a="1" xmlns:o="2" v="o:v"/>`,
@@ -103,4 +111,17 @@ test "each element takes the envelope's best prefix at its own place" {
   edits = [add(:before(2), 1), add(:last_in(2), 1), add(:last_in(2), 1, 1)]
   expect rewritten(envelope, sources, edits)
     == `<B xmlns:a="urn:1"><a:x/><C xmlns:z="urn:1" xmlns:b="urn:1"><z:x/><a:y/></C></B>`
+}
+
+// A rewrite keeps what it finds out about a prefix of over 100 bytes.
+test "a long prefix is given up, renamed, shared or declared, as each place needs" {
+  long = "p".repeat(each(100, 101))
+  envelope = `<B><a xmlns:o="urn:1"/><b xmlns:P="urn:2"/><c xmlns:P="urn:1"/><d/></B>`
+  source = `<P:x xmlns:P="urn:1"/>`
+  edits = [2, 3, 4, 5].map(parent => add(:last_in(parent), 1))
+  expected = `<B><a xmlns:o="urn:1"><o:x/></a><b xmlns:P="urn:2"><P1:x xmlns:P1="urn:1"/></b>`
+    + `<c xmlns:P="urn:1"><P:x/></c><d><P:x xmlns:P="urn:1"/></d></B>`
+
+  expect rewritten(envelope.replace("P", long), [source.replace("P", long)], edits, roomy)
+    == expected.replace("P", long)
 }

@@ -1,4 +1,4 @@
-import ./helpers { outline, refusal }
+import ./helpers { inserted, outline, refusal }
 
 fn declaring(encoding: Str) -> Text { "<?xml version='1.0' encoding='{encoding}'?>" }
 
@@ -53,4 +53,12 @@ test "an encoding that's unknown, or isn't the document's, is refused" {
   expect refusal("{declaring(each("Shift_JIS", "UTF-16"))}<a/>") == (:bad_encoding, 1, 1)
   expect refusal("\u{FEFF}{declaring("ISO-8859-1")}<a/>") == (:bad_encoding, 1, 1)
   expect refusal(utf16("{declaring(each("UTF-8", "UTF-16LE"))}<a/>", true)) == (:bad_encoding, 1, 1)
+}
+
+test "a prefix clashes whatever encodings it was read from, and the result is UTF-8" {
+  acute: [u8] = [0xE9]
+  start = concat([declaring("ISO-8859-1"), "<", acute, ":a xmlns:", acute, `="urn:1">`])
+  source = concat([start, [0xFC], "</", acute, ":a>"])
+  envelope = utf16("\u{FEFF}<B xmlns:é='urn:2'/>", each(true, false))
+  expect inserted(source, envelope) == `<B xmlns:é="urn:2"><é1:a xmlns:é1="urn:1">ü</é1:a></B>`
 }

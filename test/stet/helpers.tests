@@ -79,7 +79,7 @@ fn chosen(document: Document, local: Str?) -> Int {
 }
 
 // Inserts an element last in one of an envelope's. Each is the root, unless its name is given.
-pub fn inserted(xml: Str, envelope_xml: Str, element: Str? = none, parent: Str? = none) -> Text {
+pub fn inserted(xml: [u8], envelope_xml: [u8], element: Str? = none, parent: Str? = none) -> Text {
   source = parse(xml, roomy)
   envelope = parse(envelope_xml, roomy)
   place: Place = :last_in(chosen(envelope, parent))

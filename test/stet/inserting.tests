@@ -27,6 +27,12 @@ test "the envelope keeps all that it had, with its DOCTYPE applied" {
   expect inserted(`<m/>`, envelope) == `<!--c--><body xmlns:u="U" x="1">&lt;<m/></body><?p?>`
 }
 
+test "the xml: attributes of an element's ancestors stay behind" {
+  xml = `<E xml:lang="de" xml:base="/a/"><x xml:space="preserve" href="y"/></E>`
+  expect inserted(xml, `<B xml:lang="en"/>`, element: "x")
+    == `<B xml:lang="en"><x xml:space="preserve" href="y"/></B>`
+}
+
 fn placed(place: Place) -> Text {
   envelope = parse(`<!--c--><e>t<f xmlns="F"/></e>`, roomy)
   text = envelope.insert(place, parse("<m/>", roomy), 1) catch MoveError(e) { return e.name }

@@ -93,6 +93,11 @@ test "a prefix with no colon, or a mention that a comment cuts in two, isn't not
   expect lifted("<E xmlns:w14='W'>{child}</E>", "f") == child
 }
 
+test "a mention straight after a minus isn't noticed" {
+  expect lifted(`<E xmlns:m="urn:m" xmlns:n="urn:n"><x s="5-m:a" t="5 - n:a"/></E>`, "x")
+    == `<x xmlns:n="urn:n" s="5-m:a" t="5 - n:a"/>`
+}
+
 test "a prefix that isn't declared still gets the envelope's meaning" {
   expect inserted(`<a t="p:x"/>`, `<B xmlns:p="urn:2"/>`) == `<B xmlns:p="urn:2"><a t="p:x"/></B>`
 }

@@ -20,6 +20,13 @@ test "a new prefix is one that neither side uses" {
     .contains(`<p4:m xmlns:p4="A" xmlns:p11="C"><p2:n xmlns:p2="D" p4:x="" p11:x=""/></p4:m>`)
 }
 
+test "two prefixes never get the same new one" {
+  var start = `<B xmlns:p="urn:2"`
+  for number in 1..=10 { start.add(" xmlns:p{number}=\"urn:2\"") }
+  expect inserted(`<p:a xmlns:p="urn:1" xmlns:p1="urn:3" p1:b=""/>`, "{start}/>")
+    == start + `><p11:a xmlns:p11="urn:1" xmlns:p12="urn:3" p12:b=""/></B>`
+}
+
 test "a prefix is renamed only where it clashes" {
   expect inserted(
     `<p:m xmlns:p="A"><p:n xmlns:p="B"><p:o xmlns:p="C"/></p:n></p:m>`,
@@ -38,6 +45,13 @@ test "only the bindings at the place can clash" {
 test "a new prefix isn't one that a value would mention" {
   expect inserted(`<p:a xmlns:p="urn:1" t="p1:x"/>`, envelope)
     == `<B xmlns:p="urn:2"><p2:a xmlns:p2="urn:1" t="p1:x"/></B>`
+}
+
+test "a default attribute, or a text that's made of pieces, keeps a prefix from being new" {
+  doctype = `<!DOCTYPE E [<!ATTLIST p:a t CDATA "p1:x">]>`
+  xml = doctype + `<E><p:a xmlns:p="urn:1">p2&#58;<![CDATA[y]]></p:a></E>`
+  expect inserted(xml, envelope, element: "a")
+    == `<B xmlns:p="urn:2"><p3:a xmlns:p3="urn:1" t="p1:x">p2:y</p3:a></B>`
 }
 
 test "in a rewrite, only an element's own texts and values keep a prefix from it" {
