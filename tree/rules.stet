@@ -200,3 +200,16 @@ pub spec fn declares(tree: Tree, declaration: Size?, name: Span) -> Bool {
     and index < tree.declarations.size
     and tree.declarations[index].prefix == prefix_of(tree.pool.bytes_in(name))
 }
+
+// A declaration is only in force inside the element that has it.
+pub proof fn is_inside_declarer(tree: Tree, element: Size, id: Size, index: Size) {
+  require is_complete(tree) and element < tree.nodes.size and id < tree.nodes.size
+  require declarations_start(tree, element) <= index < declarations_start(tree, element + 1)
+  require is_in_force(tree, id, index)
+  decreases id
+  claim element <= id < tree.nodes[element].end
+
+  if id > element {
+    is_inside_declarer(tree, element, tree.nodes[id].parent, index)
+  }
+}

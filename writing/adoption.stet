@@ -5,7 +5,7 @@ part proofs/adoption
 import ./around { Around, offered_prefix }
 import ./hidden { Hidden, is_hidden }
 import ./matches { Matches }
-import ./plan { name_needs }
+import ./uses { name_needs }
 import ../tree/rules {
   attributes_start, declared_namespace, is_complete, is_in_force, namespace_at,
 }

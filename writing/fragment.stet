@@ -8,7 +8,8 @@ import ./matches { Matches }
 import ./mentions { is_mentioned }
 import ./model { Namespaces, Seen, SeenNode }
 import ./output { Output }
-import ./plan { Plan, name_needs, value_needs }
+import ./plan { Plan }
+import ./uses { name_needs, value_needs }
 import ../tree/names { local_part_of, prefix_of, split_name }
 import ../tree/prefixes { Prefixes }
 import ../tree/rules {

@@ -6,14 +6,12 @@ import ./adoption { Adoption, wanted_prefix }
 import ./around { Around }
 import ./hidden { is_declared_around, is_hidden }
 import ./matches { Matches }
-import ./mentions {
-  has_prefix, is_mentioned, is_numbered, is_prefix_at, numbered_mentions, prefix_at,
-}
-import ./runs { is_bound, is_declared, is_inside_declarer }
-import ../tree/pool { Span }
+import ./mentions { is_mentioned }
+import ./renaming { rename, taken_prefixes }
+import ./uses { Uses, find_uses, name_needs, value_needs }
 import ../tree/prefixes { Prefixes }
 import ../tree/rules {
-  attributes_start, declared_namespace, is_complete, is_in_force, namespace_at,
+  declared_namespace, is_complete, is_in_force, is_inside_declarer, namespace_at,
 }
 import ../tree/tree { Tree }
 
@@ -22,28 +20,6 @@ pub type Plan {
   pub readonly shared: Set<Size>,   // Those of them that the new place has already.
   renamed: Map<Size, Text>,         // The new prefix of each declaration that needs one.
   pub readonly adoption: Adoption,  // The names that take the envelope's prefix instead.
-}
-
-// Whether a node or one of its attributes has a name that needs this declaration.
-pub spec fn name_needs(tree: Tree, id: Int, index: Size) -> Bool {
-  opaque
-
-  0 <= id < tree.nodes.size
-    and ((tree.nodes[id].kind == :element and tree.nodes[id].declaration == index)
-      or any at in attributes_start(tree, id)..attributes_start(tree, id + 1) {
-        at < tree.attributes.size and tree.attributes[at].declaration == index
-      })
-}
-
-// Whether a node's text, or the value of one of its attributes, needs this declaration.
-pub spec fn value_needs(tree: Tree, id: Int, index: Size) -> Bool {
-  opaque
-
-  0 <= id < tree.nodes.size
-    and ((is_in_force(tree, id, index) and is_mentioned(tree, id, tree.declarations[index].prefix))
-      or any at in attributes_start(tree, id)..attributes_start(tree, id + 1) {
-        at < tree.attributes.size and tree.attributes[at].type_declaration == index
-      })
 }
 
 pub spec fn Plan.prefix_for(self, tree: Tree, index: Size) -> Str {
@@ -275,121 +251,6 @@ pub fn Plan.prefix(self, tree: Tree, declaration: Size) -> Str {
   @renamed.get(declaration) else tree.declarations[declaration].prefix
 }
 
-// The declarations that an element and its descendants refer to.
-data Uses { by_names: Set<Size> = Set(), by_values: Set<Size> = Set() }
-
-fn Uses.in_order(self) -> List<Size> {
-  claim every index: Size {
-    result.has(index) == (@by_names.has(index) or @by_values.has(index))
-  }
-
-  claim every later in 0..result.size {
-    every earlier in 0..later { result[earlier] <= result[later] }
-  }
-
-  @by_names.union(@by_values).into_list().sorted()
-}
-
-fn find_uses(tree: Tree, prefixes: Prefixes, element: Size) -> Uses {
-  proved require prefixes.agrees(tree, tree.nodes.size)
-  proved require is_complete(tree) and element < tree.nodes.size
-  claim every index: Size {
-    result.by_names.has(index)
-      == any id in element..tree.nodes[element].end { name_needs(tree, id, index) }
-  }
-
-  claim every index: Size {
-    result.by_values.has(index)
-      == any id in element..tree.nodes[element].end { value_needs(tree, id, index) }
-  }
-
-  end = tree.nodes[element].end
-  var found = Uses {}
-  for id in element..end { found.add_node(tree, prefixes, id) }
-
-  found
-}
-
-fn Uses.add_node(edit self, tree: Tree, prefixes: Prefixes, id: Size) {
-  proved require prefixes.agrees(tree, tree.nodes.size)
-  proved require is_complete(tree) and id < tree.nodes.size
-  claim never panics
-  claim every index: Size {
-    @by_names.has(index) == ((old @by_names).has(index) or name_needs(tree, id, index))
-  }
-
-  claim every index: Size {
-    @by_values.has(index) == ((old @by_values).has(index) or value_needs(tree, id, index))
-  }
-
-  node = tree.nodes[id]
-  if node.kind == :element and node.declaration is some(index) { @by_names.add(index) }
-  if node.kind == :text { @add_mentions(tree, prefixes, id, node.content) }
-
-  spec first = attributes_start(tree, id)
-  spec names = @by_names
-  spec values = @by_values
-  for count, attribute in tree.attributes_of(id) {
-    invariant every index: Size {
-      @by_names.has(index)
-        == (names.has(index) or any at in first..first + count {
-          at < tree.attributes.size and tree.attributes[at].declaration == index
-        })
-    }
-
-    invariant every index: Size {
-      @by_values.has(index)
-        == (values.has(index) or any at in first..first + count {
-          at < tree.attributes.size
-            and (tree.attributes[at].type_declaration == index
-              or mentions(tree, id, tree.attributes[at].value, index))
-        })
-    }
-
-    if attribute.declaration is some(index) { @by_names.add(index) }
-    if attribute.type_declaration is some(index) { @by_values.add(index) }
-    @add_mentions(tree, prefixes, id, attribute.value)
-  }
-}
-
-// Whether a value or a text at a node mentions this declaration.
-spec fn mentions(tree: Tree, id: Int, value: Span, index: Size) -> Bool {
-  is_in_force(tree, id, index)
-    and has_prefix(tree.pool.bytes_in(value), tree.declarations[index].prefix)
-}
-
-fn Uses.add_mentions(edit self, tree: Tree, prefixes: Prefixes, id: Size, value: Span) {
-  proved require is_complete(tree) and id < tree.nodes.size and tree.pool.holds(value)
-  proved require prefixes.agrees(tree, tree.nodes.size)
-  claim never panics
-  claim terminates
-  claim every index: Size {
-    @by_values.has(index) == ((old @by_values).has(index) or mentions(tree, id, value, index))
-  }
-
-  text = tree.pool.get(value)
-  var searched = 0
-  while text.bytes[searched..].find(':') is some(distance) {
-    invariant 0 <= searched <= text.size
-    invariant every index: Size {
-      @by_values.has(index)
-        == ((old @by_values).has(index)
-          or (is_in_force(tree, id, index) and any at in 0..searched {
-            text[at] == ':' and is_prefix_at(text, at, tree.declarations[index].prefix)
-          }))
-    }
-
-    decreases text.size - searched
-
-    colon = searched + distance
-    if prefix_at(text, colon) is some(prefix) and prefixes.get(id, prefix) is some(index) {
-      @by_values.add(index)
-    }
-
-    searched = colon + 1
-  }
-}
-
 fn find_shared(tree: Tree, used: [Size], around: Around, edit matches: Matches) -> Set<Size> {
   proved require matches.agrees(tree, around.tree)
   proved require is_complete(tree) and every index in used { index < tree.declarations.size }
@@ -432,191 +293,4 @@ fn find_clashes(
     prefix = tree.declarations[index].prefix
     not fixed.has(index) and not shared.has(index) and not prefix.is_empty() and around.has(prefix)
   })
-}
-
-// The prefixes that a renaming can't use.
-data Taken {
-  declared: Set<Size> = Set(),  // The source's. They may be given up, so these are just positions.
-  written: Set<Text>,           // Those that would be mentioned, and the new ones so far.
-}
-
-spec fn Taken.has(self, prefixes: Prefixes, prefix: Str) -> Bool {
-  @written.has(prefix)
-    or (prefixes.position_of(prefix) is some(position) and @declared.has(position))
-}
-
-fn taken_prefixes(
-  tree: Tree,
-  element: Size,
-  used: [Size],
-  envelope: Tree,
-  edit matches: Matches,
-) -> Taken {
-  proved require is_complete(tree) and element < tree.nodes.size and matches.agrees(tree, envelope)
-  proved require every index in used { index < tree.declarations.size }
-  claim never panics
-  claim matches.agrees(tree, envelope)
-  claim every index in used {
-    result.has(matches.source_prefixes, tree.declarations[index].prefix)
-  }
-
-  claim every id in element..tree.nodes[element].end {
-    every prefix: Text {
-      if is_numbered(prefix) and is_mentioned(tree, id, prefix) { result.written.has(prefix) }
-    }
-  }
-
-  var taken = Taken { written: numbered_mentions(tree, element) }
-  for index in used { taken.declared.add(matches.position(tree, envelope, index)) }
-  taken
-}
-
-// Gives each declaration a new prefix. Those that had the same prefix still do.
-fn rename(
-  tree: Tree,
-  declarations: [Size],
-  take taken: Taken,
-  edit around: Around,
-  edit matches: Matches,
-) -> Map<Size, Text> {
-  spec prefixes = (old matches).source_prefixes
-  proved require is_complete(tree) and matches.agrees(tree, around.tree)
-  proved require every index in declarations {
-    index < tree.declarations.size and around.get(tree.declarations[index].prefix) is not none
-  }
-
-  claim never panics
-  claim terminates
-  claim matches.agrees(tree, around.tree) and identical(matches.source_prefixes, prefixes)
-  claim identical(around.tree, (old around).tree) and around.parent == (old around).parent
-  claim every index, _ in result { declarations.has(index) and index < tree.declarations.size }
-  claim every index in declarations { result.has(index) }
-
-  // A new prefix is never one that's in use, and no two prefixes get the same one.
-  claim every _, prefix in result { around.get(prefix) is none }
-  claim every _, prefix in result {
-    not (old taken).has(prefixes, prefix) and is_numbered(prefix)
-  }
-
-  claim every a, for_a in result {
-    every b, for_b in result {
-      if for_a == for_b { tree.declarations[a].prefix == tree.declarations[b].prefix }
-    }
-  }
-
-  var replacements = Map<Text, Text>(), renamed = Map<Size, Text>()
-  for index in declarations {
-    invariant matches.agrees(tree, around.tree) and identical(matches.source_prefixes, prefixes)
-    invariant identical(around.tree, (old around).tree) and around.parent == (old around).parent
-    invariant every each in (old taken).written { taken.written.has(each) }
-    invariant identical(taken.declared, (old taken).declared)
-    invariant every _, each in replacements {
-      taken.written.has(each)
-        and not (old taken).has(prefixes, each)
-        and around.get(each) is none
-        and is_numbered(each)
-    }
-
-    invariant every a, for_a in replacements {
-      every b, for_b in replacements { a == b or for_a != for_b }
-    }
-
-    invariant every each, prefix in renamed {
-      each < tree.declarations.size and replacements.get(tree.declarations[each].prefix) == prefix
-    }
-
-    prefix = tree.declarations[index].prefix
-    if not replacements.has(prefix) {
-      replacement = unused_prefix(tree, index, taken, edit around, edit matches)
-      taken.written.add(replacement)
-      replacements[prefix] = replacement
-    }
-
-    renamed[index] = replacements[prefix]
-  }
-
-  renamed
-}
-
-// Returns the first of p1, p2 and so on that's neither taken nor bound in `around`, for a
-// declaration of a prefix p that's bound there.
-fn unused_prefix(
-  tree: Tree,
-  index: Size,
-  taken: Taken,
-  edit around: Around,
-  edit matches: Matches,
-) -> Text {
-  spec prefixes = (old matches).source_prefixes
-  proved require is_complete(tree)
-    and matches.agrees(tree, around.tree)
-    and index < tree.declarations.size
-  proved require around.get(tree.declarations[index].prefix) is not none
-  claim never panics
-  claim terminates
-  claim matches.agrees(tree, around.tree) and identical(matches.source_prefixes, prefixes)
-  claim identical(around.tree, (old around).tree) and around.parent == (old around).parent
-  claim not taken.has(prefixes, result) and around.get(result) is none and is_numbered(result)
-
-  prefix = tree.declarations[index].prefix
-  stem = around.prefixes.position(prefix) else panic("the envelope has a prefix that clashes")
-  var number = 0
-  loop {
-    invariant matches.agrees(tree, around.tree)
-      and identical(matches.source_prefixes, prefixes)
-      and identical(around.prefixes, (old around).prefixes)
-    invariant identical(around.tree, (old around).tree) and around.parent == (old around).parent
-    invariant 0 <= number <= taken.written.size + prefixes.count() + around.tree.declarations.size
-    invariant every tried in 1..number + 1 {
-      is_used(prefix, tried, taken, prefixes, around.tree, around.parent)
-    }
-
-    decreases taken.written.size + prefixes.count() + around.tree.declarations.size - number
-
-    number = around.first_unbound(stem, number + 1)
-    if not (matches.numbered(tree, around.tree, index, number) is some(position)
-        and taken.declared.has(position)) {
-      candidate = "{prefix}{number}"
-      if not taken.written.has(candidate) { return candidate }
-    }
-
-    proof few_are_used(prefix, number, taken, prefixes, around.tree, around.parent)
-  }
-}
-
-spec fn is_used(
-  prefix: Str,
-  number: Int,
-  taken: Taken,
-  prefixes: Prefixes,
-  envelope: Tree,
-  node: Size,
-) -> Bool {
-  is_bound(envelope, node, prefix, number)
-    or (0 <= number <= Int.max_value() and taken.has(prefixes, "{prefix}{number}"))
-}
-
-proof fn few_are_used(
-  prefix: Str,
-  last: Int,
-  taken: Taken,
-  prefixes: Prefixes,
-  envelope: Tree,
-  node: Size,
-) {
-  require is_complete(envelope) and node < envelope.nodes.size and last >= 0
-  require every number in 1..last + 1 { is_used(prefix, number, taken, prefixes, envelope, node) }
-  claim last <= taken.written.size + prefixes.count() + envelope.declarations.size
-
-  keys = taken.written.items().map(each => each.key.bytes)
-    + range_list(0, prefixes.count()).map(position => prefixes.text_at(position).bytes)
-    + envelope.declarations.map(each => each.prefix.bytes)
-  prove every number in 1..last + 1 { keys.has(prefix.bytes + signed_decimal(number)) } by {
-    if is_bound(envelope, node, prefix, number) { is_declared(envelope, node, prefix, number) }
-    if prefixes.position_of("{prefix}{number}") is some(position) {
-      prove keys[taken.written.size + position] == prefix.bytes + signed_decimal(number)
-    }
-  }
-
-  pigeonhole(range_list(1, last + 1), number => prefix.bytes + signed_decimal(number), keys)
 }

@@ -7,7 +7,7 @@
 part proofs/runs
 
 import ../tree/prefixes { Prefixes }
-import ../tree/rules { declaration_at, declarations_start, is_complete, is_in_force }
+import ../tree/rules { declaration_at, is_complete, is_in_force, is_inside_declarer }
 import ../tree/tree { Tree }
 
 // `size` numbers in a row, whose prefixes are bound at each of the nodes from `start` up to `end`.

@@ -30,19 +30,6 @@ pub proof fn is_declared(tree: Tree, node: Int, prefix: Str, number: Int) {
     and tree.declarations[index].prefix == "{prefix}{number}"
 }
 
-// A declaration is only in force inside the element that has it.
-pub proof fn is_inside_declarer(tree: Tree, element: Size, id: Size, index: Size) {
-  require is_complete(tree) and element < tree.nodes.size and id < tree.nodes.size
-  require declarations_start(tree, element) <= index < declarations_start(tree, element + 1)
-  require is_in_force(tree, id, index)
-  decreases id
-  claim element <= id < tree.nodes[element].end
-
-  if id > element {
-    is_inside_declarer(tree, element, tree.nodes[id].parent, index)
-  }
-}
-
 // A descendant can declare a prefix again, but can't unbind it.
 proof fn stays_bound(tree: Tree, element: Size, id: Size, prefix: Str) {
   require is_complete(tree)

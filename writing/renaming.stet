@@ -1,0 +1,161 @@
+// Makes up a new prefix for each one that clashes with the envelope's, as in p1 for p.
+
+part proofs/renaming
+
+import ./around { Around }
+import ./matches { Matches }
+import ./mentions { is_mentioned, is_numbered, numbered_mentions }
+import ./runs { is_bound, is_declared }
+import ../tree/prefixes { Prefixes }
+import ../tree/rules { is_complete }
+import ../tree/tree { Tree }
+
+// The prefixes that a renaming can't use.
+pub data Taken {
+  declared: Set<Size> = Set(),  // The source's. They may be given up, so these are just positions.
+  written: Set<Text>,           // Those that would be mentioned, and the new ones so far.
+}
+
+spec fn Taken.has(self, prefixes: Prefixes, prefix: Str) -> Bool {
+  @written.has(prefix)
+    or (prefixes.position_of(prefix) is some(position) and @declared.has(position))
+}
+
+pub fn taken_prefixes(
+  tree: Tree,
+  element: Size,
+  used: [Size],
+  envelope: Tree,
+  edit matches: Matches,
+) -> Taken {
+  proved require is_complete(tree) and element < tree.nodes.size and matches.agrees(tree, envelope)
+  proved require every index in used { index < tree.declarations.size }
+  claim never panics
+  claim matches.agrees(tree, envelope)
+  claim every index in used {
+    result.has(matches.source_prefixes, tree.declarations[index].prefix)
+  }
+
+  claim every id in element..tree.nodes[element].end {
+    every prefix: Text {
+      if is_numbered(prefix) and is_mentioned(tree, id, prefix) { result.written.has(prefix) }
+    }
+  }
+
+  var taken = Taken { written: numbered_mentions(tree, element) }
+  for index in used { taken.declared.add(matches.position(tree, envelope, index)) }
+  taken
+}
+
+// Gives each declaration a new prefix. Those that had the same prefix still do.
+pub fn rename(
+  tree: Tree,
+  declarations: [Size],
+  take taken: Taken,
+  edit around: Around,
+  edit matches: Matches,
+) -> Map<Size, Text> {
+  spec prefixes = (old matches).source_prefixes
+  proved require is_complete(tree) and matches.agrees(tree, around.tree)
+  proved require every index in declarations {
+    index < tree.declarations.size and around.get(tree.declarations[index].prefix) is not none
+  }
+
+  claim never panics
+  claim terminates
+  claim matches.agrees(tree, around.tree) and identical(matches.source_prefixes, prefixes)
+  claim identical(around.tree, (old around).tree) and around.parent == (old around).parent
+  claim every index, _ in result { declarations.has(index) and index < tree.declarations.size }
+  claim every index in declarations { result.has(index) }
+
+  // A new prefix is never one that's in use, and no two prefixes get the same one.
+  claim every _, prefix in result { around.get(prefix) is none }
+  claim every _, prefix in result {
+    not (old taken).has(prefixes, prefix) and is_numbered(prefix)
+  }
+
+  claim every a, for_a in result {
+    every b, for_b in result {
+      if for_a == for_b { tree.declarations[a].prefix == tree.declarations[b].prefix }
+    }
+  }
+
+  var replacements = Map<Text, Text>(), renamed = Map<Size, Text>()
+  for index in declarations {
+    invariant matches.agrees(tree, around.tree) and identical(matches.source_prefixes, prefixes)
+    invariant identical(around.tree, (old around).tree) and around.parent == (old around).parent
+    invariant every each in (old taken).written { taken.written.has(each) }
+    invariant identical(taken.declared, (old taken).declared)
+    invariant every _, each in replacements {
+      taken.written.has(each)
+        and not (old taken).has(prefixes, each)
+        and around.get(each) is none
+        and is_numbered(each)
+    }
+
+    invariant every a, for_a in replacements {
+      every b, for_b in replacements { a == b or for_a != for_b }
+    }
+
+    invariant every each, prefix in renamed {
+      each < tree.declarations.size and replacements.get(tree.declarations[each].prefix) == prefix
+    }
+
+    prefix = tree.declarations[index].prefix
+    if not replacements.has(prefix) {
+      replacement = unused_prefix(tree, index, taken, edit around, edit matches)
+      taken.written.add(replacement)
+      replacements[prefix] = replacement
+    }
+
+    renamed[index] = replacements[prefix]
+  }
+
+  renamed
+}
+
+// Returns the first of p1, p2 and so on that's neither taken nor bound in `around`, for a
+// declaration of a prefix p that's bound there.
+fn unused_prefix(
+  tree: Tree,
+  index: Size,
+  taken: Taken,
+  edit around: Around,
+  edit matches: Matches,
+) -> Text {
+  spec prefixes = (old matches).source_prefixes
+  proved require is_complete(tree)
+    and matches.agrees(tree, around.tree)
+    and index < tree.declarations.size
+  proved require around.get(tree.declarations[index].prefix) is not none
+  claim never panics
+  claim terminates
+  claim matches.agrees(tree, around.tree) and identical(matches.source_prefixes, prefixes)
+  claim identical(around.tree, (old around).tree) and around.parent == (old around).parent
+  claim not taken.has(prefixes, result) and around.get(result) is none and is_numbered(result)
+
+  prefix = tree.declarations[index].prefix
+  stem = around.prefixes.position(prefix) else panic("the envelope has a prefix that clashes")
+  var number = 0
+  loop {
+    invariant matches.agrees(tree, around.tree)
+      and identical(matches.source_prefixes, prefixes)
+      and identical(around.prefixes, (old around).prefixes)
+    invariant identical(around.tree, (old around).tree) and around.parent == (old around).parent
+    invariant 0 <= number <= taken.written.size + prefixes.count() + around.tree.declarations.size
+    invariant every tried in 1..number + 1 {
+      is_used(prefix, tried, taken, prefixes, around.tree, around.parent)
+    }
+
+    decreases taken.written.size + prefixes.count() + around.tree.declarations.size - number
+
+    number = around.first_unbound(stem, number + 1)
+    if not (matches.numbered(tree, around.tree, index, number) is some(position)
+        and taken.declared.has(position)) {
+      candidate = "{prefix}{number}"
+      if not taken.written.has(candidate) { return candidate }
+    }
+
+    proof few_are_used(prefix, number, taken, prefixes, around.tree, around.parent)
+  }
+}

@@ -1,0 +1,144 @@
+// Finds the declarations that an element's names, values and text depend on.
+
+import ./mentions { has_prefix, is_mentioned, is_prefix_at, prefix_at }
+import ../tree/pool { Span }
+import ../tree/prefixes { Prefixes }
+import ../tree/rules { attributes_start, is_complete, is_in_force }
+import ../tree/tree { Tree }
+
+// Whether a node or one of its attributes has a name that needs this declaration.
+pub spec fn name_needs(tree: Tree, id: Int, index: Size) -> Bool {
+  opaque
+
+  0 <= id < tree.nodes.size
+    and ((tree.nodes[id].kind == :element and tree.nodes[id].declaration == index)
+      or any at in attributes_start(tree, id)..attributes_start(tree, id + 1) {
+        at < tree.attributes.size and tree.attributes[at].declaration == index
+      })
+}
+
+// Whether a node's text, or the value of one of its attributes, needs this declaration.
+pub spec fn value_needs(tree: Tree, id: Int, index: Size) -> Bool {
+  opaque
+
+  0 <= id < tree.nodes.size
+    and ((is_in_force(tree, id, index) and is_mentioned(tree, id, tree.declarations[index].prefix))
+      or any at in attributes_start(tree, id)..attributes_start(tree, id + 1) {
+        at < tree.attributes.size and tree.attributes[at].type_declaration == index
+      })
+}
+
+// The declarations that an element and its descendants refer to.
+pub data Uses { by_names: Set<Size> = Set(), by_values: Set<Size> = Set() }
+
+pub fn Uses.in_order(self) -> List<Size> {
+  claim every index: Size {
+    result.has(index) == (@by_names.has(index) or @by_values.has(index))
+  }
+
+  claim every later in 0..result.size {
+    every earlier in 0..later { result[earlier] <= result[later] }
+  }
+
+  @by_names.union(@by_values).into_list().sorted()
+}
+
+pub fn find_uses(tree: Tree, prefixes: Prefixes, element: Size) -> Uses {
+  proved require prefixes.agrees(tree, tree.nodes.size)
+  proved require is_complete(tree) and element < tree.nodes.size
+  claim every index: Size {
+    result.by_names.has(index)
+      == any id in element..tree.nodes[element].end { name_needs(tree, id, index) }
+  }
+
+  claim every index: Size {
+    result.by_values.has(index)
+      == any id in element..tree.nodes[element].end { value_needs(tree, id, index) }
+  }
+
+  end = tree.nodes[element].end
+  var found = Uses {}
+  for id in element..end { found.add_node(tree, prefixes, id) }
+
+  found
+}
+
+fn Uses.add_node(edit self, tree: Tree, prefixes: Prefixes, id: Size) {
+  proved require prefixes.agrees(tree, tree.nodes.size)
+  proved require is_complete(tree) and id < tree.nodes.size
+  claim never panics
+  claim every index: Size {
+    @by_names.has(index) == ((old @by_names).has(index) or name_needs(tree, id, index))
+  }
+
+  claim every index: Size {
+    @by_values.has(index) == ((old @by_values).has(index) or value_needs(tree, id, index))
+  }
+
+  node = tree.nodes[id]
+  if node.kind == :element and node.declaration is some(index) { @by_names.add(index) }
+  if node.kind == :text { @add_mentions(tree, prefixes, id, node.content) }
+
+  spec first = attributes_start(tree, id)
+  spec names = @by_names
+  spec values = @by_values
+  for count, attribute in tree.attributes_of(id) {
+    invariant every index: Size {
+      @by_names.has(index)
+        == (names.has(index) or any at in first..first + count {
+          at < tree.attributes.size and tree.attributes[at].declaration == index
+        })
+    }
+
+    invariant every index: Size {
+      @by_values.has(index)
+        == (values.has(index) or any at in first..first + count {
+          at < tree.attributes.size
+            and (tree.attributes[at].type_declaration == index
+              or mentions(tree, id, tree.attributes[at].value, index))
+        })
+    }
+
+    if attribute.declaration is some(index) { @by_names.add(index) }
+    if attribute.type_declaration is some(index) { @by_values.add(index) }
+    @add_mentions(tree, prefixes, id, attribute.value)
+  }
+}
+
+// Whether a value or a text at a node mentions this declaration.
+spec fn mentions(tree: Tree, id: Int, value: Span, index: Size) -> Bool {
+  is_in_force(tree, id, index)
+    and has_prefix(tree.pool.bytes_in(value), tree.declarations[index].prefix)
+}
+
+fn Uses.add_mentions(edit self, tree: Tree, prefixes: Prefixes, id: Size, value: Span) {
+  proved require is_complete(tree) and id < tree.nodes.size and tree.pool.holds(value)
+  proved require prefixes.agrees(tree, tree.nodes.size)
+  claim never panics
+  claim terminates
+  claim every index: Size {
+    @by_values.has(index) == ((old @by_values).has(index) or mentions(tree, id, value, index))
+  }
+
+  text = tree.pool.get(value)
+  var searched = 0
+  while text.bytes[searched..].find(':') is some(distance) {
+    invariant 0 <= searched <= text.size
+    invariant every index: Size {
+      @by_values.has(index)
+        == ((old @by_values).has(index)
+          or (is_in_force(tree, id, index) and any at in 0..searched {
+            text[at] == ':' and is_prefix_at(text, at, tree.declarations[index].prefix)
+          }))
+    }
+
+    decreases text.size - searched
+
+    colon = searched + distance
+    if prefix_at(text, colon) is some(prefix) and prefixes.get(id, prefix) is some(index) {
+      @by_values.add(index)
+    }
+
+    searched = colon + 1
+  }
+}
