@@ -10,11 +10,11 @@ import ./model { Namespaces, Seen, SeenNode }
 import ./output { Output }
 import ./plan { Plan }
 import ./uses { name_needs, value_needs }
-import ../tree/names { local_part_of, prefix_of, split_name }
+import ../tree/names { local_part_of, prefix_of }
 import ../tree/prefixes { Prefixes }
 import ../tree/rules {
-  attributes_start, declaration_at, declarations_start, declared_namespace, declares, is_complete,
-  is_declaration, is_in_force, is_indexed, is_resolved,
+  attribute_is_resolved, attributes_start, declaration_at, declarations_start, declared_namespace,
+  declares, is_complete, is_declaration, is_in_force, is_indexed, is_resolved,
 }
 import ../tree/steps { are_subtrees, steps }
 import ../tree/tree { Tree }
@@ -253,12 +253,13 @@ fn Writer.prefix(self, id: Size, declaration: Size?) -> Str {
 // which may be long, and may not be written.
 fn local_part(tree: Tree, name: Str, declaration: Size?) -> Str {
   proved require is_declaration(tree, declaration)
-  proved require if declaration is some(index) {
-    tree.declarations[index].prefix == prefix_of(name)
+  proved require match declaration {
+    some(index) => tree.declarations[index].prefix == prefix_of(name)
+    none => prefix_of(name).is_empty()
   }
 
   claim never panics
   claim result == local_part_of(name)
 
-  split_name(name[tree.prefix_size(declaration)..]).1
+  name[tree.prefix_size(declaration)..].trim_prefix(":")
 }

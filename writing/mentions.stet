@@ -2,7 +2,7 @@
 // what's meant as a name, so we go by looks.
 
 import ../tree/names { is_name_char, is_name_start }
-import ../tree/rules { attributes_start, is_complete }
+import ../tree/rules { attributes_start, is_complete, is_indexed }
 import ../tree/tree { Tree }
 
 // Whether a text node, or one of an element's values, mentions a prefix, given that it's declared
@@ -60,95 +60,93 @@ spec fn char_at(text: [u8], at: Int) -> Char? {
   Char.of(try u32.of(utf8_point(text, at)))
 }
 
-// Whether a prefix ends in a digit, as those that a renaming makes do.
-pub spec fn is_numbered(prefix: [u8]) -> Bool { prefix.last() is some('0'..='9') }
+// A colon in a value or a text, which is where a mention can be.
+pub type Colon { pub readonly text: Str, pub readonly at: Size }
+  claim @at < @text.size and @text[@at] == ':'
 
-// Returns the numbered prefixes that an element would mention, if they were declared.
-pub fn numbered_mentions(tree: Tree, element: Size) -> Set<Text> {
-  proved require is_complete(tree) and element < tree.nodes.size
-  claim never panics
-  claim terminates
-  claim every id in element..tree.nodes[element].end {
-    every prefix: Text {
-      if is_numbered(prefix) and is_mentioned(tree, id, prefix) { result.has(prefix) }
+// Goes through the colons in a text node, or in the values of an element's attributes.
+pub type Colons {
+  tree: read Tree,
+  text: Str,           // The text or the value that's being searched.
+  searched: Size = 0,  // How many of its bytes have been.
+  next_attribute: Size,
+  end_attribute: Size,
+}
+  claim is_indexed(@tree) and @searched <= @text.size
+  claim @next_attribute <= @end_attribute <= @tree.attributes.size
+
+// Whether a prefix is at one of the colons that are still to come.
+pub spec fn Colons.will_find(self, prefix: [u8]) -> Bool {
+  opaque
+
+  any colon in @searched..@text.size { @text[colon] == ':' and is_prefix_at(@text, colon, prefix) }
+    or any at in @next_attribute..@end_attribute {
+      has_prefix(@tree.pool.bytes_in(@tree.attributes[at].value), prefix)
     }
-  }
-
-  var found = Set<Text>()
-  for id in element..tree.nodes[element].end { add_numbered_at(edit found, tree, id) }
-
-  found
 }
 
-fn add_numbered_at(edit found: Set<Text>, tree: Tree, id: Size) {
+pub spec fn Colons.values_left(self) -> Int { @end_attribute - @next_attribute }
+
+pub spec fn Colons.bytes_left(self) -> Int { @text.size - @searched }
+
+pub inline fn Colons.new(tree: Tree, id: Size) -> Colons {
   proved require is_complete(tree) and id < tree.nodes.size
   claim never panics
-  claim terminates
-  claim every prefix: Text {
-    found.has(prefix)
-      == ((old found).has(prefix) or (is_numbered(prefix) and is_mentioned(tree, id, prefix)))
-  }
+  claim every prefix: Text { result.will_find(prefix) == is_mentioned(tree, id, prefix) }
 
-  if tree.nodes[id].kind == :text { add_numbered(edit found, tree.content(id)) }
-
-  spec first = attributes_start(tree, id)
-  spec before = found
-  for count, attribute in tree.attributes_of(id) {
-    invariant every prefix: Text {
-      found.has(prefix)
-        == (before.has(prefix)
-          or (is_numbered(prefix) and any at in first..first + count {
-            at < tree.attributes.size
-              and has_prefix(tree.pool.bytes_in(tree.attributes[at].value), prefix)
-          }))
-    }
-
-    add_numbered(edit found, tree.pool.get(attribute.value))
+  Colons {
+    tree,
+    text: if tree.nodes[id].kind == :text { tree.content(id) } else { "" },
+    next_attribute: tree.attributes_from(id),
+    end_attribute: tree.attributes_from(id + 1),
   }
 }
 
-fn add_numbered(edit found: Set<Text>, text: Str) {
+pub inline fn Colons.next(edit self) -> Colon? {
+  spec was = old self
   claim never panics
   claim terminates
   claim every prefix: Text {
-    found.has(prefix)
-      == ((old found).has(prefix) or (is_numbered(prefix) and has_prefix(text, prefix)))
+    was.will_find(prefix)
+      == (result is some(colon)
+        and (is_prefix_at(colon.text, colon.at, prefix) or @will_find(prefix)))
   }
 
-  var searched = 0
-  while text.bytes[searched..].find(':') is some(distance) {
-    invariant every prefix: Text {
-      found.has(prefix)
-        == ((old found).has(prefix)
-          or (is_numbered(prefix)
-            and any at in 0..searched { text[at] == ':' and is_prefix_at(text, at, prefix) }))
+  claim result is none or (@values_left(), @bytes_left()) < (was.values_left(), was.bytes_left())
+
+  loop {
+    invariant every prefix: Text { @will_find(prefix) == was.will_find(prefix) }
+    invariant (@values_left(), @bytes_left()) <= (was.values_left(), was.bytes_left())
+    decreases @values_left()
+
+    if @searched < @text.size and @text.bytes[@searched..].find(':') is some(distance) {
+      at = @searched + distance
+      @searched = at + 1
+      return Colon { text: @text, at }
     }
 
-    decreases text.size - searched
-
-    colon = searched + distance
-    if colon > 0 and text[colon - 1].is_digit() and prefix_at(text, colon) is some(prefix) {
-      found.add(prefix)
-    }
-
-    searched = colon + 1
+    if @next_attribute == @end_attribute { return none }
+    @text = @tree.pool.get(@tree.attributes[@next_attribute].value)
+    @searched = 0
+    @next_attribute += 1
   }
 }
 
-// Returns what looks like a prefix at a colon, whether or not it's declared. It reads back no
-// further than the colon before, so trying every colon takes time in proportion to the text.
-pub fn prefix_at(text: Str, colon: Size) -> Str? {
-  proved require colon < text.size and text[colon] == ':'
+pub fn Colon.follows_digit(self) -> Bool { @at > 0 and @text[@at - 1].is_digit() }
+
+// Returns what looks like a prefix here, whether or not it's declared. It reads back no further
+// than the colon before, so trying every colon takes time in proportion to the text.
+pub inline fn Colon.prefix(self) -> Str? {
   claim never panics
   claim terminates
-  claim every prefix: Text { is_prefix_at(text, colon, prefix) == (result == prefix) }
+  claim every prefix: Text { is_prefix_at(@text, @at, prefix) == (result == prefix) }
 
-  var after = text[colon + 1..]
+  var after = @text[@at + 1..]
   next = try after.next_char()
   if next != '*' and not is_name_start(next) { return none }
 
-  start = run_start(text, colon)
-  if start == colon { none } else { text[start..colon] }
+  start = run_start(@text, @at)
+  if start == @at { none } else { @text[start..@at] }
 }
 
 // Returns where the run of name characters that ends at `end` begins.

@@ -4,7 +4,7 @@ part proofs/renaming
 
 import ./around { Around }
 import ./matches { Matches }
-import ./mentions { is_mentioned, is_numbered, numbered_mentions }
+import ./mentions { Colons, is_mentioned }
 import ./runs { is_bound, is_declared }
 import ../tree/prefixes { Prefixes }
 import ../tree/rules { is_complete }
@@ -45,6 +45,48 @@ pub fn taken_prefixes(
   var taken = Taken { written: numbered_mentions(tree, element) }
   for index in used { taken.declared.add(matches.position(tree, envelope, index)) }
   taken
+}
+
+// Whether a prefix ends in a digit, as those that a renaming makes do.
+pub spec fn is_numbered(prefix: [u8]) -> Bool { prefix.last() is some('0'..='9') }
+
+// Returns the numbered prefixes that an element would mention, if they were declared.
+fn numbered_mentions(tree: Tree, element: Size) -> Set<Text> {
+  proved require is_complete(tree) and element < tree.nodes.size
+  claim never panics
+  claim terminates
+  claim every id in element..tree.nodes[element].end {
+    every prefix: Text {
+      if is_numbered(prefix) and is_mentioned(tree, id, prefix) { result.has(prefix) }
+    }
+  }
+
+  var found = Set<Text>()
+  for id in element..tree.nodes[element].end { add_numbered_at(edit found, tree, id) }
+
+  found
+}
+
+fn add_numbered_at(edit found: Set<Text>, tree: Tree, id: Size) {
+  proved require is_complete(tree) and id < tree.nodes.size
+  claim never panics
+  claim terminates
+  claim every prefix: Text {
+    found.has(prefix)
+      == ((old found).has(prefix) or (is_numbered(prefix) and is_mentioned(tree, id, prefix)))
+  }
+
+  var colons = Colons.new(tree, id)
+  while colons.next() is some(colon) {
+    invariant every prefix: Text {
+      (found.has(prefix) or (is_numbered(prefix) and colons.will_find(prefix)))
+        == ((old found).has(prefix) or (is_numbered(prefix) and is_mentioned(tree, id, prefix)))
+    }
+
+    decreases (colons.values_left(), colons.bytes_left())
+
+    if colon.follows_digit() and colon.prefix() is some(prefix) { found.add(prefix) }
+  }
 }
 
 // Gives each declaration a new prefix. Those that had the same prefix still do.

@@ -1,7 +1,6 @@
 // Finds the declarations that an element's names, values and text depend on.
 
-import ./mentions { has_prefix, is_mentioned, is_prefix_at, prefix_at }
-import ../tree/pool { Span }
+import ./mentions { Colons, is_mentioned }
 import ../tree/prefixes { Prefixes }
 import ../tree/rules { attributes_start, is_complete, is_in_force }
 import ../tree/tree { Tree }
@@ -77,12 +76,12 @@ fn Uses.add_node(edit self, tree: Tree, prefixes: Prefixes, id: Size) {
 
   node = tree.nodes[id]
   if node.kind == :element and node.declaration is some(index) { @by_names.add(index) }
-  if node.kind == :text { @add_mentions(tree, prefixes, id, node.content) }
 
   spec first = attributes_start(tree, id)
   spec names = @by_names
   spec values = @by_values
-  for count, attribute in tree.attributes_of(id) {
+  attributes = tree.attributes_of(id)
+  for count, attribute in attributes {
     invariant every index: Size {
       @by_names.has(index)
         == (names.has(index) or any at in first..first + count {
@@ -93,52 +92,43 @@ fn Uses.add_node(edit self, tree: Tree, prefixes: Prefixes, id: Size) {
     invariant every index: Size {
       @by_values.has(index)
         == (values.has(index) or any at in first..first + count {
-          at < tree.attributes.size
-            and (tree.attributes[at].type_declaration == index
-              or mentions(tree, id, tree.attributes[at].value, index))
+          at < tree.attributes.size and tree.attributes[at].type_declaration == index
         })
     }
 
     if attribute.declaration is some(index) { @by_names.add(index) }
     if attribute.type_declaration is some(index) { @by_values.add(index) }
-    @add_mentions(tree, prefixes, id, attribute.value)
   }
+
+  if node.kind == :text or not attributes.is_empty() { @add_mentions(tree, prefixes, id) }
 }
 
-// Whether a value or a text at a node mentions this declaration.
-spec fn mentions(tree: Tree, id: Int, value: Span, index: Size) -> Bool {
-  is_in_force(tree, id, index)
-    and has_prefix(tree.pool.bytes_in(value), tree.declarations[index].prefix)
+// Whether a node's text, or one of its values, mentions this declaration.
+spec fn mentions(tree: Tree, id: Int, index: Size) -> Bool {
+  is_in_force(tree, id, index) and is_mentioned(tree, id, tree.declarations[index].prefix)
 }
 
-fn Uses.add_mentions(edit self, tree: Tree, prefixes: Prefixes, id: Size, value: Span) {
-  proved require is_complete(tree) and id < tree.nodes.size and tree.pool.holds(value)
+fn Uses.add_mentions(edit self, tree: Tree, prefixes: Prefixes, id: Size) {
+  proved require is_complete(tree) and id < tree.nodes.size
   proved require prefixes.agrees(tree, tree.nodes.size)
   claim never panics
   claim terminates
   claim every index: Size {
-    @by_values.has(index) == ((old @by_values).has(index) or mentions(tree, id, value, index))
+    @by_values.has(index) == ((old @by_values).has(index) or mentions(tree, id, index))
   }
 
-  text = tree.pool.get(value)
-  var searched = 0
-  while text.bytes[searched..].find(':') is some(distance) {
-    invariant 0 <= searched <= text.size
+  var colons = Colons.new(tree, id)
+  while colons.next() is some(colon) {
     invariant every index: Size {
-      @by_values.has(index)
-        == ((old @by_values).has(index)
-          or (is_in_force(tree, id, index) and any at in 0..searched {
-            text[at] == ':' and is_prefix_at(text, at, tree.declarations[index].prefix)
-          }))
+      (@by_values.has(index)
+          or (is_in_force(tree, id, index) and colons.will_find(tree.declarations[index].prefix)))
+        == ((old @by_values).has(index) or mentions(tree, id, index))
     }
 
-    decreases text.size - searched
+    decreases (colons.values_left(), colons.bytes_left())
 
-    colon = searched + distance
-    if prefix_at(text, colon) is some(prefix) and prefixes.get(id, prefix) is some(index) {
+    if colon.prefix() is some(prefix) and prefixes.get(id, prefix) is some(index) {
       @by_values.add(index)
     }
-
-    searched = colon + 1
   }
 }

@@ -121,7 +121,7 @@ proof fn can_write_attribute(
 
   attribute = tree.attributes[at]
   claim can_name(tree, plan, id, attribute.declaration, namespaces)
-  claim attribute.declaration is none or declares(tree, attribute.declaration, attribute.name)
+  claim attribute_is_resolved(tree, id, attribute)
   claim if attribute.declaration is some(index) {
     not name_prefix(tree, plan, id, index).is_empty()
   }
