@@ -9,13 +9,13 @@ import ./reading/encoding
 import ./reading/entities { Expansion }
 import ./reading/faults { ReadError, over_budget, position }
 import ./reading/reader
+import ./tree/indexed { IndexedTree }
 import ./tree/names { local_part_of, split_name, xml_namespace }
 import ./tree/pool { Budget }
-import ./tree/prefixes { Prefixes }
 import ./tree/rules { is_complete, namespace_at }
 import ./tree/tree { Kind, Tree, document_node }
 import ./writing/around { Around }
-import ./writing/edits { Edit, Rewrite, RewriteError, Source }
+import ./writing/edits { Edit, Rewrite, RewriteError }
 import ./writing/envelope { write_envelope }
 import ./writing/fragment { write_fragment }
 import ./writing/matches { Matches }
@@ -28,8 +28,7 @@ import ./writing/schedule { Schedule }
 
 // A checked document. It never changes, and doesn't refer to the bytes that it was read from. Its
 // nodes have ids that count up in document order, from 0 for the document itself.
-pub type Document { tree: Tree, prefixes: Prefixes, root_id: Size }
-  claim is_complete(@tree) and @prefixes.agrees(@tree, @tree.nodes.size)
+pub type Document { indexed: IndexedTree, root_id: Size }
 
 // The name of an element or an attribute. A namespace or a prefix that it doesn't have is empty.
 pub data Name { namespace_name: Str, prefix: Str, local: Str }
@@ -87,13 +86,12 @@ fn indexed(take tree: Tree) -> Document {
   claim result.text_size() == (old tree).pool.size()
 
   root_id = tree.nodes.find_where(node => node.kind == :element) else panic("a document has a root")
-  prefixes = Prefixes.new(tree)
-  Document { tree, prefixes, root_id }
+  Document { indexed: IndexedTree.new(tree), root_id }
 }
 
 // Returns how many bytes of text the document holds. That's all of its names, values, namespace
 // declarations, character data, comments and instructions, in UTF-8 and with entities expanded.
-export fn Document.text_size(self) -> Int { @tree.pool.size() }
+export fn Document.text_size(self) -> Int { @indexed.tree.pool.size() }
 
 // Returns the id of the root element.
 export fn Document.root(self) -> Int {
@@ -111,11 +109,11 @@ export fn Document.node(self, id: Int) -> Node? {
   claim never allocates
 
   claim if result is some(found) and found.kind == :element {
-    found.name.namespace_name == namespace_at(@tree, id, found.name.prefix)
+    found.name.namespace_name == namespace_at(@indexed.tree, id, found.name.prefix)
   }
 
-  node = try @tree.nodes.get(id)
-  content = @tree.content(id)
+  node = try @indexed.tree.nodes.get(id)
+  content = @indexed.tree.content(id)
   (name, text) = match node.kind {
     :element => (@name(content, node.declaration), "")
     :instruction => {
@@ -129,10 +127,10 @@ export fn Document.node(self, id: Int) -> Node? {
     kind: node.kind,
     name,
     text,
-    attribute_count: @tree.attributes_of(id).size,
+    attribute_count: @indexed.tree.attributes_of(id).size,
     parent: if id == document_node { none } else { node.parent },
-    first_child: @tree.first_child(id),
-    next_sibling: @tree.next_sibling(id),
+    first_child: @indexed.tree.first_child(id),
+    next_sibling: @indexed.tree.next_sibling(id),
   }
 }
 
@@ -145,15 +143,15 @@ export fn Document.attribute(self, element: Int, index: Int) -> Attribute? {
   claim if result is some(found) {
     name = found.name
     name.namespace_name
-      == if name.prefix.is_empty() { "" } else { namespace_at(@tree, element, name.prefix) }
+      == if name.prefix.is_empty() { "" } else { namespace_at(@indexed.tree, element, name.prefix) }
   }
 
   if not @is_element(element) { return none }
 
-  attribute = try @tree.attributes_of(element).get(index)
+  attribute = try @indexed.tree.attributes_of(element).get(index)
   Attribute {
-    name: @name(@tree.pool.get(attribute.name), attribute.declaration),
-    value: @tree.pool.get(attribute.value),
+    name: @name(@indexed.tree.pool.get(attribute.name), attribute.declaration),
+    value: @indexed.tree.pool.get(attribute.value),
   }
 }
 
@@ -164,29 +162,29 @@ export fn Document.find_child(self, parent: Int, namespace_name: Str, local: Str
   claim never allocates
 
   claim if result is some(id) { @is_child(id, parent, namespace_name, local) }
-  claim every id in 0..(result else @tree.nodes.size) {
+  claim every id in 0..(result else @indexed.tree.nodes.size) {
     not @is_child(id, parent, namespace_name, local)
   }
 
   // A sender chooses how long a namespace's name is, so it isn't compared again for each child.
-  namespace = try @tree.namespaces.position(namespace_name)
+  namespace = try @indexed.tree.namespaces.position(namespace_name)
   var next = (try @node(parent)).first_child
   while next is some(id) {
-    invariant if next is some(child) { child < @tree.nodes.size }
-    invariant if next is some(child) { child > 0 and @tree.nodes[child].parent == parent }
-    invariant every earlier in 0..(next else @tree.nodes.size) {
+    invariant if next is some(child) { child < @indexed.tree.nodes.size }
+    invariant if next is some(child) { child > 0 and @indexed.tree.nodes[child].parent == parent }
+    invariant every earlier in 0..(next else @indexed.tree.nodes.size) {
       not @is_child(earlier, parent, namespace_name, local)
     }
 
-    decreases @tree.nodes.size - (next else @tree.nodes.size)
+    decreases @indexed.tree.nodes.size - (next else @indexed.tree.nodes.size)
 
     if @is_element(id)
-        and @tree.namespace_of(@tree.nodes[id].declaration) == namespace
-        and split_name(@tree.content(id)).1 == local {
+        and @indexed.tree.namespace_of(@indexed.tree.nodes[id].declaration) == namespace
+        and split_name(@indexed.tree.content(id)).1 == local {
       return id
     }
 
-    next = @tree.next_sibling(id)
+    next = @indexed.tree.next_sibling(id)
   }
 
   none
@@ -194,11 +192,11 @@ export fn Document.find_child(self, parent: Int, namespace_name: Str, local: Str
 
 // Whether a node is an element that has this parent and this name.
 spec fn Document.is_child(self, id: Int, parent: Int, namespace_name: Str, local: Str) -> Bool {
-  node = @tree.nodes.get(id) else return false
+  node = @indexed.tree.nodes.get(id) else return false
   node.kind == :element
     and node.parent == parent
-    and namespace_in(@tree, node.declaration) == namespace_name
-    and local_part_of(@tree.pool.bytes_in(node.content)) == local
+    and namespace_in(@indexed.tree, node.declaration) == namespace_name
+    and local_part_of(@indexed.tree.pool.bytes_in(node.content)) == local
 }
 
 // Returns the namespace that a prefix stands for in an element, which is useful for a value such as
@@ -208,9 +206,13 @@ export fn Document.resolve_prefix(self, element: Int, prefix: Str) -> Str? {
   claim never panics
   claim terminates
   claim never allocates
-  claim if @is_element(element) { result == namespace_at(@tree, element, prefix) }
+  claim if @is_element(element) { result == namespace_at(@indexed.tree, element, prefix) }
 
-  if @is_element(element) { @prefixes.resolve(@tree, element, prefix) } else { none }
+  if @is_element(element) {
+    @indexed.prefixes.resolve(@indexed.tree, element, prefix)
+  } else {
+    none
+  }
 }
 
 // Writes an element as a document of its own, in UTF-8, with just the namespace declarations that
@@ -222,14 +224,14 @@ export fn Document.lift(self, element: Int) -> Text fails MoveError uses nothing
 
   // What's written is the element and nothing else, with every name and mention in the namespace
   // that it had.
-  claim before Output.finish(out) { element >= 0 and out.seen.is_lifted(@tree, element) }
+  claim before Output.finish(out) { element >= 0 and out.seen.is_lifted(@indexed.tree, element) }
   claim if succeeds { Output.finish returned result }
 
   if not @is_element(element) { fail :not_an_element }
   var out = Output.new()
-  var around = Around.new(@tree, @prefixes, document_node)
-  var matches = Matches.new(@prefixes, @prefixes)
-  write_fragment(edit out, @tree, @prefixes, element, edit around, edit matches)
+  var around = Around.new(@indexed, document_node)
+  var matches = Matches.new(@indexed.prefixes, @indexed.prefixes)
+  write_fragment(edit out, @indexed.tree, @indexed.prefixes, element, edit around, edit matches)
   out.finish()
 }
 
@@ -241,32 +243,29 @@ export fn Document.insert(self, place: Place, source: Document, element: Int) ->
     fails MoveError uses nothing {
   claim never panics
   claim terminates
-  claim succeeds == (source.is_element(element) and parent_at(@tree, place) is not none)
+  claim succeeds == (source.is_element(element) and parent_at(@indexed.tree, place) is not none)
 
   // What's written is the envelope with the element at its place, and with every name and mention
   // of both in the namespace that it had.
   claim before Output.finish(out) {
-    parent_at(@tree, place) is some(parent)
+    parent_at(@indexed.tree, place) is some(parent)
       and element >= 0
-      and out.seen.is_inserted(@tree, parent, node_after(@tree, place), source.tree, element)
+      and out.seen.is_inserted(
+        @indexed.tree,
+        parent,
+        node_after(@indexed.tree, place),
+        source.indexed.tree,
+        element,
+      )
   }
 
   claim if succeeds { Output.finish returned result }
 
   if not source.is_element(element) { fail :not_an_element }
-  (parent, next_step) = find_place(@tree, place) else fail :bad_place
+  (parent, next_step) = find_place(@indexed.tree, place) else fail :bad_place
 
   var out = Output.new()
-  write_envelope(
-    edit out,
-    @tree,
-    @prefixes,
-    parent,
-    next_step,
-    source.tree,
-    source.prefixes,
-    element,
-  )
+  write_envelope(edit out, @indexed, parent, next_step, source.indexed, element)
   out.finish()
 }
 
@@ -291,28 +290,31 @@ export fn Document.rewrite(self, sources: [Document], edits: [Edit], limit: Int)
 
   // Counting first means that a refusal holds no text, and a result takes just its own size.
   var counter = Output.counter()
-  write_rewritten(edit counter, rewrite, @prefixes, schedule, limit)
+  write_rewritten(edit counter, rewrite, schedule, limit)
 
   var out = Output.new(counter.size())
-  write_rewritten(edit out, rewrite, @prefixes, schedule, limit)
+  write_rewritten(edit out, rewrite, schedule, limit)
   out.finish()
 }
 
 fn Document.with_edits(self, sources: [Document], edits: [Edit]) -> Rewrite {
-  claim identical(result.envelope, @tree) and result.edits == edits
+  claim identical(result.envelope, @indexed) and result.edits == edits
   claim result.sources.size == sources.size
-  claim every k, source in sources { identical(result.sources[k].tree, source.tree) }
+  claim every k, source in sources { identical(result.sources[k], source.indexed) }
 
-  Rewrite {
-    envelope: @tree,
-    sources: sources.map(source => Source.new(source.tree, source.prefixes)),
-    edits,
-  }
+  var borrowed = List<read IndexedTree>()
+  borrowed.reserve(sources.size)
+  for source in sources { borrowed.push(source.indexed) }
+  Rewrite { envelope: @indexed, sources: borrowed, edits }
 }
 
-fn Document.is_element(self, id: Int) -> Bool { @tree.is_element(id) }
+fn Document.is_element(self, id: Int) -> Bool { @indexed.tree.is_element(id) }
 
 fn Document.name(self, written: Str, declaration: Size?) -> Name {
   (prefix, local) = split_name(written)
-  Name { namespace_name: @tree.namespace_name(@tree.namespace_of(declaration)), prefix, local }
+  Name {
+    namespace_name: @indexed.tree.namespace_name(@indexed.tree.namespace_of(declaration)),
+    prefix,
+    local,
+  }
 }

@@ -20,10 +20,10 @@ spec fn Document.attribute_text_given(self, element: Size, index: Int) -> Int {
 
 // Whatever a caller gets from the first `count` nodes and their attributes is part of `text_size`.
 pub proof fn all_text_is_counted(document: Document, count: Size) {
-  require count <= document.tree.nodes.size
+  require count <= document.indexed.tree.nodes.size
   claim range_list(0, count).sum(id => document.text_given(id)) <= document.text_size()
 
-  tree = document.tree
+  tree = document.indexed.tree
   text_is_from_spans(document, count)
   built_ins_are_held(tree)
   prove tree.nodes[..count].sum(node => node.content.size())
@@ -40,9 +40,9 @@ proof fn built_ins_are_held(tree: Tree) {
 }
 
 proof fn text_is_from_spans(document: Document, count: Size) {
-  require count <= document.tree.nodes.size
+  require count <= document.indexed.tree.nodes.size
 
-  tree = document.tree
+  tree = document.indexed.tree
   claim range_list(0, count).sum(id => document.text_given(id))
     <= tree.nodes[..count].sum(node => node.content.size())
       + tree.attributes[..tree.attributes_from(count)].sum(
@@ -56,9 +56,9 @@ proof fn text_is_from_spans(document: Document, count: Size) {
 }
 
 proof fn node_text_is_from_spans(document: Document, id: Size) {
-  require id < document.tree.nodes.size
+  require id < document.indexed.tree.nodes.size
 
-  tree = document.tree
+  tree = document.indexed.tree
   claim document.text_given(id)
     <= tree.nodes[id].content.size()
       + tree.attributes_of(id).sum(attribute => attribute.name.size() + attribute.value.size())

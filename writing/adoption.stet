@@ -82,9 +82,9 @@ pub fn Adoption.new(
   edit around: Around,
   edit matches: Matches,
 ) -> Adoption {
-  spec envelope = (old around).tree
+  spec envelope = (old around).envelope.tree
   spec parent = (old around).parent
-  proved require is_complete(tree) and matches.agrees(tree, around.tree)
+  proved require is_complete(tree) and matches.agrees(tree, around.envelope.tree)
   proved require every index in mentioned { index < tree.declarations.size }
   proved require every index in named {
     index < tree.declarations.size
@@ -94,13 +94,13 @@ pub fn Adoption.new(
 
   claim never panics
   claim terminates
-  claim identical(around.tree, envelope) and around.parent == parent
+  claim identical(around.envelope.tree, envelope) and around.parent == parent
   claim matches.agrees(tree, envelope) and result.is_for(tree)
   claim result.follows(tree, named, mentioned, shared, envelope, parent)
 
   var adoption = Adoption {}
   for index in named {
-    invariant identical(around.tree, envelope) and around.parent == parent
+    invariant identical(around.envelope.tree, envelope) and around.parent == parent
     invariant matches.agrees(tree, envelope) and adoption.has_offers(tree, envelope, parent)
     invariant every each: Size {
       adoption.takers.has(each)
@@ -122,13 +122,14 @@ pub fn Adoption.new(
 }
 
 fn Adoption.add(edit self, tree: Tree, index: Size, edit around: Around, edit matches: Matches) {
-  spec envelope = (old around).tree
+  spec envelope = (old around).envelope.tree
   spec parent = (old around).parent
   proved require is_complete(tree) and index < tree.declarations.size
-  proved require matches.agrees(tree, around.tree) and @has_offers(tree, around.tree, around.parent)
+  proved require matches.agrees(tree, around.envelope.tree)
+    and @has_offers(tree, around.envelope.tree, around.parent)
   claim never panics
   claim terminates
-  claim identical(around.tree, envelope) and around.parent == parent
+  claim identical(around.envelope.tree, envelope) and around.parent == parent
   claim matches.agrees(tree, envelope) and @has_offers(tree, envelope, parent)
   claim every each: Size {
     @takers.has(each)
@@ -140,7 +141,10 @@ fn Adoption.add(edit self, tree: Tree, index: Size, edit around: Around, edit ma
   namespace = tree.namespace_of(index)
   if not @offers.has(namespace) {
     declaration = around.declaration_for(tree, namespace, edit matches) else return
-    @offers[namespace] = Offer { prefix: around.tree.declarations[declaration].prefix, declaration }
+    @offers[namespace] = Offer {
+      prefix: around.envelope.tree.declarations[declaration].prefix,
+      declaration,
+    }
   }
 
   @takers.add(index)

@@ -6,7 +6,7 @@
 
 part proofs/candidates
 
-import ../tree/prefixes { Prefixes }
+import ../tree/indexed { IndexedTree }
 import ../tree/rules {
   declaration_at, declarations_start, is_complete, is_declared_on, is_in_force,
 }
@@ -78,36 +78,28 @@ pub spec fn Candidates.agrees(self, tree: Tree) -> Bool {
 }
 
 // Returns the declaration to use for a namespace at a node.
-pub fn Candidates.first(
-  edit self,
-  tree: Tree,
-  prefixes: Prefixes,
-  node: Size,
-  namespace: Size,
-) -> Size? {
-  proved require is_complete(tree) and prefixes.agrees(tree, tree.nodes.size)
+pub fn Candidates.first(edit self, envelope: IndexedTree, node: Size, namespace: Size) -> Size? {
+  spec tree = envelope.tree
   proved require node < tree.nodes.size and @agrees(tree)
   claim never panics
   claim terminates
   claim result == first_candidate(tree, node, namespace) and @agrees(tree)
 
-  @move_to(tree, prefixes, node)
+  @move_to(envelope, node)
   edit heap = @heaps.get(namespace) else return none
-  drop_to_first(edit heap, tree, prefixes, node, namespace)
+  drop_to_first(edit heap, envelope, node, namespace)
 }
 
 // Drops what's no longer in force from the top of a namespace's heap, and returns what's left
 // there.
 fn drop_to_first(
   edit heap: Heap<Candidate>,
-  tree: Tree,
-  prefixes: Prefixes,
+  envelope: IndexedTree,
   node: Size,
   namespace: Size,
 ) -> Size? {
-  proved require is_complete(tree)
-    and prefixes.agrees(tree, tree.nodes.size)
-    and node < tree.nodes.size
+  spec tree = envelope.tree
+  proved require node < tree.nodes.size
   proved require is_heap_for(heap.items(), tree, namespace)
     and has_all(heap.items(), tree, node, namespace)
   claim never panics
@@ -121,7 +113,7 @@ fn drop_to_first(
     decreases heap.size
 
     index = top.declaration
-    if prefixes.get(node, tree.declarations[index].prefix) == index {
+    if envelope.prefixes.get(node, envelope.tree.declarations[index].prefix) == index {
       proof top_is_first(heap.items(), tree, node, namespace)
       return index
     }
@@ -133,8 +125,8 @@ fn drop_to_first(
 }
 
 // A prefix can only differ between two nodes if it's declared on the way from one to the other.
-fn Candidates.move_to(edit self, tree: Tree, prefixes: Prefixes, node: Size) {
-  proved require is_complete(tree) and prefixes.agrees(tree, tree.nodes.size)
+fn Candidates.move_to(edit self, envelope: IndexedTree, node: Size) {
+  spec tree = envelope.tree
   proved require node < tree.nodes.size and @agrees(tree)
   claim never panics
   claim terminates
@@ -146,8 +138,8 @@ fn Candidates.move_to(edit self, tree: Tree, prefixes: Prefixes, node: Size) {
     invariant @has_all_but(tree, node, earlier, later)
     decreases earlier + later
 
-    @add_declared(tree, prefixes, node, later)
-    parent = tree.nodes[later].parent
+    @add_declared(envelope, node, later)
+    parent = envelope.tree.nodes[later].parent
     (earlier, later) = (min(earlier, parent), max(earlier, parent))
   }
 
@@ -155,19 +147,23 @@ fn Candidates.move_to(edit self, tree: Tree, prefixes: Prefixes, node: Size) {
 }
 
 // Adds what each prefix that an element declares refers to at a node.
-fn Candidates.add_declared(edit self, tree: Tree, prefixes: Prefixes, node: Size, element: Size) {
-  proved require is_complete(tree) and prefixes.agrees(tree, tree.nodes.size)
+fn Candidates.add_declared(edit self, envelope: IndexedTree, node: Size, element: Size) {
+  spec tree = envelope.tree
   proved require node < tree.nodes.size and element < tree.nodes.size and @are_in_order(tree)
   claim never panics
   claim @are_in_order(tree) and @keeps(old self, tree)
   claim @has_declared(tree, node, element, declarations_start(tree, element + 1))
 
-  for own in tree.declarations_from(element)..tree.declarations_from(element + 1) {
+  for own in envelope.tree.declarations_from(element)..envelope.tree.declarations_from(
+    element + 1
+  ) {
     invariant @are_in_order(tree)
       and @keeps(old self, tree)
       and @has_declared(tree, node, element, own)
 
-    if prefixes.get(node, tree.declarations[own].prefix) is some(index) { @add(tree, index) }
+    if envelope.prefixes.get(node, envelope.tree.declarations[own].prefix) is some(index) {
+      @add(envelope.tree, index)
+    }
   }
 }
 

@@ -4,12 +4,12 @@ import ../reading/reader { read_tree }
 // Returns the prefix that's found for the namespace N at each of some nodes, in one search after
 // another.
 fn found(xml: Str, nodes: [Size]) -> List<Text> {
-  tree = read_tree(xml, 100_000)
-  prefixes = Prefixes.new(tree)
+  envelope = IndexedTree.new(read_tree(xml, 100_000))
+  tree = envelope.tree
   namespace = tree.namespaces.position("N") else panic("N is declared")
   var candidates = Candidates.new(), answers = List<Text>()
   for node in nodes {
-    index = candidates.first(tree, prefixes, node, namespace)
+    index = candidates.first(envelope, node, namespace)
     answers.push(if index is some(at) { tree.declarations[at].prefix } else { "-" })
   }
 

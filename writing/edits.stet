@@ -1,9 +1,7 @@
 // The edits that a caller asks for in a rewrite, and why it may be refused.
 
 import ./places { Place }
-import ../tree/prefixes { Prefixes }
-import ../tree/rules { is_complete }
-import ../tree/tree { Tree }
+import ../tree/indexed { IndexedTree }
 
 // An element of one of a rewrite's sources. `source` is a position in their list, from 0.
 pub data Element { source: Int, id: Int }
@@ -22,17 +20,7 @@ pub type RewriteError =
   | conflict(Int)        // That's inside what's taken out, or an earlier edit takes out its node.
   | too_large            // The text would have more bytes than the limit.
 
-// A document that elements may come from.
-pub type Source { pub readonly tree: read Tree, pub readonly prefixes: read Prefixes }
-  claim is_complete(@tree) and @prefixes.agrees(@tree, @tree.nodes.size)
-
-pub data Rewrite { envelope: read Tree, sources: List<Source>, edits: [Edit] }
-
-pub fn Source.new(tree: Tree, prefixes: Prefixes) -> Source {
-  proved require is_complete(tree) and prefixes.agrees(tree, tree.nodes.size)
-
-  Source { tree, prefixes }
-}
+pub data Rewrite { envelope: read IndexedTree, sources: List<read IndexedTree>, edits: [Edit] }
 
 // Returns where an edit is made. One that takes out a node is made before that node.
 pub fn Edit.place(self) -> Place {

@@ -8,8 +8,8 @@ import ./matches { Matches }
 import ./model { Namespaces, Seen, SeenNode, moved_id }
 import ./output { Output }
 import ./places { next_node }
+import ../tree/indexed { IndexedTree }
 import ../tree/names { local_part_of, prefix_of, split_name }
-import ../tree/prefixes { Prefixes }
 import ../tree/rules {
   attributes_start, declaration_at, declarations_start, declared_namespace, is_complete, is_indexed,
   is_resolved, namespace_at,
@@ -20,28 +20,21 @@ import ../tree/tree { Tree, document_node }
 // Writes an element of `source` just before the step `place`, which is directly inside `parent`.
 pub fn write_envelope(
   edit out: Output,
-  tree: Tree,
-  prefixes: Prefixes,
+  envelope: IndexedTree,
   parent: Size,
   place: Step,
-  source: Tree,
-  source_prefixes: Prefixes,
+  source: IndexedTree,
   element: Size,
 ) {
-  spec at = next_node(tree, place)
-  spec size = source.nodes[element].end - element
-  proved require is_complete(source)
-    and element < source.nodes.size
-    and source.nodes[element].kind == :element
-  proved require source_prefixes.agrees(source, source.nodes.size)
-  proved require prefixes.agrees(tree, tree.nodes.size)
-  proved require is_complete(tree)
-    and is_place(tree, parent, place)
-    and identical(out.seen, Seen.empty())
+  spec at = next_node(envelope.tree, place)
+  spec size = source.tree.nodes[element].end - element
+  proved require element < source.tree.nodes.size and source.tree.nodes[element].kind == :element
+  proved require is_place(envelope.tree, parent, place) and identical(out.seen, Seen.empty())
   claim never panics
   claim terminates
-  claim out.seen.is_inserted(tree, parent, at, source, element)
+  claim out.seen.is_inserted(envelope.tree, parent, at, source.tree, element)
 
+  tree = envelope.tree
   var walk = steps(tree, document_node + 1, tree.nodes.size)
   proof starts_with_built_ins(tree)
   spec var added = 0
@@ -49,7 +42,7 @@ pub fn write_envelope(
     invariant walk.nodes == tree.nodes and walk.first == 1 and walk.end == tree.nodes.size
     invariant added == if has_passed(walk, place) { size } else { 0 }
     invariant added == 0
-      or (at <= walk.upcoming and has_addition(out.seen, parent, at, source, element))
+      or (at <= walk.upcoming and has_addition(out.seen, parent, at, source.tree, element))
     invariant out.seen.nodes.size == walk.upcoming + added and (added > 0 or walk.upcoming <= at)
     invariant out.seen.current == moved_id(walk.innermost(), at, size)
     invariant has_nodes(out.seen, tree, walk.upcoming, at, size)
@@ -60,12 +53,12 @@ pub fn write_envelope(
     step = walk.next() else break
     if step == place {
       prove added == 0 and inside == parent and upcoming == at
-      var around = Around.new(tree, prefixes, parent)
-      var matches = Matches.new(source_prefixes, prefixes)
-      write_fragment(edit out, source, source_prefixes, element, edit around, edit matches)
+      var around = Around.new(envelope, parent)
+      var matches = Matches.new(source.prefixes, envelope.prefixes)
+      write_fragment(edit out, source.tree, source.prefixes, element, edit around, edit matches)
       spec added = size
       prove has_nodes(out.seen, tree, upcoming, at, size)
-      prove has_addition(out.seen, parent, at, source, element)
+      prove has_addition(out.seen, parent, at, source.tree, element)
     }
 
     spec before = out.seen
@@ -73,7 +66,7 @@ pub fn write_envelope(
     write_step(edit out, tree, step)
 
     proof if added > 0 {
-      addition_stays(out.seen, before, parent, at, source, element)
+      addition_stays(out.seen, before, parent, at, source.tree, element)
     }
   }
 }

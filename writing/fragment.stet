@@ -47,7 +47,8 @@ pub fn write_fragment(
   proved require is_complete(tree)
     and element < tree.nodes.size
     and tree.nodes[element].kind == :element
-  proved require prefixes.agrees(tree, tree.nodes.size) and matches.agrees(tree, around.tree)
+  proved require prefixes.agrees(tree, tree.nodes.size)
+    and matches.agrees(tree, around.envelope.tree)
   proved require 0 <= before.current < start
   proved require every prefix: Text {
     around.get(prefix) == before.innermost().namespaces.get(prefix)
@@ -58,7 +59,7 @@ pub fn write_fragment(
   claim out.seen.extends(before) and out.seen.current == before.current
   claim out.seen.nodes.size == start + tree.nodes[element].end - element
   claim out.seen.has_element(start, tree, element) and out.seen.node(start).parent == before.current
-  claim matches.agrees(tree, around.tree)
+  claim matches.agrees(tree, around.envelope.tree)
 
   plan = Plan.new(tree, prefixes, element, edit around, edit matches)
   declared = Declared.new(tree, plan, around, proof_only(out.seen.innermost().namespaces))

@@ -44,9 +44,9 @@ pub fn Hidden.new(tree: Tree, mentioned: Set<Size>, shared: Set<Size>, around: A
   claim never panics
   claim every own: Size {
     every id: Int {
-      if is_in_force(around.tree, around.parent, own) {
+      if is_in_force(around.envelope.tree, around.parent, own) {
         result.covers(own, id)
-          == is_hidden(tree, id, around.tree.declarations[own].prefix, mentioned, shared)
+          == is_hidden(tree, id, around.envelope.tree.declarations[own].prefix, mentioned, shared)
       }
     }
   }
@@ -61,7 +61,8 @@ pub fn Hidden.new(tree: Tree, mentioned: Set<Size>, shared: Set<Size>, around: A
     invariant every own: Size {
       every id: Int {
         hidden.covers(own, id) == any k in 0..count {
-          declaration_at(around.tree, around.parent, tree.declarations[hiders[k]].prefix) == own
+          declaration_at(around.envelope.tree, around.parent, tree.declarations[hiders[k]].prefix)
+              == own
             and is_declared_around(tree, id, hiders[k])
         }
       }

@@ -172,17 +172,17 @@ pub fn Plan.new(
   edit around: Around,
   edit matches: Matches,
 ) -> Plan {
-  proved require matches.agrees(tree, around.tree)
+  proved require matches.agrees(tree, around.envelope.tree)
   proved require prefixes.agrees(tree, tree.nodes.size)
   proved require is_complete(tree) and element < tree.nodes.size
   claim never panics
   claim result.has_what_is_needed(tree, element)
   claim result.renames_safely(tree, element)
   claim result.renames_clashes(tree, element, around)
-  claim result.adopts_prefixes(tree, element, around.tree, around.parent)
-  claim result.adopts_from(tree, around.tree, around.parent) and result.adopts_safely(tree)
-  claim result.knows_shared(tree, around) and matches.agrees(tree, around.tree)
-  claim identical(around.tree, (old around).tree) and around.parent == (old around).parent
+  claim result.adopts_prefixes(tree, element, around.envelope.tree, around.parent)
+  claim result.adopts_from(tree, around.envelope.tree, around.parent) and result.adopts_safely(tree)
+  claim result.knows_shared(tree, around) and matches.agrees(tree, around.envelope.tree)
+  claim identical(around.envelope, (old around).envelope) and around.parent == (old around).parent
 
   // A new prefix can't capture a name, since neither the envelope nor the element uses it.
   claim every _, prefix in result.renamed { around.get(prefix) is none }
@@ -216,13 +216,13 @@ pub fn Plan.new(
   clashing = find_clashes(tree, used, found.by_values, shared, around)
   var renamed = Map<Size, Text>()
   if not clashing.is_empty() {
-    taken = taken_prefixes(tree, element, found.in_order(), around.tree, edit matches)
+    taken = taken_prefixes(tree, element, found.in_order(), around.envelope.tree, edit matches)
     renamed = rename(tree, clashing, taken, edit around, edit matches)
   }
 
   plan = Plan { used, shared, renamed, adoption }
-  proof adoption_is_right(plan, tree, element, found, around.tree, around.parent)
-  proof adoption_is_safe(plan, tree, found, around.tree, around.parent)
+  proof adoption_is_right(plan, tree, element, found, around.envelope.tree, around.parent)
+  proof adoption_is_safe(plan, tree, found, around.envelope.tree, around.parent)
   plan
 }
 
@@ -252,10 +252,10 @@ pub fn Plan.prefix(self, tree: Tree, declaration: Size) -> Str {
 }
 
 fn find_shared(tree: Tree, used: [Size], around: Around, edit matches: Matches) -> Set<Size> {
-  proved require matches.agrees(tree, around.tree)
+  proved require matches.agrees(tree, around.envelope.tree)
   proved require is_complete(tree) and every index in used { index < tree.declarations.size }
   claim never panics
-  claim matches.agrees(tree, around.tree)
+  claim matches.agrees(tree, around.envelope.tree)
   claim every index in result { used.has(index) }
   claim every index in used {
     result.has(index)

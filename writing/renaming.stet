@@ -98,15 +98,15 @@ pub fn rename(
   edit matches: Matches,
 ) -> Map<Size, Text> {
   spec prefixes = (old matches).source_prefixes
-  proved require is_complete(tree) and matches.agrees(tree, around.tree)
+  proved require is_complete(tree) and matches.agrees(tree, around.envelope.tree)
   proved require every index in declarations {
     index < tree.declarations.size and around.get(tree.declarations[index].prefix) is not none
   }
 
   claim never panics
   claim terminates
-  claim matches.agrees(tree, around.tree) and identical(matches.source_prefixes, prefixes)
-  claim identical(around.tree, (old around).tree) and around.parent == (old around).parent
+  claim matches.agrees(tree, around.envelope.tree) and identical(matches.source_prefixes, prefixes)
+  claim identical(around.envelope, (old around).envelope) and around.parent == (old around).parent
   claim every index, _ in result { declarations.has(index) and index < tree.declarations.size }
   claim every index in declarations { result.has(index) }
 
@@ -124,8 +124,10 @@ pub fn rename(
 
   var replacements = Map<Text, Text>(), renamed = Map<Size, Text>()
   for index in declarations {
-    invariant matches.agrees(tree, around.tree) and identical(matches.source_prefixes, prefixes)
-    invariant identical(around.tree, (old around).tree) and around.parent == (old around).parent
+    invariant matches.agrees(tree, around.envelope.tree)
+      and identical(matches.source_prefixes, prefixes)
+    invariant identical(around.envelope, (old around).envelope)
+      and around.parent == (old around).parent
     invariant every each in (old taken).written { taken.written.has(each) }
     invariant identical(taken.declared, (old taken).declared)
     invariant every _, each in replacements {
@@ -167,37 +169,43 @@ fn unused_prefix(
 ) -> Text {
   spec prefixes = (old matches).source_prefixes
   proved require is_complete(tree)
-    and matches.agrees(tree, around.tree)
+    and matches.agrees(tree, around.envelope.tree)
     and index < tree.declarations.size
   proved require around.get(tree.declarations[index].prefix) is not none
   claim never panics
   claim terminates
-  claim matches.agrees(tree, around.tree) and identical(matches.source_prefixes, prefixes)
-  claim identical(around.tree, (old around).tree) and around.parent == (old around).parent
+  claim matches.agrees(tree, around.envelope.tree) and identical(matches.source_prefixes, prefixes)
+  claim identical(around.envelope, (old around).envelope) and around.parent == (old around).parent
   claim not taken.has(prefixes, result) and around.get(result) is none and is_numbered(result)
 
   prefix = tree.declarations[index].prefix
-  stem = around.prefixes.position(prefix) else panic("the envelope has a prefix that clashes")
+  stem =
+    around.envelope.prefixes.position(prefix) else panic("the envelope has a prefix that clashes")
   var number = 0
   loop {
-    invariant matches.agrees(tree, around.tree)
+    invariant matches.agrees(tree, around.envelope.tree)
       and identical(matches.source_prefixes, prefixes)
-      and identical(around.prefixes, (old around).prefixes)
-    invariant identical(around.tree, (old around).tree) and around.parent == (old around).parent
-    invariant 0 <= number <= taken.written.size + prefixes.count() + around.tree.declarations.size
+    invariant identical(around.envelope, (old around).envelope)
+      and around.parent == (old around).parent
+    invariant 0
+      <= number
+      <= taken.written.size + prefixes.count() + around.envelope.tree.declarations.size
     invariant every tried in 1..number + 1 {
-      is_used(prefix, tried, taken, prefixes, around.tree, around.parent)
+      is_used(prefix, tried, taken, prefixes, around.envelope.tree, around.parent)
     }
 
-    decreases taken.written.size + prefixes.count() + around.tree.declarations.size - number
+    decreases taken.written.size
+      + prefixes.count()
+      + around.envelope.tree.declarations.size
+      - number
 
     number = around.first_unbound(stem, number + 1)
-    if not (matches.numbered(tree, around.tree, index, number) is some(position)
+    if not (matches.numbered(tree, around.envelope.tree, index, number) is some(position)
         and taken.declared.has(position)) {
       candidate = "{prefix}{number}"
       if not taken.written.has(candidate) { return candidate }
     }
 
-    proof few_are_used(prefix, number, taken, prefixes, around.tree, around.parent)
+    proof few_are_used(prefix, number, taken, prefixes, around.envelope.tree, around.parent)
   }
 }

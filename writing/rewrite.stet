@@ -14,35 +14,29 @@ import ./rewrite_model {
   is_part, is_rewritten, is_taken_out, lays_out, parent_of, rank, size_of,
 }
 import ./schedule { Move, Schedule, document_stays }
-import ../tree/prefixes { Prefixes }
 import ../tree/rules { is_complete }
 import ../tree/steps { steps }
 import ../tree/tree { Tree, document_node }
 
 // It gives up at the first tag, leaf or moved element that takes the text over the limit.
-pub fn write_rewritten(
-  edit out: Output,
-  rewrite: Rewrite,
-  prefixes: Prefixes,
-  schedule: Schedule,
-  limit: Int,
-) fails RewriteError {
-  proved require is_complete(rewrite.envelope) and schedule.is_for(rewrite)
-  proved require prefixes.agrees(rewrite.envelope, rewrite.envelope.nodes.size)
+pub fn write_rewritten(edit out: Output, rewrite: Rewrite, schedule: Schedule, limit: Int)
+    fails RewriteError {
+  proved require schedule.is_for(rewrite)
   proved require identical(out.seen, Seen.empty())
   claim never panics
   claim terminates
   claim if succeeds { is_rewritten(out.seen, rewrite) and out.size() <= limit }
   claim if fails { fails :too_large }
 
-  tree = rewrite.envelope
-  var around = Around.new(tree, prefixes, document_node)
-  var matches = rewrite.sources.map(source => Matches.new(source.prefixes, prefixes))
+  tree = rewrite.envelope.tree
+  var around = Around.new(rewrite.envelope, document_node)
+  var matches =
+    rewrite.sources.map(source => Matches.new(source.prefixes, rewrite.envelope.prefixes))
   var walk = steps(tree, document_node + 1, tree.nodes.size), done = 0
   spec var at = Progress.start()
   proof starts_with_document(rewrite, schedule)
   while out.size() <= limit {
-    invariant identical(around.tree, tree) and all_agree(matches, rewrite)
+    invariant identical(around.envelope, rewrite.envelope) and all_agree(matches, rewrite)
     invariant at.next == walk.upcoming and at.parent == walk.innermost() and at.done == done
     invariant 0 <= done <= schedule.moves.size and at.holds(out.seen, rewrite, schedule)
     decreases walk.left() + schedule.moves.size - done
@@ -98,13 +92,13 @@ fn write_move(
 ) fails RewriteError {
   spec before = old out.seen
   proved require move.is_for(rewrite)
-    and identical(around.tree, rewrite.envelope)
+    and identical(around.envelope, rewrite.envelope)
     and all_agree(matches, rewrite)
   proved require 0 <= before.current < before.nodes.size and limit >= 0
-  proved require is_kept(before.innermost(), rewrite.envelope, around.parent)
+  proved require is_kept(before.innermost(), rewrite.envelope.tree, around.parent)
   claim never panics
   claim terminates
-  claim identical(around.tree, rewrite.envelope) and all_agree(matches, rewrite)
+  claim identical(around.envelope, rewrite.envelope) and all_agree(matches, rewrite)
   claim if succeeds { has_moved(out.seen, before, rewrite, move) }
   claim if fails { fails :too_large }
 

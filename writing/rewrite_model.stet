@@ -11,7 +11,7 @@ pub spec fn is_taken_out(rewrite: Rewrite, id: Int) -> Bool {
 
   any each in rewrite.edits {
     each.node() is some(node)
-      and rewrite.envelope.nodes.get(node) is some(taken)
+      and rewrite.envelope.tree.nodes.get(node) is some(taken)
       and node <= id < taken.end
   }
 }
@@ -25,12 +25,12 @@ pub spec fn lacks_element(rewrite: Rewrite, each: Edit) -> Bool {
 // Whether there's an edit at this position, and it's bad by itself.
 pub spec fn is_bad(rewrite: Rewrite, position: Int) -> Bool {
   each = rewrite.edits.get(position) else return false
-  lacks_element(rewrite, each) or parent_at(rewrite.envelope, each.place()) is none
+  lacks_element(rewrite, each) or parent_at(rewrite.envelope.tree, each.place()) is none
 }
 
 pub spec fn is_in_conflict(rewrite: Rewrite, position: Int) -> Bool {
   each = rewrite.edits.get(position) else return false
-  (parent_at(rewrite.envelope, each.place()) is some(parent) and is_taken_out(rewrite, parent))
+  (parent_at(rewrite.envelope.tree, each.place()) is some(parent) and is_taken_out(rewrite, parent))
     or (each.node() is some(node)
       and any earlier in 0..position { rewrite.edits[earlier].node() == node })
 }
@@ -68,7 +68,7 @@ pub spec type Part = kept(Int) | moved(Int)
 
 pub spec fn is_part(rewrite: Rewrite, part: Part) -> Bool {
   match part {
-    :kept(id) => 0 <= id < rewrite.envelope.nodes.size and not is_taken_out(rewrite, id)
+    :kept(id) => 0 <= id < rewrite.envelope.tree.nodes.size and not is_taken_out(rewrite, id)
     :moved(position) => rewrite.edits.get(position) is some(each) and each.element() is not none
   }
 }
@@ -76,10 +76,10 @@ pub spec fn is_part(rewrite: Rewrite, part: Part) -> Bool {
 // The node of the envelope that a part goes in.
 pub spec fn parent_of(rewrite: Rewrite, part: Part) -> Int {
   match part {
-    :kept(id) => rewrite.envelope.nodes.get(id)?.parent else 0
+    :kept(id) => rewrite.envelope.tree.nodes.get(id)?.parent else 0
     :moved(position) => {
       each = rewrite.edits.get(position) else return 0
-      parent_at(rewrite.envelope, each.place()) else 0
+      parent_at(rewrite.envelope.tree, each.place()) else 0
     }
   }
 }
@@ -93,7 +93,7 @@ pub spec fn rank(rewrite: Rewrite, part: Part) -> (Int, Int, Int, Int) {
     :kept(id) => (id, outward, 2, 0)
     :moved(position) => {
       each = rewrite.edits.get(position) else return (0, 0, 0, 0)
-      next = node_after(rewrite.envelope, each.place())
+      next = node_after(rewrite.envelope.tree, each.place())
       (next, outward, if each is :add(_) { 0 } else { 1 }, position)
     }
   }
@@ -122,7 +122,7 @@ pub spec fn is_copied(seen: Seen, rewrite: Rewrite, piece: Piece) -> Bool {
   opaque
 
   match piece.part {
-    :kept(id) => id == 0 or seen.node(piece.start).is_copy(rewrite.envelope, id)
+    :kept(id) => id == 0 or seen.node(piece.start).is_copy(rewrite.envelope.tree, id)
     :moved(position) => {
       element = rewrite.edits.get(position)?.element() else return false
       source = rewrite.sources.get(element.source) else return false

@@ -6,6 +6,7 @@
 
 part proofs/runs
 
+import ../tree/indexed { IndexedTree }
 import ../tree/prefixes { Prefixes }
 import ../tree/rules { declaration_at, is_complete, is_in_force, is_inside_declarer }
 import ../tree/tree { Tree }
@@ -33,9 +34,10 @@ pub spec fn is_bound(tree: Tree, node: Int, prefix: Str, number: Int) -> Bool {
     and declaration_at(tree, node, "{prefix}{number}") is not none
 }
 
-pub spec fn Runs.agrees(self, tree: Tree, prefixes: Prefixes) -> Bool {
+pub spec fn Runs.agrees(self, envelope: IndexedTree) -> Bool {
+  prefixes = envelope.prefixes
   every key, run in @known {
-    key.0 < prefixes.count() and holds(tree, prefixes.text_at(key.0), key.1, run)
+    key.0 < prefixes.count() and holds(envelope.tree, prefixes.text_at(key.0), key.1, run)
   }
     and every key, position in @positions {
       key.0 < prefixes.count()
@@ -47,33 +49,31 @@ pub spec fn Runs.agrees(self, tree: Tree, prefixes: Prefixes) -> Bool {
 // the one at the position `stem`.
 pub fn Runs.first_unbound(
   edit self,
-  tree: Tree,
-  prefixes: Prefixes,
+  envelope: IndexedTree,
   node: Size,
   stem: Size,
   first: Int,
 ) -> Int {
-  spec prefix = prefixes.text_at(stem)
-  proved require is_complete(tree)
-    and prefixes.agrees(tree, tree.nodes.size)
-    and @agrees(tree, prefixes)
-  proved require node < tree.nodes.size and stem < prefixes.count() and 0 < first <= 1 << 60
+  spec tree = envelope.tree
+  spec prefix = envelope.prefixes.text_at(stem)
+  proved require @agrees(envelope)
+  proved require node < tree.nodes.size
+    and stem < envelope.prefixes.count()
+    and 0 < first <= 1 << 60
   claim never panics
   claim terminates
   claim result >= first and are_bound(tree, node, prefix, first, result)
-  claim not is_bound(tree, node, prefix, result) and @agrees(tree, prefixes)
+  claim not is_bound(tree, node, prefix, result) and @agrees(envelope)
 
   var number = first
-  while @position(prefixes, stem, number) is some(position)
-      and prefixes.get_by_position(node, position) is some(declaration) {
-    invariant number >= first
-      and are_bound(tree, node, prefix, first, number)
-      and @agrees(tree, prefixes)
+  while @position(envelope.prefixes, stem, number) is some(position)
+      and envelope.prefixes.get_by_position(node, position) is some(declaration) {
+    invariant number >= first and are_bound(tree, node, prefix, first, number) and @agrees(envelope)
     decreases first + tree.declarations.size - number
 
-    known = @get(node, stem, number) else lone_run(tree, node, declaration)
+    known = @get(node, stem, number) else lone_run(envelope.tree, node, declaration)
     prove holds(tree, prefix, number, known)
-    run = @longest(tree, prefixes, node, stem, number, known)
+    run = @longest(envelope, node, stem, number, known)
     proof few_are_bound(tree, node, prefix, first, number + run.size)
     @known[(stem, number)] = run
     number += run.size
@@ -90,16 +90,16 @@ inline fn Runs.position(edit self, prefixes: Prefixes, stem: Size, number: Int) 
 // Doubles the run that begins at a number, for as long as the other half is known.
 fn Runs.longest(
   self,
-  tree: Tree,
-  prefixes: Prefixes,
+  envelope: IndexedTree,
   node: Size,
   stem: Size,
   number: Int,
   shorter: Run,
 ) -> Run {
-  spec prefix = prefixes.text_at(stem)
-  proved require node < tree.nodes.size and stem < prefixes.count()
-  proved require is_complete(tree) and @agrees(tree, prefixes) and 0 < number <= 1 << 61
+  spec tree = envelope.tree
+  spec prefix = envelope.prefixes.text_at(stem)
+  proved require node < tree.nodes.size and stem < envelope.prefixes.count()
+  proved require @agrees(envelope) and 0 < number <= 1 << 61
   proved require holds(tree, prefix, number, shorter) and shorter.covers(node)
   claim never panics
   claim terminates

@@ -5,7 +5,6 @@ part proofs/schedule
 import ./edits { Element, Rewrite, RewriteError }
 import ./places { find_place, next_node, node_after, parent_at }
 import ./rewrite_model { is_allowed, is_part, is_reason, is_taken_out, lacks_element, none_is_bad }
-import ../tree/rules { is_complete, is_nested }
 
 // An element to write inside `parent`, ahead of the envelope's node `next`.
 pub data Move { next: Size, parent: Size, is_replacement: Bool, position: Size, element: Element }
@@ -23,7 +22,6 @@ pub spec fn Schedule.is_for(self, rewrite: Rewrite) -> Bool {
 }
 
 pub fn Schedule.new(rewrite: Rewrite) -> Schedule fails RewriteError {
-  proved require is_complete(rewrite.envelope)
   claim never panics
   claim terminates
   claim if succeeds { result.is_for(rewrite) }
@@ -49,7 +47,6 @@ pub fn Move.rank(self) -> (Size, Int, Bool, Size) { (@next, -@parent, @is_replac
 
 // Fails at the first edit that's bad by itself.
 fn list_moves(rewrite: Rewrite) -> List<Move> fails RewriteError {
-  proved require is_complete(rewrite.envelope)
   claim never panics
   claim if succeeds { none_is_bad(rewrite, rewrite.edits.size) }
   claim if succeeds { are_moves_for(result, rewrite, rewrite.edits.size) }
@@ -63,9 +60,9 @@ fn list_moves(rewrite: Rewrite) -> List<Move> fails RewriteError {
       fail :not_an_element(position)
     }
 
-    (parent, step) = find_place(rewrite.envelope, each.place()) else fail :bad_place(position)
+    (parent, step) = find_place(rewrite.envelope.tree, each.place()) else fail :bad_place(position)
     if each.element() is some(element) {
-      next = next_node(rewrite.envelope, step)
+      next = next_node(rewrite.envelope.tree, step)
       moves.push(Move { next, parent, is_replacement: each is :replace(_), position, element })
     }
   }
@@ -78,11 +75,11 @@ fn has_element(rewrite: Rewrite, element: Element) -> Bool {
 }
 
 fn find_gone(rewrite: Rewrite) -> List<Bool> {
-  proved require is_complete(rewrite.envelope) and none_is_bad(rewrite, rewrite.edits.size)
+  proved require none_is_bad(rewrite, rewrite.edits.size)
   claim never panics
   claim marks_gone(result, rewrite)
 
-  nodes = rewrite.envelope.nodes
+  nodes = rewrite.envelope.tree.nodes
   var is_gone = List.filled(nodes.size, false)
   for position, each in rewrite.edits {
     invariant every id in 0..nodes.size { is_gone[id] == is_named(rewrite, id, position) }
@@ -105,7 +102,7 @@ fn find_gone(rewrite: Rewrite) -> List<Bool> {
 }
 
 fn refuse_conflicts(rewrite: Rewrite, is_gone: [Bool]) fails RewriteError {
-  proved require is_complete(rewrite.envelope) and none_is_bad(rewrite, rewrite.edits.size)
+  proved require none_is_bad(rewrite, rewrite.edits.size)
   proved require marks_gone(is_gone, rewrite)
   claim never panics
   claim if succeeds { is_allowed(rewrite) }
@@ -115,7 +112,8 @@ fn refuse_conflicts(rewrite: Rewrite, is_gone: [Bool]) fails RewriteError {
   for position, each in rewrite.edits {
     invariant every id in 0..is_taken.size { is_taken[id] == is_named(rewrite, id, position) }
 
-    (parent, _) = find_place(rewrite.envelope, each.place()) else panic("its place was checked")
+    (parent, _) =
+      find_place(rewrite.envelope.tree, each.place()) else panic("its place was checked")
     if is_gone[parent] { fail :conflict(position) }
     if each.node() is some(id) {
       if is_taken[id] { fail :conflict(position) }

@@ -7,7 +7,7 @@ part of rewrite
 
 // Whether a move is at a place that's still there.
 spec fn is_placed(move: Move, rewrite: Rewrite) -> Bool {
-  tree = rewrite.envelope
+  tree = rewrite.envelope.tree
   tree.is_element(move.parent)
     and not is_taken_out(rewrite, move.parent)
     and move.parent < move.next <= tree.nodes[move.parent].end
@@ -22,7 +22,7 @@ spec fn is_from(move: Move, next: Int, parent: Int) -> Bool {
 
 spec fn all_agree(matches: [Matches], rewrite: Rewrite) -> Bool {
   matches.size == rewrite.sources.size
-    and every k, each in matches { each.agrees(rewrite.sources[k].tree, rewrite.envelope) }
+    and every k, each in matches { each.agrees(rewrite.sources[k].tree, rewrite.envelope.tree) }
 }
 
 // Whether just a move's element has been written, inside the one that was open.
@@ -109,17 +109,17 @@ spec fn has_written(seen: Seen, rewrite: Rewrite, pieces: [Piece], last: Part) -
     and end.part == last
     and every piece in pieces {
       if piece.part is :kept(id) {
-        is_kept(seen.node(piece.start), rewrite.envelope, id) and (id > 0 or piece.start == 0)
+        is_kept(seen.node(piece.start), rewrite.envelope.tree, id) and (id > 0 or piece.start == 0)
       }
     }
 }
 
 proof fn starts_with_document(rewrite: Rewrite, schedule: Schedule) {
-  require is_complete(rewrite.envelope) and schedule.is_for(rewrite)
+  require schedule.is_for(rewrite)
   claim Progress.start().holds(Seen.empty(), rewrite, schedule)
 
   pieces = Progress.start().pieces
-  starts_with_built_ins(rewrite.envelope)
+  starts_with_built_ins(rewrite.envelope.tree)
   document_stays(rewrite)
   prove is_made_of(Seen.empty(), rewrite, pieces)
 }
@@ -127,13 +127,13 @@ proof fn starts_with_document(rewrite: Rewrite, schedule: Schedule) {
 proof fn can_write(at: Progress, seen: Seen, rewrite: Rewrite, schedule: Schedule) {
   require at.holds(seen, rewrite, schedule)
   claim 0 <= seen.current < seen.nodes.size
-    and is_kept(seen.innermost(), rewrite.envelope, at.parent)
+    and is_kept(seen.innermost(), rewrite.envelope.tree, at.parent)
   claim not is_taken_out(rewrite, at.parent)
 }
 
 // If the next move isn't at this place, then none is.
 proof fn is_clear(at: Progress, seen: Seen, rewrite: Rewrite, schedule: Schedule) {
-  require is_complete(rewrite.envelope) and schedule.is_for(rewrite)
+  require schedule.is_for(rewrite)
   require at.holds(seen, rewrite, schedule)
   require if schedule.moves.get(at.done) is some(move) {
     at.parent == 0 or move.next != at.next or move.parent != at.parent
@@ -143,7 +143,7 @@ proof fn is_clear(at: Progress, seen: Seen, rewrite: Rewrite, schedule: Schedule
 }
 
 proof fn after_move(at: Progress, seen: Seen, before: Seen, rewrite: Rewrite, schedule: Schedule) {
-  require is_complete(rewrite.envelope) and schedule.is_for(rewrite)
+  require schedule.is_for(rewrite)
   require at.holds(before, rewrite, schedule) and 0 <= at.done < schedule.moves.size
 
   move = schedule.moves[at.done]
@@ -158,11 +158,9 @@ proof fn after_move(at: Progress, seen: Seen, before: Seen, rewrite: Rewrite, sc
 }
 
 proof fn after_node(at: Progress, seen: Seen, before: Seen, rewrite: Rewrite, schedule: Schedule) {
-  tree = rewrite.envelope
+  tree = rewrite.envelope.tree
 
-  require is_complete(tree)
-    and 0 < at.next < tree.nodes.size
-    and tree.nodes[at.next].parent == at.parent
+  require 0 < at.next < tree.nodes.size and tree.nodes[at.next].parent == at.parent
   require at.holds(before, rewrite, schedule) and at.has_no_move(rewrite, schedule.moves)
   require not is_taken_out(rewrite, at.next) and seen.has_added(before)
   require is_kept(seen.node(before.nodes.size), tree, at.next)
@@ -175,11 +173,9 @@ proof fn after_node(at: Progress, seen: Seen, before: Seen, rewrite: Rewrite, sc
 }
 
 proof fn after_end_tag(at: Progress, before: Seen, rewrite: Rewrite, schedule: Schedule) {
-  tree = rewrite.envelope
+  tree = rewrite.envelope.tree
 
-  require is_complete(tree)
-    and 0 < at.parent < tree.nodes.size
-    and tree.nodes[at.parent].end == at.next
+  require 0 < at.parent < tree.nodes.size and tree.nodes[at.parent].end == at.next
   require at.holds(before, rewrite, schedule) and at.has_no_move(rewrite, schedule.moves)
 
   claim at.with_end_tag(tree).holds(before.with_end_tag(), rewrite, schedule)
@@ -190,11 +186,9 @@ proof fn after_end_tag(at: Progress, before: Seen, rewrite: Rewrite, schedule: S
 
 // No move is inside what's taken out, so passing over that loses none.
 proof fn after_skip(at: Progress, seen: Seen, rewrite: Rewrite, schedule: Schedule) {
-  tree = rewrite.envelope
+  tree = rewrite.envelope.tree
 
-  require is_complete(tree)
-    and 0 < at.next < tree.nodes.size
-    and tree.nodes[at.next].parent == at.parent
+  require 0 < at.next < tree.nodes.size and tree.nodes[at.next].parent == at.parent
   require at.holds(seen, rewrite, schedule) and at.has_no_move(rewrite, schedule.moves)
   require is_taken_out(rewrite, at.next)
 
@@ -203,7 +197,7 @@ proof fn after_skip(at: Progress, seen: Seen, rewrite: Rewrite, schedule: Schedu
 }
 
 proof fn can_move(rewrite: Rewrite, move: Move) {
-  require is_complete(rewrite.envelope) and is_allowed(rewrite) and move.is_for(rewrite)
+  require is_allowed(rewrite) and move.is_for(rewrite)
   claim is_placed(move, rewrite)
   claim rank(rewrite, :moved(move.position)) == rank_of(move)
 }
@@ -218,7 +212,7 @@ proof fn finds_kept(
   start: Int,
 ) {
   require has_written(seen, rewrite, pieces, last) and has_piece(pieces, :kept(id), start)
-  claim 0 <= start < seen.nodes.size and is_kept(seen.node(start), rewrite.envelope, id)
+  claim 0 <= start < seen.nodes.size and is_kept(seen.node(start), rewrite.envelope.tree, id)
   claim not is_taken_out(rewrite, id) and (id > 0 or start == 0)
   claim has_piece(pieces, :kept(parent_of(rewrite, :kept(id))), seen.node(start).parent)
 }
@@ -255,7 +249,7 @@ proof fn adds_piece(
   require is_copied(seen, rewrite, added)
   require has_piece(pieces, :kept(parent_of(rewrite, part)), seen.node(added.start).parent)
   require if part is :kept(id) {
-    id > 0 and is_kept(seen.node(added.start), rewrite.envelope, id)
+    id > 0 and is_kept(seen.node(added.start), rewrite.envelope.tree, id)
   }
 
   claim has_written(seen, rewrite, pieces + [added], part)
@@ -276,9 +270,9 @@ proof fn adds_piece(
 }
 
 proof fn is_whole(at: Progress, seen: Seen, rewrite: Rewrite, schedule: Schedule) {
-  require is_complete(rewrite.envelope) and schedule.is_for(rewrite)
+  require schedule.is_for(rewrite)
   require at.holds(seen, rewrite, schedule) and at.has_no_move(rewrite, schedule.moves)
-  require at.next == rewrite.envelope.nodes.size and at.parent == 0
+  require at.next == rewrite.envelope.tree.nodes.size and at.parent == 0
   claim is_rewritten(seen, rewrite)
 
   prove lays_out(Layout { pieces: at.pieces }, seen, rewrite)

@@ -7,8 +7,8 @@ pub spec fn Move.is_for(self, rewrite: Rewrite) -> Bool {
   each = rewrite.edits.get(@position) else return false
   each.element() == @element
     and not lacks_element(rewrite, each)
-    and parent_at(rewrite.envelope, each.place()) == @parent
-    and node_after(rewrite.envelope, each.place()) == @next
+    and parent_at(rewrite.envelope.tree, each.place()) == @parent
+    and node_after(rewrite.envelope.tree, each.place()) == @next
     and @is_replacement == (each is not :add(_))
 }
 
@@ -32,7 +32,7 @@ pub spec fn are_in_order(moves: [Move]) -> Bool {
 }
 
 pub spec fn marks_gone(is_gone: [Bool], rewrite: Rewrite) -> Bool {
-  is_gone.size == rewrite.envelope.nodes.size
+  is_gone.size == rewrite.envelope.tree.nodes.size
     and every id in 0..is_gone.size { is_gone[id] == is_taken_out(rewrite, id) }
 }
 
@@ -45,13 +45,13 @@ spec fn is_named(rewrite: Rewrite, id: Int, end: Int) -> Bool {
 
 // A node is taken out by an edit of its own, or with its parent.
 proof fn goes_with_parent(rewrite: Rewrite, id: Size) {
-  require is_nested(rewrite.envelope.nodes) and 0 < id < rewrite.envelope.nodes.size
+  require 0 < id < rewrite.envelope.tree.nodes.size
   claim is_taken_out(rewrite, id)
     == (is_named(rewrite, id, rewrite.edits.size)
-      or is_taken_out(rewrite, rewrite.envelope.nodes[id].parent))
+      or is_taken_out(rewrite, rewrite.envelope.tree.nodes[id].parent))
 }
 
 pub proof fn document_stays(rewrite: Rewrite) {
-  require is_nested(rewrite.envelope.nodes) and none_is_bad(rewrite, rewrite.edits.size)
+  require none_is_bad(rewrite, rewrite.edits.size)
   claim not is_taken_out(rewrite, 0)
 }
