@@ -230,8 +230,8 @@ export fn Document.lift(self, element: Int) -> Text fails MoveError uses nothing
   if not @is_element(element) { fail :not_an_element }
   var out = Output.new()
   var around = Around.new(@indexed, document_node)
-  var matches = Matches.new(@indexed.prefixes, @indexed.prefixes)
-  write_fragment(edit out, @indexed.tree, @indexed.prefixes, element, edit around, edit matches)
+  var matches = Matches.new(@indexed, @indexed)
+  write_fragment(edit out, element, edit around, edit matches)
   out.finish()
 }
 

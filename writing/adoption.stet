@@ -75,16 +75,16 @@ pub spec fn Adoption.is_for(self, tree: Tree) -> Bool {
 
 // Takes the declarations that names need, those that values need, and those that the place has.
 pub fn Adoption.new(
-  tree: Tree,
   named: Set<Size>,
   mentioned: Set<Size>,
   shared: Set<Size>,
   edit around: Around,
   edit matches: Matches,
 ) -> Adoption {
+  spec tree = (old matches).source.tree
   spec envelope = (old around).envelope.tree
   spec parent = (old around).parent
-  proved require is_complete(tree) and matches.agrees(tree, around.envelope.tree)
+  proved require identical(matches.envelope, around.envelope)
   proved require every index in mentioned { index < tree.declarations.size }
   proved require every index in named {
     index < tree.declarations.size
@@ -94,14 +94,13 @@ pub fn Adoption.new(
 
   claim never panics
   claim terminates
-  claim identical(around.envelope.tree, envelope) and around.parent == parent
-  claim matches.agrees(tree, envelope) and result.is_for(tree)
+  claim result.is_for(tree)
   claim result.follows(tree, named, mentioned, shared, envelope, parent)
 
+  source = matches.source
   var adoption = Adoption {}
   for index in named {
-    invariant identical(around.envelope.tree, envelope) and around.parent == parent
-    invariant matches.agrees(tree, envelope) and adoption.has_offers(tree, envelope, parent)
+    invariant adoption.has_offers(tree, envelope, parent)
     invariant every each: Size {
       adoption.takers.has(each)
         == (named.has(each)
@@ -109,28 +108,27 @@ pub fn Adoption.new(
           and wanted_prefix(tree, each, envelope, parent) is not none)
     }
 
-    if not shared.has(index) and not tree.declarations[index].prefix.is_empty() {
-      adoption.add(tree, index, edit around, edit matches)
+    if not shared.has(index) and not source.tree.declarations[index].prefix.is_empty() {
+      adoption.add(index, edit around, edit matches)
     }
   }
 
   if not adoption.takers.is_empty() {
-    adoption.hidden = Hidden.new(tree, mentioned, shared, around)
+    adoption.hidden = Hidden.new(source.tree, mentioned, shared, around)
   }
 
   adoption
 }
 
-fn Adoption.add(edit self, tree: Tree, index: Size, edit around: Around, edit matches: Matches) {
+fn Adoption.add(edit self, index: Size, edit around: Around, edit matches: Matches) {
+  spec tree = (old matches).source.tree
   spec envelope = (old around).envelope.tree
   spec parent = (old around).parent
-  proved require is_complete(tree) and index < tree.declarations.size
-  proved require matches.agrees(tree, around.envelope.tree)
-    and @has_offers(tree, around.envelope.tree, around.parent)
+  proved require identical(matches.envelope, around.envelope)
+  proved require index < tree.declarations.size and @has_offers(tree, envelope, parent)
   claim never panics
   claim terminates
-  claim identical(around.envelope.tree, envelope) and around.parent == parent
-  claim matches.agrees(tree, envelope) and @has_offers(tree, envelope, parent)
+  claim @has_offers(tree, envelope, parent)
   claim every each: Size {
     @takers.has(each)
       == ((old @takers).has(each)
@@ -138,9 +136,9 @@ fn Adoption.add(edit self, tree: Tree, index: Size, edit around: Around, edit ma
           and offered_prefix(envelope, parent, declared_namespace(tree, index)) is not none))
   }
 
-  namespace = tree.namespace_of(index)
+  namespace = matches.source.tree.namespace_of(index)
   if not @offers.has(namespace) {
-    declaration = around.declaration_for(tree, namespace, edit matches) else return
+    declaration = around.declaration_for(namespace, edit matches) else return
     @offers[namespace] = Offer {
       prefix: around.envelope.tree.declarations[declaration].prefix,
       declaration,

@@ -5,7 +5,7 @@ import ./candidates { Candidates, first_candidate }
 import ./matches { Matches }
 import ./runs { Runs, are_bound, is_bound }
 import ../tree/indexed { IndexedTree }
-import ../tree/rules { declaration_at, declared_namespace, is_complete, is_in_force, namespace_at }
+import ../tree/rules { declaration_at, declared_namespace, is_in_force, namespace_at }
 import ../tree/tree { Tree, document_node }
 
 // A place that's directly inside `parent`.
@@ -63,15 +63,11 @@ pub fn Around.declaration_of(self, prefix: Str) -> Size? {
   @envelope.prefixes.get(@parent, prefix)
 }
 
-// Returns the envelope's declaration whose prefix is to stand for one of `source`'s namespaces.
-pub fn Around.declaration_for(
-  edit self,
-  source: Tree,
-  namespace: Size,
-  edit matches: Matches,
-) -> Size? {
-  spec offered = offered_prefix(old @envelope.tree, old @parent, source.namespace_name(namespace))
-  proved require matches.agrees(source, @envelope.tree) and namespace < source.namespaces.size
+// Returns the envelope's declaration whose prefix is to stand for one of a source's namespaces.
+pub fn Around.declaration_for(edit self, namespace: Size, edit matches: Matches) -> Size? {
+  spec source = (old matches).source.tree
+  spec offered = offered_prefix((old @envelope).tree, old @parent, source.namespace_name(namespace))
+  proved require identical(matches.envelope, @envelope) and namespace < source.namespaces.size
   claim never panics
   claim terminates
   claim match result {
@@ -80,11 +76,11 @@ pub fn Around.declaration_for(
     none => offered is none
   }
 
-  claim matches.agrees(source, @envelope.tree) and @parent == old @parent
+  claim @parent == old @parent
 
   if @parent == document_node { return none }  // A lifted element has no envelope.
 
-  @candidates.first(@envelope, @parent, try matches.namespace(source, @envelope.tree, namespace))
+  @candidates.first(@envelope, @parent, try matches.namespace(namespace))
 }
 
 // Returns the first number from `first` on that makes a prefix which isn't bound here, after the
@@ -100,18 +96,15 @@ pub fn Around.first_unbound(edit self, stem: Size, first: Int) -> Int {
   @runs.first_unbound(@envelope, @parent, stem, first)
 }
 
-// Whether a declaration of `source` says what's already so here.
-pub fn Around.shares(self, source: Tree, index: Size, edit matches: Matches) -> Bool {
-  proved require is_complete(source) and index < source.declarations.size
-  proved require matches.agrees(source, @envelope.tree)
+// Whether one of a source's declarations says what's already so here.
+pub fn Around.shares(self, index: Size, edit matches: Matches) -> Bool {
+  spec source = (old matches).source.tree
+  proved require identical(matches.envelope, @envelope) and index < source.declarations.size
   claim never panics
   claim result == (@get(source.declarations[index].prefix) == declared_namespace(source, index))
-  claim matches.agrees(source, @envelope.tree)
 
-  declaration = source.declarations[index]
-  own = matches.declaration(source, @envelope.tree, @parent, index) else return false
-  prove declaration_at(@envelope.tree, @parent, declaration.prefix) == own
+  own = matches.declaration(@parent, index) else return false
+  prove declaration_at(@envelope.tree, @parent, source.declarations[index].prefix) == own
   prove own < @envelope.tree.declarations.size
-  matches.namespace(source, @envelope.tree, declaration.namespace)
-    == @envelope.tree.namespace_of(own)
+  matches.namespace(matches.source.tree.namespace_of(index)) == @envelope.tree.namespace_of(own)
 }

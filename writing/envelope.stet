@@ -54,8 +54,8 @@ pub fn write_envelope(
     if step == place {
       prove added == 0 and inside == parent and upcoming == at
       var around = Around.new(envelope, parent)
-      var matches = Matches.new(source.prefixes, envelope.prefixes)
-      write_fragment(edit out, source.tree, source.prefixes, element, edit around, edit matches)
+      var matches = Matches.new(source, envelope)
+      write_fragment(edit out, element, edit around, edit matches)
       spec added = size
       prove has_nodes(out.seen, tree, upcoming, at, size)
       prove has_addition(out.seen, parent, at, source.tree, element)

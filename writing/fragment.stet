@@ -11,7 +11,6 @@ import ./output { Output }
 import ./plan { Plan }
 import ./uses { name_needs, value_needs }
 import ../tree/names { local_part_of, prefix_of }
-import ../tree/prefixes { Prefixes }
 import ../tree/rules {
   attribute_is_resolved, attributes_start, declaration_at, declarations_start, declared_namespace,
   declares, is_complete, is_declaration, is_in_force, is_indexed, is_resolved,
@@ -33,22 +32,13 @@ type Writer {
     identical(@tree, old @tree) and identical(@plan, old @plan) and @element == old @element
   }
 
-// Writes an element at the place `around`.
-pub fn write_fragment(
-  edit out: Output,
-  tree: Tree,
-  prefixes: Prefixes,
-  element: Size,
-  edit around: Around,
-  edit matches: Matches,
-) {
+// Writes an element of `matches.source` at the place `around`.
+pub fn write_fragment(edit out: Output, element: Size, edit around: Around, edit matches: Matches) {
+  spec source = (old matches).source.tree
   spec before = old out.seen
   spec start = before.nodes.size
-  proved require is_complete(tree)
-    and element < tree.nodes.size
-    and tree.nodes[element].kind == :element
-  proved require prefixes.agrees(tree, tree.nodes.size)
-    and matches.agrees(tree, around.envelope.tree)
+  proved require identical(matches.envelope, around.envelope)
+  proved require element < source.nodes.size and source.nodes[element].kind == :element
   proved require 0 <= before.current < start
   proved require every prefix: Text {
     around.get(prefix) == before.innermost().namespaces.get(prefix)
@@ -57,11 +47,12 @@ pub fn write_fragment(
   claim never panics
   claim terminates
   claim out.seen.extends(before) and out.seen.current == before.current
-  claim out.seen.nodes.size == start + tree.nodes[element].end - element
-  claim out.seen.has_element(start, tree, element) and out.seen.node(start).parent == before.current
-  claim matches.agrees(tree, around.envelope.tree)
+  claim out.seen.nodes.size == start + source.nodes[element].end - element
+  claim out.seen.has_element(start, source, element)
+    and out.seen.node(start).parent == before.current
 
-  plan = Plan.new(tree, prefixes, element, edit around, edit matches)
+  tree = matches.source.tree
+  plan = Plan.new(element, edit around, edit matches)
   declared = Declared.new(tree, plan, around, proof_only(out.seen.innermost().namespaces))
   prove has_adopted(tree, plan, element, declared.current)
   var writer = Writer { tree, plan, declared, element: proof_only(element) }

@@ -3,9 +3,8 @@
 
 part proofs/matches
 
-import ../tree/prefixes { Prefixes }
-import ../tree/rules { declaration_at, is_complete, is_in_force }
-import ../tree/tree { Tree }
+import ../tree/indexed { IndexedTree }
+import ../tree/rules { declaration_at, is_in_force }
 
 type Question =
   | namespace(Size)        // Where does the envelope have this namespace?
@@ -13,115 +12,79 @@ type Question =
   | in_source(Size)        // Where does the source have that?
   | numbered((Size, Int))  // Where does it have the prefix at this position, plus a number?
 
-// The answers for one source and one envelope, as far as anyone has asked.
+// One source and one envelope, and the answers about them as far as anyone has asked.
 pub type Matches {
-  pub readonly source_prefixes: read Prefixes,
-  envelope_prefixes: read Prefixes,
+  pub readonly source: read IndexedTree,
+  pub readonly envelope: read IndexedTree,
   answers: Map<Question, Size?> = Map(),
 }
+  claim are_answers(@source, @envelope, @answers)
   claim every method {
-    identical(@source_prefixes, old @source_prefixes)
-      and identical(@envelope_prefixes, old @envelope_prefixes)
+    identical(@source, old @source) and identical(@envelope, old @envelope)
   }
 
-pub fn Matches.new(source_prefixes: Prefixes, envelope_prefixes: Prefixes) -> Matches {
-  claim every source: Tree {
-    every envelope: Tree {
-      if source_prefixes.agrees(source, source.nodes.size)
-          and envelope_prefixes.agrees(envelope, envelope.nodes.size) {
-        result.agrees(source, envelope)
-      }
-    }
-  }
-
-  Matches { source_prefixes, envelope_prefixes }
-}
-
-pub spec fn Matches.agrees(self, source: Tree, envelope: Tree) -> Bool {
-  @source_prefixes.agrees(source, source.nodes.size)
-    and @envelope_prefixes.agrees(envelope, envelope.nodes.size)
-    and @has_answers(source, envelope)
+pub fn Matches.new(source: IndexedTree, envelope: IndexedTree) -> Matches {
+  Matches { source, envelope }
 }
 
 // Returns where the envelope has one of the source's namespaces.
-pub fn Matches.namespace(edit self, source: Tree, envelope: Tree, namespace: Size) -> Size? {
-  proved require @agrees(source, envelope) and namespace < source.namespaces.size
+pub fn Matches.namespace(edit self, namespace: Size) -> Size? {
+  proved require namespace < @source.tree.namespaces.size
   claim never panics
-  claim result == envelope.namespaces.position(source.namespace_name(namespace))
-  claim @agrees(source, envelope)
+  claim result == @envelope.tree.namespaces.position(@source.tree.namespace_name(namespace))
 
-  @ask(source, envelope, :namespace(namespace))
+  @ask(:namespace(namespace))
 }
 
 // Returns the envelope's declaration at a node for the prefix of one of the source's.
-pub fn Matches.declaration(
-  edit self,
-  source: Tree,
-  envelope: Tree,
-  node: Size,
-  index: Size,
-) -> Size? {
-  proved require @agrees(source, envelope)
-    and node < envelope.nodes.size
-    and index < source.declarations.size
+pub fn Matches.declaration(edit self, node: Size, index: Size) -> Size? {
+  proved require node < @envelope.tree.nodes.size and index < @source.tree.declarations.size
   claim never panics
-  claim result == declaration_at(envelope, node, source.declarations[index].prefix)
-  claim @agrees(source, envelope)
+  claim result == declaration_at(@envelope.tree, node, @source.tree.declarations[index].prefix)
 
-  position = try @ask(source, envelope, :in_envelope(index))
-  @envelope_prefixes.get_by_position(node, position)
+  position = try @ask(:in_envelope(index))
+  @envelope.prefixes.get_by_position(node, position)
 }
 
 // Returns the position of a declaration's prefix in the source.
-pub fn Matches.position(edit self, source: Tree, envelope: Tree, index: Size) -> Size {
-  proved require @agrees(source, envelope)
-    and is_complete(source)
-    and index < source.declarations.size
+pub fn Matches.position(edit self, index: Size) -> Size {
+  proved require index < @source.tree.declarations.size
   claim never panics
-  claim @source_prefixes.position_of(source.declarations[index].prefix) == result
-  claim @agrees(source, envelope)
+  claim @source.prefixes.position_of(@source.tree.declarations[index].prefix) == result
 
-  prove is_in_force(source, source.declarer(index), index)
-  @ask(source, envelope, :in_source(index)) else panic("a declared prefix has a position")
+  prove is_in_force(@source.tree, @source.tree.declarer(index), index)
+  @ask(:in_source(index)) else panic("a declared prefix has a position")
 }
 
 // Returns the position in the source of a declaration's prefix with a number after it.
-pub fn Matches.numbered(
-  edit self,
-  source: Tree,
-  envelope: Tree,
-  index: Size,
-  number: Int,
-) -> Size? {
-  proved require @agrees(source, envelope)
-    and is_complete(source)
-    and index < source.declarations.size
+pub fn Matches.numbered(edit self, index: Size, number: Int) -> Size? {
+  proved require index < @source.tree.declarations.size
   claim never panics
-  claim result == @source_prefixes.position_of("{source.declarations[index].prefix}{number}")
-  claim @agrees(source, envelope)
+  claim result == @source.prefixes.position_of("{@source.tree.declarations[index].prefix}{number}")
 
-  stem = @position(source, envelope, index)
-  @ask(source, envelope, :numbered((stem, number)))
+  stem = @position(index)
+  @ask(:numbered((stem, number)))
 }
 
-fn Matches.ask(edit self, source: Tree, envelope: Tree, question: Question) -> Size? {
-  proved require @has_answers(source, envelope) and @can_ask(source, question)
+fn Matches.ask(edit self, question: Question) -> Size? {
+  proved require can_ask(@source, question)
   claim never panics
-  claim @is_answer(source, envelope, question, result) and @has_answers(source, envelope)
+  claim is_answer(@source, @envelope, question, result)
 
   if @answers.get(question) is some(known) { return known }
+  tree = @source.tree
   answer: Size? = match question {
-    :namespace(namespace) => envelope.namespaces.position(source.namespace_name(namespace))
-    :in_envelope(index) => @envelope_prefixes.position(source.declarations[index].prefix)
-    :in_source(index) => @source_prefixes.position(source.declarations[index].prefix)
-    :numbered((stem, number)) => @source_prefixes.numbered(stem, number)
+    :namespace(namespace) => @envelope.tree.namespaces.position(tree.namespace_name(namespace))
+    :in_envelope(index) => @envelope.prefixes.position(tree.declarations[index].prefix)
+    :in_source(index) => @source.prefixes.position(tree.declarations[index].prefix)
+    :numbered((stem, number)) => @source.prefixes.numbered(stem, number)
   }
 
   is_worth_keeping = match question {
-    :namespace(namespace) => is_long(source.namespace_name(namespace))
-    :in_envelope(index) | :in_source(index) => is_long(source.declarations[index].prefix)
+    :namespace(namespace) => is_long(tree.namespace_name(namespace))
+    :in_envelope(index) | :in_source(index) => is_long(tree.declarations[index].prefix)
     // There's no end to the prefixes that the source lacks, and one that's asked about is written.
-    :numbered((stem, _)) => answer is not none and is_long(@source_prefixes.text(stem))
+    :numbered((stem, _)) => answer is not none and is_long(@source.prefixes.text(stem))
   }
 
   if is_worth_keeping { @answers[question] = answer }

@@ -9,7 +9,6 @@ import ./matches { Matches }
 import ./mentions { is_mentioned }
 import ./renaming { rename, taken_prefixes }
 import ./uses { Uses, find_uses, name_needs, value_needs }
-import ../tree/prefixes { Prefixes }
 import ../tree/rules {
   declared_namespace, is_complete, is_in_force, is_inside_declarer, namespace_at,
 }
@@ -164,25 +163,18 @@ pub spec fn Plan.adopts_safely(self, tree: Tree) -> Bool {
   }
 }
 
-// Plans how to write an element at the place `around`.
-pub fn Plan.new(
-  tree: Tree,
-  prefixes: Prefixes,
-  element: Size,
-  edit around: Around,
-  edit matches: Matches,
-) -> Plan {
-  proved require matches.agrees(tree, around.envelope.tree)
-  proved require prefixes.agrees(tree, tree.nodes.size)
-  proved require is_complete(tree) and element < tree.nodes.size
+// Plans how to write an element of `matches.source` at the place `around`.
+pub fn Plan.new(element: Size, edit around: Around, edit matches: Matches) -> Plan {
+  spec tree = (old matches).source.tree
+  spec envelope = (old around).envelope.tree
+  proved require identical(matches.envelope, around.envelope) and element < tree.nodes.size
   claim never panics
   claim result.has_what_is_needed(tree, element)
   claim result.renames_safely(tree, element)
   claim result.renames_clashes(tree, element, around)
-  claim result.adopts_prefixes(tree, element, around.envelope.tree, around.parent)
-  claim result.adopts_from(tree, around.envelope.tree, around.parent) and result.adopts_safely(tree)
-  claim result.knows_shared(tree, around) and matches.agrees(tree, around.envelope.tree)
-  claim identical(around.envelope, (old around).envelope) and around.parent == (old around).parent
+  claim result.adopts_prefixes(tree, element, envelope, around.parent)
+  claim result.adopts_from(tree, envelope, around.parent) and result.adopts_safely(tree)
+  claim result.knows_shared(tree, around)
 
   // A new prefix can't capture a name, since neither the envelope nor the element uses it.
   claim every _, prefix in result.renamed { around.get(prefix) is none }
@@ -204,25 +196,26 @@ pub fn Plan.new(
     every id in element..tree.nodes[element].end { not is_mentioned(tree, id, prefix) }
   }
 
-  found = find_uses(tree, prefixes, element)
+  source = matches.source
+  found = find_uses(source, element)
   var used = found.in_order()
   prove every index in used { index < tree.declarations.size }
-  shared = find_shared(tree, used, around, edit matches)
+  shared = find_shared(used, around, edit matches)
 
-  adoption = Adoption.new(tree, found.by_names, found.by_values, shared, edit around, edit matches)
-  leave_out(edit used, adoption.given_up(tree, element), found.by_values)
+  adoption = Adoption.new(found.by_names, found.by_values, shared, edit around, edit matches)
+  leave_out(edit used, adoption.given_up(source.tree, element), found.by_values)
 
   // We never change a value, so its prefix has to stay, even if that hides the envelope's.
-  clashing = find_clashes(tree, used, found.by_values, shared, around)
+  clashing = find_clashes(source.tree, used, found.by_values, shared, around)
   var renamed = Map<Size, Text>()
   if not clashing.is_empty() {
-    taken = taken_prefixes(tree, element, found.in_order(), around.envelope.tree, edit matches)
-    renamed = rename(tree, clashing, taken, edit around, edit matches)
+    taken = taken_prefixes(element, found.in_order(), edit matches)
+    renamed = rename(clashing, taken, edit around, edit matches)
   }
 
   plan = Plan { used, shared, renamed, adoption }
-  proof adoption_is_right(plan, tree, element, found, around.envelope.tree, around.parent)
-  proof adoption_is_safe(plan, tree, found, around.envelope.tree, around.parent)
+  proof adoption_is_right(plan, tree, element, found, envelope, around.parent)
+  proof adoption_is_safe(plan, tree, found, envelope, around.parent)
   plan
 }
 
@@ -251,11 +244,11 @@ pub fn Plan.prefix(self, tree: Tree, declaration: Size) -> Str {
   @renamed.get(declaration) else tree.declarations[declaration].prefix
 }
 
-fn find_shared(tree: Tree, used: [Size], around: Around, edit matches: Matches) -> Set<Size> {
-  proved require matches.agrees(tree, around.envelope.tree)
-  proved require is_complete(tree) and every index in used { index < tree.declarations.size }
+fn find_shared(used: [Size], around: Around, edit matches: Matches) -> Set<Size> {
+  spec tree = (old matches).source.tree
+  proved require identical(matches.envelope, around.envelope)
+  proved require every index in used { index < tree.declarations.size }
   claim never panics
-  claim matches.agrees(tree, around.envelope.tree)
   claim every index in result { used.has(index) }
   claim every index in used {
     result.has(index)
@@ -264,7 +257,7 @@ fn find_shared(tree: Tree, used: [Size], around: Around, edit matches: Matches) 
 
   var shared = Set<Size>()
   for index in used {
-    if around.shares(tree, index, edit matches) { shared.add(index) }
+    if around.shares(index, edit matches) { shared.add(index) }
   }
 
   shared

@@ -21,19 +21,13 @@ spec fn Taken.has(self, prefixes: Prefixes, prefix: Str) -> Bool {
     or (prefixes.position_of(prefix) is some(position) and @declared.has(position))
 }
 
-pub fn taken_prefixes(
-  tree: Tree,
-  element: Size,
-  used: [Size],
-  envelope: Tree,
-  edit matches: Matches,
-) -> Taken {
-  proved require is_complete(tree) and element < tree.nodes.size and matches.agrees(tree, envelope)
+pub fn taken_prefixes(element: Size, used: [Size], edit matches: Matches) -> Taken {
+  spec tree = (old matches).source.tree
+  proved require element < tree.nodes.size
   proved require every index in used { index < tree.declarations.size }
   claim never panics
-  claim matches.agrees(tree, envelope)
   claim every index in used {
-    result.has(matches.source_prefixes, tree.declarations[index].prefix)
+    result.has(matches.source.prefixes, tree.declarations[index].prefix)
   }
 
   claim every id in element..tree.nodes[element].end {
@@ -42,8 +36,8 @@ pub fn taken_prefixes(
     }
   }
 
-  var taken = Taken { written: numbered_mentions(tree, element) }
-  for index in used { taken.declared.add(matches.position(tree, envelope, index)) }
+  var taken = Taken { written: numbered_mentions(matches.source.tree, element) }
+  for index in used { taken.declared.add(matches.position(index)) }
   taken
 }
 
@@ -91,22 +85,20 @@ fn add_numbered_at(edit found: Set<Text>, tree: Tree, id: Size) {
 
 // Gives each declaration a new prefix. Those that had the same prefix still do.
 pub fn rename(
-  tree: Tree,
   declarations: [Size],
   take taken: Taken,
   edit around: Around,
   edit matches: Matches,
 ) -> Map<Size, Text> {
-  spec prefixes = (old matches).source_prefixes
-  proved require is_complete(tree) and matches.agrees(tree, around.envelope.tree)
+  spec tree = (old matches).source.tree
+  spec prefixes = (old matches).source.prefixes
+  proved require identical(matches.envelope, around.envelope)
   proved require every index in declarations {
     index < tree.declarations.size and around.get(tree.declarations[index].prefix) is not none
   }
 
   claim never panics
   claim terminates
-  claim matches.agrees(tree, around.envelope.tree) and identical(matches.source_prefixes, prefixes)
-  claim identical(around.envelope, (old around).envelope) and around.parent == (old around).parent
   claim every index, _ in result { declarations.has(index) and index < tree.declarations.size }
   claim every index in declarations { result.has(index) }
 
@@ -124,10 +116,6 @@ pub fn rename(
 
   var replacements = Map<Text, Text>(), renamed = Map<Size, Text>()
   for index in declarations {
-    invariant matches.agrees(tree, around.envelope.tree)
-      and identical(matches.source_prefixes, prefixes)
-    invariant identical(around.envelope, (old around).envelope)
-      and around.parent == (old around).parent
     invariant every each in (old taken).written { taken.written.has(each) }
     invariant identical(taken.declared, (old taken).declared)
     invariant every _, each in replacements {
@@ -145,9 +133,9 @@ pub fn rename(
       each < tree.declarations.size and replacements.get(tree.declarations[each].prefix) == prefix
     }
 
-    prefix = tree.declarations[index].prefix
+    prefix = matches.source.tree.declarations[index].prefix
     if not replacements.has(prefix) {
-      replacement = unused_prefix(tree, index, taken, edit around, edit matches)
+      replacement = unused_prefix(index, taken, edit around, edit matches)
       taken.written.add(replacement)
       replacements[prefix] = replacement
     }
@@ -160,33 +148,20 @@ pub fn rename(
 
 // Returns the first of p1, p2 and so on that's neither taken nor bound in `around`, for a
 // declaration of a prefix p that's bound there.
-fn unused_prefix(
-  tree: Tree,
-  index: Size,
-  taken: Taken,
-  edit around: Around,
-  edit matches: Matches,
-) -> Text {
-  spec prefixes = (old matches).source_prefixes
-  proved require is_complete(tree)
-    and matches.agrees(tree, around.envelope.tree)
-    and index < tree.declarations.size
+fn unused_prefix(index: Size, taken: Taken, edit around: Around, edit matches: Matches) -> Text {
+  spec tree = (old matches).source.tree
+  spec prefixes = (old matches).source.prefixes
+  proved require identical(matches.envelope, around.envelope) and index < tree.declarations.size
   proved require around.get(tree.declarations[index].prefix) is not none
   claim never panics
   claim terminates
-  claim matches.agrees(tree, around.envelope.tree) and identical(matches.source_prefixes, prefixes)
-  claim identical(around.envelope, (old around).envelope) and around.parent == (old around).parent
   claim not taken.has(prefixes, result) and around.get(result) is none and is_numbered(result)
 
-  prefix = tree.declarations[index].prefix
+  prefix = matches.source.tree.declarations[index].prefix
   stem =
     around.envelope.prefixes.position(prefix) else panic("the envelope has a prefix that clashes")
   var number = 0
   loop {
-    invariant matches.agrees(tree, around.envelope.tree)
-      and identical(matches.source_prefixes, prefixes)
-    invariant identical(around.envelope, (old around).envelope)
-      and around.parent == (old around).parent
     invariant 0
       <= number
       <= taken.written.size + prefixes.count() + around.envelope.tree.declarations.size
@@ -200,8 +175,7 @@ fn unused_prefix(
       - number
 
     number = around.first_unbound(stem, number + 1)
-    if not (matches.numbered(tree, around.envelope.tree, index, number) is some(position)
-        and taken.declared.has(position)) {
+    if not (matches.numbered(index, number) is some(position) and taken.declared.has(position)) {
       candidate = "{prefix}{number}"
       if not taken.written.has(candidate) { return candidate }
     }

@@ -30,13 +30,12 @@ pub fn write_rewritten(edit out: Output, rewrite: Rewrite, schedule: Schedule, l
 
   tree = rewrite.envelope.tree
   var around = Around.new(rewrite.envelope, document_node)
-  var matches =
-    rewrite.sources.map(source => Matches.new(source.prefixes, rewrite.envelope.prefixes))
+  var matches = rewrite.sources.map(source => Matches.new(source, rewrite.envelope))
   var walk = steps(tree, document_node + 1, tree.nodes.size), done = 0
   spec var at = Progress.start()
   proof starts_with_document(rewrite, schedule)
   while out.size() <= limit {
-    invariant identical(around.envelope, rewrite.envelope) and all_agree(matches, rewrite)
+    invariant identical(around.envelope, rewrite.envelope) and are_for(matches, rewrite)
     invariant at.next == walk.upcoming and at.parent == walk.innermost() and at.done == done
     invariant 0 <= done <= schedule.moves.size and at.holds(out.seen, rewrite, schedule)
     decreases walk.left() + schedule.moves.size - done
@@ -93,12 +92,12 @@ fn write_move(
   spec before = old out.seen
   proved require move.is_for(rewrite)
     and identical(around.envelope, rewrite.envelope)
-    and all_agree(matches, rewrite)
+    and are_for(matches, rewrite)
   proved require 0 <= before.current < before.nodes.size and limit >= 0
   proved require is_kept(before.innermost(), rewrite.envelope.tree, around.parent)
   claim never panics
   claim terminates
-  claim identical(around.envelope, rewrite.envelope) and all_agree(matches, rewrite)
+  claim identical(around.envelope, rewrite.envelope) and are_for(matches, rewrite)
   claim if succeeds { has_moved(out.seen, before, rewrite, move) }
   claim if fails { fails :too_large }
 
@@ -106,14 +105,7 @@ fn write_move(
   id = move.element.id
   if has_more_text(source.tree, id, source.tree.nodes[id].end, limit) { fail :too_large }
 
-  write_fragment(
-    edit out,
-    source.tree,
-    source.prefixes,
-    id,
-    edit around,
-    edit matches[move.element.source],
-  )
+  write_fragment(edit out, id, edit around, edit matches[move.element.source])
 }
 
 // Whether the nodes from `first` up to `end` are sure to take more than `limit` bytes. This looks

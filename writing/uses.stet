@@ -1,8 +1,8 @@
 // Finds the declarations that an element's names, values and text depend on.
 
 import ./mentions { Colons, is_mentioned }
-import ../tree/prefixes { Prefixes }
-import ../tree/rules { attributes_start, is_complete, is_in_force }
+import ../tree/indexed { IndexedTree }
+import ../tree/rules { attributes_start, is_in_force }
 import ../tree/tree { Tree }
 
 // Whether a node or one of its attributes has a name that needs this declaration.
@@ -42,9 +42,9 @@ pub fn Uses.in_order(self) -> List<Size> {
   @by_names.union(@by_values).into_list().sorted()
 }
 
-pub fn find_uses(tree: Tree, prefixes: Prefixes, element: Size) -> Uses {
-  proved require prefixes.agrees(tree, tree.nodes.size)
-  proved require is_complete(tree) and element < tree.nodes.size
+pub fn find_uses(source: IndexedTree, element: Size) -> Uses {
+  spec tree = source.tree
+  proved require element < tree.nodes.size
   claim every index: Size {
     result.by_names.has(index)
       == any id in element..tree.nodes[element].end { name_needs(tree, id, index) }
@@ -55,16 +55,16 @@ pub fn find_uses(tree: Tree, prefixes: Prefixes, element: Size) -> Uses {
       == any id in element..tree.nodes[element].end { value_needs(tree, id, index) }
   }
 
-  end = tree.nodes[element].end
+  end = source.tree.nodes[element].end
   var found = Uses {}
-  for id in element..end { found.add_node(tree, prefixes, id) }
+  for id in element..end { found.add_node(source, id) }
 
   found
 }
 
-fn Uses.add_node(edit self, tree: Tree, prefixes: Prefixes, id: Size) {
-  proved require prefixes.agrees(tree, tree.nodes.size)
-  proved require is_complete(tree) and id < tree.nodes.size
+fn Uses.add_node(edit self, source: IndexedTree, id: Size) {
+  spec tree = source.tree
+  proved require id < tree.nodes.size
   claim never panics
   claim every index: Size {
     @by_names.has(index) == ((old @by_names).has(index) or name_needs(tree, id, index))
@@ -74,13 +74,13 @@ fn Uses.add_node(edit self, tree: Tree, prefixes: Prefixes, id: Size) {
     @by_values.has(index) == ((old @by_values).has(index) or value_needs(tree, id, index))
   }
 
-  node = tree.nodes[id]
+  node = source.tree.nodes[id]
   if node.kind == :element and node.declaration is some(index) { @by_names.add(index) }
 
   spec first = attributes_start(tree, id)
   spec names = @by_names
   spec values = @by_values
-  attributes = tree.attributes_of(id)
+  attributes = source.tree.attributes_of(id)
   for count, attribute in attributes {
     invariant every index: Size {
       @by_names.has(index)
@@ -100,7 +100,7 @@ fn Uses.add_node(edit self, tree: Tree, prefixes: Prefixes, id: Size) {
     if attribute.type_declaration is some(index) { @by_values.add(index) }
   }
 
-  if node.kind == :text or not attributes.is_empty() { @add_mentions(tree, prefixes, id) }
+  if node.kind == :text or not attributes.is_empty() { @add_mentions(source, id) }
 }
 
 // Whether a node's text, or one of its values, mentions this declaration.
@@ -108,16 +108,16 @@ spec fn mentions(tree: Tree, id: Int, index: Size) -> Bool {
   is_in_force(tree, id, index) and is_mentioned(tree, id, tree.declarations[index].prefix)
 }
 
-fn Uses.add_mentions(edit self, tree: Tree, prefixes: Prefixes, id: Size) {
-  proved require is_complete(tree) and id < tree.nodes.size
-  proved require prefixes.agrees(tree, tree.nodes.size)
+fn Uses.add_mentions(edit self, source: IndexedTree, id: Size) {
+  spec tree = source.tree
+  proved require id < tree.nodes.size
   claim never panics
   claim terminates
   claim every index: Size {
     @by_values.has(index) == ((old @by_values).has(index) or mentions(tree, id, index))
   }
 
-  var colons = Colons.new(tree, id)
+  var colons = Colons.new(source.tree, id)
   while colons.next() is some(colon) {
     invariant every index: Size {
       (@by_values.has(index)
@@ -127,7 +127,7 @@ fn Uses.add_mentions(edit self, tree: Tree, prefixes: Prefixes, id: Size) {
 
     decreases (colons.values_left(), colons.bytes_left())
 
-    if colon.prefix() is some(prefix) and prefixes.get(id, prefix) is some(index) {
+    if colon.prefix() is some(prefix) and source.prefixes.get(id, prefix) is some(index) {
       @by_values.add(index)
     }
   }

@@ -2,34 +2,37 @@
 
 part of matches
 
-spec fn Matches.has_answers(self, source: Tree, envelope: Tree) -> Bool {
+spec fn are_answers(
+  source: IndexedTree,
+  envelope: IndexedTree,
+  answers: Map<Question, Size?>,
+) -> Bool {
   opaque
 
-  every question, answer in @answers { @is_answer(source, envelope, question, answer) }
+  every question, answer in answers { is_answer(source, envelope, question, answer) }
 }
 
-spec fn Matches.can_ask(self, source: Tree, question: Question) -> Bool {
+spec fn can_ask(source: IndexedTree, question: Question) -> Bool {
   match question {
-    :namespace(namespace) => namespace < source.namespaces.size
-    :in_envelope(index) | :in_source(index) => index < source.declarations.size
-    :numbered((stem, _)) => stem < @source_prefixes.count()
+    :namespace(namespace) => namespace < source.tree.namespaces.size
+    :in_envelope(index) | :in_source(index) => index < source.tree.declarations.size
+    :numbered((stem, _)) => stem < source.prefixes.count()
   }
 }
 
-spec fn Matches.is_answer(
-  self,
-  source: Tree,
-  envelope: Tree,
+spec fn is_answer(
+  source: IndexedTree,
+  envelope: IndexedTree,
   question: Question,
   answer: Size?,
 ) -> Bool {
-  @can_ask(source, question) and match question {
+  tree = source.tree
+  can_ask(source, question) and match question {
     :namespace(namespace) =>
-      answer == envelope.namespaces.position(source.namespace_name(namespace))
-    :in_envelope(index) =>
-      answer == @envelope_prefixes.position_of(source.declarations[index].prefix)
-    :in_source(index) => answer == @source_prefixes.position_of(source.declarations[index].prefix)
+      answer == envelope.tree.namespaces.position(tree.namespace_name(namespace))
+    :in_envelope(index) => answer == envelope.prefixes.position_of(tree.declarations[index].prefix)
+    :in_source(index) => answer == source.prefixes.position_of(tree.declarations[index].prefix)
     :numbered((stem, number)) =>
-      answer == @source_prefixes.position_of("{@source_prefixes.text_at(stem)}{number}")
+      answer == source.prefixes.position_of("{source.prefixes.text_at(stem)}{number}")
   }
 }

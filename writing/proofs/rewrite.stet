@@ -20,9 +20,11 @@ spec fn is_from(move: Move, next: Int, parent: Int) -> Bool {
   move.next > next or (move.next == next and move.parent <= parent)
 }
 
-spec fn all_agree(matches: [Matches], rewrite: Rewrite) -> Bool {
-  matches.size == rewrite.sources.size
-    and every k, each in matches { each.agrees(rewrite.sources[k].tree, rewrite.envelope.tree) }
+// Whether each of a rewrite's sources is matched with its envelope, at the source's own position.
+spec fn are_for(matches: [Matches], rewrite: Rewrite) -> Bool {
+  matches.size == rewrite.sources.size and every k, each in matches {
+    identical(each.source, rewrite.sources[k]) and identical(each.envelope, rewrite.envelope)
+  }
 }
 
 // Whether just a move's element has been written, inside the one that was open.
