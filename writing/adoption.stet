@@ -1,11 +1,11 @@
-// Decides which of a moved element's names take the envelope's prefix for their namespace.
+// Decides which of a moved element's names adopt the envelope's prefix for their namespace.
 
 part proofs/adoption
 
 import ./around { Around, offered_prefix }
 import ./hidden { Hidden, is_hidden }
 import ./matches { Matches }
-import ./uses { name_needs }
+import ./uses { Uses, name_needs }
 import ../tree/rules {
   attributes_start, declared_namespace, is_complete, is_in_force, namespace_at,
 }
@@ -16,26 +16,30 @@ import ../tree/tree { Tree }
 data Offer { prefix: Text, declaration: Size }
 
 pub type Adoption {
-  takers: Set<Size> = Set(),         // The declarations whose names take a prefix where they can.
+  adopters: Set<Size> = Set(),       // The declarations whose names adopt a prefix if they can.
   offers: Map<Size, Offer> = Map(),  // By the namespace's position in the source.
   hidden: Hidden = Hidden.nowhere(),
 }
 
-// The envelope's prefix that a name takes at a node, if it has this declaration.
+// The envelope's prefix that a name adopts at a node, if it has this declaration.
 pub spec fn Adoption.prefix_for(self, tree: Tree, id: Int, index: Size) -> Str? {
   opaque
 
   declaration = tree.declarations.get(index) else return none
   offer = @offers.get(declaration.namespace) else return none
-  if @takers.has(index) and not @hidden.covers(offer.declaration, id) { offer.prefix } else { none }
+  if @adopters.has(index) and not @hidden.covers(offer.declaration, id) {
+    offer.prefix
+  } else {
+    none
+  }
 }
 
-// Whether a node has a name with this declaration, and that doesn't take the envelope's prefix.
+// Whether a node has a name with this declaration, and that doesn't adopt the envelope's prefix.
 pub spec fn Adoption.keeps_own(self, tree: Tree, id: Int, index: Size) -> Bool {
   name_needs(tree, id, index) and @prefix_for(tree, id, index) is none
 }
 
-// The prefix that a name with this declaration should take directly inside an envelope's `parent`,
+// The prefix that a name with this declaration should adopt directly inside an envelope's `parent`,
 // unless it's hidden. A name without a prefix gets none, and nor does one that's right already.
 pub spec fn wanted_prefix(tree: Tree, index: Size, envelope: Tree, parent: Size) -> Str? {
   own = tree.declarations.get(index)?.prefix else return none
@@ -44,12 +48,11 @@ pub spec fn wanted_prefix(tree: Tree, index: Size, envelope: Tree, parent: Size)
   offered_prefix(envelope, parent, namespace)
 }
 
-// Whether just the names of some declarations take the prefixes that they want, where they can.
+// Whether just the names of some declarations adopt the prefixes that they want, where they can.
 pub spec fn Adoption.follows(
   self,
   tree: Tree,
-  named: Set<Size>,
-  mentioned: Set<Size>,
+  uses: Uses,
   shared: Set<Size>,
   envelope: Tree,
   parent: Size,
@@ -57,10 +60,10 @@ pub spec fn Adoption.follows(
   every id: Int {
     every index: Size {
       wanted = wanted_prefix(tree, index, envelope, parent)
-      can_take = named.has(index)
+      can_adopt = uses.by_names.has(index)
         and wanted is some(prefix)
-        and not is_hidden(tree, id, prefix, mentioned, shared)
-      @prefix_for(tree, id, index) == if can_take { wanted } else { none }
+        and not is_hidden(tree, id, prefix, uses.by_values, shared)
+      @prefix_for(tree, id, index) == if can_adopt { wanted } else { none }
     }
   }
 }
@@ -68,15 +71,14 @@ pub spec fn Adoption.follows(
 pub spec fn Adoption.is_for(self, tree: Tree) -> Bool {
   opaque
 
-  every index in @takers {
+  every index in @adopters {
     index < tree.declarations.size and @offers.has(tree.declarations[index].namespace)
   }
 }
 
-// Takes the declarations that names need, those that values need, and those that the place has.
+// `shared` has the declarations that the place has already.
 pub fn Adoption.new(
-  named: Set<Size>,
-  mentioned: Set<Size>,
+  uses: Uses,
   shared: Set<Size>,
   edit around: Around,
   edit matches: Matches,
@@ -85,8 +87,8 @@ pub fn Adoption.new(
   spec envelope = (old around).envelope.tree
   spec parent = (old around).parent
   proved require identical(matches.envelope, around.envelope)
-  proved require every index in mentioned { index < tree.declarations.size }
-  proved require every index in named {
+  proved require every index in uses.by_values { index < tree.declarations.size }
+  proved require every index in uses.by_names {
     index < tree.declarations.size
       and shared.has(index)
         == (around.get(tree.declarations[index].prefix) == declared_namespace(tree, index))
@@ -95,15 +97,15 @@ pub fn Adoption.new(
   claim never panics
   claim terminates
   claim result.is_for(tree)
-  claim result.follows(tree, named, mentioned, shared, envelope, parent)
+  claim result.follows(tree, uses, shared, envelope, parent)
 
   source = matches.source
   var adoption = Adoption {}
-  for index in named {
+  for index in uses.by_names {
     invariant adoption.has_offers(tree, envelope, parent)
     invariant every each: Size {
-      adoption.takers.has(each)
-        == (named.has(each)
+      adoption.adopters.has(each)
+        == (uses.by_names.has(each)
           and not _rest.has(each)
           and wanted_prefix(tree, each, envelope, parent) is not none)
     }
@@ -113,8 +115,8 @@ pub fn Adoption.new(
     }
   }
 
-  if not adoption.takers.is_empty() {
-    adoption.hidden = Hidden.new(source.tree, mentioned, shared, around)
+  if not adoption.adopters.is_empty() {
+    adoption.hidden = Hidden.new(source.tree, uses.by_values, shared, around)
   }
 
   adoption
@@ -130,8 +132,8 @@ fn Adoption.add(edit self, index: Size, edit around: Around, edit matches: Match
   claim terminates
   claim @has_offers(tree, envelope, parent)
   claim every each: Size {
-    @takers.has(each)
-      == ((old @takers).has(each)
+    @adopters.has(each)
+      == ((old @adopters).has(each)
         or (each == index
           and offered_prefix(envelope, parent, declared_namespace(tree, index)) is not none))
   }
@@ -145,17 +147,19 @@ fn Adoption.add(edit self, index: Size, edit around: Around, edit matches: Match
     }
   }
 
-  @takers.add(index)
+  @adopters.add(index)
 }
 
-// Returns the envelope's prefix for a name at a node that has this declaration, if it takes one.
+// Returns the envelope's prefix for a name at a node that has this declaration, if it adopts one.
+// This is asked for every name, and many moves adopt nothing. So that test is inlined, and only
+// the others pay for a call to `look_up`.
 pub inline fn Adoption.prefix(self, tree: Tree, id: Size, index: Size) -> Str? {
   from self
   proved require @is_for(tree)
   claim never panics
   claim result == @prefix_for(tree, id, index)
 
-  if @takers.is_empty() { none } else { @look_up(tree, id, index) }
+  if @adopters.is_empty() { none } else { @look_up(tree, id, index) }
 }
 
 fn Adoption.look_up(self, tree: Tree, id: Size, index: Size) -> Str? {
@@ -164,12 +168,12 @@ fn Adoption.look_up(self, tree: Tree, id: Size, index: Size) -> Str? {
   claim never panics
   claim result == @prefix_for(tree, id, index)
 
-  if not @takers.has(index) { return none }
+  if not @adopters.has(index) { return none }
   offer = try @offers.get(tree.namespace_of(index))
   if @hidden.has(offer.declaration, id) { none } else { offer.prefix }
 }
 
-// Returns the declarations whose names in an element all take the envelope's prefix.
+// Returns the declarations whose names in an element all adopt the envelope's prefix.
 pub fn Adoption.given_up(self, tree: Tree, element: Size) -> Set<Size> {
   proved require is_complete(tree) and element < tree.nodes.size and @is_for(tree)
   claim never panics
@@ -180,13 +184,13 @@ pub fn Adoption.given_up(self, tree: Tree, element: Size) -> Set<Size> {
     }
   }
 
-  var given_up = copy @takers
+  var given_up = copy @adopters
   if @hidden.is_empty() { return given_up }
 
   for id in element..tree.nodes[element].end {
     invariant every index: Size {
       given_up.has(index)
-        == (@takers.has(index)
+        == (@adopters.has(index)
           and not any earlier in element..id { @keeps_own(tree, earlier, index) })
     }
 

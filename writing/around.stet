@@ -80,7 +80,7 @@ pub fn Around.declaration_for(edit self, namespace: Size, edit matches: Matches)
 
   if @parent == document_node { return none }  // A lifted element has no envelope.
 
-  @candidates.first(@envelope, @parent, try matches.namespace(namespace))
+  @candidates.first(@envelope, @parent, try matches.namespace_in_envelope(namespace))
 }
 
 // Returns the first number from `first` on that makes a prefix which isn't bound here, after the
@@ -103,8 +103,9 @@ pub fn Around.shares(self, index: Size, edit matches: Matches) -> Bool {
   claim never panics
   claim result == (@get(source.declarations[index].prefix) == declared_namespace(source, index))
 
-  own = matches.declaration(@parent, index) else return false
+  own = matches.declaration_in_envelope(@parent, index) else return false
   prove declaration_at(@envelope.tree, @parent, source.declarations[index].prefix) == own
   prove own < @envelope.tree.declarations.size
-  matches.namespace(matches.source.tree.namespace_of(index)) == @envelope.tree.namespace_of(own)
+  matches.namespace_in_envelope(matches.source.tree.namespace_of(index))
+    == @envelope.tree.namespace_of(own)
 }

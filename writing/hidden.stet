@@ -1,5 +1,5 @@
-// Finds where a moved element hides the envelope's prefixes. A declaration that a value mentions is
-// written as it is, so a name that took its prefix from the envelope would change its namespace.
+// Finds where a moved element hides the envelope's prefixes. A declaration that a value needs is
+// written as it is, so a name that adopted the same prefix would change its namespace.
 
 import ./around { Around }
 import ../tree/rules { declaration_at, is_complete, is_declared_on, is_in_force }
@@ -21,15 +21,16 @@ pub spec fn is_declared_around(tree: Tree, id: Int, index: Size) -> Bool {
   }
 }
 
-// Whether a node is inside a mentioned declaration of this prefix, which the place doesn't share.
+// Whether a node is inside a declaration of this prefix that a value needs, and that the place
+// doesn't share.
 pub spec fn is_hidden(
   tree: Tree,
   id: Int,
   prefix: Str,
-  mentioned: Set<Size>,
+  by_values: Set<Size>,
   shared: Set<Size>,
 ) -> Bool {
-  any index in mentioned {
+  any index in by_values {
     not shared.has(index)
       and tree.declarations.get(index)?.prefix == prefix
       and is_declared_around(tree, id, index)
@@ -39,19 +40,19 @@ pub spec fn is_hidden(
 pub fn Hidden.nowhere() -> Hidden { Hidden {} }
 
 // `shared` has the declarations that the place has already, which hide nothing.
-pub fn Hidden.new(tree: Tree, mentioned: Set<Size>, shared: Set<Size>, around: Around) -> Hidden {
-  proved require is_complete(tree) and every index in mentioned { index < tree.declarations.size }
+pub fn Hidden.new(tree: Tree, by_values: Set<Size>, shared: Set<Size>, around: Around) -> Hidden {
+  proved require is_complete(tree) and every index in by_values { index < tree.declarations.size }
   claim never panics
   claim every own: Size {
     every id: Int {
       if is_in_force(around.envelope.tree, around.parent, own) {
         result.covers(own, id)
-          == is_hidden(tree, id, around.envelope.tree.declarations[own].prefix, mentioned, shared)
+          == is_hidden(tree, id, around.envelope.tree.declarations[own].prefix, by_values, shared)
       }
     }
   }
 
-  hiders = mentioned.difference(shared).into_list().sorted()
+  hiders = by_values.difference(shared).into_list().sorted()
   var hidden = Hidden {}
   for count, index in hiders {
     invariant every _, nodes in hidden.nodes {

@@ -7,7 +7,7 @@ import ./around { Around }
 import ./hidden { is_declared_around, is_hidden }
 import ./matches { Matches }
 import ./mentions { is_mentioned }
-import ./renaming { rename, taken_prefixes }
+import ./renaming { rename, find_reserved }
 import ./uses { Uses, find_uses, name_needs, value_needs }
 import ../tree/rules {
   declared_namespace, is_complete, is_in_force, is_inside_declarer, namespace_at,
@@ -18,7 +18,7 @@ pub type Plan {
   pub readonly used: List<Size>,    // The declarations that are still needed, in document order.
   pub readonly shared: Set<Size>,   // Those of them that the new place has already.
   renamed: Map<Size, Text>,         // The new prefix of each declaration that needs one.
-  pub readonly adoption: Adoption,  // The names that take the envelope's prefix instead.
+  pub readonly adoption: Adoption,  // The names that adopt the envelope's prefix instead.
 }
 
 pub spec fn Plan.prefix_for(self, tree: Tree, index: Size) -> Str {
@@ -44,7 +44,7 @@ pub spec fn Plan.knows_shared(self, tree: Tree, around: Around) -> Bool {
 }
 
 // The plan has the declarations that the element's nodes need, in order, and no others. A name that
-// takes the envelope's prefix needs none.
+// adopts the envelope's prefix needs none.
 pub spec fn Plan.has_what_is_needed(self, tree: Tree, element: Size) -> Bool {
   element < tree.nodes.size
     and every later in 0..@used.size {
@@ -109,7 +109,7 @@ spec fn is_captured(tree: Tree, element: Size, id: Int, prefix: Str, namespace: 
   }
 }
 
-// Each name takes the envelope's prefix for its namespace, unless that would be captured.
+// Each name adopts the envelope's prefix for its namespace, unless that would be captured.
 spec fn Plan.adopts_prefixes(
   self,
   tree: Tree,
@@ -197,25 +197,25 @@ pub fn Plan.new(element: Size, edit around: Around, edit matches: Matches) -> Pl
   }
 
   source = matches.source
-  found = find_uses(source, element)
-  var used = found.in_order()
+  uses = find_uses(source, element)
+  var used = uses.in_order()
   prove every index in used { index < tree.declarations.size }
   shared = find_shared(used, around, edit matches)
 
-  adoption = Adoption.new(found.by_names, found.by_values, shared, edit around, edit matches)
-  leave_out(edit used, adoption.given_up(source.tree, element), found.by_values)
+  adoption = Adoption.new(uses, shared, edit around, edit matches)
+  leave_out(edit used, adoption.given_up(source.tree, element), uses.by_values)
 
   // We never change a value, so its prefix has to stay, even if that hides the envelope's.
-  clashing = find_clashes(source.tree, used, found.by_values, shared, around)
+  clashing = find_clashes(source.tree, used, uses.by_values, shared, around)
   var renamed = Map<Size, Text>()
   if not clashing.is_empty() {
-    taken = taken_prefixes(element, found.in_order(), edit matches)
-    renamed = rename(clashing, taken, edit around, edit matches)
+    reserved = find_reserved(element, uses.in_order(), edit matches)
+    renamed = rename(clashing, reserved, edit around, edit matches)
   }
 
   plan = Plan { used, shared, renamed, adoption }
-  proof adoption_is_right(plan, tree, element, found, envelope, around.parent)
-  proof adoption_is_safe(plan, tree, found, envelope, around.parent)
+  proof adoption_is_right(plan, tree, element, uses, envelope, around.parent)
+  proof adoption_is_safe(plan, tree, uses, envelope, around.parent)
   plan
 }
 
@@ -267,7 +267,7 @@ fn find_shared(used: [Size], around: Around, edit matches: Matches) -> Set<Size>
 fn find_clashes(
   tree: Tree,
   used: [Size],
-  fixed: Set<Size>,
+  by_values: Set<Size>,
   shared: Set<Size>,
   around: Around,
 ) -> List<Size> {
@@ -276,7 +276,7 @@ fn find_clashes(
   claim every index in used {
     prefix = tree.declarations[index].prefix
     result.has(index)
-      == (not fixed.has(index)
+      == (not by_values.has(index)
         and not shared.has(index)
         and not prefix.is_empty()
         and around.get(prefix) is not none)
@@ -284,6 +284,9 @@ fn find_clashes(
 
   used.filter(index => {
     prefix = tree.declarations[index].prefix
-    not fixed.has(index) and not shared.has(index) and not prefix.is_empty() and around.has(prefix)
+    not by_values.has(index)
+      and not shared.has(index)
+      and not prefix.is_empty()
+      and around.has(prefix)
   })
 }

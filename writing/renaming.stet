@@ -11,17 +11,18 @@ import ../tree/rules { is_complete }
 import ../tree/tree { Tree }
 
 // The prefixes that a renaming can't use.
-pub data Taken {
-  declared: Set<Size> = Set(),  // The source's. They may be given up, so these are just positions.
-  written: Set<Text>,           // Those that would be mentioned, and the new ones so far.
+pub data Reserved {
+  by_position: Set<Size> = Set(),  // The element's own, which may be long and never be written.
+  by_text: Set<Text>,              // Those that would be mentioned, and the new ones so far.
 }
 
-spec fn Taken.has(self, prefixes: Prefixes, prefix: Str) -> Bool {
-  @written.has(prefix)
-    or (prefixes.position_of(prefix) is some(position) and @declared.has(position))
+spec fn Reserved.has(self, prefixes: Prefixes, prefix: Str) -> Bool {
+  @by_text.has(prefix)
+    or (prefixes.position_of(prefix) is some(position) and @by_position.has(position))
 }
 
-pub fn taken_prefixes(element: Size, used: [Size], edit matches: Matches) -> Taken {
+// `used` has all the declarations that the element uses, even those that it gives up.
+pub fn find_reserved(element: Size, used: [Size], edit matches: Matches) -> Reserved {
   spec tree = (old matches).source.tree
   proved require element < tree.nodes.size
   proved require every index in used { index < tree.declarations.size }
@@ -32,13 +33,13 @@ pub fn taken_prefixes(element: Size, used: [Size], edit matches: Matches) -> Tak
 
   claim every id in element..tree.nodes[element].end {
     every prefix: Text {
-      if is_numbered(prefix) and is_mentioned(tree, id, prefix) { result.written.has(prefix) }
+      if is_numbered(prefix) and is_mentioned(tree, id, prefix) { result.by_text.has(prefix) }
     }
   }
 
-  var taken = Taken { written: numbered_mentions(matches.source.tree, element) }
-  for index in used { taken.declared.add(matches.position(index)) }
-  taken
+  var reserved = Reserved { by_text: numbered_mentions(matches.source.tree, element) }
+  for index in used { reserved.by_position.add(matches.prefix_in_source(index)) }
+  reserved
 }
 
 // Whether a prefix ends in a digit, as those that a renaming makes do.
@@ -86,7 +87,7 @@ fn add_numbered_at(edit found: Set<Text>, tree: Tree, id: Size) {
 // Gives each declaration a new prefix. Those that had the same prefix still do.
 pub fn rename(
   declarations: [Size],
-  take taken: Taken,
+  take reserved: Reserved,
   edit around: Around,
   edit matches: Matches,
 ) -> Map<Size, Text> {
@@ -105,7 +106,7 @@ pub fn rename(
   // A new prefix is never one that's in use, and no two prefixes get the same one.
   claim every _, prefix in result { around.get(prefix) is none }
   claim every _, prefix in result {
-    not (old taken).has(prefixes, prefix) and is_numbered(prefix)
+    not (old reserved).has(prefixes, prefix) and is_numbered(prefix)
   }
 
   claim every a, for_a in result {
@@ -116,11 +117,11 @@ pub fn rename(
 
   var replacements = Map<Text, Text>(), renamed = Map<Size, Text>()
   for index in declarations {
-    invariant every each in (old taken).written { taken.written.has(each) }
-    invariant identical(taken.declared, (old taken).declared)
+    invariant every each in (old reserved).by_text { reserved.by_text.has(each) }
+    invariant identical(reserved.by_position, (old reserved).by_position)
     invariant every _, each in replacements {
-      taken.written.has(each)
-        and not (old taken).has(prefixes, each)
+      reserved.by_text.has(each)
+        and not (old reserved).has(prefixes, each)
         and around.get(each) is none
         and is_numbered(each)
     }
@@ -135,8 +136,8 @@ pub fn rename(
 
     prefix = matches.source.tree.declarations[index].prefix
     if not replacements.has(prefix) {
-      replacement = unused_prefix(index, taken, edit around, edit matches)
-      taken.written.add(replacement)
+      replacement = unused_prefix(index, reserved, edit around, edit matches)
+      reserved.by_text.add(replacement)
       replacements[prefix] = replacement
     }
 
@@ -146,16 +147,21 @@ pub fn rename(
   renamed
 }
 
-// Returns the first of p1, p2 and so on that's neither taken nor bound in `around`, for a
+// Returns the first of p1, p2 and so on that's neither reserved nor bound in `around`, for a
 // declaration of a prefix p that's bound there.
-fn unused_prefix(index: Size, taken: Taken, edit around: Around, edit matches: Matches) -> Text {
+fn unused_prefix(
+  index: Size,
+  reserved: Reserved,
+  edit around: Around,
+  edit matches: Matches,
+) -> Text {
   spec tree = (old matches).source.tree
   spec prefixes = (old matches).source.prefixes
   proved require identical(matches.envelope, around.envelope) and index < tree.declarations.size
   proved require around.get(tree.declarations[index].prefix) is not none
   claim never panics
   claim terminates
-  claim not taken.has(prefixes, result) and around.get(result) is none and is_numbered(result)
+  claim not reserved.has(prefixes, result) and around.get(result) is none and is_numbered(result)
 
   prefix = matches.source.tree.declarations[index].prefix
   stem =
@@ -164,22 +170,23 @@ fn unused_prefix(index: Size, taken: Taken, edit around: Around, edit matches: M
   loop {
     invariant 0
       <= number
-      <= taken.written.size + prefixes.count() + around.envelope.tree.declarations.size
+      <= reserved.by_text.size + prefixes.count() + around.envelope.tree.declarations.size
     invariant every tried in 1..number + 1 {
-      is_used(prefix, tried, taken, prefixes, around.envelope.tree, around.parent)
+      is_used(prefix, tried, reserved, prefixes, around.envelope.tree, around.parent)
     }
 
-    decreases taken.written.size
+    decreases reserved.by_text.size
       + prefixes.count()
       + around.envelope.tree.declarations.size
       - number
 
     number = around.first_unbound(stem, number + 1)
-    if not (matches.numbered(index, number) is some(position) and taken.declared.has(position)) {
+    if not (matches.numbered_in_source(index, number) is some(position)
+        and reserved.by_position.has(position)) {
       candidate = "{prefix}{number}"
-      if not taken.written.has(candidate) { return candidate }
+      if not reserved.by_text.has(candidate) { return candidate }
     }
 
-    proof few_are_used(prefix, number, taken, prefixes, around.envelope.tree, around.parent)
+    proof few_are_used(prefix, number, reserved, prefixes, around.envelope.tree, around.parent)
   }
 }

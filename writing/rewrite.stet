@@ -110,7 +110,7 @@ fn write_move(
 
 // Whether the nodes from `first` up to `end` are sure to take more than `limit` bytes. This looks
 // at no more than that many, so that we needn't go through a huge element or text just to refuse
-// it. A name's prefix doesn't count, since the name may take a shorter one.
+// it. A name's prefix doesn't count, since the name may adopt a shorter one.
 fn has_more_text(tree: Tree, first: Size, end: Size, limit: Int) -> Bool {
   proved require is_complete(tree) and first <= end <= tree.nodes.size and limit >= 0
   claim never panics

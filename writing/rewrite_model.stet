@@ -11,8 +11,8 @@ pub spec fn is_taken_out(rewrite: Rewrite, id: Int) -> Bool {
 
   any each in rewrite.edits {
     each.node() is some(node)
-      and rewrite.envelope.tree.nodes.get(node) is some(taken)
-      and node <= id < taken.end
+      and rewrite.envelope.tree.nodes.get(node) is some(gone)
+      and node <= id < gone.end
   }
 }
 

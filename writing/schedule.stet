@@ -108,16 +108,17 @@ fn refuse_conflicts(rewrite: Rewrite, is_gone: [Bool]) fails RewriteError {
   claim if succeeds { is_allowed(rewrite) }
   claim if fails RewriteError(error) { is_reason(rewrite, error) and error != :too_large }
 
-  var is_taken = List.filled(is_gone.size, false)
+  // Whether an earlier edit removes or replaces each node.
+  var was_named = List.filled(is_gone.size, false)
   for position, each in rewrite.edits {
-    invariant every id in 0..is_taken.size { is_taken[id] == is_named(rewrite, id, position) }
+    invariant every id in 0..was_named.size { was_named[id] == is_named(rewrite, id, position) }
 
     (parent, _) =
       find_place(rewrite.envelope.tree, each.place()) else panic("its place was checked")
     if is_gone[parent] { fail :conflict(position) }
     if each.node() is some(id) {
-      if is_taken[id] { fail :conflict(position) }
-      is_taken[id] = true
+      if was_named[id] { fail :conflict(position) }
+      was_named[id] = true
     }
   }
 }

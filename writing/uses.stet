@@ -28,7 +28,10 @@ pub spec fn value_needs(tree: Tree, id: Int, index: Size) -> Bool {
 }
 
 // The declarations that an element and its descendants refer to.
-pub data Uses { by_names: Set<Size> = Set(), by_values: Set<Size> = Set() }
+pub data Uses {
+  by_names: Set<Size> = Set(),
+  by_values: Set<Size> = Set(),  // For a mention in a value or a text, or for an xsi:type.
+}
 
 pub fn Uses.in_order(self) -> List<Size> {
   claim every index: Size {
@@ -56,10 +59,10 @@ pub fn find_uses(source: IndexedTree, element: Size) -> Uses {
   }
 
   end = source.tree.nodes[element].end
-  var found = Uses {}
-  for id in element..end { found.add_node(source, id) }
+  var uses = Uses {}
+  for id in element..end { uses.add_node(source, id) }
 
-  found
+  uses
 }
 
 fn Uses.add_node(edit self, source: IndexedTree, id: Size) {

@@ -2,7 +2,7 @@
 
 part of adoption
 
-// Whether each taker so far has the offer that it should.
+// Whether each adopter so far has the offer that it should.
 spec fn Adoption.has_offers(self, tree: Tree, envelope: Tree, parent: Size) -> Bool {
   every namespace, offer in @offers {
     namespace < tree.namespaces.size
@@ -10,7 +10,7 @@ spec fn Adoption.has_offers(self, tree: Tree, envelope: Tree, parent: Size) -> B
       and is_in_force(envelope, parent, offer.declaration)
       and envelope.declarations[offer.declaration].prefix == offer.prefix
   }
-    and every index in @takers {
+    and every index in @adopters {
       index < tree.declarations.size and @offers.has(tree.declarations[index].namespace)
     }
 }

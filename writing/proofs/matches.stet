@@ -14,9 +14,9 @@ spec fn are_answers(
 
 spec fn can_ask(source: IndexedTree, question: Question) -> Bool {
   match question {
-    :namespace(namespace) => namespace < source.tree.namespaces.size
-    :in_envelope(index) | :in_source(index) => index < source.tree.declarations.size
-    :numbered((stem, _)) => stem < source.prefixes.count()
+    :namespace_in_envelope(namespace) => namespace < source.tree.namespaces.size
+    :prefix_in_envelope(index) | :prefix_in_source(index) => index < source.tree.declarations.size
+    :numbered_in_source((stem, _)) => stem < source.prefixes.count()
   }
 }
 
@@ -28,11 +28,13 @@ spec fn is_answer(
 ) -> Bool {
   tree = source.tree
   can_ask(source, question) and match question {
-    :namespace(namespace) =>
+    :namespace_in_envelope(namespace) =>
       answer == envelope.tree.namespaces.position(tree.namespace_name(namespace))
-    :in_envelope(index) => answer == envelope.prefixes.position_of(tree.declarations[index].prefix)
-    :in_source(index) => answer == source.prefixes.position_of(tree.declarations[index].prefix)
-    :numbered((stem, number)) =>
+    :prefix_in_envelope(index) =>
+      answer == envelope.prefixes.position_of(tree.declarations[index].prefix)
+    :prefix_in_source(index) =>
+      answer == source.prefixes.position_of(tree.declarations[index].prefix)
+    :numbered_in_source((stem, number)) =>
       answer == source.prefixes.position_of("{source.prefixes.text_at(stem)}{number}")
   }
 }

@@ -1,34 +1,33 @@
-// The lemmas for the proof that names take the envelope's prefixes just where that's safe.
+// The lemmas for the proof that names adopt the envelope's prefixes just where that's safe.
 
 part of plan
 
 // Whether a plan's adoption was made from these uses and its own `shared`, for a place.
-spec fn Plan.is_adopted(self, tree: Tree, found: Uses, envelope: Tree, parent: Size) -> Bool {
-  @adoption.follows(tree, found.by_names, found.by_values, @shared, envelope, parent)
-    and every index in found.by_values {
-      index < tree.declarations.size
-        and @shared.has(index)
-          == (namespace_at(envelope, parent, tree.declarations[index].prefix)
-            == declared_namespace(tree, index))
-    }
+spec fn Plan.is_adopted(self, tree: Tree, uses: Uses, envelope: Tree, parent: Size) -> Bool {
+  @adoption.follows(tree, uses, @shared, envelope, parent) and every index in uses.by_values {
+    index < tree.declarations.size
+      and @shared.has(index)
+        == (namespace_at(envelope, parent, tree.declarations[index].prefix)
+          == declared_namespace(tree, index))
+  }
 }
 
 proof fn adoption_is_right(
   plan: Plan,
   tree: Tree,
   element: Size,
-  found: Uses,
+  uses: Uses,
   envelope: Tree,
   parent: Size,
 ) {
-  require element < tree.nodes.size and plan.is_adopted(tree, found, envelope, parent)
+  require element < tree.nodes.size and plan.is_adopted(tree, uses, envelope, parent)
   require every index: Size {
-    found.by_names.has(index)
+    uses.by_names.has(index)
       == any id in element..tree.nodes[element].end { name_needs(tree, id, index) }
   }
 
   require every index: Size {
-    found.by_values.has(index)
+    uses.by_values.has(index)
       == any id in element..tree.nodes[element].end { value_needs(tree, id, index) }
   }
 
@@ -38,36 +37,37 @@ proof fn adoption_is_right(
   prove every id in element..tree.nodes[element].end {
     every index: Size {
       if wanted_prefix(tree, index, envelope, parent) is some(prefix) {
-        is_hidden(tree, id, prefix, found.by_values, plan.shared)
+        is_hidden(tree, id, prefix, uses.by_values, plan.shared)
           == is_captured(tree, element, id, prefix, declared_namespace(tree, index))
       }
     }
   } by {
     if wanted_prefix(tree, index, envelope, parent) is some(wanted) {
       prove namespace_at(envelope, parent, wanted) == declared_namespace(tree, index)
-      prove if is_hidden(tree, id, wanted, found.by_values, plan.shared) {
+      prove if is_hidden(tree, id, wanted, uses.by_values, plan.shared) {
         is_captured(tree, element, id, wanted, declared_namespace(tree, index))
       }
 
       prove if is_captured(tree, element, id, wanted, declared_namespace(tree, index)) {
-        is_hidden(tree, id, wanted, found.by_values, plan.shared)
+        is_hidden(tree, id, wanted, uses.by_values, plan.shared)
       }
     }
   }
 }
 
-// Only a mentioned declaration is written under a prefix that the envelope has for something else.
-proof fn adoption_is_safe(plan: Plan, tree: Tree, found: Uses, envelope: Tree, parent: Size) {
+// Only a declaration that a value needs is written under a prefix that the envelope has for
+// something else.
+proof fn adoption_is_safe(plan: Plan, tree: Tree, uses: Uses, envelope: Tree, parent: Size) {
   require is_complete(tree)
     and plan.adoption.is_for(tree)
-    and plan.is_adopted(tree, found, envelope, parent)
+    and plan.is_adopted(tree, uses, envelope, parent)
   require every index in plan.used {
     prefix = plan.prefix_for(tree, index)
     there = namespace_at(envelope, parent, prefix)
     prefix.is_empty()
       or there is none
       or there == declared_namespace(tree, index)
-      or (found.by_values.has(index) and prefix == tree.declarations.get(index)?.prefix)
+      or (uses.by_values.has(index) and prefix == tree.declarations.get(index)?.prefix)
   }
 
   claim plan.adopts_safely(tree)
@@ -96,9 +96,9 @@ proof fn adoption_is_safe(plan: Plan, tree: Tree, found: Uses, envelope: Tree, p
           and not prefix.is_empty()
           and there is not none
           and there != declared_namespace(tree, other) {
-        found.by_values.has(other)
+        uses.by_values.has(other)
           and not plan.shared.has(other)
-          and is_hidden(tree, id, prefix, found.by_values, plan.shared)
+          and is_hidden(tree, id, prefix, uses.by_values, plan.shared)
       }
     }
   }

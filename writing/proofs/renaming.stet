@@ -5,34 +5,37 @@ part of renaming
 spec fn is_used(
   prefix: Str,
   number: Int,
-  taken: Taken,
+  reserved: Reserved,
   prefixes: Prefixes,
   envelope: Tree,
   node: Size,
 ) -> Bool {
   is_bound(envelope, node, prefix, number)
-    or (0 <= number <= Int.max_value() and taken.has(prefixes, "{prefix}{number}"))
+    or (0 <= number <= Int.max_value() and reserved.has(prefixes, "{prefix}{number}"))
 }
 
 proof fn few_are_used(
   prefix: Str,
   last: Int,
-  taken: Taken,
+  reserved: Reserved,
   prefixes: Prefixes,
   envelope: Tree,
   node: Size,
 ) {
   require is_complete(envelope) and node < envelope.nodes.size and last >= 0
-  require every number in 1..last + 1 { is_used(prefix, number, taken, prefixes, envelope, node) }
-  claim last <= taken.written.size + prefixes.count() + envelope.declarations.size
+  require every number in 1..last + 1 {
+    is_used(prefix, number, reserved, prefixes, envelope, node)
+  }
 
-  keys = taken.written.items().map(each => each.key.bytes)
+  claim last <= reserved.by_text.size + prefixes.count() + envelope.declarations.size
+
+  keys = reserved.by_text.items().map(each => each.key.bytes)
     + range_list(0, prefixes.count()).map(position => prefixes.text_at(position).bytes)
     + envelope.declarations.map(each => each.prefix.bytes)
   prove every number in 1..last + 1 { keys.has(prefix.bytes + signed_decimal(number)) } by {
     if is_bound(envelope, node, prefix, number) { is_declared(envelope, node, prefix, number) }
     if prefixes.position_of("{prefix}{number}") is some(position) {
-      prove keys[taken.written.size + position] == prefix.bytes + signed_decimal(number)
+      prove keys[reserved.by_text.size + position] == prefix.bytes + signed_decimal(number)
     }
   }
 
