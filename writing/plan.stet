@@ -167,13 +167,14 @@ pub spec fn Plan.adopts_safely(self, tree: Tree) -> Bool {
 pub fn Plan.new(element: Size, edit around: Around, edit matches: Matches) -> Plan {
   spec tree = (old matches).source.tree
   spec envelope = (old around).envelope.tree
+  spec parent = (old around).parent
   proved require identical(matches.envelope, around.envelope) and element < tree.nodes.size
   claim never panics
   claim result.has_what_is_needed(tree, element)
   claim result.renames_safely(tree, element)
   claim result.renames_clashes(tree, element, around)
-  claim result.adopts_prefixes(tree, element, envelope, around.parent)
-  claim result.adopts_from(tree, envelope, around.parent) and result.adopts_safely(tree)
+  claim result.adopts_prefixes(tree, element, envelope, parent)
+  claim result.adopts_from(tree, envelope, parent) and result.adopts_safely(tree)
   claim result.knows_shared(tree, around)
 
   // A new prefix can't capture a name, since neither the envelope nor the element uses it.
@@ -201,9 +202,18 @@ pub fn Plan.new(element: Size, edit around: Around, edit matches: Matches) -> Pl
   var used = uses.in_order()
   prove every index in used { index < tree.declarations.size }
   shared = find_shared(used, around, edit matches)
+  prove every index: Size {
+    if uses.by_names.has(index) or uses.by_values.has(index) {
+      shared.has(index)
+        == (namespace_at(envelope, parent, tree.declarations[index].prefix)
+          == declared_namespace(tree, index))
+    }
+  }
 
   adoption = Adoption.new(uses, shared, edit around, edit matches)
   leave_out(edit used, adoption.given_up(source.tree, element), uses.by_values)
+  prove every index in shared { used.has(index) }
+  prove every index in used { uses.by_names.has(index) or uses.by_values.has(index) }
 
   // We never change a value, so its prefix has to stay, even if that hides the envelope's.
   clashing = find_clashes(source.tree, used, uses.by_values, shared, around)
@@ -213,9 +223,24 @@ pub fn Plan.new(element: Size, edit around: Around, edit matches: Matches) -> Pl
     renamed = rename(clashing, reserved, edit around, edit matches)
   }
 
+  prove every _, prefix in renamed {
+    every index: Size {
+      if uses.by_names.has(index) or uses.by_values.has(index) {
+        tree.declarations[index].prefix != prefix
+      }
+    }
+  }
+
+  prove every a, for_a in renamed {
+    every b, for_b in renamed {
+      if for_a == for_b { tree.declarations[a].prefix == tree.declarations[b].prefix }
+    }
+  }
+
+  prove around.parent == parent and identical(around.envelope.tree, envelope)
   plan = Plan { used, shared, renamed, adoption }
-  proof adoption_is_right(plan, tree, element, uses, envelope, around.parent)
-  proof adoption_is_safe(plan, tree, uses, envelope, around.parent)
+  proof adoption_is_right(plan, tree, element, uses, envelope, parent)
+  proof adoption_is_safe(plan, tree, uses, envelope, parent)
   plan
 }
 

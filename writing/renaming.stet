@@ -12,7 +12,7 @@ import ../tree/tree { Tree }
 
 // The prefixes that a renaming can't use.
 pub data Reserved {
-  by_position: Set<Size> = Set(),  // The element's own, which may be long and never be written.
+  by_position: Set<Size> = Set(),  // The element's own, which may be long, and given up.
   by_text: Set<Text>,              // Those that would be mentioned, and the new ones so far.
 }
 
@@ -157,6 +157,7 @@ fn unused_prefix(
 ) -> Text {
   spec tree = (old matches).source.tree
   spec prefixes = (old matches).source.prefixes
+  spec envelope = (old around).envelope.tree
   proved require identical(matches.envelope, around.envelope) and index < tree.declarations.size
   proved require around.get(tree.declarations[index].prefix) is not none
   claim never panics
@@ -168,17 +169,12 @@ fn unused_prefix(
     around.envelope.prefixes.position(prefix) else panic("the envelope has a prefix that clashes")
   var number = 0
   loop {
-    invariant 0
-      <= number
-      <= reserved.by_text.size + prefixes.count() + around.envelope.tree.declarations.size
+    invariant 0 <= number <= reserved.by_text.size + prefixes.count() + envelope.declarations.size
     invariant every tried in 1..number + 1 {
-      is_used(prefix, tried, reserved, prefixes, around.envelope.tree, around.parent)
+      is_used(prefix, tried, reserved, prefixes, envelope, around.parent)
     }
 
-    decreases reserved.by_text.size
-      + prefixes.count()
-      + around.envelope.tree.declarations.size
-      - number
+    decreases reserved.by_text.size + prefixes.count() + envelope.declarations.size - number
 
     number = around.first_unbound(stem, number + 1)
     if not (matches.numbered_in_source(index, number) is some(position)
@@ -187,6 +183,6 @@ fn unused_prefix(
       if not reserved.by_text.has(candidate) { return candidate }
     }
 
-    proof few_are_used(prefix, number, reserved, prefixes, around.envelope.tree, around.parent)
+    proof few_are_used(prefix, number, reserved, prefixes, envelope, around.parent)
   }
 }

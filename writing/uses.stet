@@ -58,6 +58,9 @@ pub fn find_uses(source: IndexedTree, element: Size) -> Uses {
       == any id in element..tree.nodes[element].end { value_needs(tree, id, index) }
   }
 
+  claim every index in result.by_names { index < tree.declarations.size }
+  claim every index in result.by_values { index < tree.declarations.size }
+
   end = source.tree.nodes[element].end
   var uses = Uses {}
   for id in element..end { uses.add_node(source, id) }
