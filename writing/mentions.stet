@@ -116,7 +116,6 @@ pub inline fn Colons.next(edit self) -> Colon? {
 
   loop {
     invariant every prefix: Text { @will_find(prefix) == was.will_find(prefix) }
-    invariant (@values_left(), @bytes_left()) <= (was.values_left(), was.bytes_left())
     decreases @values_left()
 
     if @searched < @text.size and @text.bytes[@searched..].find(':') is some(distance) {
