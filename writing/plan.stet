@@ -176,6 +176,7 @@ pub fn Plan.new(element: Size, edit around: Around, edit matches: Matches) -> Pl
   claim result.adopts_prefixes(tree, element, envelope, parent)
   claim result.adopts_from(tree, envelope, parent) and result.adopts_safely(tree)
   claim result.knows_shared(tree, around)
+  claim identical(around.envelope.tree, envelope) and around.parent == parent
 
   // A new prefix can't capture a name, since neither the envelope nor the element uses it.
   claim every _, prefix in result.renamed { around.get(prefix) is none }
