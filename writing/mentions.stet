@@ -64,7 +64,8 @@ spec fn char_at(text: [u8], at: Int) -> Char? {
 pub type Colon { pub readonly text: Str, pub readonly at: Size }
   claim @at < @text.size and @text[@at] == ':'
 
-// Goes through the colons in a text node, or in the values of an element's attributes.
+// Goes through the colons in a text node, or in the values of an element's attributes. A move does
+// that for each of its nodes, so the steps are inlined.
 pub type Colons {
   tree: read Tree,
   text: Str,           // The text or the value that's being searched.
@@ -118,7 +119,7 @@ pub inline fn Colons.next(edit self) -> Colon? {
     invariant every prefix: Text { @will_find(prefix) == was.will_find(prefix) }
     decreases @values_left()
 
-    if @searched < @text.size and @text.bytes[@searched..].find(':') is some(distance) {
+    if @text.bytes[@searched..].find(':') is some(distance) {
       at = @searched + distance
       @searched = at + 1
       return Colon { text: @text, at }

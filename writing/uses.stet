@@ -83,30 +83,31 @@ fn Uses.add_node(edit self, source: IndexedTree, id: Size) {
   node = source.tree.nodes[id]
   if node.kind == :element and node.declaration is some(index) { @by_names.add(index) }
 
-  spec first = attributes_start(tree, id)
   spec names = @by_names
   spec values = @by_values
-  attributes = source.tree.attributes_of(id)
-  for count, attribute in attributes {
+  (first, end) = (source.tree.attributes_from(id), source.tree.attributes_from(id + 1))
+  for next in first..end {
     invariant every index: Size {
       @by_names.has(index)
-        == (names.has(index) or any at in first..first + count {
+        == (names.has(index) or any at in first..next {
           at < tree.attributes.size and tree.attributes[at].declaration == index
         })
     }
 
     invariant every index: Size {
       @by_values.has(index)
-        == (values.has(index) or any at in first..first + count {
+        == (values.has(index) or any at in first..next {
           at < tree.attributes.size and tree.attributes[at].type_declaration == index
         })
     }
 
+    attribute = source.tree.attributes[next]
     if attribute.declaration is some(index) { @by_names.add(index) }
     if attribute.type_declaration is some(index) { @by_values.add(index) }
   }
 
-  if node.kind == :text or not attributes.is_empty() { @add_mentions(source, id) }
+  // Many nodes have nothing to search, and this test costs less than starting to.
+  if node.kind == :text or first < end { @add_mentions(source, id) }
 }
 
 // Whether a node's text, or one of its values, mentions this declaration.
